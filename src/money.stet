@@ -6,3 +6,68 @@ pub type Money = Decimal(2)
 // A price or a cost. A trillion is the largest power of ten that a unit price, with its six decimal
 // places, can hold in 64 bits.
 pub type Amount = Money where 0 <= it <= 1_000_000_000_000
+
+// The price of one unit, such as a seat or an hour, which may be a fraction of a cent.
+pub type PerUnit = Decimal(6)
+pub type UnitPrice = PerUnit where 0 <= it <= 1_000_000_000_000
+
+pub type Quantity = Int where it >= 1
+
+// A number of percentage points.
+pub type Points = Decimal(6)
+pub type Percent = Points where 0 <= it <= 100
+
+// Something adds up to more than an Amount or a Quantity can hold.
+pub data TooLarge {}
+
+TooLarge is Shown {
+  fn text(self) -> Text {
+    "a total is too large: amounts may add up to a trillion at most"
+  }
+}
+
+pub fn add_amounts(amounts: [Amount]) -> Amount {
+  claim if succeeds { result.units == amounts.sum(amount => amount.units) }
+
+  var total: Amount = 0
+  for amount in amounts { total = Amount.of(total + amount) else fail TooLarge {} }
+  total
+}
+
+pub fn add_quantities(quantities: [Quantity]) -> Quantity {
+  require not quantities.is_empty()
+
+  var total = 0
+  for quantity in quantities { total = total.checked_add(quantity) else fail TooLarge {} }
+  total
+}
+
+pub fn unit_price(amount: Amount, quantity: Quantity) -> UnitPrice {
+  PerUnit.units(amount.units * 10_000).div(quantity, :half_even)
+}
+
+// The price of so many units, to the nearest cent.
+pub fn extend(price: UnitPrice, quantity: Quantity) -> Amount {
+  cents = price.units.mul_div(quantity, 10_000, :half_even) else fail TooLarge {}
+  Amount.of(Money.units(cents)) else fail TooLarge {}
+}
+
+pub fn percent_of(amount: Amount, percent: Percent, rounding: Round) -> Amount {
+  claim result <= amount
+
+  amount.mul_div_decimal(percent, Points(100), rounding) else panic("a part fits if the whole does")
+}
+
+pub fn as_percent(part: Amount, whole: Amount) -> Percent {
+  require part <= whole and whole > 0
+
+  Points.from_ratio(part.units * 100, whole.units, :half_even) else panic("it's at most 100")
+}
+
+// The middle value, or the mean of the two middle ones.
+pub fn median<D: Decimal>(sorted: [D]) -> D {
+  require not sorted.is_empty()
+
+  (lower, upper) = (sorted[(sorted.size - 1) / 2], sorted[sorted.size / 2])
+  D.units(lower.units + upper.units).div(2, :half_even)
+}

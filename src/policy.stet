@@ -1,0 +1,44 @@
+// Finance's allocation policy: which past sales count, how much evidence is enough, and each
+// product's team and floor.
+import json { Json }
+import time
+import ./money { Percent, UnitPrice }
+
+// Names a product, a team, a sale or a contract. Names are compared exactly.
+pub type Name = Text where not it.is_blank(), "can't be blank"
+pub type SaleCount = Int where it >= 1
+
+pub data Policy is Json {
+  period: Period,
+  ranges: RangeRules = RangeRules {},
+  bundles: BundleRules = BundleRules {},
+  products: Map<Text, Product>,
+}
+
+// Only sales from these days, including the first and the last, are evidence.
+pub data Period { from: time.Date, to: time.Date } where from <= to, "ends before it starts"
+
+pub fn Period.has(self, date: time.Date) -> Bool { @from <= date <= @to }
+
+pub data RangeRules {
+  min_sales: SaleCount = 5,
+  middle_percent: Percent = 80,  // A normal range covers at least this much of a product's sales.
+}
+
+pub data BundleRules {
+  min_sales: SaleCount = 5,         // This many of a bundle's sales have to agree on its discount,
+  agreeing_percent: Percent = 75,   // and they have to be this much of all its sales.
+  discount_tolerance: Percent = 5,  // A sale agrees if it's within these points of the median.
+}
+
+pub data Product {
+  team: Name,
+  floor_percent: Percent = 0,    // Its revenue is at least this much of the low end of its range.
+  estimate: PriceRange? = none,  // This stands in for the history if there are too few sales.
+}
+
+pub data PriceRange { low: UnitPrice, median: UnitPrice, high: UnitPrice }
+  where low <= median <= high, "must have low <= median <= high"
+
+// An unknown field is refused, since a misspelled floor would otherwise protect nothing.
+pub fn read_policy(source: [u8]) -> Policy { json.decode_strict<Policy>(source) }
