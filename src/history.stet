@@ -1,0 +1,67 @@
+// Past sales. A sale of one product is evidence of its standalone price, and a sale of several is
+// evidence of what they sell for as a bundle.
+import csv
+import time
+import ./money { Amount, Quantity, TooLarge }
+import ./policy { Name, Period }
+
+// A row of finance's file. Rows that name the same sale were sold together.
+pub data Row { sale: Name, date: time.Date, product: Name, quantity: Quantity, amount: Amount }
+Row is csv.Csv
+
+pub data Sold { product: Name, quantity: Quantity }
+
+// It keeps only the total, since how that was divided among its rows was just another quote.
+pub type Sale {
+  pub readonly id: Name,
+  pub readonly date: time.Date,
+  pub readonly items: List<Sold>,  // There's one for each product, in order of name.
+  pub readonly total: Amount,
+}
+
+pub type BadSale = several_dates(Name) | too_large(Name)
+
+BadSale is Shown {
+  fn text(self) -> Text {
+    match self {
+      :several_dates(id) => "sale {id}: its rows have different dates"
+      :too_large(id) => "sale {id}: {TooLarge {}}"
+    }
+  }
+}
+
+pub fn read_sales(text: Str) -> List<Sale> {
+  sales_of(csv.decode<Row>(text, ',', csv.RecordOptions { trim_cells: true }))
+}
+
+// Gathers rows, which may be in any order, into sales.
+pub fn sales_of(take rows: List<Row>) -> List<Sale> {
+  rows.sort_by(row => (row.sale[..], row.product[..]))
+
+  var sales = List<Sale>()
+  for of_sale in rows.chunks_by(row => row.sale[..]) {
+    sales.push(sale_of(of_sale) catch TooLarge(_) { fail BadSale.too_large(of_sale[0].sale) })
+  }
+
+  sales
+}
+
+fn sale_of(rows: [Row]) -> Sale {
+  first = rows[0]
+  if rows.any(row => row.date != first.date) { fail BadSale.several_dates(first.sale) }
+
+  items = rows.chunks_by(row => row.product[..]).map(same => Sold {
+    product: same[0].product,
+    quantity: money.add_quantities(same.map(row => row.quantity)),
+  })
+
+  Sale {
+    id: first.sale,
+    date: first.date,
+    items,
+    total: money.add_amounts(rows.map(row => row.amount)),
+  }
+}
+
+// A giveaway, such as a free trial, says nothing about what customers pay.
+pub fn Sale.is_evidence(self, period: Period) -> Bool { period.has(@date) and @total > 0 }

@@ -1,0 +1,36 @@
+fn read(rows: [Str]) -> List<Sale> {
+  read_sales("sale,date,product,quantity,amount\n" + rows.join("\n"))
+}
+
+test "a sale's rows are gathered, wherever they are" {
+  sales = read([
+    "S1,2026-03-01,support,2,10.00",
+    "S2,2026-03-02,support,1,7",
+    "S1, 2026-03-01, software, 4, 100.50",
+    "S1,2026-03-01,support,3,0",
+  ])
+
+  expect sales.map(sale => sale.total) == [110.50, 7]
+  expect sales[0].items
+    == [Sold { product: "software", quantity: 4 }, Sold { product: "support", quantity: 5 }]
+}
+
+test "there may be no sales" { expect read([]).is_empty() }
+
+test "a row that makes no sense is refused, with its line" {
+  expect read(["S1,2026-03-01,a,0,1"]) fails csv.RecordError { column: "quantity", line: 2, .. }
+  expect read(["S1,2026-03-01,a,1,-1"]) fails csv.RecordError { column: "amount", .. }
+  expect read(["S1,2026-03-01,a,1,0.005"]) fails csv.RecordError { column: "amount", .. }
+  expect read(["S1,2026-02-30,a,1,1"]) fails csv.RecordError { column: "date", .. }
+  expect read([",2026-03-01,a,1,1"]) fails csv.RecordError { column: "sale", .. }
+}
+
+test "two sales that share an id aren't taken for a bundle" {
+  expect read(["S1,2026-03-01,a,1,1", "S1,2026-04-01,b,1,1"]) fails BadSale.several_dates("S1")
+}
+
+test "a sale that adds up to too much is refused" {
+  expect read(["S1,2026-03-01,a,1,1000000000000", "S1,2026-03-01,b,1,1"]) fails BadSale.too_large(
+    "S1"
+  )
+}
