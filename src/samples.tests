@@ -1,0 +1,37 @@
+// Builds the policies and sales that the other tests share.
+import ./history { Sale }
+import ./money { Amount, Quantity }
+import ./policy { Policy, read_policy }
+
+pub fn sample_policy() -> Policy {
+  read_policy(`
+    {
+      "period": {"from": "2026-01-01", "to": "2026-12-31"},
+      "ranges": {"min_sales": 3},
+      "bundles": {"min_sales": 3},
+      "products": {
+        "hosting": {"team": "Platform"},
+        "software": {"team": "Platform"},
+        "support": {"team": "Care"},
+        "training": {"team": "Education"}
+      }
+    }
+    `)
+}
+
+// A sales file that's written a sale at a time.
+pub type Past { rows: Text = "sale,date,product,quantity,amount\n", count: Int = 0 }
+
+pub fn Past.new() -> Past { Past {} }
+
+// Adds a sale of these items for each total.
+pub fn Past.sell(edit self, items: [(Str, Quantity)], totals: [Amount], on: Str = "2026-06-01") {
+  for total in totals {
+    @count += 1
+    for i, (product, quantity) in items {
+      @rows.add("S{@count},{on},{product},{quantity},{if i == 0 { total } else { 0 }}\n")
+    }
+  }
+}
+
+pub fn Past.sales(self) -> List<Sale> { history.read_sales(@rows) }
