@@ -64,6 +64,11 @@ pub fn as_percent(part: Amount, whole: Amount) -> Percent {
   Points.from_ratio(part.units * 100, whole.units, :half_even) else panic("it's at most 100")
 }
 
+// How many of `count` things it takes to make up at least `percent` of them.
+pub fn fewest_to_reach(percent: Percent, count: Size) -> Int {
+  (percent.units * count).ceil_div(Points(100).units)
+}
+
 // The middle value, or the mean of the two middle ones.
 pub fn median<D: Decimal>(sorted: [D]) -> D {
   require not sorted.is_empty()

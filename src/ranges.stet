@@ -1,7 +1,7 @@
 // Derives each product's normal price range from the times that it was sold alone.
 import json { Json }
 import ./history { Sale }
-import ./money { Amount, Percent, Points, Quantity, UnitPrice }
+import ./money { Amount, Percent, Quantity, UnitPrice }
 import ./policy { Policy, PriceRange, Product, RangeRules }
 
 pub type Source = history | estimate
@@ -45,7 +45,7 @@ fn normal_price(product: Product, paid: [UnitPrice], rules: RangeRules) -> Norma
 // once whatever its size, so that one huge order can't set the range.
 fn middle_of(paid: [UnitPrice], percent: Percent) -> PriceRange {
   sorted = paid.sorted()
-  kept = max((percent.units * sorted.size).ceil_div(Points(100).units), 1)
+  kept = max(money.fewest_to_reach(percent, sorted.size), 1)
   dropped = (sorted.size - kept) / 2
   PriceRange {
     low: sorted[dropped],

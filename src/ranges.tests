@@ -1,3 +1,4 @@
+import ./money { Points }
 import ./samples { Past, sample_policy }
 
 test "a range leaves out the outliers at both ends" {

@@ -35,3 +35,14 @@ pub fn Past.sell(edit self, items: [(Str, Quantity)], totals: [Amount], on: Str 
 }
 
 pub fn Past.sales(self) -> List<Sale> { history.read_sales(@rows) }
+
+// The median unit prices are 10 for hosting, 100 for software, 20 for support and 50 for training.
+// Each range reaches 5% to either side.
+pub fn standalone_past() -> Past {
+  var past = Past()
+  past.sell([("hosting", 1)], [9.50, 10, 10.50])
+  past.sell([("software", 1)], [95, 100, 105])
+  past.sell([("support", 1)], [19, 20, 21])
+  past.sell([("training", 1)], [47.50, 50, 52.50])
+  past
+}

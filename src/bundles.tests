@@ -1,0 +1,58 @@
+import ./money { Amount }
+import ./price_book { PriceBook }
+import ./samples { sample_policy, standalone_past }
+
+// Software with support is worth 120, and 114 at the low end of its ranges.
+fn sold_for(totals: [Amount]) -> Bundle {
+  var past = standalone_past()
+  past.sell([("support", 1), ("software", 1)], totals)
+  [bundle] = PriceBook(sample_policy(), past.sales()).bundles else panic("one bundle was sold")
+  bundle
+}
+
+test "a bundle that regularly sells at one discount is supported" {
+  expect sold_for([95, 96, 97]) == Bundle {
+    products: ["software", "support"],
+    sales: 3,
+    usual_discount: 20,
+    agreeing_sales: 3,
+    is_supported: true,
+  }
+}
+
+test "too few sales are no support" { expect not sold_for([96, 96]).is_supported }
+
+test "sales agree up to the tolerance, and no further" {
+  expect sold_for([90, 96, 102]).is_supported
+  expect not sold_for([89.99, 96, 102]).is_supported
+  expect not sold_for([90, 96, 102.01]).is_supported
+}
+
+test "a price within the normal ranges is no discount" {
+  expect sold_for([114, 114, 114]).usual_discount == 0
+  expect not sold_for([114, 114, 114]).is_supported
+  expect sold_for([113.99, 113.99, 113.99]).is_supported
+}
+
+test "sales at full price count against a bundle" {
+  expect sold_for([96, 96, 96, 120]).is_supported
+  expect not sold_for([96, 96, 96, 120, 1_000_000_000_000]).is_supported
+}
+
+test "old sales, giveaways and other sets of products aren't evidence for it" {
+  var past = standalone_past()
+  past.sell([("software", 1), ("support", 1), ("training", 1)], [136, 136])
+  past.sell([("software", 1), ("support", 1)], [96, 0, 0, 0])
+  past.sell([("software", 1), ("support", 1)], [96, 96, 96], on: "2025-06-01")
+  past.sell([("software", 1), ("support", 1), ("unlisted", 1)], [96, 96, 96])
+
+  found = PriceBook(sample_policy(), past.sales()).bundles
+  expect found.map(bundle => "{bundle.products.join("+")} {bundle.sales}")
+    == ["software+support 1", "software+support+training 2"]
+}
+
+test "a sale that's worth too much at normal prices is refused" {
+  var past = standalone_past()
+  past.sell([("software", 1_000_000_000_000), ("support", 1)], [1])
+  expect PriceBook(sample_policy(), past.sales()) fails BadSale.too_large("S13")
+}
