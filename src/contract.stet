@@ -1,0 +1,61 @@
+// A contract as it was quoted, and the deal that remains once the quote is set aside.
+import json { Json }
+import ./money { Amount, Money, Quantity }
+import ./policy { Name }
+
+pub data Contract is Json {
+  id: Name,
+  price: Amount,
+  discount: Amount = 0,  // A discount at the foot of the quote, which no line carries.
+  lines: Lines,
+}
+  where price.units + discount.units == lines.sum(line => line.amount.units - line.discount.units),
+    "its price must equal its lines' amounts less all its discounts"
+
+pub type Lines = List<Line> where not it.is_empty(), "can't be empty"
+
+// Its amounts are for the whole quantity. A product may be on several lines.
+pub data Line {
+  product: Name,
+  quantity: Quantity,
+  amount: Amount,
+  discount: Amount = 0,  // It may exceed the amount, if the line carries the whole deal's discount.
+  third_party_cost: Amount = 0,
+}
+
+pub fn Line.quoted(self) -> Money { @amount - @discount }
+
+// All that an allocation may depend on. It has no quoted amount or discount, so no team can gain by
+// how the quote is written.
+pub type Deal { pub readonly price: Amount, pub readonly items: List<Item> }
+  claim not @items.is_empty()
+
+pub data Item { product: Name, quantity: Quantity, third_party_cost: Amount }
+
+pub fn Contract.deal(self) -> Deal {
+  Deal { price: @price, items: @lines.map(line => line.item()) }
+}
+
+fn Line.item(self) -> Item {
+  Item { product: @product, quantity: @quantity, third_party_cost: @third_party_cost }
+}
+
+pub data RepeatedContract { id: Name }
+
+RepeatedContract is Shown {
+  fn text(self) -> Text { "contract {@id} is listed twice" }
+}
+
+// Reads a JSON list. A repeated id would count revenue twice, and a misspelled field would leave a
+// cost unprotected, so both are refused.
+pub fn read_contracts(source: [u8]) -> List<Contract> {
+  contracts = json.decode_strict<List<Contract>>(source)
+
+  var ids = Set<Text>()
+  for contract in contracts {
+    if ids.has(contract.id) { fail RepeatedContract { id: contract.id } }
+    ids.add(contract.id)
+  }
+
+  contracts
+}

@@ -1,0 +1,31 @@
+const renewal = `
+  {"id": "R1", "price": 85, "discount": 5, "lines": [
+    {"product": "software", "quantity": 1, "amount": 100},
+    {"product": "support", "quantity": 2, "amount": 20, "discount": 30, "third_party_cost": 4.50}
+  ]}
+  `
+
+test "a deal has the contract's price and what was sold" {
+  deal = read_contracts("[{renewal}]")[0].deal()
+  expect deal.price == 85
+  expect deal.items == [
+    Item { product: "software", quantity: 1, third_party_cost: 0 },
+    Item { product: "support", quantity: 2, third_party_cost: 4.50 },
+  ]
+}
+
+test "a contract that makes no sense is refused" {
+  source = each(
+    renewal.replace("85", "85.01"),
+    renewal.replace("4.50", "-4.50"),
+    renewal.replace("4.50", "4.505"),
+    renewal.replace(`"quantity": 2`, `"quantity": 0`),
+    renewal.replace("third_party_cost", "third_party"),
+    `{"id": "R1", "price": 0, "lines": []}`,
+  )
+  expect read_contracts("[{source}]") fails json.Error { .. }
+}
+
+test "a contract can't be counted twice" {
+  expect read_contracts("[{renewal}, {renewal}]") fails RepeatedContract { id: "R1" }
+}
