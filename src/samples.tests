@@ -1,4 +1,5 @@
 // Builds the policies and sales that the other tests share.
+import ./contract { Contract, Deal, Line }
 import ./history { Sale }
 import ./money { Amount, Quantity }
 import ./policy { Policy, read_policy }
@@ -45,4 +46,14 @@ pub fn standalone_past() -> Past {
   past.sell([("support", 1)], [19, 20, 21])
   past.sell([("training", 1)], [47.50, 50, 52.50])
   past
+}
+
+pub fn item(product: Str, quantity: Quantity, cost: Amount = 0) -> Line {
+  Line { product, quantity, amount: 0, third_party_cost: cost }
+}
+
+// The deal of a contract that quotes its whole price on its first line.
+pub fn deal_of(price: Amount, take lines: List<Line>) -> Deal {
+  lines[0].amount = price
+  Contract { id: "R1", price, lines }.deal()
 }
