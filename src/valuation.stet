@@ -47,8 +47,20 @@ pub fn value_deal(book: PriceBook, deal: Deal) -> Valuation {
   }
 
   if not unpriced.is_empty() { return :unpriced(unpriced.sorted()) }
+  if is_too_large(products) { return :too_large }
   products.sort_by(valued => valued.product[..])
   :valued(products)
+}
+
+// Whether the products' values, or their floors, add up to more than an Amount can hold.
+fn is_too_large(products: [Valued]) -> Bool {
+  {
+    _ = money.add_amounts(products.map(valued => valued.standalone.median))
+    _ = money.add_amounts(products.map(valued => valued.floor))
+    false
+  } catch TooLarge(_) {
+    true
+  }
 }
 
 // Returns none if the product has no normal price, or one that comes to nothing in this quantity.

@@ -46,4 +46,12 @@ test "every product that has no price is named" {
 
 test "a value that's too large isn't cut short" {
   expect value_deal(book(), deal_of(1, [item("hosting", Int.max_value())])) == :too_large
+
+  // Each product's whole range fits, and together they're worth exactly a trillion.
+  hosting = item("hosting", 95_000_000_000)
+  expect value_deal(book(), deal_of(1, [hosting, item("software", 500_000_000)])) is :valued(_)
+  expect value_deal(book(), deal_of(1, [hosting, item("software", 500_000_001)])) == :too_large
+
+  costly = item("hosting", 1, cost: 1_000_000_000_000)
+  expect value_deal(book(), deal_of(1, [costly, item("support", 1)])) == :too_large
 }

@@ -1,0 +1,101 @@
+// Divides a deal's price among its products, or flags the deal for review.
+import json { Json }
+import ./contract { Deal }
+import ./money { Amount, Money }
+import ./policy { Name }
+import ./price_book { PriceBook }
+import ./spread { Stake }
+import ./valuation { Valued, cost_of, value_deal }
+
+pub type Outcome = allocated(Allocation) | needs_review(Review)
+
+pub data Allocation { shares: List<Share> }
+
+pub data Share {
+  valued: Valued,
+  before_floors: Money,  // What its revenue would be if the spread ignored floors.
+  revenue: Money,
+}
+
+// A deal that's flagged has no allocation, so none can be booked by mistake.
+pub type Review = below_floors(Shortfall) | no_normal_price(Unpriced) | too_large
+pub Review is Json { tag = :member("reason") }
+
+pub data Shortfall { floors: Amount, short_by: Amount, products: List<Valued> }
+pub data Unpriced { products: List<Name> }
+
+spec fn floors_of(products: [Valued]) -> Int { products.sum(valued => valued.floor.units) }
+
+pub fn allocate(book: PriceBook, deal: Deal) -> Outcome {
+  // The revenues add up to the price, to the cent.
+  claim if result is :allocated(allocation) {
+    allocation.shares.sum(share => share.revenue.units) == deal.price.units
+  }
+
+  // No revenue is negative or below its floor, and no team is left owing a third party.
+  claim if result is :allocated(allocation) {
+    every share in allocation.shares {
+      share.revenue >= 0
+        and share.revenue >= share.valued.floor
+        and share.revenue.units >= cost_of(deal, share.valued.product)
+    }
+  }
+
+  // No product is left out.
+  claim if result is :allocated(allocation) {
+    every item in deal.items {
+      any share in allocation.shares { share.valued.product == item.product }
+    }
+  }
+
+  // A deal that can be valued is flagged exactly when it can't cover its floors.
+  claim if value_deal(book, deal) is :valued(products) {
+    if deal.price.units < floors_of(products) {
+      result is :needs_review(:below_floors(_))
+    } else {
+      result is :allocated(_)
+    }
+  }
+
+  match value_deal(book, deal) {
+    :valued(products) => divide(deal.price, products)
+    :unpriced(products) => :needs_review(:no_normal_price(Unpriced { products }))
+    :too_large => :needs_review(:too_large)
+  }
+}
+
+fn divide(price: Amount, products: [Valued]) -> Outcome {
+  proved require not products.is_empty()
+
+  claim if result is :allocated(allocation) { is_division(allocation.shares, price, products) }
+
+  floors = products.sum(valued => valued.floor)
+  if price < floors {
+    return :needs_review(:below_floors(Shortfall { floors, short_by: floors - price, products }))
+  }
+
+  :allocated(Allocation { shares: spread_rest(price, products) })
+}
+
+spec fn is_division(shares: [Share], price: Amount, products: [Valued]) -> Bool {
+  shares.size == products.size
+    and shares.sum(share => share.revenue.units) == price.units
+    and every i, share in shares {
+      share.valued == products[i] and share.revenue >= products[i].floor
+    }
+}
+
+fn spread_rest(price: Amount, products: [Valued]) -> List<Share> {
+  proved require not products.is_empty() and floors_of(products) <= price.units
+
+  claim is_division(result, price, products)
+
+  stakes = products.map(valued => Stake { weight: valued.standalone.median, floor: valued.floor })
+  revenues = spread.spread(price, stakes)
+  before_floors = spread.spread(price, stakes.map(stake => Stake { ..stake, floor: 0 }))
+  List.filled_by(products.size, i => Share {
+    valued: products[i],
+    before_floors: before_floors[i],
+    revenue: revenues[i],
+  })
+}
