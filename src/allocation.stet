@@ -1,5 +1,6 @@
 // Divides a deal's price among its products, or flags the deal for review.
 import json { Json }
+import ./confinement { Ruling, confine, is_bundled }
 import ./contract { Deal }
 import ./money { Amount, Money }
 import ./policy { Name }
@@ -9,10 +10,11 @@ import ./valuation { Valued, cost_of, value_deal }
 
 pub type Outcome = allocated(Allocation) | needs_review(Review)
 
-pub data Allocation { shares: List<Share> }
+pub data Allocation { shares: List<Share>, bundles: List<Ruling> }
 
 pub data Share {
   valued: Valued,
+  bundle_discount: Amount,
   before_floors: Money,  // What its revenue would be if the spread ignored floors.
   revenue: Money,
 }
@@ -25,6 +27,22 @@ pub data Shortfall { floors: Amount, short_by: Amount, products: List<Valued> }
 pub data Unpriced { products: List<Name> }
 
 spec fn floors_of(products: [Valued]) -> Int { products.sum(valued => valued.floor.units) }
+
+spec fn value_of(products: [Valued]) -> Int {
+  products.sum(valued => valued.standalone.median.units)
+}
+
+spec fn is_fairly_confined(
+  shares: [Share],
+  book: PriceBook,
+  price: Amount,
+  products: [Valued],
+) -> Bool {
+  shares.sum(share => share.bundle_discount.units) <= max(value_of(products) - price.units, 0)
+    and every share in shares {
+      share.bundle_discount == 0 or is_bundled(book, products, share.valued.product)
+    }
+}
 
 pub fn allocate(book: PriceBook, deal: Deal) -> Outcome {
   // The revenues add up to the price, to the cent.
@@ -57,24 +75,38 @@ pub fn allocate(book: PriceBook, deal: Deal) -> Outcome {
     }
   }
 
+  // Only a product in a supported bundle bears a bundle's discount, and those discounts come to no
+  // more than the deal's.
+  claim if result is :allocated(allocation) and value_deal(book, deal) is :valued(products) {
+    is_fairly_confined(allocation.shares, book, deal.price, products)
+  }
+
   match value_deal(book, deal) {
-    :valued(products) => divide(deal.price, products)
+    :valued(products) => divide(book, deal.price, products)
     :unpriced(products) => :needs_review(:no_normal_price(Unpriced { products }))
     :too_large => :needs_review(:too_large)
   }
 }
 
-fn divide(price: Amount, products: [Valued]) -> Outcome {
+fn divide(book: PriceBook, price: Amount, products: [Valued]) -> Outcome {
   proved require not products.is_empty()
 
-  claim if result is :allocated(allocation) { is_division(allocation.shares, price, products) }
+  claim if result is :allocated(allocation) {
+    is_division(allocation.shares, price, products)
+      and is_fairly_confined(allocation.shares, book, price, products)
+  }
 
   floors = products.sum(valued => valued.floor)
   if price < floors {
     return :needs_review(:below_floors(Shortfall { floors, short_by: floors - price, products }))
   }
 
-  :allocated(Allocation { shares: spread_rest(price, products) })
+  value = products.sum(valued => valued.standalone.median)
+  confined = confine(book, products, max(value - price, 0))
+  :allocated(Allocation {
+    shares: spread_rest(price, products, confined.discounts),
+    bundles: confined.rulings,
+  })
 }
 
 spec fn is_division(shares: [Share], price: Amount, products: [Valued]) -> Bool {
@@ -85,16 +117,24 @@ spec fn is_division(shares: [Share], price: Amount, products: [Valued]) -> Bool 
     }
 }
 
-fn spread_rest(price: Amount, products: [Valued]) -> List<Share> {
-  proved require not products.is_empty() and floors_of(products) <= price.units
+// Spreads the price by what each product is worth after its bundle's discount.
+fn spread_rest(price: Amount, products: [Valued], discounts: [Amount]) -> List<Share> {
+  proved require discounts.size == products.size and floors_of(products) <= price.units
+  proved require price == 0 or discounts.sum(discount => discount.units) < value_of(products)
 
   claim is_division(result, price, products)
+  claim every i, share in result { share.bundle_discount == discounts[i] }
 
-  stakes = products.map(valued => Stake { weight: valued.standalone.median, floor: valued.floor })
+  stakes = List.filled_by(products.size, i => Stake {
+    weight: products[i].standalone.median - discounts[i],
+    floor: products[i].floor,
+  })
+
   revenues = spread.spread(price, stakes)
   before_floors = spread.spread(price, stakes.map(stake => Stake { ..stake, floor: 0 }))
   List.filled_by(products.size, i => Share {
     valued: products[i],
+    bundle_discount: discounts[i],
     before_floors: before_floors[i],
     revenue: revenues[i],
   })

@@ -1,5 +1,5 @@
 import ./contract { Line }
-import ./samples { deal_of, item, sample_policy, standalone_past }
+import ./samples { Past, deal_of, item, sample_policy, standalone_past }
 
 fn plain_book() -> PriceBook { PriceBook(sample_policy(), standalone_past().sales()) }
 
@@ -44,4 +44,82 @@ test "the order of the lines doesn't decide who gets an odd cent" {
   lines = [item("software", 1), item("support", 5), item("training", 2)]
   expect revenues(plain_book(), 100, lines) == [33.34, 33.33, 33.33]
   expect revenues(plain_book(), 100, lines.reversed()) == [33.34, 33.33, 33.33]
+}
+
+// Software with support usually sells at 20% off.
+fn bundle_past() -> Past {
+  var past = standalone_past()
+  past.sell([("software", 1), ("support", 1)], [96, 96, 96])
+  past
+}
+
+fn book_of(past: Past) -> PriceBook { PriceBook(sample_policy(), past.sales()) }
+
+// This is Example 34, Case A, in ASC 606-10-55, where A, B and C get 40, 33 and 27.
+test "the accounting standard's example" {
+  var past = Past()
+  past.sell([("hosting", 1)], [40, 40, 40])
+  past.sell([("software", 1)], [55, 55, 55])
+  past.sell([("support", 1)], [45, 45, 45])
+  past.sell([("software", 1), ("support", 1)], [60, 60, 60])
+  expect revenues(book_of(past), 100, [item("hosting", 1), item("software", 1), item("support", 1)])
+    == [40, 33, 27]
+}
+
+test "a bundle takes up to its usual discount, and the rest is spread" {
+  book = book_of(bundle_past())
+  expect revenues(book, 1650, renewal()) == [1100, 220, 330]
+  expect revenues(book, 1500, renewal()) == [1000, 200, 300]
+  expect revenues(book, 1380, renewal()) == [900, 180, 300]
+  expect revenues(book, 1260, renewal()) == [800, 160, 300]
+  expect revenues(book, 1134, renewal()) == [720, 144, 270]
+}
+
+test "part of a bundle takes no discount of its own" {
+  expect revenues(book_of(bundle_past()), 1040, [item("software", 10), item("training", 6)])
+    == [800, 240]
+}
+
+fn with_costs(software: Amount, support: Amount) -> List<Line> {
+  [item("software", 10, software), item("support", 10, support), item("training", 6)]
+}
+
+test "a bundle's discount stays in it for as long as its floors leave room" {
+  book = book_of(bundle_past())
+  expect revenues(book, 1260, with_costs(software: 0, support: 190)) == [770, 190, 300]
+  expect revenues(book, 1260, with_costs(software: 800, support: 190)) == [800, 190, 270]
+}
+
+test "the whole deal pays for a floor that's above a bundled product's value" {
+  expect revenues(book_of(bundle_past()), 1260, with_costs(software: 0, support: 306))
+    == [684, 306, 270]
+}
+
+test "two bundles divide a small discount in proportion to their usual ones" {
+  var past = bundle_past()
+  past.sell([("hosting", 10), ("training", 6)], [280, 280, 280])
+  lines = renewal() + [item("hosting", 10)]
+  expect revenues(book_of(past), 1240, lines) == [70, 800, 160, 210]
+  expect revenues(book_of(past), 1420, lines) == [85, 900, 180, 255]
+}
+
+test "of two bundles that overlap, the better supported applies, and in a tie neither does" {
+  var past = bundle_past()
+  past.sell([("support", 10), ("training", 6)], [250, 250, 250])
+  expect revenues(book_of(past), 1350, renewal()) == [900, 180, 270]
+
+  past.sell([("support", 10), ("training", 6)], [250])
+  expect revenues(book_of(past), 1350, renewal()) == [1000, 140, 210]
+}
+
+test "a bundle of everything in the deal can outweigh a smaller one" {
+  var past = bundle_past()
+  past.sell([("software", 10), ("support", 10), ("training", 6)], [1200, 1200, 1200, 1200])
+  expect revenues(book_of(past), 1200, renewal()) == [800, 160, 240]
+}
+
+test "a free deal can be all one bundle that's usually as good as free" {
+  var past = standalone_past()
+  past.sell([("software", 1_000_000), ("support", 1_000_000)], [0.01, 0.01, 0.01])
+  expect revenues(book_of(past), 0, [item("software", 1), item("support", 1)]) == [0, 0]
 }

@@ -1,12 +1,16 @@
 import ./money { Amount }
-import ./price_book { PriceBook }
-import ./samples { sample_policy, standalone_past }
+import ./ranges { normal_prices }
+import ./samples { Past, sample_policy, standalone_past }
+
+fn bundles_in(past: Past) -> List<Bundle> {
+  find_bundles(sample_policy(), past.sales(), normal_prices(sample_policy(), past.sales()))
+}
 
 // Software with support is worth 120, and 114 at the low end of its ranges.
 fn sold_for(totals: [Amount]) -> Bundle {
   var past = standalone_past()
   past.sell([("support", 1), ("software", 1)], totals)
-  [bundle] = PriceBook(sample_policy(), past.sales()).bundles else panic("one bundle was sold")
+  [bundle] = bundles_in(past) else panic("one bundle was sold")
   bundle
 }
 
@@ -46,7 +50,7 @@ test "old sales, giveaways and other sets of products aren't evidence for it" {
   past.sell([("software", 1), ("support", 1)], [96, 96, 96], on: "2025-06-01")
   past.sell([("software", 1), ("support", 1), ("unlisted", 1)], [96, 96, 96])
 
-  found = PriceBook(sample_policy(), past.sales()).bundles
+  found = bundles_in(past)
   expect found.map(bundle => "{bundle.products.join("+")} {bundle.sales}")
     == ["software+support 1", "software+support+training 2"]
 }
@@ -54,5 +58,5 @@ test "old sales, giveaways and other sets of products aren't evidence for it" {
 test "a sale that's worth too much at normal prices is refused" {
   var past = standalone_past()
   past.sell([("software", 1_000_000_000_000), ("support", 1)], [1])
-  expect PriceBook(sample_policy(), past.sales()) fails BadSale.too_large("S13")
+  expect bundles_in(past) fails BadSale.too_large("S13")
 }

@@ -7,10 +7,18 @@ import ./ranges { NormalPrices }
 pub type PriceBook {
   pub readonly policy: Policy,
   pub readonly prices: NormalPrices,
-  pub readonly bundles: List<Bundle>,
+  pub readonly supported: List<Bundle>,
+  pub readonly unsupported: List<Bundle>,
 }
+  claim every bundle in @supported { bundle.is_supported }
 
 pub fn PriceBook.new(take policy: Policy, sales: [Sale]) -> PriceBook {
   prices = ranges.normal_prices(policy, sales)
-  PriceBook { bundles: bundles.find_bundles(policy, sales, prices), prices, policy }
+  found = bundles.find_bundles(policy, sales, prices)
+  PriceBook {
+    policy,
+    prices,
+    supported: found.filter(bundle => bundle.is_supported),
+    unsupported: found.filter(bundle => not bundle.is_supported),
+  }
 }

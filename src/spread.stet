@@ -5,8 +5,8 @@ part proofs/spread
 
 pub data Stake { weight: Amount, floor: Amount }
 
-spec fn floors(stakes: [Stake]) -> Int { stakes.sum(stake => stake.floor.units) }
-spec fn weights(stakes: [Stake]) -> Int { stakes.sum(stake => stake.weight.units) }
+pub spec fn floors(stakes: [Stake]) -> Int { stakes.sum(stake => stake.floor.units) }
+pub spec fn weights(stakes: [Stake]) -> Int { stakes.sum(stake => stake.weight.units) }
 
 // Whether a stake got a better rate than another, for a reason other than its floor or rounding.
 spec fn is_favored(stake: Stake, share: Money, other: Stake, other_share: Money) -> Bool {
@@ -18,7 +18,7 @@ spec fn is_favored(stake: Stake, share: Money, other: Stake, other_share: Money)
 // at the floor, and the others divide what's left in proportion. Odd cents go to the shares that
 // lost the most by rounding, and then to the earliest.
 pub fn spread(total: Amount, stakes: [Stake]) -> List<Money> {
-  proved require floors(stakes) <= total.units and weights(stakes) > 0
+  proved require floors(stakes) <= total.units and (total == 0 or weights(stakes) > 0)
 
   claim result.size == stakes.size
   claim result.sum(share => share.units) == total.units
@@ -26,6 +26,8 @@ pub fn spread(total: Amount, stakes: [Stake]) -> List<Money> {
   claim every i in 0..stakes.size {
     every j in 0..stakes.size { not is_favored(stakes[i], result[i], stakes[j], result[j]) }
   }
+
+  if total == 0 { return List.filled(stakes.size, Money(0)) }
 
   pool = hold_floors(total, stakes)
   var shares = pool.left.split_by_weights(pool.open.map(stake => stake.weight.units))
