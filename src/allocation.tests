@@ -123,3 +123,14 @@ test "a free deal can be all one bundle that's usually as good as free" {
   past.sell([("software", 1_000_000), ("support", 1_000_000)], [0.01, 0.01, 0.01])
   expect revenues(book_of(past), 0, [item("software", 1), item("support", 1)]) == [0, 0]
 }
+
+test "a token unit of support doesn't pull the discount onto software" {
+  lines = [item("software", 10), item("support", 1), item("training", 6)]
+  expect revenues(book_of(bundle_past()), 1188, lines) == [900, 18, 270]
+}
+
+test "a bundle in an unusual mix doesn't block one that it overlaps" {
+  var past = bundle_past()
+  past.sell([("support", 100), ("training", 1)], [1000, 1000, 1000, 1000])
+  expect revenues(book_of(past), 1260, renewal()) == [800, 160, 300]
+}

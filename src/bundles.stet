@@ -1,7 +1,7 @@
 // Finds the sets of products that were sold together, and whether each has a usual discount.
 import json { Json }
 import ./history { BadSale, Sale }
-import ./money { Percent, TooLarge }
+import ./money { Amount, Percent, TooLarge }
 import ./policy { BundleRules, Name, Policy }
 import ./ranges { NormalPrices, ValueRange }
 
@@ -12,10 +12,31 @@ pub data Bundle is Json {
   usual_discount: Percent,  // The median of its discounted sales, or 0 if there were none.
   agreeing_sales: Size,     // How many of those were close to the median.
   is_supported: Bool,       // Whether that's enough to confine a discount to it.
+  mix: List<Band>,          // Each product's part of the value of the agreeing sales, if any.
+}
+
+pub data Band { low: Percent, high: Percent }
+
+// Whether the bundle was sold in about these proportions, given a value for each of its products.
+// Without this test, one token unit of a product would pull a bundle's discount onto another.
+pub fn Bundle.has_usual_mix(self, values: [Amount], tolerance: Percent) -> Bool {
+  require values.size == @mix.size
+
+  for i, part in mix_of(values) {
+    if not (@mix[i].low - tolerance <= part <= @mix[i].high + tolerance) { return false }
+  }
+
+  true
+}
+
+fn mix_of(values: [Amount]) -> List<Percent> {
+  whole = values.sum()
+  values.map(value => money.as_percent(value, whole))
 }
 
 // A past sale of a bundle, set against its products' normal prices.
-type Observation { discount: Percent? }
+type Observation = full_price | discounted(Discounted)
+type Discounted { discount: Percent, mix: List<Percent> }
 
 // Returns them in order of their products' names. It leaves out a bundle that has a product with no
 // normal price, since its discount can't be measured.
@@ -41,27 +62,42 @@ fn observe(sale: Sale, prices: NormalPrices) -> Observation? {
   }
 
   // A total that the products could normally fetch on their own is no discount for bundling them.
-  if sale.total >= money.add_amounts(normals.map(normal => normal.low)) {
-    return Observation { discount: none }
-  }
+  if sale.total >= money.add_amounts(normals.map(normal => normal.low)) { return :full_price }
 
-  value = money.add_amounts(normals.map(normal => normal.median))
-  Observation { discount: money.as_percent(value - sale.total, value) }
+  values = normals.map(normal => normal.median)
+  whole = money.add_amounts(values)
+  :discounted(Discounted {
+    discount: money.as_percent(whole - sale.total, whole),
+    mix: mix_of(values),
+  })
 }
 
 fn judge(products: [Name], observations: [Observation], rules: BundleRules) -> Bundle {
-  discounts = observations.filter_map(seen => seen.discount).sorted()
-  usual_discount = if discounts.is_empty() { 0 } else { money.median(discounts) }
-  agreeing =
-    discounts.count(discount => (discount - usual_discount).abs() <= rules.discount_tolerance)
+  discounted = observations.filter_map(seen => if seen is :discounted(sale) { sale } else { none })
+  discounts = discounted.map(sale => sale.discount).sorted()
+  usual = if discounts.is_empty() { 0 } else { money.median(discounts) }
+  agreeing = discounted.filter(sale => (sale.discount - usual).abs() <= rules.discount_tolerance)
 
   Bundle {
     products,
     sales: observations.size,
-    usual_discount,
-    agreeing_sales: agreeing,
-    is_supported: is_enough(agreeing, observations.size, rules),
+    usual_discount: usual,
+    agreeing_sales: agreeing.size,
+    is_supported: is_enough(agreeing.size, observations.size, rules),
+    mix: bands_of(agreeing),
   }
+}
+
+fn bands_of(sales: [Discounted]) -> List<Band> {
+  first = sales.first() else return []
+  var bands = first.mix.map(part => Band { low: part, high: part })
+  for sale in sales {
+    for i, part in sale.mix {
+      bands[i] = Band { low: min(bands[i].low, part), high: max(bands[i].high, part) }
+    }
+  }
+
+  bands
 }
 
 fn is_enough(agreeing: Size, sales: Size, rules: BundleRules) -> Bool {

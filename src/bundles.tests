@@ -21,6 +21,7 @@ test "a bundle that regularly sells at one discount is supported" {
     usual_discount: 20,
     agreeing_sales: 3,
     is_supported: true,
+    mix: [Band { low: 83.333333, high: 83.333333 }, Band { low: 16.666667, high: 16.666667 }],
   }
 }
 
@@ -59,4 +60,18 @@ test "a sale that's worth too much at normal prices is refused" {
   var past = standalone_past()
   past.sell([("software", 1_000_000_000_000), ("support", 1)], [1])
   expect bundles_in(past) fails BadSale.too_large("S13")
+}
+
+test "the usual mix spans the agreeing sales, and no others" {
+  var past = standalone_past()
+  past.sell([("software", 1), ("support", 5)], [160, 160])
+  past.sell([("software", 3), ("support", 10)], [400])
+  past.sell([("software", 9), ("support", 5)], [100])
+
+  bundle = bundles_in(past)[0]
+  expect bundle.mix == [Band { low: 50, high: 60 }, Band { low: 40, high: 50 }]
+  expect bundle.has_usual_mix([70, 30], tolerance: 10)
+    and bundle.has_usual_mix([40, 60], tolerance: 10)
+  expect not bundle.has_usual_mix([70.01, 29.99], tolerance: 10)
+  expect not bundle.has_usual_mix([39.99, 60.01], tolerance: 10)
 }

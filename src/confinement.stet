@@ -1,7 +1,7 @@
 // Decides how much of a deal's discount belongs to the bundles in it.
 import json { Json }
 import ./bundles { Bundle }
-import ./money { Amount, Money }
+import ./money { Amount, Money, Percent }
 import ./policy { Name }
 import ./price_book { PriceBook }
 import ./spread { Stake, floors, weights }
@@ -13,7 +13,7 @@ pub data Confinement {
 }
 
 pub data Ruling is Json { bundle: Bundle, verdict: Verdict, confined: Amount = 0 }
-pub type Verdict = applies | overlaps
+pub type Verdict = applies | unusual_mix | overlaps
 
 // A supported bundle, with each of its products' position in the deal and stake in the bundle.
 type Candidate { bundle: Bundle, members: List<Size>, stakes: List<Stake> }
@@ -48,7 +48,7 @@ pub fn confine(book: PriceBook, products: [Valued], deal_discount: Amount) -> Co
     }
   }
 
-  verdicts = verdicts_on(candidates, products)
+  verdicts = verdicts_on(candidates, products.size, book.policy.bundles.mix_tolerance)
   wanted: List<Amount> = List.filled_by(candidates.size, at => {
     if verdicts[at] is :applies { candidates[at].usual_discount() } else { 0 }
   })
@@ -86,17 +86,27 @@ fn candidate_in(products: [Valued], bundle: Bundle) -> Candidate? {
 
 // A product bears one bundle's discount at most. So a bundle applies only if it has more agreeing
 // sales than each one that it overlaps. In a tie the history doesn't choose, and neither applies.
-fn verdicts_on(candidates: [Candidate], products: [Valued]) -> List<Verdict> {
-  var evidence = List.filled(products.size, List<Size>())
+fn verdicts_on(
+  candidates: [Candidate],
+  product_count: Size,
+  mix_tolerance: Percent,
+) -> List<Verdict> {
+  var evidence = List.filled(product_count, List<Size>())
   for candidate in candidates {
+    if not candidate.has_usual_mix(mix_tolerance) { continue }
     for at in candidate.members { evidence[at].push(candidate.bundle.agreeing_sales) }
   }
 
   candidates.map(candidate => {
+    if not candidate.has_usual_mix(mix_tolerance) { return Verdict.unusual_mix }
     own = candidate.bundle.agreeing_sales
     is_strongest = candidate.members.all(at => evidence[at].count(sales => sales >= own) == 1)
     if is_strongest { Verdict.applies } else { Verdict.overlaps }
   })
+}
+
+fn Candidate.has_usual_mix(self, tolerance: Percent) -> Bool {
+  @bundle.has_usual_mix(@stakes.map(stake => stake.weight), tolerance)
 }
 
 // A floor that's above a product's value is the whole deal's to pay for, and not just its bundle's.

@@ -29,6 +29,7 @@ pub data BundleRules {
   min_sales: SaleCount = 5,         // This many of a bundle's sales have to agree on its discount,
   agreeing_percent: Percent = 75,   // and they have to be this much of all its sales.
   discount_tolerance: Percent = 5,  // A sale agrees if it's within these points of the median.
+  mix_tolerance: Percent = 10,      // A deal's mix may be these points outside the agreeing sales'.
 }
 
 pub data Product {
