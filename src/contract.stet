@@ -1,6 +1,6 @@
 // A contract as it was quoted, and the deal that remains once the quote is set aside.
 import json { Json }
-import ./money { Amount, Money, Quantity }
+import ./money { Amount, Quantity }
 import ./policy { Name }
 
 pub data Contract is Json {
@@ -22,8 +22,6 @@ pub data Line {
   discount: Amount = 0,  // It may exceed the amount, if the line carries the whole deal's discount.
   third_party_cost: Amount = 0,
 }
-
-pub fn Line.quoted(self) -> Money { @amount - @discount }
 
 // All that an allocation may depend on. It has no quoted amount or discount, so no team can gain by
 // how the quote is written.

@@ -1,0 +1,156 @@
+// The library's answer for a contract: each product's revenue, and why that differs from the quote.
+// The quote comes back only here, after the allocation has been made without it.
+import format
+import json { Json }
+import ./allocation { Outcome, Review, Share, allocate }
+import ./confinement { Ruling }
+import ./contract { Contract, Line }
+import ./money { Amount, Money }
+import ./policy { Name }
+import ./price_book { PriceBook }
+import ./ranges { ValueRange }
+import ./valuation { Valued }
+
+pub data Statement is Json { contract: Name, price: Amount, finding: Finding }
+
+pub type Finding = allocated(Revenues) | needs_review(Review)
+
+pub data Revenues {
+  products: List<ProductRevenue>,
+  teams: List<TeamRevenue>,
+  bundles: List<Ruling>,
+}
+
+pub data TeamRevenue { team: Name, revenue: Money }
+
+pub data ProductRevenue {
+  valued: format.Flat<Valued>,
+  quoted: Money,  // This is after its lines' discounts, and before one at the foot of the quote.
+  quote_is: Standing,
+  adjustments: List<Adjustment>,  // These lead from the quote to the revenue.
+  revenue: Money,
+}
+
+pub type Standing = below_range | within_range | above_range
+
+pub data Adjustment { reason: Reason, amount: Money }
+
+pub table Reason   | description: Str {
+  quoted_discount  | "the discount on its quoted lines is set aside"
+  standalone_value | "it's valued at its standalone price"
+  bundle_discount  | "its part of a bundle's discount"
+  general_discount | "its part of the general discount"
+  general_premium  | "its part of the price above standalone value"
+  own_floor        | "it's raised to its floor"
+  other_floors     | "other products are raised to their floors"
+}
+
+// Whether the finding passes on the outcome unchanged.
+spec fn Finding.reports(self, outcome: Outcome) -> Bool {
+  match outcome {
+    :needs_review(review) => self is :needs_review(shown) and shown == review
+    :allocated(allocation) => self is :allocated(revenues)
+      and revenues.products.size == allocation.shares.size
+      and every i, share in allocation.shares {
+        revenues.products[i].valued.value == share.valued
+          and revenues.products[i].revenue == share.revenue
+      }
+  }
+}
+
+pub fn Statement.new(book: PriceBook, contract: Contract) -> Statement {
+  claim result.finding.reports(allocate(book, contract.deal()))
+
+  // The products' revenues add up to the price, and so do the teams'.
+  claim if result.finding is :allocated(revenues) {
+    revenues.products.sum(product => product.revenue.units) == contract.price.units
+      and revenues.teams.sum(team => team.revenue.units) == contract.price.units
+  }
+
+  claim if result.finding is :allocated(revenues) {
+    every product in revenues.products { product.is_explained() }
+  }
+
+  finding: Finding = match allocate(book, contract.deal()) {
+    :needs_review(review) => :needs_review(review)
+    :allocated(allocation) => {
+      lines = contract.lines.group_by(line => line.product)
+      products = allocation.shares.map(share => {
+        explain(share, lines.get(share.valued.product) else panic("each share comes from a line"))
+      })
+
+      :allocated(Revenues { products, teams: by_team(products), bundles: allocation.bundles })
+    }
+  }
+
+  Statement { contract: contract.id, price: contract.price, finding }
+}
+
+// Whether the reasons account for every cent between the quote and the revenue.
+spec fn ProductRevenue.is_explained(self) -> Bool {
+  @quoted.units + @adjustments.sum(step => step.amount.units) == @revenue.units
+}
+
+fn explain(share: Share, lines: [Line]) -> ProductRevenue {
+  claim result.valued.value == share.valued and result.revenue == share.revenue
+  claim result.is_explained()
+
+  amount = lines.sum(line => line.amount)
+  discount = lines.sum(line => line.discount)
+  value = share.valued.standalone.median
+  general = share.before_floors - (value - share.bundle_discount)
+  steps: List<Adjustment> = [
+    Adjustment { reason: :quoted_discount, amount: discount },
+    Adjustment { reason: :standalone_value, amount: value - amount },
+    Adjustment { reason: :bundle_discount, amount: -share.bundle_discount },
+    Adjustment {
+      reason: if general > 0 { :general_premium } else { :general_discount },
+      amount: general,
+    },
+    Adjustment {
+      reason: if share.before_floors < share.valued.floor { :own_floor } else { :other_floors },
+      amount: share.revenue - share.before_floors,
+    },
+  ]
+
+  ProductRevenue {
+    valued: format.Flat(share.valued),
+    quoted: amount - discount,
+    quote_is: standing(amount - discount, share.valued.standalone),
+    adjustments: steps.filter(step => step.amount != 0),
+    revenue: share.revenue,
+  }
+}
+
+fn standing(quoted: Money, range: ValueRange) -> Standing {
+  if quoted < range.low { return :below_range }
+  if quoted > range.high { :above_range } else { :within_range }
+}
+
+fn by_team(products: [ProductRevenue]) -> List<TeamRevenue> {
+  claim result.sum(team => team.revenue.units) == products.sum(product => product.revenue.units)
+
+  groups = products.group_by(product => product.valued.value.team)
+  proof sum_by_groups(
+    products,
+    product => product.valued.value.team,
+    groups,
+    product => product.revenue.units,
+  )
+  groups
+    .map((team, owned) => TeamRevenue { team, revenue: owned.sum(product => product.revenue) })
+    .sorted_by(total => total.team[..])
+}
+
+// Two contracts that sell the same things for the same price get the same allocation, or the same
+// flag, wherever their quotes put the discount.
+pub proof fn relabeling_changes_nothing(book: PriceBook, original: Contract, relabeled: Contract) {
+  require relabeled.price == original.price and relabeled.lines.size == original.lines.size
+  require every i, line in original.lines {
+    relabeled.lines[i].product == line.product
+      and relabeled.lines[i].quantity == line.quantity
+      and relabeled.lines[i].third_party_cost == line.third_party_cost
+  }
+
+  claim allocate(book, relabeled.deal()) == allocate(book, original.deal())
+}

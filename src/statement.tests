@@ -1,0 +1,54 @@
+import ./samples { sample_policy, standalone_past }
+
+fn revenues_of(contract: Contract) -> Revenues {
+  var past = standalone_past()
+  past.sell([("software", 1), ("support", 1)], [96, 96, 96])
+  statement = Statement(PriceBook(sample_policy(), past.sales()), contract)
+  :allocated(revenues) = statement.finding else panic("the contract shouldn't be flagged")
+  revenues
+}
+
+fn ProductRevenue.story(self) -> Text {
+  steps = @adjustments.map(step => "{step.reason} {step.amount}").join(", ")
+  "{@quoted} {@quote_is}: {steps} = {@revenue}"
+}
+
+test "each step from the quote to the revenue is given" {
+  revenues = revenues_of(Contract {
+    id: "R1",
+    price: 1134,
+    lines: [
+      Line { product: "software", quantity: 10, amount: 1100 },
+      Line { product: "support", quantity: 10, amount: 190 },
+      Line { product: "training", quantity: 6, amount: 300, discount: 456, third_party_cost: 294 },
+    ],
+  })
+
+  expect revenues.products.map(product => product.story()) == [
+    "1100.00 above_range: standalone_value -100.00, bundle_discount -200.00, "
+      + "general_discount -80.00, other_floors -20.00 = 700.00",
+    "190.00 within_range: standalone_value 10.00, bundle_discount -40.00, "
+      + "general_discount -16.00, other_floors -4.00 = 140.00",
+    "-156.00 below_range: quoted_discount 456.00, general_discount -30.00, own_floor 24.00 = 294.00",
+  ]
+}
+
+test "a product's lines are added up, and so are a team's products" {
+  revenues = revenues_of(Contract {
+    id: "R1",
+    price: 253,
+    discount: 7,
+    lines: [
+      Line { product: "software", quantity: 1, amount: 100, discount: 10 },
+      Line { product: "hosting", quantity: 1, amount: 10 },
+      Line { product: "support", quantity: 1, amount: 40 },
+      Line { product: "software", quantity: 1, amount: 125, discount: 5 },
+    ],
+  })
+
+  expect revenues.products[1].story()
+    == "210.00 within_range: quoted_discount 15.00, standalone_value -25.00, "
+      + "general_premium 20.00 = 220.00"
+  expect revenues.teams
+    == [TeamRevenue { team: "Care", revenue: 22 }, TeamRevenue { team: "Platform", revenue: 231 }]
+}
