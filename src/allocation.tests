@@ -1,4 +1,7 @@
 import ./contract { Line }
+import ./model { ModelBundle, ModelProduct, model_revenues }
+import ./money { Points }
+import ./policy { Product }
 import ./samples { Past, deal_of, item, sample_policy, standalone_past }
 
 fn plain_book() -> PriceBook { PriceBook(sample_policy(), standalone_past().sales()) }
@@ -133,4 +136,76 @@ test "a bundle in an unusual mix doesn't block one that it overlaps" {
   var past = bundle_past()
   past.sell([("support", 100), ("training", 1)], [1000, 1000, 1000, 1000])
   expect revenues(book_of(past), 1260, renewal()) == [800, 160, 300]
+}
+
+const names: List<Text> = ["hosting", "software", "support", "training"]
+const unit_dollars = [10, 100, 20, 50]
+
+type Units = Int where 1 <= it <= 9
+type WholePercent = Int where 0 <= it <= 100
+type PerMille = Int where 0 <= it <= 1200
+type DrawnProduct { units: Units, cost: PerMille?, floor_percent: WholePercent }
+
+// It's sold `2 + more_sales` times, in the deal's own quantities.
+type DrawnBundle { members: Members, percent_off: PercentOff, more_sales: MoreSales }
+type PercentOff = Int where 6 <= it <= 99
+type MoreSales = Int where 0 <= it <= 3
+
+table Members | positions: [Int] {
+  first_two   | [0, 1]
+  middle_two  | [1, 2]
+  last_two    | [2, 3]
+  last_three  | [1, 2, 3]
+  everything  | [0, 1, 2, 3]
+}
+
+test "allocations match a plain model" (
+  drawn: [DrawnProduct; 4],
+  drawn_bundles: List<DrawnBundle>,
+  price_per_mille: PerMille,
+) {
+  var policy = sample_policy(), lines = List<Line>(), products = List<ModelProduct>()
+  var value_cents = List<Int>(), floor_cents = 0
+  for at, product in drawn {
+    value = unit_dollars[at] * product.units * 100
+    cost = value * (product.cost else 0) / 1000
+    floor = max(cost, (value * 95 * product.floor_percent).ceil_div(10_000))
+    policy.products[names[at]] = Product {
+      team: "Any",
+      floor_percent: Points(product.floor_percent),
+    }
+
+    lines.push(item(names[at], product.units, Money.units(cost)))
+    products.push(ModelProduct { value: F64(value) / 100.0, floor: F64(floor) / 100.0 })
+    value_cents.push(value)
+    floor_cents += floor
+  }
+
+  var past = standalone_past(), supported = List<ModelBundle>()
+  for members in Members.all {
+    bundle = drawn_bundles.first_where(each => each.members == members) else continue
+    sales = 2 + bundle.more_sales
+    total = members.positions.sum(at => value_cents[at]) * (100 - bundle.percent_off) / 100
+    for _ in 0..sales {
+      past.sell(members.positions.map(at => (names[at][..], drawn[at].units)), [Money.units(total)])
+    }
+
+    if sales >= 3 {
+      supported.push(ModelBundle {
+        members: members.positions,
+        rate: F64(bundle.percent_off) / 100.0,
+        sales,
+      })
+    }
+  }
+
+  price = Money.units(value_cents.sum() * price_per_mille / 1000)
+  found = revenues(PriceBook(policy, past.sales()), price, lines.reversed())
+  expect (found is none) == (price.units < floor_cents)
+  if found is some(amounts) {
+    // The library rounds to the cent in up to four steps, and the model never does.
+    for at, exact in model_revenues(F64(price), products, supported) {
+      expect (F64(amounts[at]) - exact).abs() < 0.04
+    }
+  }
 }
