@@ -11,7 +11,12 @@ import ./price_book { PriceBook }
 import ./ranges { ValueRange }
 import ./valuation { Valued }
 
-pub data Statement is Json { contract: Name, price: Amount, finding: Finding }
+pub data Statement is Json {
+  contract: Name,
+  price: Amount,
+  discount_at_foot: Amount,  // The products' quotes add up to this much more than the price.
+  finding: Finding,
+}
 
 pub type Finding = allocated(Revenues) | needs_review(Review)
 
@@ -83,7 +88,12 @@ pub fn Statement.new(book: PriceBook, contract: Contract) -> Statement {
     }
   }
 
-  Statement { contract: contract.id, price: contract.price, finding }
+  Statement {
+    contract: contract.id,
+    price: contract.price,
+    discount_at_foot: contract.discount,
+    finding,
+  }
 }
 
 // Whether the reasons account for every cent between the quote and the revenue.

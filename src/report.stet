@@ -1,0 +1,91 @@
+// Lays out the library's answers as text for people to read.
+import printf
+import unicode
+import ./allocation { Review }
+import ./bundles { Bundle }
+import ./confinement { Ruling }
+import ./money { Money, Percent, TooLarge }
+import ./statement { ProductRevenue, Revenues, Standing, Statement }
+
+pub fn statement_text(statement: Statement) -> Text {
+  var heading = "Contract {statement.contract}, price {amount(statement.price)}"
+  if statement.discount_at_foot > 0 {
+    heading += " after {amount(statement.discount_at_foot)} off the quote's total"
+  }
+
+  match statement.finding {
+    :allocated(revenues) => line(heading) + revenues_text(revenues)
+    :needs_review(review) => line("{heading}: NEEDS REVIEW") + review_text(review)
+  }
+}
+
+fn revenues_text(revenues: Revenues) -> Text {
+  var rows = List<List<Text>>()
+  for product in revenues.products { rows.append(product_rows(product)) }
+  rows.append([[], ["Revenue by team"]])
+  for total in revenues.teams { rows.push(["  {total.team}", amount(total.revenue)]) }
+
+  rulings = revenues.bundles.map(ruling => line(ruling_text(ruling)))
+  rulings.join("") + unicode.format_table(rows, [:left, :right])
+}
+
+fn product_rows(product: ProductRevenue) -> List<List<Text>> {
+  valued = product.valued.value
+  kind = if valued.source is :estimate { "estimated" } else { "normal" }
+  range = "{kind} range, {amount(valued.standalone.low)} to {amount(valued.standalone.high)}"
+
+  var rows: List<List<Text>> = [
+    [],
+    ["{valued.product} x {valued.quantity} ({valued.team})"],
+    ["  quoted {preposition(product.quote_is)} its {range}", amount(product.quoted)],
+  ]
+
+  for step in product.adjustments {
+    sign = if step.amount > 0 { "+" } else { "" }
+    rows.push(["  {step.reason.description}", "{sign}{amount(step.amount)}"])
+  }
+
+  rows.push(["  revenue", amount(product.revenue)])
+  rows
+}
+
+table preposition(standing: Standing) -> Str {
+  :below_range  => "below"
+  :within_range => "within"
+  :above_range  => "above"
+}
+
+fn ruling_text(ruling: Ruling) -> Text {
+  verdict = match ruling.verdict {
+    :applies => "and bears {amount(ruling.confined)} of the discount"
+    :unusual_mix => "but not in this mix of quantities"
+    :overlaps => "but overlaps a bundle with at least as much evidence"
+  }
+
+  "{bundle_name(ruling.bundle)} usually sells at {percent(ruling.bundle.usual_discount)} off, {verdict}."
+}
+
+fn review_text(review: Review) -> Text {
+  match review {
+    :too_large => line("It can't be valued, since {TooLarge {}}.")
+    :no_normal_price(unpriced) =>
+      line("There's no normal price for {unpriced.products.join(", ")}.")
+    :below_floors(shortfall) => {
+      var rows: List<List<Text>> = [[], ["product", "third-party cost", "floor"]]
+      for valued in shortfall.products {
+        rows.push([valued.product, amount(valued.third_party_cost), amount(valued.floor)])
+      }
+
+      line(
+        "It's {amount(shortfall.short_by)} short of its floors, which come to {amount(shortfall.floors)}."
+      ) + unicode.format_table(rows, [:left, :right, :right])
+    }
+  }
+}
+
+// Names come from files, so their control characters mustn't reach a terminal.
+fn line(text: Str) -> Text { "{printf.replace_control_chars(text)}\n" }
+
+fn bundle_name(bundle: Bundle) -> Text { bundle.products.join(" + ") }
+fn amount(value: Money) -> Text { value.text().with_commas() }
+fn percent(value: Percent) -> Text { "{value.text().without_trailing_zeros()}%" }
