@@ -12,6 +12,7 @@ import ./statement { Statement }
 // Divides the price of a bundled renewal among its products.
 type Command =
   | allocate(contracts: cli.File, Options)  // report each product's revenue
+  | prices(Options)                         // list the normal ranges and the bundles
 
 data Options {
   policy: cli.File,  // the allocation policy, in JSON
@@ -52,9 +53,15 @@ fn allocate(file: cli.File, options: Options) -> Exit {
   if statements.any(each => each.finding is :needs_review(_)) { :needs_review } else { :done }
 }
 
+fn prices(options: Options) -> Exit {
+  io.write_stdout(report.price_book_text(read_book(options)))
+  :done
+}
+
 fn run(command: Command) -> Exit {
   match command {
     :allocate(contracts, options) => allocate(contracts, options)
+    :prices(options) => prices(options)
   }
 }
 

@@ -5,10 +5,15 @@ const policy_file: Str = embed "../examples/policy.json"
 const sales_file: Str = embed "../examples/sales.csv"
 const contracts_file: Str = embed "../examples/contracts.json"
 const allocate_output: Str = embed "../examples/allocate.txt"
+const prices_output: Str = embed "../examples/prices.txt"
 
 fn with_examples(scene: fn()) {
-  files = [("policy", policy_file), ("sales", sales_file), ("contracts", contracts_file)]
-  scenarios.run(main, autostart: false, files: files.map(x => (x.0, x.1.bytes)), scene)
+  files = [
+    ("policy", policy_file.bytes),
+    ("sales", sales_file.bytes),
+    ("contracts", contracts_file.bytes),
+  ]
+  scenarios.run(main, autostart: false, files: files, scene)
 }
 
 fn renewal(arguments: Str) -> CommandResult {
@@ -75,5 +80,19 @@ test "bad input is refused, with its file and place" with scenarios {
 
     write_file("policy", policy_file.replace("2026-12-31", "2025-12-31"))
     expect renewal("allocate contracts") == refusal(`policy: "period": ends before it starts`)
+  })
+}
+
+test "prices lists the ranges and the bundles" with scenarios {
+  with_examples(() => {
+    expect renewal("prices") == CommandResult { stdout: prices_output }
+
+    write_file("sales", "sale,date,product,quantity,amount\n")
+    expect renewal("prices").stdout.lines() == [
+      "product        low    median      high  based on",
+      "software         -         -         -  too few sales, and no estimate",
+      "support          -         -         -  too few sales, and no estimate",
+      "training  1,800.00  2,000.00  2,200.00  the policy's estimate",
+    ]
   })
 }

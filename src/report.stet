@@ -4,7 +4,8 @@ import unicode
 import ./allocation { Review }
 import ./bundles { Bundle }
 import ./confinement { Ruling }
-import ./money { Money, Percent, TooLarge }
+import ./money { Money, Percent, TooLarge, UnitPrice }
+import ./price_book { PriceBook }
 import ./statement { ProductRevenue, Revenues, Standing, Statement }
 
 pub fn statement_text(statement: Statement) -> Text {
@@ -83,9 +84,57 @@ fn review_text(review: Review) -> Text {
   }
 }
 
+pub fn price_book_text(book: PriceBook) -> Text {
+  sold_together = book.supported + book.unsupported
+  if sold_together.is_empty() { return ranges_text(book) }
+  "{ranges_text(book)}\n{bundles_text(sold_together)}"
+}
+
+fn ranges_text(book: PriceBook) -> Text {
+  var rows: List<List<Text>> = [["product", "low", "median", "high", "based on"]]
+  for name, _ in book.policy.products {
+    price = book.prices.get(name) else {
+      rows.push([name, "-", "-", "-", "too few sales, and no estimate"])
+      continue
+    }
+
+    range = price.range
+    source: Text = match price.source {
+      :history => price.sales.with_noun("sale", "sales")
+      :estimate => "the policy's estimate"
+    }
+
+    rows.push([name, per_unit(range.low), per_unit(range.median), per_unit(range.high), source])
+  }
+
+  unicode.format_table(rows, [:left, :right, :right, :right])
+}
+
+fn bundles_text(sold_together: [Bundle]) -> Text {
+  var rows: List<List<Text>> = [["bundle", "usual discount", "agreeing sales", "supported"]]
+  for bundle in sold_together {
+    rows.push([
+      bundle_name(bundle),
+      percent(bundle.usual_discount),
+      "{bundle.agreeing_sales} of {bundle.sales}",
+      if bundle.is_supported { "yes" } else { "no" },
+    ])
+  }
+
+  unicode.format_table(rows, [:left, :right, :right])
+}
+
 // Names come from files, so their control characters mustn't reach a terminal.
 fn line(text: Str) -> Text { "{printf.replace_control_chars(text)}\n" }
 
 fn bundle_name(bundle: Bundle) -> Text { bundle.products.join(" + ") }
 fn amount(value: Money) -> Text { value.text().with_commas() }
 fn percent(value: Percent) -> Text { "{value.text().without_trailing_zeros()}%" }
+
+// Shows more than two decimal places only if they're needed.
+fn per_unit(price: UnitPrice) -> Text {
+  if price % 0.01 == 0 and Money.from_decimal(price, :down) is some(exact) { return amount(exact) }
+  price.text().without_trailing_zeros().with_commas()
+}
+
+expect per_unit(1200.5) == "1,200.50" and per_unit(0.0004) == "0.0004"
