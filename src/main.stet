@@ -1,6 +1,7 @@
 // The command that drives the library. It's the only module that reads files or prints.
 import cli
 import io
+import json
 import system
 import ./contract { read_contracts }
 import ./history { read_sales }
@@ -17,6 +18,7 @@ type Command =
 data Options {
   policy: cli.File,  // the allocation policy, in JSON
   sales: cli.File,   // past sales, in CSV
+  json: Bool,        // print JSON, for another program
 }
 
 Command is cli.Cli
@@ -49,12 +51,20 @@ fn allocate(file: cli.File, options: Options) -> Exit {
   contracts = read_contracts(text) catch e { fail bad_input(file, "{e}") }
   statements = contracts.map(each => Statement(book, each))
 
-  io.write_stdout(statements.map(report.statement_text).join("\n"))
+  io.write_stdout(
+    if options.json {
+      "{json.encode(statements)}\n"
+    } else {
+      statements.map(report.statement_text).join("\n")
+    }
+  )
+
   if statements.any(each => each.finding is :needs_review(_)) { :needs_review } else { :done }
 }
 
 fn prices(options: Options) -> Exit {
-  io.write_stdout(report.price_book_text(read_book(options)))
+  book = read_book(options)
+  io.write_stdout(if options.json { "{book.to_json()}\n" } else { report.price_book_text(book) })
   :done
 }
 

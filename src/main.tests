@@ -1,4 +1,5 @@
 // These tests run the real main on a simulated machine.
+import json
 import server/scenarios { CommandResult, run_command, write_file }
 
 const policy_file: Str = embed "../examples/policy.json"
@@ -94,5 +95,23 @@ test "prices lists the ranges and the bundles" with scenarios {
       "support          -         -         -  too few sales, and no estimate",
       "training  1,800.00  2,000.00  2,200.00  the policy's estimate",
     ]
+  })
+}
+
+test "either command can print JSON" with scenarios {
+  with_examples(() => {
+    statements = json.parse(renewal("allocate contracts --json").stdout)
+    training = statements.root().item(0).at("finding").at("allocated").at("products").item(2)
+    expect training.at("product").text() == "training"
+    expect training.at("revenue").json() == "28200.00"
+    expect training.at("adjustments").item(2).json() == `{"reason":"own_floor","amount":1200.00}`
+
+    review = statements.root().item(1).at("finding").at("needs_review")
+    expect review.at("reason").text() == "below_floors"
+      and review.at("short_by").json() == "2900.00"
+
+    book = json.parse(renewal("prices --json").stdout)
+    expect book.at("prices").at("support").at("range").at("low").json() == "190.000000"
+    expect book.at("bundles").item(0).at("is_supported").bool()
   })
 }

@@ -1,4 +1,5 @@
 // All that's learned from past sales. Build it once, and use it for every contract.
+import json
 import ./bundles { Bundle }
 import ./history { Sale }
 import ./policy { Policy }
@@ -21,4 +22,9 @@ pub fn PriceBook.new(take policy: Policy, sales: [Sale]) -> PriceBook {
     supported: found.filter(bundle => bundle.is_supported),
     unsupported: found.filter(bundle => not bundle.is_supported),
   }
+}
+
+// A book can be written but not read, so that every one comes from real sales.
+pub fn PriceBook.to_json(self) -> Text {
+  json.object().put("prices", @prices).put("bundles", @supported + @unsupported).finish()
 }
