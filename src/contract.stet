@@ -1,6 +1,6 @@
 // A contract as it was quoted, and the deal that remains once the quote is set aside.
 import json { Json }
-import ./money { Amount, Quantity }
+import ./money { Amount, Quantity, max_amount }
 import ./policy { Name }
 
 pub data Contract is Json {
@@ -12,7 +12,9 @@ pub data Contract is Json {
   where price.units + discount.units == lines.sum(line => line.amount.units - line.discount.units),
     "its price must equal its lines' amounts less all its discounts"
 
-pub type Lines = List<Line> where not it.is_empty(), "can't be empty"
+pub type Lines = List<Line>
+  where not it.is_empty(), "can't be empty",
+    it.sum(line => line.amount.units) <= max_amount.units, "add up to more than a trillion"
 
 // Its amounts are for the whole quantity. A product may be on several lines.
 pub data Line {

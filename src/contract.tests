@@ -29,3 +29,10 @@ test "a contract that makes no sense is refused" {
 test "a contract can't be counted twice" {
   expect read_contracts("[{renewal}, {renewal}]") fails RepeatedContract { id: "R1" }
 }
+
+test "quoted amounts can't add up to too much, even if their discounts cancel them" {
+  line = `{"product": "a", "quantity": 1, "amount": 1000000000000, "discount": 1000000000000}`
+  start = `[{"id": "R1", "price": 0, "lines": [`
+  expect read_contracts("{start}{line}]}]").size == 1
+  expect read_contracts("{start}{line}, {line}]}]") fails json.Error { path: "[0].lines", .. }
+}

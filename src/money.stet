@@ -3,9 +3,11 @@
 // An amount of money or a difference between two, so it may be negative.
 pub type Money = Decimal(2)
 
-// A price or a cost. A trillion is the largest power of ten that a unit price, with its six decimal
-// places, can hold in 64 bits.
-pub type Amount = Money where 0 <= it <= 1_000_000_000_000
+// This is the largest power of ten that a unit price, with its six places, can hold in 64 bits.
+pub const max_amount: Money = 1_000_000_000_000
+
+// A price or a cost.
+pub type Amount = Money where 0 <= it <= max_amount
 
 // The price of one unit, such as a seat or an hour, which may be a fraction of a cent.
 pub type PerUnit = Decimal(6)

@@ -1,4 +1,7 @@
-import ./samples { sample_policy, standalone_past }
+import ./history { BadSale }
+import ./money { Quantity }
+import ./policy { BundleRules }
+import ./samples { Past, item, sample_policy, standalone_past }
 
 fn revenues_of(contract: Contract) -> Revenues {
   var past = standalone_past()
@@ -51,4 +54,43 @@ test "a product's lines are added up, and so are a team's products" {
       + "general_premium 20.00 = 220.00"
   expect revenues.teams
     == [TeamRevenue { team: "Care", revenue: 22 }, TeamRevenue { team: "Platform", revenue: 231 }]
+}
+
+type Good = hosting | software | support
+type DrawnSale { goods: List<(Good, Quantity)>, total: Amount }
+type DrawnLine { good: Good, quantity: Quantity, cost: Amount? }
+
+// Amounts and quantities are drawn from their whole ranges, to look for overflow too.
+test "whatever the history, neither the discount's line nor the lines' order matters" (
+  alone: [(Quantity, Amount); 3],
+  sales: List<DrawnSale>,
+  drawn: [DrawnLine; 4],
+  one: Amount,
+  other: Amount,
+) {
+  var policy = sample_policy(), past = Past()
+  policy.ranges.min_sales = 1
+  policy.bundles = BundleRules { min_sales: 1, agreeing_percent: 0, mix_tolerance: 100 }
+  for at, (quantity, total) in alone { past.sell([(Good.all[at].name, quantity)], [total]) }
+  for sale in sales {
+    past.sell(sale.goods.map(((good, count)) => (good.name, count)), [sale.total])
+  }
+
+  book = PriceBook(policy, past.sales()) catch BadSale.too_large(_) { return }
+
+  (price, discount) = (min(one, other), (one - other).abs())
+  var lines = drawn.map(line => item(line.good.name, line.quantity, line.cost else 0))
+  lines[0].amount = price + discount
+  at_foot = Statement(book, Contract { id: "R1", price, discount, lines })
+
+  lines[2].discount = discount
+  on_line = Statement(book, Contract { id: "R1", price, lines: lines.reversed() })
+  expect on_line.finding.without_quotes() == at_foot.finding.without_quotes()
+}
+
+fn Finding.without_quotes(self) -> Text {
+  match self {
+    :allocated(revenues) => "{revenues.products.map(each => (each.valued.value, each.revenue))}"
+    :needs_review(review) => "{review}"
+  }
 }
