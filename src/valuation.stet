@@ -38,8 +38,13 @@ pub fn value_deal(book: PriceBook, deal: Deal) -> Valuation {
     every valued in products { valued.floor.units >= cost_of(deal, valued.product) }
   }
 
+  by_product = deal.items.group_by(item => item.product)
   var products = List<Valued>(), unpriced = List<Name>()
-  for name, items in deal.items.group_by(item => item.product) {
+  for name, items in by_product {
+    invariant not unpriced.is_empty() or every item in deal.items {
+      _rest.has(item.product) or any valued in products { valued.product == item.product }
+    }
+
     match value_product(book, name, items) catch TooLarge(_) { return :too_large } {
       some(valued) => products.push(valued)
       none => unpriced.push(name)
