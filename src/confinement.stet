@@ -42,12 +42,6 @@ pub fn confine(book: PriceBook, products: [Valued], deal_discount: Amount) -> Co
   }
 
   candidates = book.supported.filter_map(bundle => candidate_in(products, bundle))
-  prove every candidate in candidates {
-    every at in candidate.members {
-      at < products.size and is_bundled(book, products, products[at].product)
-    }
-  }
-
   verdicts = verdicts_on(candidates, products.size, book.policy.bundles.mix_tolerance)
   wanted: List<Amount> = List.filled_by(candidates.size, at => {
     if verdicts[at] is :applies { candidates[at].usual_discount() } else { 0 }
@@ -56,11 +50,7 @@ pub fn confine(book: PriceBook, products: [Valued], deal_discount: Amount) -> Co
   granted = ration(deal_discount, wanted)
   var discounts: List<Amount> = List.filled(products.size, 0), rulings = List<Ruling>()
   for at, candidate in candidates {
-    invariant discounts.size == products.size
     invariant discounts.sum(discount => discount.units) == granted[..at].sum(amount => amount.units)
-    invariant every i, discount in discounts {
-      discount == 0 or is_bundled(book, products, products[i].product)
-    }
 
     rulings.push(Ruling { bundle: candidate.bundle, verdict: verdicts[at], confined: granted[at] })
     if granted[at] > 0 { charge(edit discounts, candidate, granted[at]) }

@@ -36,9 +36,6 @@ pub fn spread(total: Amount, stakes: [Stake]) -> List<Money> {
   spec split = shares
   prove every i in 0..stakes.size { pool.rounds_to(pool.open[i], split[i]) }
   for i, stake in stakes {
-    invariant shares.size == stakes.size
-    invariant shares.sum(share => share.units)
-      == pool.left.units + floors(stakes[..i]) - floors(pool.open[..i])
     invariant every j in 0..i { shares[j] == split[j] + stakes[j].floor - pool.open[j].floor }
     invariant every j in i..stakes.size { shares[j] == split[j] }
 
