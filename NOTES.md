@@ -23,3 +23,29 @@ SPEC.md is a brief, so these were decided without finance. Each one moves money 
 5. A discount is confined to a bundle only where past sales support it, and never by more than they
    support or than the deal gives.
 6. The reasons given for a product account for every cent between its quote and its revenue.
+
+## Other rules
+- Each past sale counts once, whatever its size. A sale whose total is zero isn't evidence.
+- A range drops the same number of sales from each end, as many as `middle_percent` allows.
+- A past sale is evidence only for exactly its set of products, and only its total counts.
+- A bundle's sale is discounted only if it's below the sum of its products' low ends. The discount
+  is then measured from their medians, and the usual discount is the median of those.
+- A bundle that has a product with no normal price isn't listed or used.
+- A bundle applies only if it has more agreeing sales than each supported one that it overlaps in
+  the deal, so in a tie neither does. One whose mix is unusual blocks no other.
+- If a deal's discount is less than its bundles' usual ones, they divide it in proportion to those.
+- When a bundled product reaches its floor, the rest of its bundle bears its part of the bundle's
+  discount, as far as their own floors allow. What's left becomes general discount.
+- A floor that's above a product's standalone value is paid for by the whole deal.
+- A price above the deal's standalone value is spread as a general discount is.
+- A product's lines in a contract are taken together. Products and teams are reported by name.
+- Unit prices have six decimal places, values are rounded half to even, and a policy's floor is
+  rounded up. Odd cents go to the largest remainders, and then by product name.
+- A deal is also flagged if a product isn't in the policy, has too few sales and no estimate, or has
+  a value that rounds to nothing. Other contracts in the file are still allocated.
+- Money is limited to a trillion, so that it's exact in 64 bits. An amount, a past sale or a quote
+  above that is refused, and a deal whose range, value or floors exceed it is flagged.
+- Names are compared exactly, including case. Spaces around a CSV cell are ignored.
+- A file is refused whole for a negative amount (so leave credits out), a fraction of a cent, a
+  quantity that isn't a whole number from 1, an unknown JSON field, a repeated contract id, or a
+  sale whose rows have different dates.
