@@ -28,7 +28,37 @@ TooLarge is Shown {
   }
 }
 
+// The whole number that's nearest to a fraction, or the even one of two that are equally near.
+pub spec fn nearest(numerator: Int, denominator: Int) -> Int {
+  if denominator <= 0 { return 0 }
+  (below, left) = (numerator / denominator, numerator % denominator)
+  if 2 * left > denominator or (2 * left == denominator and below % 2 == 1) {
+    below + 1
+  } else {
+    below
+  }
+}
+
+// Claims count money in cents, and percentages in millionths of a point.
+pub spec fn cents_for(price: UnitPrice, quantity: Int) -> Int {
+  nearest(price.units * quantity, 10_000)
+}
+
+pub spec fn points_of(part: Int, whole: Int) -> Int { nearest(part * 100_000_000, whole) }
+
+pub spec fn part_of(cents: Int, percent: Percent) -> Int {
+  nearest(cents * percent.units, 100_000_000)
+}
+
+// The least whole number that's at least `percent` of `whole`.
+pub spec fn at_least(percent: Percent, whole: Int) -> Int {
+  claim (result - 1) * 100_000_000 < whole * percent.units <= result * 100_000_000
+
+  (whole * percent.units).ceil_div(100_000_000)
+}
+
 pub fn add_amounts(amounts: [Amount]) -> Amount {
+  claim fails == (amounts.sum(amount => amount.units) > max_amount.units)
   claim if succeeds { result.units == amounts.sum(amount => amount.units) }
 
   var total: Amount = 0
@@ -39,23 +69,33 @@ pub fn add_amounts(amounts: [Amount]) -> Amount {
 pub fn add_quantities(quantities: [Quantity]) -> Quantity {
   require not quantities.is_empty()
 
+  claim fails == (quantities.sum() > Int.max_value())
+  claim if succeeds { result == quantities.sum() }
+
   var total = 0
   for quantity in quantities { total = total.checked_add(quantity) else fail TooLarge {} }
   total
 }
 
 pub fn unit_price(amount: Amount, quantity: Quantity) -> UnitPrice {
+  claim result.units == nearest(amount.units * 10_000, quantity)
+
   PerUnit.units(amount.units * 10_000).div(quantity, :half_even)
 }
 
 // The price of so many units, to the nearest cent.
 pub fn extend(price: UnitPrice, quantity: Quantity) -> Amount {
+  claim fails == (cents_for(price, quantity) > max_amount.units)
+  claim if succeeds { result.units == cents_for(price, quantity) }
+
   cents = price.units.mul_div(quantity, 10_000, :half_even) else fail TooLarge {}
   Amount.of(Money.units(cents)) else fail TooLarge {}
 }
 
 pub fn percent_of(amount: Amount, percent: Percent, rounding: Round) -> Amount {
   claim result <= amount
+  claim if rounding is :half_even { result.units == part_of(amount.units, percent) }
+  claim if rounding is :ceiling { result.units == at_least(percent, amount.units) }
 
   amount.mul_div_decimal(percent, Points(100), rounding) else panic("a part fits if the whole does")
 }
@@ -63,11 +103,15 @@ pub fn percent_of(amount: Amount, percent: Percent, rounding: Round) -> Amount {
 pub fn as_percent(part: Amount, whole: Amount) -> Percent {
   require part <= whole and whole > 0
 
+  claim result.units == points_of(part.units, whole.units)
+
   Points.from_ratio(part.units * 100, whole.units, :half_even) else panic("it's at most 100")
 }
 
 // How many of `count` things it takes to make up at least `percent` of them.
 pub fn fewest_to_reach(percent: Percent, count: Size) -> Int {
+  claim result == at_least(percent, count)
+
   (percent.units * count).ceil_div(Points(100).units)
 }
 
