@@ -6,7 +6,9 @@ import ./money { Amount, Money }
 import ./policy { Name }
 import ./price_book { PriceBook }
 import ./spread { Stake }
-import ./valuation { Valued, cost_of, value_deal }
+import ./valuation {
+  Valued, exceeds_limits, floor_of, is_valuation, total_floor, unpriced_in, value_deal,
+}
 
 pub type Outcome = allocated(Allocation) | needs_review(Review)
 
@@ -44,6 +46,22 @@ spec fn is_fairly_confined(
     }
 }
 
+spec fn can_be_valued(book: PriceBook, deal: Deal) -> Bool {
+  not exceeds_limits(book, deal) and unpriced_in(book, deal).is_empty()
+}
+
+spec fn Review.is_true_of(self, book: PriceBook, deal: Deal) -> Bool {
+  match self {
+    :too_large => exceeds_limits(book, deal)
+    :no_normal_price(unpriced) =>
+      unpriced.products == unpriced_in(book, deal) and not unpriced.products.is_empty()
+    :below_floors(shortfall) => is_valuation(shortfall.products, book, deal)
+      and shortfall.floors.units == total_floor(book, deal)
+      and shortfall.short_by.units == total_floor(book, deal) - deal.price.units
+      and shortfall.short_by > 0
+  }
+}
+
 pub fn allocate(book: PriceBook, deal: Deal) -> Outcome {
   // The revenues add up to the price, to the cent.
   claim if result is :allocated(allocation) {
@@ -54,26 +72,25 @@ pub fn allocate(book: PriceBook, deal: Deal) -> Outcome {
   claim if result is :allocated(allocation) {
     every share in allocation.shares {
       share.revenue >= 0
-        and share.revenue >= share.valued.floor
-        and share.revenue.units >= cost_of(deal, share.valued.product)
+        and share.revenue.units >= floor_of(book, deal, share.valued.product)
+        and share.revenue.units >= deal.cost_of(share.valued.product)
     }
   }
 
-  // No product is left out.
+  // Each product in the deal gets one share, and nothing else gets any.
   claim if result is :allocated(allocation) {
-    every item in deal.items {
-      any share in allocation.shares { share.valued.product == item.product }
-    }
+    allocation.shares.map(share => share.valued.product) == deal.products()
   }
 
-  // A deal that can be valued is flagged exactly when it can't cover its floors.
-  claim if value_deal(book, deal) is :valued(products) {
-    if deal.price.units < floors_of(products) {
-      result is :needs_review(:below_floors(_))
-    } else {
-      result is :allocated(_)
-    }
+  // Each has the quantity, cost, value, floor and team that the deal and the book give it.
+  claim if result is :allocated(allocation) {
+    is_valuation(allocation.shares.map(share => share.valued), book, deal)
   }
+
+  // A deal is allocated exactly when it can be valued, and covers its floors.
+  claim (result is :allocated(_))
+    == (can_be_valued(book, deal) and deal.price.units >= total_floor(book, deal))
+  claim if result is :needs_review(review) { review.is_true_of(book, deal) }
 
   // Only a product in a supported bundle bears a bundle's discount, and those discounts come to no
   // more than the deal's.
@@ -82,7 +99,10 @@ pub fn allocate(book: PriceBook, deal: Deal) -> Outcome {
   }
 
   match value_deal(book, deal) {
-    :valued(products) => divide(book, deal.price, products)
+    :valued(products) => {
+      proof valuation.totals_are_right(products, book, deal)
+      divide(book, deal.price, products)
+    }
     :unpriced(products) => :needs_review(:no_normal_price(Unpriced { products }))
     :too_large => :needs_review(:too_large)
   }
@@ -110,11 +130,9 @@ fn divide(book: PriceBook, price: Amount, products: [Valued]) -> Outcome {
 }
 
 spec fn is_division(shares: [Share], price: Amount, products: [Valued]) -> Bool {
-  shares.size == products.size
+  shares.map(share => share.valued) == products
     and shares.sum(share => share.revenue.units) == price.units
-    and every i, share in shares {
-      share.valued == products[i] and share.revenue >= products[i].floor
-    }
+    and every share in shares { share.revenue >= share.valued.floor }
 }
 
 // Spreads the price by what each product is worth after its bundle's discount.

@@ -1,7 +1,7 @@
 // A contract as it was quoted, and the deal that remains once the quote is set aside.
 import json { Json }
 import ./money { Amount, Quantity, max_amount }
-import ./policy { Name }
+import ./policy { Name, is_ascending }
 
 pub data Contract is Json {
   id: Name,
@@ -31,6 +31,30 @@ pub type Deal { pub readonly price: Amount, pub readonly items: List<Item> }
   claim not @items.is_empty()
 
 pub data Item { product: Name, quantity: Quantity, third_party_cost: Amount }
+
+// Each of the deal's products once, in order of name.
+pub spec fn Deal.products(self) -> [Name] { products_in(@items) }
+
+spec fn products_in(items: [Item]) -> [Name] {
+  claim is_ascending(result)
+  claim every item in items { result.has(item.product) }
+  claim every name in result { items.any(item => item.product == name) }
+
+  last = items.last() else return []
+  others = products_in(items[..items.size - 1])
+  others.filter(name => name < last.product)
+    + [last.product]
+    + others.filter(name => name > last.product)
+}
+
+pub spec fn Deal.quantity_of(self, product: Name) -> Int {
+  @items.filter(item => item.product == product).sum(item => item.quantity)
+}
+
+// What the deal owes third parties for a product.
+pub spec fn Deal.cost_of(self, product: Name) -> Int {
+  @items.filter(item => item.product == product).sum(item => item.third_party_cost.units)
+}
 
 pub fn Contract.deal(self) -> Deal {
   Deal { price: @price, items: @lines.map(line => line.item()) }

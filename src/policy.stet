@@ -8,6 +8,13 @@ import ./money { Percent, UnitPrice }
 pub type Name = Text where not it.is_blank(), "can't be blank"
 pub type SaleCount = Int where it >= 1
 
+// Whether the names are in order, and none is repeated.
+pub spec fn is_ascending(names: [Name]) -> Bool {
+  every j in 0..names.size {
+    every i in 0..j { names[i] < names[j] }
+  }
+}
+
 pub data Policy is Json {
   period: Period,
   ranges: RangeRules = RangeRules {},

@@ -1,7 +1,7 @@
 // Derives each product's normal price range from the times that it was sold alone.
 import json { Json }
 import ./history { Sale }
-import ./money { Amount, Percent, Quantity, UnitPrice }
+import ./money { Amount, Percent, Quantity, UnitPrice, cents_for, max_amount }
 import ./policy { Policy, PriceRange, Product, RangeRules }
 
 pub type Source = history | estimate
@@ -57,7 +57,18 @@ fn middle_of(paid: [UnitPrice], percent: Percent) -> PriceRange {
 // A price range for a whole quantity. Its median is that quantity's standalone value.
 pub data ValueRange is Json { low: Amount, median: Amount, high: Amount }
 
+pub spec fn ValueRange.is_for(self, price: NormalPrice, quantity: Int) -> Bool {
+  @low.units == cents_for(price.range.low, quantity)
+    and @median.units == cents_for(price.range.median, quantity)
+    and @high.units == cents_for(price.range.high, quantity)
+}
+
 pub fn NormalPrice.times(self, quantity: Quantity) -> ValueRange {
+  claim fails == (cents_for(@range.high, quantity) > max_amount.units)
+  claim if succeeds {
+    result.is_for(self, quantity) and result.low <= result.median <= result.high
+  }
+
   ValueRange {
     low: money.extend(@range.low, quantity),
     median: money.extend(@range.median, quantity),

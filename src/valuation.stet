@@ -1,10 +1,12 @@
 // Works out what each product in a deal is worth on its own, and the least that it may be given.
 import json { Json }
 import ./contract { Deal, Item }
-import ./money { Amount, Quantity, TooLarge }
-import ./policy { Name }
+import ./money { Amount, Quantity, TooLarge, at_least, cents_for, max_amount }
+import ./policy { Name, is_ascending }
 import ./price_book { PriceBook }
 import ./ranges { Source, ValueRange }
+
+part proofs/valuation
 
 // One product, with all of its lines in a deal taken together.
 pub data Valued is Json {
@@ -22,43 +24,126 @@ pub type Valuation =
   | unpriced(List<Name>)
   | too_large
 
-// What the deal owes third parties for a product.
-pub spec fn cost_of(deal: Deal, product: Name) -> Int {
-  deal.items.filter(item => item.product == product).sum(item => item.third_party_cost.units)
+// These define the right answer for the claims, from just the deal, the prices and the policy.
+spec fn value_of(book: PriceBook, deal: Deal, product: Name) -> Int {
+  price = book.prices.get(product) else return 0
+  cents_for(price.range.median, deal.quantity_of(product))
+}
+
+// The higher of the third-party cost and the policy's part of the low end of the range.
+pub spec fn floor_of(book: PriceBook, deal: Deal, product: Name) -> Int {
+  floor_for(book, product, deal.quantity_of(product), deal.cost_of(product))
+}
+
+spec fn floor_for(book: PriceBook, product: Name, quantity: Int, cost: Int) -> Int {
+  listed = book.policy.products.get(product) else return cost
+  price = book.prices.get(product) else return cost
+  max(cost, at_least(listed.floor_percent, cents_for(price.range.low, quantity)))
+}
+
+pub spec fn total_value(book: PriceBook, deal: Deal) -> Int {
+  deal.products().sum(name => value_of(book, deal, name))
+}
+
+pub spec fn total_floor(book: PriceBook, deal: Deal) -> Int {
+  deal.products().sum(name => floor_of(book, deal, name))
+}
+
+spec fn is_unpriced(book: PriceBook, product: Name, quantity: Int) -> Bool {
+  price = book.prices.get(product) else return true
+  not book.policy.products.has(product) or cents_for(price.range.median, quantity) == 0
+}
+
+pub spec fn unpriced_in(book: PriceBook, deal: Deal) -> [Name] {
+  deal.products().filter(name => is_unpriced(book, name, deal.quantity_of(name)))
+}
+
+spec fn is_oversized(book: PriceBook, product: Name, quantity: Int, cost: Int) -> Bool {
+  price = book.prices.get(product) else return false
+  book.policy.products.has(product)
+    and (quantity > Int.max_value()
+      or cents_for(price.range.high, quantity) > max_amount.units
+      or (not is_unpriced(book, product, quantity) and cost > max_amount.units))
+}
+
+pub spec fn exceeds_limits(book: PriceBook, deal: Deal) -> Bool {
+  deal.products().any(name => is_oversized(book, name, deal.quantity_of(name), deal.cost_of(name)))
+    or (unpriced_in(book, deal).is_empty()
+      and max(total_value(book, deal), total_floor(book, deal)) > max_amount.units)
+}
+
+// Whether the rest of it is what the book gives for its quantity and cost.
+spec fn Valued.follows(self, book: PriceBook) -> Bool {
+  listed = book.policy.products.get(@product) else return false
+  price = book.prices.get(@product) else return false
+  @team == listed.team
+    and @source == price.source
+    and @standalone.is_for(price, @quantity)
+    and @floor.units == floor_for(book, @product, @quantity, @third_party_cost.units)
+}
+
+spec fn Valued.is_right(self, book: PriceBook, deal: Deal) -> Bool {
+  @quantity == deal.quantity_of(@product)
+    and @third_party_cost.units == deal.cost_of(@product)
+    and @follows(book)
+}
+
+pub spec fn is_valuation(products: [Valued], book: PriceBook, deal: Deal) -> Bool {
+  products.map(valued => valued.product) == deal.products()
+    and every valued in products { valued.is_right(book, deal) }
 }
 
 pub fn value_deal(book: PriceBook, deal: Deal) -> Valuation {
+  claim (result is :too_large) == exceeds_limits(book, deal)
+  claim if result is :unpriced(names) { names == unpriced_in(book, deal) and not names.is_empty() }
   claim if result is :valued(products) {
-    every item in deal.items {
-      any valued in products { valued.product == item.product }
-    }
-  }
-
-  claim if result is :valued(products) {
-    every valued in products { valued.floor.units >= cost_of(deal, valued.product) }
+    is_valuation(products, book, deal) and unpriced_in(book, deal).is_empty()
   }
 
   by_product = deal.items.group_by(item => item.product)
   var products = List<Valued>(), unpriced = List<Name>()
   for name, items in by_product {
-    invariant not unpriced.is_empty() or every item in deal.items {
-      _rest.has(item.product) or any valued in products { valued.product == item.product }
+    invariant every done in deal.products() {
+      _rest.has(done) or unpriced.has(done) or any valued in products { valued.product == done }
     }
 
+    invariant every done in deal.products() {
+      _rest.has(done) or not is_oversized(book, done, deal.quantity_of(done), deal.cost_of(done))
+    }
+
+    invariant every valued in products {
+      valued.is_right(book, deal)
+        and not _rest.has(valued.product)
+        and deal.products().has(valued.product)
+    }
+
+    invariant every done in unpriced { unpriced_in(book, deal).has(done) and not _rest.has(done) }
+    invariant products.all_distinct(valued => valued.product)
+    invariant unpriced.all_distinct(done => done)
+
+    prove deal.products().has(name)
     match value_product(book, name, items) catch TooLarge(_) { return :too_large } {
       some(valued) => products.push(valued)
       none => unpriced.push(name)
     }
   }
 
-  if not unpriced.is_empty() { return :unpriced(unpriced.sorted()) }
-  if is_too_large(products) { return :too_large }
+  unpriced.sort()
+  proof same_names(unpriced, unpriced_in(book, deal))
+  if not unpriced.is_empty() { return :unpriced(unpriced) }
+
   products.sort_by(valued => valued.product[..])
-  :valued(products)
+  proof same_names(products.map(valued => valued.product), deal.products())
+  proof totals_are_right(products, book, deal)
+  if is_too_large(products) { :too_large } else { :valued(products) }
 }
 
 // Whether the products' values, or their floors, add up to more than an Amount can hold.
 fn is_too_large(products: [Valued]) -> Bool {
+  claim result
+    == (products.sum(valued => valued.standalone.median.units) > max_amount.units
+      or products.sum(valued => valued.floor.units) > max_amount.units)
+
   {
     _ = money.add_amounts(products.map(valued => valued.standalone.median))
     _ = money.add_amounts(products.map(valued => valued.floor))
@@ -70,8 +155,16 @@ fn is_too_large(products: [Valued]) -> Bool {
 
 // Returns none if the product has no normal price, or one that comes to nothing in this quantity.
 fn value_product(book: PriceBook, name: Name, items: [Item]) -> Valued? {
+  spec units = items.sum(item => item.quantity)
+  spec cost = items.sum(item => item.third_party_cost.units)
+
+  claim fails == is_oversized(book, name, units, cost)
+  claim if succeeds { (result is none) == is_unpriced(book, name, units) }
   claim if succeeds and result is some(valued) {
-    valued.product == name and valued.floor.units >= items.sum(item => item.third_party_cost.units)
+    valued.product == name
+      and valued.quantity == units
+      and valued.third_party_cost.units == cost
+      and valued.follows(book)
   }
 
   listed = try book.policy.products.get(name)
