@@ -3,6 +3,8 @@ import json { Json }
 import ./money { Amount, Quantity, max_amount }
 import ./policy { Name, is_ascending }
 
+part proofs/contract
+
 pub data Contract is Json {
   id: Name,
   price: Amount,
@@ -56,7 +58,44 @@ pub spec fn Deal.cost_of(self, product: Name) -> Int {
   @items.filter(item => item.product == product).sum(item => item.third_party_cost.units)
 }
 
+pub spec fn Contract.lines_of(self, product: Name) -> [Line] {
+  @lines.filter(line => line.product == product)
+}
+
+spec fn Contract.quantity_of(self, product: Name) -> Int {
+  @lines_of(product).sum(line => line.quantity)
+}
+
+pub spec fn Contract.cost_of(self, product: Name) -> Int {
+  @lines_of(product).sum(line => line.third_party_cost.units)
+}
+
+// Whether each product has the same quantity and costs in both, however many lines it's on.
+pub spec fn Contract.sells_the_same_as(self, other: Contract) -> Bool {
+  every name: Name {
+    @quantity_of(name) == other.quantity_of(name) and @cost_of(name) == other.cost_of(name)
+  }
+}
+
+pub spec fn Deal.sells_the_same_as(self, other: Deal) -> Bool {
+  @products() == other.products() and every name in @products() {
+    @quantity_of(name) == other.quantity_of(name) and @cost_of(name) == other.cost_of(name)
+  }
+}
+
+pub spec fn Deal.is_of(self, contract: Contract) -> Bool {
+  @price == contract.price
+    and contract.lines.all(line => @products().has(line.product))
+    and every name in @products() {
+      contract.lines.any(line => line.product == name)
+        and @quantity_of(name) == contract.quantity_of(name)
+        and @cost_of(name) == contract.cost_of(name)
+    }
+}
+
 pub fn Contract.deal(self) -> Deal {
+  claim result.is_of(self)
+
   Deal { price: @price, items: @lines.map(line => line.item()) }
 }
 

@@ -4,12 +4,12 @@ import format
 import json { Json }
 import ./allocation { Outcome, Review, Share, allocate }
 import ./confinement { Ruling }
-import ./contract { Contract, Line }
+import ./contract { Contract, Line, deals_are_alike }
 import ./money { Amount, Money }
 import ./policy { Name }
 import ./price_book { PriceBook }
 import ./ranges { ValueRange }
-import ./valuation { Valued }
+import ./valuation { Valued, like_deals_are_valued_alike }
 
 pub data Statement is Json {
   contract: Name,
@@ -153,14 +153,15 @@ fn by_team(products: [ProductRevenue]) -> List<TeamRevenue> {
 }
 
 // Two contracts that sell the same things for the same price get the same allocation, or the same
-// flag, wherever their quotes put the discount.
+// flag, wherever their quotes put the discount, and however their lines are split or ordered.
 pub proof fn relabeling_changes_nothing(book: PriceBook, original: Contract, relabeled: Contract) {
-  require relabeled.price == original.price and relabeled.lines.size == original.lines.size
-  require every i, line in original.lines {
-    relabeled.lines[i].product == line.product
-      and relabeled.lines[i].quantity == line.quantity
-      and relabeled.lines[i].third_party_cost == line.third_party_cost
+  require relabeled.price == original.price and relabeled.sells_the_same_as(original)
+
+  claim if allocate(book, original.deal()) returns one
+      and allocate(book, relabeled.deal()) returns other {
+    one == other
   }
 
-  claim allocate(book, relabeled.deal()) == allocate(book, original.deal())
+  deals_are_alike(relabeled, original, relabeled.deal(), original.deal())
+  like_deals_are_valued_alike(book, relabeled.deal(), original.deal())
 }

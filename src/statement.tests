@@ -56,6 +56,22 @@ test "a product's lines are added up, and so are a team's products" {
     == [TeamRevenue { team: "Care", revenue: 22 }, TeamRevenue { team: "Platform", revenue: 231 }]
 }
 
+test "splitting a product's line, to put the discount on one part, changes no revenue" {
+  software = Line { product: "software", quantity: 10, amount: 1000 }
+  training = Line { product: "training", quantity: 6, amount: 300 }
+  whole = Line { product: "support", quantity: 10, amount: 200, third_party_cost: 170 }
+  token = Line { product: "support", quantity: 1, amount: 20, discount: 240, third_party_cost: 150 }
+  rest = Line { product: "support", quantity: 9, amount: 180, third_party_cost: 20 }
+
+  revenues = revenues_of(
+    each(
+      Contract { id: "R1", price: 1260, discount: 240, lines: [software, whole, training] },
+      Contract { id: "R1", price: 1260, lines: [token, software, training, rest] },
+    )
+  )
+  expect revenues.products.map(product => product.revenue) == [790, 170, 300]
+}
+
 type Good = hosting | software | support
 type DrawnSale { goods: List<(Good, Quantity)>, total: Amount }
 type DrawnLine { good: Good, quantity: Quantity, cost: Amount? }

@@ -2,7 +2,7 @@
 import json { Json }
 import ./contract { Deal, Item }
 import ./money { Amount, Quantity, TooLarge, at_least, cents_for, max_amount }
-import ./policy { Name, is_ascending }
+import ./policy { Name, same_names }
 import ./price_book { PriceBook }
 import ./ranges { Source, ValueRange }
 

@@ -44,6 +44,21 @@ def draw_contract(number):
     return dict(id=f"R{number}", price=total - discount, discount=discount, lines=lines)
 
 
+def split_first_line(contract):
+    line = contract["lines"][0]
+    if line["quantity"] == 1:
+        return
+
+    part = dict(
+        quantity=rng.randint(1, line["quantity"] - 1),
+        amount=rng.randint(0, line["amount"]),
+        third_party_cost=rng.randint(0, line["third_party_cost"]),
+    )
+    for field in part:
+        line[field] -= part[field]
+    contract["lines"].append(dict(part, product=line["product"]))
+
+
 def checked_revenues(contract, finding):
     if "needs_review" in finding:
         floors = sum(product["floor"] for product in finding["needs_review"]["products"])
@@ -83,4 +98,8 @@ assert before.count(None) < CONTRACTS // 2
 for contract in contracts:
     rng.shuffle(contract["lines"])
     contract["lines"][0]["discount"] = contract.pop("discount")
+assert allocate(contracts) == before
+
+for contract in contracts:
+    split_first_line(contract)
 assert allocate(contracts) == before

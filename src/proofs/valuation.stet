@@ -1,15 +1,18 @@
 // The steps behind the claims of `valuation`.
 part of valuation
 
-proof fn same_names(a: [Name], b: [Name]) {
-  require is_ascending(a), is_ascending(b), a.all(name => b.has(name)), b.all(name => a.has(name))
-  claim a == b
-
-  same_members_sorted(a, b, (one, other) => one < other)
-}
-
 pub proof fn totals_are_right(products: [Valued], book: PriceBook, deal: Deal) {
   require is_valuation(products, book, deal)
   claim products.sum(valued => valued.floor.units) == total_floor(book, deal)
   claim products.sum(valued => valued.standalone.median.units) == total_value(book, deal)
+}
+
+pub proof fn like_deals_are_valued_alike(book: PriceBook, one: Deal, other: Deal) {
+  require one.sells_the_same_as(other)
+  claim value_deal(book, one) == value_deal(book, other)
+
+  prove total_floor(book, one) == total_floor(book, other)
+  prove total_value(book, one) == total_value(book, other)
+  prove unpriced_in(book, one) == unpriced_in(book, other)
+  prove exceeds_limits(book, one) == exceeds_limits(book, other)
 }
