@@ -55,11 +55,9 @@ spec fn Finding.reports(self, outcome: Outcome) -> Bool {
   match outcome {
     :needs_review(review) => self is :needs_review(shown) and shown == review
     :allocated(allocation) => self is :allocated(revenues)
+      and revenues.bundles == allocation.bundles
       and revenues.products.size == allocation.shares.size
-      and every i, share in allocation.shares {
-        revenues.products[i].valued.value == share.valued
-          and revenues.products[i].revenue == share.revenue
-      }
+      and every i, share in allocation.shares { revenues.products[i].reports(share) }
   }
 }
 
@@ -73,7 +71,19 @@ pub fn Statement.new(book: PriceBook, contract: Contract) -> Statement {
   }
 
   claim if result.finding is :allocated(revenues) {
-    every product in revenues.products { product.is_explained() }
+    every product in revenues.products {
+      product.is_explained(contract.lines_of(product.valued.value.product))
+    }
+  }
+
+  claim if result.finding is :allocated(revenues) {
+    are_totals_of(revenues.teams, revenues.products)
+  }
+
+  // Revenue goes to just the products on the contract's lines, under the teams that the policy
+  // names, and covers the third-party costs on those lines.
+  claim if result.finding is :allocated(revenues) {
+    every product in revenues.products { product.is_owed(book, contract) }
   }
 
   finding: Finding = match allocate(book, contract.deal()) {
@@ -96,14 +106,46 @@ pub fn Statement.new(book: PriceBook, contract: Contract) -> Statement {
   }
 }
 
-// Whether the reasons account for every cent between the quote and the revenue.
-spec fn ProductRevenue.is_explained(self) -> Bool {
-  @quoted.units + @adjustments.sum(step => step.amount.units) == @revenue.units
+spec fn ProductRevenue.is_owed(self, book: PriceBook, contract: Contract) -> Bool {
+  name = @valued.value.product
+  not contract.lines_of(name).is_empty()
+    and book.policy.products.get(name)?.team == @valued.value.team
+    and @revenue.units >= contract.cost_of(name)
+}
+
+spec fn ProductRevenue.given_for(self, reason: Reason) -> Int {
+  @adjustments.sum(step => if step.reason == reason { step.amount.units } else { 0 })
+}
+
+// Whether it shows the share's revenue, and gives each step of the allocation its own reason.
+spec fn ProductRevenue.reports(self, share: Share) -> Bool {
+  general =
+    share.before_floors.units - share.valued.standalone.median.units + share.bundle_discount.units
+  for_floors = share.revenue.units - share.before_floors.units
+  is_raised = share.before_floors < share.valued.floor
+  @valued.value == share.valued
+    and @revenue == share.revenue
+    and @given_for(:bundle_discount) == -share.bundle_discount.units
+    and @given_for(:general_discount) == min(general, 0)
+    and @given_for(:general_premium) == max(general, 0)
+    and @given_for(:own_floor) == (if is_raised { for_floors } else { 0 })
+    and @given_for(:other_floors) == (if is_raised { 0 } else { for_floors })
+}
+
+// Whether its quote is what these lines say, and the reasons account for every cent between that
+// and the revenue.
+spec fn ProductRevenue.is_explained(self, lines: [Line]) -> Bool {
+  amount = lines.sum(line => line.amount.units)
+  discount = lines.sum(line => line.discount.units)
+  @quoted.units == amount - discount
+    and @given_for(:quoted_discount) == discount
+    and @given_for(:standalone_value) == @valued.value.standalone.median.units - amount
+    and @quoted.units + @adjustments.sum(step => step.amount.units) == @revenue.units
 }
 
 fn explain(share: Share, lines: [Line]) -> ProductRevenue {
-  claim result.valued.value == share.valued and result.revenue == share.revenue
-  claim result.is_explained()
+  claim result.reports(share)
+  claim result.is_explained(lines)
 
   amount = lines.sum(line => line.amount)
   discount = lines.sum(line => line.discount)
@@ -137,7 +179,18 @@ fn standing(quoted: Money, range: ValueRange) -> Standing {
   if quoted > range.high { :above_range } else { :within_range }
 }
 
+// Whether each team that has a product is listed once, with just its own products' revenue.
+spec fn are_totals_of(teams: [TeamRevenue], products: [ProductRevenue]) -> Bool {
+  teams.all_distinct(total => total.team)
+    and products.all(product => teams.any(total => total.team == product.valued.value.team))
+    and every total in teams {
+      owned = products.filter(product => product.valued.value.team == total.team)
+      not owned.is_empty() and total.revenue.units == owned.sum(product => product.revenue.units)
+    }
+}
+
 fn by_team(products: [ProductRevenue]) -> List<TeamRevenue> {
+  claim are_totals_of(result, products)
   claim result.sum(team => team.revenue.units) == products.sum(product => product.revenue.units)
 
   groups = products.group_by(product => product.valued.value.team)
