@@ -1,9 +1,11 @@
 // Finds the sets of products that were sold together, and whether each has a usual discount.
 import json { Json }
-import ./history { BadSale, Sale }
-import ./money { Amount, Percent, TooLarge }
-import ./policy { BundleRules, Name, Policy }
+import ./history { BadSale, Sale, Sold }
+import ./money { Amount, Percent, TooLarge, at_least, cents_for, is_median, points_of }
+import ./policy { BundleRules, Name, Policy, is_ascending }
 import ./ranges { NormalPrices, ValueRange }
+
+part proofs/bundles
 
 // What the history says about the sales of exactly these products.
 pub data Bundle is Json {
@@ -30,6 +32,9 @@ pub fn Bundle.has_usual_mix(self, values: [Amount], tolerance: Percent) -> Bool 
 }
 
 fn mix_of(values: [Amount]) -> List<Percent> {
+  claim result.map(part => part.units)
+    == values.map(value => points_of(value.units, values.sum(each => each.units)))
+
   whole = values.sum()
   values.map(value => money.as_percent(value, whole))
 }
@@ -38,11 +43,37 @@ fn mix_of(values: [Amount]) -> List<Percent> {
 type Observation = full_price | discounted(Discounted)
 type Discounted { discount: Percent, mix: List<Percent> }
 
+fn Observation.if_discounted(self) -> Discounted? {
+  if self is :discounted(sale) { sale } else { none }
+}
+
 // Returns them in order of their products' names. It leaves out a bundle that has a product with no
 // normal price, since its discount can't be measured.
 pub fn find_bundles(policy: Policy, sales: [Sale], prices: NormalPrices) -> List<Bundle> {
+  claim if succeeds {
+    result.all(bundle => bundle.is_true_to(policy, sales, prices))
+  }
+
+  claim if succeeds { result.all(bundle => bundle.is_well_formed()) }
+  claim if succeeds { result.all_distinct(bundle => bundle.products) }
+  claim if succeeds {
+    every sale in sales {
+      not is_bundle_evidence(sale, policy, prices)
+        or result.any(bundle => bundle.products == sale.items.map(item => item.product))
+    }
+  }
+
   var seen = Map<List<Name>, List<Observation>>()
-  for sale in sales {
+  for at, sale in sales {
+    invariant every done in sales[..at] {
+      not is_bundle_evidence(done, policy, prices) or seen.has(done.items.map(item => item.product))
+    }
+
+    invariant every products, _ in seen { is_ascending(products) }
+    invariant every products, observations in seen {
+      observations.map(each => each.measured()) == history_of(products, policy, sales[..at], prices)
+    }
+
     if sale.items.size < 2 or not sale.is_evidence(policy.period) { continue }
     observed = observe(sale, prices) catch TooLarge(_) { fail BadSale.too_large(sale.id) }
     if observed is some(observation) {
@@ -56,16 +87,33 @@ pub fn find_bundles(policy: Policy, sales: [Sale], prices: NormalPrices) -> List
 }
 
 fn observe(sale: Sale, prices: NormalPrices) -> Observation? {
+  claim if succeeds {
+    (result is not none) == sale.items.all(item => prices.has(item.product))
+  }
+
+  claim if succeeds and result is some(observation) {
+    observation.measured() == measure(sale, prices)
+  }
+
   var normals = List<ValueRange>()
-  for item in sale.items {
+  for at, item in sale.items {
+    invariant normals.size == at and every i in 0..at {
+      prices.has(sale.items[i].product)
+        and normals[i].low.units == low_of(sale.items[i], prices)
+        and normals[i].median.units == value_of(sale.items[i], prices)
+    }
+
     normals.push((try prices.get(item.product)).times(item.quantity))
   }
+
+  prove normals.sum(normal => normal.low.units) == sale.items.sum(item => low_of(item, prices))
 
   // A total that the products could normally fetch on their own is no discount for bundling them.
   if sale.total >= money.add_amounts(normals.map(normal => normal.low)) { return :full_price }
 
   values = normals.map(normal => normal.median)
   whole = money.add_amounts(values)
+  prove whole.units == sale.items.sum(item => value_of(item, prices))
   :discounted(Discounted {
     discount: money.as_percent(whole - sale.total, whole),
     mix: mix_of(values),
@@ -73,10 +121,18 @@ fn observe(sale: Sale, prices: NormalPrices) -> Observation? {
 }
 
 fn judge(products: [Name], observations: [Observation], rules: BundleRules) -> Bundle {
-  discounted = observations.filter_map(seen => if seen is :discounted(sale) { sale } else { none })
-  discounts = discounted.map(sale => sale.discount).sorted()
-  usual = if discounts.is_empty() { 0 } else { money.median(discounts) }
+  proved require every seen in observations {
+    if seen is :discounted(sale) { sale.mix.size == products.size }
+  }
+
+  claim result.products == products
+  claim result.sums_up(observations.map(seen => seen.measured()), rules)
+
+  discounted = observations.filter_map(seen => seen.if_discounted())
+  usual = median_discount(discounted)
   agreeing = discounted.filter(sale => (sale.discount - usual).abs() <= rules.discount_tolerance)
+  proof discounted_are_measured(observations)
+  proof agreeing_are_measured(discounted, usual, rules.discount_tolerance)
 
   Bundle {
     products,
@@ -88,7 +144,18 @@ fn judge(products: [Name], observations: [Observation], rules: BundleRules) -> B
   }
 }
 
+fn median_discount(sales: [Discounted]) -> Percent {
+  claim is_median(result.units, sales.map(sale => sale.measured()).map(sale => sale.discount))
+
+  discounts = sales.map(sale => sale.discount).sorted()
+  if discounts.is_empty() { 0 } else { money.median(discounts) }
+}
+
 fn bands_of(sales: [Discounted]) -> List<Band> {
+  proved require sales.all(sale => sale.mix.size == sales[0].mix.size)
+
+  claim are_bands_of(result, sales.map(sale => sale.measured()))
+
   first = sales.first() else return []
   var bands = first.mix.map(part => Band { low: part, high: part })
   for sale in sales {
@@ -102,4 +169,88 @@ fn bands_of(sales: [Discounted]) -> List<Band> {
 
 fn is_enough(agreeing: Size, sales: Size, rules: BundleRules) -> Bool {
   agreeing >= rules.min_sales and agreeing >= money.fewest_to_reach(rules.agreeing_percent, sales)
+}
+
+// The rest of this file defines, for the claims, what the past sales show.
+spec data Measured { discount: Int, mix: List<Int> }
+
+pub spec fn is_bundle_evidence(sale: Sale, policy: Policy, prices: NormalPrices) -> Bool {
+  policy.period.from <= sale.date <= policy.period.to
+    and sale.total > 0
+    and sale.items.size >= 2
+    and sale.items.all(item => prices.has(item.product))
+}
+
+spec fn low_of(item: Sold, prices: NormalPrices) -> Int {
+  price = prices.get(item.product) else return 0
+  cents_for(price.range.low, item.quantity)
+}
+
+spec fn value_of(item: Sold, prices: NormalPrices) -> Int {
+  price = prices.get(item.product) else return 0
+  cents_for(price.range.median, item.quantity)
+}
+
+// Returns none for a sale at full price.
+spec fn measure(sale: Sale, prices: NormalPrices) -> Measured? {
+  if sale.total.units >= sale.items.sum(item => low_of(item, prices)) { return none }
+  whole = sale.items.sum(item => value_of(item, prices))
+  Measured {
+    discount: points_of(whole - sale.total.units, whole),
+    mix: sale.items.map(item => points_of(value_of(item, prices), whole)),
+  }
+}
+
+spec fn history_of(
+  products: [Name],
+  policy: Policy,
+  sales: [Sale],
+  prices: NormalPrices,
+) -> [Measured?] {
+  sales
+    .filter(
+      sale => is_bundle_evidence(sale, policy, prices)
+        and sale.items.map(item => item.product) == products
+    )
+    .map(sale => measure(sale, prices))
+}
+
+spec fn Discounted.measured(self) -> Measured {
+  Measured { discount: @discount.units, mix: @mix.map(part => part.units) }
+}
+
+spec fn Observation.measured(self) -> Measured? {
+  if self is :discounted(sale) { sale.measured() } else { none }
+}
+
+// Whether each band runs from the least part that its product had in these sales to the greatest.
+spec fn are_bands_of(bands: [Band], sales: [Measured]) -> Bool {
+  sales.all(sale => sale.mix.size == bands.size) and every i, band in bands {
+    sales.all(sale => band.low.units <= sale.mix[i] <= band.high.units)
+      and sales.any(sale => sale.mix[i] == band.low.units)
+      and sales.any(sale => sale.mix[i] == band.high.units)
+  }
+}
+
+spec fn Bundle.sums_up(self, history: [Measured?], rules: BundleRules) -> Bool {
+  discounted = history.filter_map(sale => sale)
+  agreeing = discounted.filter(
+    sale => (sale.discount - @usual_discount.units).abs() <= rules.discount_tolerance.units
+  )
+  @sales == history.size
+    and is_median(@usual_discount.units, discounted.map(sale => sale.discount))
+    and @agreeing_sales == agreeing.size
+    and @is_supported
+      == (agreeing.size >= rules.min_sales
+        and agreeing.size >= at_least(rules.agreeing_percent, history.size))
+    and are_bands_of(@mix, agreeing)
+}
+
+// Whether all that it says is what the past sales show, by the policy's thresholds.
+pub spec fn Bundle.is_true_to(self, policy: Policy, sales: [Sale], prices: NormalPrices) -> Bool {
+  @sums_up(history_of(@products, policy, sales, prices), policy.bundles)
+}
+
+pub spec fn Bundle.is_well_formed(self) -> Bool {
+  is_ascending(@products) and (not @is_supported or @mix.size == @products.size)
 }

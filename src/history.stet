@@ -3,11 +3,16 @@
 import csv
 import time
 import ./money { Amount, Quantity, TooLarge }
-import ./policy { Name, Period }
+import ./policy { Name, Period, is_ascending }
+
+part proofs/history
 
 // A row of finance's file. Rows that name the same sale were sold together.
 pub data Row { sale: Name, date: time.Date, product: Name, quantity: Quantity, amount: Amount }
 Row is csv.Csv
+
+fn sale_id(row: Row) -> Str { row.sale }
+fn product_name(row: Row) -> Str { row.product }
 
 pub data Sold { product: Name, quantity: Quantity }
 
@@ -18,6 +23,7 @@ pub type Sale {
   pub readonly items: List<Sold>,  // There's one for each product, in order of name.
   pub readonly total: Amount,
 }
+  claim is_ascending(@items.map(item => item.product))
 
 pub type BadSale = several_dates(Name) | too_large(Name)
 
@@ -37,9 +43,10 @@ pub fn read_sales(text: Str) -> List<Sale> {
 // Gathers rows, which may be in any order, into sales.
 pub fn sales_of(take rows: List<Row>) -> List<Sale> {
   rows.sort_by(row => (row.sale[..], row.product[..]))
+  proof runs_stay_sorted(rows)
 
   var sales = List<Sale>()
-  for of_sale in rows.chunks_by(row => row.sale[..]) {
+  for of_sale in rows.chunks_by(sale_id) {
     sales.push(sale_of(of_sale) catch TooLarge(_) { fail BadSale.too_large(of_sale[0].sale) })
   }
 
@@ -47,10 +54,13 @@ pub fn sales_of(take rows: List<Row>) -> List<Sale> {
 }
 
 fn sale_of(rows: [Row]) -> Sale {
+  proved require rows.sorted((a, b) => a.product < b.product)
+
   first = rows[0]
   if rows.any(row => row.date != first.date) { fail BadSale.several_dates(first.sale) }
 
-  items = rows.chunks_by(row => row.product[..]).map(same => Sold {
+  proof runs_ascend(rows)
+  items = rows.chunks_by(product_name).map(same => Sold {
     product: same[0].product,
     quantity: money.add_quantities(same.map(row => row.quantity)),
   })

@@ -115,10 +115,32 @@ pub fn fewest_to_reach(percent: Percent, count: Size) -> Int {
   (percent.units * count).ceil_div(Points(100).units)
 }
 
+// Whether at most half of the values are below `middle`, and at most half are above it.
+pub spec fn is_median(middle: Int, values: [Int]) -> Bool {
+  2 * values.count(value => value < middle) <= values.size
+    and 2 * values.count(value => value > middle) <= values.size
+}
+
 // The middle value, or the mean of the two middle ones.
 pub fn median<D: Decimal>(sorted: [D]) -> D {
   require not sorted.is_empty()
 
+  claim if sorted.is_sorted() { is_median(result.units, sorted.map(value => value.units)) } by {
+    middle_is_median(result.units, sorted.map(value => value.units))
+  }
+
   (lower, upper) = (sorted[(sorted.size - 1) / 2], sorted[sorted.size / 2])
   D.units(lower.units + upper.units).div(2, :half_even)
+}
+
+proof fn middle_is_median(middle: Int, sorted: [Int]) {
+  require sorted.sorted((a, b) => a < b), not sorted.is_empty()
+  require sorted[(sorted.size - 1) / 2] <= middle <= sorted[sorted.size / 2]
+  claim is_median(middle, sorted)
+
+  (half, larger_half) = (sorted.size / 2, (sorted.size + 1) / 2)
+  prove sorted[half..].count(value => value < middle) == 0
+  prove sorted[..larger_half].count(value => value > middle) == 0
+  count_join(sorted[..half], sorted[half..], value => value < middle)
+  count_join(sorted[..larger_half], sorted[larger_half..], value => value > middle)
 }

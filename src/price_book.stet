@@ -1,6 +1,6 @@
 // All that's learned from past sales. Build it once, and use it for every contract.
 import json
-import ./bundles { Bundle }
+import ./bundles { Bundle, is_bundle_evidence }
 import ./history { Sale }
 import ./policy { Policy }
 import ./ranges { NormalPrices }
@@ -12,8 +12,29 @@ pub type PriceBook {
   pub readonly unsupported: List<Bundle>,
 }
   claim every bundle in @supported { bundle.is_supported }
+  claim every bundle in @supported { bundle.is_well_formed() }
 
 pub fn PriceBook.new(take policy: Policy, sales: [Sale]) -> PriceBook {
+  claim if succeeds { identical(result.policy, old policy) }
+
+  // Every bundle is judged by the policy's thresholds, on these sales.
+  claim if succeeds {
+    every bundle in result.supported + result.unsupported {
+      bundle.is_true_to(result.policy, sales, result.prices)
+    }
+  }
+
+  // No bundle that they support is overlooked.
+  claim if succeeds { result.unsupported.all(bundle => not bundle.is_supported) }
+  claim if succeeds {
+    every sale in sales {
+      not is_bundle_evidence(sale, result.policy, result.prices)
+        or (result.supported + result.unsupported).any(
+          bundle => bundle.products == sale.items.map(item => item.product)
+        )
+    }
+  }
+
   prices = ranges.normal_prices(policy, sales)
   found = bundles.find_bundles(policy, sales, prices)
   PriceBook {
