@@ -1,6 +1,6 @@
 // Divides a deal's price among its products, or flags the deal for review.
 import json { Json }
-import ./confinement { Ruling, confine, is_bundled }
+import ./confinement { Ruling, are_rationed, are_right, confine, is_bundled }
 import ./contract { Deal }
 import ./money { Amount, Money }
 import ./policy { Name }
@@ -35,13 +35,18 @@ spec fn value_of(products: [Valued]) -> Int {
 }
 
 spec fn is_fairly_confined(
-  shares: [Share],
+  allocation: Allocation,
   book: PriceBook,
   price: Amount,
   products: [Valued],
 ) -> Bool {
-  shares.sum(share => share.bundle_discount.units) <= max(value_of(products) - price.units, 0)
-    and every share in shares {
+  deal_discount = max(value_of(products) - price.units, 0)
+  borne = allocation.shares.sum(share => share.bundle_discount.units)
+  are_right(allocation.bundles, book, products)
+    and are_rationed(allocation.bundles, products, deal_discount)
+    and borne == allocation.bundles.sum(ruling => ruling.confined.units)
+    and borne <= deal_discount
+    and every share in allocation.shares {
       share.bundle_discount == 0 or is_bundled(book, products, share.valued.product)
     }
 }
@@ -92,10 +97,10 @@ pub fn allocate(book: PriceBook, deal: Deal) -> Outcome {
     == (can_be_valued(book, deal) and deal.price.units >= total_floor(book, deal))
   claim if result is :needs_review(review) { review.is_true_of(book, deal) }
 
-  // Only a product in a supported bundle bears a bundle's discount, and those discounts come to no
-  // more than the deal's.
-  claim if result is :allocated(allocation) and value_deal(book, deal) is :valued(products) {
-    is_fairly_confined(allocation.shares, book, deal.price, products)
+  // Only a product in a supported bundle bears a bundle's discount. No bundle bears more than its
+  // usual one, and together they bear no more than the deal's.
+  claim if result is :allocated(allocation) {
+    is_fairly_confined(allocation, book, deal.price, allocation.shares.map(share => share.valued))
   }
 
   match value_deal(book, deal) {
@@ -113,7 +118,7 @@ fn divide(book: PriceBook, price: Amount, products: [Valued]) -> Outcome {
 
   claim if result is :allocated(allocation) {
     is_division(allocation.shares, price, products)
-      and is_fairly_confined(allocation.shares, book, price, products)
+      and is_fairly_confined(allocation, book, price, products)
   }
 
   floors = products.sum(valued => valued.floor)

@@ -1,11 +1,13 @@
 // Decides how much of a deal's discount belongs to the bundles in it.
 import json { Json }
 import ./bundles { Bundle }
-import ./money { Amount, Money, Percent }
+import ./money { Amount, Money, Percent, part_of }
 import ./policy { Name }
 import ./price_book { PriceBook }
 import ./spread { Stake, floors, weights }
 import ./valuation { Valued }
+
+part proofs/confinement
 
 pub data Confinement {
   discounts: List<Amount>,  // What each of the deal's products bears.
@@ -32,6 +34,37 @@ spec fn is_within(bundle: Bundle, products: [Valued]) -> Bool {
   }
 }
 
+spec fn value_in(products: [Valued], name: Name) -> Int {
+  at = products.find_where(valued => valued.product == name) else return 0
+  products[at].standalone.median.units
+}
+
+spec fn room_in(products: [Valued], name: Name) -> Int {
+  at = products.find_where(valued => valued.product == name) else return 0
+  max(products[at].standalone.median.units - products[at].floor.units, 0)
+}
+
+// The most that it may bear: nothing if it was passed over, and otherwise its usual percentage of
+// its value in this deal, as far as its floors leave room.
+spec fn Ruling.limit(self, products: [Valued]) -> Int {
+  if @verdict is not :applies { return 0 }
+  value = @bundle.products.sum(name => value_in(products, name))
+  min(part_of(value, @bundle.usual_discount), @bundle.products.sum(name => room_in(products, name)))
+}
+
+// Whether no bundle is over its limit, and together they take as much of the discount as they may.
+pub spec fn are_rationed(rulings: [Ruling], products: [Valued], deal_discount: Int) -> Bool {
+  rulings.all(ruling => ruling.confined.units <= ruling.limit(products))
+    and rulings.sum(ruling => ruling.confined.units)
+      == min(deal_discount, rulings.sum(ruling => ruling.limit(products)))
+}
+
+// Whether there's a ruling on each supported bundle that's wholly in the deal, and on no other.
+pub spec fn are_right(rulings: [Ruling], book: PriceBook, products: [Valued]) -> Bool {
+  rulings.map(ruling => ruling.bundle)
+    == book.supported.filter(bundle => is_within(bundle, products))
+}
+
 // Each bundle that applies takes its usual discount. If the deal's is less than that, the bundles
 // divide the deal's in proportion to their usual ones.
 pub fn confine(book: PriceBook, products: [Valued], deal_discount: Amount) -> Confinement {
@@ -41,33 +74,87 @@ pub fn confine(book: PriceBook, products: [Valued], deal_discount: Amount) -> Co
     discount == 0 or is_bundled(book, products, products[i].product)
   }
 
-  candidates = book.supported.filter_map(bundle => candidate_in(products, bundle))
+  claim are_right(result.rulings, book, products)
+  claim are_rationed(result.rulings, products, deal_discount.units)
+  claim total(result.discounts) == result.rulings.sum(ruling => ruling.confined.units)
+
+  candidates = candidates_in(products, book.supported)
   verdicts = verdicts_on(candidates, products.size, book.policy.bundles.mix_tolerance)
+  rulings = rule_on(candidates, verdicts, deal_discount)
+  proof limits_agree(rulings, candidates, products)
+  prove rulings.map(ruling => ruling.limit(products)) == limits_of(candidates, verdicts)
+  Confinement { discounts: charge_all(candidates, rulings, products.size), rulings }
+}
+
+fn rule_on(candidates: [Candidate], verdicts: [Verdict], deal_discount: Amount) -> List<Ruling> {
+  proved require verdicts.size == candidates.size
+
+  claim result.map(ruling => ruling.bundle) == candidates.map(candidate => candidate.bundle)
+  claim result.map(ruling => ruling.verdict) == verdicts
+  claim every at, ruling in result { ruling.confined.units <= candidates[at].limit(verdicts[at]) }
+  claim result.sum(ruling => ruling.confined.units)
+    == min(deal_discount.units, limits_of(candidates, verdicts).sum())
+
   wanted: List<Amount> = List.filled_by(candidates.size, at => {
     if verdicts[at] is :applies { candidates[at].usual_discount() } else { 0 }
   })
 
   granted = ration(deal_discount, wanted)
-  var discounts: List<Amount> = List.filled(products.size, 0), rulings = List<Ruling>()
-  for at, candidate in candidates {
-    invariant discounts.sum(discount => discount.units) == granted[..at].sum(amount => amount.units)
+  List.filled_by(candidates.size, at => Ruling {
+    bundle: candidates[at].bundle,
+    verdict: verdicts[at],
+    confined: granted[at],
+  })
+}
 
-    rulings.push(Ruling { bundle: candidate.bundle, verdict: verdicts[at], confined: granted[at] })
-    if granted[at] > 0 { charge(edit discounts, candidate, granted[at]) }
+fn charge_all(candidates: [Candidate], rulings: [Ruling], product_count: Size) -> List<Amount> {
+  proved require rulings.size == candidates.size
+  proved require every at, ruling in rulings {
+    ruling.confined.units <= candidates[at].limit(ruling.verdict)
   }
 
-  Confinement { discounts, rulings }
+  claim result.size == product_count
+  claim total(result) == rulings.sum(ruling => ruling.confined.units)
+  claim every i, discount in result {
+    discount == 0
+      or any at, ruling in rulings { ruling.verdict is :applies and candidates[at].members.has(i) }
+  }
+
+  var discounts: List<Amount> = List.filled(product_count, 0)
+  for at, ruling in rulings {
+    invariant total(discounts) == rulings[..at].sum(done => done.confined.units)
+    invariant every i, discount in discounts {
+      discount == 0 or any done in 0..at {
+        rulings[done].verdict is :applies and candidates[done].members.has(i)
+      }
+    }
+
+    if ruling.confined > 0 { charge(edit discounts, candidates[at], ruling.confined) }
+  }
+
+  discounts
+}
+
+fn candidates_in(products: [Valued], supported: [Bundle]) -> List<Candidate> {
+  claim result.map(candidate => candidate.bundle)
+    == supported.filter(bundle => is_within(bundle, products))
+  claim result.all(candidate => candidate.is_placed_in(products))
+
+  supported.filter_map(bundle => candidate_in(products, bundle))
 }
 
 fn candidate_in(products: [Valued], bundle: Bundle) -> Candidate? {
+  claim (result is not none) == is_within(bundle, products)
   claim if result is some(candidate) {
-    is_within(bundle, products) and every at in candidate.members {
-      at < products.size and bundle.products.has(products[at].product)
-    }
+    candidate.bundle == bundle and candidate.is_placed_in(products)
   }
 
   var members = List<Size>()
-  for name in bundle.products {
+  for done, name in bundle.products {
+    invariant members.size == done and every i, at in members {
+      products.find_where(valued => valued.product == bundle.products[i]) == at
+    }
+
     members.push(try products.find_where(valued => valued.product == name))
   }
 
@@ -81,6 +168,8 @@ fn verdicts_on(
   product_count: Size,
   mix_tolerance: Percent,
 ) -> List<Verdict> {
+  claim result.size == candidates.size
+
   var evidence = List.filled(product_count, List<Size>())
   for candidate in candidates {
     if not candidate.has_usual_mix(mix_tolerance) { continue }
@@ -106,7 +195,8 @@ fn stake_in_bundle(valued: Valued) -> Stake {
 
 // The bundle's usual discount on these quantities, or as much of it as its floors leave room for.
 fn Candidate.usual_discount(self) -> Amount {
-  claim result.units <= weights(@stakes) - floors(@stakes)
+  claim result.units
+    == min(part_of(weights(@stakes), @bundle.usual_discount), weights(@stakes) - floors(@stakes))
 
   value = @stakes.sum(stake => stake.weight)
   room = value - @stakes.sum(stake => stake.floor)
@@ -115,7 +205,7 @@ fn Candidate.usual_discount(self) -> Amount {
 
 fn ration(available: Amount, wanted: [Amount]) -> List<Money> {
   claim result.size == wanted.size
-  claim result.sum(amount => amount.units) <= available.units
+  claim result.sum(amount => amount.units) == min(available.units, total(wanted))
   claim every i in 0..wanted.size { 0 <= result[i] <= wanted[i] }
 
   if wanted.sum() <= available { return wanted.map(amount => Money(amount)) }
