@@ -24,11 +24,21 @@ pub data Band { low: Percent, high: Percent }
 pub fn Bundle.has_usual_mix(self, values: [Amount], tolerance: Percent) -> Bool {
   require values.size == @mix.size
 
+  claim result == @admits(values.map(value => value.units), tolerance)
+
   for i, part in mix_of(values) {
     if not (@mix[i].low - tolerance <= part <= @mix[i].high + tolerance) { return false }
   }
 
   true
+}
+
+pub spec fn Bundle.admits(self, values: [Int], tolerance: Percent) -> Bool {
+  values.size == @mix.size and every i, band in @mix {
+    band.low.units - tolerance.units
+      <= points_of(values[i], values.sum())
+      <= band.high.units + tolerance.units
+  }
 }
 
 fn mix_of(values: [Amount]) -> List<Percent> {

@@ -59,10 +59,36 @@ pub spec fn are_rationed(rulings: [Ruling], products: [Valued], deal_discount: I
       == min(deal_discount, rulings.sum(ruling => ruling.limit(products)))
 }
 
-// Whether there's a ruling on each supported bundle that's wholly in the deal, and on no other.
+spec fn is_in_usual_mix(bundle: Bundle, products: [Valued], tolerance: Percent) -> Bool {
+  bundle.admits(bundle.products.map(name => value_in(products, name)), tolerance)
+}
+
+spec fn verdict_on(
+  own: Bundle,
+  at: Int,
+  bundles: [Bundle],
+  products: [Valued],
+  tolerance: Percent,
+) -> Verdict {
+  if not is_in_usual_mix(own, products, tolerance) { return :unusual_mix }
+  is_rivaled = any i, other in bundles {
+    i != at
+      and is_in_usual_mix(other, products, tolerance)
+      and other.agreeing_sales >= own.agreeing_sales
+      and own.products.any(name => other.products.has(name))
+  }
+
+  if is_rivaled { :overlaps } else { :applies }
+}
+
+// Whether they give the right verdict on each supported bundle that's wholly in the deal, and
+// mention no other.
 pub spec fn are_right(rulings: [Ruling], book: PriceBook, products: [Valued]) -> Bool {
-  rulings.map(ruling => ruling.bundle)
-    == book.supported.filter(bundle => is_within(bundle, products))
+  in_deal = book.supported.filter(bundle => is_within(bundle, products))
+  rulings.map(ruling => ruling.bundle) == in_deal and every at, ruling in rulings {
+    ruling.verdict
+      == verdict_on(ruling.bundle, at, in_deal, products, book.policy.bundles.mix_tolerance)
+  }
 }
 
 // Each bundle that applies takes its usual discount. If the deal's is less than that, the bundles
@@ -79,7 +105,9 @@ pub fn confine(book: PriceBook, products: [Valued], deal_discount: Amount) -> Co
   claim total(result.discounts) == result.rulings.sum(ruling => ruling.confined.units)
 
   candidates = candidates_in(products, book.supported)
+  proof members_are_distinct(candidates, products)
   verdicts = verdicts_on(candidates, products.size, book.policy.bundles.mix_tolerance)
+  proof verdicts_agree(candidates, products, book.policy.bundles.mix_tolerance)
   rulings = rule_on(candidates, verdicts, deal_discount)
   proof limits_agree(rulings, candidates, products)
   prove rulings.map(ruling => ruling.limit(products)) == limits_of(candidates, verdicts)
@@ -168,12 +196,17 @@ fn verdicts_on(
   product_count: Size,
   mix_tolerance: Percent,
 ) -> List<Verdict> {
-  claim result.size == candidates.size
+  proved require candidates.all(candidate => candidate.members.all_distinct(at => at))
 
-  var evidence = List.filled(product_count, List<Size>())
-  for candidate in candidates {
-    if not candidate.has_usual_mix(mix_tolerance) { continue }
-    for at in candidate.members { evidence[at].push(candidate.bundle.agreeing_sales) }
+  claim result.size == candidates.size
+  claim every at, verdict in result { verdict == verdict_among(candidates, at, mix_tolerance) }
+
+  evidence = evidence_by_product(candidates, product_count, mix_tolerance)
+  prove every at in 0..candidates.size {
+    is_alone(candidates, candidates[at], mix_tolerance) != has_rival(candidates, at, mix_tolerance)
+      or not candidates[at].is_usual(mix_tolerance)
+  } by {
+    alone_means_unrivaled(candidates, at, mix_tolerance)
   }
 
   candidates.map(candidate => {
@@ -184,7 +217,45 @@ fn verdicts_on(
   })
 }
 
+// For each product, the agreeing sales of each bundle that has it and is in its usual mix.
+fn evidence_by_product(
+  candidates: [Candidate],
+  product_count: Size,
+  mix_tolerance: Percent,
+) -> List<List<Size>> {
+  proved require candidates.all(candidate => candidate.members.all_distinct(at => at))
+
+  claim result.size == product_count
+  claim every at, sales in result { sales == evidence_at(at, candidates, mix_tolerance) }
+
+  var evidence = List.filled(product_count, List<Size>())
+  for done, candidate in candidates {
+    invariant every at, sales in evidence {
+      sales == evidence_at(at, candidates[..done], mix_tolerance)
+    }
+
+    if not candidate.has_usual_mix(mix_tolerance) { continue }
+    spec before = evidence
+    for i, member in candidate.members {
+      invariant every at, sales in evidence {
+        sales
+          == if candidate.members[..i].has(at) {
+            before[at] + [candidate.bundle.agreeing_sales]
+          } else {
+            before[at]
+          }
+      }
+
+      evidence[member].push(candidate.bundle.agreeing_sales)
+    }
+  }
+
+  evidence
+}
+
 fn Candidate.has_usual_mix(self, tolerance: Percent) -> Bool {
+  claim result == @is_usual(tolerance)
+
   @bundle.has_usual_mix(@stakes.map(stake => stake.weight), tolerance)
 }
 

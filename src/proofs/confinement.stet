@@ -38,3 +38,120 @@ proof fn limits_agree(rulings: [Ruling], candidates: [Candidate], products: [Val
     limit_agrees(ruling, candidates[at], products)
   }
 }
+
+spec fn Candidate.is_usual(self, tolerance: Percent) -> Bool {
+  @bundle.admits(@stakes.map(stake => stake.weight.units), tolerance)
+}
+
+spec fn evidence_at(at: Size, candidates: [Candidate], tolerance: Percent) -> [Size] {
+  candidates
+    .filter(candidate => candidate.is_usual(tolerance) and candidate.members.has(at))
+    .map(candidate => candidate.bundle.agreeing_sales)
+}
+
+spec fn is_alone(candidates: [Candidate], own: Candidate, tolerance: Percent) -> Bool {
+  every at in own.members {
+    evidence_at(at, candidates, tolerance).count(sales => sales >= own.bundle.agreeing_sales) == 1
+  }
+}
+
+spec fn Candidate.contests(self, at: Size, sales: Int, tolerance: Percent) -> Bool {
+  @is_usual(tolerance) and @members.has(at) and @bundle.agreeing_sales >= sales
+}
+
+spec fn has_rival(candidates: [Candidate], own: Int, tolerance: Percent) -> Bool {
+  require 0 <= own < candidates.size
+
+  any at in candidates[own].members {
+    any i, other in candidates {
+      i != own and other.contests(at, candidates[own].bundle.agreeing_sales, tolerance)
+    }
+  }
+}
+
+spec fn verdict_among(candidates: [Candidate], own: Int, tolerance: Percent) -> Verdict {
+  require 0 <= own < candidates.size
+
+  if not candidates[own].is_usual(tolerance) { return :unusual_mix }
+  if has_rival(candidates, own, tolerance) { :overlaps } else { :applies }
+}
+
+proof fn evidence_counts_contests(
+  candidates: [Candidate],
+  at: Size,
+  least: Int,
+  tolerance: Percent,
+) {
+  claim evidence_at(at, candidates, tolerance).count(sales => sales >= least)
+    == candidates.count(other => other.contests(at, least, tolerance))
+}
+
+proof fn one_means_no_other<T: Exact>(items: [T], own: Int, test: fn(T) -> Bool) {
+  require 0 <= own < items.size, test(items[own])
+  claim (items.count(test) == 1) == every i, other in items { i == own or not test(other) }
+
+  count_join(items[..own], items[own..], test)
+  count_join([items[own]], items[own + 1..], test)
+  count_range(items[..own], test)
+  count_range(items[own + 1..], test)
+}
+
+proof fn alone_means_unrivaled(candidates: [Candidate], own: Int, tolerance: Percent) {
+  require 0 <= own < candidates.size
+  claim if candidates[own].is_usual(tolerance) {
+    is_alone(candidates, candidates[own], tolerance) != has_rival(candidates, own, tolerance)
+  }
+
+  if not candidates[own].is_usual(tolerance) { return }
+  least = candidates[own].bundle.agreeing_sales
+  prove every at in candidates[own].members {
+    (evidence_at(at, candidates, tolerance).count(sales => sales >= least) == 1)
+      == every i, other in candidates { i == own or not other.contests(at, least, tolerance) }
+  } by {
+    evidence_counts_contests(candidates, at, least, tolerance)
+    one_means_no_other(candidates, own, other => other.contests(at, least, tolerance))
+  }
+}
+
+proof fn members_are_distinct(candidates: [Candidate], products: [Valued]) {
+  require candidates.all(
+    candidate => candidate.is_placed_in(products) and candidate.bundle.is_well_formed()
+  )
+  claim candidates.all(candidate => candidate.members.all_distinct(at => at))
+}
+
+proof fn overlaps_agree(one: Candidate, other: Candidate, products: [Valued]) {
+  require one.is_placed_in(products), other.is_placed_in(products)
+  claim one.members.any(at => other.members.has(at))
+    == one.bundle.products.any(name => other.bundle.products.has(name))
+}
+
+proof fn mixes_agree(candidate: Candidate, products: [Valued], tolerance: Percent) {
+  require candidate.is_placed_in(products)
+  claim candidate.is_usual(tolerance) == is_in_usual_mix(candidate.bundle, products, tolerance)
+
+  prove candidate.stakes.map(stake => stake.weight.units)
+    == candidate.bundle.products.map(name => value_in(products, name))
+}
+
+proof fn verdicts_agree(candidates: [Candidate], products: [Valued], tolerance: Percent) {
+  require candidates.all(candidate => candidate.is_placed_in(products))
+  claim every at, own in candidates {
+    verdict_among(candidates, at, tolerance) == verdict_on(
+      own.bundle,
+      at,
+      candidates.map(candidate => candidate.bundle),
+      products,
+      tolerance,
+    )
+  } by {
+    prove every other in candidates {
+      other.is_usual(tolerance) == is_in_usual_mix(other.bundle, products, tolerance)
+        and own.members.any(member => other.members.has(member))
+          == own.bundle.products.any(name => other.bundle.products.has(name))
+    } by {
+      mixes_agree(other, products, tolerance)
+      overlaps_agree(own, other, products)
+    }
+  }
+}
