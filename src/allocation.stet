@@ -1,6 +1,6 @@
 // Divides a deal's price among its products, or flags the deal for review.
 import json { Json }
-import ./confinement { Ruling, are_rationed, are_right, confine, is_bundled }
+import ./confinement { Ruling, are_borne, are_rationed, are_right, confine, is_bundled }
 import ./contract { Deal }
 import ./money { Amount, Money }
 import ./policy { Name }
@@ -44,6 +44,11 @@ spec fn is_fairly_confined(
   borne = allocation.shares.sum(share => share.bundle_discount.units)
   are_right(allocation.bundles, book, products)
     and are_rationed(allocation.bundles, products, deal_discount)
+    and are_borne(
+      allocation.bundles,
+      products,
+      allocation.shares.map(share => share.bundle_discount),
+    )
     and borne == allocation.bundles.sum(ruling => ruling.confined.units)
     and borne <= deal_discount
     and every share in allocation.shares {
@@ -146,7 +151,7 @@ fn spread_rest(price: Amount, products: [Valued], discounts: [Amount]) -> List<S
   proved require price == 0 or discounts.sum(discount => discount.units) < value_of(products)
 
   claim is_division(result, price, products)
-  claim every i, share in result { share.bundle_discount == discounts[i] }
+  claim result.map(share => share.bundle_discount) == discounts
 
   stakes = List.filled_by(products.size, i => Stake {
     weight: products[i].standalone.median - discounts[i],

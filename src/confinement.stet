@@ -91,6 +91,25 @@ pub spec fn are_right(rulings: [Ruling], book: PriceBook, products: [Valued]) ->
   }
 }
 
+spec fn borne_by(name: Name, products: [Valued], discounts: [Amount]) -> Int {
+  at = products.find_where(valued => valued.product == name) else return 0
+  discounts.get(at)?.units else 0
+}
+
+// Whether the products of each bundle that applies bear just what was confined to it, and the
+// other products bear nothing.
+pub spec fn are_borne(rulings: [Ruling], products: [Valued], discounts: [Amount]) -> Bool {
+  applied = rulings.filter(ruling => ruling.verdict is :applies)
+  discounts.size == products.size
+    and applied.all(
+      ruling => ruling.bundle.products.sum(name => borne_by(name, products, discounts))
+        == ruling.confined.units
+    )
+    and every at, discount in discounts {
+      discount == 0 or applied.any(ruling => ruling.bundle.products.has(products[at].product))
+    }
+}
+
 // Each bundle that applies takes its usual discount. If the deal's is less than that, the bundles
 // divide the deal's in proportion to their usual ones.
 pub fn confine(book: PriceBook, products: [Valued], deal_discount: Amount) -> Confinement {
@@ -102,6 +121,7 @@ pub fn confine(book: PriceBook, products: [Valued], deal_discount: Amount) -> Co
 
   claim are_right(result.rulings, book, products)
   claim are_rationed(result.rulings, products, deal_discount.units)
+  claim are_borne(result.rulings, products, result.discounts)
   claim total(result.discounts) == result.rulings.sum(ruling => ruling.confined.units)
 
   candidates = candidates_in(products, book.supported)
@@ -111,7 +131,10 @@ pub fn confine(book: PriceBook, products: [Valued], deal_discount: Amount) -> Co
   rulings = rule_on(candidates, verdicts, deal_discount)
   proof limits_agree(rulings, candidates, products)
   prove rulings.map(ruling => ruling.limit(products)) == limits_of(candidates, verdicts)
-  Confinement { discounts: charge_all(candidates, rulings, products.size), rulings }
+  proof applied_are_apart(rulings, candidates, book.policy.bundles.mix_tolerance)
+  discounts = charge_all(candidates, rulings, products.size)
+  proof charges_agree(rulings, candidates, products, discounts)
+  Confinement { discounts, rulings }
 }
 
 fn rule_on(candidates: [Candidate], verdicts: [Verdict], deal_discount: Amount) -> List<Ruling> {
@@ -141,23 +164,21 @@ fn charge_all(candidates: [Candidate], rulings: [Ruling], product_count: Size) -
     ruling.confined.units <= candidates[at].limit(ruling.verdict)
   }
 
+  proved require are_apart(rulings, candidates)
+  proved require candidates.all(candidate => candidate.members.all_distinct(at => at))
+
   claim result.size == product_count
   claim total(result) == rulings.sum(ruling => ruling.confined.units)
-  claim every i, discount in result {
-    discount == 0
-      or any at, ruling in rulings { ruling.verdict is :applies and candidates[at].members.has(i) }
-  }
+  claim are_charged(result, rulings, candidates, rulings.size)
 
   var discounts: List<Amount> = List.filled(product_count, 0)
   for at, ruling in rulings {
     invariant total(discounts) == rulings[..at].sum(done => done.confined.units)
-    invariant every i, discount in discounts {
-      discount == 0 or any done in 0..at {
-        rulings[done].verdict is :applies and candidates[done].members.has(i)
-      }
-    }
+    invariant are_charged(discounts, rulings, candidates, at)
 
+    spec before = discounts
     if ruling.confined > 0 { charge(edit discounts, candidates[at], ruling.confined) }
+    proof one_more_is_charged(before, discounts, rulings, candidates, at)
   }
 
   discounts

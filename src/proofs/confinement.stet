@@ -155,3 +155,105 @@ proof fn verdicts_agree(candidates: [Candidate], products: [Valued], tolerance: 
     }
   }
 }
+
+// Whether no product is in two bundles that apply.
+spec fn are_apart(rulings: [Ruling], candidates: [Candidate]) -> Bool {
+  rulings.size == candidates.size and every j, later in candidates {
+    every i in 0..j {
+      rulings[i].verdict is not :applies
+        or rulings[j].verdict is not :applies
+        or candidates[i].members.all(at => not later.members.has(at))
+    }
+  }
+}
+
+proof fn applied_are_apart(rulings: [Ruling], candidates: [Candidate], tolerance: Percent) {
+  require rulings.size == candidates.size
+  require every at, ruling in rulings { ruling.verdict == verdict_among(candidates, at, tolerance) }
+  claim are_apart(rulings, candidates)
+}
+
+spec fn total_at(members: [Size], discounts: [Amount]) -> Int {
+  members.sum(at => discounts.get(at)?.units else 0)
+}
+
+// Whether the discounts are those of just the first `count` rulings.
+spec fn are_charged(
+  discounts: [Amount],
+  rulings: [Ruling],
+  candidates: [Candidate],
+  count: Int,
+) -> Bool {
+  count <= rulings.size
+    and rulings.size == candidates.size
+    and (every i in 0..count {
+      rulings[i].verdict is not :applies
+        or total_at(candidates[i].members, discounts) == rulings[i].confined.units
+    })
+    and every at, discount in discounts {
+      discount == 0 or any i in 0..count {
+        rulings[i].verdict is :applies and candidates[i].members.any(member => member == at)
+      }
+    }
+}
+
+proof fn change_is_the_members(before: [Amount], after: [Amount], members: [Size]) {
+  require before.size == after.size, members.all_distinct(at => at)
+  require every i in 0..before.size { before[i] == after[i] or members.any(at => at == i) }
+  decreases members.size
+  claim total_at(members, after) - total_at(members, before) == total(after) - total(before)
+
+  last = members.last() else return
+  others = members[..members.size - 1]
+  undone = if last < after.size { after.with_item_at(last, before[last]) } else { after }
+  change_is_the_members(before, undone, others)
+  prove total_at(others, undone) == total_at(others, after)
+}
+
+proof fn one_more_is_charged(
+  before: [Amount],
+  after: [Amount],
+  rulings: [Ruling],
+  candidates: [Candidate],
+  next: Int,
+) {
+  require 0 <= next < rulings.size, are_apart(rulings, candidates)
+  require are_charged(before, rulings, candidates, next)
+  require candidates[next].members.all_distinct(at => at)
+  require before.size == after.size, total(after) == total(before) + rulings[next].confined.units
+  require every i in 0..before.size {
+    before[i] == after[i]
+      or (rulings[next].verdict is :applies and candidates[next].members.any(at => at == i))
+  }
+
+  claim are_charged(after, rulings, candidates, next + 1)
+
+  change_is_the_members(before, after, candidates[next].members)
+  if rulings[next].verdict is :applies {
+    prove every at in candidates[next].members { (before.get(at)?.units else 0) == 0 }
+    prove total_at(candidates[next].members, before) == 0
+  }
+
+  prove every i in 0..next {
+    if rulings[i].verdict is :applies {
+      total_at(candidates[i].members, after) == total_at(candidates[i].members, before)
+    }
+  }
+}
+
+proof fn charges_agree(
+  rulings: [Ruling],
+  candidates: [Candidate],
+  products: [Valued],
+  discounts: [Amount],
+) {
+  require rulings.map(ruling => ruling.bundle) == candidates.map(candidate => candidate.bundle)
+  require candidates.all(candidate => candidate.is_placed_in(products))
+  require discounts.size == products.size, are_charged(discounts, rulings, candidates, rulings.size)
+  claim are_borne(rulings, products, discounts)
+
+  prove every candidate in candidates {
+    candidate.bundle.products.sum(name => borne_by(name, products, discounts))
+      == total_at(candidate.members, discounts)
+  }
+}
