@@ -56,6 +56,20 @@ spec fn is_fairly_confined(
     }
 }
 
+// What it's worth after its bundle's discount.
+spec fn Share.worth(self) -> Int { @valued.standalone.median.units - @bundle_discount.units }
+
+// Whether only a floor or a cent of rounding gets one product a better rate than another.
+spec fn is_in_proportion(shares: [Share]) -> Bool {
+  every one in shares {
+    every other in shares {
+      (one.before_floors.units - 1) * other.worth() <= (other.before_floors.units + 1) * one.worth()
+        and (one.revenue == one.valued.floor
+          or (one.revenue.units - 1) * other.worth() <= (other.revenue.units + 1) * one.worth())
+    }
+  }
+}
+
 spec fn can_be_valued(book: PriceBook, deal: Deal) -> Bool {
   not exceeds_limits(book, deal) and unpriced_in(book, deal).is_empty()
 }
@@ -108,6 +122,12 @@ pub fn allocate(book: PriceBook, deal: Deal) -> Outcome {
     is_fairly_confined(allocation, book, deal.price, allocation.shares.map(share => share.valued))
   }
 
+  // The rest of the discount is spread by what each product is then worth.
+  claim if result is :allocated(allocation) {
+    is_in_proportion(allocation.shares)
+      and allocation.shares.sum(share => share.before_floors.units) == deal.price.units
+  }
+
   match value_deal(book, deal) {
     :valued(products) => {
       proof valuation.totals_are_right(products, book, deal)
@@ -142,6 +162,8 @@ fn divide(book: PriceBook, price: Amount, products: [Valued]) -> Outcome {
 spec fn is_division(shares: [Share], price: Amount, products: [Valued]) -> Bool {
   shares.map(share => share.valued) == products
     and shares.sum(share => share.revenue.units) == price.units
+    and shares.sum(share => share.before_floors.units) == price.units
+    and is_in_proportion(shares)
     and every share in shares { share.revenue >= share.valued.floor }
 }
 
