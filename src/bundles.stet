@@ -185,8 +185,7 @@ fn is_enough(agreeing: Size, sales: Size, rules: BundleRules) -> Bool {
 spec data Measured { discount: Int, mix: List<Int> }
 
 pub spec fn is_bundle_evidence(sale: Sale, policy: Policy, prices: NormalPrices) -> Bool {
-  policy.period.from <= sale.date <= policy.period.to
-    and sale.total > 0
+  sale.counts_in(policy.period)
     and sale.items.size >= 2
     and sale.items.all(item => prices.has(item.product))
 }

@@ -75,3 +75,8 @@ fn sale_of(rows: [Row]) -> Sale {
 
 // A giveaway, such as a free trial, says nothing about what customers pay.
 pub fn Sale.is_evidence(self, period: Period) -> Bool { period.has(@date) and @total > 0 }
+
+// The claims have their own copy of that rule, so that a slip in the code doesn't change them.
+pub spec fn Sale.counts_in(self, period: Period) -> Bool {
+  period.from <= @date <= period.to and @total > 0
+}

@@ -144,3 +144,20 @@ proof fn middle_is_median(middle: Int, sorted: [Int]) {
   count_join(sorted[..half], sorted[half..], value => value < middle)
   count_join(sorted[..larger_half], sorted[larger_half..], value => value > middle)
 }
+
+// Whether `value` would be at position `rank` if the values were sorted.
+pub spec fn has_rank(value: Int, rank: Int, values: [Int]) -> Bool {
+  values.count(other => other < value) <= rank
+    and values.count(other => other > value) < values.size - rank
+}
+
+pub proof fn position_is_rank(sorted: [Int], rank: Int) {
+  require sorted.sorted((a, b) => a < b)
+  claim if sorted.get(rank) is some(value) { has_rank(value, rank, sorted) }
+
+  value = sorted.get(rank) else return
+  prove sorted[rank..].count(other => other < value) == 0
+  prove sorted[..rank + 1].count(other => other > value) == 0
+  count_join(sorted[..rank], sorted[rank..], other => other < value)
+  count_join(sorted[..rank + 1], sorted[rank + 1..], other => other > value)
+}

@@ -3,7 +3,7 @@ import json
 import ./bundles { Bundle, is_bundle_evidence }
 import ./history { Sale }
 import ./policy { Policy }
-import ./ranges { NormalPrices }
+import ./ranges { NormalPrices, are_prices_from }
 
 pub type PriceBook {
   pub readonly policy: Policy,
@@ -16,6 +16,7 @@ pub type PriceBook {
 
 pub fn PriceBook.new(take policy: Policy, sales: [Sale]) -> PriceBook {
   claim if succeeds { identical(result.policy, old policy) }
+  claim if succeeds { are_prices_from(result.prices, result.policy, sales) }
 
   // Every bundle is judged by the policy's thresholds, on these sales.
   claim if succeeds {

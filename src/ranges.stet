@@ -1,7 +1,10 @@
 // Derives each product's normal price range from the times that it was sold alone.
 import json { Json }
 import ./history { Sale }
-import ./money { Amount, Percent, Quantity, UnitPrice, cents_for, max_amount }
+import ./money {
+  Amount, Percent, Quantity, UnitPrice, at_least, cents_for, has_rank, is_median, max_amount,
+  nearest,
+}
 import ./policy { Policy, PriceRange, Product, RangeRules }
 
 pub type Source = history | estimate
@@ -16,8 +19,14 @@ pub data NormalPrice is Json {
 pub type NormalPrices = Map<Text, NormalPrice>
 
 pub fn normal_prices(policy: Policy, sales: [Sale]) -> NormalPrices {
+  claim are_prices_from(result, policy, sales)
+
   var paid = Map<Text, List<UnitPrice>>()
-  for sale in sales {
+  for at, sale in sales {
+    invariant every name: Text {
+      (paid.get(name) else []).map(price => price.units) == paid_for(name, policy, sales[..at])
+    }
+
     if sale.is_evidence(policy.period) and sale.items is [item] {
       paid.get_or_insert(item.product, []).push(money.unit_price(sale.total, item.quantity))
     }
@@ -25,6 +34,12 @@ pub fn normal_prices(policy: Policy, sales: [Sale]) -> NormalPrices {
 
   var prices = NormalPrices()
   for name, product in policy.products {
+    invariant every done, _ in prices { policy.products.has(done) and not _rest.has(done) }
+    invariant every done, listed in policy.products {
+      _rest.has(done)
+        or is_price_for(prices.get(done), listed, paid_for(done, policy, sales), policy.ranges)
+    }
+
     if normal_price(product, paid.get(name) else [], policy.ranges) is some(price) {
       prices[name] = price
     }
@@ -34,6 +49,8 @@ pub fn normal_prices(policy: Policy, sales: [Sale]) -> NormalPrices {
 }
 
 fn normal_price(product: Product, paid: [UnitPrice], rules: RangeRules) -> NormalPrice? {
+  claim is_price_for(result, product, paid.map(price => price.units), rules)
+
   if paid.size < rules.min_sales {
     return NormalPrice { range: try product.estimate, source: :estimate, sales: paid.size }
   }
@@ -44,9 +61,13 @@ fn normal_price(product: Product, paid: [UnitPrice], rules: RangeRules) -> Norma
 // Drops as many prices from each end as it can while keeping `percent` of them. Each sale counts
 // once whatever its size, so that one huge order can't set the range.
 fn middle_of(paid: [UnitPrice], percent: Percent) -> PriceRange {
+  claim is_middle_of(result, paid.map(price => price.units), percent)
+
   sorted = paid.sorted()
   kept = max(money.fewest_to_reach(percent, sorted.size), 1)
   dropped = (sorted.size - kept) / 2
+  proof money.position_is_rank(sorted.map(price => price.units), dropped)
+  proof money.position_is_rank(sorted.map(price => price.units), sorted.size - 1 - dropped)
   PriceRange {
     low: sorted[dropped],
     median: money.median(sorted),
@@ -74,4 +95,46 @@ pub fn NormalPrice.times(self, quantity: Quantity) -> ValueRange {
     median: money.extend(@range.median, quantity),
     high: money.extend(@range.high, quantity),
   }
+}
+
+// The rest of this file defines, for the claims, what the past sales show.
+
+// The unit prices that the product fetched alone during the period.
+spec fn paid_for(product: Text, policy: Policy, sales: [Sale]) -> [Int] {
+  sales.filter_map(sale => {
+    if sale.items is [item] and item.product == product and sale.counts_in(policy.period) {
+      nearest(sale.total.units * 10_000, item.quantity)
+    } else {
+      none
+    }
+  })
+}
+
+// Whether it has their median, and leaves out as many from each end as `percent` allows.
+spec fn is_middle_of(range: PriceRange, paid: [Int], percent: Percent) -> Bool {
+  dropped = (paid.size - max(at_least(percent, paid.size), 1)) / 2
+  is_median(range.median.units, paid)
+    and has_rank(range.low.units, dropped, paid)
+    and has_rank(range.high.units, paid.size - 1 - dropped, paid)
+}
+
+spec fn is_price_for(
+  found: NormalPrice?,
+  product: Product,
+  paid: [Int],
+  rules: RangeRules,
+) -> Bool {
+  price = found else return paid.size < rules.min_sales and product.estimate is none
+  price.sales == paid.size and match price.source {
+    :estimate => paid.size < rules.min_sales and product.estimate == price.range
+    :history =>
+      paid.size >= rules.min_sales and is_middle_of(price.range, paid, rules.middle_percent)
+  }
+}
+
+pub spec fn are_prices_from(prices: NormalPrices, policy: Policy, sales: [Sale]) -> Bool {
+  (every name, _ in prices { policy.products.has(name) })
+    and every name, product in policy.products {
+      is_price_for(prices.get(name), product, paid_for(name, policy, sales), policy.ranges)
+    }
 }
