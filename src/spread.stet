@@ -89,10 +89,14 @@ fn hold_floors(total: Amount, stakes: [Stake]) -> Pool {
 
   // Holding one stake leaves less for the others, which may push an earlier one below its floor.
   while pool.open.any(stake => pool.falls_short(stake)) {
+    decreases pool.left.units
     invariant pool.remains_of(total, stakes)
 
+    spec before = pool
     for i in 0..stakes.size {
       invariant pool.remains_of(total, stakes)
+      invariant pool.left < before.left
+        or (pool == before and every j in 0..i { not pool.falls_short(pool.open[j]) })
 
       stake = pool.open[i]
       if not pool.falls_short(stake) { continue }

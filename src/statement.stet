@@ -62,6 +62,8 @@ spec fn Finding.reports(self, outcome: Outcome) -> Bool {
 }
 
 pub fn Statement.new(book: PriceBook, contract: Contract) -> Statement {
+  tested claim never panics
+  claim terminates
   claim result.finding.reports(allocate(book, contract.deal()))
 
   // The products' revenues add up to the price, and so do the teams'.
