@@ -57,7 +57,7 @@ spec fn is_fairly_confined(
 }
 
 // What it's worth after its bundle's discount.
-spec fn Share.worth(self) -> Int { @valued.standalone.median.units - @bundle_discount.units }
+pub spec fn Share.worth(self) -> Int { @valued.standalone.median.units - @bundle_discount.units }
 
 // Whether only a floor or a cent of rounding gets one product a better rate than another.
 spec fn is_in_proportion(shares: [Share]) -> Bool {

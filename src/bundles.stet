@@ -73,17 +73,23 @@ pub fn find_bundles(policy: Policy, sales: [Sale], prices: NormalPrices) -> List
     }
   }
 
+  observe_all(policy, sales, prices)
+    .map((products, observations) => judge(products, observations, policy.bundles))
+    .sorted_by(bundle => bundle.products[..])
+}
+
+fn observe_all(
+  policy: Policy,
+  sales: [Sale],
+  prices: NormalPrices,
+) -> Map<List<Name>, List<Observation>> {
+  claim if succeeds { is_record_of(result, policy, sales, prices) }
+
   var seen = Map<List<Name>, List<Observation>>()
   for at, sale in sales {
-    invariant every done in sales[..at] {
-      not is_bundle_evidence(done, policy, prices) or seen.has(done.items.map(item => item.product))
-    }
+    invariant is_record_of(seen, policy, sales[..at], prices)
 
-    invariant every products, _ in seen { is_ascending(products) }
-    invariant every products, observations in seen {
-      observations.map(each => each.measured()) == history_of(products, policy, sales[..at], prices)
-    }
-
+    proof history_grows(policy, sales, at, prices)
     if sale.items.size < 2 or not sale.is_evidence(policy.period) { continue }
     observed = observe(sale, prices) catch TooLarge(_) { fail BadSale.too_large(sale.id) }
     if observed is some(observation) {
@@ -92,8 +98,6 @@ pub fn find_bundles(policy: Policy, sales: [Sale], prices: NormalPrices) -> List
   }
 
   seen
-    .map((products, observations) => judge(products, observations, policy.bundles))
-    .sorted_by(bundle => bundle.products[..])
 }
 
 fn observe(sale: Sale, prices: NormalPrices) -> Observation? {
@@ -136,6 +140,7 @@ fn judge(products: [Name], observations: [Observation], rules: BundleRules) -> B
   }
 
   claim result.products == products
+  claim if result.is_supported { result.mix.size == products.size }
   claim result.sums_up(observations.map(seen => seen.measured()), rules)
 
   discounted = observations.filter_map(seen => seen.if_discounted())
@@ -202,6 +207,10 @@ spec fn value_of(item: Sold, prices: NormalPrices) -> Int {
 
 // Returns none for a sale at full price.
 spec fn measure(sale: Sale, prices: NormalPrices) -> Measured? {
+  opaque
+
+  claim if result is some(measured) { measured.mix.size == sale.items.size }
+
   if sale.total.units >= sale.items.sum(item => low_of(item, prices)) { return none }
   whole = sale.items.sum(item => value_of(item, prices))
   Measured {

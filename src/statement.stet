@@ -51,20 +51,22 @@ pub table Reason   | description: Str {
 }
 
 // Whether the finding passes on the outcome unchanged.
-spec fn Finding.reports(self, outcome: Outcome) -> Bool {
+spec fn Finding.reports(self, outcome: Outcome, contract: Contract) -> Bool {
   match outcome {
     :needs_review(review) => self is :needs_review(shown) and shown == review
     :allocated(allocation) => self is :allocated(revenues)
       and revenues.bundles == allocation.bundles
       and revenues.products.size == allocation.shares.size
-      and every i, share in allocation.shares { revenues.products[i].reports(share) }
+      and every i, share in allocation.shares {
+        revenues.products[i].reports(share, contract.lines_of(share.valued.product))
+      }
   }
 }
 
 pub fn Statement.new(book: PriceBook, contract: Contract) -> Statement {
   tested claim never panics
   claim terminates
-  claim result.finding.reports(allocate(book, contract.deal()))
+  claim result.finding.reports(allocate(book, contract.deal()), contract)
 
   // The products' revenues add up to the price, and so do the teams'.
   claim if result.finding is :allocated(revenues) {
@@ -91,11 +93,7 @@ pub fn Statement.new(book: PriceBook, contract: Contract) -> Statement {
   finding: Finding = match allocate(book, contract.deal()) {
     :needs_review(review) => :needs_review(review)
     :allocated(allocation) => {
-      lines = contract.lines.group_by(line => line.product)
-      products = allocation.shares.map(share => {
-        explain(share, lines.get(share.valued.product) else panic("each share comes from a line"))
-      })
-
+      products = explain_all(allocation.shares, contract)
       :allocated(Revenues { products, teams: by_team(products), bundles: allocation.bundles })
     }
   }
@@ -115,45 +113,85 @@ spec fn ProductRevenue.is_owed(self, book: PriceBook, contract: Contract) -> Boo
     and @revenue.units >= contract.cost_of(name)
 }
 
-spec fn ProductRevenue.given_for(self, reason: Reason) -> Int {
-  @adjustments.sum(step => if step.reason == reason { step.amount.units } else { 0 })
+spec fn total_for(reason: Reason, steps: [Adjustment]) -> Int {
+  steps.sum(step => if step.reason == reason { step.amount.units } else { 0 })
 }
 
-// Whether it shows the share's revenue, and gives each step of the allocation its own reason.
-spec fn ProductRevenue.reports(self, share: Share) -> Bool {
-  general =
-    share.before_floors.units - share.valued.standalone.median.units + share.bundle_discount.units
+// What belongs under each reason, for a product whose lines have this amount and discount.
+spec fn due_for(reason: Reason, share: Share, amount: Int, discount: Int) -> Int {
+  general = share.before_floors.units - share.worth()
   for_floors = share.revenue.units - share.before_floors.units
   is_raised = share.before_floors < share.valued.floor
-  @valued.value == share.valued
-    and @revenue == share.revenue
-    and @given_for(:bundle_discount) == -share.bundle_discount.units
-    and @given_for(:general_discount) == min(general, 0)
-    and @given_for(:general_premium) == max(general, 0)
-    and @given_for(:own_floor) == (if is_raised { for_floors } else { 0 })
-    and @given_for(:other_floors) == (if is_raised { 0 } else { for_floors })
+  match reason {
+    :quoted_discount => discount
+    :standalone_value => share.valued.standalone.median.units - amount
+    :bundle_discount => -share.bundle_discount.units
+    :general_discount => min(general, 0)
+    :general_premium => max(general, 0)
+    :own_floor => if is_raised { for_floors } else { 0 }
+    :other_floors => if is_raised { 0 } else { for_floors }
+  }
+}
+
+// Whether it shows the share's revenue, and gives each adjustment under its own reason.
+spec fn ProductRevenue.reports(self, share: Share, lines: [Line]) -> Bool {
+  (amount, discount) =
+    (lines.sum(line => line.amount.units), lines.sum(line => line.discount.units))
+  @valued.value == share.valued and @revenue == share.revenue and every reason: Reason {
+    total_for(reason, @adjustments) == due_for(reason, share, amount, discount)
+  }
 }
 
 // Whether its quote is what these lines say, and the reasons account for every cent between that
 // and the revenue.
 spec fn ProductRevenue.is_explained(self, lines: [Line]) -> Bool {
-  amount = lines.sum(line => line.amount.units)
-  discount = lines.sum(line => line.discount.units)
-  @quoted.units == amount - discount
-    and @given_for(:quoted_discount) == discount
-    and @given_for(:standalone_value) == @valued.value.standalone.median.units - amount
+  @quoted.units == lines.sum(line => line.amount.units) - lines.sum(line => line.discount.units)
     and @quoted.units + @adjustments.sum(step => step.amount.units) == @revenue.units
 }
 
+fn explain_all(shares: [Share], contract: Contract) -> List<ProductRevenue> {
+  claim result.size == shares.size
+  claim result.sum(product => product.revenue.units) == shares.sum(share => share.revenue.units)
+  claim every i, share in shares {
+    quoted = contract.lines_of(share.valued.product)
+    result[i].reports(share, quoted) and result[i].is_explained(quoted)
+  }
+
+  lines = contract.lines.group_by(line => line.product)
+  shares.map(share => {
+    explain(share, lines.get(share.valued.product) else panic("each share comes from a line"))
+  })
+}
+
 fn explain(share: Share, lines: [Line]) -> ProductRevenue {
-  claim result.reports(share)
+  claim result.reports(share, lines)
   claim result.is_explained(lines)
 
   amount = lines.sum(line => line.amount)
   discount = lines.sum(line => line.discount)
+  steps = steps_to(share, amount, discount)
+  proof zeros_change_no_total(steps)
+  ProductRevenue {
+    valued: format.Flat(share.valued),
+    quoted: amount - discount,
+    quote_is: standing(amount - discount, share.valued.standalone),
+    adjustments: steps.filter(step => step.amount != 0),
+    revenue: share.revenue,
+  }
+}
+
+// The steps that lead from a quoted amount, less its discount, to the share's revenue.
+fn steps_to(share: Share, amount: Money, discount: Money) -> List<Adjustment> {
+  claim amount.units - discount.units + result.sum(step => step.amount.units) == share.revenue.units
+  claim every reason: Reason {
+    total_for(reason, result) == due_for(reason, share, amount.units, discount.units)
+  } by {
+    cases reason
+  }
+
   value = share.valued.standalone.median
   general = share.before_floors - (value - share.bundle_discount)
-  steps: List<Adjustment> = [
+  [
     Adjustment { reason: :quoted_discount, amount: discount },
     Adjustment { reason: :standalone_value, amount: value - amount },
     Adjustment { reason: :bundle_discount, amount: -share.bundle_discount },
@@ -166,13 +204,13 @@ fn explain(share: Share, lines: [Line]) -> ProductRevenue {
       amount: share.revenue - share.before_floors,
     },
   ]
+}
 
-  ProductRevenue {
-    valued: format.Flat(share.valued),
-    quoted: amount - discount,
-    quote_is: standing(amount - discount, share.valued.standalone),
-    adjustments: steps.filter(step => step.amount != 0),
-    revenue: share.revenue,
+proof fn zeros_change_no_total(steps: [Adjustment]) {
+  claim steps.filter(step => step.amount != 0).sum(step => step.amount.units)
+    == steps.sum(step => step.amount.units)
+  claim every reason: Reason {
+    total_for(reason, steps.filter(step => step.amount != 0)) == total_for(reason, steps)
   }
 }
 
@@ -202,9 +240,17 @@ fn by_team(products: [ProductRevenue]) -> List<TeamRevenue> {
     groups,
     product => product.revenue.units,
   )
-  groups
-    .map((team, owned) => TeamRevenue { team, revenue: owned.sum(product => product.revenue) })
-    .sorted_by(total => total.team[..])
+
+  totals = groups.map((team, owned) => TeamRevenue {
+    team,
+    revenue: owned.sum(product => product.revenue),
+  })
+
+  prove totals.map(total => total.revenue.units)
+    == groups.entry_list().map(entry => entry.value.sum(product => product.revenue.units))
+  prove totals.sum(total => total.revenue.units) == products.sum(product => product.revenue.units)
+  prove are_totals_of(totals, products)
+  totals.sorted_by(total => total.team[..])
 }
 
 // Two contracts that sell the same things for the same price get the same allocation, or the same
