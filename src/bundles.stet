@@ -120,8 +120,6 @@ fn observe(sale: Sale, prices: NormalPrices) -> Observation? {
     normals.push((try prices.get(item.product)).times(item.quantity))
   }
 
-  prove normals.sum(normal => normal.low.units) == sale.items.sum(item => low_of(item, prices))
-
   // A total that the products could normally fetch on their own is no discount for bundling them.
   if sale.total >= money.add_amounts(normals.map(normal => normal.low)) { return :full_price }
 

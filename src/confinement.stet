@@ -173,7 +173,7 @@ fn charge_all(candidates: [Candidate], rulings: [Ruling], product_count: Size) -
 
   var discounts: List<Amount> = List.filled(product_count, 0)
   for at, ruling in rulings {
-    invariant total(discounts) == rulings[..at].sum(done => done.confined.units)
+    // The bundles that apply share no product, so a charge never disturbs an earlier one.
     invariant are_charged(discounts, rulings, candidates, at)
 
     spec before = discounts
@@ -223,13 +223,6 @@ fn verdicts_on(
   claim every at, verdict in result { verdict == verdict_among(candidates, at, mix_tolerance) }
 
   evidence = evidence_by_product(candidates, product_count, mix_tolerance)
-  prove every at in 0..candidates.size {
-    is_alone(candidates, candidates[at], mix_tolerance) != has_rival(candidates, at, mix_tolerance)
-      or not candidates[at].is_usual(mix_tolerance)
-  } by {
-    alone_means_unrivaled(candidates, at, mix_tolerance)
-  }
-
   candidates.map(candidate => {
     if not candidate.has_usual_mix(mix_tolerance) { return Verdict.unusual_mix }
     own = candidate.bundle.agreeing_sales

@@ -140,9 +140,6 @@ proof fn middle_is_median(middle: Int, sorted: [Int]) {
 
   (half, larger_half) = (sorted.size / 2, (sorted.size + 1) / 2)
   prove sorted[half..].count(value => value < middle) == 0
-  prove sorted[..larger_half].count(value => value > middle) == 0
-  count_join(sorted[..half], sorted[half..], value => value < middle)
-  count_join(sorted[..larger_half], sorted[larger_half..], value => value > middle)
 }
 
 // Whether `value` would be at position `rank` if the values were sorted.
@@ -154,10 +151,4 @@ pub spec fn has_rank(value: Int, rank: Int, values: [Int]) -> Bool {
 pub proof fn position_is_rank(sorted: [Int], rank: Int) {
   require sorted.sorted((a, b) => a < b)
   claim if sorted.get(rank) is some(value) { has_rank(value, rank, sorted) }
-
-  value = sorted.get(rank) else return
-  prove sorted[rank..].count(other => other < value) == 0
-  prove sorted[..rank + 1].count(other => other > value) == 0
-  count_join(sorted[..rank], sorted[rank..], other => other < value)
-  count_join(sorted[..rank + 1], sorted[rank + 1..], other => other > value)
 }

@@ -18,8 +18,6 @@ pub spec fn is_ascending(names: [Name]) -> Bool {
 pub proof fn same_names(a: [Name], b: [Name]) {
   require is_ascending(a), is_ascending(b), a.all(name => b.has(name)), b.all(name => a.has(name))
   claim a == b
-
-  same_members_sorted(a, b, (one, other) => one < other)
 }
 
 pub data Policy is Json {

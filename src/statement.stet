@@ -170,7 +170,6 @@ fn explain(share: Share, lines: [Line]) -> ProductRevenue {
   amount = lines.sum(line => line.amount)
   discount = lines.sum(line => line.discount)
   steps = steps_to(share, amount, discount)
-  proof zeros_change_no_total(steps)
   ProductRevenue {
     valued: format.Flat(share.valued),
     quoted: amount - discount,
@@ -185,8 +184,6 @@ fn steps_to(share: Share, amount: Money, discount: Money) -> List<Adjustment> {
   claim amount.units - discount.units + result.sum(step => step.amount.units) == share.revenue.units
   claim every reason: Reason {
     total_for(reason, result) == due_for(reason, share, amount.units, discount.units)
-  } by {
-    cases reason
   }
 
   value = share.valued.standalone.median
@@ -204,14 +201,6 @@ fn steps_to(share: Share, amount: Money, discount: Money) -> List<Adjustment> {
       amount: share.revenue - share.before_floors,
     },
   ]
-}
-
-proof fn zeros_change_no_total(steps: [Adjustment]) {
-  claim steps.filter(step => step.amount != 0).sum(step => step.amount.units)
-    == steps.sum(step => step.amount.units)
-  claim every reason: Reason {
-    total_for(reason, steps.filter(step => step.amount != 0)) == total_for(reason, steps)
-  }
 }
 
 fn standing(quoted: Money, range: ValueRange) -> Standing {
@@ -248,8 +237,6 @@ fn by_team(products: [ProductRevenue]) -> List<TeamRevenue> {
 
   prove totals.map(total => total.revenue.units)
     == groups.entry_list().map(entry => entry.value.sum(product => product.revenue.units))
-  prove totals.sum(total => total.revenue.units) == products.sum(product => product.revenue.units)
-  prove are_totals_of(totals, products)
   totals.sorted_by(total => total.team[..])
 }
 

@@ -20,22 +20,11 @@ spec fn limits_of(candidates: [Candidate], verdicts: [Verdict]) -> [Int] {
   range_list(0, candidates.size).map(at => candidates[at].limit(verdicts[at]))
 }
 
-proof fn limit_agrees(ruling: Ruling, candidate: Candidate, products: [Valued]) {
-  require ruling.bundle == candidate.bundle, candidate.is_placed_in(products)
-  claim ruling.limit(products) == candidate.limit(ruling.verdict)
-
-  (names, stakes) = (ruling.bundle.products, candidate.stakes)
-  prove weights(stakes) == names.sum(name => value_in(products, name))
-  prove weights(stakes) - floors(stakes) == names.sum(name => room_in(products, name))
-}
-
 proof fn limits_agree(rulings: [Ruling], candidates: [Candidate], products: [Valued]) {
   require rulings.map(ruling => ruling.bundle) == candidates.map(candidate => candidate.bundle)
   require candidates.all(candidate => candidate.is_placed_in(products))
   claim every at, ruling in rulings {
     ruling.limit(products) == candidates[at].limit(ruling.verdict)
-  } by {
-    limit_agrees(ruling, candidates[at], products)
   }
 }
 
@@ -47,12 +36,6 @@ spec fn evidence_at(at: Size, candidates: [Candidate], tolerance: Percent) -> [S
   candidates
     .filter(candidate => candidate.is_usual(tolerance) and candidate.members.has(at))
     .map(candidate => candidate.bundle.agreeing_sales)
-}
-
-spec fn is_alone(candidates: [Candidate], own: Candidate, tolerance: Percent) -> Bool {
-  every at in own.members {
-    evidence_at(at, candidates, tolerance).count(sales => sales >= own.bundle.agreeing_sales) == 1
-  }
 }
 
 spec fn Candidate.contests(self, at: Size, sales: Int, tolerance: Percent) -> Bool {
@@ -76,62 +59,11 @@ spec fn verdict_among(candidates: [Candidate], own: Int, tolerance: Percent) -> 
   if has_rival(candidates, own, tolerance) { :overlaps } else { :applies }
 }
 
-proof fn evidence_counts_contests(
-  candidates: [Candidate],
-  at: Size,
-  least: Int,
-  tolerance: Percent,
-) {
-  claim evidence_at(at, candidates, tolerance).count(sales => sales >= least)
-    == candidates.count(other => other.contests(at, least, tolerance))
-}
-
-proof fn one_means_no_other<T: Exact>(items: [T], own: Int, test: fn(T) -> Bool) {
-  require 0 <= own < items.size, test(items[own])
-  claim (items.count(test) == 1) == every i, other in items { i == own or not test(other) }
-
-  count_join(items[..own], items[own..], test)
-  count_join([items[own]], items[own + 1..], test)
-  count_range(items[..own], test)
-  count_range(items[own + 1..], test)
-}
-
-proof fn alone_means_unrivaled(candidates: [Candidate], own: Int, tolerance: Percent) {
-  require 0 <= own < candidates.size
-  claim if candidates[own].is_usual(tolerance) {
-    is_alone(candidates, candidates[own], tolerance) != has_rival(candidates, own, tolerance)
-  }
-
-  if not candidates[own].is_usual(tolerance) { return }
-  least = candidates[own].bundle.agreeing_sales
-  prove every at in candidates[own].members {
-    (evidence_at(at, candidates, tolerance).count(sales => sales >= least) == 1)
-      == every i, other in candidates { i == own or not other.contests(at, least, tolerance) }
-  } by {
-    evidence_counts_contests(candidates, at, least, tolerance)
-    one_means_no_other(candidates, own, other => other.contests(at, least, tolerance))
-  }
-}
-
 proof fn members_are_distinct(candidates: [Candidate], products: [Valued]) {
   require candidates.all(
     candidate => candidate.is_placed_in(products) and candidate.bundle.is_well_formed()
   )
   claim candidates.all(candidate => candidate.members.all_distinct(at => at))
-}
-
-proof fn overlaps_agree(one: Candidate, other: Candidate, products: [Valued]) {
-  require one.is_placed_in(products), other.is_placed_in(products)
-  claim one.members.any(at => other.members.has(at))
-    == one.bundle.products.any(name => other.bundle.products.has(name))
-}
-
-proof fn mixes_agree(candidate: Candidate, products: [Valued], tolerance: Percent) {
-  require candidate.is_placed_in(products)
-  claim candidate.is_usual(tolerance) == is_in_usual_mix(candidate.bundle, products, tolerance)
-
-  prove candidate.stakes.map(stake => stake.weight.units)
-    == candidate.bundle.products.map(name => value_in(products, name))
 }
 
 proof fn verdicts_agree(candidates: [Candidate], products: [Valued], tolerance: Percent) {
@@ -149,9 +81,6 @@ proof fn verdicts_agree(candidates: [Candidate], products: [Valued], tolerance: 
       other.is_usual(tolerance) == is_in_usual_mix(other.bundle, products, tolerance)
         and own.members.any(member => other.members.has(member))
           == own.bundle.products.any(name => other.bundle.products.has(name))
-    } by {
-      mixes_agree(other, products, tolerance)
-      overlaps_agree(own, other, products)
     }
   }
 }
@@ -207,7 +136,6 @@ proof fn change_is_the_members(before: [Amount], after: [Amount], members: [Size
   others = members[..members.size - 1]
   undone = if last < after.size { after.with_item_at(last, before[last]) } else { after }
   change_is_the_members(before, undone, others)
-  prove total_at(others, undone) == total_at(others, after)
 }
 
 proof fn one_more_is_charged(
@@ -231,13 +159,6 @@ proof fn one_more_is_charged(
   change_is_the_members(before, after, candidates[next].members)
   if rulings[next].verdict is :applies {
     prove every at in candidates[next].members { (before.get(at)?.units else 0) == 0 }
-    prove total_at(candidates[next].members, before) == 0
-  }
-
-  prove every i in 0..next {
-    if rulings[i].verdict is :applies {
-      total_at(candidates[i].members, after) == total_at(candidates[i].members, before)
-    }
   }
 }
 

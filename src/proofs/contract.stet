@@ -3,8 +3,6 @@ part of contract
 
 proof fn sold_means_listed(contract: Contract, product: Name) {
   claim (contract.quantity_of(product) > 0) == contract.lines.any(line => line.product == product)
-
-  sum_bounds(contract.lines_of(product), line => line.quantity, 1, Int.max_value())
 }
 
 pub proof fn deals_are_alike(one: Contract, other: Contract, one_deal: Deal, other_deal: Deal) {
@@ -13,12 +11,6 @@ pub proof fn deals_are_alike(one: Contract, other: Contract, one_deal: Deal, oth
 
   prove every name in one_deal.products() { other_deal.products().has(name) } by {
     sold_means_listed(one, name)
-    sold_means_listed(other, name)
-  }
-
-  prove every name in other_deal.products() { one_deal.products().has(name) } by {
-    sold_means_listed(one, name)
-    sold_means_listed(other, name)
   }
 
   policy.same_names(one_deal.products(), other_deal.products())

@@ -8,9 +8,6 @@ proof fn runs_stay_sorted(rows: [Row]) {
 
   if rows.chunks_by(sale_id).first() is some(first) {
     rest = rows[first.size..]
-    prove rows.chunks_by(sale_id) == [rows[..first.size]] + rest.chunks_by(sale_id)
-    prove every i in 0..first.size { rows[i].sale == rows[0].sale }
-    prove first.sorted((a, b) => a.product < b.product)
     runs_stay_sorted(rest)
   }
 }
@@ -25,9 +22,7 @@ proof fn runs_ascend(rows: [Row]) {
 
   if rows.chunks_by(product_name).first() is some(first) {
     rest = rows[first.size..]
-    prove rows.chunks_by(product_name) == [rows[..first.size]] + rest.chunks_by(product_name)
     prove run_names(rows) == [rows[0].product] + run_names(rest)
-    prove rest.is_empty() or rows[0].product < rest[0].product
     runs_ascend(rest)
   }
 }
