@@ -1,7 +1,7 @@
 // Finds the sets of products that were sold together, and whether each has a usual discount.
 import json { Json }
 import ./history { BadSale, Sale, Sold }
-import ./money { Amount, Percent, TooLarge, at_least, cents_for, is_median, points_of }
+import ./money { Amount, Percent, TooLarge, at_least, cents_for, is_median, max_amount, points_of }
 import ./policy { BundleRules, Name, Policy, is_ascending }
 import ./ranges { NormalPrices, ValueRange }
 
@@ -60,6 +60,7 @@ fn Observation.if_discounted(self) -> Discounted? {
 // Returns them in order of their products' names. It leaves out a bundle that has a product with no
 // normal price, since its discount can't be measured.
 pub fn find_bundles(policy: Policy, sales: [Sale], prices: NormalPrices) -> List<Bundle> {
+  claim if fails { sales.any(sale => is_oversized(sale, prices)) }
   claim if succeeds {
     result.all(bundle => bundle.is_true_to(policy, sales, prices))
   }
@@ -83,6 +84,7 @@ fn observe_all(
   sales: [Sale],
   prices: NormalPrices,
 ) -> Map<List<Name>, List<Observation>> {
+  claim if fails { sales.any(sale => is_oversized(sale, prices)) }
   claim if succeeds { is_record_of(result, policy, sales, prices) }
 
   var seen = Map<List<Name>, List<Observation>>()
@@ -101,6 +103,7 @@ fn observe_all(
 }
 
 fn observe(sale: Sale, prices: NormalPrices) -> Observation? {
+  claim if fails { is_oversized(sale, prices) }
   claim if succeeds {
     (result is not none) == sale.items.all(item => prices.has(item.product))
   }
@@ -115,10 +118,15 @@ fn observe(sale: Sale, prices: NormalPrices) -> Observation? {
       prices.has(sale.items[i].product)
         and normals[i].low.units == low_of(sale.items[i], prices)
         and normals[i].median.units == value_of(sale.items[i], prices)
+        and normals[i].low.units <= normals[i].median.units <= high_of(sale.items[i], prices)
     }
 
     normals.push((try prices.get(item.product)).times(item.quantity))
   }
+
+  prove normals.sum(normal => normal.low.units)
+    <= normals.sum(normal => normal.median.units)
+    <= sale.items.sum(item => high_of(item, prices))
 
   // A total that the products could normally fetch on their own is no discount for bundling them.
   if sale.total >= money.add_amounts(normals.map(normal => normal.low)) { return :full_price }
@@ -201,6 +209,15 @@ spec fn low_of(item: Sold, prices: NormalPrices) -> Int {
 spec fn value_of(item: Sold, prices: NormalPrices) -> Int {
   price = prices.get(item.product) else return 0
   cents_for(price.range.median, item.quantity)
+}
+
+spec fn high_of(item: Sold, prices: NormalPrices) -> Int {
+  price = prices.get(item.product) else return 0
+  cents_for(price.range.high, item.quantity)
+}
+
+pub spec fn is_oversized(sale: Sale, prices: NormalPrices) -> Bool {
+  sale.items.sum(item => high_of(item, prices)) > max_amount.units
 }
 
 // Returns none for a sale at full price.
