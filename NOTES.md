@@ -17,12 +17,14 @@ SPEC.md is a brief, so these were decided without finance. Each one moves money 
 ## Rules that must always hold
 1. The products' revenues add up to the contract price, to the cent.
 2. No product's revenue is negative, or below its floor, so third-party costs are always covered.
-3. Moving a discount from one quoted line to another never changes anyone's revenue.
+3. Moving a discount from one quoted line to another never changes anyone's revenue, even if a line
+   is split to carry it.
 4. A deal that can't cover its floors is flagged for review, and one that can is never flagged for
    that.
 5. A discount is confined to a bundle only where past sales support it, and never by more than they
    support or than the deal gives.
 6. The reasons given for a product account for every cent between its quote and its revenue.
+7. Each product in a deal gets one share, which goes to its team, and nothing else gets any.
 
 ## Other rules
 - Each past sale counts once, whatever its size. A sale whose total is zero isn't evidence.
@@ -39,8 +41,8 @@ SPEC.md is a brief, so these were decided without finance. Each one moves money 
 - A floor that's above a product's standalone value is paid for by the whole deal.
 - A price above the deal's standalone value is spread as a general discount is.
 - A product's lines in a contract are taken together. Products and teams are reported by name.
-- Unit prices have six decimal places, values are rounded half to even, and a policy's floor is
-  rounded up. Odd cents go to the largest remainders, and then by product name.
+- Unit prices and percentages have six decimal places, values are rounded half to even, and a
+  policy's floor is rounded up. Odd cents go to the largest remainders, and then by product name.
 - A deal is also flagged if a product isn't in the policy, has too few sales and no estimate, or has
   a value that rounds to nothing. Other contracts in the file are still allocated.
 - Money is limited to a trillion, so that it's exact in 64 bits. An amount, a past sale or a quote

@@ -86,24 +86,51 @@ If the data isn't in files, build a `Policy` and a `Contract` as records, and pa
 to `history.sales_of`.
 
 ## What's proved, and what's only tested
-These are proved, for every call that returns:
-- The products' revenues add up to the contract price to the cent, and so do the teams'.
-- No product is left out, and none gets less than zero, its floor or its third-party costs.
-- Two contracts with the same price, products, quantities and costs, line for line, get the same
-  allocation or the same flag, whatever amounts and discounts their quotes show.
-- A deal that can be valued is flagged if its price is below the sum of its floors, and is
-  allocated otherwise.
-- A product bears a bundle's discount only if it's in a bundle that was judged supported and is
-  wholly in the deal. Those discounts never come to more than the deal's.
-- A product's reported quote, plus its adjustments, equals its revenue.
-- In spreading an amount by given weights, only a floor or a cent of rounding gets one product a
-  better rate than another.
+The proofs start from a `Policy`, a list of `Sale`s and a `Contract`, and stop at the `PriceBook`
+and the `Statement`. They cover every call that returns.
+
+**Revenue**
+- The products' revenues add up to the contract price to the cent.
+- Each product on the contract's lines gets exactly one share, and nothing else gets any.
+- None gets less than zero, the third-party costs on its lines, or the policy's floor.
+- Each team is listed once, and gets the revenue of just the products that the policy gives it.
+- Two contracts with the same price, and the same total quantity and cost of each product, get the
+  same allocation or the same flag, however their lines are split, ordered, priced or discounted.
+- What's left after the bundles' discounts is spread in proportion: only a floor or a cent of
+  rounding gets one product a better rate than another.
+
+**Flags**
+- Each product's value and floor are exactly what its lines, its range and the policy give.
+- A deal is flagged exactly when a product has no normal price or is worth nothing, a total is too
+  large, or the price is below the sum of the floors. The reason and the shortfall given are true.
+
+**Past sales**
+- A product's range is the middle of its paid standalone sales in the period, as the policy sets it.
+  An estimate is used only if there are too few.
+- A bundle is supported exactly when enough of its sales agree on its discount, by the policy's
+  thresholds. Its counts and its mix are those of its sales, and no bundle is overlooked.
+- A standalone price and a usual discount are medians: at most half of the sales that they come from
+  are on either side. That the median of an even number is halfway between two is only tested.
+- Building the book fails only if a sale is worth over a trillion at the top of its ranges.
+
+**Bundles in a deal**
+- A supported bundle that's wholly in the deal applies unless its mix is unusual, or it overlaps one
+  in its usual mix that has at least as many agreeing sales. One that's passed over bears nothing.
+- No bundle bears more than its usual discount, to the nearest cent, or than its floors leave room
+  for. Together they bear as much of the deal's discount as that allows, and no more.
+- A bundle's discount falls on just its own products.
+
+**Reasons**
+- A product's quote is its lines' amounts less their discounts. That plus its adjustments is its
+  revenue, and each reason has the amount that its step of the allocation gave.
+
+Making a statement is also proved never to loop forever.
 
 These are only tested:
-- Deriving the ranges, judging the bundles, valuing a deal and working out the policy's floors.
-- Which bundles apply, how much each bears, and the weights for the rest. Generated deals are
-  compared with a plain model.
-- That the order of a contract's lines has no effect.
-- Each product's quote, the size and label of each adjustment, and which team gets which revenue.
-- Reading the files and printing the reports.
-- That the library always returns, without a panic. Overflow is checked at run time.
+- How a bundle's discount is divided among its own products, and how two bundles divide a discount
+  that's too small for both. Generated deals are compared with a plain model, on histories that have
+  unusual mixes, sales at full price, and sales on and just past each tolerance.
+- Who gets an odd cent, and whether a quote is called below, within or above its range.
+- Reading the files, gathering rows into sales, and printing the reports.
+- That the library doesn't panic. Overflow is checked at run time, and so is that a contract's lines
+  come to its price.
