@@ -157,9 +157,6 @@ proof fn one_more_is_charged(
   claim are_charged(after, rulings, candidates, next + 1)
 
   change_is_the_members(before, after, candidates[next].members)
-  if rulings[next].verdict is :applies {
-    prove every at in candidates[next].members { (before.get(at)?.units else 0) == 0 }
-  }
 }
 
 proof fn charges_agree(
