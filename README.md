@@ -59,15 +59,12 @@ In both files, money is for the whole quantity, and in one currency.
 | `products.NAME.estimate` | none | The `low`, `median` and `high` unit prices to use if it has too few sales |
 
 ## As a library
-Everything in src/ but main.stet is the library, which reads no files and no clock. Build a
-`PriceBook` once, and then a `Statement` for each contract. This goes in a file in src/:
+Add it to your project with `stet add THIS_FOLDER finance/renewal`. [renewal.stet](renewal.stet)
+lists what it offers, and it reads no files and no clock. Build a `PriceBook` once, and then a
+`Statement` for each contract:
 
 ```stet
-import ./contract { read_contracts }
-import ./history { read_sales }
-import ./policy { read_policy }
-import ./price_book { PriceBook }
-import ./statement { Statement }
+import finance/renewal { PriceBook, Statement, read_contracts, read_policy, read_sales }
 
 pub fn print_revenues(policy_json: Str, sales_csv: Str, contracts_json: Str) {
   book = PriceBook(read_policy(policy_json), read_sales(sales_csv))
@@ -82,8 +79,8 @@ pub fn print_revenues(policy_json: Str, sales_csv: Str, contracts_json: Str) {
 }
 ```
 
-If the data isn't in files, build a `Policy` and a `Contract` as records, and pass `history.Row`s
-to `history.sales_of`.
+If the data isn't in files, build a `Policy` and a `Contract` as records, and pass `Row`s to
+`sales_of`.
 
 ## What's proved, and what's only tested
 The proofs start from a `Policy`, a list of `Sale`s and a `Contract`, and stop at the `PriceBook`

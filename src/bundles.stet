@@ -21,7 +21,7 @@ pub data Band { low: Percent, high: Percent }
 
 // Whether the bundle was sold in about these proportions, given a value for each of its products.
 // Without this test, one token unit of a product would pull a bundle's discount onto another.
-pub fn Bundle.has_usual_mix(self, values: [Amount], tolerance: Percent) -> Bool {
+internal fn Bundle.has_usual_mix(self, values: [Amount], tolerance: Percent) -> Bool {
   require values.size == @mix.size
 
   claim result == @admits(values.map(value => value.units), tolerance)

@@ -93,7 +93,7 @@ pub spec fn Deal.is_of(self, contract: Contract) -> Bool {
     }
 }
 
-pub fn Contract.deal(self) -> Deal {
+internal fn Contract.deal(self) -> Deal {
   claim result.is_of(self)
 
   Deal { price: @price, items: @lines.map(line => line.item()) }

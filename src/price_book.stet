@@ -1,7 +1,7 @@
 // All that's learned from past sales. Build it once, and use it for every contract.
 import json
 import ./bundles { Bundle, is_bundle_evidence, is_oversized }
-import ./history { Sale }
+import ./history { BadSale, Sale }
 import ./policy { Policy }
 import ./ranges { NormalPrices, are_prices_from }
 
@@ -14,7 +14,7 @@ pub type PriceBook {
   claim every bundle in @supported { bundle.is_supported }
   claim every bundle in @supported { bundle.is_well_formed() }
 
-pub fn PriceBook.new(take policy: Policy, sales: [Sale]) -> PriceBook {
+pub fn PriceBook.new(take policy: Policy, sales: [Sale]) -> PriceBook fails BadSale {
   // Sales are refused only if one of them could be worth more than an Amount can hold.
   claim if fails {
     sales.any(sale => is_oversized(sale, ranges.normal_prices(old policy, sales)))

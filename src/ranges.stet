@@ -84,7 +84,7 @@ pub spec fn ValueRange.is_for(self, price: NormalPrice, quantity: Int) -> Bool {
     and @high.units == cents_for(price.range.high, quantity)
 }
 
-pub fn NormalPrice.times(self, quantity: Quantity) -> ValueRange {
+internal fn NormalPrice.times(self, quantity: Quantity) -> ValueRange {
   claim fails == (cents_for(@range.high, quantity) > max_amount.units)
   claim if succeeds {
     result.is_for(self, quantity) and result.low <= result.median <= result.high
