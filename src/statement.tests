@@ -72,6 +72,29 @@ test "splitting a product's line, to put the discount on one part, changes no re
   expect revenues.products.map(product => product.revenue) == [790, 170, 300]
 }
 
+// What each product is told that it paid for the others' floors.
+fn paid_for_floors(price: Amount, take lines: List<Line>) -> List<Money> {
+  lines[0].amount = price
+  revenues_of(Contract { id: "R1", price, lines }).products.map(product => {
+    product.adjustments.filter(step => step.reason is :other_floors).sum(step => step.amount)
+  })
+}
+
+test "floors aren't blamed for an odd cent if nothing was raised" {
+  lines = [item("hosting", 10), item("software", 3, cost: 252.86), item("training", 6)]
+  expect paid_for_floors(590, lines) == [0, 0, 0]
+}
+
+test "no product is said to gain by paying for another's floor" {
+  lines = [
+    item("hosting", 1),
+    item("software", 2),
+    item("support", 50),
+    item("training", 6, cost: 251),
+  ]
+  expect paid_for_floors(1263, lines) == [0, -0.02, -0.06, 0]
+}
+
 type Good = hosting | software | support
 type DrawnSale { goods: List<(Good, Quantity)>, total: Amount }
 type DrawnLine { good: Good, quantity: Quantity, cost: Amount? }
