@@ -80,6 +80,9 @@ pub fn Statement.new(book: PriceBook, contract: Contract) -> Statement {
     }
   }
 
+  // No team is given a reason that the rest of the statement contradicts.
+  claim if result.finding is :allocated(revenues) { are_reasons_true(revenues.products) }
+
   claim if result.finding is :allocated(revenues) {
     are_totals_of(revenues.teams, revenues.products)
   }
@@ -147,6 +150,21 @@ spec fn ProductRevenue.reports(self, share: Share, lines: [Line]) -> Bool {
 spec fn ProductRevenue.is_explained(self, lines: [Line]) -> Bool {
   @quoted.units == lines.sum(line => line.amount.units) - lines.sum(line => line.discount.units)
     and @quoted.units + @adjustments.sum(step => step.amount.units) == @revenue.units
+}
+
+// Whether what the reason says about floors is so, for someone who reads the whole statement.
+spec fn Adjustment.is_true_of(self, product: ProductRevenue, all: [ProductRevenue]) -> Bool {
+  match @reason {
+    :own_floor => @amount > 0 and product.revenue == product.valued.value.floor
+    :other_floors => @amount < 0 and all.any(other => total_for(:own_floor, other.adjustments) > 0)
+    else => true
+  }
+}
+
+spec fn are_reasons_true(products: [ProductRevenue]) -> Bool {
+  every product in products {
+    every step in product.adjustments { step.is_true_of(product, products) }
+  }
 }
 
 fn explain_all(shares: [Share], contract: Contract) -> List<ProductRevenue> {
