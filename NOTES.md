@@ -23,7 +23,8 @@ SPEC.md is a brief, so these were decided without finance. Each one moves money 
    that.
 5. A discount is confined to a bundle only where past sales support it, and never by more than they
    support or than the deal gives.
-6. The reasons given for a product account for every cent between its quote and its revenue.
+6. The reasons given for a product account for every cent between its quote and its revenue, and
+   each is true.
 7. Each product in a deal gets one share, which goes to its team, and nothing else gets any.
 
 ## Other rules
@@ -43,6 +44,8 @@ SPEC.md is a brief, so these were decided without finance. Each one moves money 
 - A product's lines in a contract are taken together. Products and teams are reported by name.
 - Unit prices and percentages have six decimal places, values are rounded half to even, and a
   policy's floor is rounded up. Odd cents go to the largest remainders, and then by product name.
+- The price is rounded afresh once floors are held. An odd cent that a product gains by that, or
+  loses when none was raised to its floor, is given the reason `rounding`.
 - A deal is also flagged if a product isn't in the policy, has too few sales and no estimate, or has
   a value that rounds to nothing. Other contracts in the file are still allocated.
 - Money is limited to a trillion, so that it's exact in 64 bits. An amount, a past sale or a quote

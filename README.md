@@ -120,6 +120,8 @@ and the `Statement`. They cover every call that returns.
 **Reasons**
 - A product's quote is its lines' amounts less their discounts. That plus its adjustments is its
   revenue, and each reason has the amount that its step of the allocation gave.
+- A product that's said to be raised to its floor gains, and ends on it. One that's said to pay for
+  other floors loses, and some product on the statement is raised.
 
 Making a statement is also proved never to loop forever.
 

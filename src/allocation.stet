@@ -5,7 +5,7 @@ import ./contract { Deal }
 import ./money { Amount, Money }
 import ./policy { Name }
 import ./price_book { PriceBook }
-import ./spread { Stake }
+import ./spread { Stake, weights }
 import ./valuation {
   Valued, exceeds_limits, floor_of, is_valuation, total_floor, unpriced_in, value_deal,
 }
@@ -20,6 +20,8 @@ pub data Share {
   before_floors: Money,  // What its revenue would be if the spread ignored floors.
   revenue: Money,
 }
+
+pub fn Share.is_raised(self) -> Bool { @before_floors < @valued.floor }
 
 // A deal that's flagged has no allocation, so none can be booked by mistake.
 pub type Review = below_floors(Shortfall) | no_normal_price(Unpriced) | too_large
@@ -68,6 +70,12 @@ spec fn is_in_proportion(shares: [Share]) -> Bool {
           or (one.revenue.units - 1) * other.worth() <= (other.revenue.units + 1) * one.worth())
     }
   }
+}
+
+// Whether floors lift it to just its own, or else gain it an odd cent at most.
+pub spec fn Share.gains_only_its_floor(self) -> Bool {
+  if @before_floors < @valued.floor { return @revenue == @valued.floor }
+  @revenue.units <= @before_floors.units + 1
 }
 
 spec fn can_be_valued(book: PriceBook, deal: Deal) -> Bool {
@@ -128,6 +136,10 @@ pub fn allocate(book: PriceBook, deal: Deal) -> Outcome {
       and allocation.shares.sum(share => share.before_floors.units) == deal.price.units
   }
 
+  claim if result is :allocated(allocation) {
+    allocation.shares.all(share => share.gains_only_its_floor())
+  }
+
   match value_deal(book, deal) {
     :valued(products) => {
       proof valuation.totals_are_right(products, book, deal)
@@ -164,7 +176,9 @@ spec fn is_division(shares: [Share], price: Amount, products: [Valued]) -> Bool 
     and shares.sum(share => share.revenue.units) == price.units
     and shares.sum(share => share.before_floors.units) == price.units
     and is_in_proportion(shares)
-    and every share in shares { share.revenue >= share.valued.floor }
+    and every share in shares {
+      share.revenue >= share.valued.floor and share.gains_only_its_floor()
+    }
 }
 
 // Spreads the price by what each product is worth after its bundle's discount.
@@ -182,6 +196,11 @@ fn spread_rest(price: Amount, products: [Valued], discounts: [Amount]) -> List<S
 
   revenues = spread.spread(price, stakes)
   before_floors = spread.spread(price, stakes.map(stake => Stake { ..stake, floor: 0 }))
+  prove weights(stakes.map(stake => Stake { ..stake, floor: 0 })) == weights(stakes)
+  prove every i, revenue in revenues {
+    revenue == stakes[i].floor or revenue.units <= before_floors[i].units + 1
+  }
+
   List.filled_by(products.size, i => Share {
     valued: products[i],
     bundle_discount: discounts[i],

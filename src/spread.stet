@@ -27,6 +27,18 @@ pub fn spread(total: Amount, stakes: [Stake]) -> List<Money> {
     every j in 0..stakes.size { not is_favored(stakes[i], result[i], stakes[j], result[j]) }
   }
 
+  // Only its own floor gets a stake a cent more than its proportion, and only floors a cent less.
+  claim every i, stake in stakes {
+    result[i] == stake.floor
+      or (result[i].units - 1) * weights(stakes) < total.units * stake.weight.units
+  }
+
+  claim if total > 0 and stakes.all(stake => stake.floor == 0) {
+    every i, stake in stakes {
+      (result[i].units + 1) * weights(stakes) > total.units * stake.weight.units
+    }
+  }
+
   if total == 0 { return List.filled(stakes.size, Money(0)) }
 
   pool = hold_floors(total, stakes)
@@ -50,6 +62,13 @@ pub fn spread(total: Amount, stakes: [Stake]) -> List<Money> {
     every j in 0..stakes.size { not is_favored(stakes[i], shares[i], stakes[j], shares[j]) }
   } by {
     neither_is_favored(pool, stakes[i], shares[i], stakes[j], shares[j])
+  }
+
+  prove every i, stake in stakes {
+    shares[i] == stake.floor
+      or (shares[i].units - 1) * weights(stakes) < total.units * stake.weight.units
+  } by {
+    share_is_in_proportion(pool, stake, shares[i], total, weights(stakes))
   }
 
   shares
@@ -83,6 +102,8 @@ fn hold_floors(total: Amount, stakes: [Stake]) -> Pool {
   proved require floors(stakes) <= total.units and weights(stakes) > 0
 
   claim result.remains_of(total, stakes)
+  claim result.left.units * weights(stakes) <= total.units * result.weight
+  claim if stakes.all(stake => stake.floor == 0) { result.open == stakes }
   claim every stake in result.open { not result.falls_short(stake) }
 
   var pool = Pool { open: stakes, left: total, weight: stakes.sum(stake => stake.weight.units) }
@@ -91,10 +112,12 @@ fn hold_floors(total: Amount, stakes: [Stake]) -> Pool {
   while pool.open.any(stake => pool.falls_short(stake)) {
     decreases pool.left.units
     invariant pool.remains_of(total, stakes)
+    invariant pool.left.units * weights(stakes) <= total.units * pool.weight
 
     spec before = pool
     for i in 0..stakes.size {
       invariant pool.remains_of(total, stakes)
+      invariant pool.left.units * weights(stakes) <= total.units * pool.weight
       invariant pool.left < before.left
         or (pool == before and every j in 0..i { not pool.falls_short(pool.open[j]) })
 
@@ -102,6 +125,7 @@ fn hold_floors(total: Amount, stakes: [Stake]) -> Pool {
       if not pool.falls_short(stake) { continue }
       prove stake.floor.units <= floors(pool.open) <= pool.left.units
       proof holding_leaves_weight(pool, stake)
+      proof holding_lowers_the_rate(pool, stake, total, weights(stakes))
       pool.left -= stake.floor
       pool.weight -= stake.weight.units
       pool.open[i] = held

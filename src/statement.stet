@@ -48,6 +48,7 @@ pub table Reason   | description: Str {
   general_premium  | "its part of the price above standalone value"
   own_floor        | "it's raised to its floor"
   other_floors     | "other products are raised to their floors"
+  rounding         | "odd cents are moved by rounding"
 }
 
 // Whether the finding passes on the outcome unchanged.
@@ -58,7 +59,8 @@ spec fn Finding.reports(self, outcome: Outcome, contract: Contract) -> Bool {
       and revenues.bundles == allocation.bundles
       and revenues.products.size == allocation.shares.size
       and every i, share in allocation.shares {
-        revenues.products[i].reports(share, contract.lines_of(share.valued.product))
+        lines = contract.lines_of(share.valued.product)
+        revenues.products[i].reports(share, lines, has_raised(allocation.shares))
       }
   }
 }
@@ -120,11 +122,22 @@ spec fn total_for(reason: Reason, steps: [Adjustment]) -> Int {
   steps.sum(step => if step.reason == reason { step.amount.units } else { 0 })
 }
 
+spec fn has_raised(shares: [Share]) -> Bool {
+  shares.any(share => share.before_floors < share.valued.floor)
+}
+
 // What belongs under each reason, for a product whose lines have this amount and discount.
-spec fn due_for(reason: Reason, share: Share, amount: Int, discount: Int) -> Int {
+spec fn due_for(
+  reason: Reason,
+  share: Share,
+  amount: Int,
+  discount: Int,
+  is_any_raised: Bool,
+) -> Int {
   general = share.before_floors.units - share.worth()
   for_floors = share.revenue.units - share.before_floors.units
   is_raised = share.before_floors < share.valued.floor
+  is_paying = is_any_raised and for_floors < 0
   match reason {
     :quoted_discount => discount
     :standalone_value => share.valued.standalone.median.units - amount
@@ -132,16 +145,17 @@ spec fn due_for(reason: Reason, share: Share, amount: Int, discount: Int) -> Int
     :general_discount => min(general, 0)
     :general_premium => max(general, 0)
     :own_floor => if is_raised { for_floors } else { 0 }
-    :other_floors => if is_raised { 0 } else { for_floors }
+    :other_floors => if not is_raised and is_paying { for_floors } else { 0 }
+    :rounding => if is_raised or is_paying { 0 } else { for_floors }
   }
 }
 
 // Whether it shows the share's revenue, and gives each adjustment under its own reason.
-spec fn ProductRevenue.reports(self, share: Share, lines: [Line]) -> Bool {
+spec fn ProductRevenue.reports(self, share: Share, lines: [Line], is_any_raised: Bool) -> Bool {
   (amount, discount) =
     (lines.sum(line => line.amount.units), lines.sum(line => line.discount.units))
   @valued.value == share.valued and @revenue == share.revenue and every reason: Reason {
-    total_for(reason, @adjustments) == due_for(reason, share, amount, discount)
+    total_for(reason, @adjustments) == due_for(reason, share, amount, discount, is_any_raised)
   }
 }
 
@@ -157,6 +171,7 @@ spec fn Adjustment.is_true_of(self, product: ProductRevenue, all: [ProductRevenu
   match @reason {
     :own_floor => @amount > 0 and product.revenue == product.valued.value.floor
     :other_floors => @amount < 0 and all.any(other => total_for(:own_floor, other.adjustments) > 0)
+    :rounding => @amount <= 0.01
     else => true
   }
 }
@@ -172,22 +187,29 @@ fn explain_all(shares: [Share], contract: Contract) -> List<ProductRevenue> {
   claim result.sum(product => product.revenue.units) == shares.sum(share => share.revenue.units)
   claim every i, share in shares {
     quoted = contract.lines_of(share.valued.product)
-    result[i].reports(share, quoted) and result[i].is_explained(quoted)
+    result[i].reports(share, quoted, has_raised(shares)) and result[i].is_explained(quoted)
   }
 
+  claim if shares.all(share => share.gains_only_its_floor()) { are_reasons_true(result) }
+
+  is_any_raised = shares.any(share => share.is_raised())
   lines = contract.lines.group_by(line => line.product)
   shares.map(share => {
-    explain(share, lines.get(share.valued.product) else panic("each share comes from a line"))
+    own = lines.get(share.valued.product) else panic("each share comes from a line")
+    explain(share, own, is_any_raised)
   })
 }
 
-fn explain(share: Share, lines: [Line]) -> ProductRevenue {
-  claim result.reports(share, lines)
+fn explain(share: Share, lines: [Line], is_any_raised: Bool) -> ProductRevenue {
+  claim result.reports(share, lines, is_any_raised)
+  claim result.adjustments.all(
+    step => step.amount != 0 and step.amount.units == total_for(step.reason, result.adjustments)
+  )
   claim result.is_explained(lines)
 
   amount = lines.sum(line => line.amount)
   discount = lines.sum(line => line.discount)
-  steps = steps_to(share, amount, discount)
+  steps = steps_to(share, amount, discount, is_any_raised)
   ProductRevenue {
     valued: format.Flat(share.valued),
     quoted: amount - discount,
@@ -198,10 +220,10 @@ fn explain(share: Share, lines: [Line]) -> ProductRevenue {
 }
 
 // The steps that lead from a quoted amount, less its discount, to the share's revenue.
-fn steps_to(share: Share, amount: Money, discount: Money) -> List<Adjustment> {
+fn steps_to(share: Share, amount: Money, discount: Money, is_any_raised: Bool) -> List<Adjustment> {
   claim amount.units - discount.units + result.sum(step => step.amount.units) == share.revenue.units
   claim every reason: Reason {
-    total_for(reason, result) == due_for(reason, share, amount.units, discount.units)
+    total_for(reason, result) == due_for(reason, share, amount.units, discount.units, is_any_raised)
   }
 
   value = share.valued.standalone.median
@@ -215,10 +237,17 @@ fn steps_to(share: Share, amount: Money, discount: Money) -> List<Adjustment> {
       amount: general,
     },
     Adjustment {
-      reason: if share.before_floors < share.valued.floor { :own_floor } else { :other_floors },
+      reason: reason_for_floors(share, is_any_raised),
       amount: share.revenue - share.before_floors,
     },
   ]
+}
+
+// The price is rounded afresh once floors are held, which can move odd cents in either direction,
+// even if a floor was less than a cent away and so raised nothing.
+fn reason_for_floors(share: Share, is_any_raised: Bool) -> Reason {
+  if share.is_raised() { return :own_floor }
+  if is_any_raised and share.revenue < share.before_floors { :other_floors } else { :rounding }
 }
 
 fn standing(quoted: Money, range: ValueRange) -> Standing {

@@ -34,3 +34,16 @@ proof fn neither_is_favored(
   require pool.weight > 0, pool.settles(stake, share), pool.settles(other, other_share)
   claim not is_favored(stake, share, other, other_share)
 }
+
+proof fn holding_lowers_the_rate(pool: Pool, stake: Stake, total: Amount, whole: Int) {
+  require whole > 0, stake.weight.units < pool.weight, pool.falls_short(stake)
+  require pool.left.units * whole <= total.units * pool.weight
+  claim (pool.left.units - stake.floor.units) * whole
+    <= total.units * (pool.weight - stake.weight.units)
+}
+
+proof fn share_is_in_proportion(pool: Pool, stake: Stake, share: Money, total: Amount, whole: Int) {
+  require whole > 0, pool.weight > 0, pool.settles(stake, share)
+  require pool.left.units * whole <= total.units * pool.weight
+  claim share == stake.floor or (share.units - 1) * whole < total.units * stake.weight.units
+}
