@@ -63,6 +63,22 @@ test "an unknown product is flagged, and its name can't control the terminal" wi
   })
 }
 
+test "a product that's worth nothing isn't said to have no price" with scenarios {
+  with_examples(() => {
+    write_file(
+      "policy",
+      policy_file.replace(`"low": 1800, "median": 2000`, `"low": 0.001, "median": 0.001`),
+    )
+
+    write_contract(500, [("software", 1), ("training", 4)])
+    expect renewal("allocate contracts") == CommandResult {
+      exit_code: 1,
+      stdout: "Contract R, price 500.00: NEEDS REVIEW\n"
+        + "The standalone value of training comes to 0.00.\n",
+    }
+  })
+}
+
 fn refusal(message: Str) -> CommandResult {
   CommandResult { exit_code: 2, stderr: "renewal: {message}\n" }
 }
