@@ -124,6 +124,11 @@ pub fn allocate(book: PriceBook, deal: Deal) -> Outcome {
     == (can_be_valued(book, deal) and deal.price.units >= total_floor(book, deal))
   claim if result is :needs_review(review) { review.is_true_of(book, deal) }
 
+  // Nobody is sent to look for a price that the book already has.
+  claim if result is :needs_review(:no_normal_price(unpriced)) {
+    unpriced.products.all(name => not book.prices.has(name))
+  }
+
   // Only a product in a supported bundle bears a bundle's discount. No bundle bears more than its
   // usual one, and together they bear no more than the deal's.
   claim if result is :allocated(allocation) {
