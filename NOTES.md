@@ -46,8 +46,9 @@ SPEC.md is a brief, so these were decided without finance. Each one moves money 
   policy's floor is rounded up. Odd cents go to the largest remainders, and then by product name.
 - The price is rounded afresh once floors are held. An odd cent that a product gains by that, or
   loses when none was raised to its floor, is given the reason `rounding`.
-- A deal is also flagged if a product isn't in the policy, has too few sales and no estimate, or has
-  a value that rounds to nothing. Other contracts in the file are still allocated.
+- A deal is also flagged if a product isn't in the policy, or has too few sales and no estimate
+  (`no_normal_price`), or failing that, if one's value rounds to nothing (`worth_nothing`). Other
+  contracts in the file are still allocated.
 - Money is limited to a trillion, so that it's exact in 64 bits. An amount, a past sale or a quote
   above that is refused, and a deal whose range, value or floors exceed it is flagged.
 - Names are compared exactly, including case. Spaces around a CSV cell are ignored.

@@ -24,7 +24,12 @@ pub data Share {
 pub fn Share.is_raised(self) -> Bool { @before_floors < @valued.floor }
 
 // A deal that's flagged has no allocation, so none can be booked by mistake.
-pub type Review = below_floors(Shortfall) | no_normal_price(Unpriced) | too_large
+pub type Review =
+  | below_floors(Shortfall)
+  | no_normal_price(Unpriced)
+  | worth_nothing(Unpriced)
+  | too_large
+
 pub Review is Json { tag = :member("reason") }
 
 pub data Shortfall { floors: Amount, short_by: Amount, products: List<Valued> }
@@ -85,8 +90,14 @@ spec fn can_be_valued(book: PriceBook, deal: Deal) -> Bool {
 spec fn Review.is_true_of(self, book: PriceBook, deal: Deal) -> Bool {
   match self {
     :too_large => exceeds_limits(book, deal)
-    :no_normal_price(unpriced) =>
-      unpriced.products == unpriced_in(book, deal) and not unpriced.products.is_empty()
+    :no_normal_price(unpriced) => unpriced.products
+        == unpriced_in(book, deal).filter(name => not book.prices.has(name))
+      and not unpriced.products.is_empty()
+    :worth_nothing(unpriced) => unpriced.products == unpriced_in(book, deal)
+      and not unpriced.products.is_empty()
+      and unpriced.products.all(
+        name => book.prices.has(name) and valuation.value_of(book, deal, name) == 0
+      )
     :below_floors(shortfall) => is_valuation(shortfall.products, book, deal)
       and shortfall.floors.units == total_floor(book, deal)
       and shortfall.short_by.units == total_floor(book, deal) - deal.price.units
@@ -150,9 +161,16 @@ pub fn allocate(book: PriceBook, deal: Deal) -> Outcome {
       proof valuation.totals_are_right(products, book, deal)
       divide(book, deal.price, products)
     }
-    :unpriced(products) => :needs_review(:no_normal_price(Unpriced { products }))
+    :unpriced(products) => :needs_review(why_unpriced(book, products))
     :too_large => :needs_review(:too_large)
   }
+}
+
+// A missing price is reported first, since that's the one that finance can supply.
+fn why_unpriced(book: PriceBook, products: [Name]) -> Review {
+  missing = products.filter(name => not book.prices.has(name))
+  if missing.is_empty() { return :worth_nothing(Unpriced { products }) }
+  :no_normal_price(Unpriced { products: missing })
 }
 
 fn divide(book: PriceBook, price: Amount, products: [Valued]) -> Outcome {

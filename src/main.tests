@@ -76,6 +76,9 @@ test "a product that's worth nothing isn't said to have no price" with scenarios
       stdout: "Contract R, price 500.00: NEEDS REVIEW\n"
         + "The standalone value of training comes to 0.00.\n",
     }
+
+    write_contract(500, [("mystery", 1), ("training", 4)])
+    expect renewal("allocate contracts").stdout.lines()[1] == "There's no normal price for mystery."
   })
 }
 

@@ -11,6 +11,7 @@ pub type PriceBook {
   pub readonly supported: List<Bundle>,
   pub readonly unsupported: List<Bundle>,
 }
+  claim every name, _ in @prices { @policy.products.has(name) }
   claim every bundle in @supported { bundle.is_supported }
   claim every bundle in @supported { bundle.is_well_formed() }
 

@@ -71,6 +71,8 @@ fn review_text(review: Review) -> Text {
     :too_large => line("It can't be valued, since {TooLarge {}}.")
     :no_normal_price(unpriced) =>
       line("There's no normal price for {unpriced.products.join(", ")}.")
+    :worth_nothing(unpriced) =>
+      line("The standalone value of {unpriced.products.join(", ")} comes to 0.00.")
     :below_floors(shortfall) => {
       var rows: List<List<Text>> = [[], ["product", "third-party cost", "floor"]]
       for valued in shortfall.products {

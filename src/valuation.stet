@@ -25,7 +25,7 @@ pub type Valuation =
   | too_large
 
 // These define the right answer for the claims, from just the deal, the prices and the policy.
-spec fn value_of(book: PriceBook, deal: Deal, product: Name) -> Int {
+pub spec fn value_of(book: PriceBook, deal: Deal, product: Name) -> Int {
   price = book.prices.get(product) else return 0
   cents_for(price.range.median, deal.quantity_of(product))
 }
