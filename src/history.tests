@@ -15,6 +15,15 @@ test "a sale's rows are gathered, wherever they are" {
     == [Sold { product: "software", quantity: 4 }, Sold { product: "support", quantity: 5 }]
 }
 
+test "spaces around a quoted cell are ignored too" {
+  expect read([`S1, 2026-03-01, "support, gold" , 2, 10`])[0].items
+    == [Sold { product: "support, gold", quantity: 2 }]
+  expect read([
+    `S1, 2026-03-01, "support, 2, 10`,
+    "S2, 2026-03-01, a, 2, 10",
+  ]) fails csv.ParseError { .. }
+}
+
 test "there may be no sales" { expect read([]).is_empty() }
 
 test "a row that makes no sense is refused, with its line" {
