@@ -37,7 +37,8 @@ BadSale is Shown {
 }
 
 pub fn read_sales(text: Str) -> List<Sale> {
-  sales_of(csv.decode<Row>(text, ',', csv.RecordOptions { trim_cells: true }))
+  options = csv.Options { leniency: csv.Leniency { trim_around_quotes: true } }
+  sales_of(csv.decode_with<Row>(text, options, records: csv.RecordOptions { trim_cells: true }))
 }
 
 // Gathers rows, which may be in any order, into sales.
