@@ -103,6 +103,15 @@ test "bad input is refused, with its file and place" with scenarios {
   })
 }
 
+test "a second sales file or policy doesn't silently replace the first" with scenarios {
+  with_examples(() => {
+    for option in ["sales", "policy"] {
+      result = renewal("allocate contracts --{option} earlier")
+      expect result.exit_code == 2 and result.stdout == "" and result.stderr.contains("--{option}")
+    }
+  })
+}
+
 test "prices lists the ranges and the bundles" with scenarios {
   with_examples(() => {
     expect renewal("prices") == CommandResult { stdout: prices_output }
