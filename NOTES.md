@@ -55,3 +55,4 @@ SPEC.md is a brief, so these were decided without finance. Each one moves money 
 - A file is refused whole for a negative amount (so leave credits out), a fraction of a cent, a
   quantity that isn't a whole number from 1, an unknown JSON field, a repeated contract id, or a
   sale whose rows have different dates.
+- The command refuses an option that's given twice, so all past sales go in one file.

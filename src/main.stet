@@ -76,7 +76,7 @@ fn run(command: Command) -> Exit {
 }
 
 fn main() -> u8 {
-  command = cli.read<Command>("renewal") catch e { return cli.report(e) }
+  command = cli.read<Command>("renewal", reject_repeats: true) catch e { return cli.report(e) }
   exit = run(command) catch e {
     return match e {
       BadInput(bad) =>
