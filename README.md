@@ -105,7 +105,8 @@ and the `Statement`. They cover every call that returns.
 - A product's range is the middle of its paid standalone sales in the period, as the policy sets it.
   An estimate is used only if there are too few.
 - A bundle is supported exactly when enough of its sales agree on its discount, by the policy's
-  thresholds. Its counts and its mix are those of its sales, and no bundle is overlooked.
+  thresholds. Its counts and its mix are those of its sales, and no supported bundle is overlooked
+  or listed twice.
 - A standalone price and a usual discount are medians: at most half of the sales that they come from
   are on either side. That the median of an even number is halfway between two is only tested.
 - Building the book fails only if a sale is worth over a trillion at the top of its ranges.
@@ -120,6 +121,7 @@ and the `Statement`. They cover every call that returns.
 **Reasons**
 - A product's quote is its lines' amounts less their discounts. That plus its adjustments is its
   revenue, and each reason has the amount that its step of the allocation gave.
+- A quote is called below, within or above its range exactly when it is.
 - A product that's said to be raised to its floor gains, and ends on it. One that's said to pay for
   other floors loses, and some product on the statement is raised.
 
@@ -129,7 +131,7 @@ These are only tested:
 - How a bundle's discount is divided among its own products, and how two bundles divide a discount
   that's too small for both. Generated deals are compared with a plain model, on histories that have
   unusual mixes, sales at full price, and sales on and just past each tolerance.
-- Who gets an odd cent, and whether a quote is called below, within or above its range.
+- Who gets an odd cent.
 - Reading the files, gathering rows into sales, and printing the reports.
 - That the library doesn't panic. Overflow is checked at run time, and so is that a contract's lines
   come to its price.

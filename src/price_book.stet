@@ -14,6 +14,8 @@ pub type PriceBook {
   claim every name, _ in @prices { @policy.products.has(name) }
   claim every bundle in @supported { bundle.is_supported }
   claim every bundle in @supported { bundle.is_well_formed() }
+  // A bundle that was listed twice would tie with itself, and never apply.
+  claim @supported.all_distinct(bundle => bundle.products)
 
 pub fn PriceBook.new(take policy: Policy, sales: [Sale]) -> PriceBook fails BadSale {
   // Sales are refused only if one of them could be worth more than an Amount can hold.

@@ -69,6 +69,9 @@ pub fn Statement.new(book: PriceBook, contract: Contract) -> Statement {
   tested claim never panics
   claim terminates
   claim result.finding.reports(allocate(book, contract.deal()), contract)
+  claim result.contract == contract.id
+    and result.price == contract.price
+    and result.discount_at_foot == contract.discount
 
   // The products' revenues add up to the price, and so do the teams'.
   claim if result.finding is :allocated(revenues) {
@@ -159,10 +162,13 @@ spec fn ProductRevenue.reports(self, share: Share, lines: [Line], is_any_raised:
   }
 }
 
-// Whether its quote is what these lines say, and the reasons account for every cent between that
-// and the revenue.
+// Whether its quote is what these lines say, is rightly placed against its range, and is led to the
+// revenue by reasons that account for every cent.
 spec fn ProductRevenue.is_explained(self, lines: [Line]) -> Bool {
+  range = @valued.value.standalone
   @quoted.units == lines.sum(line => line.amount.units) - lines.sum(line => line.discount.units)
+    and (@quote_is is :below_range) == (@quoted < range.low)
+    and (@quote_is is :within_range) == (range.low <= @quoted <= range.high)
     and @quoted.units + @adjustments.sum(step => step.amount.units) == @revenue.units
 }
 
