@@ -24,6 +24,10 @@ test "spaces around a quoted cell are ignored too" {
   ]) fails csv.ParseError { .. }
 }
 
+test "a row may be of any length" {
+  expect read(["{"S".repeat(2_000_000)},2026-03-01,a,1,1"]).size == 1
+}
+
 test "there may be no sales" { expect read([]).is_empty() }
 
 test "a row that makes no sense is refused, with its line" {
