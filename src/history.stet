@@ -37,7 +37,11 @@ BadSale is Shown {
 }
 
 pub fn read_sales(text: Str) -> List<Sale> {
-  options = csv.Options { leniency: csv.Leniency { trim_around_quotes: true } }
+  options = csv.Options {
+    leniency: csv.Leniency { trim_around_quotes: true },
+    max_row_bytes: text.size,
+  }
+
   sales_of(csv.decode_with<Row>(text, options, records: csv.RecordOptions { trim_cells: true }))
 }
 
