@@ -106,6 +106,16 @@ test "two bundles divide a small discount in proportion to their usual ones" {
   expect revenues(book_of(past), 1420, lines) == [85, 900, 180, 255]
 }
 
+test "a floor moves one bundle's discount to another only once it's reached" {
+  var past = bundle_past()
+  past.sell([("hosting", 10), ("training", 6)], [280, 280, 280])
+  (book, hosting) = (book_of(past), item("hosting", 10))
+  expect revenues(book, 1420, with_costs(software: 890, support: 170) + [hosting])
+    == [85, 900, 180, 255]
+  expect revenues(book, 1420, with_costs(software: 920, support: 180) + [hosting])
+    == [80, 920, 180, 240]
+}
+
 test "of two bundles that overlap, the better supported applies, and in a tie neither does" {
   var past = bundle_past()
   past.sell([("support", 10), ("training", 6)], [250, 250, 250])
