@@ -1,6 +1,6 @@
 // Divides a deal's price among its products, or flags the deal for review.
 import json { Json }
-import ./confinement { Ruling, are_borne, are_rationed, are_right, confine, is_bundled }
+import ./confinement { Ruling, are_borne, are_even, are_rationed, are_right, confine, is_bundled }
 import ./contract { Deal }
 import ./money { Amount, Money }
 import ./policy { Name }
@@ -51,6 +51,7 @@ spec fn is_fairly_confined(
   borne = allocation.shares.sum(share => share.bundle_discount.units)
   are_right(allocation.bundles, book, products)
     and are_rationed(allocation.bundles, products, deal_discount)
+    and are_even(allocation.bundles, products)
     and are_borne(
       allocation.bundles,
       products,

@@ -44,12 +44,27 @@ spec fn room_in(products: [Valued], name: Name) -> Int {
   max(products[at].standalone.median.units - products[at].floor.units, 0)
 }
 
-// The most that it may bear: nothing if it was passed over, and otherwise its usual percentage of
-// its value in this deal, as far as its floors leave room.
-spec fn Ruling.limit(self, products: [Valued]) -> Int {
+// Its usual percentage of its value in this deal, or nothing if it was passed over.
+spec fn Ruling.usual(self, products: [Valued]) -> Int {
   if @verdict is not :applies { return 0 }
-  value = @bundle.products.sum(name => value_in(products, name))
-  min(part_of(value, @bundle.usual_discount), @bundle.products.sum(name => room_in(products, name)))
+  part_of(@bundle.products.sum(name => value_in(products, name)), @bundle.usual_discount)
+}
+
+// The most that it may bear: its usual discount, as far as its floors leave room.
+spec fn Ruling.limit(self, products: [Valued]) -> Int {
+  min(@usual(products), @bundle.products.sum(name => room_in(products, name)))
+}
+
+// Whether only its limit or a cent of rounding lets one bundle bear less of its usual discount than
+// another does.
+pub spec fn are_even(rulings: [Ruling], products: [Valued]) -> Bool {
+  every one in rulings {
+    every other in rulings {
+      one.confined.units == one.limit(products)
+        or (other.confined.units - 1) * one.usual(products)
+          <= (one.confined.units + 1) * other.usual(products)
+    }
+  }
 }
 
 // Whether no bundle is over its limit, and together they take as much of the discount as they may.
@@ -121,6 +136,7 @@ pub fn confine(book: PriceBook, products: [Valued], deal_discount: Amount) -> Co
 
   claim are_right(result.rulings, book, products)
   claim are_rationed(result.rulings, products, deal_discount.units)
+  claim are_even(result.rulings, products)
   claim are_borne(result.rulings, products, result.discounts)
   claim total(result.discounts) == result.rulings.sum(ruling => ruling.confined.units)
 

@@ -15,6 +15,12 @@ fn fill(total: F64, products: [ModelProduct]) -> List<F64> {
   products.map(product => max(product.floor, product.value * low))
 }
 
+// That part of its usual discount, as far as its floors leave room.
+fn ModelBundle.bears(self, scale: F64, products: [ModelProduct]) -> F64 {
+  value = @members.sum(at => products[at].value)
+  min(value * @rate * scale, value - @members.sum(at => products[at].floor))
+}
+
 // The bundles are the supported ones that are wholly in the deal, and the price covers the floors.
 pub fn model_revenues(price: F64, products: [ModelProduct], bundles: [ModelBundle]) -> List<F64> {
   applied = bundles.filter(bundle => {
@@ -25,18 +31,20 @@ pub fn model_revenues(price: F64, products: [ModelProduct], bundles: [ModelBundl
 
   capped =
     products.map(product => ModelProduct { ..product, floor: min(product.floor, product.value) })
-  wanted = applied.map(bundle => {
-    value = bundle.members.sum(at => capped[at].value)
-    min(value * bundle.rate, value - bundle.members.sum(at => capped[at].floor))
-  })
 
+  // Searches for the largest part of their usual discounts that the deal's discount pays for.
   available = max(products.sum(product => product.value) - price, 0.0)
-  scale = if wanted.sum() > available { available / wanted.sum() } else { 1.0 }
+  var low = 0.0, high = 1.0
+  for _ in 0..100 {
+    scale = (low + high) / 2.0
+    sum = applied.sum(bundle => bundle.bears(scale, capped))
+    if sum <= available { low = scale } else { high = scale }
+  }
 
   var worth = copy products
-  for index, bundle in applied {
+  for bundle in applied {
     members = bundle.members.map(at => capped[at])
-    kept = fill(members.sum(member => member.value) - wanted[index] * scale, members)
+    kept = fill(members.sum(member => member.value) - bundle.bears(low, capped), members)
     for i, at in bundle.members { worth[at].value = kept[i] }
   }
 
