@@ -37,13 +37,15 @@ SPEC.md is a brief, so these were decided without finance. Each one moves money 
 - A bundle applies only if it has more agreeing sales than each supported one that it overlaps in
   the deal, so in a tie neither does. One whose mix is unusual blocks no other.
 - If a deal's discount is less than its bundles' usual ones, they divide it in proportion to those.
+  Once one reaches its floors, the others bear the rest, up to their own usual ones.
 - When a bundled product reaches its floor, the rest of its bundle bears its part of the bundle's
   discount, as far as their own floors allow. What's left becomes general discount.
 - A floor that's above a product's standalone value is paid for by the whole deal.
 - A price above the deal's standalone value is spread as a general discount is.
 - A product's lines in a contract are taken together. Products and teams are reported by name.
 - Unit prices and percentages have six decimal places, values are rounded half to even, and a
-  policy's floor is rounded up. Odd cents go to the largest remainders, and then by product name.
+  policy's floor is rounded up. Odd cents of revenue go to the largest remainders, and then by
+  product name.
 - The price is rounded afresh once floors are held. An odd cent that a product gains by that, or
   loses when none was raised to its floor, is given the reason `rounding`.
 - A deal is also flagged if a product isn't in the policy, or has too few sales and no estimate

@@ -116,6 +116,8 @@ and the `Statement`. They cover every call that returns.
   in its usual mix that has at least as many agreeing sales. One that's passed over bears nothing.
 - No bundle bears more than its usual discount, to the nearest cent, or than its floors leave room
   for. Together they bear as much of the deal's discount as that allows, and no more.
+- Only its floors or a cent of rounding let one bundle bear a smaller part of its usual discount
+  than another.
 - A bundle's discount falls on just its own products.
 
 **Reasons**
@@ -128,9 +130,9 @@ and the `Statement`. They cover every call that returns.
 Making a statement is also proved never to loop forever.
 
 These are only tested:
-- How a bundle's discount is divided among its own products, and how two bundles divide a discount
-  that's too small for both. Generated deals are compared with a plain model, on histories that have
-  unusual mixes, sales at full price, and sales on and just past each tolerance.
+- How a bundle's discount is divided among its own products. Generated deals are compared with a
+  plain model, on histories that have unusual mixes, sales at full price, and sales on and just past
+  each tolerance.
 - Who gets an odd cent.
 - Reading the files, gathering rows into sales, and printing the reports.
 - That the library doesn't panic. Overflow is checked at run time, and so is that a contract's lines

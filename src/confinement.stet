@@ -20,6 +20,7 @@ pub type Verdict = applies | unusual_mix | overlaps
 // A supported bundle, with each of its products' position in the deal and stake in the bundle.
 type Candidate { bundle: Bundle, members: List<Size>, stakes: List<Stake> }
   where members.size == stakes.size
+  claim @stakes.all(stake => stake.floor <= stake.weight)
 
 // Whether the history supports a bundle of this product with others that are all in the deal.
 pub spec fn is_bundled(book: PriceBook, products: [Valued], product: Name) -> Bool {
@@ -126,7 +127,7 @@ pub spec fn are_borne(rulings: [Ruling], products: [Valued], discounts: [Amount]
 }
 
 // Each bundle that applies takes its usual discount. If the deal's is less than that, the bundles
-// divide the deal's in proportion to their usual ones.
+// divide the deal's in proportion to their usual ones. Either way, each stops at its floors.
 pub fn confine(book: PriceBook, products: [Valued], deal_discount: Amount) -> Confinement {
   claim result.discounts.size == products.size
   claim result.discounts.sum(discount => discount.units) <= deal_discount.units
@@ -161,12 +162,11 @@ fn rule_on(candidates: [Candidate], verdicts: [Verdict], deal_discount: Amount) 
   claim every at, ruling in result { ruling.confined.units <= candidates[at].limit(verdicts[at]) }
   claim result.sum(ruling => ruling.confined.units)
     == min(deal_discount.units, limits_of(candidates, verdicts).sum())
+  claim are_even_among(result, candidates)
 
-  wanted: List<Amount> = List.filled_by(candidates.size, at => {
-    if verdicts[at] is :applies { candidates[at].usual_discount() } else { 0 }
-  })
-
-  granted = ration(deal_discount, wanted)
+  stakes = List.filled_by(candidates.size, at => candidates[at].stake_in_discount(verdicts[at]))
+  room = stakes.sum(stake => stake.weight) - stakes.sum(stake => stake.floor)
+  granted = spread.deduct(min(deal_discount, room), stakes)
   List.filled_by(candidates.size, at => Ruling {
     bundle: candidates[at].bundle,
     verdict: verdicts[at],
@@ -294,23 +294,17 @@ fn stake_in_bundle(valued: Valued) -> Stake {
   Stake { weight: valued.standalone.median, floor: min(valued.floor, valued.standalone.median) }
 }
 
-// The bundle's usual discount on these quantities, or as much of it as its floors leave room for.
-fn Candidate.usual_discount(self) -> Amount {
-  claim result.units
-    == min(part_of(weights(@stakes), @bundle.usual_discount), weights(@stakes) - floors(@stakes))
+// Its weight is the bundle's usual discount on these quantities, and its floor is the part of that
+// which its products' floors leave no room for.
+fn Candidate.stake_in_discount(self, verdict: Verdict) -> Stake {
+  claim result.weight.units == @usual(verdict)
+  claim result.weight.units - result.floor.units == @limit(verdict)
 
+  if verdict is not :applies { return Stake { weight: 0, floor: 0 } }
   value = @stakes.sum(stake => stake.weight)
   room = value - @stakes.sum(stake => stake.floor)
-  min(money.percent_of(value, @bundle.usual_discount, :half_even), room)
-}
-
-fn ration(available: Amount, wanted: [Amount]) -> List<Money> {
-  claim result.size == wanted.size
-  claim result.sum(amount => amount.units) == min(available.units, total(wanted))
-  claim every i in 0..wanted.size { 0 <= result[i] <= wanted[i] }
-
-  if wanted.sum() <= available { return wanted.map(amount => Money(amount)) }
-  available.split_by_weights(wanted.map(amount => amount.units)) else panic("something is wanted")
+  usual = money.percent_of(value, @bundle.usual_discount, :half_even)
+  Stake { weight: usual, floor: max(usual - room, 0) }
 }
 
 // Divides a bundle's discount among its products.
@@ -322,13 +316,11 @@ fn charge(edit discounts: [Amount], candidate: Candidate, discount: Amount) {
     discounts[i] == (old discounts)[i] or candidate.members.has(i)
   }
 
-  stakes = candidate.stakes
-  kept = spread.spread(stakes.sum(stake => stake.weight) - discount, stakes)
+  borne = spread.deduct(discount, candidate.stakes)
   for i, at in candidate.members {
-    invariant total(discounts)
-      == total(old discounts) + weights(stakes[..i]) - kept[..i].sum(share => share.units)
+    invariant total(discounts) == total(old discounts) + borne[..i].sum(share => share.units)
 
-    discounts[at] += stakes[i].weight - kept[i]
+    discounts[at] += borne[i]
   }
 }
 

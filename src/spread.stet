@@ -74,6 +74,31 @@ pub fn spread(total: Amount, stakes: [Stake]) -> List<Money> {
   shares
 }
 
+// Whether only its floor or a cent of rounding lets one stake bear a lower rate than another.
+pub spec fn are_borne_evenly(borne: [Int], stakes: [Stake]) -> Bool {
+  borne.size == stakes.size and every i, one in stakes {
+    every j, other in stakes {
+      borne[i] == one.weight.units - one.floor.units
+        or (borne[j] - 1) * one.weight.units <= (borne[i] + 1) * other.weight.units
+    }
+  }
+}
+
+// Takes a discount off the stakes' weights, in proportion and as far as each one's floor allows.
+// Returns what each of them bears.
+pub fn deduct(discount: Amount, stakes: [Stake]) -> List<Money> {
+  proved require stakes.all(stake => stake.floor <= stake.weight)
+  proved require discount.units <= weights(stakes) - floors(stakes)
+
+  claim result.size == stakes.size
+  claim result.sum(borne => borne.units) == discount.units
+  claim every i, stake in stakes { 0 <= result[i] <= stake.weight - stake.floor }
+  claim are_borne_evenly(result.map(borne => borne.units), stakes)
+
+  kept = spread(stakes.sum(stake => stake.weight) - discount, stakes)
+  List.filled_by(stakes.size, i => stakes[i].weight - kept[i])
+}
+
 // What remains to be divided once some stakes have been given their floors.
 type Pool {
   open: List<Stake>,  // A stake that's held is empty here.

@@ -9,9 +9,23 @@ spec fn Candidate.is_placed_in(self, products: [Valued]) -> Bool {
   }
 }
 
+spec fn Candidate.usual(self, verdict: Verdict) -> Int {
+  if verdict is :applies { part_of(weights(@stakes), @bundle.usual_discount) } else { 0 }
+}
+
 spec fn Candidate.limit(self, verdict: Verdict) -> Int {
   if verdict is not :applies { return 0 }
-  min(part_of(weights(@stakes), @bundle.usual_discount), weights(@stakes) - floors(@stakes))
+  min(@usual(verdict), weights(@stakes) - floors(@stakes))
+}
+
+spec fn are_even_among(rulings: [Ruling], candidates: [Candidate]) -> Bool {
+  rulings.size == candidates.size and every i, one in rulings {
+    every j, other in rulings {
+      one.confined.units == candidates[i].limit(one.verdict)
+        or (other.confined.units - 1) * candidates[i].usual(one.verdict)
+          <= (one.confined.units + 1) * candidates[j].usual(other.verdict)
+    }
+  }
 }
 
 spec fn limits_of(candidates: [Candidate], verdicts: [Verdict]) -> [Int] {
@@ -25,6 +39,7 @@ proof fn limits_agree(rulings: [Ruling], candidates: [Candidate], products: [Val
   require candidates.all(candidate => candidate.is_placed_in(products))
   claim every at, ruling in rulings {
     ruling.limit(products) == candidates[at].limit(ruling.verdict)
+      and ruling.usual(products) == candidates[at].usual(ruling.verdict)
   }
 }
 
