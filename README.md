@@ -118,7 +118,8 @@ and the `Statement`. They cover every call that returns.
   for. Together they bear as much of the deal's discount as that allows, and no more.
 - Only its floors or a cent of rounding let one bundle bear a smaller part of its usual discount
   than another.
-- A bundle's discount falls on just its own products.
+- A bundle's discount falls on just its own products, in proportion to their values: only a floor or
+  a cent of rounding lets one bear a lower rate than another.
 
 **Reasons**
 - A product's quote is its lines' amounts less their discounts. That plus its adjustments is its
@@ -127,12 +128,11 @@ and the `Statement`. They cover every call that returns.
 - A product that's said to be raised to its floor gains, and ends on it. One that's said to pay for
   other floors loses, and some product on the statement is raised.
 
-Making a statement is also proved never to loop forever.
+Making a statement is also proved never to loop forever. Generated deals are compared with a plain
+model too, on histories that have unusual mixes, sales at full price, and sales on and just past
+each tolerance.
 
 These are only tested:
-- How a bundle's discount is divided among its own products. Generated deals are compared with a
-  plain model, on histories that have unusual mixes, sales at full price, and sales on and just past
-  each tolerance.
 - Who gets an odd cent.
 - Reading the files, gathering rows into sales, and printing the reports.
 - That the library doesn't panic. Overflow is checked at run time, and so is that a contract's lines

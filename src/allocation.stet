@@ -1,6 +1,8 @@
 // Divides a deal's price among its products, or flags the deal for review.
 import json { Json }
-import ./confinement { Ruling, are_borne, are_even, are_rationed, are_right, confine, is_bundled }
+import ./confinement {
+  Ruling, are_borne, are_divided_by_value, are_even, are_rationed, are_right, confine, is_bundled,
+}
 import ./contract { Deal }
 import ./money { Amount, Money }
 import ./policy { Name }
@@ -48,15 +50,13 @@ spec fn is_fairly_confined(
   products: [Valued],
 ) -> Bool {
   deal_discount = max(value_of(products) - price.units, 0)
+  discounts = allocation.shares.map(share => share.bundle_discount)
   borne = allocation.shares.sum(share => share.bundle_discount.units)
   are_right(allocation.bundles, book, products)
     and are_rationed(allocation.bundles, products, deal_discount)
     and are_even(allocation.bundles, products)
-    and are_borne(
-      allocation.bundles,
-      products,
-      allocation.shares.map(share => share.bundle_discount),
-    )
+    and are_borne(allocation.bundles, products, discounts)
+    and are_divided_by_value(allocation.bundles, products, discounts)
     and borne == allocation.bundles.sum(ruling => ruling.confined.units)
     and borne <= deal_discount
     and every share in allocation.shares {

@@ -4,7 +4,7 @@ import ./bundles { Bundle }
 import ./money { Amount, Money, Percent, part_of }
 import ./policy { Name }
 import ./price_book { PriceBook }
-import ./spread { Stake, floors, weights }
+import ./spread { Stake, are_borne_evenly, floors, weights }
 import ./valuation { Valued }
 
 part proofs/confinement
@@ -126,6 +126,30 @@ pub spec fn are_borne(rulings: [Ruling], products: [Valued], discounts: [Amount]
     }
 }
 
+// Whether only a floor or a cent of rounding lets one of these products bear a lower rate than
+// another.
+spec fn is_divided_by_value(names: [Name], products: [Valued], discounts: [Amount]) -> Bool {
+  every one in names {
+    borne = borne_by(one, products, discounts)
+    borne <= room_in(products, one) and every other in names {
+      borne == room_in(products, one)
+        or (borne_by(other, products, discounts) - 1) * value_in(products, one)
+          <= (borne + 1) * value_in(products, other)
+    }
+  }
+}
+
+pub spec fn are_divided_by_value(
+  rulings: [Ruling],
+  products: [Valued],
+  discounts: [Amount],
+) -> Bool {
+  every ruling in rulings {
+    ruling.verdict is not :applies
+      or is_divided_by_value(ruling.bundle.products, products, discounts)
+  }
+}
+
 // Each bundle that applies takes its usual discount. If the deal's is less than that, the bundles
 // divide the deal's in proportion to their usual ones. Either way, each stops at its floors.
 pub fn confine(book: PriceBook, products: [Valued], deal_discount: Amount) -> Confinement {
@@ -139,6 +163,7 @@ pub fn confine(book: PriceBook, products: [Valued], deal_discount: Amount) -> Co
   claim are_rationed(result.rulings, products, deal_discount.units)
   claim are_even(result.rulings, products)
   claim are_borne(result.rulings, products, result.discounts)
+  claim are_divided_by_value(result.rulings, products, result.discounts)
   claim total(result.discounts) == result.rulings.sum(ruling => ruling.confined.units)
 
   candidates = candidates_in(products, book.supported)
@@ -151,6 +176,7 @@ pub fn confine(book: PriceBook, products: [Valued], deal_discount: Amount) -> Co
   proof applied_are_apart(rulings, candidates, book.policy.bundles.mix_tolerance)
   discounts = charge_all(candidates, rulings, products.size)
   proof charges_agree(rulings, candidates, products, discounts)
+  proof divisions_agree(rulings, candidates, products, discounts)
   Confinement { discounts, rulings }
 }
 
@@ -186,15 +212,18 @@ fn charge_all(candidates: [Candidate], rulings: [Ruling], product_count: Size) -
   claim result.size == product_count
   claim total(result) == rulings.sum(ruling => ruling.confined.units)
   claim are_charged(result, rulings, candidates, rulings.size)
+  claim are_divided(result, rulings, candidates, rulings.size)
 
   var discounts: List<Amount> = List.filled(product_count, 0)
   for at, ruling in rulings {
     // The bundles that apply share no product, so a charge never disturbs an earlier one.
     invariant are_charged(discounts, rulings, candidates, at)
+    invariant are_divided(discounts, rulings, candidates, at)
 
     spec before = discounts
     if ruling.confined > 0 { charge(edit discounts, candidates[at], ruling.confined) }
     proof one_more_is_charged(before, discounts, rulings, candidates, at)
+    proof one_more_is_divided(before, discounts, rulings, candidates, at)
   }
 
   discounts
@@ -310,17 +339,29 @@ fn Candidate.stake_in_discount(self, verdict: Verdict) -> Stake {
 // Divides a bundle's discount among its products.
 fn charge(edit discounts: [Amount], candidate: Candidate, discount: Amount) {
   proved require discount.units <= weights(candidate.stakes) - floors(candidate.stakes)
+  proved require candidate.members.all_distinct(at => at)
 
   claim total(discounts) == total(old discounts) + discount.units
   claim every i in 0..discounts.size {
     discounts[i] == (old discounts)[i] or candidate.members.has(i)
   }
 
+  claim if candidate.bears_nothing(old discounts) { candidate.is_divided(discounts) }
+
   borne = spread.deduct(discount, candidate.stakes)
   for i, at in candidate.members {
+    invariant every j, member in candidate.members {
+      borne_at(member, discounts)
+        == borne_at(member, old discounts) + if j < i { borne[j].units } else { 0 }
+    }
+
     invariant total(discounts) == total(old discounts) + borne[..i].sum(share => share.units)
 
     discounts[at] += borne[i]
+  }
+
+  prove if candidate.bears_nothing(old discounts) {
+    candidate.members.map(at => borne_at(at, discounts)) == borne.map(part => part.units)
   }
 }
 

@@ -77,9 +77,9 @@ pub fn spread(total: Amount, stakes: [Stake]) -> List<Money> {
 // Whether only its floor or a cent of rounding lets one stake bear a lower rate than another.
 pub spec fn are_borne_evenly(borne: [Int], stakes: [Stake]) -> Bool {
   borne.size == stakes.size and every i, one in stakes {
-    every j, other in stakes {
-      borne[i] == one.weight.units - one.floor.units
-        or (borne[j] - 1) * one.weight.units <= (borne[i] + 1) * other.weight.units
+    room = one.weight.units - one.floor.units
+    borne[i] <= room and every j, other in stakes {
+      borne[i] == room or (borne[j] - 1) * one.weight.units <= (borne[i] + 1) * other.weight.units
     }
   }
 }

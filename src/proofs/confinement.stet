@@ -190,3 +190,69 @@ proof fn charges_agree(
       == total_at(candidate.members, discounts)
   }
 }
+
+spec fn borne_at(at: Size, discounts: [Amount]) -> Int { discounts.get(at)?.units else 0 }
+
+spec fn Candidate.bears_nothing(self, discounts: [Amount]) -> Bool {
+  @members.all(at => borne_at(at, discounts) == 0)
+}
+
+spec fn Candidate.is_divided(self, discounts: [Amount]) -> Bool {
+  are_borne_evenly(@members.map(at => borne_at(at, discounts)), @stakes)
+}
+
+spec fn are_divided(
+  discounts: [Amount],
+  rulings: [Ruling],
+  candidates: [Candidate],
+  count: Int,
+) -> Bool {
+  count <= rulings.size and rulings.size == candidates.size and every i in 0..count {
+    rulings[i].verdict is not :applies or candidates[i].is_divided(discounts)
+  }
+}
+
+proof fn one_more_is_divided(
+  before: [Amount],
+  after: [Amount],
+  rulings: [Ruling],
+  candidates: [Candidate],
+  next: Int,
+) {
+  require 0 <= next < rulings.size, are_apart(rulings, candidates), before.size == after.size
+  require are_charged(before, rulings, candidates, next),
+    are_divided(before, rulings, candidates, next)
+  require every i in 0..before.size {
+    before[i] == after[i]
+      or (rulings[next].verdict is :applies and candidates[next].members.any(at => at == i))
+  }
+
+  require before == after
+    or not candidates[next].bears_nothing(before)
+    or candidates[next].is_divided(after)
+  claim are_divided(after, rulings, candidates, next + 1)
+
+  prove if rulings[next].verdict is :applies { candidates[next].bears_nothing(before) }
+  prove every i in 0..next {
+    rulings[i].verdict is not :applies
+      or candidates[i].members.map(at => borne_at(at, after))
+        == candidates[i].members.map(at => borne_at(at, before))
+  }
+}
+
+proof fn divisions_agree(
+  rulings: [Ruling],
+  candidates: [Candidate],
+  products: [Valued],
+  discounts: [Amount],
+) {
+  require rulings.map(ruling => ruling.bundle) == candidates.map(candidate => candidate.bundle)
+  require candidates.all(candidate => candidate.is_placed_in(products))
+  require are_divided(discounts, rulings, candidates, rulings.size)
+  claim are_divided_by_value(rulings, products, discounts)
+
+  prove every candidate in candidates {
+    not candidate.is_divided(discounts)
+      or is_divided_by_value(candidate.bundle.products, products, discounts)
+  }
+}
