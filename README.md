@@ -108,7 +108,7 @@ and the `Statement`. They cover every call that returns.
   thresholds. Its counts and its mix are those of its sales, and no supported bundle is overlooked
   or listed twice.
 - A standalone price and a usual discount are medians: at most half of the sales that they come from
-  are on either side. That the median of an even number is halfway between two is only tested.
+  are on either side, and the median of an even number is halfway between the middle two.
 - Building the book fails only if a sale is worth over a trillion at the top of its ranges.
 
 **Bundles in a deal**

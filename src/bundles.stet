@@ -169,7 +169,14 @@ fn median_discount(sales: [Discounted]) -> Percent {
   claim is_median(result.units, sales.map(sale => sale.measured()).map(sale => sale.discount))
 
   discounts = sales.map(sale => sale.discount).sorted()
-  if discounts.is_empty() { 0 } else { money.median(discounts) }
+  if discounts.is_empty() { return 0 }
+  median = money.median(discounts)
+  proof money.order_keeps_median(
+    median.units,
+    discounts.map(discount => discount.units),
+    sales.map(sale => sale.measured()).map(sale => sale.discount),
+  )
+  median
 }
 
 fn bands_of(sales: [Discounted]) -> List<Band> {

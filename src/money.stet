@@ -115,10 +115,16 @@ pub fn fewest_to_reach(percent: Percent, count: Size) -> Int {
   (percent.units * count).ceil_div(Points(100).units)
 }
 
-// Whether at most half of the values are below `middle`, and at most half are above it.
+// Whether at most half of the values are on either side of `middle`, and it's halfway between the
+// middle two, to the nearest unit.
 pub spec fn is_median(middle: Int, values: [Int]) -> Bool {
   2 * values.count(value => value < middle) <= values.size
     and 2 * values.count(value => value > middle) <= values.size
+    and (values.is_empty() or any lower in values {
+      has_rank(lower, (values.size - 1) / 2, values) and any upper in values {
+        has_rank(upper, values.size / 2, values) and (2 * middle - lower - upper).abs() <= 1
+      }
+    })
 }
 
 // The middle value, or the mean of the two middle ones.
@@ -135,10 +141,12 @@ pub fn median<D: Decimal>(sorted: [D]) -> D {
 
 proof fn middle_is_median(middle: Int, sorted: [Int]) {
   require sorted.sorted((a, b) => a < b), not sorted.is_empty()
-  require sorted[(sorted.size - 1) / 2] <= middle <= sorted[sorted.size / 2]
+  require (2 * middle - sorted[(sorted.size - 1) / 2] - sorted[sorted.size / 2]).abs() <= 1
   claim is_median(middle, sorted)
 
-  (half, larger_half) = (sorted.size / 2, (sorted.size + 1) / 2)
+  half = sorted.size / 2
+  position_is_rank(sorted, (sorted.size - 1) / 2)
+  position_is_rank(sorted, half)
   prove sorted[half..].count(value => value < middle) == 0
 }
 
@@ -151,4 +159,23 @@ pub spec fn has_rank(value: Int, rank: Int, values: [Int]) -> Bool {
 pub proof fn position_is_rank(sorted: [Int], rank: Int) {
   require sorted.sorted((a, b) => a < b)
   claim if sorted.get(rank) is some(value) { has_rank(value, rank, sorted) }
+}
+
+proof fn order_keeps_rank(value: Int, rank: Int, one: [Int], other: [Int]) {
+  require is_permutation(one, other)
+  claim has_rank(value, rank, one) == has_rank(value, rank, other)
+}
+
+pub proof fn order_keeps_median(middle: Int, one: [Int], other: [Int]) {
+  require is_permutation(one, other), is_median(middle, one)
+  claim is_median(middle, other)
+
+  prove every value in one {
+    other.has(value)
+      and has_rank(value, (one.size - 1) / 2, one) == has_rank(value, (one.size - 1) / 2, other)
+      and has_rank(value, one.size / 2, one) == has_rank(value, one.size / 2, other)
+  } by {
+    order_keeps_rank(value, (one.size - 1) / 2, one, other)
+    order_keeps_rank(value, one.size / 2, one, other)
+  }
 }

@@ -68,11 +68,13 @@ fn middle_of(paid: [UnitPrice], percent: Percent) -> PriceRange {
   dropped = (sorted.size - kept) / 2
   proof money.position_is_rank(sorted.map(price => price.units), dropped)
   proof money.position_is_rank(sorted.map(price => price.units), sorted.size - 1 - dropped)
-  PriceRange {
-    low: sorted[dropped],
-    median: money.median(sorted),
-    high: sorted[sorted.size - 1 - dropped],
-  }
+  median = money.median(sorted)
+  proof money.order_keeps_median(
+    median.units,
+    sorted.map(price => price.units),
+    paid.map(price => price.units),
+  )
+  PriceRange { low: sorted[dropped], median, high: sorted[sorted.size - 1 - dropped] }
 }
 
 // A price range for a whole quantity. Its median is that quantity's standalone value.
