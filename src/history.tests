@@ -47,3 +47,23 @@ test "a sale that adds up to too much is refused" {
     "S1"
   )
 }
+
+type Few = Int where 1 <= it <= 3
+type DrawnRow { sale: Few, product: Few, quantity: Few, amount: Few }
+
+test "every row is counted once, under its own sale and product" (drawn: List<DrawnRow>) {
+  lines =
+    drawn.map(row => "S{row.sale},2026-03-0{row.sale},p{row.product},{row.quantity},{row.amount}")
+  sales = read([lines.join("\n")])
+
+  for number in 1..=3 {
+    rows = drawn.filter(row => row.sale == number)
+    expect sales.count(sale => sale.id == "S{number}") == min(rows.size, 1)
+    found = sales.first_where(sale => sale.id == "S{number}") else continue
+    expect found.date.day == number and found.total.units == 100 * rows.sum(row => row.amount)
+    for product in 1..=3 {
+      expect found.items.filter(item => item.product == "p{product}").sum(item => item.quantity)
+        == rows.filter(row => row.product == product).sum(row => row.quantity)
+    }
+  }
+}

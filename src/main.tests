@@ -50,6 +50,14 @@ test "the report says why a bundle was passed over" with scenarios {
     write_contract(5000, [("software", 100), ("support", 1)])
     expect renewal("allocate contracts").stdout.lines()[1]
       == "software + support usually sells at 20% off, but not in this mix of quantities."
+
+    // These tie with the four agreeing sales of software with support.
+    rivals =
+      List.filled_by(3, n => "T{n},2026-05-26,software,60,60000\nT{n},2026-05-26,training,5,0\n")
+    write_file("sales", sales_file + rivals.join(""))
+    write_contract(6000, [("software", 60), ("support", 60), ("training", 5)])
+    expect renewal("allocate contracts").stdout.lines()[1]
+      == "software + support usually sells at 20% off, but overlaps a bundle with at least as much evidence."
   })
 }
 
@@ -82,6 +90,16 @@ test "a product that's worth nothing isn't said to have no price" with scenarios
   })
 }
 
+test "a deal that's worth too much is flagged" with scenarios {
+  with_examples(() => {
+    write_contract(5, [("software", 2_000_000_000)])
+    expect renewal("allocate contracts").stdout.lines() == [
+      "Contract R, price 5.00: NEEDS REVIEW",
+      "It can't be valued, since a total is too large: amounts may add up to a trillion at most.",
+    ]
+  })
+}
+
 fn refusal(message: Str) -> CommandResult {
   CommandResult { exit_code: 2, stderr: "renewal: {message}\n" }
 }
@@ -93,6 +111,13 @@ test "bad input is refused, with its file and place" with scenarios {
     write_file("contracts", contracts_file.replace("15000", "15001"))
     expect renewal("allocate contracts")
       == refusal(`contracts: "[1]": its price must equal its lines' amounts less all its discounts`)
+
+    write_file("contracts", contracts_file.replace("R-1002", "R-1001"))
+    expect renewal("allocate contracts") == refusal("contracts: contract R-1001 is listed twice")
+
+    write_file("sales", sales_file.replace("S-02", "S-01"))
+    expect renewal("allocate contracts")
+      == refusal("sales: sale S-01: its rows have different dates")
 
     write_file("sales", sales_file.replace(",40,", ",0,"))
     expect renewal("allocate contracts")

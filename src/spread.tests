@@ -45,3 +45,17 @@ test "no share that's above its floor is favored over another" (
     }
   }
 }
+
+test "no odd cent passes over a larger remainder, or an equal one that's earlier" (
+  drawn: List<Cents>,
+  total: Cents,
+) {
+  cents = drawn + [1]
+  shares = spread(Money.units(total), cents.map(weight => stake(Money.units(weight))))
+
+  whole = cents.sum()
+  var expected = cents.map(weight => total * weight / whole)
+  queue = List.filled_by(cents.size, at => at).sorted_by(at => -(total * cents[at] % whole))
+  for at in queue[..total - expected.sum()] { expected[at] += 1 }
+  expect shares.map(share => share.units) == expected
+}
