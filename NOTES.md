@@ -3,12 +3,24 @@
 ## Open questions
 SPEC.md is a brief, so these were decided without finance. Each one moves money between teams.
 
+- **Should a token unit of a small product complete a bundle?** Here it does, if the product's usual
+  part of the bundle is within `mix_tolerance` of nothing, so 10% or less by default. Say that
+  support is 9% of a bundle with software that sells at 40% off. In a 1,600,000 deal for a million
+  each of software and training, adding one unit of support for 60 moves 200,000 from software to
+  training. Finance can lower the tolerance, or it could be made relative to each product's part.
+- **Are six decimal places enough for a unit price?** Here a billion calls that sold for 1,490 are
+  valued at 1,000, with no warning. Counting them in millions avoids that. Such a product could be
+  flagged instead, if finance says how much error is too much.
+- **Should a sales file be refused for a column or a product that isn't known?** Here both are
+  ignored, so that a whole export can be used. But so are a `discount` or `currency` column, and a
+  sale whose product is misspelled.
 - **Should a quoted price that's inside the normal range stand as the standalone price?** Many
   policies say so, but then moving a discount between lines would change the allocation, which the
   spec forbids. The median is always used.
 - **Must a deal's discount match a bundle's usual one before any of it is confined?** Here it
   needn't. The bundle takes up to its usual discount, and the rest is spread. A strict reading of
-  ASC 606-10-32-37 confines all of the discount or none.
+  ASC 606-10-32-37 confines all of the discount or none. Without its third-party cost, training in
+  the example's R-1001 gets 27,000, and would get 30,000 with all confined, or 22,680 with none.
 - **Should a deal that can't cover its floors get a provisional allocation?** Here it gets none,
   since any allocation would break a floor. It's reported with its floors and its shortfall.
 - **Are there floors other than third-party costs?** Here the policy may also give a product one, as
@@ -39,10 +51,11 @@ SPEC.md is a brief, so these were decided without finance. Each one moves money 
 - If a deal's discount is less than its bundles' usual ones, they divide it in proportion to those.
   Once one reaches its floors, the others bear the rest, up to their own usual ones.
 - When a bundled product reaches its floor, the rest of its bundle bears its part of the bundle's
-  discount, as far as their own floors allow. What's left becomes general discount.
+  discount, as far as their own floors allow. What's left becomes general discount. What they
+  bear for it is reported as bundle discount, and not under floors.
 - A floor that's above a product's standalone value is paid for by the whole deal.
 - A price above the deal's standalone value is spread as a general discount is.
-- A product's lines in a contract are taken together. Products and teams are reported by name.
+- A product's lines in a contract are taken together. A statement lists products and teams by name.
 - Unit prices and percentages have six decimal places, values are rounded half to even, and a
   policy's floor is rounded up. Odd cents of revenue go to the largest remainders, and then by
   product name.

@@ -41,7 +41,8 @@ with the same `sale` were sold together.
 its total. Each line has a `product`, a `quantity` and an `amount`, and perhaps a `discount` and a
 `third_party_cost`. The amounts less the discounts must come to the price.
 
-In both files, money is for the whole quantity, and in one currency.
+In both files, money is for the whole quantity, and in one currency. Unit prices are rounded to six
+decimal places, so count very cheap units in thousands or millions.
 
 **The policy** is JSON. A field with no default is required.
 
@@ -57,6 +58,9 @@ In both files, money is for the whole quantity, and in one currency.
 | `products.NAME.team` | | The team that gets its revenue |
 | `products.NAME.floor_percent` | 0 | Its floor, as a percentage of the low end of its range |
 | `products.NAME.estimate` | none | The `low`, `median` and `high` unit prices to use if it has too few sales |
+
+Keep `mix_tolerance` below the smallest part that a product has in a bundle, or a token unit of that
+product will count as the usual mix.
 
 ## As a library
 Add it to your project with `stet add THIS_FOLDER finance/renewal`. [renewal.stet](renewal.stet)

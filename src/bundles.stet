@@ -20,7 +20,9 @@ pub data Bundle is Json {
 pub data Band { low: Percent, high: Percent }
 
 // Whether the bundle was sold in about these proportions, given a value for each of its products.
-// Without this test, one token unit of a product would pull a bundle's discount onto another.
+// Without this test, one token unit of a product would pull a bundle's discount onto another. It
+// still does if the product's usual part is within the tolerance of nothing, which NOTES.md asks
+// about.
 internal fn Bundle.has_usual_mix(self, values: [Amount], tolerance: Percent) -> Bool {
   require values.size == @mix.size
 
