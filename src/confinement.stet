@@ -192,6 +192,12 @@ fn rule_on(candidates: [Candidate], verdicts: [Verdict], deal_discount: Amount) 
 
   stakes = List.filled_by(candidates.size, at => candidates[at].stake_in_discount(verdicts[at]))
   room = stakes.sum(stake => stake.weight) - stakes.sum(stake => stake.floor)
+
+  // The room that's left in the stakes is the sum of the bundles' limits.
+  prove stakes.map(stake => stake.weight.units - stake.floor.units)
+    == limits_of(candidates, verdicts)
+  prove room.units == limits_of(candidates, verdicts).sum()
+
   granted = spread.deduct(min(deal_discount, room), stakes)
   List.filled_by(candidates.size, at => Ruling {
     bundle: candidates[at].bundle,
