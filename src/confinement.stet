@@ -224,7 +224,7 @@ fn charge_all(candidates: [Candidate], rulings: [Ruling], product_count: Size) -
   for at, ruling in rulings {
     // The bundles that apply share no product, so a charge never disturbs an earlier one.
     invariant are_charged(discounts, rulings, candidates, at)
-    invariant are_divided(discounts, rulings, candidates, at)
+    invariant are_divided(discounts, rulings, candidates, at)  // Nor how that one was divided.
 
     spec before = discounts
     if ruling.confined > 0 { charge(edit discounts, candidates[at], ruling.confined) }
@@ -364,10 +364,6 @@ fn charge(edit discounts: [Amount], candidate: Candidate, discount: Amount) {
     invariant total(discounts) == total(old discounts) + borne[..i].sum(share => share.units)
 
     discounts[at] += borne[i]
-  }
-
-  prove if candidate.bears_nothing(old discounts) {
-    candidate.members.map(at => borne_at(at, discounts)) == borne.map(part => part.units)
   }
 }
 

@@ -145,9 +145,7 @@ proof fn middle_is_median(middle: Int, sorted: [Int]) {
   claim is_median(middle, sorted)
 
   half = sorted.size / 2
-  position_is_rank(sorted, (sorted.size - 1) / 2)
   position_is_rank(sorted, half)
-  prove sorted[half..].count(value => value < middle) == 0
 }
 
 // Whether `value` would be at position `rank` if the values were sorted.
@@ -161,21 +159,7 @@ pub proof fn position_is_rank(sorted: [Int], rank: Int) {
   claim if sorted.get(rank) is some(value) { has_rank(value, rank, sorted) }
 }
 
-proof fn order_keeps_rank(value: Int, rank: Int, one: [Int], other: [Int]) {
-  require is_permutation(one, other)
-  claim has_rank(value, rank, one) == has_rank(value, rank, other)
-}
-
 pub proof fn order_keeps_median(middle: Int, one: [Int], other: [Int]) {
   require is_permutation(one, other), is_median(middle, one)
   claim is_median(middle, other)
-
-  prove every value in one {
-    other.has(value)
-      and has_rank(value, (one.size - 1) / 2, one) == has_rank(value, (one.size - 1) / 2, other)
-      and has_rank(value, one.size / 2, one) == has_rank(value, one.size / 2, other)
-  } by {
-    order_keeps_rank(value, (one.size - 1) / 2, one, other)
-    order_keeps_rank(value, one.size / 2, one, other)
-  }
 }

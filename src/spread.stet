@@ -136,6 +136,8 @@ fn hold_floors(total: Amount, stakes: [Stake]) -> Pool {
   // Holding one stake leaves less for the others, which may push an earlier one below its floor.
   while pool.open.any(stake => pool.falls_short(stake)) {
     decreases pool.left.units
+
+    // The pool is what the held stakes leave, and its rate never rises above the whole's.
     invariant pool.remains_of(total, stakes)
     invariant pool.left.units * weights(stakes) <= total.units * pool.weight
 

@@ -233,11 +233,6 @@ proof fn one_more_is_divided(
   claim are_divided(after, rulings, candidates, next + 1)
 
   prove if rulings[next].verdict is :applies { candidates[next].bears_nothing(before) }
-  prove every i in 0..next {
-    rulings[i].verdict is not :applies
-      or candidates[i].members.map(at => borne_at(at, after))
-        == candidates[i].members.map(at => borne_at(at, before))
-  }
 }
 
 proof fn divisions_agree(
