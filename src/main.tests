@@ -1,6 +1,8 @@
 // These tests run the real main on a simulated machine.
 import json
 import server/scenarios { CommandResult, run_command, write_file }
+import ./contract { Contract, Line }
+import ./money { Amount, Quantity }
 
 const policy_file: Str = embed "../examples/policy.json"
 const sales_file: Str = embed "../examples/sales.csv"
@@ -166,5 +168,137 @@ test "either command can print JSON" with scenarios {
     book = json.parse(renewal("prices --json").stdout)
     expect book.at("prices").at("support").at("range").at("low").json() == "190.000000"
     expect book.at("bundles").item(0).at("is_supported").bool()
+  })
+}
+
+fn quoted(product: Str, quantity: Quantity, amount: Amount, cost: Amount = 0) -> Line {
+  Line { product, quantity, amount, third_party_cost: cost }
+}
+
+// Allocates one contract, whose discount is all at the foot of its quote.
+fn allocate_quote(id: Str, price: Amount, lines: [Line]) -> CommandResult {
+  discount = lines.sum(line => line.amount) - price
+  write_file("contracts", json.encode([Contract { id, price, discount, lines }]))
+  renewal("allocate contracts")
+}
+
+// One sale is enough for a range or a bundle.
+fn write_history(products: Str, rows: [Str]) {
+  period = `"period": {"from": "2026-01-01", "to": "2026-12-31"}`
+  rules = `"ranges": {"min_sales": 1}, "bundles": {"min_sales": 1}`
+  write_file("policy", "\{{period}, {rules}, \"products\": {products}}")
+  write_file("sales", "sale,date,product,quantity,amount\n" + rows.join("\n"))
+}
+
+// Support is 9% of a bundle with software that sells at 40% off, so the default `mix_tolerance`
+// reaches down to nothing.
+fn write_little_support() {
+  write_history(
+    `{"software": {"team": "Platform"}, "support": {"team": "Care"}, "training": {"team": "Education"}}`,
+    [
+      "S1,2026-03-02,software,1,1000",
+      "S2,2026-03-02,support,1,100",
+      "S3,2026-03-02,training,1,2000",
+      "S4,2026-03-02,software,91,54600",
+      "S4,2026-03-02,support,90,5400",
+    ],
+  )
+}
+
+test "a token unit doesn't complete a bundle in which its product is usually small" with scenarios {
+  with_examples(() => {
+    write_little_support()
+    lines = [
+      quoted("software", 1000, 1_000_000),
+      quoted("training", 500, 1_000_000),
+      quoted("support", 1, 100),
+    ]
+    report = """
+      Contract token, price 1,600,060.00 after 400,040.00 off the quote's total
+      software + support usually sells at 40% off, but not in this mix of quantities.
+
+      software x 1000 (Platform)
+        quoted within its normal range, 1,000,000.00 to 1,000,000.00  1,000,000.00
+        its part of the general discount                               -200,010.00
+        revenue                                                         799,990.00
+
+      support x 1 (Care)
+        quoted within its normal range, 100.00 to 100.00                    100.00
+        its part of the general discount                                    -20.00
+        revenue                                                              80.00
+
+      training x 500 (Education)
+        quoted within its normal range, 1,000,000.00 to 1,000,000.00  1,000,000.00
+        its part of the general discount                               -200,010.00
+        revenue                                                         799,990.00
+
+      Revenue by team
+        Care                                                                 80.00
+        Education                                                       799,990.00
+        Platform                                                        799,990.00
+
+      """
+    expect allocate_quote("token", 1_600_060, lines) == CommandResult { stdout: report }
+  })
+}
+
+test "half of a product's lowest usual part completes a bundle, and less doesn't" with scenarios {
+  with_examples(() => {
+    write_little_support()
+    others: List<Line> = [quoted("software", 191, 191_000), quoted("training", 50, 100_000)]
+    half = """
+      Contract half, price 240,000.00 after 60,000.00 off the quote's total
+      software + support usually sells at 40% off, and bears 60,000.00 of the discount.
+
+      software x 191 (Platform)
+        quoted within its normal range, 191,000.00 to 191,000.00  191,000.00
+        its part of a bundle's discount                           -57,300.00
+        revenue                                                   133,700.00
+
+      support x 90 (Care)
+        quoted within its normal range, 9,000.00 to 9,000.00        9,000.00
+        its part of a bundle's discount                            -2,700.00
+        revenue                                                     6,300.00
+
+      training x 50 (Education)
+        quoted within its normal range, 100,000.00 to 100,000.00  100,000.00
+        revenue                                                   100,000.00
+
+      Revenue by team
+        Care                                                        6,300.00
+        Education                                                 100,000.00
+        Platform                                                  133,700.00
+
+      """
+    expect allocate_quote("half", 240_000, others + [quoted("support", 90, 9000)])
+      == CommandResult { stdout: half }
+
+    under_half = """
+      Contract under-half, price 239,920.00 after 59,980.00 off the quote's total
+      software + support usually sells at 40% off, but not in this mix of quantities.
+
+      software x 191 (Platform)
+        quoted within its normal range, 191,000.00 to 191,000.00  191,000.00
+        its part of the general discount                          -38,200.00
+        revenue                                                   152,800.00
+
+      support x 89 (Care)
+        quoted within its normal range, 8,900.00 to 8,900.00        8,900.00
+        its part of the general discount                           -1,780.00
+        revenue                                                     7,120.00
+
+      training x 50 (Education)
+        quoted within its normal range, 100,000.00 to 100,000.00  100,000.00
+        its part of the general discount                          -20,000.00
+        revenue                                                    80,000.00
+
+      Revenue by team
+        Care                                                        7,120.00
+        Education                                                  80,000.00
+        Platform                                                  152,800.00
+
+      """
+    expect allocate_quote("under-half", 239_920, others + [quoted("support", 89, 8900)])
+      == CommandResult { stdout: under_half }
   })
 }
