@@ -1,7 +1,8 @@
 // Divides a deal's price among its products, or flags the deal for review.
 import json { Json }
 import ./confinement {
-  Ruling, are_borne, are_divided_by_value, are_even, are_rationed, are_right, confine, is_bundled,
+  Ruling, are_borne, are_divided_by_value, are_even, are_rationed, are_right, confine, has_token,
+  is_bundled,
 }
 import ./contract { Deal }
 import ./money { Amount, Money }
@@ -145,6 +146,12 @@ pub fn allocate(book: PriceBook, deal: Deal) -> Outcome {
   // usual one, and together they bear no more than the deal's.
   claim if result is :allocated(allocation) {
     is_fairly_confined(allocation, book, deal.price, allocation.shares.map(share => share.valued))
+  }
+
+  // No team can move a discount onto another by adding a token quantity, whatever the policy says.
+  claim if result is :allocated(allocation) {
+    products = allocation.shares.map(share => share.valued)
+    allocation.bundles.all(ruling => ruling.confined == 0 or not has_token(ruling.bundle, products))
   }
 
   // The rest of the discount is spread by what each product is then worth.

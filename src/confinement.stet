@@ -1,7 +1,7 @@
 // Decides how much of a deal's discount belongs to the bundles in it.
 import json { Json }
 import ./bundles { Bundle }
-import ./money { Amount, Money, Percent, part_of }
+import ./money { Amount, Money, Percent, part_of, points_of }
 import ./policy { Name }
 import ./price_book { PriceBook }
 import ./spread { Stake, are_borne_evenly, floors, weights }
@@ -77,6 +77,13 @@ pub spec fn are_rationed(rulings: [Ruling], products: [Valued], deal_discount: I
 
 spec fn is_in_usual_mix(bundle: Bundle, products: [Valued], tolerance: Percent) -> Bool {
   bundle.admits(bundle.products.map(name => value_in(products, name)), tolerance)
+}
+
+// Whether one of its products has less than half of its lowest usual part of the bundle's value.
+pub spec fn has_token(bundle: Bundle, products: [Valued]) -> Bool {
+  values = bundle.products.map(name => value_in(products, name))
+  values.size != bundle.mix.size
+    or any i, band in bundle.mix { 2 * points_of(values[i], values.sum()) < band.low.units }
 }
 
 spec fn verdict_on(

@@ -112,3 +112,13 @@ pub fn ModelHistory.mix_distance(self, values: [Int]) -> Int {
 
   distance
 }
+
+// The most by which twice a product's part of these values falls short of the lowest that the
+// agreeing sales show.
+pub fn ModelHistory.short_of_half(self, values: [Int]) -> Int {
+  gaps = List.filled_by(values.size, at => {
+    @agreeing.map(sale => part(sale.values, at)).sorted()[0] - 2 * part(values, at)
+  })
+
+  gaps.sorted()[gaps.size - 1]
+}

@@ -59,7 +59,14 @@ fn draw_world(seed: u64) -> World {
     min_sales: 1 + rng.below(3),
     agreeing_percent: one_of(edit rng, [0, 50, 75, 100]) * point,
     discount_tolerance: tolerance * point,
-    mix_tolerance: one_of(edit rng, [0, 10 * point - 1, 10 * point, 25 * point - 1, 25 * point]),
+    mix_tolerance: one_of(edit rng, [
+      0,
+      10 * point - 1,
+      10 * point,
+      25 * point - 1,
+      25 * point,
+      100 * point,
+    ]),
   }
 
   sets = product_sets.map(members => {
@@ -103,23 +110,28 @@ fn World.book(self) -> PriceBook {
 }
 
 // A supported bundle that's wholly in the deal.
-data Contender { set: SoldSet, history: ModelHistory, past_mix_tolerance: Int }
+data Contender { set: SoldSet, history: ModelHistory, past_mix_tolerance: Int, short_of_half: Int }
+
+fn Contender.is_in_usual_mix(self) -> Bool { @past_mix_tolerance <= 0 and @short_of_half <= 0 }
 
 fn World.contenders(self) -> List<Contender> {
   @sets.filter_map(set => {
     history = model_history(set.sales, @rules)
     if not history.is_supported or set.members.any(at => at >= @values.size) { return none }
-    distance = history.mix_distance(set.members.map(at => @values[at]))
-    Contender { set, history, past_mix_tolerance: distance - @rules.mix_tolerance }
+    values = set.members.map(at => @values[at])
+    Contender {
+      set,
+      history,
+      past_mix_tolerance: history.mix_distance(values) - @rules.mix_tolerance,
+      short_of_half: history.short_of_half(values),
+    }
   })
 }
 
 fn Contender.verdict(self, all: [Contender]) -> Verdict {
-  if @past_mix_tolerance > 0 { return :unusual_mix }
+  if not @is_in_usual_mix() { return :unusual_mix }
   rivals = all.filter(other => {
-    other != self
-      and other.past_mix_tolerance <= 0
-      and other.set.members.any(at => @set.members.has(at))
+    other != self and other.is_in_usual_mix() and other.set.members.any(at => @set.members.has(at))
   })
 
   if rivals.all(rival => rival.history.agreeing.size < @history.agreeing.size) {
@@ -160,7 +172,7 @@ fn expect_same_allocation(world: World, book: PriceBook) {
     floor: F64(world.costs[at]) / 100.0,
   })
 
-  in_usual_mix = contenders.filter(each => each.past_mix_tolerance <= 0).map(each => ModelBundle {
+  in_usual_mix = contenders.filter(each => each.is_in_usual_mix()).map(each => ModelBundle {
     members: each.set.members,
     rate: F64(each.history.usual_discount) / F64(100 * point),
     sales: each.history.agreeing.size,
@@ -190,6 +202,8 @@ type Case =
   | just_enough_agree
   | mix_at_tolerance
   | mix_just_past_tolerance
+  | part_at_half
+  | part_under_half
   | overlap
   | two_bundles_apply
 
@@ -210,6 +224,8 @@ fn World.has(self, case: Case) -> Bool {
         and 100 * point * history.agreeing.size == @rules.agreeing_percent * history.evidence.size
       :mix_at_tolerance => @rules.mix_tolerance > 0 and each.past_mix_tolerance == 0
       :mix_just_past_tolerance => each.past_mix_tolerance == 1
+      :part_at_half => each.past_mix_tolerance <= 0 and each.short_of_half == 0
+      :part_under_half => each.past_mix_tolerance <= 0 and each.short_of_half > 0
       :overlap => each.verdict(all) is :overlaps
       :two_bundles_apply => all.count(other => other.verdict(all) is :applies) == 2
     }
