@@ -3,11 +3,6 @@
 ## Open questions
 SPEC.md is a brief, so these were decided without finance. Each one moves money between teams.
 
-- **Should a token unit of a small product complete a bundle?** Here it does, if the product's usual
-  part of the bundle is within `mix_tolerance` of nothing, so 10% or less by default. Say that
-  support is 9% of a bundle with software that sells at 40% off. In a 1,600,000 deal for a million
-  each of software and training, adding one unit of support for 60 moves 200,000 from software to
-  training. Finance can lower the tolerance, or it could be made relative to each product's part.
 - **Are six decimal places enough for a unit price?** Here a billion calls that sold for 1,490 are
   valued at 1,000, with no warning. Counting them in millions avoids that. Such a product could be
   flagged instead, if finance says how much error is too much.
@@ -38,6 +33,8 @@ SPEC.md is a brief, so these were decided without finance. Each one moves money 
 6. The reasons given for a product account for every cent between its quote and its revenue, and
    each is true.
 7. Each product in a deal gets one share, which goes to its team, and nothing else gets any.
+8. No discount is confined to a bundle in which a product has less than half of its lowest usual
+   part.
 
 ## Other rules
 - Each past sale counts once, whatever its size. A sale whose total is zero isn't evidence.
@@ -46,6 +43,8 @@ SPEC.md is a brief, so these were decided without finance. Each one moves money 
 - A bundle's sale is discounted only if it's below the sum of its products' low ends. The discount
   is then measured from their medians, and the usual discount is the median of those.
 - A bundle that has a product with no normal price isn't listed or used.
+- A product's part of a bundle is compared with half of its lowest usual part at six decimal places,
+  and exactly half passes. `mix_tolerance` applies as well.
 - A bundle applies only if it has more agreeing sales than each supported one that it overlaps in
   the deal, so in a tie neither does. One whose mix is unusual blocks no other.
 - If a deal's discount is less than its bundles' usual ones, they divide it in proportion to those.

@@ -59,8 +59,8 @@ decimal places, so count very cheap units in thousands or millions.
 | `products.NAME.floor_percent` | 0 | Its floor, as a percentage of the low end of its range |
 | `products.NAME.estimate` | none | The `low`, `median` and `high` unit prices to use if it has too few sales |
 
-Keep `mix_tolerance` below the smallest part that a product has in a bundle, or a token unit of that
-product will count as the usual mix.
+Whatever `mix_tolerance` is, a mix is unusual if a product has less than half of the lowest part
+that those sales show. So a token unit doesn't complete a bundle.
 
 ## As a library
 Add it to your project with `stet add THIS_FOLDER finance/renewal`. [renewal.stet](renewal.stet)
@@ -118,6 +118,7 @@ and the `Statement`. They cover every call that returns.
 **Bundles in a deal**
 - A supported bundle that's wholly in the deal applies unless its mix is unusual, or it overlaps one
   in its usual mix that has at least as many agreeing sales. One that's passed over bears nothing.
+- No discount is confined to a bundle in which a product has less than half of its lowest usual part.
 - No bundle bears more than its usual discount, to the nearest cent, or than its floors leave room
   for. Together they bear as much of the deal's discount as that allows, and no more.
 - Only its floors or a cent of rounding let one bundle bear a smaller part of its usual discount

@@ -20,9 +20,9 @@ pub data Bundle is Json {
 pub data Band { low: Percent, high: Percent }
 
 // Whether the bundle was sold in about these proportions, given a value for each of its products.
-// Without this test, one token unit of a product would pull a bundle's discount onto another. It
-// still does if the product's usual part is within the tolerance of nothing, which NOTES.md asks
-// about.
+// Without this test, one token unit of a product would pull a bundle's discount onto another. The
+// tolerance may reach from a small part down to nothing, so each product also needs half of its
+// lowest part.
 internal fn Bundle.has_usual_mix(self, values: [Amount], tolerance: Percent) -> Bool {
   require values.size == @mix.size
 
@@ -30,6 +30,7 @@ internal fn Bundle.has_usual_mix(self, values: [Amount], tolerance: Percent) -> 
 
   for i, part in mix_of(values) {
     if not (@mix[i].low - tolerance <= part <= @mix[i].high + tolerance) { return false }
+    if part * 2 < @mix[i].low { return false }
   }
 
   true
@@ -37,9 +38,9 @@ internal fn Bundle.has_usual_mix(self, values: [Amount], tolerance: Percent) -> 
 
 pub spec fn Bundle.admits(self, values: [Int], tolerance: Percent) -> Bool {
   values.size == @mix.size and every i, band in @mix {
-    band.low.units - tolerance.units
-      <= points_of(values[i], values.sum())
-      <= band.high.units + tolerance.units
+    part = points_of(values[i], values.sum())
+    band.low.units - tolerance.units <= part <= band.high.units + tolerance.units
+      and 2 * part >= band.low.units
   }
 }
 

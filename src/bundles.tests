@@ -75,3 +75,13 @@ test "the usual mix spans the agreeing sales, and no others" {
   expect not bundle.has_usual_mix([70.01, 29.99], tolerance: 10)
   expect not bundle.has_usual_mix([39.99, 60.01], tolerance: 10)
 }
+
+test "half of the lowest part is compared at six places, and isn't rounded" {
+  // Support is 16.666667% of it, and half of that is 8.3333335%.
+  bundle = sold_for([96, 96, 96])
+  expect bundle.has_usual_mix([916_666.66, 83_333.34], tolerance: 100)
+  expect not bundle.has_usual_mix([916_666.67, 83_333.33], tolerance: 100)
+
+  // This is 8.3333335% before it's rounded, to the even 8.333334%.
+  expect bundle.has_usual_mix([1_833_333.33, 166_666.67], tolerance: 100)
+}
