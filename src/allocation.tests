@@ -148,6 +148,26 @@ test "a bundle in an unusual mix doesn't block one that it overlaps" {
   expect revenues(book_of(past), 1260, renewal()) == [800, 160, 300]
 }
 
+type Cents = Int where 1 <= it <= 1_000_000
+type UnitsPerCent = Int where 1 <= it <= 400
+
+// These units sell for 0.000025 to 0.01 each.
+test "a renewal is valued within about 0.5% of what the same units sold for, or else flagged" (
+  cents: Cents,
+  units_per_cent: UnitsPerCent,
+  more_units: u8,
+) {
+  (paid, quantity) = (Money.units(cents), cents * units_per_cent + more_units)
+  var past = Past()
+  past.sell([("hosting", quantity)], [paid, paid, paid])
+
+  match allocate(book_of(past), deal_of(paid, [item("hosting", quantity)])) {
+    :allocated(allocation) =>
+      expect (allocation.shares[0].valued.standalone.median.units - cents).abs() <= cents / 199 + 1
+    :needs_review(_) => expect quantity > 100 * cents  // Each sold for under 0.0001.
+  }
+}
+
 const names: List<Text> = ["hosting", "software", "support", "training"]
 const unit_dollars = [10, 100, 20, 50]
 
