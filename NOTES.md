@@ -3,9 +3,6 @@
 ## Open questions
 SPEC.md is a brief, so these were decided without finance. Each one moves money between teams.
 
-- **Are six decimal places enough for a unit price?** Here a billion calls that sold for 1,490 are
-  valued at 1,000, with no warning. Counting them in millions avoids that. Such a product could be
-  flagged instead, if finance says how much error is too much.
 - **Should a sales file be refused for a column or a product that isn't known?** Here both are
   ignored, so that a whole export can be used. But so are a `discount` or `currency` column, and a
   sale whose product is misspelled.
@@ -63,6 +60,9 @@ SPEC.md is a brief, so these were decided without finance. Each one moves money 
 - A deal is also flagged if a product isn't in the policy, or has too few sales and no estimate
   (`no_normal_price`), or failing that, if one's value rounds to nothing (`worth_nothing`). Other
   contracts in the file are still allocated.
+- A standalone price from past sales is too small if it's under 0.0001 once rounded to six places.
+  An estimate never is, and `prices` lists either as it is. That reason is given ahead of a
+  shortfall on floors, and behind any other, so a price that rounds to zero is `worth_nothing`.
 - Money is limited to a trillion, so that it's exact in 64 bits. An amount, a past sale or a quote
   above that is refused, and a deal whose range, value or floors exceed it is flagged.
 - Names are compared exactly, including case. Spaces around a CSV cell are ignored.

@@ -42,7 +42,8 @@ its total. Each line has a `product`, a `quantity` and an `amount`, and perhaps 
 `third_party_cost`. The amounts less the discounts must come to the price.
 
 In both files, money is for the whole quantity, and in one currency. Unit prices are rounded to six
-decimal places, so count very cheap units in thousands or millions.
+decimal places, so count very cheap units in thousands or millions. A deal is flagged if a product's
+standalone price comes from past sales and is under 0.0001 (`price_too_small` in JSON).
 
 **The policy** is JSON. A field with no default is required.
 
@@ -103,7 +104,9 @@ and the `Statement`. They cover every call that returns.
 **Flags**
 - Each product's value and floor are exactly what its lines, its range and the policy give.
 - A deal is flagged exactly when a product has no normal price or is worth nothing, a total is too
-  large, or the price is below the sum of the floors. The reason and the shortfall given are true.
+  large, past sales give a product a standalone price under 0.0001, or the deal's price is below the
+  sum of the floors. The reason and the shortfall given are true.
+- A tiny price is the reason given ahead of a shortfall, and behind any other.
 
 **Past sales**
 - A product's range is the middle of its paid standalone sales in the period, as the policy sets it.

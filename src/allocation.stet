@@ -10,7 +10,8 @@ import ./policy { Name }
 import ./price_book { PriceBook }
 import ./spread { Stake, weights }
 import ./valuation {
-  Valued, exceeds_limits, floor_of, is_valuation, total_floor, unpriced_in, value_deal,
+  Valued, exceeds_limits, floor_of, is_valuation, total_floor, unmeasured_in, unpriced_in,
+  value_deal,
 }
 
 pub type Outcome = allocated(Allocation) | needs_review(Review)
@@ -31,6 +32,7 @@ pub type Review =
   | below_floors(Shortfall)
   | no_normal_price(Unpriced)
   | worth_nothing(Unpriced)
+  | price_too_small(Unpriced)
   | too_large
 
 pub Review is Json { tag = :member("reason") }
@@ -89,6 +91,10 @@ spec fn can_be_valued(book: PriceBook, deal: Deal) -> Bool {
   not exceeds_limits(book, deal) and unpriced_in(book, deal).is_empty()
 }
 
+spec fn can_be_measured(book: PriceBook, deal: Deal) -> Bool {
+  can_be_valued(book, deal) and unmeasured_in(book, deal).is_empty()
+}
+
 spec fn Review.is_true_of(self, book: PriceBook, deal: Deal) -> Bool {
   match self {
     :too_large => exceeds_limits(book, deal)
@@ -100,7 +106,11 @@ spec fn Review.is_true_of(self, book: PriceBook, deal: Deal) -> Bool {
       and unpriced.products.all(
         name => book.prices.has(name) and valuation.value_of(book, deal, name) == 0
       )
-    :below_floors(shortfall) => is_valuation(shortfall.products, book, deal)
+    :price_too_small(unpriced) => can_be_valued(book, deal)
+      and unpriced.products == unmeasured_in(book, deal)
+      and not unpriced.products.is_empty()
+    :below_floors(shortfall) => can_be_measured(book, deal)
+      and is_valuation(shortfall.products, book, deal)
       and shortfall.floors.units == total_floor(book, deal)
       and shortfall.short_by.units == total_floor(book, deal) - deal.price.units
       and shortfall.short_by > 0
@@ -132,9 +142,9 @@ pub fn allocate(book: PriceBook, deal: Deal) -> Outcome {
     is_valuation(allocation.shares.map(share => share.valued), book, deal)
   }
 
-  // A deal is allocated exactly when it can be valued, and covers its floors.
+  // A deal is allocated exactly when it can be valued, has no tiny price, and covers its floors.
   claim (result is :allocated(_))
-    == (can_be_valued(book, deal) and deal.price.units >= total_floor(book, deal))
+    == (can_be_measured(book, deal) and deal.price.units >= total_floor(book, deal))
   claim if result is :needs_review(review) { review.is_true_of(book, deal) }
 
   // Nobody is sent to look for a price that the book already has.
@@ -167,7 +177,9 @@ pub fn allocate(book: PriceBook, deal: Deal) -> Outcome {
   match value_deal(book, deal) {
     :valued(products) => {
       proof valuation.totals_are_right(products, book, deal)
-      divide(book, deal.price, products)
+      too_small = priced_too_small(book, products)
+      if too_small.is_empty() { return divide(book, deal.price, products) }
+      :needs_review(:price_too_small(Unpriced { products: too_small }))
     }
     :unpriced(products) => :needs_review(why_unpriced(book, products))
     :too_large => :needs_review(:too_large)
@@ -179,6 +191,12 @@ fn why_unpriced(book: PriceBook, products: [Name]) -> Review {
   missing = products.filter(name => not book.prices.has(name))
   if missing.is_empty() { return :worth_nothing(Unpriced { products }) }
   :no_normal_price(Unpriced { products: missing })
+}
+
+fn priced_too_small(book: PriceBook, products: [Valued]) -> List<Name> {
+  products
+    .map(valued => valued.product)
+    .filter(name => book.prices.get(name) is some(price) and price.is_too_small())
 }
 
 fn divide(book: PriceBook, price: Amount, products: [Valued]) -> Outcome {

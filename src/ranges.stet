@@ -15,6 +15,14 @@ pub data NormalPrice is Json {
   sales: Size,  // How many standalone sales there were, even if that was too few to use.
 }
 
+// Below this, rounding a sale's unit price to six places could change it by over 0.5%.
+const min_measured_price: UnitPrice = 0.0001
+
+// An estimate was never rounded, so it's exact however small it is.
+internal fn NormalPrice.is_too_small(self) -> Bool {
+  @source is :history and @range.median < min_measured_price
+}
+
 // Has no entry for a product with too few sales and no estimate.
 pub type NormalPrices = Map<Text, NormalPrice>
 

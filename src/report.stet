@@ -73,6 +73,9 @@ fn review_text(review: Review) -> Text {
       line("There's no normal price for {unpriced.products.join(", ")}.")
     :worth_nothing(unpriced) =>
       line("The standalone value of {unpriced.products.join(", ")} comes to 0.00.")
+    :price_too_small(unpriced) => line(
+      "The unit price of {unpriced.products.join(", ")} is too small to measure. Count in thousands or millions."
+    )
     :below_floors(shortfall) => {
       var rows: List<List<Text>> = [[], ["product", "third-party cost", "floor"]]
       for valued in shortfall.products {

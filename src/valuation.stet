@@ -58,6 +58,15 @@ pub spec fn unpriced_in(book: PriceBook, deal: Deal) -> [Name] {
   deal.products().filter(name => is_unpriced(book, name, deal.quantity_of(name)))
 }
 
+// The products whose standalone price is from past sales, and under 0.0001.
+pub spec fn unmeasured_in(book: PriceBook, deal: Deal) -> [Name] {
+  deal.products().filter(
+    name => book.prices.get(name) is some(price)
+      and price.source is :history
+      and price.range.median.units < 100
+  )
+}
+
 spec fn is_oversized(book: PriceBook, product: Name, quantity: Int, cost: Int) -> Bool {
   price = book.prices.get(product) else return false
   book.policy.products.has(product)
