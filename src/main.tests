@@ -397,3 +397,148 @@ test "a price of 0.0001 is measured, and a smaller estimate is exact" with scena
     expect allocate_quote("measured", 3600, lines) == CommandResult { stdout: report }
   })
 }
+
+// These are worth 150,000, and the first two are the example's bundle.
+fn renewal_lines(support_cost: Amount) -> List<Line> {
+  [
+    quoted("software", 100, 100_000),
+    quoted("support", 100, 20_000, support_cost),
+    quoted("training", 15, 30_000),
+  ]
+}
+
+test "the report shows what a floor moves inside a bundle, once it's passed" with scenarios {
+  with_examples(() => {
+    just_room = """
+      Contract just-room, price 126,000.00 after 24,000.00 off the quote's total
+      software + support usually sells at 20% off, and bears 24,000.00 of the discount.
+
+      software x 100 (Platform)
+        quoted within its normal range, 95,000.00 to 105,000.00    100,000.00
+        its part of a bundle's discount                            -20,000.00
+        revenue                                                     80,000.00
+
+      support x 100 (Care)
+        quoted within its normal range, 19,000.00 to 21,000.00      20,000.00
+        its part of a bundle's discount                             -4,000.00
+        revenue                                                     16,000.00
+
+      training x 15 (Education)
+        quoted within its estimated range, 27,000.00 to 33,000.00   30,000.00
+        revenue                                                     30,000.00
+
+      Revenue by team
+        Care                                                        16,000.00
+        Education                                                   30,000.00
+        Platform                                                    80,000.00
+
+      """
+    expect allocate_quote("just-room", 126_000, renewal_lines(support_cost: 16_000))
+      == CommandResult { stdout: just_room }
+
+    floor = """
+      Contract floor, price 126,000.00 after 24,000.00 off the quote's total
+      software + support usually sells at 20% off, and bears 24,000.00 of the discount.
+
+      software x 100 (Platform)
+        quoted within its normal range, 95,000.00 to 105,000.00    100,000.00
+        its part of a bundle's discount                            -20,000.00
+        floors move part of its bundle's discount                   -3,000.00
+        revenue                                                     77,000.00
+
+      support x 100 (Care)
+        quoted within its normal range, 19,000.00 to 21,000.00      20,000.00
+        its part of a bundle's discount                             -4,000.00
+        floors move part of its bundle's discount                   +3,000.00
+        revenue                                                     19,000.00
+
+      training x 15 (Education)
+        quoted within its estimated range, 27,000.00 to 33,000.00   30,000.00
+        revenue                                                     30,000.00
+
+      Revenue by team
+        Care                                                        19,000.00
+        Education                                                   30,000.00
+        Platform                                                    77,000.00
+
+      """
+    expect allocate_quote("floor", 126_000, renewal_lines(support_cost: 19_000))
+      == CommandResult { stdout: floor }
+
+    statements = json.parse(renewal("allocate contracts --json").stdout)
+    software = statements.root().item(0).at("finding").at("allocated").at("products").item(0)
+    expect software.at("adjustments").item(1).json()
+      == `{"reason":"bundle_floors","amount":-3000.00}`
+  })
+}
+
+test "what a floor moves inside a bundle is apart from what the whole deal pays" with scenarios {
+  with_examples(() => {
+    deeper = """
+      Contract deeper, price 113,400.00 after 36,600.00 off the quote's total
+      software + support usually sells at 20% off, and bears 24,000.00 of the discount.
+
+      software x 100 (Platform)
+        quoted within its normal range, 95,000.00 to 105,000.00    100,000.00
+        its part of a bundle's discount                            -20,000.00
+        floors move part of its bundle's discount                   -3,000.00
+        its part of the general discount                            -7,700.00
+        other products are raised to their floors                   -1,367.29
+        revenue                                                     67,932.71
+
+      support x 100 (Care)
+        quoted within its normal range, 19,000.00 to 21,000.00      20,000.00
+        its part of a bundle's discount                             -4,000.00
+        floors move part of its bundle's discount                   +3,000.00
+        its part of the general discount                            -1,900.00
+        it's raised to its floor                                    +1,900.00
+        revenue                                                     19,000.00
+
+      training x 15 (Education)
+        quoted within its estimated range, 27,000.00 to 33,000.00   30,000.00
+        its part of the general discount                            -3,000.00
+        other products are raised to their floors                     -532.71
+        revenue                                                     26,467.29
+
+      Revenue by team
+        Care                                                        19,000.00
+        Education                                                   26,467.29
+        Platform                                                    67,932.71
+
+      """
+    expect allocate_quote("deeper", 113_400, renewal_lines(support_cost: 19_000))
+      == CommandResult { stdout: deeper }
+
+    above_value = """
+      Contract above-value, price 138,000.00 after 12,000.00 off the quote's total
+      software + support usually sells at 20% off, and bears 12,000.00 of the discount.
+
+      software x 100 (Platform)
+        quoted within its normal range, 95,000.00 to 105,000.00    100,000.00
+        its part of a bundle's discount                            -10,000.00
+        floors move part of its bundle's discount                   -2,000.00
+        other products are raised to their floors                     -745.76
+        revenue                                                     87,254.24
+
+      support x 100 (Care)
+        quoted within its normal range, 19,000.00 to 21,000.00      20,000.00
+        its part of a bundle's discount                             -2,000.00
+        floors move part of its bundle's discount                   +2,000.00
+        it's raised to its floor                                    +1,000.00
+        revenue                                                     21,000.00
+
+      training x 15 (Education)
+        quoted within its estimated range, 27,000.00 to 33,000.00   30,000.00
+        other products are raised to their floors                     -254.24
+        revenue                                                     29,745.76
+
+      Revenue by team
+        Care                                                        21,000.00
+        Education                                                   29,745.76
+        Platform                                                    87,254.24
+
+      """
+    expect allocate_quote("above-value", 138_000, renewal_lines(support_cost: 21_000))
+      == CommandResult { stdout: above_value }
+  })
+}
