@@ -122,3 +122,13 @@ pub fn ModelHistory.short_of_half(self, values: [Int]) -> Int {
 
   gaps.sorted()[gaps.size - 1]
 }
+
+// What each of these values bears of a discount if there are no floors, in cents. What they keep is
+// rounded down, and the odd cents go to the largest remainders, and then to the earliest.
+pub fn model_parts(discount: Int, values: [Int]) -> List<Int> {
+  (whole, left) = (values.sum(), values.sum() - discount)
+  var parts = values.map(value => value - left * value / whole)
+  queue = List.filled_by(values.size, at => at).sorted_by(at => -(left * values[at] % whole))
+  for at in queue[..parts.sum() - discount] { parts[at] -= 1 }
+  parts
+}

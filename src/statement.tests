@@ -1,6 +1,8 @@
+import random
 import ./history { BadSale }
+import ./model { model_parts }
 import ./money { Quantity }
-import ./policy { BundleRules }
+import ./policy { BundleRules, Product }
 import ./samples { Past, item, sample_policy, standalone_past }
 
 fn revenues_of(contract: Contract) -> Revenues {
@@ -93,6 +95,81 @@ test "no product is said to gain by paying for another's floor" {
     item("training", 6, cost: 251),
   ]
   expect paid_for_floors(1263, lines) == [0, -0.02, -0.06, 0]
+}
+
+fn ProductRevenue.cents_for(self, reason: Str) -> Int {
+  @adjustments.filter(step => step.reason.name == reason).sum(step => step.amount.units)
+}
+
+// What became of a bundle's discount, set against a division that ignores floors.
+type Division = same | odd_cent_moved | floor_passed
+
+fn expect_parts(bundled: [ProductRevenue], discount: Int) -> Division {
+  values = bundled.map(product => product.valued.value.standalone.median.units)
+  rooms =
+    List.filled_by(values.size, at => max(values[at] - bundled[at].valued.value.floor.units, 0))
+  plain = model_parts(discount, values)
+
+  parts = bundled.map(product => -product.cents_for("bundle_discount"))
+  moved = bundled.map(product => product.cents_for("bundle_floors"))
+  expect parts.sum() == discount and moved.sum() == 0
+  for at, room in rooms { expect 0 <= parts[at] - moved[at] <= room }
+
+  if List.filled_by(rooms.size, at => plain[at] > rooms[at]).has(true) {
+    expect parts == plain
+    return :floor_passed
+  }
+
+  expect moved.all(cents => cents == 0)
+  if parts == plain { :same } else { :odd_cent_moved }
+}
+
+// Draws a deal with two bundles, in which many floors are within a cent of a product's part.
+fn expect_bundles_explained(book: PriceBook, seed: u64) -> List<Division> {
+  var rng = random.new(seed)
+  var lines = [
+    ("backup", 30),
+    ("hosting", 10),
+    ("software", 100),
+    ("support", 20),
+    ("training", 50),
+  ].map(((name, dollars)) => {
+    quantity = 2 + rng.below(3)
+    Line { product: name, quantity, amount: Money(dollars * quantity) }
+  })
+
+  value = lines.sum(line => line.amount)
+  discount = Money.units(rng.below(value.units / 3))
+  var contract = Contract { id: "R1", price: value - discount, discount, lines }
+  :allocated(unfloored) = Statement(book, contract).finding else panic("it has no floors")
+  for at, product in unfloored.products {
+    kept = lines[at].amount.units + product.cents_for("bundle_discount")
+    costs = [0, 0, 0, kept - 1, kept, kept, kept + 1, rng.below(kept * 3 / 2)]
+    lines[at].third_party_cost = Money.units(costs[rng.below(costs.size)])
+  }
+
+  contract = Contract { ..contract, lines }
+  :allocated(revenues) = Statement(book, contract).finding else return []
+  revenues.bundles.map(
+    ruling => expect_parts(
+      revenues.products.filter(product => ruling.bundle.products.has(product.valued.value.product)),
+      ruling.confined.units,
+    )
+  )
+}
+
+test "a product's part of a bundle's discount never hides a floor" {
+  var policy = sample_policy(), past = standalone_past()
+  policy.products["backup"] = Product { team: "Care" }
+  policy.bundles.mix_tolerance = 100
+  past.sell([("backup", 1)], [30, 30, 30])
+  past.sell([("backup", 1), ("software", 1), ("support", 1)], [120, 120, 120])
+  past.sell([("hosting", 1), ("training", 1)], [42, 42, 42])
+  book = PriceBook(policy, past.sales())
+
+  var seen = List<Division>()
+  for seed in 0..3000 { seen.append(expect_bundles_explained(book, u64(seed))) }
+  expect Division.all.filter(case => seen.count(division => division == case) < 10) == []
 }
 
 type Good = hosting | software | support
