@@ -32,6 +32,7 @@ SPEC.md is a brief, so these were decided without finance. Each one moves money 
 7. Each product in a deal gets one share, which goes to its team, and nothing else gets any.
 8. No discount is confined to a bundle in which a product has less than half of its lowest usual
    part.
+9. Within each bundle, what floors move adds up to zero.
 
 ## Other rules
 - Each past sale counts once, whatever its size. A sale whose total is zero isn't evidence.
@@ -47,8 +48,11 @@ SPEC.md is a brief, so these were decided without finance. Each one moves money 
 - If a deal's discount is less than its bundles' usual ones, they divide it in proportion to those.
   Once one reaches its floors, the others bear the rest, up to their own usual ones.
 - When a bundled product reaches its floor, the rest of its bundle bears its part of the bundle's
-  discount, as far as their own floors allow. What's left becomes general discount. What they
-  bear for it is reported as bundle discount, and not under floors.
+  discount, as far as their own floors allow. What's left becomes general discount.
+- If dividing what a bundle bears with no floors would charge one of its products more than its
+  floor leaves room for, those amounts are shown as `bundle_discount`. Each product's difference
+  from what it really bears follows as `bundle_floors`. Otherwise `bundle_discount` is what it
+  really bears, even if a floor that's under a cent away moved an odd cent.
 - A floor that's above a product's standalone value is paid for by the whole deal.
 - A price above the deal's standalone value is spread as a general discount is.
 - A product's lines in a contract are taken together. A statement lists products and teams by name.

@@ -31,6 +31,10 @@ example's second is, 2 for bad input, 3 if the output was lost, and otherwise 0.
 4. **Floors.** No product goes below its third-party cost or the policy's floor, and the others make
    up the difference. A deal that can't cover its floors is flagged, and gets no allocation.
 
+If a floor stops a bundled product from bearing its part of the bundle's discount, the rest of the
+bundle bears it. That's shown as "floors move part of its bundle's discount" (`bundle_floors` in
+JSON), directly after each product's part.
+
 A deal's discount is measured from standalone prices. The quote is used only in the explanation.
 
 ## What finance supplies

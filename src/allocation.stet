@@ -21,6 +21,7 @@ pub data Allocation { shares: List<Share>, bundles: List<Ruling> }
 pub data Share {
   valued: Valued,
   bundle_discount: Amount,
+  bundle_part: Amount,   // What that would be if floors moved nothing within its bundle.
   before_floors: Money,  // What its revenue would be if the spread ignored floors.
   revenue: Money,
 }
@@ -215,7 +216,7 @@ fn divide(book: PriceBook, price: Amount, products: [Valued]) -> Outcome {
   value = products.sum(valued => valued.standalone.median)
   confined = confine(book, products, max(value - price, 0))
   :allocated(Allocation {
-    shares: spread_rest(price, products, confined.discounts),
+    shares: spread_rest(price, products, confined.discounts, confined.parts),
     bundles: confined.rulings,
   })
 }
@@ -231,8 +232,14 @@ spec fn is_division(shares: [Share], price: Amount, products: [Valued]) -> Bool 
 }
 
 // Spreads the price by what each product is worth after its bundle's discount.
-fn spread_rest(price: Amount, products: [Valued], discounts: [Amount]) -> List<Share> {
-  proved require discounts.size == products.size and floors_of(products) <= price.units
+fn spread_rest(
+  price: Amount,
+  products: [Valued],
+  discounts: [Amount],
+  parts: [Amount],
+) -> List<Share> {
+  proved require discounts.size == products.size and parts.size == products.size
+  proved require floors_of(products) <= price.units
   proved require price == 0 or discounts.sum(discount => discount.units) < value_of(products)
 
   claim is_division(result, price, products)
@@ -253,6 +260,7 @@ fn spread_rest(price: Amount, products: [Valued], discounts: [Amount]) -> List<S
   List.filled_by(products.size, i => Share {
     valued: products[i],
     bundle_discount: discounts[i],
+    bundle_part: parts[i],
     before_floors: before_floors[i],
     revenue: revenues[i],
   })

@@ -11,6 +11,7 @@ part proofs/confinement
 
 pub data Confinement {
   discounts: List<Amount>,  // What each of the deal's products bears.
+  parts: List<Amount>,      // What each would bear if floors moved nothing within its bundle.
   rulings: List<Ruling>,    // There's one for each supported bundle that's wholly in the deal.
 }
 
@@ -160,7 +161,7 @@ pub spec fn are_divided_by_value(
 // Each bundle that applies takes its usual discount. If the deal's is less than that, the bundles
 // divide the deal's in proportion to their usual ones. Either way, each stops at its floors.
 pub fn confine(book: PriceBook, products: [Valued], deal_discount: Amount) -> Confinement {
-  claim result.discounts.size == products.size
+  claim result.discounts.size == products.size and result.parts.size == products.size
   claim result.discounts.sum(discount => discount.units) <= deal_discount.units
   claim every i, discount in result.discounts {
     discount == 0 or is_bundled(book, products, products[i].product)
@@ -184,7 +185,7 @@ pub fn confine(book: PriceBook, products: [Valued], deal_discount: Amount) -> Co
   discounts = charge_all(candidates, rulings, products.size)
   proof charges_agree(rulings, candidates, products, discounts)
   proof divisions_agree(rulings, candidates, products, discounts)
-  Confinement { discounts, rulings }
+  Confinement { discounts, parts: parts_before_floors(candidates, rulings, discounts), rulings }
 }
 
 fn rule_on(candidates: [Candidate], verdicts: [Verdict], deal_discount: Amount) -> List<Ruling> {
@@ -240,6 +241,26 @@ fn charge_all(candidates: [Candidate], rulings: [Ruling], product_count: Size) -
   }
 
   discounts
+}
+
+fn parts_before_floors(
+  candidates: [Candidate],
+  rulings: [Ruling],
+  discounts: [Amount],
+) -> List<Amount> {
+  proved require rulings.size == candidates.size
+  proved require every at, ruling in rulings {
+    ruling.confined.units <= candidates[at].limit(ruling.verdict)
+  }
+
+  claim result.size == discounts.size
+
+  var parts = copy discounts
+  for at, ruling in rulings {
+    if ruling.confined > 0 { undo_floors(edit parts, candidates[at], ruling.confined) }
+  }
+
+  parts
 }
 
 fn candidates_in(products: [Valued], supported: [Bundle]) -> List<Candidate> {
@@ -372,6 +393,17 @@ fn charge(edit discounts: [Amount], candidate: Candidate, discount: Amount) {
 
     discounts[at] += borne[i]
   }
+}
+
+// Divides a bundle's discount afresh, as if its products had no floors. If that passes none of
+// their floors, the parts are left alone, even where holding a floor had moved an odd cent.
+fn undo_floors(edit parts: [Amount], candidate: Candidate, discount: Amount) {
+  proved require discount.units <= weights(candidate.stakes)
+
+  plain = spread.deduct(discount, candidate.stakes.map(stake => Stake { ..stake, floor: 0 }))
+  passes_a_floor = any i, stake in candidate.stakes { plain[i] > stake.weight - stake.floor }
+  if not passes_a_floor { return }
+  for i, at in candidate.members { parts[at] = plain[i] }
 }
 
 spec fn total(discounts: [Amount]) -> Int { discounts.sum(discount => discount.units) }

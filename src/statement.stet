@@ -44,6 +44,7 @@ pub table Reason   | description: Str {
   quoted_discount  | "the discount on its quoted lines is set aside"
   standalone_value | "it's valued at its standalone price"
   bundle_discount  | "its part of a bundle's discount"
+  bundle_floors    | "floors move part of its bundle's discount"
   general_discount | "its part of the general discount"
   general_premium  | "its part of the price above standalone value"
   own_floor        | "it's raised to its floor"
@@ -144,7 +145,8 @@ spec fn due_for(
   match reason {
     :quoted_discount => discount
     :standalone_value => share.valued.standalone.median.units - amount
-    :bundle_discount => -share.bundle_discount.units
+    :bundle_discount => -share.bundle_part.units
+    :bundle_floors => share.bundle_part.units - share.bundle_discount.units
     :general_discount => min(general, 0)
     :general_premium => max(general, 0)
     :own_floor => if is_raised { for_floors } else { 0 }
@@ -237,7 +239,8 @@ fn steps_to(share: Share, amount: Money, discount: Money, is_any_raised: Bool) -
   [
     Adjustment { reason: :quoted_discount, amount: discount },
     Adjustment { reason: :standalone_value, amount: value - amount },
-    Adjustment { reason: :bundle_discount, amount: -share.bundle_discount },
+    Adjustment { reason: :bundle_discount, amount: -share.bundle_part },
+    Adjustment { reason: :bundle_floors, amount: share.bundle_part - share.bundle_discount },
     Adjustment {
       reason: if general > 0 { :general_premium } else { :general_discount },
       amount: general,
