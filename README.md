@@ -139,13 +139,16 @@ and the `Statement`. They cover every call that returns.
 - A quote is called below, within or above its range exactly when it is.
 - A product that's said to be raised to its floor gains, and ends on it. One that's said to pay for
   other floors loses, and some product on the statement is raised.
+- Within each bundle, what floors move adds up to zero. If they're said to move any, each product's
+  part is within a cent of its share by value, and one part is more than its floor leaves room for.
+  If they aren't, no product's share by value is more than a cent past that room.
 
 Making a statement is also proved never to loop forever. Generated deals are compared with a plain
 model too, on histories that have unusual mixes, sales at full price, and sales on and just past
 each tolerance.
 
 These are only tested:
-- Who gets an odd cent.
+- Who gets an odd cent, and so whether a floor inside a bundle that's a cent away is shown.
 - Reading the files, gathering rows into sales, and printing the reports.
 - That the library doesn't panic. Overflow is checked at run time, and so is that a contract's lines
   come to its price.

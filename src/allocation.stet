@@ -1,8 +1,8 @@
 // Divides a deal's price among its products, or flags the deal for review.
 import json { Json }
 import ./confinement {
-  Ruling, are_borne, are_divided_by_value, are_even, are_rationed, are_right, confine, has_token,
-  is_bundled,
+  Ruling, are_borne, are_divided_by_value, are_even, are_floors_shown, are_rationed, are_right,
+  confine, has_token, is_bundled,
 }
 import ./contract { Deal }
 import ./money { Amount, Money }
@@ -55,12 +55,14 @@ spec fn is_fairly_confined(
 ) -> Bool {
   deal_discount = max(value_of(products) - price.units, 0)
   discounts = allocation.shares.map(share => share.bundle_discount)
+  parts = allocation.shares.map(share => share.bundle_part)
   borne = allocation.shares.sum(share => share.bundle_discount.units)
   are_right(allocation.bundles, book, products)
     and are_rationed(allocation.bundles, products, deal_discount)
     and are_even(allocation.bundles, products)
     and are_borne(allocation.bundles, products, discounts)
     and are_divided_by_value(allocation.bundles, products, discounts)
+    and are_floors_shown(allocation.bundles, products, discounts, parts)
     and borne == allocation.bundles.sum(ruling => ruling.confined.units)
     and borne <= deal_discount
     and every share in allocation.shares {
@@ -244,6 +246,7 @@ fn spread_rest(
 
   claim is_division(result, price, products)
   claim result.map(share => share.bundle_discount) == discounts
+  claim result.map(share => share.bundle_part) == parts
 
   stakes = List.filled_by(products.size, i => Stake {
     weight: products[i].standalone.median - discounts[i],

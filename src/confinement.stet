@@ -4,7 +4,7 @@ import ./bundles { Bundle }
 import ./money { Amount, Money, Percent, part_of, points_of }
 import ./policy { Name }
 import ./price_book { PriceBook }
-import ./spread { Stake, are_borne_evenly, floors, weights }
+import ./spread { Stake, are_borne_evenly, are_in_proportion, floors, weights }
 import ./valuation { Valued }
 
 part proofs/confinement
@@ -115,7 +115,7 @@ pub spec fn are_right(rulings: [Ruling], book: PriceBook, products: [Valued]) ->
   }
 }
 
-spec fn borne_by(name: Name, products: [Valued], discounts: [Amount]) -> Int {
+pub spec fn borne_by(name: Name, products: [Valued], discounts: [Amount]) -> Int {
   at = products.find_where(valued => valued.product == name) else return 0
   discounts.get(at)?.units else 0
 }
@@ -158,6 +158,41 @@ pub spec fn are_divided_by_value(
   }
 }
 
+// Whether one bundle's parts add up to what its products bear, and hide no floor. Either they're in
+// proportion to value and one is past its room, or they're what's really borne, and no floor was
+// passed by more than a cent.
+spec fn are_parts_of(parts: [Int], borne: [Int], values: [Int], rooms: [Int]) -> Bool {
+  if parts.size != values.size or rooms.size != values.size { return false }
+  (discount, whole) = (borne.sum(), values.sum())
+  is_floor_passed = any i, room in rooms { parts[i] > room }
+  if is_floor_passed {
+    return parts.sum() == discount and are_in_proportion(parts, discount, values)
+  }
+
+  parts == borne and every i, room in rooms { discount * values[i] <= (room + 1) * whole }
+}
+
+pub spec fn are_floors_shown(
+  rulings: [Ruling],
+  products: [Valued],
+  discounts: [Amount],
+  parts: [Amount],
+) -> Bool {
+  applied = rulings.filter(ruling => ruling.verdict is :applies)
+  parts.size == products.size
+    and applied.all(
+      ruling => are_parts_of(
+        ruling.bundle.products.map(name => borne_by(name, products, parts)),
+        ruling.bundle.products.map(name => borne_by(name, products, discounts)),
+        ruling.bundle.products.map(name => value_in(products, name)),
+        ruling.bundle.products.map(name => room_in(products, name)),
+      )
+    )
+    and every at, part in parts {
+      part == 0 or applied.any(ruling => ruling.bundle.products.has(products[at].product))
+    }
+}
+
 // Each bundle that applies takes its usual discount. If the deal's is less than that, the bundles
 // divide the deal's in proportion to their usual ones. Either way, each stops at its floors.
 pub fn confine(book: PriceBook, products: [Valued], deal_discount: Amount) -> Confinement {
@@ -172,6 +207,7 @@ pub fn confine(book: PriceBook, products: [Valued], deal_discount: Amount) -> Co
   claim are_even(result.rulings, products)
   claim are_borne(result.rulings, products, result.discounts)
   claim are_divided_by_value(result.rulings, products, result.discounts)
+  claim are_floors_shown(result.rulings, products, result.discounts, result.parts)
   claim total(result.discounts) == result.rulings.sum(ruling => ruling.confined.units)
 
   candidates = candidates_in(products, book.supported)
@@ -185,7 +221,9 @@ pub fn confine(book: PriceBook, products: [Valued], deal_discount: Amount) -> Co
   discounts = charge_all(candidates, rulings, products.size)
   proof charges_agree(rulings, candidates, products, discounts)
   proof divisions_agree(rulings, candidates, products, discounts)
-  Confinement { discounts, parts: parts_before_floors(candidates, rulings, discounts), rulings }
+  parts = parts_before_floors(candidates, rulings, discounts)
+  proof parts_agree(rulings, candidates, products, discounts, parts)
+  Confinement { discounts, parts, rulings }
 }
 
 fn rule_on(candidates: [Candidate], verdicts: [Verdict], deal_discount: Amount) -> List<Ruling> {
@@ -253,11 +291,24 @@ fn parts_before_floors(
     ruling.confined.units <= candidates[at].limit(ruling.verdict)
   }
 
-  claim result.size == discounts.size
+  proved require are_apart(rulings, candidates)
+  proved require candidates.all(candidate => candidate.members.all_distinct(at => at))
+  proved require are_charged(discounts, rulings, candidates, rulings.size)
+  proved require are_divided(discounts, rulings, candidates, rulings.size)
+
+  claim are_shown(result, discounts, rulings, candidates, rulings.size)
 
   var parts = copy discounts
   for at, ruling in rulings {
-    if ruling.confined > 0 { undo_floors(edit parts, candidates[at], ruling.confined) }
+    invariant are_shown(parts, discounts, rulings, candidates, at)
+
+    spec before = parts
+    prove if ruling.verdict is :applies {
+      candidates[at].amounts_in(parts) == candidates[at].amounts_in(discounts)
+    }
+
+    if ruling.verdict is :applies { undo_floors(edit parts, candidates[at], ruling.confined) }
+    proof one_more_is_shown(before, parts, discounts, rulings, candidates, at)
   }
 
   parts
@@ -399,11 +450,27 @@ fn charge(edit discounts: [Amount], candidate: Candidate, discount: Amount) {
 // their floors, the parts are left alone, even where holding a floor had moved an odd cent.
 fn undo_floors(edit parts: [Amount], candidate: Candidate, discount: Amount) {
   proved require discount.units <= weights(candidate.stakes)
+  proved require candidate.members.all_distinct(at => at)
+  proved require candidate.is_divided(parts)
+    and total_at(candidate.members, parts) == discount.units
+
+  claim candidate.has_parts(candidate.amounts_in(parts), candidate.amounts_in(old parts))
+  claim every i in 0..parts.size { parts[i] == (old parts)[i] or candidate.members.has(i) }
 
   plain = spread.deduct(discount, candidate.stakes.map(stake => Stake { ..stake, floor: 0 }))
   passes_a_floor = any i, stake in candidate.stakes { plain[i] > stake.weight - stake.floor }
+  prove plain.map(part => part.units).sum() == discount.units
+  prove candidate.amounts_in(parts).sum() == discount.units
+  proof parts_stand(candidate, candidate.amounts_in(parts), plain.map(part => part.units))
   if not passes_a_floor { return }
-  for i, at in candidate.members { parts[at] = plain[i] }
+  for i, at in candidate.members {
+    invariant every j in 0..i { borne_at(candidate.members[j], parts) == plain[j].units }
+
+    parts[at] = plain[i]
+  }
+
+  prove candidate.amounts_in(parts) == plain.map(part => part.units)
+  prove candidate.amounts_in(parts).sum() == discount.units
 }
 
 spec fn total(discounts: [Amount]) -> Int { discounts.sum(discount => discount.units) }

@@ -84,6 +84,13 @@ pub spec fn are_borne_evenly(borne: [Int], stakes: [Stake]) -> Bool {
   }
 }
 
+// Whether each part is within a cent of its value's exact share of the total.
+pub spec fn are_in_proportion(parts: [Int], total: Int, values: [Int]) -> Bool {
+  parts.size == values.size and every i, value in values {
+    (parts[i] - 1) * values.sum() <= total * value <= (parts[i] + 1) * values.sum()
+  }
+}
+
 // Takes a discount off the stakes' weights, in proportion and as far as each one's floor allows.
 // Returns what each of them bears.
 pub fn deduct(discount: Amount, stakes: [Stake]) -> List<Money> {
@@ -94,6 +101,13 @@ pub fn deduct(discount: Amount, stakes: [Stake]) -> List<Money> {
   claim result.sum(borne => borne.units) == discount.units
   claim every i, stake in stakes { 0 <= result[i] <= stake.weight - stake.floor }
   claim are_borne_evenly(result.map(borne => borne.units), stakes)
+  claim if stakes.all(stake => stake.floor == 0) {
+    are_in_proportion(
+      result.map(borne => borne.units),
+      discount.units,
+      stakes.map(stake => stake.weight.units),
+    )
+  }
 
   kept = spread(stakes.sum(stake => stake.weight) - discount, stakes)
   List.filled_by(stakes.size, i => stakes[i].weight - kept[i])

@@ -3,13 +3,15 @@
 import format
 import json { Json }
 import ./allocation { Outcome, Review, Share, allocate }
-import ./confinement { Ruling }
+import ./confinement { Ruling, are_floors_shown, borne_by }
 import ./contract { Contract, Line, deals_are_alike }
 import ./money { Amount, Money }
 import ./policy { Name }
 import ./price_book { PriceBook }
 import ./ranges { ValueRange }
 import ./valuation { Valued, like_deals_are_valued_alike }
+
+part proofs/statement
 
 pub data Statement is Json {
   contract: Name,
@@ -89,6 +91,11 @@ pub fn Statement.new(book: PriceBook, contract: Contract) -> Statement {
   // No team is given a reason that the rest of the statement contradicts.
   claim if result.finding is :allocated(revenues) { are_reasons_true(revenues.products) }
 
+  // Floors only move a bundle's discount among its own products.
+  claim if result.finding is :allocated(revenues) {
+    are_moves_balanced(revenues.bundles, revenues.products)
+  }
+
   claim if result.finding is :allocated(revenues) {
     are_totals_of(revenues.teams, revenues.products)
   }
@@ -103,6 +110,7 @@ pub fn Statement.new(book: PriceBook, contract: Contract) -> Statement {
     :needs_review(review) => :needs_review(review)
     :allocated(allocation) => {
       products = explain_all(allocation.shares, contract)
+      proof moves_balance(allocation.bundles, allocation.shares, products)
       :allocated(Revenues { products, teams: by_team(products), bundles: allocation.bundles })
     }
   }
@@ -124,6 +132,18 @@ spec fn ProductRevenue.is_owed(self, book: PriceBook, contract: Contract) -> Boo
 
 spec fn total_for(reason: Reason, steps: [Adjustment]) -> Int {
   steps.sum(step => if step.reason == reason { step.amount.units } else { 0 })
+}
+
+spec fn moved_by_floors(name: Name, products: [ProductRevenue]) -> Int {
+  at = products.find_where(product => product.valued.value.product == name) else return 0
+  total_for(:bundle_floors, products[at].adjustments)
+}
+
+spec fn are_moves_balanced(rulings: [Ruling], products: [ProductRevenue]) -> Bool {
+  every ruling in rulings {
+    ruling.verdict is not :applies
+      or ruling.bundle.products.sum(name => moved_by_floors(name, products)) == 0
+  }
 }
 
 spec fn has_raised(shares: [Share]) -> Bool {

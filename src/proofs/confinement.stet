@@ -251,3 +251,108 @@ proof fn divisions_agree(
       or is_divided_by_value(candidate.bundle.products, products, discounts)
   }
 }
+
+spec fn Candidate.amounts_in(self, amounts: [Amount]) -> [Int] {
+  @members.map(at => borne_at(at, amounts))
+}
+
+spec fn Candidate.has_parts(self, parts: [Int], borne: [Int]) -> Bool {
+  are_parts_of(
+    parts,
+    borne,
+    @stakes.map(stake => stake.weight.units),
+    @stakes.map(stake => stake.weight.units - stake.floor.units),
+  )
+}
+
+// Whether the parts show the floors of just the first `count` rulings.
+spec fn are_shown(
+  parts: [Amount],
+  discounts: [Amount],
+  rulings: [Ruling],
+  candidates: [Candidate],
+  count: Int,
+) -> Bool {
+  count <= rulings.size
+    and rulings.size == candidates.size
+    and parts.size == discounts.size
+    and (every i in 0..count {
+      rulings[i].verdict is not :applies
+        or candidates[i].has_parts(
+          candidates[i].amounts_in(parts),
+          candidates[i].amounts_in(discounts),
+        )
+    })
+    and every at, part in parts {
+      part == discounts[at] or any i in 0..count {
+        rulings[i].verdict is :applies and candidates[i].members.any(member => member == at)
+      }
+    }
+}
+
+proof fn one_more_is_shown(
+  before: [Amount],
+  after: [Amount],
+  discounts: [Amount],
+  rulings: [Ruling],
+  candidates: [Candidate],
+  next: Int,
+) {
+  require 0 <= next < rulings.size, are_apart(rulings, candidates), before.size == after.size
+  require are_shown(before, discounts, rulings, candidates, next)
+  require every i in 0..before.size {
+    before[i] == after[i]
+      or (rulings[next].verdict is :applies and candidates[next].members.any(at => at == i))
+  }
+
+  require rulings[next].verdict is not :applies
+    or candidates[next].has_parts(
+      candidates[next].amounts_in(after),
+      candidates[next].amounts_in(discounts),
+    )
+  claim are_shown(after, discounts, rulings, candidates, next + 1)
+
+  prove every i in 0..next {
+    rulings[i].verdict is not :applies
+      or candidates[i].amounts_in(after) == candidates[i].amounts_in(before)
+  }
+}
+
+proof fn parts_agree(
+  rulings: [Ruling],
+  candidates: [Candidate],
+  products: [Valued],
+  discounts: [Amount],
+  parts: [Amount],
+) {
+  require rulings.map(ruling => ruling.bundle) == candidates.map(candidate => candidate.bundle)
+  require candidates.all(candidate => candidate.is_placed_in(products))
+  require discounts.size == products.size, are_charged(discounts, rulings, candidates, rulings.size)
+  require are_shown(parts, discounts, rulings, candidates, rulings.size)
+  claim are_floors_shown(rulings, products, discounts, parts)
+
+  prove every candidate in candidates {
+    names = candidate.bundle.products
+    names.map(name => borne_by(name, products, parts)) == candidate.amounts_in(parts)
+      and names.map(name => borne_by(name, products, discounts)) == candidate.amounts_in(discounts)
+      and names.map(name => value_in(products, name))
+        == candidate.stakes.map(stake => stake.weight.units)
+      and names.map(name => room_in(products, name))
+        == candidate.stakes.map(stake => stake.weight.units - stake.floor.units)
+  }
+}
+
+// If a division with no floors passes none, what's really borne hides none.
+proof fn parts_stand(candidate: Candidate, borne: [Int], plain: [Int]) {
+  spec values = candidate.stakes.map(stake => stake.weight.units)
+  spec rooms = candidate.stakes.map(stake => stake.weight.units - stake.floor.units)
+
+  require are_borne_evenly(borne, candidate.stakes), are_in_proportion(plain, borne.sum(), values)
+
+  claim (any i, room in rooms { plain[i] > room }) or candidate.has_parts(borne, borne)
+
+  prove values.sum() >= 0
+  prove every i, room in rooms {
+    plain[i] > room or borne.sum() * values[i] <= (room + 1) * values.sum()
+  }
+}
