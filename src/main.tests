@@ -542,3 +542,81 @@ test "what a floor moves inside a bundle is apart from what the whole deal pays"
       == CommandResult { stdout: above_value }
   })
 }
+
+test "a misspelled product in past sales is ignored, with a warning" with scenarios {
+  with_examples(() => {
+    write_file(
+      "sales",
+      sales_file
+        .replace("02-20,support", "02-20,Support")
+        .replace("04-08,support", "04-08,Support"),
+    )
+    report = """
+      Contract misspelled, price 126,000.00 after 24,000.00 off the quote's total
+
+      software x 100 (Platform)
+        quoted within its normal range, 95,000.00 to 105,000.00    100,000.00
+        its part of the general discount                           -16,000.00
+        revenue                                                     84,000.00
+
+      support x 100 (Care)
+        quoted within its normal range, 19,000.00 to 21,000.00      20,000.00
+        its part of the general discount                            -3,200.00
+        revenue                                                     16,800.00
+
+      training x 15 (Education)
+        quoted within its estimated range, 27,000.00 to 33,000.00   30,000.00
+        its part of the general discount                            -4,800.00
+        revenue                                                     25,200.00
+
+      Revenue by team
+        Care                                                        16,800.00
+        Education                                                   25,200.00
+        Platform                                                    84,000.00
+
+      """
+    warning = "renewal: sales: warning: \"Support\" isn't in the policy, which leaves out 2 paid sales in the period\n"
+    expect allocate_quote("misspelled", 126_000, renewal_lines(support_cost: 0))
+      == CommandResult { stdout: report, stderr: warning }
+  })
+}
+
+test "an unknown column is ignored, with a warning that changes nothing else" with scenarios {
+  with_examples(() => {
+    report = """
+      Contract columns, price 126,000.00 after 24,000.00 off the quote's total
+      software + support usually sells at 20% off, and bears 24,000.00 of the discount.
+
+      software x 100 (Platform)
+        quoted within its normal range, 95,000.00 to 105,000.00    100,000.00
+        its part of a bundle's discount                            -20,000.00
+        revenue                                                     80,000.00
+
+      support x 100 (Care)
+        quoted within its normal range, 19,000.00 to 21,000.00      20,000.00
+        its part of a bundle's discount                             -4,000.00
+        revenue                                                     16,000.00
+
+      training x 15 (Education)
+        quoted within its estimated range, 27,000.00 to 33,000.00   30,000.00
+        revenue                                                     30,000.00
+
+      Revenue by team
+        Care                                                        16,000.00
+        Education                                                   30,000.00
+        Platform                                                    80,000.00
+
+      """
+    expect allocate_quote("columns", 126_000, renewal_lines(support_cost: 0))
+      == CommandResult { stdout: report }
+
+    with_currency = sales_file.replace("\n", ",USD\n").replace("amount,USD", "amount,currency")
+    warning = "renewal: sales: warning: column 6, \"currency\", is ignored\n"
+    for command in ["allocate contracts", "allocate contracts --json", "prices", "prices --json"] {
+      write_file("sales", sales_file)
+      clean = renewal(command)
+      write_file("sales", with_currency)
+      expect clean.stderr == "" and renewal(command) == CommandResult { ..clean, stderr: warning }
+    }
+  })
+}
