@@ -620,3 +620,79 @@ test "an unknown column is ignored, with a warning that changes nothing else" wi
     }
   })
 }
+
+table ExtraColumn | heading: Str      | shown: Str {
+  currency        | "currency"        | "currency"
+  spaced          | " discount\t"     | "discount"
+  other_case      | "Amount"          | "Amount"
+  with_comma      | ` "net, of tax" ` | "net, of tax"
+  two_lines       | "\"amount\n\""    | "amount\u{fffd}"
+  unnamed         | ""                | ""
+}
+
+// These are in order of name, and only support is in the policy.
+table Spelling | product: Str {
+  capital      | "Support"
+  addon        | "addon"
+  support      | "support"
+}
+
+table Day | date: Str    | is_in_period: Bool {
+  before  | "2025-12-31" | false
+  first   | "2026-01-01" | true
+  last    | "2026-12-31" | true
+  after   | "2027-01-01" | false
+}
+
+// A sale is paid for on its first row, if at all.
+type DrawnSale { rows: List<Spelling>, day: Day, is_paid: Bool }
+type Place = Int where 0 <= it <= 5
+
+test "all that's ignored in past sales gets one warning, in order, and nothing else does" (
+  extras: List<(ExtraColumn, Place)>,
+  sales: List<DrawnSale>,
+  is_from_excel: Bool,
+) with scenarios {
+  var columns: List<ExtraColumn?> = List.filled(5, none)
+  for (extra, place) in extras {
+    if extra is :unnamed or not columns.has(extra) { columns.insert(place, extra) }
+  }
+
+  var rows: List<List<Text>> = [["sale", " date", `"product"`, "quantity ", "amount"]]
+  for number, sale in sales {
+    for i, row in sale.rows {
+      rows.push([
+        "S{number}",
+        sale.day.date,
+        row.product,
+        "1",
+        if sale.is_paid and i == 0 { "9" } else { "0" },
+      ])
+    }
+  }
+
+  var warnings = ""
+  for at, column in columns {
+    extra = column else continue
+    for i, edit row in rows {
+      row.insert(at, if i == 0 { extra.heading } else { "x" })
+    }
+
+    warnings += "renewal: sales: warning: column {at + 1}, \"{extra.shown}\", is ignored\n"
+  }
+
+  for spelling in [Spelling.capital, Spelling.addon] {
+    count = sales.count(sale => sale.is_paid and sale.day.is_in_period and sale.rows.has(spelling))
+    if count == 0 { continue }
+    warnings += "renewal: sales: warning: \"{spelling.product}\" isn't in the policy, which leaves out "
+      + "{count.with_noun("paid sale", "paid sales")} in the period\n"
+  }
+
+  lines = rows.map(row => row.join(","))
+  file = if is_from_excel { "\u{feff}" + lines.join("\r\n") } else { "\n" + lines.join("\n") }
+  with_examples(() => {
+    write_file("sales", file)
+    result = renewal("prices")
+    expect result.exit_code == 0 and result.stderr == warnings
+  })
+}
