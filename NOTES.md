@@ -3,9 +3,6 @@
 ## Open questions
 SPEC.md is a brief, so these were decided without finance. Each one moves money between teams.
 
-- **Should a sales file be refused for a column or a product that isn't known?** Here both are
-  ignored, so that a whole export can be used. But so are a `discount` or `currency` column, and a
-  sale whose product is misspelled.
 - **Should a quoted price that's inside the normal range stand as the standalone price?** Many
   policies say so, but then moving a discount between lines would change the allocation, which the
   spec forbids. The median is always used.
@@ -73,4 +70,8 @@ SPEC.md is a brief, so these were decided without finance. Each one moves money 
 - A file is refused whole for a negative amount (so leave credits out), a fraction of a cent, a
   quantity that isn't a whole number from 1, an unknown JSON field, a repeated contract id, or a
   sale whose rows have different dates.
+- Warnings give each ignored column in the file's order, even one with no name. Then they give each
+  product that isn't in the policy, in order of name, with the number of paid sales in the period
+  that have it, unless that's zero. A sale is paid if its total is, and counts once however many of
+  its rows have the product. A sales file that's refused gets no warnings.
 - The command refuses an option that's given twice, so all past sales go in one file.

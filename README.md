@@ -39,7 +39,9 @@ A deal's discount is measured from standalone prices. The quote is used only in 
 
 ## What finance supplies
 **Past sales** are CSV, with the columns `sale`, `date`, `product`, `quantity` and `amount`. Rows
-with the same `sale` were sold together.
+with the same `sale` were sold together. Any other column is ignored, and so is a sale that has a
+product that isn't in the policy. Both commands warn of those on standard error, which changes
+neither their output nor their exit code.
 
 **Contracts** are a JSON list. Each has an `id`, a `price`, `lines`, and perhaps a `discount` off
 its total. Each line has a `product`, a `quantity` and an `amount`, and perhaps a `discount` and a
@@ -73,10 +75,21 @@ lists what it offers, and it reads no files and no clock. Build a `PriceBook` on
 `Statement` for each contract:
 
 ```stet
-import finance/renewal { PriceBook, Statement, read_contracts, read_policy, read_sales }
+import finance/renewal {
+  PriceBook, Statement, ignored_columns, read_contracts, read_policy, read_sales, unlisted_products,
+}
 
 pub fn print_revenues(policy_json: Str, sales_csv: Str, contracts_json: Str) {
-  book = PriceBook(read_policy(policy_json), read_sales(sales_csv))
+  (rules, sales) = (read_policy(policy_json), read_sales(sales_csv))
+  for column in ignored_columns(sales_csv) {
+    Console.print("Column {column.number}, {column.name}, is ignored")
+  }
+
+  for unlisted in unlisted_products(rules, sales) {
+    Console.print("{unlisted.product} isn't in the policy. Sales left out: {unlisted.sales}")
+  }
+
+  book = PriceBook(rules, sales)
   for renewal in read_contracts(contracts_json) {
     match Statement(book, renewal).finding {
       :allocated(revenues) => for total in revenues.teams {

@@ -11,6 +11,7 @@ import ./src/bundles
 import ./src/confinement
 import ./src/contract
 import ./src/history
+import ./src/ignored
 import ./src/money
 import ./src/policy
 import ./src/price_book
@@ -53,6 +54,20 @@ pub fn read_sales(text: Str) -> List<Sale> fails csv.ParseError | csv.RecordErro
 
 // Gathers rows, which may be in any order, into sales.
 pub fn sales_of(take rows: List<Row>) -> List<Sale> fails BadSale { history.sales_of(rows) }
+
+// What's in the past sales but is never used. Show these to finance, since they may be mistakes.
+pub type IgnoredColumn = ignored.IgnoredColumn
+pub type UnlistedProduct = ignored.UnlistedProduct
+
+// Lists the columns that `read_sales` doesn't read, in the file's order.
+pub fn ignored_columns(text: Str) -> List<IgnoredColumn> fails csv.ParseError {
+  ignored.ignored_columns(text)
+}
+
+// Lists the products that are in paid sales in the period but not in the policy, in order of name.
+pub fn unlisted_products(rules: Policy, sales: [Sale]) -> List<UnlistedProduct> {
+  ignored.unlisted_products(rules, sales)
+}
 
 // A contract as it was quoted.
 pub type Contract = contract.Contract

@@ -36,14 +36,33 @@ BadSale is Shown {
   }
 }
 
+fn options_for(text: Str) -> csv.Options {
+  csv.Options { leniency: csv.Leniency { trim_around_quotes: true }, max_row_bytes: text.size }
+}
+
 pub fn read_sales(text: Str) -> List<Sale> {
-  options = csv.Options {
-    leniency: csv.Leniency { trim_around_quotes: true },
-    max_row_bytes: text.size,
+  sales_of(csv.decode_with<Row>(text, options_for(text), records: csv.RecordOptions {
+    trim_cells: true,
+  }))
+}
+
+// Returns the columns' names as `read_sales` sees them, without reading the rest of the file.
+pub fn read_header(text: Str) -> List<Text> {
+  var reader = csv.line_reader_with(options_for(text))
+  for line in text.split('\n') {
+    match reader.add_line(line.trim_suffix("\r")) {
+      :row => return reader.row.map(name => Text(name.trim_chars(blanks)))
+      :invalid(kind) => fail csv.ParseError { line: reader.error_line(), kind }
+      :need_input => {}
+    }
   }
 
-  sales_of(csv.decode_with<Row>(text, options, records: csv.RecordOptions { trim_cells: true }))
+  if reader.end() is :invalid(kind) { fail csv.ParseError { line: reader.error_line(), kind } }
+  []
 }
+
+// These are what `trim_cells` removes.
+const blanks = ascii_set(" \t")
 
 // Gathers rows, which may be in any order, into sales.
 pub fn sales_of(take rows: List<Row>) -> List<Sale> {

@@ -5,7 +5,8 @@ import json
 import system
 import ./contract { read_contracts }
 import ./history { read_sales }
-import ./policy { read_policy }
+import ./ignored { ignored_columns, unlisted_products }
+import ./policy { Policy, read_policy }
 import ./price_book { PriceBook }
 import ./report
 import ./statement { Statement }
@@ -42,7 +43,18 @@ fn read_text(file: cli.File) -> Text {
 fn read_book(options: Options) -> PriceBook {
   (policy_text, sales_text) = (read_text(options.policy), read_text(options.sales))
   rules = read_policy(policy_text) catch e { fail bad_input(options.policy, "{e}") }
-  PriceBook(rules, read_sales(sales_text)) catch e { fail bad_input(options.sales, "{e}") }
+  learn_from(options.sales, sales_text, rules) catch e { fail bad_input(options.sales, "{e}") }
+}
+
+// Warns of what's ignored in the file, unless it's refused.
+fn learn_from(file: cli.File, text: Str, take rules: Policy) -> PriceBook {
+  sales = read_sales(text)
+  book = PriceBook(rules, sales)
+  for warning in report.warnings(ignored_columns(text), unlisted_products(book.policy, sales)) {
+    Log.line("renewal: {system.unquoted_line("{file}: warning: {warning}")}")
+  }
+
+  book
 }
 
 fn allocate(file: cli.File, options: Options) -> Exit {

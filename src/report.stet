@@ -4,6 +4,7 @@ import unicode
 import ./allocation { Review }
 import ./bundles { Bundle }
 import ./confinement { Ruling }
+import ./ignored { IgnoredColumn, UnlistedProduct }
 import ./money { Money, Percent, TooLarge, UnitPrice }
 import ./price_book { PriceBook }
 import ./statement { ProductRevenue, Revenues, Standing, Statement }
@@ -127,6 +128,22 @@ fn bundles_text(sold_together: [Bundle]) -> Text {
   }
 
   unicode.format_table(rows, [:left, :right, :right])
+}
+
+// Returns a warning for each, which is one line with no ending.
+pub fn warnings(columns: [IgnoredColumn], products: [UnlistedProduct]) -> List<Text> {
+  (columns.map(column_warning) + products.map(product_warning)).map(
+    warning => printf.replace_control_chars(warning)
+  )
+}
+
+fn column_warning(column: IgnoredColumn) -> Text {
+  "column {column.number}, \"{column.name}\", is ignored"
+}
+
+fn product_warning(unlisted: UnlistedProduct) -> Text {
+  sales = unlisted.sales.with_noun("paid sale", "paid sales")
+  "\"{unlisted.product}\" isn't in the policy, which leaves out {sales} in the period"
 }
 
 // Names come from files, so their control characters mustn't reach a terminal.
