@@ -133,6 +133,8 @@ and the `Statement`. They cover every call that returns.
   or listed twice.
 - A standalone price and a usual discount are medians: at most half of the sales that they come from
   are on either side, and the median of an even number is halfway between the middle two.
+- `unlisted_products` gives each product that's in a paid sale in the period but not in the policy,
+  once and in order of name, with the number of those sales, and gives no other.
 - Building the book fails only if a sale is worth over a trillion at the top of its ranges.
 
 **Bundles in a deal**
@@ -162,6 +164,7 @@ each tolerance.
 
 These are only tested:
 - Who gets an odd cent, and so whether a floor inside a bundle that's a cent away is shown.
-- Reading the files, gathering rows into sales, and printing the reports.
+- Reading the files, finding ignored columns, gathering rows into sales, and printing the reports
+  and warnings.
 - That the library doesn't panic. Overflow is checked at run time, and so is that a contract's lines
   come to its price.

@@ -2,7 +2,7 @@
 // can be given, but it may be a mistake that moves revenue.
 import csv
 import ./history { Row, Sale }
-import ./policy { Name, Policy }
+import ./policy { Name, Policy, is_ascending }
 
 // Columns are numbered from 1, and a name may be empty.
 pub data IgnoredColumn { number: Int, name: Text }
@@ -21,12 +21,44 @@ pub fn ignored_columns(text: Str) -> List<IgnoredColumn> {
 // A product that isn't in the policy, and how many sales would otherwise be evidence.
 pub data UnlistedProduct { product: Name, sales: Int }
 
+spec fn left_out_for(name: Name, policy: Policy, sales: [Sale]) -> Int {
+  if policy.products.has(name) { return 0 }
+  sales.count(
+    sale => sale.counts_in(policy.period) and sale.items.any(item => item.product == name)
+  )
+}
+
 // Returns those that are in a paid sale in the period, in order of name.
 pub fn unlisted_products(policy: Policy, sales: [Sale]) -> List<UnlistedProduct> {
+  claim result.all(
+    unlisted => unlisted.sales > 0
+      and unlisted.sales == left_out_for(unlisted.product, policy, sales)
+  )
+  claim every name: Name {
+    left_out_for(name, policy, sales) == 0 or result.any(unlisted => unlisted.product == name)
+  }
+
+  claim is_ascending(result.map(unlisted => unlisted.product))
+
   var counts = Map<Name, Int>()
-  for sale in sales {
+  for at, sale in sales {
+    invariant every name: Name {
+      (counts.get(name) else 0) == left_out_for(name, policy, sales[..at])
+    }
+
+    invariant every _, count in counts { count > 0 }
+
     if not sale.is_evidence(policy.period) { continue }
-    for item in sale.items {
+    for i, item in sale.items {
+      invariant every name: Name {
+        is_counted =
+          not policy.products.has(name) and sale.items[..i].any(done => done.product == name)
+        (counts.get(name) else 0)
+          == left_out_for(name, policy, sales[..at]) + if is_counted { 1 } else { 0 }
+      }
+
+      invariant every _, count in counts { count > 0 }
+
       if not policy.products.has(item.product) { counts.increment(item.product) }
     }
   }
