@@ -1,25 +1,18 @@
 # Notes
 
 ## Open questions
-SPEC.md is a brief, so these were decided without finance. Each one moves money between teams.
-
-- **Should a quoted price that's inside the normal range stand as the standalone price?** Many
-  policies say so, but then moving a discount between lines would change the allocation, which the
-  spec forbids. The median is always used.
-- **Must a deal's discount match a bundle's usual one before any of it is confined?** Here it
-  needn't. The bundle takes up to its usual discount, and the rest is spread. A strict reading of
-  ASC 606-10-32-37 confines all of the discount or none. Without its third-party cost, training in
-  the example's R-1001 gets 27,000, and would get 30,000 with all confined, or 22,680 with none.
-- **Should a deal that can't cover its floors get a provisional allocation?** Here it gets none,
-  since any allocation would break a floor. It's reported with its floors and its shortfall.
-- **Are there floors other than third-party costs?** Here the policy may also give a product one, as
-  a percentage of the low end of its range. The higher of the two is protected.
+- **Should one past sale with a token unit set a product's lowest usual part?** Here it does, if its
+  discount agrees with the others. Half of that part is then next to nothing, so a token unit
+  completes the bundle in a deal too. The lowest parts could be trimmed, as a price range is.
+- **Should a statement say when floors keep a bundle from bearing its usual discount?** Here
+  `bundle_floors` shows only what moves inside the bundle. If its floors together leave too little
+  room, the rest goes to other bundles or becomes general discount, and floors aren't mentioned.
 
 ## Rules that must always hold
 1. The products' revenues add up to the contract price, to the cent.
 2. No product's revenue is negative, or below its floor, so third-party costs are always covered.
-3. Moving a discount from one quoted line to another never changes anyone's revenue, even if a line
-   is split to carry it.
+3. Moving a discount from one quoted line to another never changes anyone's revenue or any flag,
+   even if a line is split to carry it.
 4. A deal that can't cover its floors is flagged for review, and one that can is never flagged for
    that.
 5. A discount is confined to a bundle only where past sales support it, and never by more than they
@@ -32,6 +25,13 @@ SPEC.md is a brief, so these were decided without finance. Each one moves money 
 9. Within each bundle, what floors move adds up to zero.
 
 ## Other rules
+- The standalone price is always the median, even if a quoted price is inside the normal range.
+- A deal's discount needn't match a bundle's usual one. The bundle takes up to its usual discount,
+  and the rest is spread.
+- A deal that can't cover its floors gets no provisional allocation. It's reported with its floors
+  and its shortfall.
+- A product's floor is the higher of its third-party cost and the policy's percentage of the low end
+  of its range.
 - Each past sale counts once, whatever its size. A sale whose total is zero isn't evidence.
 - A range drops the same number of sales from each end, as many as `middle_percent` allows.
 - A past sale is evidence only for exactly its set of products, and only its total counts.
