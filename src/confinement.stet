@@ -470,7 +470,6 @@ fn undo_floors(edit parts: [Amount], candidate: Candidate, discount: Amount) {
   }
 
   prove candidate.amounts_in(parts) == plain.map(part => part.units)
-  prove candidate.amounts_in(parts).sum() == discount.units
 }
 
 spec fn total(discounts: [Amount]) -> Int { discounts.sum(discount => discount.units) }

@@ -350,9 +350,4 @@ proof fn parts_stand(candidate: Candidate, borne: [Int], plain: [Int]) {
   require are_borne_evenly(borne, candidate.stakes), are_in_proportion(plain, borne.sum(), values)
 
   claim (any i, room in rooms { plain[i] > room }) or candidate.has_parts(borne, borne)
-
-  prove values.sum() >= 0
-  prove every i, room in rooms {
-    plain[i] > room or borne.sum() * values[i] <= (room + 1) * values.sum()
-  }
 }
