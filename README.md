@@ -67,7 +67,7 @@ standalone price comes from past sales and is under 0.0001 (`price_too_small` in
 | `products.NAME.estimate` | none | The `low`, `median` and `high` unit prices to use if it has too few sales |
 
 Whatever `mix_tolerance` is, a mix is unusual if a product has less than half of the lowest part
-that those sales show. So a token unit doesn't complete a bundle.
+that those sales show.
 
 ## As a library
 Add it to your project with `stet add THIS_FOLDER finance/renewal`. [renewal.stet](renewal.stet)
@@ -140,7 +140,7 @@ and the `Statement`. They cover every call that returns.
 **Bundles in a deal**
 - A supported bundle that's wholly in the deal applies unless its mix is unusual, or it overlaps one
   in its usual mix that has at least as many agreeing sales. One that's passed over bears nothing.
-- No discount is confined to a bundle in which a product has less than half of its lowest usual part.
+- No discount is confined to a bundle in which a product has under half of its lowest usual part.
 - No bundle bears more than its usual discount, to the nearest cent, or than its floors leave room
   for. Together they bear as much of the deal's discount as that allows, and no more.
 - Only its floors or a cent of rounding let one bundle bear a smaller part of its usual discount

@@ -41,9 +41,8 @@ fn options_for(text: Str) -> csv.Options {
 }
 
 pub fn read_sales(text: Str) -> List<Sale> {
-  sales_of(csv.decode_with<Row>(text, options_for(text), records: csv.RecordOptions {
-    trim_cells: true,
-  }))
+  options = options_for(text)
+  sales_of(csv.decode_with<Row>(text, options, records: csv.RecordOptions { trim_cells: true }))
 }
 
 // Returns the columns' names as `read_sales` sees them, without reading the rest of the file.
