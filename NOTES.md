@@ -1,18 +1,13 @@
 # Notes
 
 ## Open questions
-- **Should one past sale with a token unit set a product's lowest usual part?** Here it does, if its
-  discount agrees with the others. Half of that part is then next to nothing, so a token unit
-  completes the bundle in a deal too. The lowest parts could be trimmed, as a price range is.
-- **Should a statement say when floors keep a bundle from bearing its usual discount?** Here
-  `bundle_floors` shows only what moves inside the bundle. If its floors together leave too little
-  room, the rest goes to other bundles or becomes general discount, and floors aren't mentioned.
+None.
 
 ## Rules that must always hold
 1. The products' revenues add up to the contract price, to the cent.
 2. No product's revenue is negative, or below its floor, so third-party costs are always covered.
-3. Moving a discount from one quoted line to another never changes anyone's revenue or any flag,
-   even if a line is split to carry it.
+3. Moving a discount from one quoted line to another, or splitting a line by quantity or into
+   consecutive periods, never changes anyone's revenue, any flag or the schedule.
 4. A deal that can't cover its floors is flagged for review, and one that can is never flagged for
    that.
 5. A discount is confined to a bundle only where past sales support it, and never by more than they
@@ -23,6 +18,9 @@
 8. No discount is confined to a bundle in which a product has less than half of its lowest usual
    part.
 9. Within each bundle, what floors move adds up to zero.
+10. A product's months add up to its allocated revenue, to the cent. None is negative, and nothing
+    is earned ahead of delivery.
+11. Starts never change an allocation.
 
 ## Other rules
 - The standalone price is always the median, even if a quoted price is inside the normal range.
@@ -40,6 +38,8 @@
 - A bundle that has a product with no normal price isn't listed or used.
 - A product's part of a bundle is compared with half of its lowest usual part at six decimal places,
   and exactly half passes. `mix_tolerance` applies as well.
+- A product's lowest usual part isn't trimmed. One past sale with a token unit sets it, if that
+  sale's discount agrees with the others.
 - A bundle applies only if it has more agreeing sales than each supported one that it overlaps in
   the deal, so in a tie neither does. One whose mix is unusual blocks no other.
 - If a deal's discount is less than its bundles' usual ones, they divide it in proportion to those.
@@ -50,6 +50,8 @@
   floor leaves room for, those amounts are shown as `bundle_discount`. Each product's difference
   from what it really bears follows as `bundle_floors`. Otherwise `bundle_discount` is what it
   really bears, even if a floor that's under a cent away moved an odd cent.
+- `bundle_floors` shows only what moves inside a bundle. A statement doesn't say when its floors
+  together keep a bundle from bearing its usual discount.
 - A floor that's above a product's standalone value is paid for by the whole deal.
 - A price above the deal's standalone value is spread as a general discount is.
 - A product's lines in a contract are taken together. A statement lists products and teams by name.
@@ -62,8 +64,15 @@
   (`no_normal_price`), or failing that, if one's value rounds to nothing (`worth_nothing`). Other
   contracts in the file are still allocated.
 - A standalone price from past sales is too small if it's under 0.0001 once rounded to six places.
-  An estimate never is, and `prices` lists either as it is. That reason is given ahead of a
-  shortfall on floors, and behind any other, so a price that rounds to zero is `worth_nothing`.
+  An estimate never is, and `prices` lists either as it is. That reason is given ahead of
+  `not_a_subscription`, which is ahead of a shortfall on floors. It's behind any other, so a price
+  that rounds to zero is `worth_nothing`.
+- A subscription is priced and valued by its unit-months, in past sales and in deals. They're added
+  up over its rows or lines before anything is rounded.
+- Months for a listed product that has no term flag a deal. In a past sale they're ignored, though
+  they still have to be from 1 to 120.
+- By a month's end, a product has earned its revenue times the fraction delivered, rounded down.
+- `schedule` refuses a file in which any line has no start, even if that contract would be flagged.
 - Money is limited to a trillion, so that it's exact in 64 bits. An amount, a past sale or a quote
   above that is refused, and a deal whose range, value or floors exceed it is flagged.
 - Names are compared exactly, including case. Spaces around a CSV cell are ignored.
@@ -73,5 +82,6 @@
 - Warnings give each ignored column in the file's order, even one with no name. Then they give each
   product that isn't in the policy, in order of name, with the number of paid sales in the period
   that have it, unless that's zero. A sale is paid if its total is, and counts once however many of
-  its rows have the product. A sales file that's refused gets no warnings.
+  its rows have the product. Last, in order of name, they give each listed product that has months
+  in such a sale but no term. A sales file that's refused gets no warnings.
 - The command refuses an option that's given twice, so all past sales go in one file.
