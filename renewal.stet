@@ -27,6 +27,7 @@ pub type UnitPrice = money.UnitPrice
 pub type Points = money.Points
 pub type Percent = money.Percent
 pub type Quantity = money.Quantity
+pub type Months = money.Months
 pub type Name = policy.Name
 
 // Finance's allocation policy.

@@ -124,7 +124,8 @@ fn observe(sale: Sale, prices: NormalPrices) -> Observation? {
         and normals[i].low.units <= normals[i].median.units <= high_of(sale.items[i], prices)
     }
 
-    normals.push((try prices.get(item.product)).times(item.quantity))
+    price = try prices.get(item.product)
+    normals.push(price.times(item.volume(price.term_months)))
   }
 
   prove normals.sum(normal => normal.low.units)
@@ -213,17 +214,17 @@ pub spec fn is_bundle_evidence(sale: Sale, policy: Policy, prices: NormalPrices)
 
 spec fn low_of(item: Sold, prices: NormalPrices) -> Int {
   price = prices.get(item.product) else return 0
-  cents_for(price.range.low, item.quantity)
+  cents_for(price.range.low, item.volume_for(price.term_months), price.term_months)
 }
 
 spec fn value_of(item: Sold, prices: NormalPrices) -> Int {
   price = prices.get(item.product) else return 0
-  cents_for(price.range.median, item.quantity)
+  cents_for(price.range.median, item.volume_for(price.term_months), price.term_months)
 }
 
 spec fn high_of(item: Sold, prices: NormalPrices) -> Int {
   price = prices.get(item.product) else return 0
-  cents_for(price.range.high, item.quantity)
+  cents_for(price.range.high, item.volume_for(price.term_months), price.term_months)
 }
 
 pub spec fn is_oversized(sale: Sale, prices: NormalPrices) -> Bool {

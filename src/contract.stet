@@ -1,7 +1,7 @@
 // A contract as it was quoted, and the deal that remains once the quote is set aside.
 import json { Json }
-import ./money { Amount, Quantity, max_amount }
-import ./policy { Name, is_ascending }
+import ./money { Amount, Months, Quantity, max_amount }
+import ./policy { Name, Policy, is_ascending }
 
 part proofs/contract
 
@@ -18,13 +18,27 @@ pub type Lines = List<Line>
   where not it.is_empty(), "can't be empty",
     it.sum(line => line.amount.units) <= max_amount.units, "add up to more than a trillion"
 
-// Its amounts are for the whole quantity. A product may be on several lines.
+// Its amounts are for the whole line. A product may be on several lines.
 pub data Line {
   product: Name,
   quantity: Quantity,
   amount: Amount,
   discount: Amount = 0,  // It may exceed the amount, if the line carries the whole deal's discount.
   third_party_cost: Amount = 0,
+  months: Months? = none,
+}
+
+// A subscription's line lasts for its term, unless it gives its months. Any other line counts once.
+internal fn length_of(months: Months?, term: Months?) -> Months {
+  if term is some(usual) { months else usual } else { 1 }
+}
+
+// The claims have their own copy of that rule, so that a slip in the code doesn't change them.
+pub spec fn months_counted(months: Months?, term: Months?) -> Int {
+  claim 1 <= result <= 120
+
+  usual = term else return 1
+  months else usual
 }
 
 // All that an allocation may depend on. It has no quoted amount or discount, so no team can gain by
@@ -32,7 +46,16 @@ pub data Line {
 pub type Deal { pub readonly price: Amount, pub readonly items: List<Item> }
   claim not @items.is_empty()
 
-pub data Item { product: Name, quantity: Quantity, third_party_cost: Amount }
+pub data Item {
+  product: Name,
+  quantity: Quantity,
+  third_party_cost: Amount,
+  months: Months? = none,
+}
+
+pub spec fn volume_in(items: [Item], term: Months?) -> Int {
+  items.sum(item => item.quantity * months_counted(item.months, term))
+}
 
 // Each of the deal's products once, in order of name.
 pub spec fn Deal.products(self) -> [Name] { products_in(@items) }
@@ -53,6 +76,10 @@ pub spec fn Deal.quantity_of(self, product: Name) -> Int {
   @items.filter(item => item.product == product).sum(item => item.quantity)
 }
 
+pub spec fn Deal.volume_of(self, product: Name, rules: Policy) -> Int {
+  volume_in(@items.filter(item => item.product == product), rules.term_of(product))
+}
+
 // What the deal owes third parties for a product.
 pub spec fn Deal.cost_of(self, product: Name) -> Int {
   @items.filter(item => item.product == product).sum(item => item.third_party_cost.units)
@@ -66,20 +93,29 @@ spec fn Contract.quantity_of(self, product: Name) -> Int {
   @lines_of(product).sum(line => line.quantity)
 }
 
+pub spec fn Contract.volume_of(self, product: Name, rules: Policy) -> Int {
+  @lines_of(product)
+    .sum(line => line.quantity * months_counted(line.months, rules.term_of(product)))
+}
+
 pub spec fn Contract.cost_of(self, product: Name) -> Int {
   @lines_of(product).sum(line => line.third_party_cost.units)
 }
 
-// Whether each product has the same quantity and costs in both, however many lines it's on.
-pub spec fn Contract.sells_the_same_as(self, other: Contract) -> Bool {
+// Whether each product has the same quantity, volume and costs in both, however many lines it's on.
+pub spec fn Contract.sells_the_same_as(self, other: Contract, rules: Policy) -> Bool {
   every name: Name {
-    @quantity_of(name) == other.quantity_of(name) and @cost_of(name) == other.cost_of(name)
+    @quantity_of(name) == other.quantity_of(name)
+      and @volume_of(name, rules) == other.volume_of(name, rules)
+      and @cost_of(name) == other.cost_of(name)
   }
 }
 
-pub spec fn Deal.sells_the_same_as(self, other: Deal) -> Bool {
+pub spec fn Deal.sells_the_same_as(self, other: Deal, rules: Policy) -> Bool {
   @products() == other.products() and every name in @products() {
-    @quantity_of(name) == other.quantity_of(name) and @cost_of(name) == other.cost_of(name)
+    @quantity_of(name) == other.quantity_of(name)
+      and @volume_of(name, rules) == other.volume_of(name, rules)
+      and @cost_of(name) == other.cost_of(name)
   }
 }
 
@@ -90,6 +126,7 @@ pub spec fn Deal.is_of(self, contract: Contract) -> Bool {
       contract.lines.any(line => line.product == name)
         and @quantity_of(name) == contract.quantity_of(name)
         and @cost_of(name) == contract.cost_of(name)
+        and every rules: Policy { @volume_of(name, rules) == contract.volume_of(name, rules) }
     }
 }
 
@@ -100,7 +137,12 @@ internal fn Contract.deal(self) -> Deal {
 }
 
 fn Line.item(self) -> Item {
-  Item { product: @product, quantity: @quantity, third_party_cost: @third_party_cost }
+  Item {
+    product: @product,
+    quantity: @quantity,
+    third_party_cost: @third_party_cost,
+    months: @months,
+  }
 }
 
 pub data RepeatedContract { id: Name }

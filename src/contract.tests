@@ -20,6 +20,8 @@ test "a contract that makes no sense is refused" {
     renewal.replace("4.50", "-4.50"),
     renewal.replace("4.50", "4.505"),
     renewal.replace(`"quantity": 2`, `"quantity": 0`),
+    renewal.replace(`"quantity": 2`, `"quantity": 2, "months": 0`),
+    renewal.replace(`"quantity": 2`, `"quantity": 2, "months": 1.5`),
     renewal.replace("third_party_cost", "third_party"),
     `{"id": "R1", "price": 0, "lines": []}`,
   )

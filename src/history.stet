@@ -2,7 +2,7 @@
 // evidence of what they sell for as a bundle.
 import csv
 import time
-import ./money { Amount, Quantity, TooLarge }
+import ./money { Amount, Months, Quantity, TooLarge, Volume }
 import ./policy { Name, Period, is_ascending }
 
 part proofs/history
@@ -15,6 +15,14 @@ fn sale_id(row: Row) -> Str { row.sale }
 fn product_name(row: Row) -> Str { row.product }
 
 pub data Sold { product: Name, quantity: Quantity }
+
+internal fn Sold.volume(self, term: Months?) -> Volume {
+  claim result == @volume_for(term)
+
+  i128(@quantity) * (term else 1)
+}
+
+pub spec fn Sold.volume_for(self, term: Months?) -> Int { @quantity * (term else 1) }
 
 // It keeps only the total, since how that was divided among its rows was just another quote.
 pub type Sale {

@@ -2,11 +2,12 @@
 import json
 import server/scenarios { CommandResult, run_command, write_file }
 import ./contract { Contract, Line }
-import ./money { Amount, Quantity }
+import ./money { Amount, Months, Quantity }
 
 const policy_file: Str = embed "../examples/policy.json"
 const sales_file: Str = embed "../examples/sales.csv"
 const contracts_file: Str = embed "../examples/contracts.json"
+const subscription_policy: Str = embed "../examples/subscription_policy.json"
 const allocate_output: Str = embed "../examples/allocate.txt"
 const prices_output: Str = embed "../examples/prices.txt"
 
@@ -694,5 +695,187 @@ test "all that's ignored in past sales gets one warning, in order, and nothing e
     write_file("sales", file)
     result = renewal("prices")
     expect result.exit_code == 0 and result.stderr == warnings
+  })
+}
+
+// Software and support have terms of 12 months, and training has none.
+fn with_subscriptions(scene: fn()) {
+  with_examples(() => {
+    write_file("policy", subscription_policy)
+    scene()
+  })
+}
+
+fn Line.lasting(self, months: Months) -> Line { Line { ..self, months } }
+
+test "three years of a subscription are worth three terms" with scenarios {
+  with_subscriptions(() => {
+    lines = [
+      quoted("software", 100, 300_000).lasting(36),
+      quoted("support", 100, 60_000).lasting(36),
+      quoted("training", 15, 30_000),
+    ]
+    report = """
+      Contract three-years, price 318,000.00 after 72,000.00 off the quote's total
+      software + support usually sells at 20% off, and bears 72,000.00 of the discount.
+
+      software x 3600 unit-months (Platform)
+        quoted within its normal range, 285,000.00 to 315,000.00   300,000.00
+        its part of a bundle's discount                            -60,000.00
+        revenue                                                    240,000.00
+
+      support x 3600 unit-months (Care)
+        quoted within its normal range, 57,000.00 to 63,000.00      60,000.00
+        its part of a bundle's discount                            -12,000.00
+        revenue                                                     48,000.00
+
+      training x 15 (Education)
+        quoted within its estimated range, 27,000.00 to 33,000.00   30,000.00
+        revenue                                                     30,000.00
+
+      Revenue by team
+        Care                                                        48,000.00
+        Education                                                   30,000.00
+        Platform                                                   240,000.00
+
+      """
+    expect allocate_quote("three-years", 318_000, lines) == CommandResult { stdout: report }
+  })
+}
+
+test "a subscription's floor follows its length" with scenarios {
+  with_subscriptions(() => {
+    lines = [
+      quoted("software", 100, 8333.33).lasting(1),
+      quoted("support", 100, 1666.67).lasting(1),
+    ]
+    one_month = """
+      Contract one-month, price 8,000.00 after 2,000.00 off the quote's total
+      software + support usually sells at 20% off, and bears 2,000.00 of the discount.
+
+      software x 100 unit-months (Platform)
+        quoted within its normal range, 7,916.67 to 8,750.00   8,333.33
+        its part of a bundle's discount                       -1,666.67
+        revenue                                                6,666.66
+
+      support x 100 unit-months (Care)
+        quoted within its normal range, 1,583.33 to 1,750.00   1,666.67
+        its part of a bundle's discount                         -333.33
+        revenue                                                1,333.34
+
+      Revenue by team
+        Care                                                   1,333.34
+        Platform                                               6,666.66
+
+      """
+    expect allocate_quote("one-month", 8000, lines) == CommandResult { stdout: one_month }
+
+    support = quoted("support", 100, 60_000, cost: 12_000).lasting(36)
+    long_floor = """
+      Contract long-floor, price 28,499.99 after 31,500.01 off the quote's total: NEEDS REVIEW
+      It's 0.01 short of its floors, which come to 28,500.00.
+
+      product  third-party cost      floor
+      support         12,000.00  28,500.00
+
+      """
+    expect allocate_quote("long-floor", 28_499.99, [support])
+      == CommandResult { exit_code: 1, stdout: long_floor }
+  })
+}
+
+test "a bundle's mix goes by length as well as quantity" with scenarios {
+  with_subscriptions(() => {
+    lines = [
+      quoted("software", 100, 300_000).lasting(36),
+      quoted("support", 100, 5000).lasting(3),
+      quoted("training", 15, 30_000),
+    ]
+    report = """
+      Contract short-support, price 301,500.00 after 33,500.00 off the quote's total
+      software + support usually sells at 20% off, but not in this mix of quantities.
+
+      software x 3600 unit-months (Platform)
+        quoted within its normal range, 285,000.00 to 315,000.00   300,000.00
+        its part of the general discount                           -30,000.00
+        revenue                                                    270,000.00
+
+      support x 300 unit-months (Care)
+        quoted within its normal range, 4,750.00 to 5,250.00         5,000.00
+        its part of the general discount                              -500.00
+        revenue                                                      4,500.00
+
+      training x 15 (Education)
+        quoted within its estimated range, 27,000.00 to 33,000.00   30,000.00
+        its part of the general discount                            -3,000.00
+        revenue                                                     27,000.00
+
+      Revenue by team
+        Care                                                         4,500.00
+        Education                                                   27,000.00
+        Platform                                                   270,000.00
+
+      """
+    expect allocate_quote("short-support", 301_500, lines) == CommandResult { stdout: report }
+  })
+}
+
+test "a subscription's value is rounded once, however many lines it has" with scenarios {
+  with_subscriptions(() => {
+    software = quoted("software", 1, 83).lasting(1)
+    lines = [software, software, software, quoted("support", 1, 16).lasting(1)]
+    report = """
+      Contract rounded-once, price 265.00
+      software + support usually sells at 20% off, but not in this mix of quantities.
+
+      software x 3 unit-months (Platform)
+        quoted within its normal range, 237.50 to 262.50  249.00
+        it's valued at its standalone price                +1.00
+        its part of the general discount                   -1.57
+        revenue                                           248.43
+
+      support x 1 unit-month (Care)
+        quoted within its normal range, 15.83 to 17.50     16.00
+        it's valued at its standalone price                +0.67
+        its part of the general discount                   -0.10
+        revenue                                            16.57
+
+      Revenue by team
+        Care                                               16.57
+        Platform                                          248.43
+
+      """
+    expect allocate_quote("rounded-once", 265, lines) == CommandResult { stdout: report }
+  })
+}
+
+test "only a subscription's JSON has unit-months and a term" with scenarios {
+  with_subscriptions(() => {
+    write_contract(5000, [("software", 3), ("training", 1)])
+    statements = renewal("allocate contracts --json").stdout
+    expect statements.contains(`"team":"Platform","quantity":3,"unit_months":36,"standalone"`)
+    expect statements.contains(`"team":"Education","quantity":1,"standalone"`)
+
+    book = renewal("prices --json").stdout
+    expect book.contains(`"source":"history","sales":5,"term_months":12}`)
+    expect book.contains(`"source":"estimate","sales":1}`)
+  })
+}
+
+test "prices gives a subscription's term, even if it has no price" with scenarios {
+  with_subscriptions(() => {
+    expect renewal("prices").stdout == prices_output.replace("5 sales", "5 sales, for 12 months")
+
+    write_file("sales", "sale,date,product,quantity,amount\n")
+    expect renewal("prices").stdout.lines()[1].ends_with("and no estimate, for 12 months")
+  })
+}
+
+test "a line of over 120 months is refused" with scenarios {
+  with_subscriptions(() => {
+    line = `{"product": "software", "quantity": 1, "amount": 1000, "months": 121}`
+    write_file("contracts", `[{"id": "X", "price": 1000, "lines": [` + line + "]}]")
+    expect renewal("allocate contracts")
+      == refusal(`contracts: "[0].lines[0].months": must be 1 to 120`)
   })
 }

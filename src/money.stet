@@ -15,6 +15,12 @@ pub type UnitPrice = PerUnit where 0 <= it <= 1_000_000_000_000
 
 pub type Quantity = Int where it >= 1
 
+// A subscription's term, or how long it's sold for.
+pub type Months = Int where 1 <= it <= 120
+
+// How much of a product is sold: a subscription's unit-months, or any other product's quantity.
+pub type Volume = i128 where it >= 1
+
 // A number of percentage points.
 pub type Points = Decimal(6)
 pub type Percent = Points where 0 <= it <= 100
@@ -40,8 +46,8 @@ pub spec fn nearest(numerator: Int, denominator: Int) -> Int {
 }
 
 // Claims count money in cents, and percentages in millionths of a point.
-pub spec fn cents_for(price: UnitPrice, quantity: Int) -> Int {
-  nearest(price.units * quantity, 10_000)
+pub spec fn cents_for(price: UnitPrice, volume: Int, term: Months?) -> Int {
+  nearest(price.units * volume, 10_000 * (term else 1))
 }
 
 pub spec fn points_of(part: Int, whole: Int) -> Int { nearest(part * 100_000_000, whole) }
@@ -83,13 +89,14 @@ pub fn unit_price(amount: Amount, quantity: Quantity) -> UnitPrice {
   PerUnit.units(amount.units * 10_000).div(quantity, :half_even)
 }
 
-// The price of so many units, to the nearest cent.
-pub fn extend(price: UnitPrice, quantity: Quantity) -> Amount {
-  claim fails == (cents_for(price, quantity) > max_amount.units)
-  claim if succeeds { result.units == cents_for(price, quantity) }
+// The price of so many units, or unit-months if the price is for a term, to the nearest cent.
+pub fn extend(price: UnitPrice, volume: Volume, term: Months? = none) -> Amount {
+  claim fails == (cents_for(price, volume, term) > max_amount.units)
+  claim if succeeds { result.units == cents_for(price, volume, term) }
 
-  cents = price.units.mul_div(quantity, 10_000, :half_even) else fail TooLarge {}
-  Amount.of(Money.units(cents)) else fail TooLarge {}
+  cents = volume.mul_div(price.units, 10_000 * (term else 1), :half_even) else fail TooLarge {}
+  if cents > max_amount.units { fail TooLarge {} }
+  Money.units(Int(cents))
 }
 
 pub fn percent_of(amount: Amount, percent: Percent, rounding: Round) -> Amount {

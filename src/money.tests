@@ -26,3 +26,10 @@ test "the median of an even number of values is between the middle two" {
   expect median(values[..3]) == 2
   expect median(values[..1]) == 1
 }
+
+test "part of a term is rounded half to even" {
+  expect extend(0.30, 1, term: 12) == 0.02
+  expect extend(0.30, 3, term: 12) == 0.08
+  expect extend(1_000_000_000_000, 120, term: 120) == 1_000_000_000_000
+  expect extend(1_000_000_000_000, i128(Int.max_value()) * 120, term: 1) fails TooLarge {}
+}

@@ -1,8 +1,8 @@
 // Finance's allocation policy: which past sales count, how much evidence is enough, and each
-// product's team and floor.
+// product's team, floor and term.
 import json { Json }
 import time
-import ./money { Percent, UnitPrice }
+import ./money { Months, Percent, UnitPrice }
 
 // Names a product, a team, a sale or a contract. Names are compared exactly.
 pub type Name = Text where not it.is_blank(), "can't be blank"
@@ -27,6 +27,9 @@ pub data Policy is Json {
   products: Map<Text, Product>,
 }
 
+// Returns none unless the product is a subscription.
+pub fn Policy.term_of(self, product: Str) -> Months? { @products.get(product)?.term_months }
+
 // Only sales from these days, including the first and the last, are evidence.
 pub data Period { from: time.Date, to: time.Date } where from <= to, "ends before it starts"
 
@@ -48,6 +51,7 @@ pub data Product {
   team: Name,
   floor_percent: Percent = 0,    // Its revenue is at least this much of the low end of its range.
   estimate: PriceRange? = none,  // This stands in for the history if there are too few sales.
+  term_months: Months? = none,   // A subscription has this, and its unit prices are for this long.
 }
 
 pub data PriceRange { low: UnitPrice, median: UnitPrice, high: UnitPrice }

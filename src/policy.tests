@@ -13,6 +13,9 @@ test "a policy that makes no sense is refused" {
     with_product(`{"team": "Apps", "flor_percent": 50}`),
     with_product(`{"team": "Apps", "floor_percent": 101}`),
     with_product(`{"team": " "}`),
+    with_product(`{"team": "Apps", "term_months": 0}`),
+    with_product(`{"team": "Apps", "term_months": 121}`),
+    with_product(`{"team": "Apps", "term_months": 1.5}`),
     with_product(`{"team": "Apps", "estimate": {"low": 3, "median": 2, "high": 4}}`),
     with_product(`{"team": "Apps"}, "a": {"team": "Care"}`),
     with_product(`{"team": "Apps"}`).replace("2026-12-31", "2025-12-31"),

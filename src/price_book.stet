@@ -12,6 +12,7 @@ pub type PriceBook {
   pub readonly unsupported: List<Bundle>,
 }
   claim every name, _ in @prices { @policy.products.has(name) }
+  claim every name, price in @prices { price.term_months == @policy.term_of(name) }
   claim every bundle in @supported { bundle.is_supported }
   claim every bundle in @supported { bundle.is_well_formed() }
   // A bundle that was listed twice would tie with itself, and never apply.

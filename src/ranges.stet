@@ -2,7 +2,7 @@
 import json { Json }
 import ./history { Sale }
 import ./money {
-  Amount, Percent, Quantity, UnitPrice, at_least, cents_for, has_rank, is_median, max_amount,
+  Amount, Months, Percent, UnitPrice, Volume, at_least, cents_for, has_rank, is_median, max_amount,
   nearest,
 }
 import ./policy { Policy, PriceRange, Product, RangeRules }
@@ -13,6 +13,7 @@ pub data NormalPrice is Json {
   range: PriceRange,
   source: Source,
   sales: Size,  // How many standalone sales there were, even if that was too few to use.
+  term_months: Months? = none,
 }
 
 // Below this, rounding a sale's unit price to six places could change it by over 0.5%.
@@ -59,11 +60,12 @@ pub fn normal_prices(policy: Policy, sales: [Sale]) -> NormalPrices {
 fn normal_price(product: Product, paid: [UnitPrice], rules: RangeRules) -> NormalPrice? {
   claim is_price_for(result, product, paid.map(price => price.units), rules)
 
-  if paid.size < rules.min_sales {
-    return NormalPrice { range: try product.estimate, source: :estimate, sales: paid.size }
+  (sales, term_months) = (paid.size, product.term_months)
+  if sales < rules.min_sales {
+    return NormalPrice { range: try product.estimate, source: :estimate, sales, term_months }
   }
 
-  NormalPrice { range: middle_of(paid, rules.middle_percent), source: :history, sales: paid.size }
+  NormalPrice { range: middle_of(paid, rules.middle_percent), source: :history, sales, term_months }
 }
 
 // Drops as many prices from each end as it can while keeping `percent` of them. Each sale counts
@@ -85,25 +87,25 @@ fn middle_of(paid: [UnitPrice], percent: Percent) -> PriceRange {
   PriceRange { low: sorted[dropped], median, high: sorted[sorted.size - 1 - dropped] }
 }
 
-// A price range for a whole quantity. Its median is that quantity's standalone value.
+// A price range for a whole volume. Its median is that volume's standalone value.
 pub data ValueRange is Json { low: Amount, median: Amount, high: Amount }
 
-pub spec fn ValueRange.is_for(self, price: NormalPrice, quantity: Int) -> Bool {
-  @low.units == cents_for(price.range.low, quantity)
-    and @median.units == cents_for(price.range.median, quantity)
-    and @high.units == cents_for(price.range.high, quantity)
+pub spec fn ValueRange.is_for(self, price: NormalPrice, volume: Int) -> Bool {
+  @low.units == cents_for(price.range.low, volume, price.term_months)
+    and @median.units == cents_for(price.range.median, volume, price.term_months)
+    and @high.units == cents_for(price.range.high, volume, price.term_months)
 }
 
-internal fn NormalPrice.times(self, quantity: Quantity) -> ValueRange {
-  claim fails == (cents_for(@range.high, quantity) > max_amount.units)
+internal fn NormalPrice.times(self, volume: Volume) -> ValueRange {
+  claim fails == (cents_for(@range.high, volume, @term_months) > max_amount.units)
   claim if succeeds {
-    result.is_for(self, quantity) and result.low <= result.median <= result.high
+    result.is_for(self, volume) and result.low <= result.median <= result.high
   }
 
   ValueRange {
-    low: money.extend(@range.low, quantity),
-    median: money.extend(@range.median, quantity),
-    high: money.extend(@range.high, quantity),
+    low: money.extend(@range.low, volume, @term_months),
+    median: money.extend(@range.median, volume, @term_months),
+    high: money.extend(@range.high, volume, @term_months),
   }
 }
 
@@ -135,7 +137,7 @@ spec fn is_price_for(
   rules: RangeRules,
 ) -> Bool {
   price = found else return paid.size < rules.min_sales and product.estimate is none
-  price.sales == paid.size and match price.source {
+  price.sales == paid.size and price.term_months == product.term_months and match price.source {
     :estimate => paid.size < rules.min_sales and product.estimate == price.range
     :history =>
       paid.size >= rules.min_sales and is_middle_of(price.range, paid, rules.middle_percent)

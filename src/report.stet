@@ -35,10 +35,15 @@ fn product_rows(product: ProductRevenue) -> List<List<Text>> {
   valued = product.valued.value
   kind = if valued.source is :estimate { "estimated" } else { "normal" }
   range = "{kind} range, {amount(valued.standalone.low)} to {amount(valued.standalone.high)}"
+  sold: Text = match valued.unit_months {
+    some(1) => "1 unit-month"
+    some(count) => "{count} unit-months"
+    none => "{valued.quantity}"
+  }
 
   var rows: List<List<Text>> = [
     [],
-    ["{valued.product} x {valued.quantity} ({valued.team})"],
+    ["{valued.product} x {sold} ({valued.team})"],
     ["  quoted {preposition(product.quote_is)} its {range}", amount(product.quoted)],
   ]
 
@@ -98,9 +103,10 @@ pub fn price_book_text(book: PriceBook) -> Text {
 
 fn ranges_text(book: PriceBook) -> Text {
   var rows: List<List<Text>> = [["product", "low", "median", "high", "based on"]]
-  for name, _ in book.policy.products {
+  for name, product in book.policy.products {
+    term = product.term_months.map(months => ", for {months.with_noun("month", "months")}") else ""
     price = book.prices.get(name) else {
-      rows.push([name, "-", "-", "-", "too few sales, and no estimate"])
+      rows.push([name, "-", "-", "-", "too few sales, and no estimate{term}"])
       continue
     }
 
@@ -110,7 +116,13 @@ fn ranges_text(book: PriceBook) -> Text {
       :estimate => "the policy's estimate"
     }
 
-    rows.push([name, per_unit(range.low), per_unit(range.median), per_unit(range.high), source])
+    rows.push([
+      name,
+      per_unit(range.low),
+      per_unit(range.median),
+      per_unit(range.high),
+      source + term,
+    ])
   }
 
   unicode.format_table(rows, [:left, :right, :right, :right])

@@ -319,13 +319,13 @@ fn by_team(products: [ProductRevenue]) -> List<TeamRevenue> {
 // Two contracts that sell the same things for the same price get the same allocation, or the same
 // flag, wherever their quotes put the discount, and however their lines are split or ordered.
 pub proof fn relabeling_changes_nothing(book: PriceBook, original: Contract, relabeled: Contract) {
-  require relabeled.price == original.price and relabeled.sells_the_same_as(original)
+  require relabeled.price == original.price and relabeled.sells_the_same_as(original, book.policy)
 
   claim if allocate(book, original.deal()) returns one
       and allocate(book, relabeled.deal()) returns other {
     one == other
   }
 
-  deals_are_alike(relabeled, original, relabeled.deal(), original.deal())
+  deals_are_alike(relabeled, original, relabeled.deal(), original.deal(), book.policy)
   like_deals_are_valued_alike(book, relabeled.deal(), original.deal())
 }

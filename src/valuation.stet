@@ -1,7 +1,7 @@
 // Works out what each product in a deal is worth on its own, and the least that it may be given.
 import json { Json }
-import ./contract { Deal, Item }
-import ./money { Amount, Quantity, TooLarge, at_least, cents_for, max_amount }
+import ./contract { Deal, Item, length_of, volume_in }
+import ./money { Amount, Months, Quantity, TooLarge, at_least, cents_for, max_amount }
 import ./policy { Name, same_names }
 import ./price_book { PriceBook }
 import ./ranges { Source, ValueRange }
@@ -13,6 +13,7 @@ pub data Valued is Json {
   product: Name,
   team: Name,
   quantity: Quantity,
+  unit_months: Quantity? = none,  // Only a subscription has these.
   standalone: ValueRange,
   source: Source,
   third_party_cost: Amount,
@@ -27,18 +28,18 @@ pub type Valuation =
 // These define the right answer for the claims, from just the deal, the prices and the policy.
 pub spec fn value_of(book: PriceBook, deal: Deal, product: Name) -> Int {
   price = book.prices.get(product) else return 0
-  cents_for(price.range.median, deal.quantity_of(product))
+  cents_for(price.range.median, deal.volume_of(product, book.policy), price.term_months)
 }
 
 // The higher of the third-party cost and the policy's part of the low end of the range.
 pub spec fn floor_of(book: PriceBook, deal: Deal, product: Name) -> Int {
-  floor_for(book, product, deal.quantity_of(product), deal.cost_of(product))
+  floor_for(book, product, deal.volume_of(product, book.policy), deal.cost_of(product))
 }
 
-spec fn floor_for(book: PriceBook, product: Name, quantity: Int, cost: Int) -> Int {
+spec fn floor_for(book: PriceBook, product: Name, volume: Int, cost: Int) -> Int {
   listed = book.policy.products.get(product) else return cost
   price = book.prices.get(product) else return cost
-  max(cost, at_least(listed.floor_percent, cents_for(price.range.low, quantity)))
+  max(cost, at_least(listed.floor_percent, cents_for(price.range.low, volume, price.term_months)))
 }
 
 pub spec fn total_value(book: PriceBook, deal: Deal) -> Int {
@@ -49,13 +50,14 @@ pub spec fn total_floor(book: PriceBook, deal: Deal) -> Int {
   deal.products().sum(name => floor_of(book, deal, name))
 }
 
-spec fn is_unpriced(book: PriceBook, product: Name, quantity: Int) -> Bool {
+spec fn is_unpriced(book: PriceBook, product: Name, volume: Int) -> Bool {
   price = book.prices.get(product) else return true
-  not book.policy.products.has(product) or cents_for(price.range.median, quantity) == 0
+  not book.policy.products.has(product)
+    or cents_for(price.range.median, volume, price.term_months) == 0
 }
 
 pub spec fn unpriced_in(book: PriceBook, deal: Deal) -> [Name] {
-  deal.products().filter(name => is_unpriced(book, name, deal.quantity_of(name)))
+  deal.products().filter(name => is_unpriced(book, name, deal.volume_of(name, book.policy)))
 }
 
 // The products whose standalone price is from past sales, and under 0.0001.
@@ -67,32 +69,36 @@ pub spec fn unmeasured_in(book: PriceBook, deal: Deal) -> [Name] {
   )
 }
 
-spec fn is_oversized(book: PriceBook, product: Name, quantity: Int, cost: Int) -> Bool {
+spec fn is_oversized(book: PriceBook, product: Name, volume: Int, cost: Int) -> Bool {
   price = book.prices.get(product) else return false
   book.policy.products.has(product)
-    and (quantity > Int.max_value()
-      or cents_for(price.range.high, quantity) > max_amount.units
-      or (not is_unpriced(book, product, quantity) and cost > max_amount.units))
+    and (volume > Int.max_value()
+      or cents_for(price.range.high, volume, price.term_months) > max_amount.units
+      or (not is_unpriced(book, product, volume) and cost > max_amount.units))
 }
 
 pub spec fn exceeds_limits(book: PriceBook, deal: Deal) -> Bool {
-  deal.products().any(name => is_oversized(book, name, deal.quantity_of(name), deal.cost_of(name)))
+  deal.products()
+      .any(name => is_oversized(book, name, deal.volume_of(name, book.policy), deal.cost_of(name)))
     or (unpriced_in(book, deal).is_empty()
       and max(total_value(book, deal), total_floor(book, deal)) > max_amount.units)
 }
 
-// Whether the rest of it is what the book gives for its quantity and cost.
+// Whether the rest of it is what the book gives for its volume and cost.
 spec fn Valued.follows(self, book: PriceBook) -> Bool {
   listed = book.policy.products.get(@product) else return false
   price = book.prices.get(@product) else return false
+  volume = @unit_months else @quantity
   @team == listed.team
+    and (@unit_months is none) == (listed.term_months is none)
     and @source == price.source
-    and @standalone.is_for(price, @quantity)
-    and @floor.units == floor_for(book, @product, @quantity, @third_party_cost.units)
+    and @standalone.is_for(price, volume)
+    and @floor.units == floor_for(book, @product, volume, @third_party_cost.units)
 }
 
 spec fn Valued.is_right(self, book: PriceBook, deal: Deal) -> Bool {
   @quantity == deal.quantity_of(@product)
+    and (@unit_months else @quantity) == deal.volume_of(@product, book.policy)
     and @third_party_cost.units == deal.cost_of(@product)
     and @follows(book)
 }
@@ -162,24 +168,35 @@ fn is_too_large(products: [Valued]) -> Bool {
   }
 }
 
-// Returns none if the product has no normal price, or one that comes to nothing in this quantity.
+// Unit-months have to fit where a quantity does. They're never fewer than the quantity, so adding
+// to that by splitting a line into periods can't make a deal too large.
+fn add_volumes(items: [Item], term: Months?) -> Quantity {
+  claim fails == (volume_in(items, term) > Int.max_value())
+  claim if succeeds { result == volume_in(items, term) }
+
+  Int.of(items.sum(item => i128(item.quantity) * length_of(item.months, term)))
+    else fail TooLarge {}
+}
+
+// Returns none if the product has no normal price, or one that comes to nothing in this volume.
 fn value_product(book: PriceBook, name: Name, items: [Item]) -> Valued? {
-  spec units = items.sum(item => item.quantity)
+  spec units = volume_in(items, book.policy.term_of(name))
   spec cost = items.sum(item => item.third_party_cost.units)
 
   claim fails == is_oversized(book, name, units, cost)
   claim if succeeds { (result is none) == is_unpriced(book, name, units) }
   claim if succeeds and result is some(valued) {
     valued.product == name
-      and valued.quantity == units
+      and valued.quantity == items.sum(item => item.quantity)
+      and (valued.unit_months else valued.quantity) == units
       and valued.third_party_cost.units == cost
       and valued.follows(book)
   }
 
   listed = try book.policy.products.get(name)
   price = try book.prices.get(name)
-  quantity = money.add_quantities(items.map(item => item.quantity))
-  standalone = price.times(quantity)
+  volume = add_volumes(items, listed.term_months)
+  standalone = price.times(volume)
   if standalone.median == 0 { return none }
 
   third_party_cost = money.add_amounts(items.map(item => item.third_party_cost))
@@ -187,7 +204,8 @@ fn value_product(book: PriceBook, name: Name, items: [Item]) -> Valued? {
   Valued {
     product: name,
     team: listed.team,
-    quantity,
+    quantity: items.sum(item => item.quantity),
+    unit_months: if listed.term_months is none { none } else { volume },
     standalone,
     source: price.source,
     third_party_cost,

@@ -1,3 +1,4 @@
+import ./contract { Line }
 import ./policy { PriceRange, Product }
 import ./samples { deal_of, item, sample_policy, standalone_past }
 
@@ -54,4 +55,17 @@ test "a value that's too large isn't cut short" {
 
   costly = item("hosting", 1, cost: 1_000_000_000_000)
   expect value_deal(book(), deal_of(1, [costly, item("support", 1)])) == :too_large
+}
+
+test "unit-months may reach the largest quantity, and aren't cut short beyond it" {
+  var policy = sample_policy()
+  estimate = PriceRange { low: 0.000001, median: 0.000001, high: 0.000001 }
+  policy.products["bytes"] = Product { team: "Platform", estimate, term_months: 120 }
+  cheap = PriceBook(policy, [])
+
+  most = Line { ..item("bytes", Int.max_value()), months: 1 }
+  expect value_deal(cheap, deal_of(1, [most])) is :valued([bytes])
+    and bytes.standalone.median == 76_861_433_640.46
+  expect value_deal(cheap, deal_of(1, [Line { ..most, months: 2 }])) == :too_large
+  expect value_deal(cheap, deal_of(1, [most, most])) == :too_large
 }

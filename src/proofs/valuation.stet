@@ -8,7 +8,7 @@ pub proof fn totals_are_right(products: [Valued], book: PriceBook, deal: Deal) {
 }
 
 pub proof fn like_deals_are_valued_alike(book: PriceBook, one: Deal, other: Deal) {
-  require one.sells_the_same_as(other)
+  require one.sells_the_same_as(other, book.policy)
   claim value_deal(book, one) == value_deal(book, other)
 
   prove total_floor(book, one) == total_floor(book, other)
