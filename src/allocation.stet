@@ -6,7 +6,7 @@ import ./confinement {
 }
 import ./contract { Deal }
 import ./money { Amount, Money }
-import ./policy { Name }
+import ./policy { Name, same_names }
 import ./price_book { PriceBook }
 import ./spread { Stake, weights }
 import ./valuation {
@@ -34,6 +34,7 @@ pub type Review =
   | no_normal_price(Unpriced)
   | worth_nothing(Unpriced)
   | price_too_small(Unpriced)
+  | not_a_subscription(Unpriced)
   | too_large
 
 pub Review is Json { tag = :member("reason") }
@@ -98,6 +99,15 @@ spec fn can_be_measured(book: PriceBook, deal: Deal) -> Bool {
   can_be_valued(book, deal) and unmeasured_in(book, deal).is_empty()
 }
 
+// The products that are given months, but have no term.
+spec fn termless_in(book: PriceBook, deal: Deal) -> [Name] {
+  deal.products().filter(name => deal.gives_months_for(name) and book.policy.term_of(name) is none)
+}
+
+spec fn can_be_divided(book: PriceBook, deal: Deal) -> Bool {
+  can_be_measured(book, deal) and termless_in(book, deal).is_empty()
+}
+
 spec fn Review.is_true_of(self, book: PriceBook, deal: Deal) -> Bool {
   match self {
     :too_large => exceeds_limits(book, deal)
@@ -112,7 +122,10 @@ spec fn Review.is_true_of(self, book: PriceBook, deal: Deal) -> Bool {
     :price_too_small(unpriced) => can_be_valued(book, deal)
       and unpriced.products == unmeasured_in(book, deal)
       and not unpriced.products.is_empty()
-    :below_floors(shortfall) => can_be_measured(book, deal)
+    :not_a_subscription(unpriced) => can_be_measured(book, deal)
+      and unpriced.products == termless_in(book, deal)
+      and not unpriced.products.is_empty()
+    :below_floors(shortfall) => can_be_divided(book, deal)
       and is_valuation(shortfall.products, book, deal)
       and shortfall.floors.units == total_floor(book, deal)
       and shortfall.short_by.units == total_floor(book, deal) - deal.price.units
@@ -145,9 +158,10 @@ pub fn allocate(book: PriceBook, deal: Deal) -> Outcome {
     is_valuation(allocation.shares.map(share => share.valued), book, deal)
   }
 
-  // A deal is allocated exactly when it can be valued, has no tiny price, and covers its floors.
+  // A deal is allocated exactly when it can be valued, has no tiny price, gives months only for
+  // subscriptions, and covers its floors.
   claim (result is :allocated(_))
-    == (can_be_measured(book, deal) and deal.price.units >= total_floor(book, deal))
+    == (can_be_divided(book, deal) and deal.price.units >= total_floor(book, deal))
   claim if result is :needs_review(review) { review.is_true_of(book, deal) }
 
   // Nobody is sent to look for a price that the book already has.
@@ -181,8 +195,13 @@ pub fn allocate(book: PriceBook, deal: Deal) -> Outcome {
     :valued(products) => {
       proof valuation.totals_are_right(products, book, deal)
       too_small = priced_too_small(book, products)
-      if too_small.is_empty() { return divide(book, deal.price, products) }
-      :needs_review(:price_too_small(Unpriced { products: too_small }))
+      if not too_small.is_empty() {
+        return :needs_review(:price_too_small(Unpriced { products: too_small }))
+      }
+
+      termless = months_without_term(book, deal)
+      if termless.is_empty() { return divide(book, deal.price, products) }
+      :needs_review(:not_a_subscription(Unpriced { products: termless }))
     }
     :unpriced(products) => :needs_review(why_unpriced(book, products))
     :too_large => :needs_review(:too_large)
@@ -200,6 +219,19 @@ fn priced_too_small(book: PriceBook, products: [Valued]) -> List<Name> {
   products
     .map(valued => valued.product)
     .filter(name => book.prices.get(name) is some(price) and price.is_too_small())
+}
+
+fn months_without_term(book: PriceBook, deal: Deal) -> List<Name> {
+  claim result == termless_in(book, deal) by { same_names(result, termless_in(book, deal)) }
+
+  var names = Set<Name>()
+  for item in deal.items {
+    if item.months is not none and book.policy.term_of(item.product) is none {
+      names.add(item.product)
+    }
+  }
+
+  names.keys().sorted()
 }
 
 fn divide(book: PriceBook, price: Amount, products: [Valued]) -> Outcome {

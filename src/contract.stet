@@ -85,6 +85,10 @@ pub spec fn Deal.cost_of(self, product: Name) -> Int {
   @items.filter(item => item.product == product).sum(item => item.third_party_cost.units)
 }
 
+pub spec fn Deal.gives_months_for(self, product: Name) -> Bool {
+  @items.any(item => item.product == product and item.months is not none)
+}
+
 pub spec fn Contract.lines_of(self, product: Name) -> [Line] {
   @lines.filter(line => line.product == product)
 }
@@ -102,12 +106,19 @@ pub spec fn Contract.cost_of(self, product: Name) -> Int {
   @lines_of(product).sum(line => line.third_party_cost.units)
 }
 
+pub spec fn Contract.gives_months_for(self, product: Name) -> Bool {
+  @lines.any(line => line.product == product and line.months is not none)
+}
+
 // Whether each product has the same quantity, volume and costs in both, however many lines it's on.
+// One that has no term is given months in both, or in neither.
 pub spec fn Contract.sells_the_same_as(self, other: Contract, rules: Policy) -> Bool {
   every name: Name {
     @quantity_of(name) == other.quantity_of(name)
       and @volume_of(name, rules) == other.volume_of(name, rules)
       and @cost_of(name) == other.cost_of(name)
+      and (rules.term_of(name) is not none
+        or @gives_months_for(name) == other.gives_months_for(name))
   }
 }
 
@@ -116,6 +127,8 @@ pub spec fn Deal.sells_the_same_as(self, other: Deal, rules: Policy) -> Bool {
     @quantity_of(name) == other.quantity_of(name)
       and @volume_of(name, rules) == other.volume_of(name, rules)
       and @cost_of(name) == other.cost_of(name)
+      and (rules.term_of(name) is not none
+        or @gives_months_for(name) == other.gives_months_for(name))
   }
 }
 
@@ -126,6 +139,7 @@ pub spec fn Deal.is_of(self, contract: Contract) -> Bool {
       contract.lines.any(line => line.product == name)
         and @quantity_of(name) == contract.quantity_of(name)
         and @cost_of(name) == contract.cost_of(name)
+        and @gives_months_for(name) == contract.gives_months_for(name)
         and every rules: Policy { @volume_of(name, rules) == contract.volume_of(name, rules) }
     }
 }

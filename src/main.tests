@@ -879,3 +879,40 @@ test "a line of over 120 months is refused" with scenarios {
       == refusal(`contracts: "[0].lines[0].months": must be 1 to 120`)
   })
 }
+
+fn no_term(names: Str) -> Text { "Months are given for {names}, but the policy has no term." }
+
+test "months for a product with no term are flagged, ahead of a shortfall" with scenarios {
+  with_subscriptions(() => {
+    lines = [quoted("software", 1, 1000), quoted("training", 1, 2000, cost: 1500).lasting(12)]
+    expect allocate_quote("no-term", 1000, lines) == flagged(
+      "no-term, price 1,000.00 after 2,000.00 off the quote's total",
+      no_term("training"),
+    )
+  })
+}
+
+test "each product with months and no term is named once, after every other reason" with scenarios {
+  with_examples(() => {
+    write_cheap_units()
+    software = quoted("software", 1, 1000).lasting(1)
+    expect allocate_quote("R", 2000, [software, quoted("events", 1000, 0).lasting(3), software])
+      == flagged("R, price 2,000.00", no_term("events, software"))
+
+    statements = json.parse(renewal("allocate contracts --json").stdout)
+    expect statements.root().item(0).at("finding").at("needs_review").json()
+      == `{"reason":"not_a_subscription","products":["events","software"]}`
+
+    for (product, quantity) in [
+      ("pings", 1000),
+      ("calls", 1),
+      ("mystery", 1),
+      ("software", 2_000_000_000),
+    ] {
+      other = quoted(product, quantity, 0)
+      without_months = allocate_quote("R", 1000, [quoted("software", 1, 1000), other])
+      expect without_months.exit_code == 1
+      expect allocate_quote("R", 1000, [software, other.lasting(6)]) == without_months
+    }
+  })
+}

@@ -82,6 +82,8 @@ fn review_text(review: Review) -> Text {
     :price_too_small(unpriced) => line(
       "The unit price of {unpriced.products.join(", ")} is too small to measure. Count in thousands or millions."
     )
+    :not_a_subscription(unpriced) =>
+      line("Months are given for {unpriced.products.join(", ")}, but the policy has no term.")
     :below_floors(shortfall) => {
       var rows: List<List<Text>> = [[], ["product", "third-party cost", "floor"]]
       for valued in shortfall.products {
