@@ -8,21 +8,39 @@ import ./policy { Name, Period, is_ascending }
 part proofs/history
 
 // A row of finance's file. Rows that name the same sale were sold together.
-pub data Row { sale: Name, date: time.Date, product: Name, quantity: Quantity, amount: Amount }
+pub data Row {
+  sale: Name,
+  date: time.Date,
+  product: Name,
+  quantity: Quantity,
+  amount: Amount,
+  months: Months? = none,
+}
+
 Row is csv.Csv
 
 fn sale_id(row: Row) -> Str { row.sale }
 fn product_name(row: Row) -> Str { row.product }
 
-pub data Sold { product: Name, quantity: Quantity }
+// A sale is read without the policy, so rows that give their months are kept apart from those that
+// last for the product's term.
+pub data Sold {
+  product: Name,
+  quantity: Quantity,
+  with_months: Int = 0,   // How much of the quantity is on rows that give months,
+  unit_months: i128 = 0,  // and what those rows come to.
+} where 0 <= with_months <= quantity and with_months <= unit_months
 
 internal fn Sold.volume(self, term: Months?) -> Volume {
   claim result == @volume_for(term)
 
-  i128(@quantity) * (term else 1)
+  months = term else return @quantity
+  @unit_months + i128(@quantity - @with_months) * months
 }
 
-pub spec fn Sold.volume_for(self, term: Months?) -> Int { @quantity * (term else 1) }
+pub spec fn Sold.volume_for(self, term: Months?) -> Int {
+  if term is some(months) { @unit_months + (@quantity - @with_months) * months } else { @quantity }
+}
 
 // It keeps only the total, since how that was divided among its rows was just another quote.
 pub type Sale {
@@ -49,8 +67,8 @@ fn options_for(text: Str) -> csv.Options {
 }
 
 pub fn read_sales(text: Str) -> List<Sale> {
-  options = options_for(text)
-  sales_of(csv.decode_with<Row>(text, options, records: csv.RecordOptions { trim_cells: true }))
+  records = csv.RecordOptions { allow_missing: ["months"], trim_cells: true }
+  sales_of(csv.decode_with<Row>(text, options_for(text), records: records))
 }
 
 // Returns the columns' names as `read_sales` sees them, without reading the rest of the file.
@@ -91,16 +109,24 @@ fn sale_of(rows: [Row]) -> Sale {
   if rows.any(row => row.date != first.date) { fail BadSale.several_dates(first.sale) }
 
   proof runs_ascend(rows)
-  items = rows.chunks_by(product_name).map(same => Sold {
-    product: same[0].product,
-    quantity: money.add_quantities(same.map(row => row.quantity)),
-  })
-
+  items = rows.chunks_by(product_name).map(same => sold_in(same))
   Sale {
     id: first.sale,
     date: first.date,
     items,
     total: money.add_amounts(rows.map(row => row.amount)),
+  }
+}
+
+// Adds up one product's rows.
+fn sold_in(rows: [Row]) -> Sold {
+  claim if succeeds { result.product == rows[0].product }
+
+  Sold {
+    product: rows[0].product,
+    quantity: money.add_quantities(rows.map(row => row.quantity)),
+    with_months: rows.sum(row => if row.months is none { 0 } else { row.quantity }),
+    unit_months: rows.sum(row => i128(row.quantity) * (row.months else 0)),
   }
 }
 

@@ -48,6 +48,30 @@ test "a sale that adds up to too much is refused" {
   )
 }
 
+fn read_with_months(rows: [Str]) -> List<Sale> {
+  read_sales("sale,date,product,quantity,amount,months\n" + rows.join("\n"))
+}
+
+test "months that aren't a whole number from 1 to 120 are refused" {
+  row = "S1,2026-03-01,a,1,1,{each("0", "121", "-1", "1.5", "a year")}"
+  expect read_with_months([row]) fails csv.RecordError { column: "months", line: 2, .. }
+}
+
+type Seats = Int where 1 <= it <= 1_000_000
+
+test "each row counts for its months, or for the term if they're blank" (
+  first: (Seats, Months?),
+  others: List<(Seats, Months?)>,
+  term: Months,
+) {
+  drawn = others + [first]
+  lines =
+    drawn.map(((seats, months)) => "S1,2026-03-01,a,{seats},1, {months.map(n => "{n}") else ""}")
+  sold = read_with_months([lines.join("\n")])[0].items[0]
+  expect sold.volume(term) == drawn.sum(((seats, months)) => seats * (months else term))
+  expect sold.volume(none) == drawn.sum(((seats, _)) => seats)
+}
+
 type Few = Int where 1 <= it <= 3
 type DrawnRow { sale: Few, product: Few, quantity: Few, amount: Few }
 

@@ -916,3 +916,67 @@ test "each product with months and no term is named once, after every other reas
     }
   })
 }
+
+fn write_sales_with_months(rows: [Str]) {
+  write_file("sales", "sale,date,product,quantity,amount,months\n" + rows.join("\n"))
+}
+
+test "past sales of any length give prices for one term, and bundles' discounts" with scenarios {
+  with_examples(() => {
+    write_file(
+      "policy",
+      `
+        {
+          "period": {"from": "2026-01-01", "to": "2026-12-31"},
+          "ranges": {"min_sales": 3, "middle_percent": 100},
+          "bundles": {"min_sales": 2},
+          "products": {
+            "hosting":
+              {"team": "Cloud", "term_months": 1, "estimate": {"low": 9, "median": 10, "high": 11}},
+            "software": {"team": "Platform", "term_months": 12},
+            "training": {"team": "Education"}
+          }
+        }
+        `,
+    )
+    write_sales_with_months([
+      "S1,2026-03-02,software,10,27000,36",
+      "S2,2026-03-02,software,10,10000,",
+      "S3,2026-03-02,software,1,600,7",
+      "S3,2026-03-02,software,2,1300,7",
+      "T1,2026-03-02,training,1,1900,",
+      "T2,2026-03-02,training,2,4000,6",
+      "T3,2026-03-02,training,1,2100,",
+      "B1,2026-03-02,software,10,24000,36",
+      "B1,2026-03-02,hosting,10,2880,36",
+      "B2,2026-03-02,software,10,4480,6",
+      "B2,2026-03-02,hosting,10,0,6",
+    ])
+    report = """
+      product        low    median          high  based on
+      hosting       9.00     10.00         11.00  the policy's estimate, for 1 month
+      software    900.00  1,000.00  1,085.714286  3 sales, for 12 months
+      training  1,900.00  2,000.00      2,100.00  3 sales
+
+      bundle              usual discount  agreeing sales  supported
+      hosting + software             20%          2 of 2  yes
+
+      """
+    expect renewal("prices") == CommandResult { stdout: report }
+  })
+}
+
+test "a short sale is refused if it puts a whole term's price over a trillion" with scenarios {
+  with_subscriptions(() => {
+    write_sales_with_months([
+      "S1,2026-03-02,software,1,500000000000,6",
+      "S2,2025-03-02,software,1,1000000000000,1",
+      "S3,2026-03-02,software,{Int.max_value()},1,120",
+    ])
+    expect renewal("prices").exit_code == 0
+
+    write_sales_with_months(["S1,2026-03-02,software,1,500000000000.01,6"])
+    expect renewal("prices")
+      == refusal("sales: sale S1: a total is too large: amounts may add up to a trillion at most")
+  })
+}

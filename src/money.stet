@@ -11,7 +11,8 @@ pub type Amount = Money where 0 <= it <= max_amount
 
 // The price of one unit, such as a seat or an hour, which may be a fraction of a cent.
 pub type PerUnit = Decimal(6)
-pub type UnitPrice = PerUnit where 0 <= it <= 1_000_000_000_000
+pub const max_unit_price: PerUnit = 1_000_000_000_000
+pub type UnitPrice = PerUnit where 0 <= it <= max_unit_price
 
 pub type Quantity = Int where it >= 1
 
@@ -45,9 +46,13 @@ pub spec fn nearest(numerator: Int, denominator: Int) -> Int {
   }
 }
 
-// Claims count money in cents, and percentages in millionths of a point.
+// Claims count money in cents, unit prices in millionths, and percentages in millionths of a point.
 pub spec fn cents_for(price: UnitPrice, volume: Int, term: Months?) -> Int {
   nearest(price.units * volume, 10_000 * (term else 1))
+}
+
+pub spec fn millionths_for(amount: Amount, volume: Int, term: Months?) -> Int {
+  nearest(amount.units * 10_000 * (term else 1), volume)
 }
 
 pub spec fn points_of(part: Int, whole: Int) -> Int { nearest(part * 100_000_000, whole) }
@@ -83,10 +88,16 @@ pub fn add_quantities(quantities: [Quantity]) -> Quantity {
   total
 }
 
-pub fn unit_price(amount: Amount, quantity: Quantity) -> UnitPrice {
-  claim result.units == nearest(amount.units * 10_000, quantity)
+// What one unit fetched, for a whole term if there is one. That's more than the amount if less was
+// sold, so it may be too large.
+pub fn unit_price(amount: Amount, volume: Volume, term: Months? = none) -> UnitPrice {
+  claim fails == (millionths_for(amount, volume, term) > max_unit_price.units)
+  claim if succeeds { result.units == millionths_for(amount, volume, term) }
 
-  PerUnit.units(amount.units * 10_000).div(quantity, :half_even)
+  millionths = (i128(amount.units) * 10_000 * (term else 1)).div_round(volume, :half_even)
+    else panic("a volume is at least 1")
+  if millionths > max_unit_price.units { fail TooLarge {} }
+  PerUnit.units(Int(millionths))
 }
 
 // The price of so many units, or unit-months if the price is for a term, to the nearest cent.

@@ -3,7 +3,7 @@ import json
 import ./bundles { Bundle, is_bundle_evidence, is_oversized }
 import ./history { BadSale, Sale }
 import ./policy { Policy }
-import ./ranges { NormalPrices, are_prices_from }
+import ./ranges { NormalPrices, are_prices_from, is_overpriced }
 
 pub type PriceBook {
   pub readonly policy: Policy,
@@ -19,9 +19,11 @@ pub type PriceBook {
   claim @supported.all_distinct(bundle => bundle.products)
 
 pub fn PriceBook.new(take policy: Policy, sales: [Sale]) -> PriceBook fails BadSale {
-  // Sales are refused only if one of them could be worth more than an Amount can hold.
+  // Sales are refused only if one of them has a unit price, or could have a value, of over a
+  // trillion.
   claim if fails {
-    sales.any(sale => is_oversized(sale, ranges.normal_prices(old policy, sales)))
+    sales.any(sale => is_overpriced(sale, old policy))
+      or sales.any(sale => is_oversized(sale, ranges.normal_prices(old policy, sales)))
   }
 
   claim if succeeds { identical(result.policy, old policy) }

@@ -1,9 +1,9 @@
 // Derives each product's normal price range from the times that it was sold alone.
 import json { Json }
-import ./history { Sale }
+import ./history { BadSale, Sale }
 import ./money {
-  Amount, Months, Percent, UnitPrice, Volume, at_least, cents_for, has_rank, is_median, max_amount,
-  nearest,
+  Amount, Months, Percent, TooLarge, UnitPrice, Volume, at_least, cents_for, has_rank, is_median,
+  max_amount, max_unit_price, millionths_for,
 }
 import ./policy { Policy, PriceRange, Product, RangeRules }
 
@@ -28,7 +28,8 @@ internal fn NormalPrice.is_too_small(self) -> Bool {
 pub type NormalPrices = Map<Text, NormalPrice>
 
 pub fn normal_prices(policy: Policy, sales: [Sale]) -> NormalPrices {
-  claim are_prices_from(result, policy, sales)
+  claim fails == sales.any(sale => is_overpriced(sale, policy))
+  claim if succeeds { are_prices_from(result, policy, sales) }
 
   var paid = Map<Text, List<UnitPrice>>()
   for at, sale in sales {
@@ -36,8 +37,15 @@ pub fn normal_prices(policy: Policy, sales: [Sale]) -> NormalPrices {
       (paid.get(name) else []).map(price => price.units) == paid_for(name, policy, sales[..at])
     }
 
+    invariant not sales[..at].any(done => is_overpriced(done, policy))
+
     if sale.is_evidence(policy.period) and sale.items is [item] {
-      paid.get_or_insert(item.product, []).push(money.unit_price(sale.total, item.quantity))
+      term = policy.term_of(item.product)
+      price = money.unit_price(sale.total, item.volume(term), term) catch TooLarge(_) {
+        fail BadSale.too_large(sale.id)
+      }
+
+      paid.get_or_insert(item.product, []).push(price)
     }
   }
 
@@ -115,11 +123,20 @@ internal fn NormalPrice.times(self, volume: Volume) -> ValueRange {
 spec fn paid_for(product: Text, policy: Policy, sales: [Sale]) -> [Int] {
   sales.filter_map(sale => {
     if sale.items is [item] and item.product == product and sale.counts_in(policy.period) {
-      nearest(sale.total.units * 10_000, item.quantity)
+      term = policy.term_of(product)
+      millionths_for(sale.total, item.volume_for(term), term)
     } else {
       none
     }
   })
+}
+
+// Whether it's evidence of a unit price that's over a trillion.
+pub spec fn is_overpriced(sale: Sale, policy: Policy) -> Bool {
+  [item] = sale.items else return false
+  term = policy.term_of(item.product)
+  sale.counts_in(policy.period)
+    and millionths_for(sale.total, item.volume_for(term), term) > max_unit_price.units
 }
 
 // Whether it has their median, and leaves out as many from each end as `percent` allows.
