@@ -70,6 +70,11 @@ pub fn unlisted_products(rules: Policy, sales: [Sale]) -> List<UnlistedProduct> 
   ignored.unlisted_products(rules, sales)
 }
 
+// Lists the policy's products that have months in paid sales in the period but no term, by name.
+pub fn ignored_months(rules: Policy, sales: [Sale]) -> List<Name> {
+  ignored.ignored_months(rules, sales)
+}
+
 // A contract as it was quoted.
 pub type Contract = contract.Contract
 pub type Lines = contract.Lines

@@ -5,7 +5,7 @@ import json
 import system
 import ./contract { read_contracts }
 import ./history { read_sales }
-import ./ignored { ignored_columns, unlisted_products }
+import ./ignored { ignored_columns, ignored_months, unlisted_products }
 import ./policy { Policy, read_policy }
 import ./price_book { PriceBook }
 import ./report
@@ -50,7 +50,12 @@ fn read_book(options: Options) -> PriceBook {
 fn learn_from(file: cli.File, text: Str, take rules: Policy) -> PriceBook {
   sales = read_sales(text)
   book = PriceBook(rules, sales)
-  for warning in report.warnings(ignored_columns(text), unlisted_products(book.policy, sales)) {
+  warnings = report.warnings(
+    ignored_columns(text),
+    unlisted_products(book.policy, sales),
+    ignored_months(book.policy, sales),
+  )
+  for warning in warnings {
     Log.line("renewal: {system.unquoted_line("{file}: warning: {warning}")}")
   }
 

@@ -921,6 +921,10 @@ fn write_sales_with_months(rows: [Str]) {
   write_file("sales", "sale,date,product,quantity,amount,months\n" + rows.join("\n"))
 }
 
+fn months_warning(product: Str) -> Text {
+  "renewal: sales: warning: \"{product}\" has no term in the policy, so its months are ignored\n"
+}
+
 test "past sales of any length give prices for one term, and bundles' discounts" with scenarios {
   with_examples(() => {
     write_file(
@@ -962,7 +966,7 @@ test "past sales of any length give prices for one term, and bundles' discounts"
       hosting + software             20%          2 of 2  yes
 
       """
-    expect renewal("prices") == CommandResult { stdout: report }
+    expect renewal("prices") == CommandResult { stdout: report, stderr: months_warning("training") }
   })
 }
 
@@ -978,5 +982,22 @@ test "a short sale is refused if it puts a whole term's price over a trillion" w
     write_sales_with_months(["S1,2026-03-02,software,1,500000000000.01,6"])
     expect renewal("prices")
       == refusal("sales: sale S1: a total is too large: amounts may add up to a trillion at most")
+  })
+}
+
+test "ignored months get one warning for each product, after the others" with scenarios {
+  with_examples(() => {
+    write_sales_with_months([
+      "S1,2026-03-02,training,1,2000,6",
+      "S2,2026-03-02,training,1,2000,1",
+      "S3,2026-03-02,webinar,1,50,12",
+      "S3,2026-03-02,software,1,0,12",
+      "S4,2025-12-31,support,1,200,12",
+      "S5,2026-03-02,support,1,0,12",
+      "S6,2026-03-02,support,1,200,",
+    ])
+    unlisted = "renewal: sales: warning: \"webinar\" isn't in the policy, which leaves out 1 paid sale in the period\n"
+    expect renewal("prices").stderr
+      == unlisted + months_warning("software") + months_warning("training")
   })
 }

@@ -6,6 +6,7 @@ import ./bundles { Bundle }
 import ./confinement { Ruling }
 import ./ignored { IgnoredColumn, UnlistedProduct }
 import ./money { Money, Percent, TooLarge, UnitPrice }
+import ./policy { Name }
 import ./price_book { PriceBook }
 import ./statement { ProductRevenue, Revenues, Standing, Statement }
 
@@ -145,8 +146,12 @@ fn bundles_text(sold_together: [Bundle]) -> Text {
 }
 
 // Returns a warning for each, which is one line with no ending.
-pub fn warnings(columns: [IgnoredColumn], products: [UnlistedProduct]) -> List<Text> {
-  (columns.map(column_warning) + products.map(product_warning)).map(
+pub fn warnings(
+  columns: [IgnoredColumn],
+  products: [UnlistedProduct],
+  termless: [Name],
+) -> List<Text> {
+  (columns.map(column_warning) + products.map(product_warning) + termless.map(months_warning)).map(
     warning => printf.replace_control_chars(warning)
   )
 }
@@ -158,6 +163,10 @@ fn column_warning(column: IgnoredColumn) -> Text {
 fn product_warning(unlisted: UnlistedProduct) -> Text {
   sales = unlisted.sales.with_noun("paid sale", "paid sales")
   "\"{unlisted.product}\" isn't in the policy, which leaves out {sales} in the period"
+}
+
+fn months_warning(product: Name) -> Text {
+  "\"{product}\" has no term in the policy, so its months are ignored"
 }
 
 // Names come from files, so their control characters mustn't reach a terminal.
