@@ -79,6 +79,7 @@ pub fn ignored_months(rules: Policy, sales: [Sale]) -> List<Name> {
 pub type Contract = contract.Contract
 pub type Lines = contract.Lines
 pub type Line = contract.Line
+pub type Start = contract.Start
 pub type RepeatedContract = contract.RepeatedContract
 
 // Reads a JSON list of contracts.

@@ -1,5 +1,6 @@
 // A contract as it was quoted, and the deal that remains once the quote is set aside.
 import json { Json }
+import time
 import ./money { Amount, Months, Quantity, max_amount }
 import ./policy { Name, Policy, is_ascending }
 
@@ -10,9 +11,12 @@ pub data Contract is Json {
   price: Amount,
   discount: Amount = 0,  // A discount at the foot of the quote, which no line carries.
   lines: Lines,
+  start: Start? = none,
 }
   where price.units + discount.units == lines.sum(line => line.amount.units - line.discount.units),
     "its price must equal its lines' amounts less all its discounts"
+
+pub type Start = time.YearMonth where 1900 <= it.year <= 2999, "must be from 1900-01 to 2999-12"
 
 pub type Lines = List<Line>
   where not it.is_empty(), "can't be empty",
@@ -26,6 +30,7 @@ pub data Line {
   discount: Amount = 0,  // It may exceed the amount, if the line carries the whole deal's discount.
   third_party_cost: Amount = 0,
   months: Months? = none,
+  start: Start? = none,  // This overrides the contract's.
 }
 
 // A subscription's line lasts for its term, unless it gives its months. Any other line counts once.
@@ -41,8 +46,8 @@ pub spec fn months_counted(months: Months?, term: Months?) -> Int {
   months else usual
 }
 
-// All that an allocation may depend on. It has no quoted amount or discount, so no team can gain by
-// how the quote is written.
+// All that an allocation may depend on. It has no quoted amount, discount or start, so no team can
+// gain by how the quote is written.
 pub type Deal { pub readonly price: Amount, pub readonly items: List<Item> }
   claim not @items.is_empty()
 

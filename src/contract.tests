@@ -38,3 +38,17 @@ test "quoted amounts can't add up to too much, even if their discounts cancel th
   expect read_contracts("{start}{line}]}]").size == 1
   expect read_contracts("{start}{line}, {line}]}]") fails json.Error { path: "[0].lines", .. }
 }
+
+fn read_with_start(start: Str, before: Str) -> List<Contract> {
+  read_contracts("[{renewal.replace(before, "\"start\": \"{start}\", {before}")}]")
+}
+
+test "a start on a contract or a line leaves its deal the same" {
+  dated = read_with_start(each("1900-01", "2027-03", "2999-12"), each(`"price"`, `"product"`))
+  expect dated[0].deal() == read_contracts("[{renewal}]")[0].deal()
+}
+
+test "a start that isn't a month from 1900-01 to 2999-12 is refused" {
+  start = each("1899-12", "3000-01", "2027-00", "2027-13", "2027-3", "2027-03-01", "")
+  expect read_with_start(start, each(`"price"`, `"product"`)) fails json.Error { .. }
+}
