@@ -1,6 +1,6 @@
 // Divides one negotiated price among the products in a contract, and says why each product's
-// revenue differs from its quote. Build a `PriceBook` once, and then a `Statement` for each
-// contract. This file is all that another project can import.
+// revenue differs from its quote. Build a `PriceBook` once, and then a `Statement` or a `Schedule`
+// for each contract. This file is all that another project can import.
 
 pub module
 
@@ -17,6 +17,7 @@ import ./src/policy
 import ./src/price_book
 import ./src/ranges
 import ./src/report
+import ./src/schedule
 import ./src/statement
 import ./src/valuation
 
@@ -116,3 +117,8 @@ pub type Unpriced = allocation.Unpriced
 
 // Lays out a statement for people to read.
 pub fn statement_text(answer: Statement) -> Text { report.statement_text(answer) }
+
+// What each of a contract's products earns in each month, or why the contract needs review.
+pub type Schedule = schedule.Schedule
+pub type MonthRevenue = schedule.MonthRevenue
+pub type MissingStart = schedule.MissingStart

@@ -1,0 +1,74 @@
+// Divides one product's revenue among the months in which it's delivered.
+import ./money { Money, Months, Quantity }
+
+// A line delivers its quantity in each of its months. Here months are just numbered in order.
+pub data Delivery { start: Int, months: Months, quantity: Quantity }
+
+pub data Earning { month: Int, revenue: Money }
+
+pub spec fn Delivery.amount_by(self, month: Int) -> Int {
+  @quantity * max(min(month + 1 - @start, @months), 0)
+}
+
+// How much has been delivered by the end of a month.
+pub spec fn delivered_by(month: Int, deliveries: [Delivery]) -> Int {
+  deliveries.sum(delivery => delivery.amount_by(month))
+}
+
+pub spec fn delivered_in_all(deliveries: [Delivery]) -> Int {
+  deliveries.sum(delivery => delivery.quantity * delivery.months)
+}
+
+// That fraction of so many cents, rounded down.
+pub spec fn earned_for(cents: Int, delivered: Int, whole: Int) -> Int {
+  if whole > 0 { cents * delivered / whole } else { 0 }
+}
+
+pub spec fn earned_by(month: Int, earnings: [Earning]) -> Int {
+  earnings.sum(earning => if earning.month <= month { earning.revenue.units } else { 0 })
+}
+
+// Returns the months that earn something, in order. The running total is what's rounded, so the odd
+// cents can't pile up.
+pub fn earn(revenue: Money, deliveries: [Delivery]) -> List<Earning> {
+  require revenue >= 0
+
+  claim every month: Int {
+    earned_by(month, result)
+      == earned_for(revenue.units, delivered_by(month, deliveries), delivered_in_all(deliveries))
+  }
+
+  claim result.sum(earning => earning.revenue.units) == revenue.units
+  claim result.all(earning => earning.revenue > 0)
+  claim result.all_distinct(earning => earning.month)
+
+  first = deliveries.map(delivery => delivery.start).min() else panic("a product has a line")
+  quantities = monthly_quantities(first, deliveries)
+  whole = quantities.sum()
+
+  var earnings = List<Earning>(), delivered = 0, earned: Money = 0
+  for at, quantity in quantities {
+    if quantity == 0 { continue }
+    delivered += quantity
+    so_far = revenue.mul_div(delivered, whole, :floor) else panic("a part fits if the whole does")
+    if so_far > earned {
+      earnings.push(Earning { month: first + at, revenue: so_far - earned })
+    }
+
+    earned = so_far
+  }
+
+  earnings
+}
+
+// How much is delivered in each month, from `first` to the last that has any.
+fn monthly_quantities(first: Int, deliveries: [Delivery]) -> List<Int> {
+  end = deliveries.map(delivery => delivery.start + delivery.months).max() else first
+  var quantities = List.filled(end - first, 0)
+  for delivery in deliveries {
+    offset = delivery.start - first
+    for at in offset..offset + delivery.months { quantities[at] += delivery.quantity }
+  }
+
+  quantities
+}
