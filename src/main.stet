@@ -9,11 +9,13 @@ import ./ignored { ignored_columns, ignored_months, unlisted_products }
 import ./policy { Policy, read_policy }
 import ./price_book { PriceBook }
 import ./report
+import ./schedule as scheduling { MissingStart, MonthRevenue, Schedule, check_starts }
 import ./statement { Statement }
 
 // Divides the price of a bundled renewal among its products.
 type Command =
   | allocate(contracts: cli.File, Options)  // report each product's revenue
+  | schedule(contracts: cli.File, Options)  // list each product's revenue by month
   | prices(Options)                         // list the normal ranges and the bundles
 
 data Options {
@@ -36,6 +38,10 @@ type BadInput { message: Text }
 
 fn bad_input(file: cli.File, problem: Str) -> BadInput { BadInput { message: "{file}: {problem}" } }
 
+fn log(file: cli.File, message: Str) {
+  Log.line("renewal: {system.unquoted_line("{file}: {message}")}")
+}
+
 fn read_text(file: cli.File) -> Text {
   io.read_text(file.path()) catch e { fail BadInput { message: "{e.unquoted()}" } }
 }
@@ -55,10 +61,7 @@ fn learn_from(file: cli.File, text: Str, take rules: Policy) -> PriceBook {
     unlisted_products(book.policy, sales),
     ignored_months(book.policy, sales),
   )
-  for warning in warnings {
-    Log.line("renewal: {system.unquoted_line("{file}: warning: {warning}")}")
-  }
-
+  for warning in warnings { log(file, "warning: {warning}") }
   book
 }
 
@@ -79,6 +82,39 @@ fn allocate(file: cli.File, options: Options) -> Exit {
   if statements.any(each => each.finding is :needs_review(_)) { :needs_review } else { :done }
 }
 
+fn schedule(file: cli.File, options: Options) -> Exit {
+  book = read_book(options)
+  text = read_text(file)
+  contracts = read_contracts(text) catch e { fail bad_input(file, "{e}") }
+  for each in contracts {
+    check_starts(each) catch e { fail bad_input(file, "{e}") }
+  }
+
+  // A line can have 120 rows, so they're printed a contract at a time and not all kept.
+  var exit = Exit.done, list = json.Encoder.new()
+  if options.json { list.open_list() } else { io.write_stdout(report.schedule_header) }
+  for each in contracts {
+    match Schedule(book, each) catch MissingStart(_) { panic("the starts were checked") } {
+      :scheduled(rows) if options.json => {
+        for row in rows { list.add_value(row, json.encode_to<MonthRevenue>) }
+        io.write_stdout(list.take_written())
+      }
+      :scheduled(rows) => io.write_stdout(report.schedule_csv(rows))
+      :needs_review(_) => {
+        log(file, "contract {each.id} needs review, so it isn't scheduled")
+        exit = :needs_review
+      }
+    }
+  }
+
+  if options.json {
+    list.close_list()
+    io.write_stdout("{list.finish()}\n")
+  }
+
+  exit
+}
+
 fn prices(options: Options) -> Exit {
   book = read_book(options)
   io.write_stdout(if options.json { "{book.to_json()}\n" } else { report.price_book_text(book) })
@@ -88,6 +124,7 @@ fn prices(options: Options) -> Exit {
 fn run(command: Command) -> Exit {
   match command {
     :allocate(contracts, options) => allocate(contracts, options)
+    :schedule(contracts, options) => schedule(contracts, options)
     :prices(options) => prices(options)
   }
 }

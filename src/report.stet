@@ -1,4 +1,5 @@
-// Lays out the library's answers as text for people to read.
+// Lays out the library's answers as text for people to read, and a schedule as CSV.
+import csv
 import printf
 import unicode
 import ./allocation { Review }
@@ -8,6 +9,7 @@ import ./ignored { IgnoredColumn, UnlistedProduct }
 import ./money { Money, Percent, TooLarge, UnitPrice }
 import ./policy { Name }
 import ./price_book { PriceBook }
+import ./schedule { MonthRevenue }
 import ./statement { ProductRevenue, Revenues, Standing, Statement }
 
 pub fn statement_text(statement: Statement) -> Text {
@@ -143,6 +145,18 @@ fn bundles_text(sold_together: [Bundle]) -> Text {
   }
 
   unicode.format_table(rows, [:left, :right, :right])
+}
+
+pub const schedule_header = "contract,month,product,team,revenue\n"
+
+// Another program reads this, so names are written exactly as they were given.
+pub fn schedule_csv(rows: [MonthRevenue]) -> Text {
+  var out = csv.Writer.for_programs(',', line_ending: :lf)
+  for row in rows {
+    out.write_row([row.contract, "{row.month}", row.product, row.team, "{row.revenue}"])
+  }
+
+  out.take_text()
 }
 
 // Returns a warning for each, which is one line with no ending.
