@@ -224,14 +224,9 @@ fn priced_too_small(book: PriceBook, products: [Valued]) -> List<Name> {
 fn months_without_term(book: PriceBook, deal: Deal) -> List<Name> {
   claim result == termless_in(book, deal) by { same_names(result, termless_in(book, deal)) }
 
-  var names = Set<Name>()
-  for item in deal.items {
-    if item.months is not none and book.policy.term_of(item.product) is none {
-      names.add(item.product)
-    }
-  }
-
-  names.keys().sorted()
+  termless =
+    deal.items.filter(item => item.months is not none and book.policy.term_of(item.product) is none)
+  Set.of(termless.map(item => item.product)).keys().sorted()
 }
 
 fn divide(book: PriceBook, price: Amount, products: [Valued]) -> Outcome {

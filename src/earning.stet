@@ -1,6 +1,8 @@
 // Divides one product's revenue among the months in which it's delivered.
 import ./money { Money, Months, Quantity }
 
+part proofs/earning
+
 // A line delivers its quantity in each of its months. Here months are just numbered in order.
 pub data Delivery { start: Int, months: Months, quantity: Quantity }
 
@@ -44,10 +46,28 @@ pub fn earn(revenue: Money, deliveries: [Delivery]) -> List<Earning> {
 
   first = deliveries.map(delivery => delivery.start).min() else panic("a product has a line")
   quantities = monthly_quantities(first, deliveries)
-  whole = quantities.sum()
+  whole = deliveries.sum(delivery => delivery.quantity * delivery.months)
+  prove whole == delivered_in_all(deliveries) and whole > 0
+  prove every month: Int { month >= first or delivered_by(month, deliveries) == 0 } by {
+    none_is_early(month, deliveries)
+  }
 
   var earnings = List<Earning>(), delivered = 0, earned: Money = 0
   for at, quantity in quantities {
+    invariant delivered == delivered_by(first + at - 1, deliveries)
+    invariant earned.units == earned_for(revenue.units, delivered, whole)
+    invariant earned.units == earnings.sum(earning => earning.revenue.units)
+    invariant earnings.all(earning => earning.revenue > 0 and earning.month < first + at)
+    invariant earnings.all_distinct(earning => earning.month)
+    invariant every month: Int {
+      month >= first + at
+        or earned_by(month, earnings)
+          == earned_for(revenue.units, delivered_by(month, deliveries), whole)
+    }
+
+    proof month_adds_its_own(first + at, deliveries)
+    proof more_earns_no_less(revenue.units, delivered, quantity, whole)
+    proof all_is_earned(first + at, earnings)
     if quantity == 0 { continue }
     delivered += quantity
     so_far = revenue.mul_div(delivered, whole, :floor) else panic("a part fits if the whole does")
@@ -58,16 +78,41 @@ pub fn earn(revenue: Money, deliveries: [Delivery]) -> List<Earning> {
     earned = so_far
   }
 
+  proof all_is_delivered(first + quantities.size - 1, deliveries)
+  prove earned == revenue
+  prove every month: Int {
+    month < first + quantities.size
+      or (delivered_by(month, deliveries) == whole and earned_by(month, earnings) == revenue.units)
+  } by {
+    all_is_delivered(month, deliveries)
+    all_is_earned(month, earnings)
+  }
+
   earnings
 }
 
 // How much is delivered in each month, from `first` to the last that has any.
 fn monthly_quantities(first: Int, deliveries: [Delivery]) -> List<Int> {
+  claim deliveries.all(delivery => delivery.start + delivery.months <= first + result.size)
+  claim every at, quantity in result { quantity == delivered_in(first + at, deliveries) }
+
   end = deliveries.map(delivery => delivery.start + delivery.months).max() else first
   var quantities = List.filled(end - first, 0)
-  for delivery in deliveries {
+  for done, delivery in deliveries {
+    invariant every i, quantity in quantities {
+      quantity == delivered_in(first + i, deliveries[..done])
+    }
+
     offset = delivery.start - first
-    for at in offset..offset + delivery.months { quantities[at] += delivery.quantity }
+    for at in offset..offset + delivery.months {
+      invariant every i, quantity in quantities {
+        quantity
+          == delivered_in(first + i, deliveries[..done])
+            + if offset <= i < at { delivery.quantity } else { 0 }
+      }
+
+      quantities[at] += delivery.quantity
+    }
   }
 
   quantities

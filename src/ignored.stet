@@ -68,25 +68,37 @@ pub fn unlisted_products(policy: Policy, sales: [Sale]) -> List<UnlistedProduct>
     .sorted_by(unlisted => unlisted.product[..])
 }
 
-spec fn has_ignored_months(name: Name, policy: Policy, sales: [Sale]) -> Bool {
-  listed = policy.products.get(name) else return false
-  listed.term_months is none
-    and sales.any(
-      sale => sale.counts_in(policy.period)
-        and sale.items.any(item => item.product == name and item.with_months > 0)
-    )
+spec fn has_months(name: Name, policy: Policy, sales: [Sale]) -> Bool {
+  sales.any(
+    sale => sale.counts_in(policy.period)
+      and sale.items.any(item => item.product == name and item.with_months > 0)
+  )
 }
 
 // Returns the listed products that have months in a paid sale in the period but no term, in order
 // of name.
 pub fn ignored_months(policy: Policy, sales: [Sale]) -> List<Name> {
-  claim every name: Name { result.has(name) == has_ignored_months(name, policy, sales) }
+  claim every name: Name {
+    result.has(name)
+      == (policy.products.get(name) is some(listed)
+        and listed.term_months is none
+        and has_months(name, policy, sales))
+  }
+
   claim is_ascending(result)
 
   var names = Set<Name>()
-  for sale in sales {
+  for at, sale in sales {
+    invariant every name: Name { names.has(name) == has_months(name, policy, sales[..at]) }
+
     if not sale.is_evidence(policy.period) { continue }
-    for item in sale.items {
+    for i, item in sale.items {
+      invariant every name: Name {
+        names.has(name)
+          == (has_months(name, policy, sales[..at])
+            or sale.items[..i].any(done => done.product == name and done.with_months > 0))
+      }
+
       if item.with_months > 0 { names.add(item.product) }
     }
   }

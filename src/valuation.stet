@@ -123,7 +123,8 @@ pub fn value_deal(book: PriceBook, deal: Deal) -> Valuation {
     }
 
     invariant every done in deal.products() {
-      _rest.has(done) or not is_oversized(book, done, deal.quantity_of(done), deal.cost_of(done))
+      _rest.has(done)
+        or not is_oversized(book, done, deal.volume_of(done, book.policy), deal.cost_of(done))
     }
 
     invariant every valued in products {

@@ -13,6 +13,12 @@ pub proof fn like_deals_are_valued_alike(book: PriceBook, one: Deal, other: Deal
 
   prove total_floor(book, one) == total_floor(book, other)
   prove total_value(book, one) == total_value(book, other)
+
+  filter_same(
+    one.products(),
+    name => is_unpriced(book, name, one.volume_of(name, book.policy)),
+    name => is_unpriced(book, name, other.volume_of(name, book.policy)),
+  )
   prove unpriced_in(book, one) == unpriced_in(book, other)
   prove exceeds_limits(book, one) == exceeds_limits(book, other)
 }

@@ -1,0 +1,43 @@
+// The steps behind the claims of `earning`.
+part of earning
+
+spec fn Delivery.amount_in(self, month: Int) -> Int {
+  if @start <= month < @start + @months { @quantity } else { 0 }
+}
+
+spec fn delivered_in(month: Int, deliveries: [Delivery]) -> Int {
+  deliveries.sum(delivery => delivery.amount_in(month))
+}
+
+proof fn month_adds_its_own(month: Int, deliveries: [Delivery]) {
+  claim delivered_by(month, deliveries)
+    == delivered_by(month - 1, deliveries) + delivered_in(month, deliveries)
+  claim delivered_in(month, deliveries) >= 0 and delivered_by(month - 1, deliveries) >= 0
+
+  prove every delivery in deliveries {
+    delivery.amount_by(month) == delivery.amount_by(month - 1) + delivery.amount_in(month)
+  }
+}
+
+proof fn none_is_early(month: Int, deliveries: [Delivery]) {
+  claim if deliveries.all(delivery => month < delivery.start) {
+    delivered_by(month, deliveries) == 0
+  }
+}
+
+proof fn all_is_delivered(month: Int, deliveries: [Delivery]) {
+  claim if deliveries.all(delivery => delivery.start + delivery.months <= month + 1) {
+    delivered_by(month, deliveries) == delivered_in_all(deliveries)
+  }
+}
+
+proof fn all_is_earned(month: Int, earnings: [Earning]) {
+  claim if earnings.all(earning => earning.month <= month) {
+    earned_by(month, earnings) == earnings.sum(earning => earning.revenue.units)
+  }
+}
+
+proof fn more_earns_no_less(cents: Int, delivered: Int, more: Int, whole: Int) {
+  require cents >= 0, delivered >= 0, more >= 0
+  claim earned_for(cents, delivered, whole) <= earned_for(cents, delivered + more, whole)
+}
