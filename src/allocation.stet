@@ -10,9 +10,11 @@ import ./policy { Name, same_names }
 import ./price_book { PriceBook }
 import ./spread { Stake, weights }
 import ./valuation {
-  Valued, exceeds_limits, floor_of, is_valuation, total_floor, unmeasured_in, unpriced_in,
-  value_deal,
+  Valued, are_alike, exceeds_limits, floor_of, is_valuation, total_floor, unmeasured_in,
+  unpriced_in, value_deal,
 }
+
+part proofs/allocation
 
 pub type Outcome = allocated(Allocation) | needs_review(Review)
 
@@ -131,6 +133,30 @@ spec fn Review.is_true_of(self, book: PriceBook, deal: Deal) -> Bool {
       and shortfall.short_by.units == total_floor(book, deal) - deal.price.units
       and shortfall.short_by > 0
   }
+}
+
+// Whether they're the same, apart from subscriptions' quantities.
+pub spec fn Outcome.is_like(self, other: Outcome) -> Bool {
+  match self {
+    :allocated(allocation) => other is :allocated(like)
+      and allocation.bundles == like.bundles
+      and are_shared_alike(allocation.shares, like.shares)
+    :needs_review(review) => other is :needs_review(like) and review.is_like(like)
+  }
+}
+
+pub spec fn are_shared_alike(one: [Share], other: [Share]) -> Bool {
+  one.size == other.size and every i, share in one {
+    share.valued.is_like(other[i].valued) and share == Share { ..other[i], valued: share.valued }
+  }
+}
+
+pub spec fn Review.is_like(self, other: Review) -> Bool {
+  :below_floors(shortfall) = self else return self == other
+  other is :below_floors(like)
+    and shortfall.floors == like.floors
+    and shortfall.short_by == like.short_by
+    and are_alike(shortfall.products, like.products)
 }
 
 pub fn allocate(book: PriceBook, deal: Deal) -> Outcome {
@@ -275,11 +301,7 @@ fn spread_rest(
   claim result.map(share => share.bundle_discount) == discounts
   claim result.map(share => share.bundle_part) == parts
 
-  stakes = List.filled_by(products.size, i => Stake {
-    weight: products[i].standalone.median - discounts[i],
-    floor: products[i].floor,
-  })
-
+  stakes = stakes_after(discounts, products)
   revenues = spread.spread(price, stakes)
   before_floors = spread.spread(price, stakes.map(stake => Stake { ..stake, floor: 0 }))
   prove weights(stakes.map(stake => Stake { ..stake, floor: 0 })) == weights(stakes)
@@ -293,5 +315,12 @@ fn spread_rest(
     bundle_part: parts[i],
     before_floors: before_floors[i],
     revenue: revenues[i],
+  })
+}
+
+fn stakes_after(discounts: [Amount], products: [Valued]) -> List<Stake> {
+  List.filled_by(products.size, i => Stake {
+    weight: products[i].standalone.median - discounts[i],
+    floor: products[i].floor,
   })
 }

@@ -5,7 +5,7 @@ import ./money { Amount, Money, Percent, part_of, points_of }
 import ./policy { Name }
 import ./price_book { PriceBook }
 import ./spread { Stake, are_borne_evenly, are_in_proportion, floors, weights }
-import ./valuation { Valued }
+import ./valuation { Valued, are_alike }
 
 part proofs/confinement
 

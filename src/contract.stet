@@ -115,12 +115,11 @@ pub spec fn Contract.gives_months_for(self, product: Name) -> Bool {
   @lines.any(line => line.product == product and line.months is not none)
 }
 
-// Whether each product has the same quantity, volume and costs in both, however many lines it's on.
+// Whether each product has the same volume and costs in both, however many lines it's on.
 // One that has no term is given months in both, or in neither.
 pub spec fn Contract.sells_the_same_as(self, other: Contract, rules: Policy) -> Bool {
   every name: Name {
-    @quantity_of(name) == other.quantity_of(name)
-      and @volume_of(name, rules) == other.volume_of(name, rules)
+    @volume_of(name, rules) == other.volume_of(name, rules)
       and @cost_of(name) == other.cost_of(name)
       and (rules.term_of(name) is not none
         or @gives_months_for(name) == other.gives_months_for(name))
@@ -129,8 +128,7 @@ pub spec fn Contract.sells_the_same_as(self, other: Contract, rules: Policy) -> 
 
 pub spec fn Deal.sells_the_same_as(self, other: Deal, rules: Policy) -> Bool {
   @products() == other.products() and every name in @products() {
-    @quantity_of(name) == other.quantity_of(name)
-      and @volume_of(name, rules) == other.volume_of(name, rules)
+    @volume_of(name, rules) == other.volume_of(name, rules)
       and @cost_of(name) == other.cost_of(name)
       and (rules.term_of(name) is not none
         or @gives_months_for(name) == other.gives_months_for(name))

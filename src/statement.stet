@@ -2,14 +2,14 @@
 // The quote comes back only here, after the allocation has been made without it.
 import format
 import json { Json }
-import ./allocation { Outcome, Review, Share, allocate }
+import ./allocation { Outcome, Review, Share, allocate, like_deals_are_allocated_alike }
 import ./confinement { Ruling, are_floors_shown, borne_by }
 import ./contract { Contract, Line, deals_are_alike }
 import ./money { Amount, Money }
 import ./policy { Name }
 import ./price_book { PriceBook }
 import ./ranges { ValueRange }
-import ./valuation { Valued, like_deals_are_valued_alike }
+import ./valuation { Valued }
 
 part proofs/statement
 
@@ -319,13 +319,15 @@ fn by_team(products: [ProductRevenue]) -> List<TeamRevenue> {
 // Two contracts that sell the same things for the same price get the same allocation, or the same
 // flag, wherever their quotes put the discount, and however their lines are split or ordered.
 pub proof fn relabeling_changes_nothing(book: PriceBook, original: Contract, relabeled: Contract) {
-  require relabeled.price == original.price and relabeled.sells_the_same_as(original, book.policy)
+  require relabeled.price == original.price and original.sells_the_same_as(relabeled, book.policy)
 
   claim if allocate(book, original.deal()) returns one
       and allocate(book, relabeled.deal()) returns other {
-    one == other
+    one.is_like(other)
   }
 
-  deals_are_alike(relabeled, original, relabeled.deal(), original.deal(), book.policy)
-  like_deals_are_valued_alike(book, relabeled.deal(), original.deal())
+  deals_are_alike(original, relabeled, original.deal(), relabeled.deal(), book.policy)
+  if allocate(book, original.deal()) returns _ and allocate(book, relabeled.deal()) returns _ {
+    like_deals_are_allocated_alike(book, original.deal(), relabeled.deal())
+  }
 }

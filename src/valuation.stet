@@ -108,6 +108,16 @@ pub spec fn is_valuation(products: [Valued], book: PriceBook, deal: Deal) -> Boo
     and every valued in products { valued.is_right(book, deal) }
 }
 
+// Whether they differ only in a subscription's quantity, which is shown but never used. It grows
+// when a line is split into periods.
+pub spec fn Valued.is_like(self, other: Valued) -> Bool {
+  self == if @unit_months is none { other } else { Valued { ..other, quantity: @quantity } }
+}
+
+pub spec fn are_alike(one: [Valued], other: [Valued]) -> Bool {
+  one.size == other.size and every i, valued in one { valued.is_like(other[i]) }
+}
+
 pub fn value_deal(book: PriceBook, deal: Deal) -> Valuation {
   claim (result is :too_large) == exceeds_limits(book, deal)
   claim if result is :unpriced(names) { names == unpriced_in(book, deal) and not names.is_empty() }

@@ -1,8 +1,9 @@
 // The steps behind the claims of `contract`.
 part of contract
 
-proof fn sold_means_listed(contract: Contract, product: Name) {
-  claim (contract.quantity_of(product) > 0) == contract.lines.any(line => line.product == product)
+proof fn sold_means_listed(contract: Contract, product: Name, rules: Policy) {
+  claim (contract.volume_of(product, rules) > 0)
+    == contract.lines.any(line => line.product == product)
 }
 
 pub proof fn deals_are_alike(
@@ -16,7 +17,13 @@ pub proof fn deals_are_alike(
   claim one_deal.sells_the_same_as(other_deal, rules)
 
   prove every name in one_deal.products() { other_deal.products().has(name) } by {
-    sold_means_listed(one, name)
+    sold_means_listed(one, name, rules)
+    sold_means_listed(other, name, rules)
+  }
+
+  prove every name in other_deal.products() { one_deal.products().has(name) } by {
+    sold_means_listed(one, name, rules)
+    sold_means_listed(other, name, rules)
   }
 
   policy.same_names(one_deal.products(), other_deal.products())

@@ -9,7 +9,11 @@ pub proof fn totals_are_right(products: [Valued], book: PriceBook, deal: Deal) {
 
 pub proof fn like_deals_are_valued_alike(book: PriceBook, one: Deal, other: Deal) {
   require one.sells_the_same_as(other, book.policy)
-  claim value_deal(book, one) == value_deal(book, other)
+  claim if value_deal(book, one) is :valued(products) {
+    value_deal(book, other) is :valued(others) and are_alike(products, others)
+  } else {
+    value_deal(book, one) == value_deal(book, other)
+  }
 
   prove total_floor(book, one) == total_floor(book, other)
   prove total_value(book, one) == total_value(book, other)

@@ -1,0 +1,64 @@
+// The steps behind the claim that it doesn't matter how a contract's lines are split.
+part of allocation
+
+pub proof fn like_deals_are_allocated_alike(book: PriceBook, one: Deal, other: Deal) {
+  require one.price == other.price, one.sells_the_same_as(other, book.policy)
+  require allocate(book, one) returns _, allocate(book, other) returns _
+  claim allocate(book, one).is_like(allocate(book, other))
+
+  valuation.like_deals_are_valued_alike(book, one, other)
+  filter_same(
+    one.products(),
+    name => one.gives_months_for(name) and book.policy.term_of(name) is none,
+    name => other.gives_months_for(name) and book.policy.term_of(name) is none,
+  )
+
+  if value_deal(book, one) is :valued(products) and value_deal(book, other) is :valued(others) {
+    valuation.totals_are_right(products, book, one)
+    prove products.map(valued => valued.product) == others.map(valued => valued.product)
+    if priced_too_small(book, products).is_empty() and termless_in(book, one).is_empty() {
+      divided_alike(book, one.price, products, others)
+    }
+  }
+}
+
+proof fn divided_alike(book: PriceBook, price: Amount, one: [Valued], other: [Valued]) {
+  require are_alike(one, other), not one.is_empty(), value_of(one) <= money.max_amount.units
+  require divide(book, price, one) returns _, divide(book, price, other) returns _
+  claim divide(book, price, one).is_like(divide(book, price, other))
+
+  totals_are_alike(one, other)
+  if floors_of(one) <= price.units {
+    discount = Money.units(max(value_of(one) - price.units, 0))
+    confinement.like_products_are_confined_alike(book, one, other, discount)
+    confined = confine(book, one, discount)
+    spread_alike(price, one, other, confined.discounts, confined.parts)
+  }
+}
+
+proof fn totals_are_alike(one: [Valued], other: [Valued]) {
+  require are_alike(one, other)
+  claim floors_of(one) == floors_of(other) and value_of(one) == value_of(other)
+}
+
+proof fn spread_alike(
+  price: Amount,
+  one: [Valued],
+  other: [Valued],
+  discounts: [Amount],
+  parts: [Amount],
+) {
+  require are_alike(one, other), discounts.size == one.size, parts.size == one.size
+  require floors_of(other) == floors_of(one),
+    value_of(other) == value_of(one),
+    floors_of(one) <= price.units
+  require price == 0 or discounts.sum(discount => discount.units) < value_of(one)
+  require spread_rest(price, one, discounts, parts) returns _
+  require spread_rest(price, other, discounts, parts) returns _
+  claim are_shared_alike(
+    spread_rest(price, one, discounts, parts),
+    spread_rest(price, other, discounts, parts),
+  )
+
+  prove stakes_after(discounts, one) == stakes_after(discounts, other)
+}
