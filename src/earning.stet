@@ -21,6 +21,10 @@ pub spec fn delivered_in_all(deliveries: [Delivery]) -> Int {
   deliveries.sum(delivery => delivery.quantity * delivery.months)
 }
 
+pub spec fn is_running(month: Int, deliveries: [Delivery]) -> Bool {
+  deliveries.any(delivery => delivery.start <= month < delivery.start + delivery.months)
+}
+
 // That fraction of so many cents, rounded down.
 pub spec fn earned_for(cents: Int, delivered: Int, whole: Int) -> Int {
   if whole > 0 { cents * delivered / whole } else { 0 }
@@ -43,6 +47,7 @@ pub fn earn(revenue: Money, deliveries: [Delivery]) -> List<Earning> {
   claim result.sum(earning => earning.revenue.units) == revenue.units
   claim result.all(earning => earning.revenue > 0)
   claim result.all_distinct(earning => earning.month)
+  claim result.all(earning => is_running(earning.month, deliveries))
 
   first = deliveries.map(delivery => delivery.start).min() else panic("a product has a line")
   quantities = monthly_quantities(first, deliveries)
@@ -58,6 +63,7 @@ pub fn earn(revenue: Money, deliveries: [Delivery]) -> List<Earning> {
     invariant earned.units == earned_for(revenue.units, delivered, whole)
     invariant earned.units == earnings.sum(earning => earning.revenue.units)
     invariant earnings.all(earning => earning.revenue > 0 and earning.month < first + at)
+    invariant earnings.all(earning => is_running(earning.month, deliveries))
     invariant earnings.all_distinct(earning => earning.month)
     invariant every month: Int {
       month >= first + at

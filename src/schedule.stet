@@ -1,12 +1,14 @@
 // Says in which months a contract's products earn the revenue that they're allocated.
 import json { Json }
 import time { YearMonth }
-import ./allocation { Review, Share, allocate }
-import ./contract { Contract, Line, length_of }
-import ./earning { Delivery, earn }
+import ./allocation { Outcome, Review, Share, allocate }
+import ./contract { Contract, Line, length_of, months_counted }
+import ./earning { Delivery, delivered_by, delivered_in_all, earn, earned_for, is_running }
 import ./money { Money, Months }
 import ./policy { Name, Policy }
 import ./price_book { PriceBook }
+
+part proofs/schedule
 
 // The rows are in order of month, and then of product. None is for zero.
 pub type Schedule = scheduled(List<MonthRevenue>) | needs_review(Review)
@@ -31,7 +33,93 @@ pub fn check_starts(contract: Contract) fails MissingStart {
   }
 }
 
+// These define the right answer for the claims, which count months from the start of year 0.
+spec fn position(month: YearMonth) -> Int { 12 * month.year + (month.month - 1) }
+
+spec fn due_from(line: Line, contract: Contract, term: Months?) -> Delivery {
+  Delivery {
+    start: if (line.start else contract.start) is some(start) { position(start) } else { 0 },
+    months: months_counted(line.months, term),
+    quantity: line.quantity,
+  }
+}
+
+spec fn due_for(product: Name, contract: Contract, rules: Policy) -> [Delivery] {
+  contract.lines_of(product).map(line => due_from(line, contract, rules.term_of(product)))
+}
+
+spec fn booked_by(month: Int, product: Name, rows: [MonthRevenue]) -> Int {
+  rows.sum(row => if row.product == product and position(row.month) <= month {
+    row.revenue.units
+  } else {
+    0
+  })
+}
+
+spec fn booked_in_all(product: Name, rows: [MonthRevenue]) -> Int {
+  rows.sum(row => if row.product == product { row.revenue.units } else { 0 })
+}
+
+// Whether its rows add up to its revenue, and by each month's end to the part that's delivered.
+spec fn is_booked(share: Share, rows: [MonthRevenue], contract: Contract, rules: Policy) -> Bool {
+  product = share.valued.product
+  due = due_for(product, contract, rules)
+  booked_in_all(product, rows) == share.revenue.units and every month: Int {
+    booked_by(month, product, rows)
+      == earned_for(share.revenue.units, delivered_by(month, due), delivered_in_all(due))
+  }
+}
+
+spec fn MonthRevenue.is_part_of(self, share: Share, contract: Contract) -> Bool {
+  @contract == contract.id
+    and @product == share.valued.product
+    and @team == share.valued.team
+    and @revenue > 0
+}
+
+spec fn MonthRevenue.is_delivered(self, contract: Contract, rules: Policy) -> Bool {
+  is_running(position(@month), due_for(@product, contract, rules))
+}
+
+spec fn MonthRevenue.is_before(self, other: MonthRevenue) -> Bool {
+  position(@month) < position(other.month) or (@month == other.month and @product < other.product)
+}
+
+spec fn are_rows_for(
+  rows: [MonthRevenue],
+  shares: [Share],
+  contract: Contract,
+  rules: Policy,
+) -> Bool {
+  shares.all(share => is_booked(share, rows, contract, rules))
+    and rows.all(row => shares.any(share => row.is_part_of(share, contract)))
+    and rows.strictly_sorted((a, b) => a.is_before(b))
+}
+
+spec fn Schedule.follows(self, outcome: Outcome, contract: Contract, rules: Policy) -> Bool {
+  match outcome {
+    :needs_review(review) => self is :needs_review(shown) and shown == review
+    :allocated(allocation) =>
+      self is :scheduled(rows) and are_rows_for(rows, allocation.shares, contract, rules)
+  }
+}
+
 pub fn Schedule.new(book: PriceBook, contract: Contract) -> Schedule fails MissingStart {
+  claim fails == contract.lines.any(line => (line.start else contract.start) is none)
+  claim if succeeds {
+    result.follows(allocate(book, contract.deal()), contract, book.policy)
+  }
+
+  // The books get the whole price and no more, and never have to give any back.
+  claim if succeeds and result is :scheduled(rows) {
+    rows.sum(row => row.revenue.units) == contract.price.units and rows.all(row => row.revenue > 0)
+  }
+
+  // Nothing is booked before a product starts, after it ends, or in a gap between its lines.
+  claim if succeeds and result is :scheduled(rows) {
+    rows.all(row => row.is_delivered(contract, book.policy))
+  }
+
   check_starts(contract)
   match allocate(book, contract.deal()) {
     :needs_review(review) => :needs_review(review)
@@ -40,14 +128,37 @@ pub fn Schedule.new(book: PriceBook, contract: Contract) -> Schedule fails Missi
 }
 
 fn contract_rows(shares: [Share], contract: Contract, rules: Policy) -> List<MonthRevenue> {
+  proved require shares.all_distinct(share => share.valued.product)
+
+  claim are_rows_for(result, shares, contract, rules)
+  claim result.all(row => row.is_delivered(contract, rules))
+  claim result.sum(row => row.revenue.units) == shares.sum(share => share.revenue.units)
+
   lines = contract.lines.group_by(line => line.product)
   var rows = List<MonthRevenue>()
-  for share in shares {
+  for at, share in shares {
+    invariant shares[..at].all(done => is_booked(done, rows, contract, rules))
+    invariant rows.all(row => shares[..at].any(done => row.is_part_of(done, contract)))
+    invariant rows.all(row => row.is_delivered(contract, rules))
+    invariant rows.all_distinct(row => (row.month, row.product))
+    invariant rows.sum(row => row.revenue.units) == shares[..at].sum(done => done.revenue.units)
+
     own = lines.get(share.valued.product) else panic("each share comes from a line")
-    rows.append(product_rows(share, own, contract, rules))
+    added = product_rows(share, own, contract, rules)
+    proof others_change_nothing(share, added, rows, contract, rules)
+    prove every done in shares[..at] { is_booked(done, rows + added, contract, rules) } by {
+      others_change_nothing(done, rows, added, contract, rules)
+    }
+
+    rows.append(added)
   }
 
+  spec unsorted = rows
   rows.sort_by(row => (number_of(row.month), row.product[..]))
+  prove every share in shares { is_booked(share, rows, contract, rules) } by {
+    order_changes_nothing(share, unsorted, rows, contract, rules)
+  }
+
   rows
 }
 
@@ -57,8 +168,17 @@ fn product_rows(
   contract: Contract,
   rules: Policy,
 ) -> List<MonthRevenue> {
+  proved require lines == contract.lines_of(share.valued.product)
+
+  claim is_booked(share, result, contract, rules)
+  claim result.all(row => row.is_delivered(contract, rules))
+  claim result.sum(row => row.revenue.units) == share.revenue.units
+  claim result.all(row => row.is_part_of(share, contract))
+  claim result.all_distinct(row => row.month)
+
   term = rules.term_of(share.valued.product)
   deliveries = lines.map(line => delivery_of(line, contract, term))
+  prove deliveries == due_for(share.valued.product, contract, rules)
   earn(share.revenue, deliveries).map(earned => MonthRevenue {
     contract: contract.id,
     month: month_numbered(earned.month),
@@ -69,6 +189,8 @@ fn product_rows(
 }
 
 fn delivery_of(line: Line, contract: Contract, term: Months?) -> Delivery {
+  claim result == due_from(line, contract, term)
+
   start = line.start else contract.start else panic("the starts were checked")
   Delivery {
     start: number_of(start),
@@ -80,5 +202,7 @@ fn delivery_of(line: Line, contract: Contract, term: Months?) -> Delivery {
 fn number_of(month: YearMonth) -> Int { 12 * month.year + month.month - 1 }
 
 fn month_numbered(number: Int) -> YearMonth {
+  claim position(result) == number
+
   YearMonth { year: number / 12, month: number % 12 + 1 }
 }
