@@ -7,6 +7,7 @@ import ./earning { Delivery, delivered_by, delivered_in_all, earn, earned_for, i
 import ./money { Money, Months }
 import ./policy { Name, Policy }
 import ./price_book { PriceBook }
+import ./statement
 
 part proofs/schedule
 
@@ -205,4 +206,38 @@ fn month_numbered(number: Int) -> YearMonth {
   claim position(result) == number
 
   YearMonth { year: number / 12, month: number % 12 + 1 }
+}
+
+// Whether both have delivered as much of each product by the end of each month.
+spec fn deliver_alike(one: Contract, other: Contract, rules: Policy) -> Bool {
+  every name: Name {
+    every month: Int {
+      delivered_by(month, due_for(name, one, rules))
+        == delivered_by(month, due_for(name, other, rules))
+    }
+  }
+}
+
+// Two versions of a contract that deliver the same things in the same months for the same price get
+// the same rows, or the same flag, however their lines are split, ordered or discounted.
+pub proof fn splitting_changes_nothing(book: PriceBook, original: Contract, split: Contract) {
+  require split.id == original.id and split.price == original.price
+  require original.sells_the_same_as(split, book.policy),
+    deliver_alike(original, split, book.policy)
+
+  claim if Schedule(book, original) returns one and Schedule(book, split) returns other {
+    match one {
+      :scheduled(_) => one == other
+      :needs_review(review) => other is :needs_review(like) and review.is_like(like)
+    }
+  }
+
+  statement.relabeling_changes_nothing(book, original, split)
+  if Schedule(book, original) returns :scheduled(rows)
+      and Schedule(book, split) returns :scheduled(others)
+      and allocate(book, original.deal()) returns :allocated(first)
+      and allocate(book, split.deal()) returns :allocated(second) {
+    rows_fit_both(others, first.shares, second.shares, original, split, book.policy)
+    rows_are_unique(rows, others, first.shares, original, book.policy)
+  }
 }

@@ -84,7 +84,7 @@ test "a schedule matches a plain model" (seed: u64) {
 }
 
 // Splits it by quantity or into two periods, if it can be. The first part keeps the money.
-fn split(edit rng: random.Rng, line: Line) -> List<Line> {
+fn halves_of(edit rng: random.Rng, line: Line) -> List<Line> {
   rest = Line { ..line, amount: 0, third_party_cost: 0 }
   if line.quantity > 1 and rng.below(2) == 0 {
     quantity = 1 + rng.below(line.quantity - 1)
@@ -110,7 +110,7 @@ test "splitting lines and moving the discount changes no schedule or flag" {
     contract = draw_contract(edit rng)
     var lines = List<Line>()
     for line in contract.lines {
-      for half in split(edit rng, line) { lines.append(split(edit rng, half)) }
+      for half in halves_of(edit rng, line) { lines.append(halves_of(edit rng, half)) }
     }
 
     rng.shuffle(edit lines)

@@ -24,3 +24,84 @@ proof fn order_changes_nothing(
   require is_booked(share, rows, contract, rules), is_permutation(rows, sorted)
   claim is_booked(share, sorted, contract, rules)
 }
+
+proof fn rows_fit_both(
+  rows: [MonthRevenue],
+  shares: [Share],
+  like: [Share],
+  one: Contract,
+  other: Contract,
+  rules: Policy,
+) {
+  require one.id == other.id, one.sells_the_same_as(other, rules), deliver_alike(one, other, rules)
+  require allocation.are_shared_alike(shares, like), are_rows_for(rows, like, other, rules)
+  claim are_rows_for(rows, shares, one, rules)
+
+  prove every i, share in shares { is_booked(share, rows, one, rules) } by {
+    all_that_is_sold_is_due(share.valued.product, one, rules)
+    all_that_is_sold_is_due(share.valued.product, other, rules)
+    prove is_booked(like[i], rows, other, rules)
+  }
+}
+
+proof fn all_that_is_sold_is_due(product: Name, contract: Contract, rules: Policy) {
+  claim delivered_in_all(due_for(product, contract, rules)) == contract.volume_of(product, rules)
+}
+
+proof fn rows_are_unique(
+  one: [MonthRevenue],
+  other: [MonthRevenue],
+  shares: [Share],
+  contract: Contract,
+  rules: Policy,
+) {
+  require are_rows_for(one, shares, contract, rules), are_rows_for(other, shares, contract, rules)
+  require shares.all_distinct(share => share.valued.product)
+  claim one == other
+
+  prove every row in one { other.has(row) } by {
+    row_is_in_both(row, one, other, shares, contract, rules)
+  }
+
+  prove every row in other { one.has(row) } by {
+    row_is_in_both(row, other, one, shares, contract, rules)
+  }
+
+  same_members_sorted(one, other, (a, b) => a.is_before(b))
+}
+
+proof fn row_is_in_both(
+  row: MonthRevenue,
+  one: [MonthRevenue],
+  other: [MonthRevenue],
+  shares: [Share],
+  contract: Contract,
+  rules: Policy,
+) {
+  require are_rows_for(one, shares, contract, rules), are_rows_for(other, shares, contract, rules)
+  require shares.all_distinct(share => share.valued.product), one.has(row)
+  claim other.has(row)
+
+  prove increase_in(row.month, row.product, one) == increase_in(row.month, row.product, other)
+
+  increase_is_one_row(row.month, row.product, one)
+  increase_is_one_row(row.month, row.product, other)
+}
+
+spec fn increase_in(month: YearMonth, product: Name, rows: [MonthRevenue]) -> Int {
+  booked_by(position(month), product, rows) - booked_by(position(month) - 1, product, rows)
+}
+
+proof fn increase_is_one_row(month: YearMonth, product: Name, rows: [MonthRevenue]) {
+  require rows.strictly_sorted((a, b) => a.is_before(b))
+  decreases rows.size
+  claim increase_in(month, product, rows) == 0
+    or rows.any(row => row.month == month and row.product == product)
+  claim every row in rows {
+    if row.month == month and row.product == product {
+      row.revenue.units == increase_in(month, product, rows)
+    }
+  }
+
+  if not rows.is_empty() { increase_is_one_row(month, product, rows[..rows.size - 1]) }
+}
