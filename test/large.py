@@ -1,9 +1,10 @@
 #!/usr/bin/env python3
-# Runs a large year through the built program, and checks the rules on the JSON that it prints.
+# Runs a large year through the built program, and checks the rules on what it prints.
 import json
 import os
 import random
 import subprocess
+from collections import Counter
 from decimal import Decimal
 
 SALES, CONTRACTS = 500_000, 10_000
@@ -14,8 +15,11 @@ names = list(prices)
 bundles = [(rng.sample(names, rng.randint(2, 4)), rng.randint(50, 85)) for _ in range(200)]
 
 
-def write_policy():
+def write_policy(terms):
     products = {name: {"team": f"t{n % 7}", "floor_percent": n % 60} for n, name in enumerate(names)}
+    for name, term in terms.items():
+        products[name]["term_months"] = term
+
     with open("policy.json", "w") as out:
         json.dump({"period": {"from": "2026-01-01", "to": "2026-12-31"}, "products": products}, out)
 
@@ -77,10 +81,13 @@ def checked_revenues(contract, finding):
     return {product["product"]: product["revenue"] for product in products}
 
 
-def allocate(contracts):
+def write_contracts(contracts):
     with open("contracts.json", "w") as out:
         json.dump(contracts, out)
 
+
+def allocate(contracts):
+    write_contracts(contracts)
     arguments = "allocate contracts.json --policy policy.json --sales sales.csv --json".split()
     run = subprocess.run([os.environ["PROGRAM"], *arguments], stdout=subprocess.PIPE)
     assert run.returncode == 1, "some of these deals can't cover their floors"
@@ -89,7 +96,35 @@ def allocate(contracts):
     return [checked_revenues(each, shown["finding"]) for each, shown in zip(contracts, statements)]
 
 
-write_policy()
+def schedule(contracts):
+    write_contracts(contracts)
+    arguments = "schedule contracts.json --policy policy.json --sales sales.csv".split()
+    run = subprocess.run([os.environ["PROGRAM"], *arguments], capture_output=True, text=True)
+    assert run.returncode == 1
+    return run.stdout.splitlines()[1:], run.stderr.splitlines()
+
+
+def check_schedule(rows, flags, contracts, revenues):
+    booked = {contract["id"]: Counter() for contract in contracts}
+    for row in rows:
+        contract, _, product, _, revenue = row.split(",")
+        assert Decimal(revenue) > 0, row
+        booked[contract][product] += Decimal(revenue)
+
+    assert list(booked.values()) == [+Counter(each) for each in revenues]
+    flagged = [contract["id"] for contract, each in zip(contracts, revenues) if each is None]
+    assert [flag.split()[3] for flag in flags] == flagged
+
+
+def split_off_first_months(contract, terms):
+    for line in list(contract["lines"]):
+        if line["product"] in terms:
+            rest = dict(months=terms[line["product"]] - 1, start="2028-01", amount=0)
+            contract["lines"].append(dict(rest, product=line["product"], quantity=line["quantity"]))
+            line["months"] = 1
+
+
+write_policy({})
 write_sales()
 contracts = [draw_contract(number) for number in range(CONTRACTS)]
 before = allocate(contracts)
@@ -103,3 +138,15 @@ assert allocate(contracts) == before
 for contract in contracts:
     split_first_line(contract)
 assert allocate(contracts) == before
+
+# With no months, each subscription is sold for one term, and so is worth what it was.
+terms = {name: rng.choice([3, 12, 36]) for name in names[:200]}
+write_policy(terms)
+for contract in contracts:
+    contract["start"] = "2027-12"
+rows, flags = schedule(contracts)
+check_schedule(rows, flags, contracts, before)
+
+for contract in contracts:
+    split_off_first_months(contract, terms)
+assert schedule(contracts) == (rows, flags)
