@@ -75,6 +75,12 @@ None.
 - `schedule` refuses a file in which any line has no start, even if that contract would be flagged.
 - Money is limited to a trillion, so that it's exact in 64 bits. An amount, a past sale or a quote
   above that is refused, and a deal whose range, value or floors exceed it is flagged.
+- A sales file is refused if a paid standalone sale in the period gives a price for a whole term of
+  over a trillion. A deal is flagged `too_large` if a product's quantity or unit-months don't fit in
+  64 bits.
+- In JSON, `null` for a term, months or a start is the same as leaving it out, and `""` is refused.
+- `prices` gives a subscription's term even if it has no price.
+- A schedule with no rows is still printed, as a header or an empty list.
 - Names are compared exactly, including case. Spaces around a CSV cell are ignored.
 - A file is refused whole for a negative amount (so leave credits out), a fraction of a cent, a
   quantity that isn't a whole number from 1, an unknown JSON field, a repeated contract id, or a

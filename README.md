@@ -1,7 +1,7 @@
 # Dividing a bundled renewal
 
 A Stet library, and a small command, that divide one negotiated price among the products in a
-contract, and say why each product's revenue differs from its quote.
+contract, say why each product's revenue differs from its quote, and schedule that revenue by month.
 
     stet build
     tmp/main prices --policy examples/policy.json --sales examples/sales.csv
@@ -18,8 +18,14 @@ These print [examples/prices.txt](examples/prices.txt) and
       other products are raised to their floors                    -200.00
       revenue                                                    14,200.00
 
-Add `--json` for another program. The exit code is 1 if any contract is flagged for review, as the
-example's second is, 2 for bad input, 3 if the output was lost, and otherwise 0.
+`schedule` takes the same arguments as `allocate`. This prints
+[examples/schedule.csv](examples/schedule.csv):
+
+    tmp/main schedule examples/subscriptions.json \
+      --policy examples/subscription_policy.json --sales examples/sales.csv
+
+Add `--json` for another program. The exit code is 1 if any contract is flagged for review, as
+R-1002 is, 2 for bad input, 3 if the output was lost, and otherwise 0.
 
 ## How a price is divided
 1. **Ranges.** A product's normal range is the middle of the unit prices that it fetched when sold
@@ -33,23 +39,45 @@ example's second is, 2 for bad input, 3 if the output was lost, and otherwise 0.
 
 If a floor stops a bundled product from bearing its part of the bundle's discount, the rest of the
 bundle bears it. That's shown as "floors move part of its bundle's discount" (`bundle_floors` in
-JSON), directly after each product's part.
+JSON), directly after each product's part. That shows only what moves inside the bundle. If its
+floors together leave too little room for its usual discount, the rest goes to other bundles or
+becomes general discount, and the statement doesn't say that floors caused it.
 
 A deal's discount is measured from standalone prices. The quote is used only in the explanation.
 
+## Subscriptions and schedules
+A product with `term_months` in the policy is a subscription, and its unit prices are for that many
+months. It's priced and valued by its unit-months, which are quantity times months. A line or a past
+sale's row lasts for the term unless it gives `months`. A deal that gives months for any other
+product is flagged (`not_a_subscription` in JSON). A subscription's JSON has `unit_months` as well
+as `quantity`, which is just the sum of its lines' quantities, even if they follow one another.
+
+A subscription's line delivers its quantity in each of its months, from its start. Any other line
+delivers once, in its start month. By a month's end, a product has earned its revenue times the
+fraction delivered so far, rounded down to the cent. `schedule` prints each month's increase, unless
+that's zero. It refuses the file if a line has no start. A flagged contract gets no rows, and is
+named on standard error, and `allocate` says why it's flagged. Names are written exactly as given,
+so a spreadsheet may take one that begins with `=` for a formula.
+
 ## What finance supplies
-**Past sales** are CSV, with the columns `sale`, `date`, `product`, `quantity` and `amount`. Rows
-with the same `sale` were sold together. Any other column is ignored, and so is a sale that has a
-product that isn't in the policy. Both commands warn of those on standard error, which changes
-neither their output nor their exit code.
+**Past sales** are CSV, with the columns `sale`, `date`, `product`, `quantity` and `amount`, and
+perhaps `months`, whose cells may be blank. Rows with the same `sale` were sold together. Any other
+column is ignored. So is a sale that has a product that isn't in the policy, and so are months for a
+product with no term. Each command warns of those on standard error, which changes neither its
+output nor its exit code.
 
 **Contracts** are a JSON list. Each has an `id`, a `price`, `lines`, and perhaps a `discount` off
-its total. Each line has a `product`, a `quantity` and an `amount`, and perhaps a `discount` and a
-`third_party_cost`. The amounts less the discounts must come to the price.
+its total and a `start`. Each line has a `product`, a `quantity` and an `amount`, and perhaps a
+`discount`, a `third_party_cost`, `months` and its own `start`. The amounts less the discounts must
+come to the price.
 
-In both files, money is for the whole quantity, and in one currency. Unit prices are rounded to six
-decimal places, so count very cheap units in thousands or millions. A deal is flagged if a product's
-standalone price comes from past sales and is under 0.0001 (`price_too_small` in JSON).
+Terms and months are whole numbers from 1 to 120. A start is a month, such as `2027-03`, from
+1900-01 to 2999-12.
+
+In both files, money is for the whole line or row, and in one currency. Unit prices are rounded to
+six decimal places, so count very cheap units in thousands or millions. A deal is flagged if a
+product's standalone price comes from past sales and is under 0.0001 (`price_too_small` in JSON).
+Money is limited to a trillion, and that includes the price for a whole term that a past sale gives.
 
 **The policy** is JSON. A field with no default is required.
 
@@ -65,18 +93,21 @@ standalone price comes from past sales and is under 0.0001 (`price_too_small` in
 | `products.NAME.team` | | The team that gets its revenue |
 | `products.NAME.floor_percent` | 0 | Its floor, as a percentage of the low end of its range |
 | `products.NAME.estimate` | none | The `low`, `median` and `high` unit prices to use if it has too few sales |
+| `products.NAME.term_months` | none | The months that its unit prices are for, if it's a subscription |
 
 Whatever `mix_tolerance` is, a mix is unusual if a product has less than half of the lowest part
-that those sales show.
+that those sales show. That part isn't trimmed as a range is. So if one agreeing past sale has a
+token unit of a product, a token unit completes the bundle in a deal too.
 
 ## As a library
 Add it to your project with `stet add THIS_FOLDER finance/renewal`. [renewal.stet](renewal.stet)
 lists what it offers, and it reads no files and no clock. Build a `PriceBook` once, and then a
-`Statement` for each contract:
+`Statement` or a `Schedule` for each contract:
 
 ```stet
 import finance/renewal {
-  PriceBook, Statement, ignored_columns, read_contracts, read_policy, read_sales, unlisted_products,
+  Contract, PriceBook, Schedule, Statement, ignored_columns, ignored_months, read_contracts,
+  read_policy, read_sales, unlisted_products,
 }
 
 pub fn print_revenues(policy_json: Str, sales_csv: Str, contracts_json: Str) {
@@ -89,6 +120,8 @@ pub fn print_revenues(policy_json: Str, sales_csv: Str, contracts_json: Str) {
     Console.print("{unlisted.product} isn't in the policy. Sales left out: {unlisted.sales}")
   }
 
+  for product in ignored_months(rules, sales) { Console.print("{product}'s months are ignored") }
+
   book = PriceBook(rules, sales)
   for renewal in read_contracts(contracts_json) {
     match Statement(book, renewal).finding {
@@ -99,35 +132,48 @@ pub fn print_revenues(policy_json: Str, sales_csv: Str, contracts_json: Str) {
     }
   }
 }
+
+pub fn print_months(book: PriceBook, renewal: Contract) {
+  match Schedule(book, renewal) {
+    :scheduled(rows) => for row in rows {
+      Console.print("{row.month} {row.product} {row.revenue}")
+    }
+    :needs_review(_) => Console.print("{renewal.id} needs review")
+  }
+}
 ```
 
 If the data isn't in files, build a `Policy` and a `Contract` as records, and pass `Row`s to
 `sales_of`.
 
 ## What's proved, and what's only tested
-The proofs start from a `Policy`, a list of `Sale`s and a `Contract`, and stop at the `PriceBook`
-and the `Statement`. They cover every call that returns.
+The proofs start from a `Policy`, a list of `Sale`s and a `Contract`, and stop at the `PriceBook`,
+the `Statement` and the `Schedule`. They cover every call that returns.
 
 **Revenue**
 - The products' revenues add up to the contract price to the cent.
 - Each product on the contract's lines gets exactly one share, and nothing else gets any.
 - None gets less than zero, the third-party costs on its lines, or the policy's floor.
 - Each team is listed once, and gets the revenue of just the products that the policy gives it.
-- Two contracts with the same price, and the same total quantity and cost of each product, get the
-  same allocation or the same flag, however their lines are split, ordered, priced or discounted.
+- Two contracts with the same price, and the same total cost and quantity of each product, get the
+  same revenues or the same flag, however their lines are split, ordered, priced, discounted or
+  dated. For a subscription it's the unit-months that have to be the same. Any other product has to
+  be given months in both or in neither.
 - What's left after the bundles' discounts is spread in proportion: only a floor or a cent of
   rounding gets one product a better rate than another.
 
 **Flags**
-- Each product's value and floor are exactly what its lines, its range and the policy give.
+- Each product's value and floor are exactly what its lines, their months, its range and the policy
+  give.
 - A deal is flagged exactly when a product has no normal price or is worth nothing, a total is too
-  large, past sales give a product a standalone price under 0.0001, or the deal's price is below the
-  sum of the floors. The reason and the shortfall given are true.
-- A tiny price is the reason given ahead of a shortfall, and behind any other.
+  large, past sales give a product a standalone price under 0.0001, a product has months but no
+  term, or the deal's price is below the sum of the floors. The reason and the shortfall given are
+  true.
+- The last reasons to be given are a tiny price, then months with no term, and then a shortfall.
 
 **Past sales**
 - A product's range is the middle of its paid standalone sales in the period, as the policy sets it.
-  An estimate is used only if there are too few.
+  A subscription's are priced for its term. An estimate is used only if there are too few.
 - A bundle is supported exactly when enough of its sales agree on its discount, by the policy's
   thresholds. Its counts and its mix are those of its sales, and no supported bundle is overlooked
   or listed twice.
@@ -135,7 +181,10 @@ and the `Statement`. They cover every call that returns.
   are on either side, and the median of an even number is halfway between the middle two.
 - `unlisted_products` gives each product that's in a paid sale in the period but not in the policy,
   once and in order of name, with the number of those sales, and gives no other.
-- Building the book fails only if a sale is worth over a trillion at the top of its ranges.
+- `ignored_months` gives just the listed products that have months in such a sale but no term, once
+  each and in order of name.
+- Building the book fails only if a sale gives a unit price of over a trillion, or is worth over a
+  trillion at the top of its ranges.
 
 **Bundles in a deal**
 - A supported bundle that's wholly in the deal applies unless its mix is unusual, or it overlaps one
@@ -158,13 +207,25 @@ and the `Statement`. They cover every call that returns.
   part is within a cent of its share by value, and one part is more than its floor leaves room for.
   If they aren't, no product's share by value is more than a cent past that room.
 
+**Schedules**
+- A contract is refused exactly when a line has no start. Otherwise it's flagged exactly when its
+  allocation is, for the same reason.
+- A product's months add up to its allocated revenue to the cent, and all the rows to the price.
+- By each month's end, a product has earned exactly its revenue times the fraction delivered,
+  rounded down. Nothing is booked in a month in which none of its lines delivers.
+- Each row is for more than zero, and names its contract and its product's team. A contract's rows
+  are in order of month and then product, with no pair repeated.
+- Take two versions of a contract that sell the same for the same price, as under Revenue. If they
+  deliver as much of each product in each month, they get the same rows or the same flag.
+
 Making a statement is also proved never to loop forever. Generated deals are compared with a plain
 model too, on histories that have unusual mixes, sales at full price, and sales on and just past
 each tolerance.
 
 These are only tested:
 - Who gets an odd cent, and so whether a floor inside a bundle that's a cent away is shown.
-- Reading the files, finding ignored columns, gathering rows into sales, and printing the reports
-  and warnings.
+- Reading the files, finding ignored columns, gathering rows and their months into sales, and
+  printing the reports, schedules and warnings.
+- That files with no terms, months or starts get the answers that they did before those existed.
 - That the library doesn't panic. Overflow is checked at run time, and so is that a contract's lines
   come to its price.
