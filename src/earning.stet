@@ -110,15 +110,7 @@ fn monthly_quantities(first: Int, deliveries: [Delivery]) -> List<Int> {
     }
 
     offset = delivery.start - first
-    for at in offset..offset + delivery.months {
-      invariant every i, quantity in quantities {
-        quantity
-          == delivered_in(first + i, deliveries[..done])
-            + if offset <= i < at { delivery.quantity } else { 0 }
-      }
-
-      quantities[at] += delivery.quantity
-    }
+    for at in offset..offset + delivery.months { quantities[at] += delivery.quantity }
   }
 
   quantities

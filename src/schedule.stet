@@ -140,9 +140,7 @@ fn contract_rows(shares: [Share], contract: Contract, rules: Policy) -> List<Mon
   for at, share in shares {
     invariant shares[..at].all(done => is_booked(done, rows, contract, rules))
     invariant rows.all(row => shares[..at].any(done => row.is_part_of(done, contract)))
-    invariant rows.all(row => row.is_delivered(contract, rules))
     invariant rows.all_distinct(row => (row.month, row.product))
-    invariant rows.sum(row => row.revenue.units) == shares[..at].sum(done => done.revenue.units)
 
     own = lines.get(share.valued.product) else panic("each share comes from a line")
     added = product_rows(share, own, contract, rules)

@@ -352,23 +352,10 @@ proof fn parts_stand(candidate: Candidate, borne: [Int], plain: [Int]) {
   claim (any i, room in rooms { plain[i] > room }) or candidate.has_parts(borne, borne)
 }
 
-proof fn found_alike(one: [Valued], other: [Valued], name: Name) {
-  require are_alike(one, other)
-  claim one.find_where(valued => valued.product == name)
-    == other.find_where(valued => valued.product == name)
-  claim value_in(one, name) == value_in(other, name) and room_in(one, name) == room_in(other, name)
-}
-
 proof fn placed_alike(one: [Valued], other: [Valued], first: Candidate, second: Candidate) {
   require are_alike(one, other), first.bundle == second.bundle
   require first.is_placed_in(one), second.is_placed_in(other)
   claim first == second
-
-  prove every i, name in first.bundle.products {
-    first.members[i] == second.members[i] and first.stakes[i] == second.stakes[i]
-  } by {
-    found_alike(one, other, name)
-  }
 }
 
 pub proof fn like_products_are_confined_alike(
@@ -386,6 +373,4 @@ pub proof fn like_products_are_confined_alike(
   prove every i, first in firsts { first == seconds[i] } by {
     placed_alike(one, other, first, seconds[i])
   }
-
-  prove firsts == seconds
 }

@@ -17,13 +17,11 @@ pub proof fn deals_are_alike(
   claim one_deal.sells_the_same_as(other_deal, rules)
 
   prove every name in one_deal.products() { other_deal.products().has(name) } by {
-    sold_means_listed(one, name, rules)
     sold_means_listed(other, name, rules)
   }
 
   prove every name in other_deal.products() { one_deal.products().has(name) } by {
     sold_means_listed(one, name, rules)
-    sold_means_listed(other, name, rules)
   }
 
   policy.same_names(one_deal.products(), other_deal.products())

@@ -13,10 +13,6 @@ proof fn month_adds_its_own(month: Int, deliveries: [Delivery]) {
   claim delivered_by(month, deliveries)
     == delivered_by(month - 1, deliveries) + delivered_in(month, deliveries)
   claim delivered_in(month, deliveries) >= 0 and delivered_by(month - 1, deliveries) >= 0
-
-  prove every delivery in deliveries {
-    delivery.amount_by(month) == delivery.amount_by(month - 1) + delivery.amount_in(month)
-  }
 }
 
 proof fn none_is_early(month: Int, deliveries: [Delivery]) {

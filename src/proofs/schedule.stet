@@ -39,7 +39,6 @@ proof fn rows_fit_both(
 
   prove every i, share in shares { is_booked(share, rows, one, rules) } by {
     all_that_is_sold_is_due(share.valued.product, one, rules)
-    all_that_is_sold_is_due(share.valued.product, other, rules)
     prove is_booked(like[i], rows, other, rules)
   }
 }
@@ -81,8 +80,6 @@ proof fn row_is_in_both(
   require are_rows_for(one, shares, contract, rules), are_rows_for(other, shares, contract, rules)
   require shares.all_distinct(share => share.valued.product), one.has(row)
   claim other.has(row)
-
-  prove increase_in(row.month, row.product, one) == increase_in(row.month, row.product, other)
 
   increase_is_one_row(row.month, row.product, one)
   increase_is_one_row(row.month, row.product, other)
