@@ -1,7 +1,10 @@
 # Notes
 
 ## Open questions
-None.
+- What should `--closed-through` do with a product that's delivered wholly in closed months, such as
+  training in a late renewal's first month? Its fraction is 0 of 0, and rules 10 and 12 let its
+  revenue be neither dropped nor booked when it was delivered. For now it earns all of it in the
+  first open month, with no flag or warning. Finance may prefer to have such a contract flagged.
 
 ## Rules that must always hold
 1. The products' revenues add up to the contract price, to the cent.
@@ -20,7 +23,9 @@ None.
 9. Within each bundle, what floors move adds up to zero.
 10. A product's months add up to its allocated revenue, to the cent. None is negative, and nothing
     is earned ahead of delivery.
-11. Starts never change an allocation.
+11. Starts and closed months never change an allocation.
+12. No row of a schedule falls in a closed month.
+13. If all of a contract's lines start in open months, its schedule is the same as with none closed.
 
 ## Other rules
 - The standalone price is always the median, even if a quoted price is inside the normal range.
@@ -72,6 +77,9 @@ None.
 - Months for a listed product that has no term flag a deal. In a past sale they're ignored, though
   they still have to be from 1 to 120.
 - By a month's end, a product has earned its revenue times the fraction delivered, rounded down.
+  Both parts of that fraction count only deliveries in open months.
+- A line that's wholly in closed months gets no row of its own. If its product has any delivery in
+  an open month, however late, all the product's revenue follows those deliveries.
 - `schedule` refuses a file in which any line has no start, even if that contract would be flagged.
 - Money is limited to a trillion, so that it's exact in 64 bits. An amount, a past sale or a quote
   above that is refused, and a deal whose range, value or floors exceed it is flagged.
