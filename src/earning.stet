@@ -97,6 +97,22 @@ pub fn earn(revenue: Money, deliveries: [Delivery]) -> List<Earning> {
   earnings
 }
 
+// Like `earn`, but counts only what's delivered after the month `closed`. If nothing is, the
+// revenue is already earned, and goes in the first month that can take it.
+pub fn earn_after(closed: Int, revenue: Money, deliveries: [Delivery]) -> List<Earning> {
+  require revenue >= 0
+
+  remaining = deliveries.filter_map(delivery => delivery.part_after(closed))
+  if not remaining.is_empty() { return earn(revenue, remaining) }
+  if revenue == 0 { [] } else { [Earning { month: closed + 1, revenue }] }
+}
+
+fn Delivery.part_after(self, closed: Int) -> Delivery? {
+  start = max(@start, closed + 1)
+  end = @start + @months
+  if start < end { Delivery { ..self, start, months: end - start } } else { none }
+}
+
 // How much is delivered in each month, from `first` to the last that has any.
 fn monthly_quantities(first: Int, deliveries: [Delivery]) -> List<Int> {
   claim deliveries.all(delivery => delivery.start + delivery.months <= first + result.size)

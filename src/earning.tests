@@ -25,3 +25,24 @@ test "the largest revenue and volume are divided exactly" {
   ]
   expect months_of(1_000_000_000_000, deliveries) == [(1, 999_999_999_999.99), (2, 0.01)]
 }
+
+fn months_after(closed: Int, revenue: Money, deliveries: [Delivery]) -> List<(Int, Money)> {
+  earn_after(closed, revenue, deliveries).map(earning => (earning.month, earning.revenue))
+}
+
+test "revenue waits for what's still to be delivered, even across a gap" {
+  deliveries = [
+    Delivery { start: 9, months: 2, quantity: 1 },
+    Delivery { start: 1, months: 3, quantity: 8 },
+  ]
+  expect months_after(2, 100, deliveries) == [(3, 80), (9, 10), (10, 10)]
+  expect months_after(each(3, 8), 100, deliveries) == [(9, 50), (10, 50)]
+  expect months_after(9, 100, deliveries) == [(10, 100)]
+}
+
+test "what's wholly delivered in closed months is earned in the first open one" {
+  three_months = Delivery { start: 1, months: 3, quantity: 8 }
+  closed = each(3, 4, 500)
+  expect months_after(closed, 100, [three_months]) == [(closed + 1, 100)]
+  expect months_after(closed, 0, [three_months]) == []
+}

@@ -2,8 +2,10 @@
 import json { Json }
 import time { YearMonth }
 import ./allocation { Outcome, Review, Share, allocate }
-import ./contract { Contract, Line, length_of, months_counted }
-import ./earning { Delivery, delivered_by, delivered_in_all, earn, earned_for, is_running }
+import ./contract { Contract, Line, Start, length_of, months_counted }
+import ./earning {
+  Delivery, delivered_by, delivered_in_all, earn, earn_after, earned_for, is_running,
+}
 import ./money { Money, Months }
 import ./policy { Name, Policy }
 import ./price_book { PriceBook }
@@ -105,7 +107,10 @@ spec fn Schedule.follows(self, outcome: Outcome, contract: Contract, rules: Poli
   }
 }
 
-pub fn Schedule.new(book: PriceBook, contract: Contract) -> Schedule fails MissingStart {
+// `closed_through` and the months before it get no rows. The whole price goes in later months, so
+// give it only for a contract that has nothing booked yet.
+pub fn Schedule.new(book: PriceBook, contract: Contract, closed_through: Start? = none) -> Schedule
+    fails MissingStart {
   claim fails == contract.lines.any(line => (line.start else contract.start) is none)
   claim if succeeds {
     result.follows(allocate(book, contract.deal()), contract, book.policy)
@@ -124,11 +129,17 @@ pub fn Schedule.new(book: PriceBook, contract: Contract) -> Schedule fails Missi
   check_starts(contract)
   match allocate(book, contract.deal()) {
     :needs_review(review) => :needs_review(review)
-    :allocated(allocation) => :scheduled(contract_rows(allocation.shares, contract, book.policy))
+    :allocated(allocation) =>
+      :scheduled(contract_rows(allocation.shares, contract, book.policy, closed_through))
   }
 }
 
-fn contract_rows(shares: [Share], contract: Contract, rules: Policy) -> List<MonthRevenue> {
+fn contract_rows(
+  shares: [Share],
+  contract: Contract,
+  rules: Policy,
+  closed: Start?,
+) -> List<MonthRevenue> {
   proved require shares.all_distinct(share => share.valued.product)
 
   claim are_rows_for(result, shares, contract, rules)
@@ -143,7 +154,7 @@ fn contract_rows(shares: [Share], contract: Contract, rules: Policy) -> List<Mon
     invariant rows.all_distinct(row => (row.month, row.product))
 
     own = lines.get(share.valued.product) else panic("each share comes from a line")
-    added = product_rows(share, own, contract, rules)
+    added = product_rows(share, own, contract, rules, closed)
     proof others_change_nothing(share, added, rows, contract, rules)
     prove every done in shares[..at] { is_booked(done, rows + added, contract, rules) } by {
       others_change_nothing(done, rows, added, contract, rules)
@@ -166,6 +177,7 @@ fn product_rows(
   lines: [Line],
   contract: Contract,
   rules: Policy,
+  closed: Start?,
 ) -> List<MonthRevenue> {
   proved require lines == contract.lines_of(share.valued.product)
 
@@ -178,7 +190,12 @@ fn product_rows(
   term = rules.term_of(share.valued.product)
   deliveries = lines.map(line => delivery_of(line, contract, term))
   prove deliveries == due_for(share.valued.product, contract, rules)
-  earn(share.revenue, deliveries).map(earned => MonthRevenue {
+  earnings = match closed {
+    some(last) => earn_after(number_of(last), share.revenue, deliveries)
+    none => earn(share.revenue, deliveries)
+  }
+
+  earnings.map(earned => MonthRevenue {
     contract: contract.id,
     month: month_numbered(earned.month),
     product: share.valued.product,

@@ -47,7 +47,7 @@ fn draw_contract(edit rng: random.Rng) -> Contract {
 }
 
 // A slow, plain version, which lists every unit that's delivered and walks through the calendar.
-fn model_rows(contract: Contract, shares: [Share]) -> List<MonthRevenue> {
+fn model_rows(contract: Contract, shares: [Share], closed: Start? = none) -> List<MonthRevenue> {
   var units = List<(Text, YearMonth)>()
   for line in contract.lines {
     for later in 0..months_of(line) {
@@ -55,13 +55,21 @@ fn model_rows(contract: Contract, shares: [Share]) -> List<MonthRevenue> {
     }
   }
 
+  first_open = if closed is some(last) { month_after(1, last) } else { month_after(-21) }
+  units.retain(((_, when)) => when >= first_open)
+
   var rows = List<MonthRevenue>()
-  for month in month_after(-21).through(month_after(160)) {
+  for month in first_open.through(month_after(160)) {
     for share in shares {
       (product, team) = (share.valued.product, share.valued.team)
       delivered = units.count(((name, when)) => name == product and when <= month)
-      earned =
-        Money.units(share.revenue.units * delivered / units.count(((name, _)) => name == product))
+      whole = units.count(((name, _)) => name == product)
+      earned = if whole == 0 {
+        share.revenue
+      } else {
+        Money.units(share.revenue.units * delivered / whole)
+      }
+
       revenue = earned - rows.filter(row => row.product == product).sum(row => row.revenue)
       if revenue != 0 {
         rows.push(MonthRevenue { contract: "R1", month, product, team, revenue })
@@ -81,6 +89,21 @@ test "a schedule matches a plain model" (seed: u64) {
   }
 
   expect Schedule(book(), contract) == expected
+}
+
+// It may be before any line starts, or after they all end.
+fn draw_closed(edit rng: random.Rng) -> Start { month_after(rng.below(1 + rng.below(180)) - 22) }
+
+test "a schedule with closed months matches the model" (seed: u64) {
+  var rng = random.new(seed)
+  contract = draw_contract(edit rng)
+  closed = draw_closed(edit rng)
+  expected: Schedule = match allocate(book(), contract.deal()) {
+    :allocated(allocation) => :scheduled(model_rows(contract, allocation.shares, closed))
+    :needs_review(review) => :needs_review(review)
+  }
+
+  expect Schedule(book(), contract, closed_through: closed) == expected
 }
 
 // Splits it by quantity or into two periods, if it can be. The first part keeps the money.
@@ -105,7 +128,7 @@ fn Schedule.without_quantities(self) -> Text {
 
 test "splitting lines and moving the discount changes no schedule or flag" {
   prices = book()
-  var rng = random.new(1), scheduled = 0
+  var rng = random.new(1), closings = random.new(2), scheduled = 0
   for _ in 0..500 {
     contract = draw_contract(edit rng)
     var lines = List<Line>()
@@ -116,9 +139,14 @@ test "splitting lines and moving the discount changes no schedule or flag" {
     rng.shuffle(edit lines)
     lines[0].discount = contract.discount
     before = Schedule(prices, contract)
-    after = Schedule(prices, Contract { ..contract, discount: 0, lines })
+    split = Contract { ..contract, discount: 0, lines }
+    after = Schedule(prices, split)
     expect after.without_quantities() == before.without_quantities()
     if before is :scheduled(_) { scheduled += 1 }
+
+    closed = draw_closed(edit closings)
+    expect Schedule(prices, split, closed).without_quantities()
+      == Schedule(prices, contract, closed).without_quantities()
   }
 
   expect 250 < scheduled < 450
