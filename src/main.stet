@@ -3,7 +3,7 @@ import cli
 import io
 import json
 import system
-import ./contract { read_contracts }
+import ./contract { Start, read_contracts }
 import ./history { read_sales }
 import ./ignored { ignored_columns, ignored_months, unlisted_products }
 import ./policy { Policy, read_policy }
@@ -14,9 +14,9 @@ import ./statement { Statement }
 
 // Divides the price of a bundled renewal among its products.
 type Command =
-  | allocate(contracts: cli.File, Options)  // report each product's revenue
-  | schedule(contracts: cli.File, Options)  // list each product's revenue by month
-  | prices(Options)                         // list the normal ranges and the bundles
+  | allocate(contracts: cli.File, Options)           // report each product's revenue
+  | schedule(contracts: cli.File, Options, Closing)  // list each product's revenue by month
+  | prices(Options)                                  // list the normal ranges and the bundles
 
 data Options {
   policy: cli.File,  // the allocation policy, in JSON
@@ -24,8 +24,13 @@ data Options {
   json: Bool,        // print JSON, for another program
 }
 
+data Closing {
+  closed_through: Start?,  // put no revenue in this month or before it
+}
+
 Command is cli.Cli
 Options is cli.Cli
+Closing is cli.Cli { closed_through as "--closed-through MONTH" }
 
 table Exit     | code: u8 {
   done         | 0
@@ -82,7 +87,7 @@ fn allocate(file: cli.File, options: Options) -> Exit {
   if statements.any(each => each.finding is :needs_review(_)) { :needs_review } else { :done }
 }
 
-fn schedule(file: cli.File, options: Options) -> Exit {
+fn schedule(file: cli.File, options: Options, closed_through: Start?) -> Exit {
   book = read_book(options)
   text = read_text(file)
   contracts = read_contracts(text) catch e { fail bad_input(file, "{e}") }
@@ -94,7 +99,9 @@ fn schedule(file: cli.File, options: Options) -> Exit {
   var exit = Exit.done, list = json.Encoder.new()
   if options.json { list.open_list() } else { io.write_stdout(report.schedule_header) }
   for each in contracts {
-    match Schedule(book, each) catch MissingStart(_) { panic("the starts were checked") } {
+    match Schedule(book, each, closed_through) catch MissingStart(_) {
+      panic("the starts were checked")
+    } {
       :scheduled(rows) if options.json => {
         for row in rows { list.add_value(row, json.encode_to<MonthRevenue>) }
         io.write_stdout(list.take_written())
@@ -124,7 +131,7 @@ fn prices(options: Options) -> Exit {
 fn run(command: Command) -> Exit {
   match command {
     :allocate(contracts, options) => allocate(contracts, options)
-    :schedule(contracts, options) => schedule(contracts, options)
+    :schedule(contracts, options, closing) => schedule(contracts, options, closing.closed_through)
     :prices(options) => prices(options)
   }
 }

@@ -1,5 +1,6 @@
 // These tests run the real main on a simulated machine.
 import json
+import time { YearMonth }
 import server/scenarios { CommandResult, run_command, write_file }
 import ./contract { Contract, Line }
 import ./money { Amount, Months, Quantity }
@@ -1100,5 +1101,148 @@ test "nothing is scheduled if any line has no start" with scenarios {
     write_file("contracts", contracts)
     expect renewal("schedule contracts")
       == refusal("contracts: contract half-dated has a line with no start")
+  })
+}
+
+fn month_named(text: Str) -> Start { YearMonth.parse(text) else panic("it's a month") }
+
+fn Line.starting(self, start: Str) -> Line { Line { ..self, start: month_named(start) } }
+
+fn dated(id: Str, start: Str, price: Amount, lines: [Line]) -> Contract {
+  discount = lines.sum(line => line.amount) - price
+  Contract { id, price, discount, lines, start: month_named(start) }
+}
+
+fn schedule_closed(month: Str, contracts: [Contract]) -> CommandResult {
+  write_file("contracts", json.encode(contracts))
+  renewal("schedule contracts --closed-through {month}")
+}
+
+fn csv_of(rows: [Text]) -> Text { "contract,month,product,team,revenue\n{rows.join("\n")}\n" }
+
+test "a late renewal is spread over its open months" with scenarios {
+  with_subscriptions(() => {
+    late = dated("R-1", "2027-01", 12_000, [quoted("software", 12, 12_000)])
+    rows = List.filled_by(10, at => "R-1,2027-{(3 + at).zero_pad(2)},software,Platform,1200.00")
+    expect schedule_closed("2027-02", [late]) == CommandResult { stdout: csv_of(rows) }
+  })
+}
+
+test "closed months move no revenue between products" with scenarios {
+  with_subscriptions(() => {
+    lines = [
+      quoted("software", 10, 5000).lasting(5),
+      quoted("support", 10, 1000).lasting(5),
+      quoted("training", 1, 2000).starting("2027-02"),
+    ]
+    rows = csv_of([
+      "R-2,2027-01,software,Platform,1111.11",
+      "R-2,2027-01,support,Care,222.22",
+      "R-2,2027-02,software,Platform,1111.11",
+      "R-2,2027-02,support,Care,222.22",
+      "R-2,2027-02,training,Education,2000.00",
+      "R-2,2027-03,software,Platform,1111.12",
+      "R-2,2027-03,support,Care,222.22",
+    ])
+    expect schedule_closed("2026-12", [dated("R-2", "2026-11", 6000, lines)])
+      == CommandResult { stdout: rows }
+  })
+}
+
+test "lines keep their starts and lengths when a month is closed" with scenarios {
+  with_subscriptions(() => {
+    lines = [
+      quoted("software", 12, 4000).lasting(4),
+      quoted("software", 12, 2000).lasting(2).starting("2027-03"),
+      quoted("software", 12, 1000).lasting(1).starting("2027-07"),
+    ]
+    rows = csv_of([
+      "R-3,2027-02,software,Platform,1166.66",
+      "R-3,2027-03,software,Platform,2333.34",
+      "R-3,2027-04,software,Platform,2333.33",
+      "R-3,2027-07,software,Platform,1166.67",
+    ])
+    expect schedule_closed("2027-01", [dated("R-3", "2027-01", 7000, lines)])
+      == CommandResult { stdout: rows }
+  })
+}
+
+test "the months are closed for every contract, in JSON too" with scenarios {
+  with_subscriptions(() => {
+    lines = [quoted("software", 1, 100).lasting(3)]
+    contracts = [dated("R-5", "2027-04", 100, lines), dated("R-4", "2027-02", 100, lines)]
+    rows = [
+      `{"contract":"R-5","month":"2027-04","product":"software","team":"Platform","revenue":33.33}`,
+      `{"contract":"R-5","month":"2027-05","product":"software","team":"Platform","revenue":33.33}`,
+      `{"contract":"R-5","month":"2027-06","product":"software","team":"Platform","revenue":33.34}`,
+      `{"contract":"R-4","month":"2027-04","product":"software","team":"Platform","revenue":100.00}`,
+    ]
+    write_file("contracts", json.encode(contracts))
+    expect renewal("schedule contracts --closed-through 2027-03 --json")
+      == CommandResult { stdout: "[{rows.join(",")}]\n" }
+  })
+}
+
+test "a contract is flagged as usual when a month is closed" with scenarios {
+  with_subscriptions(() => {
+    contracts = [
+      dated("R-6", "2027-01", 900, [quoted("support", 10, 900)]),
+      dated("R-7", "2027-01", 500, [quoted("support", 10, 500).lasting(3)]),
+    ]
+    expect schedule_closed("2027-01", contracts) == CommandResult {
+      exit_code: 1,
+      stdout: csv_of(["R-7,2027-02,support,Care,250.00", "R-7,2027-03,support,Care,250.00"]),
+      stderr: "renewal: contracts: contract R-6 needs review, so it isn't scheduled\n",
+    }
+  })
+}
+
+test "a product with nothing left to deliver is booked in the first open month" with scenarios {
+  with_subscriptions(() => {
+    lines = [quoted("software", 12, 4000).lasting(4), quoted("training", 1, 2000)]
+    late = dated("R", "2027-01", 6000, lines)
+    rows = csv_of([
+      "R,2027-03,software,Platform,2000.00",
+      "R,2027-03,training,Education,2000.00",
+      "R,2027-04,software,Platform,2000.00",
+    ])
+    expect schedule_closed("2027-02", [late]) == CommandResult { stdout: rows }
+  })
+}
+
+test "the earliest and latest starts can be closed" with scenarios {
+  with_subscriptions(() => {
+    early = dated("R", "1900-01", 2000, [quoted("training", 1, 2000)])
+    for (closed, open) in [("1900-01", "1900-02"), ("2999-12", "3000-01")] {
+      expect schedule_closed(closed, [early])
+        == CommandResult { stdout: csv_of(["R,{open},training,Education,2000.00"]) }
+    }
+  })
+}
+
+test "--closed-through takes one month, written as a start is" with scenarios {
+  with_subscriptions(() => {
+    contracts = [dated("R-1", "2027-01", 12_000, [quoted("software", 12, 12_000)])]
+    for month in ["1899-12", "3000-01"] {
+      expect schedule_closed(month, contracts)
+        == refusal("--closed-through: must be from 1900-01 to 2999-12 (see --help)")
+    }
+
+    for month in ["2027-13", "2027-00", "2027-2", "2027-02-28", "February"] {
+      expect schedule_closed(month, contracts)
+        == refusal("--closed-through must be a year and month, such as 2026-01 (see --help)")
+    }
+
+    expect renewal("schedule contracts --closed-through 2027-02 --closed-through 2027-01")
+      == refusal("--closed-through was given twice (see --help)")
+  })
+}
+
+test "only schedule takes --closed-through" with scenarios {
+  with_subscriptions(() => {
+    for command in ["allocate contracts", "prices"] {
+      expect renewal("{command} --closed-through 2027-02")
+        == refusal("unknown option --closed-through (see --help)")
+    }
   })
 }
