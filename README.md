@@ -18,7 +18,7 @@ These print [examples/prices.txt](examples/prices.txt) and
       other products are raised to their floors                    -200.00
       revenue                                                    14,200.00
 
-`schedule` takes the same arguments as `allocate`. This prints
+`schedule` takes the same arguments as `allocate`, and perhaps `--closed-through`. This prints
 [examples/schedule.csv](examples/schedule.csv):
 
     tmp/main schedule examples/subscriptions.json \
@@ -58,6 +58,18 @@ fraction delivered so far, rounded down to the cent. `schedule` prints each mont
 that's zero. It refuses the file if a line has no start. A flagged contract gets no rows, and is
 named on standard error, and `allocate` says why it's flagged. Names are written exactly as given,
 so a spreadsheet may take one that begins with `=` for a formula.
+
+### Closed months
+For a renewal that's signed late, `schedule --closed-through 2027-02` puts no row in that month or
+any before it. The month is written as a start is, and applies to every contract in the file.
+
+**Use it only for contracts that have nothing booked yet.** It puts a contract's whole price in open
+months, so anything that's already booked would be counted twice.
+
+Lines keep their starts and lengths, and each product keeps its revenue. The fraction that it has
+earned counts only deliveries in open months. So a year of software for 12,000 that starts in
+2027-01, closed through 2027-02, earns 1,200.00 in each month from 2027-03 to 2027-12. A product
+with no delivery in an open month earns all its revenue in the first open one.
 
 ## What finance supplies
 **Past sales** are CSV, with the columns `sale`, `date`, `product`, `quantity` and `amount`, and
@@ -106,7 +118,7 @@ lists what it offers, and it reads no files and no clock. Build a `PriceBook` on
 
 ```stet
 import finance/renewal {
-  Contract, PriceBook, Schedule, Statement, ignored_columns, ignored_months, read_contracts,
+  Contract, PriceBook, Schedule, Start, Statement, ignored_columns, ignored_months, read_contracts,
   read_policy, read_sales, unlisted_products,
 }
 
@@ -133,8 +145,8 @@ pub fn print_revenues(policy_json: Str, sales_csv: Str, contracts_json: Str) {
   }
 }
 
-pub fn print_months(book: PriceBook, renewal: Contract) {
-  match Schedule(book, renewal) {
+pub fn print_months(book: PriceBook, renewal: Contract, closed_through: Start? = none) {
+  match Schedule(book, renewal, closed_through) {
     :scheduled(rows) => for row in rows {
       Console.print("{row.month} {row.product} {row.revenue}")
     }
@@ -143,8 +155,8 @@ pub fn print_months(book: PriceBook, renewal: Contract) {
 }
 ```
 
-If the data isn't in files, build a `Policy` and a `Contract` as records, and pass `Row`s to
-`sales_of`.
+Leave out `closed_through` if no month is closed. If the data isn't in files, build a `Policy` and a
+`Contract` as records, and pass `Row`s to `sales_of`.
 
 ## What's proved, and what's only tested
 The proofs start from a `Policy`, a list of `Sale`s and a `Contract`, and stop at the `PriceBook`,

@@ -96,9 +96,9 @@ def allocate(contracts):
     return [checked_revenues(each, shown["finding"]) for each, shown in zip(contracts, statements)]
 
 
-def schedule(contracts):
+def schedule(contracts, options=""):
     write_contracts(contracts)
-    arguments = "schedule contracts.json --policy policy.json --sales sales.csv".split()
+    arguments = f"schedule contracts.json --policy policy.json --sales sales.csv {options}".split()
     run = subprocess.run([os.environ["PROGRAM"], *arguments], capture_output=True, text=True)
     assert run.returncode == 1
     return run.stdout.splitlines()[1:], run.stderr.splitlines()
@@ -147,6 +147,13 @@ for contract in contracts:
 rows, flags = schedule(contracts)
 check_schedule(rows, flags, contracts, before)
 
+# By then, the products with a term of three months or none are wholly delivered.
+closing = "--closed-through 2028-02"
+late_rows, late_flags = schedule(contracts, closing)
+check_schedule(late_rows, late_flags, contracts, before)
+assert min(row.split(",")[1] for row in late_rows) == "2028-03"
+
 for contract in contracts:
     split_off_first_months(contract, terms)
 assert schedule(contracts) == (rows, flags)
+assert schedule(contracts, closing) == (late_rows, flags)

@@ -10,7 +10,8 @@ cd user
 stet add "$library" finance/renewal
 
 cp "$library"/examples/* src/
-sed -n '/^```stet$/,/^```$/p' "$library/README.md" | grep -v '^```' > src/main.stet
+echo 'import time' > src/main.stet
+sed -n '/^```stet$/,/^```$/p' "$library/README.md" | grep -v '^```' >> src/main.stet
 echo S-18,2026-06-01,Support,1,200 | cat "$library/examples/sales.csv" - |
   sed '1s/$/,currency,months/; 2,$s/$/,USD,/; /training/s/$/6/' > src/sales.csv
 
@@ -27,6 +28,7 @@ fn main() {
 
   book = PriceBook(read_policy(subscription_policy), read_sales(sales_file))
   for each in read_contracts(subscriptions) { print_months(book, each) }
+  print_months(book, read_contracts(subscriptions)[1], time.YearMonth { year: 2027, month: 11 })
 }
 END
 
@@ -41,4 +43,5 @@ R-1001 Platform 71000.00
 R-1002 needs review
 END
 sed 1d src/schedule.csv | cut -d, -f2,3,5 | tr , ' ' >> expected
+printf '%s software 500.00\n' 2027-12 2028-01 >> expected
 diff expected printed
