@@ -30,6 +30,19 @@ pub spec fn earned_for(cents: Int, delivered: Int, whole: Int) -> Int {
   if whole > 0 { cents * delivered / whole } else { 0 }
 }
 
+// What's earned by a month's end, if only deliveries after the month `closed` count.
+pub spec fn earned_since(closed: Int, month: Int, cents: Int, deliveries: [Delivery]) -> Int {
+  if month <= closed { return 0 }
+  missed = delivered_by(closed, deliveries)
+  if missed == delivered_in_all(deliveries) { return cents }
+  earned_for(cents, delivered_by(month, deliveries) - missed, delivered_in_all(deliveries) - missed)
+}
+
+// Whether `month` is the first open one, and everything was delivered before it.
+pub spec fn is_catch_up(closed: Int, month: Int, deliveries: [Delivery]) -> Bool {
+  month == closed + 1 and delivered_by(closed, deliveries) == delivered_in_all(deliveries)
+}
+
 pub spec fn earned_by(month: Int, earnings: [Earning]) -> Int {
   earnings.sum(earning => if earning.month <= month { earning.revenue.units } else { 0 })
 }
@@ -102,12 +115,42 @@ pub fn earn(revenue: Money, deliveries: [Delivery]) -> List<Earning> {
 pub fn earn_after(closed: Int, revenue: Money, deliveries: [Delivery]) -> List<Earning> {
   require revenue >= 0
 
-  remaining = deliveries.filter_map(delivery => delivery.part_after(closed))
+  claim every month: Int {
+    earned_by(month, result) == earned_since(closed, month, revenue.units, deliveries)
+  }
+
+  claim result.sum(earning => earning.revenue.units) == revenue.units
+  claim result.all(earning => earning.revenue > 0 and earning.month > closed)
+  claim result.all_distinct(earning => earning.month)
+  claim every earning in result {
+    is_running(earning.month, deliveries) or is_catch_up(closed, earning.month, deliveries)
+  }
+
+  remaining = parts_after(closed, deliveries)
   if not remaining.is_empty() { return earn(revenue, remaining) }
   if revenue == 0 { [] } else { [Earning { month: closed + 1, revenue }] }
 }
 
+fn parts_after(closed: Int, deliveries: [Delivery]) -> List<Delivery> {
+  spec missed = delivered_by(closed, deliveries)
+
+  claim delivered_in_all(result) == delivered_in_all(deliveries) - missed
+  claim every month: Int {
+    delivered_by(month, result) == delivered_by(max(month, closed), deliveries) - missed
+  }
+
+  claim every month: Int {
+    if is_running(month, result) { month > closed and is_running(month, deliveries) }
+  }
+
+  deliveries.filter_map(delivery => delivery.part_after(closed))
+}
+
 fn Delivery.part_after(self, closed: Int) -> Delivery? {
+  claim every month: Int {
+    (result?.amount_by(month) else 0) == @amount_by(max(month, closed)) - @amount_by(closed)
+  }
+
   start = max(@start, closed + 1)
   end = @start + @months
   if start < end { Delivery { ..self, start, months: end - start } } else { none }

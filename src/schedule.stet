@@ -4,7 +4,8 @@ import time { YearMonth }
 import ./allocation { Outcome, Review, Share, allocate }
 import ./contract { Contract, Line, Start, length_of, months_counted }
 import ./earning {
-  Delivery, delivered_by, delivered_in_all, earn, earn_after, earned_for, is_running,
+  Delivery, delivered_by, delivered_in_all, earn, earn_after, earned_by, earned_for, earned_since,
+  is_catch_up, is_running,
 }
 import ./money { Money, Months }
 import ./policy { Name, Policy }
@@ -63,13 +64,25 @@ spec fn booked_in_all(product: Name, rows: [MonthRevenue]) -> Int {
   rows.sum(row => if row.product == product { row.revenue.units } else { 0 })
 }
 
+spec fn bookable_by(month: Int, cents: Int, due: [Delivery], closed: Start?) -> Int {
+  match closed {
+    some(last) => earned_since(position(last), month, cents, due)
+    none => earned_for(cents, delivered_by(month, due), delivered_in_all(due))
+  }
+}
+
 // Whether its rows add up to its revenue, and by each month's end to the part that's delivered.
-spec fn is_booked(share: Share, rows: [MonthRevenue], contract: Contract, rules: Policy) -> Bool {
+spec fn is_booked(
+  share: Share,
+  rows: [MonthRevenue],
+  contract: Contract,
+  rules: Policy,
+  closed: Start?,
+) -> Bool {
   product = share.valued.product
   due = due_for(product, contract, rules)
   booked_in_all(product, rows) == share.revenue.units and every month: Int {
-    booked_by(month, product, rows)
-      == earned_for(share.revenue.units, delivered_by(month, due), delivered_in_all(due))
+    booked_by(month, product, rows) == bookable_by(month, share.revenue.units, due, closed)
   }
 }
 
@@ -80,8 +93,10 @@ spec fn MonthRevenue.is_part_of(self, share: Share, contract: Contract) -> Bool 
     and @revenue > 0
 }
 
-spec fn MonthRevenue.is_delivered(self, contract: Contract, rules: Policy) -> Bool {
-  is_running(position(@month), due_for(@product, contract, rules))
+spec fn MonthRevenue.is_delivered(self, contract: Contract, rules: Policy, closed: Start?) -> Bool {
+  due = due_for(@product, contract, rules)
+  is_running(position(@month), due)
+    or (closed is some(last) and is_catch_up(position(last), position(@month), due))
 }
 
 spec fn MonthRevenue.is_before(self, other: MonthRevenue) -> Bool {
@@ -93,17 +108,24 @@ spec fn are_rows_for(
   shares: [Share],
   contract: Contract,
   rules: Policy,
+  closed: Start?,
 ) -> Bool {
-  shares.all(share => is_booked(share, rows, contract, rules))
+  shares.all(share => is_booked(share, rows, contract, rules, closed))
     and rows.all(row => shares.any(share => row.is_part_of(share, contract)))
     and rows.strictly_sorted((a, b) => a.is_before(b))
 }
 
-spec fn Schedule.follows(self, outcome: Outcome, contract: Contract, rules: Policy) -> Bool {
+spec fn Schedule.follows(
+  self,
+  outcome: Outcome,
+  contract: Contract,
+  rules: Policy,
+  closed: Start?,
+) -> Bool {
   match outcome {
     :needs_review(review) => self is :needs_review(shown) and shown == review
     :allocated(allocation) =>
-      self is :scheduled(rows) and are_rows_for(rows, allocation.shares, contract, rules)
+      self is :scheduled(rows) and are_rows_for(rows, allocation.shares, contract, rules, closed)
   }
 }
 
@@ -113,7 +135,7 @@ pub fn Schedule.new(book: PriceBook, contract: Contract, closed_through: Start? 
     fails MissingStart {
   claim fails == contract.lines.any(line => (line.start else contract.start) is none)
   claim if succeeds {
-    result.follows(allocate(book, contract.deal()), contract, book.policy)
+    result.follows(allocate(book, contract.deal()), contract, book.policy, closed_through)
   }
 
   // The books get the whole price and no more, and never have to give any back.
@@ -121,9 +143,15 @@ pub fn Schedule.new(book: PriceBook, contract: Contract, closed_through: Start? 
     rows.sum(row => row.revenue.units) == contract.price.units and rows.all(row => row.revenue > 0)
   }
 
-  // Nothing is booked before a product starts, after it ends, or in a gap between its lines.
+  // Nothing is booked before a product starts, after it ends, or in a gap between its lines,
+  // except that one that ended in a closed month is booked in the first open one.
   claim if succeeds and result is :scheduled(rows) {
-    rows.all(row => row.is_delivered(contract, book.policy))
+    rows.all(row => row.is_delivered(contract, book.policy, closed_through))
+  }
+
+  // Finance can post every row.
+  claim if succeeds and result is :scheduled(rows) and closed_through is some(last) {
+    rows.all(row => row.month > last)
   }
 
   check_starts(contract)
@@ -142,22 +170,23 @@ fn contract_rows(
 ) -> List<MonthRevenue> {
   proved require shares.all_distinct(share => share.valued.product)
 
-  claim are_rows_for(result, shares, contract, rules)
-  claim result.all(row => row.is_delivered(contract, rules))
+  claim are_rows_for(result, shares, contract, rules, closed)
+  claim result.all(row => row.is_delivered(contract, rules, closed))
+  claim if closed is some(last) { result.all(row => row.month > last) }
   claim result.sum(row => row.revenue.units) == shares.sum(share => share.revenue.units)
 
   lines = contract.lines.group_by(line => line.product)
   var rows = List<MonthRevenue>()
   for at, share in shares {
-    invariant shares[..at].all(done => is_booked(done, rows, contract, rules))
+    invariant shares[..at].all(done => is_booked(done, rows, contract, rules, closed))
     invariant rows.all(row => shares[..at].any(done => row.is_part_of(done, contract)))
     invariant rows.all_distinct(row => (row.month, row.product))
 
     own = lines.get(share.valued.product) else panic("each share comes from a line")
     added = product_rows(share, own, contract, rules, closed)
-    proof others_change_nothing(share, added, rows, contract, rules)
-    prove every done in shares[..at] { is_booked(done, rows + added, contract, rules) } by {
-      others_change_nothing(done, rows, added, contract, rules)
+    proof others_change_nothing(share, added, rows, contract, rules, closed)
+    prove every done in shares[..at] { is_booked(done, rows + added, contract, rules, closed) } by {
+      others_change_nothing(done, rows, added, contract, rules, closed)
     }
 
     rows.append(added)
@@ -165,8 +194,8 @@ fn contract_rows(
 
   spec unsorted = rows
   rows.sort_by(row => (number_of(row.month), row.product[..]))
-  prove every share in shares { is_booked(share, rows, contract, rules) } by {
-    order_changes_nothing(share, unsorted, rows, contract, rules)
+  prove every share in shares { is_booked(share, rows, contract, rules, closed) } by {
+    order_changes_nothing(share, unsorted, rows, contract, rules, closed)
   }
 
   rows
@@ -181,8 +210,9 @@ fn product_rows(
 ) -> List<MonthRevenue> {
   proved require lines == contract.lines_of(share.valued.product)
 
-  claim is_booked(share, result, contract, rules)
-  claim result.all(row => row.is_delivered(contract, rules))
+  claim is_booked(share, result, contract, rules, closed)
+  claim result.all(row => row.is_delivered(contract, rules, closed))
+  claim if closed is some(last) { result.all(row => row.month > last) }
   claim result.sum(row => row.revenue.units) == share.revenue.units
   claim result.all(row => row.is_part_of(share, contract))
   claim result.all_distinct(row => row.month)
@@ -193,6 +223,10 @@ fn product_rows(
   earnings = match closed {
     some(last) => earn_after(number_of(last), share.revenue, deliveries)
     none => earn(share.revenue, deliveries)
+  }
+
+  prove every month: Int {
+    earned_by(month, earnings) == bookable_by(month, share.revenue.units, deliveries, closed)
   }
 
   earnings.map(earned => MonthRevenue {
@@ -235,12 +269,18 @@ spec fn deliver_alike(one: Contract, other: Contract, rules: Policy) -> Bool {
 
 // Two versions of a contract that deliver the same things in the same months for the same price get
 // the same rows, or the same flag, however their lines are split, ordered or discounted.
-pub proof fn splitting_changes_nothing(book: PriceBook, original: Contract, split: Contract) {
+pub proof fn splitting_changes_nothing(
+  book: PriceBook,
+  original: Contract,
+  split: Contract,
+  closed: Start?,
+) {
   require split.id == original.id and split.price == original.price
   require original.sells_the_same_as(split, book.policy),
     deliver_alike(original, split, book.policy)
 
-  claim if Schedule(book, original) returns one and Schedule(book, split) returns other {
+  claim if Schedule(book, original, closed) returns one
+      and Schedule(book, split, closed) returns other {
     match one {
       :scheduled(_) => one == other
       :needs_review(review) => other is :needs_review(like) and review.is_like(like)
@@ -248,11 +288,11 @@ pub proof fn splitting_changes_nothing(book: PriceBook, original: Contract, spli
   }
 
   statement.relabeling_changes_nothing(book, original, split)
-  if Schedule(book, original) returns :scheduled(rows)
-      and Schedule(book, split) returns :scheduled(others)
+  if Schedule(book, original, closed) returns :scheduled(rows)
+      and Schedule(book, split, closed) returns :scheduled(others)
       and allocate(book, original.deal()) returns :allocated(first)
       and allocate(book, split.deal()) returns :allocated(second) {
-    rows_fit_both(others, first.shares, second.shares, original, split, book.policy)
-    rows_are_unique(rows, others, first.shares, original, book.policy)
+    rows_fit_both(others, first.shares, second.shares, original, split, book.policy, closed)
+    rows_are_unique(rows, others, first.shares, original, book.policy, closed)
   }
 }

@@ -7,11 +7,12 @@ proof fn others_change_nothing(
   others: [MonthRevenue],
   contract: Contract,
   rules: Policy,
+  closed: Start?,
 ) {
-  require is_booked(share, own, contract, rules),
+  require is_booked(share, own, contract, rules, closed),
     others.all(row => row.product != share.valued.product)
-  claim is_booked(share, own + others, contract, rules)
-    and is_booked(share, others + own, contract, rules)
+  claim is_booked(share, own + others, contract, rules, closed)
+    and is_booked(share, others + own, contract, rules, closed)
 }
 
 proof fn order_changes_nothing(
@@ -20,9 +21,10 @@ proof fn order_changes_nothing(
   sorted: [MonthRevenue],
   contract: Contract,
   rules: Policy,
+  closed: Start?,
 ) {
-  require is_booked(share, rows, contract, rules), is_permutation(rows, sorted)
-  claim is_booked(share, sorted, contract, rules)
+  require is_booked(share, rows, contract, rules, closed), is_permutation(rows, sorted)
+  claim is_booked(share, sorted, contract, rules, closed)
 }
 
 proof fn rows_fit_both(
@@ -32,14 +34,15 @@ proof fn rows_fit_both(
   one: Contract,
   other: Contract,
   rules: Policy,
+  closed: Start?,
 ) {
   require one.id == other.id, one.sells_the_same_as(other, rules), deliver_alike(one, other, rules)
-  require allocation.are_shared_alike(shares, like), are_rows_for(rows, like, other, rules)
-  claim are_rows_for(rows, shares, one, rules)
+  require allocation.are_shared_alike(shares, like), are_rows_for(rows, like, other, rules, closed)
+  claim are_rows_for(rows, shares, one, rules, closed)
 
-  prove every i, share in shares { is_booked(share, rows, one, rules) } by {
+  prove every i, share in shares { is_booked(share, rows, one, rules, closed) } by {
     all_that_is_sold_is_due(share.valued.product, one, rules)
-    prove is_booked(like[i], rows, other, rules)
+    prove is_booked(like[i], rows, other, rules, closed)
   }
 }
 
@@ -53,17 +56,19 @@ proof fn rows_are_unique(
   shares: [Share],
   contract: Contract,
   rules: Policy,
+  closed: Start?,
 ) {
-  require are_rows_for(one, shares, contract, rules), are_rows_for(other, shares, contract, rules)
+  require are_rows_for(one, shares, contract, rules, closed),
+    are_rows_for(other, shares, contract, rules, closed)
   require shares.all_distinct(share => share.valued.product)
   claim one == other
 
   prove every row in one { other.has(row) } by {
-    row_is_in_both(row, one, other, shares, contract, rules)
+    row_is_in_both(row, one, other, shares, contract, rules, closed)
   }
 
   prove every row in other { one.has(row) } by {
-    row_is_in_both(row, other, one, shares, contract, rules)
+    row_is_in_both(row, other, one, shares, contract, rules, closed)
   }
 
   same_members_sorted(one, other, (a, b) => a.is_before(b))
@@ -76,8 +81,10 @@ proof fn row_is_in_both(
   shares: [Share],
   contract: Contract,
   rules: Policy,
+  closed: Start?,
 ) {
-  require are_rows_for(one, shares, contract, rules), are_rows_for(other, shares, contract, rules)
+  require are_rows_for(one, shares, contract, rules, closed),
+    are_rows_for(other, shares, contract, rules, closed)
   require shares.all_distinct(share => share.valued.product), one.has(row)
   claim other.has(row)
 
