@@ -224,11 +224,17 @@ the `Statement` and the `Schedule`. They cover every call that returns.
   allocation is, for the same reason.
 - A product's months add up to its allocated revenue to the cent, and all the rows to the price.
 - By each month's end, a product has earned exactly its revenue times the fraction delivered,
-  rounded down. Nothing is booked in a month in which none of its lines delivers.
+  rounded down, counting only deliveries in open months. If it has none, it earns all its revenue in
+  the first open month. Otherwise nothing is booked in a month in which none of its lines delivers.
+- No row falls in a closed month. A contract whose lines all start in open months gets the schedule
+  that it would with none closed.
+- Whatever is closed, a product has never earned a larger part of its revenue than it has delivered
+  of all that was sold.
 - Each row is for more than zero, and names its contract and its product's team. A contract's rows
   are in order of month and then product, with no pair repeated.
 - Take two versions of a contract that sell the same for the same price, as under Revenue. If they
-  deliver as much of each product in each month, they get the same rows or the same flag.
+  deliver as much of each product in each month, they get the same rows or the same flag, given the
+  same closed months.
 
 Making a statement is also proved never to loop forever. Generated deals are compared with a plain
 model too, on histories that have unusual mixes, sales at full price, and sales on and just past
@@ -236,8 +242,8 @@ each tolerance.
 
 These are only tested:
 - Who gets an odd cent, and so whether a floor inside a bundle that's a cent away is shown.
-- Reading the files, finding ignored columns, gathering rows and their months into sales, and
-  printing the reports, schedules and warnings.
+- Reading the options and the files, finding ignored columns, gathering rows and their months into
+  sales, and printing the reports, schedules and warnings.
 - That files with no terms, months or starts get the answers that they did before those existed.
 - That the library doesn't panic. Overflow is checked at run time, and so is that a contract's lines
   come to its price.

@@ -296,3 +296,59 @@ pub proof fn splitting_changes_nothing(
     rows_are_unique(rows, others, first.shares, original, book.policy, closed)
   }
 }
+
+// A contract whose lines all start in open months is scheduled as if none were closed.
+pub proof fn closing_earlier_changes_nothing(book: PriceBook, contract: Contract, last: Start) {
+  require contract.lines.all(
+    line => (line.start else contract.start) is some(start) and start > last
+  )
+
+  claim if Schedule(book, contract) returns usual
+      and Schedule(book, contract, last) returns closed {
+    closed == usual
+  }
+
+  if Schedule(book, contract) returns :scheduled(usual)
+      and Schedule(book, contract, last) returns :scheduled(rows)
+      and allocate(book, contract.deal()) returns :allocated(divided) {
+    rows_fit_with_none_closed(rows, divided.shares, contract, book.policy, last)
+    rows_are_unique(rows, usual, divided.shares, contract, book.policy, none)
+  }
+}
+
+spec fn is_within_delivery(
+  month: Int,
+  share: Share,
+  rows: [MonthRevenue],
+  contract: Contract,
+  rules: Policy,
+) -> Bool {
+  due = due_for(share.valued.product, contract, rules)
+  booked_by(month, share.valued.product, rows) * delivered_in_all(due)
+    <= share.revenue.units * delivered_by(month, due)
+}
+
+// Whatever is closed, a product has never booked a larger part of its revenue than it has delivered
+// of all that was sold.
+pub proof fn nothing_is_booked_early(
+  book: PriceBook,
+  contract: Contract,
+  closed: Start?,
+  month: Int,
+) {
+  claim if Schedule(book, contract, closed) returns :scheduled(rows)
+      and allocate(book, contract.deal()) returns :allocated(divided) {
+    every share in divided.shares {
+      is_within_delivery(month, share, rows, contract, book.policy)
+    }
+  }
+
+  if Schedule(book, contract, closed) returns :scheduled(rows)
+      and allocate(book, contract.deal()) returns :allocated(divided) {
+    prove every share in divided.shares {
+      is_within_delivery(month, share, rows, contract, book.policy)
+    } by {
+      booked_is_within_delivery(month, share, rows, contract, book.policy, closed)
+    }
+  }
+}

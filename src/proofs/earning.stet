@@ -37,3 +37,40 @@ proof fn more_earns_no_less(cents: Int, delivered: Int, more: Int, whole: Int) {
   require cents >= 0, delivered >= 0, more >= 0
   claim earned_for(cents, delivered, whole) <= earned_for(cents, delivered + more, whole)
 }
+
+pub proof fn none_is_missed(closed: Int, cents: Int, deliveries: [Delivery]) {
+  require not deliveries.is_empty(), deliveries.all(delivery => delivery.start > closed)
+  claim every month: Int {
+    earned_since(closed, month, cents, deliveries)
+      == earned_for(cents, delivered_by(month, deliveries), delivered_in_all(deliveries))
+  } by {
+    none_is_early(closed, deliveries)
+    none_is_early(month, deliveries)
+    prove delivered_in_all(deliveries) > 0
+  }
+}
+
+pub proof fn closing_only_delays(closed: Int, month: Int, cents: Int, deliveries: [Delivery]) {
+  require cents >= 0
+  claim earned_since(closed, month, cents, deliveries) * delivered_in_all(deliveries)
+    <= cents * delivered_by(month, deliveries)
+
+  missed = delivered_by(closed, deliveries)
+  delivered = delivered_by(month, deliveries)
+  whole = delivered_in_all(deliveries)
+  prove 0 <= missed and 0 <= delivered and delivered <= whole
+  if month > closed {
+    prove missed <= delivered
+    if missed < whole { later_fraction_is_smaller(cents, missed, delivered, whole) }
+  }
+}
+
+proof fn later_fraction_is_smaller(cents: Int, missed: Int, delivered: Int, whole: Int) {
+  require cents >= 0, 0 <= missed <= delivered <= whole, missed < whole
+  claim earned_for(cents, delivered - missed, whole - missed) * whole <= cents * delivered
+
+  earned = earned_for(cents, delivered - missed, whole - missed)
+  prove earned * (whole - missed) <= cents * (delivered - missed)
+  prove earned <= cents
+  prove earned * missed <= cents * missed
+}

@@ -109,3 +109,47 @@ proof fn increase_is_one_row(month: YearMonth, product: Name, rows: [MonthRevenu
 
   if not rows.is_empty() { increase_is_one_row(month, product, rows[..rows.size - 1]) }
 }
+
+proof fn rows_fit_with_none_closed(
+  rows: [MonthRevenue],
+  shares: [Share],
+  contract: Contract,
+  rules: Policy,
+  last: Start,
+) {
+  require contract.lines.all(
+    line => (line.start else contract.start) is some(start) and start > last
+  )
+  require shares.all(share => contract.lines.any(line => line.product == share.valued.product))
+  require are_rows_for(rows, shares, contract, rules, last)
+  claim are_rows_for(rows, shares, contract, rules, none)
+
+  prove every share in shares { is_booked(share, rows, contract, rules, none) } by {
+    earning.none_is_missed(
+      position(last),
+      share.revenue.units,
+      due_for(share.valued.product, contract, rules),
+    )
+  }
+}
+
+proof fn booked_is_within_delivery(
+  month: Int,
+  share: Share,
+  rows: [MonthRevenue],
+  contract: Contract,
+  rules: Policy,
+  closed: Start?,
+) {
+  require share.revenue >= 0, is_booked(share, rows, contract, rules, closed)
+  claim is_within_delivery(month, share, rows, contract, rules)
+
+  if closed is some(last) {
+    earning.closing_only_delays(
+      position(last),
+      month,
+      share.revenue.units,
+      due_for(share.valued.product, contract, rules),
+    )
+  }
+}
