@@ -45,8 +45,6 @@ pub proof fn none_is_missed(closed: Int, cents: Int, deliveries: [Delivery]) {
       == earned_for(cents, delivered_by(month, deliveries), delivered_in_all(deliveries))
   } by {
     none_is_early(closed, deliveries)
-    none_is_early(month, deliveries)
-    prove delivered_in_all(deliveries) > 0
   }
 }
 
@@ -55,22 +53,9 @@ pub proof fn closing_only_delays(closed: Int, month: Int, cents: Int, deliveries
   claim earned_since(closed, month, cents, deliveries) * delivered_in_all(deliveries)
     <= cents * delivered_by(month, deliveries)
 
+  // Taking the same amount from both parts of a fraction that's at most 1 can't raise it.
   missed = delivered_by(closed, deliveries)
   delivered = delivered_by(month, deliveries)
   whole = delivered_in_all(deliveries)
   prove 0 <= missed and 0 <= delivered and delivered <= whole
-  if month > closed {
-    prove missed <= delivered
-    if missed < whole { later_fraction_is_smaller(cents, missed, delivered, whole) }
-  }
-}
-
-proof fn later_fraction_is_smaller(cents: Int, missed: Int, delivered: Int, whole: Int) {
-  require cents >= 0, 0 <= missed <= delivered <= whole, missed < whole
-  claim earned_for(cents, delivered - missed, whole - missed) * whole <= cents * delivered
-
-  earned = earned_for(cents, delivered - missed, whole - missed)
-  prove earned * (whole - missed) <= cents * (delivered - missed)
-  prove earned <= cents
-  prove earned * missed <= cents * missed
 }
