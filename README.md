@@ -160,17 +160,18 @@ Leave out `closed_through` if no month is closed. If the data isn't in files, bu
 
 ## What's proved, and what's only tested
 The proofs start from a `Policy`, a list of `Sale`s and a `Contract`, and stop at the `PriceBook`,
-the `Statement` and the `Schedule`. They cover every call that returns.
+the `Statement` and the `Schedule`. They cover every call that doesn't panic. Below, a product's
+value is what it comes to at its standalone price, and its room is how far that is above its floor.
 
 **Revenue**
 - The products' revenues add up to the contract price to the cent.
 - Each product on the contract's lines gets exactly one share, and nothing else gets any.
 - None gets less than zero, the third-party costs on its lines, or the policy's floor.
 - Each team is listed once, and gets the revenue of just the products that the policy gives it.
-- Two contracts with the same price, and the same total cost and quantity of each product, get the
-  same revenues or the same flag, however their lines are split, ordered, priced, discounted or
-  dated. For a subscription it's the unit-months that have to be the same. Any other product has to
-  be given months in both or in neither.
+- Two contracts that sell the same things for the same price get the same revenues or the same flag,
+  however their lines are split, ordered, priced, discounted or dated. They sell the same things if
+  each product has the same total third-party cost and quantity, or unit-months for a subscription.
+  A product with no term must also be given months in both or in neither.
 - What's left after the bundles' discounts is spread in proportion: only a floor or a cent of
   rounding gets one product a better rate than another.
 
@@ -181,16 +182,17 @@ the `Statement` and the `Schedule`. They cover every call that returns.
   large, past sales give a product a standalone price under 0.0001, a product has months but no
   term, or the deal's price is below the sum of the floors. The reason and the shortfall given are
   true.
-- The last reasons to be given are a tiny price, then months with no term, and then a shortfall.
+- A flag gives one reason, even if several apply. A missing price, a worthless product or a total
+  that's too large comes first, then a tiny price, then months with no term, and last a shortfall.
 
 **Past sales**
 - A product's range is the middle of its paid standalone sales in the period, as the policy sets it.
   A subscription's are priced for its term. An estimate is used only if there are too few.
 - A bundle is supported exactly when enough of its sales agree on its discount, by the policy's
-  thresholds. Its counts and its mix are those of its sales, and no supported bundle is overlooked
-  or listed twice.
-- A standalone price and a usual discount are medians: at most half of the sales that they come from
-  are on either side, and the median of an even number is halfway between the middle two.
+  thresholds. Its counts of sales are right, and its mix is that of the sales that agree. No
+  supported bundle is listed twice, or left out unless one of its products has no normal price.
+- A standalone price from past sales is their median. A bundle's usual discount is the median of its
+  discounted sales alone. With an even number of sales, that's halfway between the middle two.
 - `unlisted_products` gives each product that's in a paid sale in the period but not in the policy,
   once and in order of name, with the number of those sales, and gives no other.
 - `ignored_months` gives just the listed products that have months in such a sale but no term, once
@@ -199,8 +201,8 @@ the `Statement` and the `Schedule`. They cover every call that returns.
   trillion at the top of its ranges.
 
 **Bundles in a deal**
-- A supported bundle that's wholly in the deal applies unless its mix is unusual, or it overlaps one
-  in its usual mix that has at least as many agreeing sales. One that's passed over bears nothing.
+- A supported bundle that's wholly in the deal, in its usual mix, applies unless it shares a product
+  with another such bundle that has at least as many agreeing sales. No other bundle bears anything.
 - No discount is confined to a bundle in which a product has under half of its lowest usual part.
 - No bundle bears more than its usual discount, to the nearest cent, or than its floors leave room
   for. Together they bear as much of the deal's discount as that allows, and no more.
@@ -215,35 +217,39 @@ the `Statement` and the `Schedule`. They cover every call that returns.
 - A quote is called below, within or above its range exactly when it is.
 - A product that's said to be raised to its floor gains, and ends on it. One that's said to pay for
   other floors loses, and some product on the statement is raised.
-- Within each bundle, what floors move adds up to zero. If they're said to move any, each product's
-  part is within a cent of its share by value, and one part is more than its floor leaves room for.
-  If they aren't, no product's share by value is more than a cent past that room.
+- Within each bundle, what floors move adds up to zero.
+- Floors are said to move part of a bundle's discount only if some product's part is more than its
+  room. The parts shown are then in proportion to value, to within a cent.
+- If dividing a bundle's discount by value would put a product more than a cent past its room, the
+  statement says that floors moved part of it.
 
 **Schedules**
-- A contract is refused exactly when a line has no start. Otherwise it's flagged exactly when its
-  allocation is, for the same reason.
+- A contract is refused exactly when it has no start and one of its lines has none either. Otherwise
+  it's flagged exactly when its allocation is, for the same reason.
 - A product's months add up to its allocated revenue to the cent, and all the rows to the price.
 - By each month's end, a product has earned exactly its revenue times the fraction delivered,
-  rounded down, counting only deliveries in open months. If it has none, it earns all its revenue in
-  the first open month. Otherwise nothing is booked in a month in which none of its lines delivers.
+  rounded down, counting only deliveries in open months. It earns nothing in a month with no
+  delivery. The exception is a product that's delivered wholly in closed months, which earns all its
+  revenue in the first open one.
 - No row falls in a closed month. A contract whose lines all start in open months gets the schedule
   that it would with none closed.
 - Whatever is closed, a product has never earned a larger part of its revenue than it has delivered
   of all that was sold.
 - Each row is for more than zero, and names its contract and its product's team. A contract's rows
   are in order of month and then product, with no pair repeated.
-- Take two versions of a contract that sell the same for the same price, as under Revenue. If they
-  deliver as much of each product in each month, they get the same rows or the same flag, given the
-  same closed months.
+- Splitting a contract's lines or moving its discounts changes no row or flag, as long as it sells
+  the same things for the same price, and delivers as much of each product in each month.
 
 Making a statement is also proved never to loop forever. Generated deals are compared with a plain
 model too, on histories that have unusual mixes, sales at full price, and sales on and just past
 each tolerance.
 
 These are only tested:
-- Who gets an odd cent, and so whether a floor inside a bundle that's a cent away is shown.
-- Reading the options and the files, finding ignored columns, gathering rows and their months into
-  sales, and printing the reports, schedules and warnings.
+- Who gets an odd cent, and whether floors are mentioned when a product's part of a bundle's
+  discount is within a cent of its room.
+- Reading the files, finding ignored columns, and gathering rows and their months into sales.
+- All of the command: reading its options, passing on `--closed-through`, printing the reports,
+  schedules and warnings, and choosing the exit code.
 - That files with no terms, months or starts get the answers that they did before those existed.
 - That the library doesn't panic. Overflow is checked at run time, and so is that a contract's lines
   come to its price.
