@@ -1246,3 +1246,134 @@ test "only schedule takes --closed-through" with scenarios {
     }
   })
 }
+
+// Makes sales whose rows each give a product, a quantity, an amount and perhaps months.
+fn repeated_sales(id: Str, count: Size, rows: [Str]) -> Text {
+  List.filled_by(count, n => rows.map(row => "{id}{n},2026-03-01,{row}\n").join("")).join("")
+}
+
+// Software fetches 66.666… a year, alone or with training.
+fn full_price_sales(count: Size) -> Text {
+  (software, training) = ("software,10000,2000000,36", "training,100,200000,")
+  repeated_sales("A", count, [software])
+    + repeated_sales("C", count, [training])
+    + repeated_sales("D", count, [software, training])
+}
+
+test "sales at full price don't block a real bundle" with scenarios {
+  with_examples(() => {
+    write_file(
+      "policy",
+      `
+        {"period": {"from": "2026-01-01", "to": "2026-12-31"}, "products": {
+          "software": {"team": "Platform", "term_months": 12},
+          "support": {"team": "Care", "term_months": 12},
+          "training": {"team": "Education"}}}
+        `,
+    )
+    write_sales_with_months([
+      full_price_sales(5),
+      repeated_sales("B", 5, ["support,10000,300000,36"]),
+      repeated_sales("E", 5, ["software,10000,1600000,36", "support,10000,240000,36"]),
+    ])
+    lines = [
+      quoted("software", 1000, 200_000).lasting(36),
+      quoted("support", 1000, 30_000).lasting(36),
+      quoted("training", 10, 20_000),
+    ]
+    report = """
+      Contract R-1, price 204,000.00 after 46,000.00 off the quote's total
+      software + support usually sells at 20% off, and bears 46,000.00 of the discount.
+
+      software x 36000 unit-months (Platform)
+        quoted within its normal range, 200,000.00 to 200,000.00  200,000.00
+        its part of a bundle's discount                           -40,000.00
+        revenue                                                   160,000.00
+
+      support x 36000 unit-months (Care)
+        quoted within its normal range, 30,000.00 to 30,000.00     30,000.00
+        its part of a bundle's discount                            -6,000.00
+        revenue                                                    24,000.00
+
+      training x 10 (Education)
+        quoted within its normal range, 20,000.00 to 20,000.00     20,000.00
+        revenue                                                    20,000.00
+
+      Revenue by team
+        Care                                                       24,000.00
+        Education                                                  20,000.00
+        Platform                                                  160,000.00
+
+      """
+    expect allocate_quote("R-1", 204_000, lines) == CommandResult { stdout: report }
+  })
+}
+
+// Hosting's price is nearer to the millionth below it, and software's to the one above.
+fn write_recurring_decimals() {
+  write_file(
+    "policy",
+    `
+      {"period": {"from": "2026-01-01", "to": "2026-12-31"},
+        "ranges": {"min_sales": 2}, "bundles": {"min_sales": 2}, "products": {
+        "hosting": {"team": "Cloud"},
+        "software": {"team": "Platform", "term_months": 12, "floor_percent": 100},
+        "training": {"team": "Education"}}}
+      `,
+  )
+  write_sales_with_months([full_price_sales(2), repeated_sales("B", 2, ["hosting,30000,1000000,"])])
+}
+
+test "a range's ends are rounded outward, and its median to the nearest" with scenarios {
+  with_examples(() => {
+    write_recurring_decimals()
+    report = """
+      product         low     median       high  based on
+      hosting   33.333333  33.333333  33.333334  2 sales
+      software  66.666666  66.666667  66.666667  2 sales, for 12 months
+      training   2,000.00   2,000.00   2,000.00  2 sales
+
+      bundle               usual discount  agreeing sales  supported
+      software + training              0%          0 of 2  no
+
+      """
+    expect renewal("prices") == CommandResult { stdout: report }
+  })
+}
+
+test "an unchanged renewal is within its range, and covers a floor of 100%" with scenarios {
+  with_examples(() => {
+    write_recurring_decimals()
+    software = """
+      Contract same-software, price 2,000,000.00
+
+      software x 360000 unit-months (Platform)
+        quoted within its normal range, 1,999,999.98 to 2,000,000.01  2,000,000.00
+        it's valued at its standalone price                                  +0.01
+        its part of the general discount                                     -0.01
+        revenue                                                       2,000,000.00
+
+      Revenue by team
+        Platform                                                      2,000,000.00
+
+      """
+    seats = quoted("software", 10_000, 2_000_000).lasting(36)
+    expect allocate_quote("same-software", 2_000_000, [seats]) == CommandResult { stdout: software }
+
+    hosting = """
+      Contract same-hosting, price 1,000,000.00
+
+      hosting x 30000 (Cloud)
+        quoted within its normal range, 999,999.99 to 1,000,000.02  1,000,000.00
+        it's valued at its standalone price                                -0.01
+        its part of the price above standalone value                       +0.01
+        revenue                                                     1,000,000.00
+
+      Revenue by team
+        Cloud                                                       1,000,000.00
+
+      """
+    expect allocate_quote("same-hosting", 1_000_000, [quoted("hosting", 30_000, 1_000_000)])
+      == CommandResult { stdout: hosting }
+  })
+}
