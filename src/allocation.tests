@@ -1,6 +1,7 @@
+import random
 import ./contract { Line }
 import ./model { ModelBundle, ModelProduct, model_revenues }
-import ./money { Points }
+import ./money { Months, Points, Quantity }
 import ./policy { Product }
 import ./samples { Past, deal_of, item, sample_policy, standalone_past }
 
@@ -165,6 +166,37 @@ test "a renewal is valued within about 0.5% of what the same units sold for, or 
     :allocated(allocation) =>
       expect (allocation.shares[0].valued.standalone.median.units - cents).abs() <= cents / 199 + 1
     :needs_review(_) => expect quantity > 100 * cents  // Each sold for under 0.0001.
+  }
+}
+
+// Its unit price is at least 0.01, and seldom ends within six places.
+fn draw_odd_sale(edit rng: random.Rng) -> (Quantity, Amount) {
+  units = 1 + rng.below(10.pow(1 + rng.below(7)))
+  (units, Money.units(units + rng.below(units * 100_000)))
+}
+
+test "what was always paid is within its range, covers any floor, and is no bundle" (
+  seed: u64,
+  terms: [Months?; 2],
+) {
+  var rng = random.new(seed), policy = sample_policy(), past = Past()
+  var lines = List<Line>(), paid = List<Amount>()
+  for at, term in terms {
+    (units, amount) = draw_odd_sale(edit rng)
+    policy.products[names[at]] = Product { team: "Any", floor_percent: 100, term_months: term }
+    past.sell([(names[at], units)], [amount, amount, amount])
+    lines.push(item(names[at], units))
+    paid.push(amount)
+  }
+
+  price = paid.sum()
+  past.sell(lines.map(line => (line.product[..], line.quantity)), [price, price, price])
+  book = PriceBook(policy, past.sales())
+  expect book.unsupported.map(bundle => bundle.agreeing_sales) == [0]
+
+  :allocated(allocation) = allocate(book, deal_of(price, lines)) else panic("it was flagged")
+  for at, share in allocation.shares {
+    expect share.valued.standalone.low <= paid[at] <= share.valued.standalone.high
   }
 }
 

@@ -3,7 +3,7 @@ import json { Json }
 import ./history { BadSale, Sale, Sold }
 import ./money { Amount, Percent, TooLarge, at_least, cents_for, is_median, max_amount, points_of }
 import ./policy { BundleRules, Name, Policy, is_ascending }
-import ./ranges { NormalPrices, ValueRange }
+import ./ranges { NormalPrices, ValueRange, normal_prices, reaches_low_end }
 
 part proofs/bundles
 
@@ -142,6 +142,15 @@ fn observe(sale: Sale, prices: NormalPrices) -> Observation? {
     discount: money.as_percent(whole - sale.total, whole),
     mix: mix_of(values),
   })
+}
+
+// A sale never counts as discounted if each product, whose cents are in `fetched`, got at least the
+// exact price that set its low end.
+pub proof fn full_price_is_no_discount(policy: Policy, sales: [Sale], sale: Sale, fetched: [Int]) {
+  require fetched.size == sale.items.size, fetched.sum() == sale.total.units
+  require every i, item in sale.items { reaches_low_end(fetched[i], item, policy, sales) }
+
+  claim if normal_prices(policy, sales) returns prices { measure(sale, prices) is none }
 }
 
 fn judge(products: [Name], observations: [Observation], rules: BundleRules) -> Bundle {

@@ -1,6 +1,6 @@
 // Derives each product's normal price range from the times that it was sold alone.
 import json { Json }
-import ./history { BadSale, Sale }
+import ./history { BadSale, Sale, Sold }
 import ./money {
   Amount, Months, Percent, TooLarge, UnitPrice, Volume, at_least, cents_for, has_rank, is_median,
   max_amount, max_unit_price, millionths_for,
@@ -30,6 +30,14 @@ pub type NormalPrices = Map<Text, NormalPrice>
 pub fn normal_prices(policy: Policy, sales: [Sale]) -> NormalPrices {
   claim fails == sales.any(sale => is_overpriced(sale, policy))
   claim if succeeds { are_prices_from(result, policy, sales) }
+
+  // Rounding never leaves a sale outside a range that was meant to cover it.
+  claim if succeeds {
+    every name, price in result {
+      price.source is :estimate
+        or takes_in(price.range, exact_prices(name, policy, sales), policy.ranges.middle_percent)
+    }
+  }
 
   var paid = Map<Text, List<UnitPrice>>()
   for at, sale in sales {
@@ -119,6 +127,48 @@ internal fn NormalPrice.times(self, volume: Volume) -> ValueRange {
 
 // The rest of this file defines, for the claims, what the past sales show.
 
+// A unit price before it's rounded, in millionths.
+spec data ExactPrice { numerator: Int, denominator: Int }
+
+spec fn exact_price(cents: Int, item: Sold, term: Months?) -> ExactPrice {
+  ExactPrice { numerator: cents * 10_000 * (term else 1), denominator: item.volume_for(term) }
+}
+
+spec fn exact_prices(product: Text, policy: Policy, sales: [Sale]) -> [ExactPrice] {
+  sales.filter_map(sale => {
+    if sale.items is [item] and item.product == product and sale.counts_in(policy.period) {
+      exact_price(sale.total.units, item, policy.term_of(product))
+    } else {
+      none
+    }
+  })
+}
+
+// How many sales a range leaves out at each end.
+spec fn dropped_from(sales: Int, percent: Percent) -> Int {
+  (sales - max(at_least(percent, sales), 1)) / 2
+}
+
+// Whether no more prices lie beyond either end than `percent` leaves out.
+spec fn takes_in(range: PriceRange, paid: [ExactPrice], percent: Percent) -> Bool {
+  dropped = dropped_from(paid.size, percent)
+  paid.count(price => price.numerator < range.low.units * price.denominator) <= dropped
+    and paid.count(price => price.numerator > range.high.units * price.denominator) <= dropped
+}
+
+// Whether so many cents for an item are at least the exact price that set its product's low end.
+pub spec fn reaches_low_end(cents: Int, item: Sold, policy: Policy, sales: [Sale]) -> Bool {
+  own = exact_price(cents, item, policy.term_of(item.product))
+  paid = exact_prices(item.product, policy, sales)
+  if paid.size < policy.ranges.min_sales {
+    estimate = policy.products.get(item.product)?.estimate else return false
+    return own.numerator >= estimate.low.units * own.denominator
+  }
+
+  paid.count(price => price.numerator * own.denominator <= own.numerator * price.denominator)
+    > dropped_from(paid.size, policy.ranges.middle_percent)
+}
+
 // The unit prices that the product fetched alone during the period.
 spec fn paid_for(product: Text, policy: Policy, sales: [Sale]) -> [Int] {
   sales.filter_map(sale => {
@@ -141,7 +191,7 @@ pub spec fn is_overpriced(sale: Sale, policy: Policy) -> Bool {
 
 // Whether it has their median, and leaves out as many from each end as `percent` allows.
 spec fn is_middle_of(range: PriceRange, paid: [Int], percent: Percent) -> Bool {
-  dropped = (paid.size - max(at_least(percent, paid.size), 1)) / 2
+  dropped = dropped_from(paid.size, percent)
   is_median(range.median.units, paid)
     and has_rank(range.low.units, dropped, paid)
     and has_rank(range.high.units, paid.size - 1 - dropped, paid)
