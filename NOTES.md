@@ -26,6 +26,8 @@
 11. Starts and closed months never change an allocation.
 12. No row of a schedule falls in a closed month.
 13. If all of a contract's lines start in open months, its schedule is the same as with none closed.
+14. A past sale in which each product fetched at least the exact price that set its low end never
+    counts as discounted.
 
 ## Other rules
 - The standalone price is always the median, even if a quoted price is inside the normal range.
@@ -38,8 +40,9 @@
 - Each past sale counts once, whatever its size. A sale whose total is zero isn't evidence.
 - A range drops the same number of sales from each end, as many as `middle_percent` allows.
 - A past sale is evidence only for exactly its set of products, and only its total counts.
-- A bundle's sale is discounted only if it's below the sum of its products' low ends. The discount
-  is then measured from their medians, and the usual discount is the median of those.
+- A bundle's sale is discounted only if it's below the sum of its products' low ends, each to the
+  nearest cent. The discount is then measured from their medians, and the usual discount is the
+  median of those.
 - A bundle that has a product with no normal price isn't listed or used.
 - A product's part of a bundle is compared with half of its lowest usual part at six decimal places,
   and exactly half passes. `mix_tolerance` applies as well.

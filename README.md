@@ -29,7 +29,8 @@ R-1002 is, 2 for bad input, 3 if the output was lost, and otherwise 0.
 
 ## How a price is divided
 1. **Ranges.** A product's normal range is the middle of the unit prices that it fetched when sold
-   alone. The median is its standalone price.
+   alone. Its low end is rounded down to six places and its high end up, so it takes in the sales
+   that set them. The median is its standalone price.
 2. **Bundles.** Products that were regularly sold together below their ranges, at about the same
    discount, are a supported bundle. If a deal has them all, in about the same mix, they bear its
    discount first, up to their usual one.
@@ -188,6 +189,8 @@ value is what it comes to at its standalone price, and its room is how far that 
 **Past sales**
 - A product's range is the middle of its paid standalone sales in the period, as the policy sets it.
   A subscription's are priced for its term. An estimate is used only if there are too few.
+- A range from past sales takes in the exact prices that set its ends. A sale in which each product
+  fetched at least the exact price that set its low end never counts as discounted.
 - A bundle is supported exactly when enough of its sales agree on its discount, by the policy's
   thresholds. Its counts of sales are right, and its mix is that of the sales that agree. No
   supported bundle is listed twice, or left out unless one of its products has no normal price.

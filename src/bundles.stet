@@ -151,6 +151,12 @@ pub proof fn full_price_is_no_discount(policy: Policy, sales: [Sale], sale: Sale
   require every i, item in sale.items { reaches_low_end(fetched[i], item, policy, sales) }
 
   claim if normal_prices(policy, sales) returns prices { measure(sale, prices) is none }
+
+  if normal_prices(policy, sales) returns prices {
+    prove every i, item in sale.items { fetched[i] >= low_of(item, prices) } by {
+      ranges.low_end_is_covered(fetched[i], item, prices, policy, sales)
+    }
+  }
 }
 
 fn judge(products: [Name], observations: [Observation], rules: BundleRules) -> Bundle {

@@ -51,8 +51,22 @@ pub spec fn cents_for(price: UnitPrice, volume: Int, term: Months?) -> Int {
   nearest(price.units * volume, 10_000 * (term else 1))
 }
 
-pub spec fn millionths_for(amount: Amount, volume: Int, term: Months?) -> Int {
-  nearest(amount.units * 10_000 * (term else 1), volume)
+// A unit price before it's rounded.
+pub spec data ExactPrice { numerator: Int, denominator: Int }
+
+pub spec fn exact_price(cents: Int, volume: Int, term: Months?) -> ExactPrice {
+  ExactPrice { numerator: cents * 10_000 * (term else 1), denominator: volume }
+}
+
+pub spec data Millionths { down: Int, nearest: Int, up: Int }
+
+pub spec fn ExactPrice.rounded(self) -> Millionths {
+  if @denominator <= 0 { return Millionths { down: 0, nearest: 0, up: 0 } }
+  Millionths {
+    down: @numerator.floor_div(@denominator),
+    nearest: nearest(@numerator, @denominator),
+    up: @numerator.ceil_div(@denominator),
+  }
 }
 
 pub spec fn points_of(part: Int, whole: Int) -> Int { nearest(part * 100_000_000, whole) }
@@ -88,16 +102,33 @@ pub fn add_quantities(quantities: [Quantity]) -> Quantity {
   total
 }
 
+// A unit price that may not end within six places, so it's rounded each way.
+pub data RoundedPrice { down: UnitPrice, nearest: UnitPrice, up: UnitPrice }
+
+pub spec fn RoundedPrice.millionths(self) -> Millionths {
+  Millionths { down: @down.units, nearest: @nearest.units, up: @up.units }
+}
+
 // What one unit fetched, for a whole term if there is one. That's more than the amount if less was
 // sold, so it may be too large.
-pub fn unit_price(amount: Amount, volume: Volume, term: Months? = none) -> UnitPrice {
-  claim fails == (millionths_for(amount, volume, term) > max_unit_price.units)
-  claim if succeeds { result.units == millionths_for(amount, volume, term) }
+pub fn unit_price(amount: Amount, volume: Volume, term: Months? = none) -> RoundedPrice {
+  spec exact = exact_price(amount.units, volume, term)
 
-  millionths = (i128(amount.units) * 10_000 * (term else 1)).div_round(volume, :half_even)
-    else panic("a volume is at least 1")
-  if millionths > max_unit_price.units { fail TooLarge {} }
-  PerUnit.units(Int(millionths))
+  claim fails == (exact.rounded().nearest > max_unit_price.units)
+  claim if succeeds { result.millionths() == exact.rounded() }
+
+  millionths = i128(amount.units) * 10_000 * (term else 1)
+  RoundedPrice {
+    down: per_unit(millionths, volume, :floor),
+    nearest: per_unit(millionths, volume, :half_even),
+    up: per_unit(millionths, volume, :ceiling),
+  }
+}
+
+fn per_unit(millionths: i128, volume: Volume, rounding: Round) -> UnitPrice {
+  each = millionths.div_round(volume, rounding) else panic("a volume is at least 1")
+  if each > max_unit_price.units { fail TooLarge {} }
+  PerUnit.units(Int(each))
 }
 
 // The price of so many units, or unit-months if the price is for a term, to the nearest cent.

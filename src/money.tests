@@ -1,8 +1,8 @@
 test "a unit price keeps enough places to give its amount back" {
-  expect unit_price(200, 3) == 66.666667
+  expect unit_price(200, 3) == RoundedPrice { down: 66.666666, nearest: 66.666667, up: 66.666667 }
   expect extend(66.666667, 3) == 200
-  expect unit_price(40, 100_000) == 0.0004
-  expect extend(unit_price(1_000_000_000_000, 1), 1) == 1_000_000_000_000
+  expect unit_price(40, 100_000) == RoundedPrice { down: 0.0004, nearest: 0.0004, up: 0.0004 }
+  expect extend(unit_price(1_000_000_000_000, 1).nearest, 1) == 1_000_000_000_000
 }
 
 test "a total that's too large is refused" {

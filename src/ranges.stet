@@ -2,10 +2,12 @@
 import json { Json }
 import ./history { BadSale, Sale, Sold }
 import ./money {
-  Amount, Months, Percent, TooLarge, UnitPrice, Volume, at_least, cents_for, has_rank, is_median,
-  max_amount, max_unit_price, millionths_for,
+  Amount, ExactPrice, Millionths, Months, Percent, RoundedPrice, TooLarge, UnitPrice, Volume,
+  at_least, cents_for, exact_price, has_rank, is_median, max_amount, max_unit_price,
 }
 import ./policy { Policy, PriceRange, Product, RangeRules }
+
+part proofs/ranges
 
 pub type Source = history | estimate
 
@@ -39,10 +41,11 @@ pub fn normal_prices(policy: Policy, sales: [Sale]) -> NormalPrices {
     }
   }
 
-  var paid = Map<Text, List<UnitPrice>>()
+  var paid = Map<Text, List<RoundedPrice>>()
   for at, sale in sales {
     invariant every name: Text {
-      (paid.get(name) else []).map(price => price.units) == paid_for(name, policy, sales[..at])
+      (paid.get(name) else []).map(price => price.millionths())
+        == paid_for(name, policy, sales[..at])
     }
 
     invariant not sales[..at].any(done => is_overpriced(done, policy))
@@ -70,11 +73,24 @@ pub fn normal_prices(policy: Policy, sales: [Sale]) -> NormalPrices {
     }
   }
 
+  prove every name, price in prices {
+    price.source is :estimate
+      or takes_in(price.range, exact_prices(name, policy, sales), policy.ranges.middle_percent)
+  } by {
+    if price.source is :history {
+      rounding_keeps_them_in(
+        price.range,
+        exact_prices(name, policy, sales),
+        policy.ranges.middle_percent,
+      )
+    }
+  }
+
   prices
 }
 
-fn normal_price(product: Product, paid: [UnitPrice], rules: RangeRules) -> NormalPrice? {
-  claim is_price_for(result, product, paid.map(price => price.units), rules)
+fn normal_price(product: Product, paid: [RoundedPrice], rules: RangeRules) -> NormalPrice? {
+  claim is_price_for(result, product, paid.map(price => price.millionths()), rules)
 
   (sales, term_months) = (paid.size, product.term_months)
   if sales < rules.min_sales {
@@ -85,22 +101,39 @@ fn normal_price(product: Product, paid: [UnitPrice], rules: RangeRules) -> Norma
 }
 
 // Drops as many prices from each end as it can while keeping `percent` of them. Each sale counts
-// once whatever its size, so that one huge order can't set the range.
-fn middle_of(paid: [UnitPrice], percent: Percent) -> PriceRange {
-  claim is_middle_of(result, paid.map(price => price.units), percent)
+// once whatever its size, so that one huge order can't set the range. The ends are rounded outward,
+// so that the sales that set them are inside it.
+fn middle_of(paid: [RoundedPrice], percent: Percent) -> PriceRange {
+  claim is_middle_of(result, paid.map(price => price.millionths()), percent)
 
-  sorted = paid.sorted()
-  kept = max(money.fewest_to_reach(percent, sorted.size), 1)
-  dropped = (sorted.size - kept) / 2
-  proof money.position_is_rank(sorted.map(price => price.units), dropped)
-  proof money.position_is_rank(sorted.map(price => price.units), sorted.size - 1 - dropped)
+  kept = max(money.fewest_to_reach(percent, paid.size), 1)
+  dropped = (paid.size - kept) / 2
+  PriceRange {
+    low: ranked(dropped, paid.map(price => price.down)),
+    median: median_of(paid.map(price => price.nearest)),
+    high: ranked(paid.size - 1 - dropped, paid.map(price => price.up)),
+  }
+}
+
+fn ranked(rank: Int, prices: [UnitPrice]) -> UnitPrice {
+  claim has_rank(result.units, rank, prices.map(price => price.units))
+
+  sorted = prices.sorted()
+  proof money.position_is_rank(sorted.map(price => price.units), rank)
+  sorted[rank]
+}
+
+fn median_of(prices: [UnitPrice]) -> UnitPrice {
+  claim is_median(result.units, prices.map(price => price.units))
+
+  sorted = prices.sorted()
   median = money.median(sorted)
   proof money.order_keeps_median(
     median.units,
     sorted.map(price => price.units),
-    paid.map(price => price.units),
+    prices.map(price => price.units),
   )
-  PriceRange { low: sorted[dropped], median, high: sorted[sorted.size - 1 - dropped] }
+  median
 }
 
 // A price range for a whole volume. Its median is that volume's standalone value.
@@ -127,17 +160,16 @@ internal fn NormalPrice.times(self, volume: Volume) -> ValueRange {
 
 // The rest of this file defines, for the claims, what the past sales show.
 
-// A unit price before it's rounded, in millionths.
-spec data ExactPrice { numerator: Int, denominator: Int }
-
-spec fn exact_price(cents: Int, item: Sold, term: Months?) -> ExactPrice {
-  ExactPrice { numerator: cents * 10_000 * (term else 1), denominator: item.volume_for(term) }
+spec fn price_of(cents: Int, item: Sold, policy: Policy) -> ExactPrice {
+  term = policy.term_of(item.product)
+  exact_price(cents, item.volume_for(term), term)
 }
 
+// The unit prices that the product fetched alone during the period.
 spec fn exact_prices(product: Text, policy: Policy, sales: [Sale]) -> [ExactPrice] {
   sales.filter_map(sale => {
     if sale.items is [item] and item.product == product and sale.counts_in(policy.period) {
-      exact_price(sale.total.units, item, policy.term_of(product))
+      price_of(sale.total.units, item, policy)
     } else {
       none
     }
@@ -158,7 +190,7 @@ spec fn takes_in(range: PriceRange, paid: [ExactPrice], percent: Percent) -> Boo
 
 // Whether so many cents for an item are at least the exact price that set its product's low end.
 pub spec fn reaches_low_end(cents: Int, item: Sold, policy: Policy, sales: [Sale]) -> Bool {
-  own = exact_price(cents, item, policy.term_of(item.product))
+  own = price_of(cents, item, policy)
   paid = exact_prices(item.product, policy, sales)
   if paid.size < policy.ranges.min_sales {
     estimate = policy.products.get(item.product)?.estimate else return false
@@ -169,38 +201,29 @@ pub spec fn reaches_low_end(cents: Int, item: Sold, policy: Policy, sales: [Sale
     > dropped_from(paid.size, policy.ranges.middle_percent)
 }
 
-// The unit prices that the product fetched alone during the period.
-spec fn paid_for(product: Text, policy: Policy, sales: [Sale]) -> [Int] {
-  sales.filter_map(sale => {
-    if sale.items is [item] and item.product == product and sale.counts_in(policy.period) {
-      term = policy.term_of(product)
-      millionths_for(sale.total, item.volume_for(term), term)
-    } else {
-      none
-    }
-  })
+spec fn paid_for(product: Text, policy: Policy, sales: [Sale]) -> [Millionths] {
+  exact_prices(product, policy, sales).map(price => price.rounded())
 }
 
 // Whether it's evidence of a unit price that's over a trillion.
 pub spec fn is_overpriced(sale: Sale, policy: Policy) -> Bool {
   [item] = sale.items else return false
-  term = policy.term_of(item.product)
   sale.counts_in(policy.period)
-    and millionths_for(sale.total, item.volume_for(term), term) > max_unit_price.units
+    and price_of(sale.total.units, item, policy).rounded().nearest > max_unit_price.units
 }
 
 // Whether it has their median, and leaves out as many from each end as `percent` allows.
-spec fn is_middle_of(range: PriceRange, paid: [Int], percent: Percent) -> Bool {
+spec fn is_middle_of(range: PriceRange, paid: [Millionths], percent: Percent) -> Bool {
   dropped = dropped_from(paid.size, percent)
-  is_median(range.median.units, paid)
-    and has_rank(range.low.units, dropped, paid)
-    and has_rank(range.high.units, paid.size - 1 - dropped, paid)
+  is_median(range.median.units, paid.map(price => price.nearest))
+    and has_rank(range.low.units, dropped, paid.map(price => price.down))
+    and has_rank(range.high.units, paid.size - 1 - dropped, paid.map(price => price.up))
 }
 
 spec fn is_price_for(
   found: NormalPrice?,
   product: Product,
-  paid: [Int],
+  paid: [Millionths],
   rules: RangeRules,
 ) -> Bool {
   price = found else return paid.size < rules.min_sales and product.estimate is none

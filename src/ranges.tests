@@ -1,4 +1,4 @@
-import ./money { Points }
+import ./money { Money, Points }
 import ./samples { Past, sample_policy }
 
 test "a range leaves out the outliers at both ends" {
@@ -45,9 +45,29 @@ test "a range covers the share of sales that the policy asks for" (
   percent: Percent,
 ) {
   paid = others + [first]
-  range = middle_of(paid, percent)
+  range =
+    middle_of(paid.map(price => RoundedPrice { down: price, nearest: price, up: price }), percent)
   expect Points(100) * paid.count(price => range.low <= price <= range.high) >= percent * paid.size
   expect paid.has(range.low) and paid.has(range.high)
   expect 2 * paid.count(price => price < range.median) <= paid.size
   expect 2 * paid.count(price => price > range.median) <= paid.size
+}
+
+type Cents = Int where 1 <= it <= 9
+type Units = Int where 3_000 <= it <= 3_009
+
+// These prices are so close that many share a rounding, in one direction and not in another.
+test "a range's ends are within a millionth of the exact prices that set them" (
+  first: (Cents, Units),
+  others: List<(Cents, Units)>,
+  percent: Percent,
+) {
+  sold = (others + [first]).sorted_by(((cents, units)) => F64(cents) / F64(units))
+  paid = sold.map(((cents, units)) => money.unit_price(Money.units(cents), units))
+  range = middle_of(paid.reversed(), percent)
+
+  dropped = (sold.size - max(money.fewest_to_reach(percent, sold.size), 1)) / 2
+  (low, high) = (sold[dropped], sold[sold.size - 1 - dropped])
+  expect range.low.units * low.1 <= low.0 * 10_000 < (range.low.units + 1) * low.1
+  expect (range.high.units - 1) * high.1 < high.0 * 10_000 <= range.high.units * high.1
 }
