@@ -1377,3 +1377,57 @@ test "an unchanged renewal is within its range, and covers a floor of 100%" with
       == CommandResult { stdout: hosting }
   })
 }
+
+// Software is worth 100 a month, and training 2,000.
+fn with_estimates(scene: fn()) {
+  with_examples(() => {
+    write_history(
+      `
+        {
+          "software": {"team": "Platform", "term_months": 12,
+            "estimate": {"low": 1200, "median": 1200, "high": 1200}},
+          "training": {"team": "Education", "estimate": {"low": 2000, "median": 2000, "high": 2000}}
+        }
+        `,
+      [],
+    )
+    scene()
+  })
+}
+
+test "finished work is booked in the first open month, unless it's still running" with scenarios {
+  with_estimates(() => {
+    (class, classes) = (quoted("training", 1, 2000), quoted("training", 2, 4000))
+    seats = quoted("software", 10, 2000).lasting(2)
+    contracts = [
+      dated("later-class", "2027-01", 22_000, [
+        quoted("training", 10, 20_000),
+        class.starting("2029-06"),
+      ]),
+      dated("three-classes", "2026-12", 10_000, [
+        class,
+        class.starting("2027-02"),
+        classes.starting("2027-03"),
+        classes.starting("2027-05"),
+      ]),
+      dated("paused", "2027-01", 4000, [seats, seats.starting("2027-04")]),
+      dated("running", "2027-01", 4000, [seats, seats.starting("2027-03")]),
+      dated("class-done", "2027-01", 6000, [quoted("software", 10, 4000).lasting(4), class]),
+    ]
+    rows = csv_of([
+      "later-class,2027-03,training,Education,20000.00",
+      "later-class,2029-06,training,Education,2000.00",
+      "three-classes,2027-03,training,Education,6666.66",
+      "three-classes,2027-05,training,Education,3333.34",
+      "paused,2027-03,software,Platform,2000.00",
+      "paused,2027-04,software,Platform,1000.00",
+      "paused,2027-05,software,Platform,1000.00",
+      "running,2027-03,software,Platform,2000.00",
+      "running,2027-04,software,Platform,2000.00",
+      "class-done,2027-03,software,Platform,2000.00",
+      "class-done,2027-03,training,Education,2000.00",
+      "class-done,2027-04,software,Platform,2000.00",
+    ])
+    expect schedule_closed("2027-02", contracts) == CommandResult { stdout: rows }
+  })
+}
