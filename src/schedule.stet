@@ -352,3 +352,27 @@ pub proof fn nothing_is_booked_early(
     }
   }
 }
+
+// Whether all that was delivered by the first open month's end is booked by then. Only a
+// subscription that's still running in that month is excused.
+spec fn is_caught_up(
+  share: Share,
+  rows: [MonthRevenue],
+  contract: Contract,
+  rules: Policy,
+  last: Start,
+) -> Bool {
+  (product, first_open) = (share.valued.product, position(last) + 1)
+  due = due_for(product, contract, rules)
+  (rules.term_of(product) is not none and is_running(first_open, due))
+    or booked_by(first_open, product, rows)
+      >= earned_for(share.revenue.units, delivered_by(first_open, due), delivered_in_all(due))
+}
+
+// Work that's finished in closed months never waits for its revenue beyond the first open one.
+pub proof fn finished_work_never_waits(book: PriceBook, contract: Contract, last: Start) {
+  claim if Schedule(book, contract, last) returns :scheduled(rows)
+      and allocate(book, contract.deal()) returns :allocated(divided) {
+    every share in divided.shares { is_caught_up(share, rows, contract, book.policy, last) }
+  }
+}

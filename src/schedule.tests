@@ -56,7 +56,8 @@ fn model_rows(contract: Contract, shares: [Share], closed: Start? = none) -> Lis
   }
 
   first_open = if closed is some(last) { month_after(1, last) } else { month_after(-21) }
-  units.retain(((_, when)) => when >= first_open)
+  running = names[..terms.size].filter(name => units.has((name, first_open)))
+  units.retain(((name, when)) => when >= first_open or not running.has(name))
 
   var rows = List<MonthRevenue>()
   for month in first_open.through(month_after(160)) {
@@ -64,12 +65,7 @@ fn model_rows(contract: Contract, shares: [Share], closed: Start? = none) -> Lis
       (product, team) = (share.valued.product, share.valued.team)
       delivered = units.count(((name, when)) => name == product and when <= month)
       whole = units.count(((name, _)) => name == product)
-      earned = if whole == 0 {
-        share.revenue
-      } else {
-        Money.units(share.revenue.units * delivered / whole)
-      }
-
+      earned = Money.units(share.revenue.units * delivered / whole)
       revenue = earned - rows.filter(row => row.product == product).sum(row => row.revenue)
       if revenue != 0 {
         rows.push(MonthRevenue { contract: "R1", month, product, team, revenue })
