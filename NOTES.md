@@ -1,10 +1,7 @@
 # Notes
 
 ## Open questions
-- What should `--closed-through` do with a product that's delivered wholly in closed months, such as
-  training in a late renewal's first month? Its fraction is 0 of 0, and rules 10 and 12 let its
-  revenue be neither dropped nor booked when it was delivered. For now it earns all of it in the
-  first open month, with no flag or warning. Finance may prefer to have such a contract flagged.
+None.
 
 ## Rules that must always hold
 1. The products' revenues add up to the contract price, to the cent.
@@ -28,6 +25,8 @@
 13. If all of a contract's lines start in open months, its schedule is the same as with none closed.
 14. A past sale in which each product fetched at least the exact price that set its low end never
     counts as discounted.
+15. Work that's finished in closed months never waits beyond the first open month, unless its
+    product is a subscription that's still running then.
 
 ## Other rules
 - The standalone price is always the median, even if a quoted price is inside the normal range.
@@ -79,10 +78,8 @@
   up over its rows or lines before anything is rounded.
 - Months for a listed product that has no term flag a deal. In a past sale they're ignored, though
   they still have to be from 1 to 120.
-- By a month's end, a product has earned its revenue times the fraction delivered, rounded down.
-  Both parts of that fraction count only deliveries in open months.
-- A line that's wholly in closed months gets no row of its own. If its product has any delivery in
-  an open month, however late, all the product's revenue follows those deliveries.
+- A subscription is still running if any of its lines delivers in the first open month, even one
+  that starts then, and however small it is. None of its closed deliveries count, even on other lines.
 - `schedule` refuses a file in which any line has no start, even if that contract would be flagged.
 - Money is limited to a trillion, so that it's exact in 64 bits. An amount, a past sale or a quote
   above that is refused, and a deal whose range, value or floors exceed it is flagged.

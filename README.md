@@ -67,10 +67,13 @@ any before it. The month is written as a start is, and applies to every contract
 **Use it only for contracts that have nothing booked yet.** It puts a contract's whole price in open
 months, so anything that's already booked would be counted twice.
 
-Lines keep their starts and lengths, and each product keeps its revenue. The fraction that it has
-earned counts only deliveries in open months. So a year of software for 12,000 that starts in
-2027-01, closed through 2027-02, earns 1,200.00 in each month from 2027-03 to 2027-12. A product
-with no delivery in an open month earns all its revenue in the first open one.
+Lines keep their starts and lengths, and each product keeps its revenue. Its deliveries in closed
+months count as made in the first open month. So 10 training in 2027-01 and 1 in 2029-06, for 22,000
+and closed through 2027-02, earn 20,000.00 in 2027-03 and 2,000.00 in 2029-06.
+
+The exception is a subscription that delivers something in the first open month. It's still running,
+so it counts only its deliveries in open months. A year of software for 12,000 that starts in
+2027-01, closed through 2027-02, earns 1,200.00 in each month from 2027-03 to 2027-12.
 
 ## What finance supplies
 **Past sales** are CSV, with the columns `sale`, `date`, `product`, `quantity` and `amount`, and
@@ -230,10 +233,11 @@ value is what it comes to at its standalone price, and its room is how far that 
 - A contract is refused exactly when it has no start and one of its lines has none either. Otherwise
   it's flagged exactly when its allocation is, for the same reason.
 - A product's months add up to its allocated revenue to the cent, and all the rows to the price.
-- By each month's end, a product has earned exactly its revenue times the fraction delivered,
-  rounded down, counting only deliveries in open months. It earns nothing in a month with no
-  delivery. The exception is a product that's delivered wholly in closed months, which earns all its
-  revenue in the first open one.
+- By each open month's end, a product has earned exactly its revenue times the fraction delivered,
+  rounded down. Deliveries in closed months count as made in the first open one, or not at all for a
+  subscription that delivers in that month. It earns nothing in any other month with no delivery.
+- Work that's finished in closed months never waits beyond the first open one, unless its product is
+  a subscription that's still running then.
 - No row falls in a closed month. A contract whose lines all start in open months gets the schedule
   that it would with none closed.
 - Whatever is closed, a product has never earned a larger part of its revenue than it has delivered

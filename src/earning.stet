@@ -30,17 +30,33 @@ pub spec fn earned_for(cents: Int, delivered: Int, whole: Int) -> Int {
   if whole > 0 { cents * delivered / whole } else { 0 }
 }
 
-// What's earned by a month's end, if only deliveries after the month `closed` count.
-pub spec fn earned_since(closed: Int, month: Int, cents: Int, deliveries: [Delivery]) -> Int {
+// What's earned by a month's end, if `closed` and the months before it can take nothing. Their
+// deliveries count in the next month, or not at all for a subscription that delivers in that one.
+pub spec fn earned_since(
+  closed: Int,
+  month: Int,
+  cents: Int,
+  deliveries: [Delivery],
+  is_subscription: Bool,
+) -> Int {
   if month <= closed { return 0 }
   missed = delivered_by(closed, deliveries)
-  if missed == delivered_in_all(deliveries) { return cents }
-  earned_for(cents, delivered_by(month, deliveries) - missed, delivered_in_all(deliveries) - missed)
+  left_out = if is_subscription and delivered_by(closed + 1, deliveries) > missed {
+    missed
+  } else {
+    0
+  }
+
+  earned_for(
+    cents,
+    delivered_by(month, deliveries) - left_out,
+    delivered_in_all(deliveries) - left_out,
+  )
 }
 
-// Whether `month` is the first open one, and everything was delivered before it.
+// Whether `month` is the first open one, and something was delivered before it.
 pub spec fn is_catch_up(closed: Int, month: Int, deliveries: [Delivery]) -> Bool {
-  month == closed + 1 and delivered_by(closed, deliveries) == delivered_in_all(deliveries)
+  month == closed + 1 and delivered_by(closed, deliveries) > 0
 }
 
 pub spec fn earned_by(month: Int, earnings: [Earning]) -> Int {
@@ -64,7 +80,7 @@ pub fn earn(revenue: Money, deliveries: [Delivery]) -> List<Earning> {
 
   first = deliveries.map(delivery => delivery.start).min() else panic("a product has a line")
   quantities = monthly_quantities(first, deliveries)
-  whole = deliveries.sum(delivery => delivery.quantity * delivery.months)
+  whole = total_of(deliveries)
   prove whole == delivered_in_all(deliveries) and whole > 0
   prove every month: Int { month >= first or delivered_by(month, deliveries) == 0 } by {
     none_is_early(month, deliveries)
@@ -110,13 +126,19 @@ pub fn earn(revenue: Money, deliveries: [Delivery]) -> List<Earning> {
   earnings
 }
 
-// Like `earn`, but counts only what's delivered after the month `closed`. If nothing is, the
-// revenue is already earned, and goes in the first month that can take it.
-pub fn earn_after(closed: Int, revenue: Money, deliveries: [Delivery]) -> List<Earning> {
+// Like `earn`, but what's delivered by the end of the month `closed` counts as delivered in the
+// next. A subscription that's still running then counts only what it delivers from there on.
+pub fn earn_after(
+  closed: Int,
+  revenue: Money,
+  deliveries: [Delivery],
+  is_subscription: Bool,
+) -> List<Earning> {
   require revenue >= 0
 
   claim every month: Int {
-    earned_by(month, result) == earned_since(closed, month, revenue.units, deliveries)
+    earned_by(month, result)
+      == earned_since(closed, month, revenue.units, deliveries, is_subscription)
   }
 
   claim result.sum(earning => earning.revenue.units) == revenue.units
@@ -126,9 +148,30 @@ pub fn earn_after(closed: Int, revenue: Money, deliveries: [Delivery]) -> List<E
     is_running(earning.month, deliveries) or is_catch_up(closed, earning.month, deliveries)
   }
 
-  remaining = parts_after(closed, deliveries)
-  if not remaining.is_empty() { return earn(revenue, remaining) }
-  if revenue == 0 { [] } else { [Earning { month: closed + 1, revenue }] }
+  var counted = parts_after(closed, deliveries)
+  missed = total_of(deliveries) - total_of(counted)
+  is_still_running = is_subscription and counted.any(delivery => delivery.start == closed + 1)
+  proof running_adds_some(closed, deliveries)
+  proof running_adds_some(closed, counted)
+  prove is_still_running == (is_subscription and delivered_by(closed + 1, deliveries) > missed)
+  if missed > 0 and not is_still_running {
+    counted.push(Delivery { start: closed + 1, months: 1, quantity: missed })
+  }
+
+  spec left_out = if is_still_running { missed } else { 0 }
+  prove delivered_in_all(counted) == delivered_in_all(deliveries) - left_out
+  prove every month: Int {
+    delivered_by(month, counted)
+      == if month <= closed { 0 } else { delivered_by(month, deliveries) - left_out }
+  }
+
+  earn(revenue, counted)
+}
+
+fn total_of(deliveries: [Delivery]) -> Int {
+  claim result == delivered_in_all(deliveries)
+
+  deliveries.sum(delivery => delivery.quantity * delivery.months)
 }
 
 fn parts_after(closed: Int, deliveries: [Delivery]) -> List<Delivery> {

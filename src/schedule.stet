@@ -64,9 +64,9 @@ spec fn booked_in_all(product: Name, rows: [MonthRevenue]) -> Int {
   rows.sum(row => if row.product == product { row.revenue.units } else { 0 })
 }
 
-spec fn bookable_by(month: Int, cents: Int, due: [Delivery], closed: Start?) -> Int {
+spec fn bookable_by(month: Int, cents: Int, due: [Delivery], term: Months?, closed: Start?) -> Int {
   match closed {
-    some(last) => earned_since(position(last), month, cents, due)
+    some(last) => earned_since(position(last), month, cents, due, term is not none)
     none => earned_for(cents, delivered_by(month, due), delivered_in_all(due))
   }
 }
@@ -82,7 +82,8 @@ spec fn is_booked(
   product = share.valued.product
   due = due_for(product, contract, rules)
   booked_in_all(product, rows) == share.revenue.units and every month: Int {
-    booked_by(month, product, rows) == bookable_by(month, share.revenue.units, due, closed)
+    booked_by(month, product, rows)
+      == bookable_by(month, share.revenue.units, due, rules.term_of(product), closed)
   }
 }
 
@@ -144,7 +145,7 @@ pub fn Schedule.new(book: PriceBook, contract: Contract, closed_through: Start? 
   }
 
   // Nothing is booked before a product starts, after it ends, or in a gap between its lines,
-  // except that one that ended in a closed month is booked in the first open one.
+  // except that what's delivered in closed months may be booked in the first open one.
   claim if succeeds and result is :scheduled(rows) {
     rows.all(row => row.is_delivered(contract, book.policy, closed_through))
   }
@@ -221,12 +222,13 @@ fn product_rows(
   deliveries = lines.map(line => delivery_of(line, contract, term))
   prove deliveries == due_for(share.valued.product, contract, rules)
   earnings = match closed {
-    some(last) => earn_after(number_of(last), share.revenue, deliveries)
+    some(last) =>
+      earn_after(number_of(last), share.revenue, deliveries, is_subscription: term is not none)
     none => earn(share.revenue, deliveries)
   }
 
   prove every month: Int {
-    earned_by(month, earnings) == bookable_by(month, share.revenue.units, deliveries, closed)
+    earned_by(month, earnings) == bookable_by(month, share.revenue.units, deliveries, term, closed)
   }
 
   earnings.map(earned => MonthRevenue {
@@ -374,5 +376,14 @@ pub proof fn finished_work_never_waits(book: PriceBook, contract: Contract, last
   claim if Schedule(book, contract, last) returns :scheduled(rows)
       and allocate(book, contract.deal()) returns :allocated(divided) {
     every share in divided.shares { is_caught_up(share, rows, contract, book.policy, last) }
+  }
+
+  if Schedule(book, contract, last) returns :scheduled(rows)
+      and allocate(book, contract.deal()) returns :allocated(divided) {
+    prove every share in divided.shares {
+      is_caught_up(share, rows, contract, book.policy, last)
+    } by {
+      booked_is_caught_up(share, rows, contract, book.policy, last)
+    }
   }
 }

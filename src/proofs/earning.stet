@@ -38,19 +38,31 @@ proof fn more_earns_no_less(cents: Int, delivered: Int, more: Int, whole: Int) {
   claim earned_for(cents, delivered, whole) <= earned_for(cents, delivered + more, whole)
 }
 
-pub proof fn none_is_missed(closed: Int, cents: Int, deliveries: [Delivery]) {
+pub proof fn none_is_missed(
+  closed: Int,
+  cents: Int,
+  deliveries: [Delivery],
+  is_subscription: Bool,
+) {
   require not deliveries.is_empty(), deliveries.all(delivery => delivery.start > closed)
   claim every month: Int {
-    earned_since(closed, month, cents, deliveries)
+    earned_since(closed, month, cents, deliveries, is_subscription)
       == earned_for(cents, delivered_by(month, deliveries), delivered_in_all(deliveries))
   } by {
     none_is_early(closed, deliveries)
   }
 }
 
-pub proof fn closing_only_delays(closed: Int, month: Int, cents: Int, deliveries: [Delivery]) {
+pub proof fn closing_only_delays(
+  closed: Int,
+  month: Int,
+  cents: Int,
+  deliveries: [Delivery],
+  is_subscription: Bool,
+) {
   require cents >= 0
-  claim earned_since(closed, month, cents, deliveries) * delivered_in_all(deliveries)
+  claim earned_since(closed, month, cents, deliveries, is_subscription)
+      * delivered_in_all(deliveries)
     <= cents * delivered_by(month, deliveries)
 
   // Taking the same amount from both parts of a fraction that's at most 1 can't raise it.
@@ -58,4 +70,11 @@ pub proof fn closing_only_delays(closed: Int, month: Int, cents: Int, deliveries
   delivered = delivered_by(month, deliveries)
   whole = delivered_in_all(deliveries)
   prove 0 <= missed and 0 <= delivered and delivered <= whole
+}
+
+pub proof fn running_adds_some(closed: Int, deliveries: [Delivery]) {
+  claim is_running(closed + 1, deliveries)
+    == (delivered_by(closed + 1, deliveries) > delivered_by(closed, deliveries))
+
+  month_adds_its_own(closed + 1, deliveries)
 }

@@ -129,6 +129,7 @@ proof fn rows_fit_with_none_closed(
       position(last),
       share.revenue.units,
       due_for(share.valued.product, contract, rules),
+      rules.term_of(share.valued.product) is not none,
     )
   }
 }
@@ -144,12 +145,31 @@ proof fn booked_is_within_delivery(
   require share.revenue >= 0, is_booked(share, rows, contract, rules, closed)
   claim is_within_delivery(month, share, rows, contract, rules)
 
+  product = share.valued.product
+  due = due_for(product, contract, rules)
+  prove booked_by(month, product, rows)
+    == bookable_by(month, share.revenue.units, due, rules.term_of(product), closed)
+  prove delivered_in_all(due) >= 0 and delivered_by(month, due) >= 0
   if closed is some(last) {
     earning.closing_only_delays(
       position(last),
       month,
       share.revenue.units,
       due_for(share.valued.product, contract, rules),
+      rules.term_of(share.valued.product) is not none,
     )
   }
+}
+
+proof fn booked_is_caught_up(
+  share: Share,
+  rows: [MonthRevenue],
+  contract: Contract,
+  rules: Policy,
+  last: Start,
+) {
+  require is_booked(share, rows, contract, rules, last)
+  claim is_caught_up(share, rows, contract, rules, last)
+
+  earning.running_adds_some(position(last), due_for(share.valued.product, contract, rules))
 }
