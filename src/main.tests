@@ -1431,3 +1431,92 @@ test "finished work is booked in the first open month, unless it's still running
     expect schedule_closed("2027-02", contracts) == CommandResult { stdout: rows }
   })
 }
+
+// Each product is worth 1,000. A link is a pair of them, its count of sales, and what each fetched.
+fn write_chain(links: [(Str, Str, Size, Int)]) {
+  estimate = `"estimate": {"low": 1000, "median": 1000, "high": 1000}`
+  products =
+    ["A", "B", "C", "D"].map(name => "\"{name}\": \{\"team\": \"Team {name}\", {estimate}}")
+  sales = links.map(((one, other, count, amount)) => {
+    repeated_sales("{one}{other}", count, ["{one},10,{amount}", "{other},10,{amount}"])
+  })
+
+  write_history("\{{products.join(",")}}", [sales.join("")])
+}
+
+fn ten_of_each(products: [Str]) -> List<Line> { products.map(name => quoted(name, 10, 10_000)) }
+
+test "a bundle that's beaten blocks no other, even one that it ties with" with scenarios {
+  with_examples(() => {
+    write_chain([("A", "B", 7, 8000), ("B", "C", each(6, 5), 8000), ("C", "D", 5, 5000)])
+    report = """
+      Contract chain, price 26,000.00 after 14,000.00 off the quote's total
+      A + B usually sells at 20% off, and bears 4,000.00 of the discount.
+      B + C usually sells at 20% off, but overlaps a bundle with at least as much evidence.
+      C + D usually sells at 50% off, and bears 10,000.00 of the discount.
+
+      A x 10 (Team A)
+        quoted within its estimated range, 10,000.00 to 10,000.00  10,000.00
+        its part of a bundle's discount                            -2,000.00
+        revenue                                                     8,000.00
+
+      B x 10 (Team B)
+        quoted within its estimated range, 10,000.00 to 10,000.00  10,000.00
+        its part of a bundle's discount                            -2,000.00
+        revenue                                                     8,000.00
+
+      C x 10 (Team C)
+        quoted within its estimated range, 10,000.00 to 10,000.00  10,000.00
+        its part of a bundle's discount                            -5,000.00
+        revenue                                                     5,000.00
+
+      D x 10 (Team D)
+        quoted within its estimated range, 10,000.00 to 10,000.00  10,000.00
+        its part of a bundle's discount                            -5,000.00
+        revenue                                                     5,000.00
+
+      Revenue by team
+        Team A                                                      8,000.00
+        Team B                                                      8,000.00
+        Team C                                                      5,000.00
+        Team D                                                      5,000.00
+
+      """
+    expect allocate_quote("chain", 26_000, ten_of_each(["A", "B", "C", "D"]))
+      == CommandResult { stdout: report }
+  })
+}
+
+fn rulings_in(result: CommandResult) -> List<Text> {
+  result.stdout.lines().filter(line => line.contains("usually sells")).map(line => Text(line))
+}
+
+fn revenues_in(result: CommandResult) -> List<Text> {
+  result.stdout.lines()
+    .filter_map(line => line.strip_prefix("  revenue").map(rest => Text(rest.trim())))
+}
+
+test "a bundle isn't beaten by one that isn't in the deal" with scenarios {
+  with_examples(() => {
+    write_chain([("A", "B", 7, 8000), ("B", "C", 6, 8000), ("C", "D", 5, 5000)])
+    result = allocate_quote("without-A", 21_000, ten_of_each(["B", "C", "D"]))
+    expect rulings_in(result) == [
+      "B + C usually sells at 20% off, and bears 4,000.00 of the discount.",
+      "C + D usually sells at 50% off, but overlaps a bundle with at least as much evidence.",
+    ]
+    expect revenues_in(result) == ["6,461.54", "6,461.54", "8,076.92"]
+  })
+}
+
+test "unbeaten bundles that tie don't apply, and still block a weaker one" with scenarios {
+  with_examples(() => {
+    write_chain([("A", "B", 7, 8000), ("B", "C", 7, 8000), ("C", "D", 5, 5000)])
+    result = allocate_quote("tie-at-the-top", 26_000, ten_of_each(["A", "B", "C", "D"]))
+    expect rulings_in(result) == [
+      "A + B usually sells at 20% off, but overlaps a bundle with at least as much evidence.",
+      "B + C usually sells at 20% off, but overlaps a bundle with at least as much evidence.",
+      "C + D usually sells at 50% off, but overlaps a bundle with at least as much evidence.",
+    ]
+    expect revenues_in(result) == ["6,500.00", "6,500.00", "6,500.00", "6,500.00"]
+  })
+}
