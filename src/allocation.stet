@@ -1,8 +1,8 @@
 // Divides a deal's price among its products, or flags the deal for review.
 import json { Json }
 import ./confinement {
-  Ruling, are_borne, are_divided_by_value, are_even, are_floors_shown, are_rationed, are_right,
-  confine, has_token, is_bundled,
+  Ruling, are_borne, are_borne_once, are_divided_by_value, are_even, are_floors_shown, are_rationed,
+  are_right, confine, has_token, is_bundled,
 }
 import ./contract { Deal }
 import ./money { Amount, Money }
@@ -61,6 +61,7 @@ spec fn is_fairly_confined(
   parts = allocation.shares.map(share => share.bundle_part)
   borne = allocation.shares.sum(share => share.bundle_discount.units)
   are_right(allocation.bundles, book, products)
+    and are_borne_once(allocation.bundles)
     and are_rationed(allocation.bundles, products, deal_discount)
     and are_even(allocation.bundles, products)
     and are_borne(allocation.bundles, products, discounts)

@@ -87,22 +87,37 @@ pub spec fn has_token(bundle: Bundle, products: [Valued]) -> Bool {
     or any i, band in bundle.mix { 2 * points_of(values[i], values.sum()) < band.low.units }
 }
 
+spec fn overlap(one: Bundle, other: Bundle) -> Bool {
+  one.products.any(name => other.products.has(name))
+}
+
+spec fn is_beaten(bundle: Bundle, rulings: [Ruling]) -> Bool {
+  any ruling in rulings {
+    ruling.verdict is :applies
+      and ruling.bundle.agreeing_sales > bundle.agreeing_sales
+      and overlap(bundle, ruling.bundle)
+  }
+}
+
+// This reads only the verdicts on bundles with more agreeing sales, so just one set of verdicts
+// agrees with it.
 spec fn verdict_on(
   own: Bundle,
   at: Int,
-  bundles: [Bundle],
+  rulings: [Ruling],
   products: [Valued],
   tolerance: Percent,
 ) -> Verdict {
   if not is_in_usual_mix(own, products, tolerance) { return :unusual_mix }
-  is_rivaled = any i, other in bundles {
+  is_rivaled = any i, other in rulings {
     i != at
-      and is_in_usual_mix(other, products, tolerance)
-      and other.agreeing_sales >= own.agreeing_sales
-      and own.products.any(name => other.products.has(name))
+      and is_in_usual_mix(other.bundle, products, tolerance)
+      and not is_beaten(other.bundle, rulings)
+      and other.bundle.agreeing_sales >= own.agreeing_sales
+      and overlap(own, other.bundle)
   }
 
-  if is_rivaled { :overlaps } else { :applies }
+  if is_beaten(own, rulings) or is_rivaled { :overlaps } else { :applies }
 }
 
 // Whether they give the right verdict on each supported bundle that's wholly in the deal, and
@@ -111,7 +126,18 @@ pub spec fn are_right(rulings: [Ruling], book: PriceBook, products: [Valued]) ->
   in_deal = book.supported.filter(bundle => is_within(bundle, products))
   rulings.map(ruling => ruling.bundle) == in_deal and every at, ruling in rulings {
     ruling.verdict
-      == verdict_on(ruling.bundle, at, in_deal, products, book.policy.bundles.mix_tolerance)
+      == verdict_on(ruling.bundle, at, rulings, products, book.policy.bundles.mix_tolerance)
+  }
+}
+
+// Whether no product is in two bundles that bear some of the discount.
+pub spec fn are_borne_once(rulings: [Ruling]) -> Bool {
+  every j, later in rulings {
+    every i in 0..j {
+      rulings[i].confined == 0
+        or later.confined == 0
+        or not overlap(rulings[i].bundle, later.bundle)
+    }
   }
 }
 
@@ -203,6 +229,7 @@ pub fn confine(book: PriceBook, products: [Valued], deal_discount: Amount) -> Co
   }
 
   claim are_right(result.rulings, book, products)
+  claim are_borne_once(result.rulings)
   claim are_rationed(result.rulings, products, deal_discount.units)
   claim are_even(result.rulings, products)
   claim are_borne(result.rulings, products, result.discounts)
@@ -213,7 +240,6 @@ pub fn confine(book: PriceBook, products: [Valued], deal_discount: Amount) -> Co
   candidates = candidates_in(products, book.supported)
   proof members_are_distinct(candidates, products)
   verdicts = verdicts_on(candidates, products.size, book.policy.bundles.mix_tolerance)
-  proof verdicts_agree(candidates, products, book.policy.bundles.mix_tolerance)
   rulings = rule_on(candidates, verdicts, deal_discount)
   proof limits_agree(rulings, candidates, products)
   prove rulings.map(ruling => ruling.limit(products)) == limits_of(candidates, verdicts)

@@ -21,14 +21,24 @@ fn ModelBundle.bears(self, scale: F64, products: [ModelProduct]) -> F64 {
   min(value * @rate * scale, value - @members.sum(at => products[at].floor))
 }
 
+// The others that share a product with it, and have at least as many sales.
+pub fn ModelBundle.rivals(self, all: [ModelBundle]) -> List<ModelBundle> {
+  all.filter(other => {
+    other != self and other.sales >= @sales and other.members.any(at => @members.has(at))
+  })
+}
+
+pub fn ModelBundle.is_beaten(self, all: [ModelBundle]) -> Bool {
+  @rivals(all).any(rival => rival.sales > @sales and rival.applies(all))
+}
+
+pub fn ModelBundle.applies(self, all: [ModelBundle]) -> Bool {
+  not @is_beaten(all) and @rivals(all).all(rival => rival.is_beaten(all))
+}
+
 // The bundles are the supported ones that are wholly in the deal, and the price covers the floors.
 pub fn model_revenues(price: F64, products: [ModelProduct], bundles: [ModelBundle]) -> List<F64> {
-  applied = bundles.filter(bundle => {
-    rivals =
-      bundles.filter(other => other != bundle and other.members.any(at => bundle.members.has(at)))
-    rivals.all(rival => rival.sales < bundle.sales)
-  })
-
+  applied = bundles.filter(bundle => bundle.applies(bundles))
   capped =
     products.map(product => ModelProduct { ..product, floor: min(product.floor, product.value) })
 

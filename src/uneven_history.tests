@@ -128,17 +128,21 @@ fn World.contenders(self) -> List<Contender> {
   })
 }
 
+fn Contender.bundle(self) -> ModelBundle {
+  ModelBundle {
+    members: @set.members,
+    rate: F64(@history.usual_discount) / F64(100 * point),
+    sales: @history.agreeing.size,
+  }
+}
+
+fn in_usual_mix(all: [Contender]) -> List<ModelBundle> {
+  all.filter(each => each.is_in_usual_mix()).map(each => each.bundle())
+}
+
 fn Contender.verdict(self, all: [Contender]) -> Verdict {
   if not @is_in_usual_mix() { return :unusual_mix }
-  rivals = all.filter(other => {
-    other != self and other.is_in_usual_mix() and other.set.members.any(at => @set.members.has(at))
-  })
-
-  if rivals.all(rival => rival.history.agreeing.size < @history.agreeing.size) {
-    :applies
-  } else {
-    :overlaps
-  }
+  if @bundle().applies(in_usual_mix(all)) { :applies } else { :overlaps }
 }
 
 fn expect_same_bundles(world: World, book: PriceBook) {
@@ -172,14 +176,8 @@ fn expect_same_allocation(world: World, book: PriceBook) {
     floor: F64(world.costs[at]) / 100.0,
   })
 
-  in_usual_mix = contenders.filter(each => each.is_in_usual_mix()).map(each => ModelBundle {
-    members: each.set.members,
-    rate: F64(each.history.usual_discount) / F64(100 * point),
-    sales: each.history.agreeing.size,
-  })
-
   // The library rounds to the cent in up to four steps, and the model never does.
-  for at, exact in model_revenues(F64(world.price) / 100.0, products, in_usual_mix) {
+  for at, exact in model_revenues(F64(world.price) / 100.0, products, in_usual_mix(contenders)) {
     expect (F64(found.shares[at].revenue) - exact).abs() < 0.04
   }
 }

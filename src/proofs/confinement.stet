@@ -81,25 +81,6 @@ proof fn members_are_distinct(candidates: [Candidate], products: [Valued]) {
   claim candidates.all(candidate => candidate.members.all_distinct(at => at))
 }
 
-proof fn verdicts_agree(candidates: [Candidate], products: [Valued], tolerance: Percent) {
-  require candidates.all(candidate => candidate.is_placed_in(products))
-  claim every at, own in candidates {
-    verdict_among(candidates, at, tolerance) == verdict_on(
-      own.bundle,
-      at,
-      candidates.map(candidate => candidate.bundle),
-      products,
-      tolerance,
-    )
-  } by {
-    prove every other in candidates {
-      other.is_usual(tolerance) == is_in_usual_mix(other.bundle, products, tolerance)
-        and own.members.any(member => other.members.has(member))
-          == own.bundle.products.any(name => other.bundle.products.has(name))
-    }
-  }
-}
-
 // Whether no product is in two bundles that apply.
 spec fn are_apart(rulings: [Ruling], candidates: [Candidate]) -> Bool {
   rulings.size == candidates.size and every j, later in candidates {
