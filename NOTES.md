@@ -27,6 +27,7 @@ None.
     counts as discounted.
 15. Work that's finished in closed months never waits beyond the first open month, unless its
     product is a subscription that's still running then.
+16. No product bears the discounts of two bundles, and a beaten bundle changes nobody's revenue.
 
 ## Other rules
 - The standalone price is always the median, even if a quoted price is inside the normal range.
@@ -47,8 +48,10 @@ None.
   and exactly half passes. `mix_tolerance` applies as well.
 - A product's lowest usual part isn't trimmed. One past sale with a token unit sets it, if that
   sale's discount agrees with the others.
-- A bundle applies only if it has more agreeing sales than each supported one that it overlaps in
-  the deal, so in a tie neither does. One whose mix is unusual blocks no other.
+- A bundle whose mix is unusual beats and blocks no other. One that's beaten and one that's blocked
+  are both said to overlap a bundle with at least as much evidence.
+- An unbeaten bundle that's blocked still blocks weaker ones, and one that applies still beats them
+  even if floors or a small discount leave it nothing to bear.
 - If a deal's discount is less than its bundles' usual ones, they divide it in proportion to those.
   Once one reaches its floors, the others bear the rest, up to their own usual ones.
 - When a bundled product reaches its floor, the rest of its bundle bears its part of the bundle's

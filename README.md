@@ -38,6 +38,11 @@ R-1002 is, 2 for bad input, 3 if the output was lost, and otherwise 0.
 4. **Floors.** No product goes below its third-party cost or the policy's floor, and the others make
    up the difference. A deal that can't cover its floors is flagged, and gets no allocation.
 
+A product bears one bundle's discount at most. Among a deal's supported bundles in their usual mix,
+one is beaten if it shares a product with one that applies and has more agreeing sales. A beaten
+bundle doesn't apply, and blocks no other. Any other applies if it has more agreeing sales than each
+unbeaten one that it overlaps, so in a tie neither does.
+
 If a floor stops a bundled product from bearing its part of the bundle's discount, the rest of the
 bundle bears it. That's shown as "floors move part of its bundle's discount" (`bundle_floors` in
 JSON), directly after each product's part. That shows only what moves inside the bundle. If its
@@ -208,7 +213,8 @@ value is what it comes to at its standalone price, and its room is how far that 
 
 **Bundles in a deal**
 - A supported bundle that's wholly in the deal, in its usual mix, applies unless it shares a product
-  with another such bundle that has at least as many agreeing sales. No other bundle bears anything.
+  with another such bundle that's unbeaten and has at least as many agreeing sales. No other bundle
+  bears anything, and no product bears the discounts of two.
 - No discount is confined to a bundle in which a product has under half of its lowest usual part.
 - No bundle bears more than its usual discount, to the nearest cent, or than its floors leave room
   for. Together they bear as much of the deal's discount as that allows, and no more.
@@ -254,6 +260,7 @@ each tolerance.
 These are only tested:
 - Who gets an odd cent, and whether floors are mentioned when a product's part of a bundle's
   discount is within a cent of its room.
+- That taking a beaten bundle out of the history changes nobody's revenue, even by an odd cent.
 - Reading the files, finding ignored columns, and gathering rows and their months into sales.
 - All of the command: reading its options, passing on `--closed-through`, printing the reports,
   schedules and warnings, and choosing the exit code.

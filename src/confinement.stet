@@ -241,9 +241,11 @@ pub fn confine(book: PriceBook, products: [Valued], deal_discount: Amount) -> Co
   proof members_are_distinct(candidates, products)
   verdicts = verdicts_on(candidates, products.size, book.policy.bundles.mix_tolerance)
   rulings = rule_on(candidates, verdicts, deal_discount)
+  proof verdicts_agree(rulings, verdicts, candidates, products, book.policy.bundles.mix_tolerance)
   proof limits_agree(rulings, candidates, products)
   prove rulings.map(ruling => ruling.limit(products)) == limits_of(candidates, verdicts)
-  proof applied_are_apart(rulings, candidates, book.policy.bundles.mix_tolerance)
+  proof applied_are_apart(rulings, verdicts, candidates, book.policy.bundles.mix_tolerance)
+  proof none_is_borne_twice(rulings, candidates, products)
   discounts = charge_all(candidates, rulings, products.size)
   proof charges_agree(rulings, candidates, products, discounts)
   proof divisions_agree(rulings, candidates, products, discounts)
@@ -366,61 +368,99 @@ fn candidate_in(products: [Valued], bundle: Bundle) -> Candidate? {
   Candidate { bundle, members, stakes: members.map(at => stake_in_bundle(products[at])) }
 }
 
-// A product bears one bundle's discount at most. So a bundle applies only if it has more agreeing
-// sales than each one that it overlaps. In a tie the history doesn't choose, and neither applies.
+// A product bears one bundle's discount at most, so bundles are settled from the strongest down.
+// One that overlaps a stronger one that applies is beaten, and counts for nothing. Any other
+// applies if no unbeaten one so far overlaps it. In a tie the history doesn't choose, and neither
+// applies.
 fn verdicts_on(
   candidates: [Candidate],
   product_count: Size,
   mix_tolerance: Percent,
 ) -> List<Verdict> {
-  proved require candidates.all(candidate => candidate.members.all_distinct(at => at))
+  proved require are_in_deal(candidates, product_count)
 
   claim result.size == candidates.size
-  claim every at, verdict in result { verdict == verdict_among(candidates, at, mix_tolerance) }
+  claim every at, verdict in result {
+    verdict == verdict_among(candidates, result, at, mix_tolerance)
+  }
 
-  evidence = evidence_by_product(candidates, product_count, mix_tolerance)
-  candidates.map(candidate => {
-    if not candidate.has_usual_mix(mix_tolerance) { return Verdict.unusual_mix }
-    own = candidate.bundle.agreeing_sales
-    is_strongest = candidate.members.all(at => evidence[at].count(sales => sales >= own) == 1)
-    if is_strongest { Verdict.applies } else { Verdict.overlaps }
+  is_usual = candidates.map(candidate => candidate.has_usual_mix(mix_tolerance))
+  levels = Set.of(candidates.map(candidate => candidate.sales())).keys().sorted()
+  var is_unbeaten = List.filled(candidates.size, false)
+  var applies = List.filled(candidates.size, false)
+  for done, sales in reverse levels {
+    invariant are_settled(levels[done..], candidates, is_usual, is_unbeaten, applies)
+
+    spec were_unbeaten = is_unbeaten
+    spec applied = applies
+    taken = count_by_product(candidates, applies, product_count)
+    is_unbeaten = List.filled_by(candidates.size, at => {
+      if candidates[at].sales() != sales { return is_unbeaten[at] }
+      is_usual[at] and candidates[at].members.all(member => taken[member] == 0)
+    })
+
+    contested = count_by_product(candidates, is_unbeaten, product_count)
+    applies = List.filled_by(candidates.size, at => {
+      if candidates[at].sales() != sales { return applies[at] }
+      is_unbeaten[at] and candidates[at].members.all(member => contested[member] == 1)
+    })
+
+    proof one_more_is_settled(
+      levels[done + 1..],
+      sales,
+      candidates,
+      is_usual,
+      were_unbeaten,
+      applied,
+      is_unbeaten,
+      applies,
+    )
+    prove levels[done..] == [sales] + levels[done + 1..]
+  }
+
+  verdicts = List.filled_by(candidates.size, at => {
+    if not is_usual[at] { return Verdict.unusual_mix }
+    if applies[at] { Verdict.applies } else { Verdict.overlaps }
   })
+
+  proof all_are_settled(levels, candidates, is_usual, is_unbeaten, applies, verdicts, mix_tolerance)
+  verdicts
 }
 
-// For each product, the agreeing sales of each bundle that has it and is in its usual mix.
-fn evidence_by_product(
-  candidates: [Candidate],
-  product_count: Size,
-  mix_tolerance: Percent,
-) -> List<List<Size>> {
-  proved require candidates.all(candidate => candidate.members.all_distinct(at => at))
+fn Candidate.sales(self) -> Size { @bundle.agreeing_sales }
 
-  claim result.size == product_count
-  claim every at, sales in result { sales == evidence_at(at, candidates, mix_tolerance) }
+// For each of the deal's products, how many of the chosen bundles have it.
+fn count_by_product(candidates: [Candidate], is_chosen: [Bool], product_count: Size) -> List<Int> {
+  proved require is_chosen.size == candidates.size and are_in_deal(candidates, product_count)
 
-  var evidence = List.filled(product_count, List<Size>())
-  for done, candidate in candidates {
-    invariant every at, sales in evidence {
-      sales == evidence_at(at, candidates[..done], mix_tolerance)
+  claim every at, own in candidates {
+    is_chosen[at] or own.has_counts(result, 0) == not is_touched(at, candidates, is_chosen)
+  }
+
+  claim every at, own in candidates {
+    not is_chosen[at] or own.has_counts(result, 1) == not is_touched(at, candidates, is_chosen)
+  }
+
+  var counts = List.filled(product_count, 0)
+  for at, candidate in candidates {
+    invariant counts.size == product_count
+    invariant every product, count in counts {
+      count == holders(product, at, candidates, is_chosen)
     }
 
-    if not candidate.has_usual_mix(mix_tolerance) { continue }
-    spec before = evidence
+    if not is_chosen[at] { continue }
+    spec before = counts
     for i, member in candidate.members {
-      invariant every at, sales in evidence {
-        sales
-          == if candidate.members[..i].has(at) {
-            before[at] + [candidate.bundle.agreeing_sales]
-          } else {
-            before[at]
-          }
+      invariant counts.size == product_count and every product, count in counts {
+        count == before[product] + if candidate.members[..i].has(product) { 1 } else { 0 }
       }
 
-      evidence[member].push(candidate.bundle.agreeing_sales)
+      counts[member] += 1
     }
   }
 
-  evidence
+  proof counts_show_overlaps(counts, candidates, is_chosen)
+  counts
 }
 
 fn Candidate.has_usual_mix(self, tolerance: Percent) -> Bool {

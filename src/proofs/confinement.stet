@@ -47,38 +47,224 @@ spec fn Candidate.is_usual(self, tolerance: Percent) -> Bool {
   @bundle.admits(@stakes.map(stake => stake.weight.units), tolerance)
 }
 
-spec fn evidence_at(at: Size, candidates: [Candidate], tolerance: Percent) -> [Size] {
-  candidates
-    .filter(candidate => candidate.is_usual(tolerance) and candidate.members.has(at))
-    .map(candidate => candidate.bundle.agreeing_sales)
-}
-
-spec fn Candidate.contests(self, at: Size, sales: Int, tolerance: Percent) -> Bool {
-  @is_usual(tolerance) and @members.has(at) and @bundle.agreeing_sales >= sales
-}
-
-spec fn has_rival(candidates: [Candidate], own: Int, tolerance: Percent) -> Bool {
-  require 0 <= own < candidates.size
-
-  any at in candidates[own].members {
-    any i, other in candidates {
-      i != own and other.contests(at, candidates[own].bundle.agreeing_sales, tolerance)
-    }
+spec fn are_in_deal(candidates: [Candidate], product_count: Int) -> Bool {
+  every candidate in candidates {
+    candidate.members.all_distinct(at => at) and candidate.members.all(at => at < product_count)
   }
 }
 
-spec fn verdict_among(candidates: [Candidate], own: Int, tolerance: Percent) -> Verdict {
-  require 0 <= own < candidates.size
+spec fn Candidate.touches(self, other: Candidate) -> Bool {
+  @members.any(at => other.members.has(at))
+}
 
-  if not candidates[own].is_usual(tolerance) { return :unusual_mix }
-  if has_rival(candidates, own, tolerance) { :overlaps } else { :applies }
+spec fn Candidate.has_counts(self, counts: [Int], count: Int) -> Bool {
+  @members.all(at => counts.get(at) == count)
+}
+
+// Whether it shares a product with a chosen candidate other than itself.
+spec fn is_touched(at: Int, candidates: [Candidate], is_chosen: [Bool]) -> Bool {
+  own = candidates.get(at) else return false
+  any i, other in candidates { i != at and is_chosen.get(i) == true and own.touches(other) }
+}
+
+spec fn holds(i: Int, product: Int, candidates: [Candidate], is_chosen: [Bool]) -> Bool {
+  is_chosen.get(i) == true
+    and candidates.get(i) is some(own)
+    and own.members.any(at => at == product)
+}
+
+// How many of the first `count` candidates are chosen, and have the product.
+spec fn holders(product: Int, count: Int, candidates: [Candidate], is_chosen: [Bool]) -> Int {
+  claim result >= 0
+  claim (result > 0) == any i in 0..count { holds(i, product, candidates, is_chosen) }
+  claim (result > 1) == any j in 0..count {
+    holds(j, product, candidates, is_chosen)
+      and any i in 0..j { holds(i, product, candidates, is_chosen) }
+  }
+
+  if count <= 0 { return 0 }
+  holders(product, count - 1, candidates, is_chosen)
+    + if holds(count - 1, product, candidates, is_chosen) { 1 } else { 0 }
+}
+
+proof fn counts_show_overlaps(counts: [Int], candidates: [Candidate], is_chosen: [Bool]) {
+  require is_chosen.size == candidates.size, are_in_deal(candidates, counts.size)
+  require every product, count in counts {
+    count == holders(product, candidates.size, candidates, is_chosen)
+  }
+
+  claim every at, own in candidates {
+    is_chosen[at] or own.has_counts(counts, 0) == not is_touched(at, candidates, is_chosen)
+  }
+
+  claim every at, own in candidates {
+    not is_chosen[at] or own.has_counts(counts, 1) == not is_touched(at, candidates, is_chosen)
+  }
+}
+
+spec fn Candidate.is_beaten(self, candidates: [Candidate], applies: [Bool]) -> Bool {
+  any i, other in candidates {
+    applies.get(i) == true and other.sales() > @sales() and @touches(other)
+  }
+}
+
+spec fn has_rival(at: Int, candidates: [Candidate], is_unbeaten: [Bool]) -> Bool {
+  own = candidates.get(at) else return false
+  any i, other in candidates {
+    i != at and is_unbeaten.get(i) == true and other.sales() >= own.sales() and own.touches(other)
+  }
+}
+
+// Whether the rule has been followed for just the candidates whose agreeing sales are in `levels`.
+spec fn are_settled(
+  levels: [Size],
+  candidates: [Candidate],
+  is_usual: [Bool],
+  is_unbeaten: [Bool],
+  applies: [Bool],
+) -> Bool {
+  is_usual.size == candidates.size
+    and is_unbeaten.size == candidates.size
+    and applies.size == candidates.size
+    and every at, own in candidates {
+      is_unbeaten[at]
+          == (levels.has(own.sales()) and is_usual[at] and not own.is_beaten(candidates, applies))
+        and applies[at] == (is_unbeaten[at] and not has_rival(at, candidates, is_unbeaten))
+    }
+}
+
+proof fn one_more_is_settled(
+  stronger: [Size],
+  sales: Size,
+  candidates: [Candidate],
+  is_usual: [Bool],
+  were_unbeaten: [Bool],
+  applied: [Bool],
+  is_unbeaten: [Bool],
+  applies: [Bool],
+) {
+  require stronger.all(level => level > sales),
+    are_settled(stronger, candidates, is_usual, were_unbeaten, applied)
+  require is_unbeaten.size == candidates.size, applies.size == candidates.size
+  require every at, own in candidates {
+    is_unbeaten[at]
+      == if own.sales() == sales {
+        is_usual[at] and not is_touched(at, candidates, applied)
+      } else {
+        were_unbeaten[at]
+      }
+  }
+
+  require every at, own in candidates {
+    applies[at]
+      == if own.sales() == sales {
+        is_unbeaten[at] and not is_touched(at, candidates, is_unbeaten)
+      } else {
+        applied[at]
+      }
+  }
+
+  claim are_settled([sales] + stronger, candidates, is_usual, is_unbeaten, applies)
+
+  prove every own in candidates {
+    own.sales() < sales or own.is_beaten(candidates, applies) == own.is_beaten(candidates, applied)
+  }
+
+  prove every at, own in candidates {
+    own.sales() <= sales
+      or has_rival(at, candidates, is_unbeaten) == has_rival(at, candidates, were_unbeaten)
+  }
+
+  prove every at, own in candidates {
+    own.sales() != sales
+      or (own.is_beaten(candidates, applied) == is_touched(at, candidates, applied)
+        and has_rival(at, candidates, is_unbeaten) == is_touched(at, candidates, is_unbeaten))
+  }
+}
+
+spec fn verdict_among(
+  candidates: [Candidate],
+  verdicts: [Verdict],
+  at: Int,
+  tolerance: Percent,
+) -> Verdict {
+  require 0 <= at < candidates.size
+
+  applies = verdicts.map(verdict => verdict is :applies)
+  is_unbeaten =
+    candidates.map(own => own.is_usual(tolerance) and not own.is_beaten(candidates, applies))
+  if not candidates[at].is_usual(tolerance) { return :unusual_mix }
+  if is_unbeaten[at] and not has_rival(at, candidates, is_unbeaten) { :applies } else { :overlaps }
+}
+
+proof fn all_are_settled(
+  levels: [Size],
+  candidates: [Candidate],
+  is_usual: [Bool],
+  is_unbeaten: [Bool],
+  applies: [Bool],
+  verdicts: [Verdict],
+  tolerance: Percent,
+) {
+  require are_settled(levels, candidates, is_usual, is_unbeaten, applies),
+    verdicts.size == candidates.size
+  require every at, own in candidates {
+    levels.has(own.sales())
+      and is_usual[at] == own.is_usual(tolerance)
+      and (verdicts[at] is :unusual_mix) == not is_usual[at]
+      and (verdicts[at] is :applies) == applies[at]
+  }
+
+  claim every at, verdict in verdicts {
+    verdict == verdict_among(candidates, verdicts, at, tolerance)
+  }
+
+  prove applies == verdicts.map(verdict => verdict is :applies)
+  prove is_unbeaten
+    == candidates.map(own => own.is_usual(tolerance) and not own.is_beaten(candidates, applies))
 }
 
 proof fn members_are_distinct(candidates: [Candidate], products: [Valued]) {
   require candidates.all(
     candidate => candidate.is_placed_in(products) and candidate.bundle.is_well_formed()
   )
-  claim candidates.all(candidate => candidate.members.all_distinct(at => at))
+  claim are_in_deal(candidates, products.size)
+}
+
+proof fn overlaps_agree(candidates: [Candidate], products: [Valued]) {
+  require candidates.all(candidate => candidate.is_placed_in(products))
+  claim every one in candidates {
+    every other in candidates { one.touches(other) == overlap(one.bundle, other.bundle) }
+  }
+}
+
+proof fn verdicts_agree(
+  rulings: [Ruling],
+  verdicts: [Verdict],
+  candidates: [Candidate],
+  products: [Valued],
+  tolerance: Percent,
+) {
+  require rulings.map(ruling => ruling.bundle) == candidates.map(candidate => candidate.bundle)
+  require rulings.map(ruling => ruling.verdict) == verdicts
+  require candidates.all(candidate => candidate.is_placed_in(products))
+  require every at, verdict in verdicts {
+    verdict == verdict_among(candidates, verdicts, at, tolerance)
+  }
+
+  claim every at, ruling in rulings {
+    ruling.verdict == verdict_on(ruling.bundle, at, rulings, products, tolerance)
+  }
+
+  overlaps_agree(candidates, products)
+  prove every own in candidates {
+    own.is_usual(tolerance) == is_in_usual_mix(own.bundle, products, tolerance)
+  }
+
+  prove every own in candidates {
+    own.is_beaten(candidates, verdicts.map(verdict => verdict is :applies))
+      == is_beaten(own.bundle, rulings)
+  }
 }
 
 // Whether no product is in two bundles that apply.
@@ -92,10 +278,28 @@ spec fn are_apart(rulings: [Ruling], candidates: [Candidate]) -> Bool {
   }
 }
 
-proof fn applied_are_apart(rulings: [Ruling], candidates: [Candidate], tolerance: Percent) {
-  require rulings.size == candidates.size
-  require every at, ruling in rulings { ruling.verdict == verdict_among(candidates, at, tolerance) }
+proof fn applied_are_apart(
+  rulings: [Ruling],
+  verdicts: [Verdict],
+  candidates: [Candidate],
+  tolerance: Percent,
+) {
+  require rulings.size == candidates.size, rulings.map(ruling => ruling.verdict) == verdicts
+  require every at, verdict in verdicts {
+    verdict == verdict_among(candidates, verdicts, at, tolerance)
+  }
+
   claim are_apart(rulings, candidates)
+}
+
+proof fn none_is_borne_twice(rulings: [Ruling], candidates: [Candidate], products: [Valued]) {
+  require rulings.map(ruling => ruling.bundle) == candidates.map(candidate => candidate.bundle)
+  require candidates.all(candidate => candidate.is_placed_in(products)),
+    are_apart(rulings, candidates)
+  require rulings.all(ruling => ruling.confined == 0 or ruling.verdict is :applies)
+  claim are_borne_once(rulings)
+
+  overlaps_agree(candidates, products)
 }
 
 spec fn total_at(members: [Size], discounts: [Amount]) -> Int {
