@@ -1520,3 +1520,29 @@ test "unbeaten bundles that tie don't apply, and still block a weaker one" with 
     expect revenues_in(result) == ["6,500.00", "6,500.00", "6,500.00", "6,500.00"]
   })
 }
+
+fn expired_warning(id: Str, month: Str) -> Text {
+  "renewal: contracts: warning: contract {id} is delivered wholly in closed months, "
+    + "so its whole price goes in {month}\n"
+}
+
+test "an expired contract is booked with a warning" with scenarios {
+  with_estimates(() => {
+    contracts = [
+      dated("R-2025", "2025-01", 12_000, [quoted("software", 10, 12_000)]),
+      dated("R-2027", "2027-01", 3000, [quoted("software", 10, 3000).lasting(3)]),
+    ]
+    expect schedule_closed("2027-02", contracts) == CommandResult {
+      stdout: csv_of([
+        "R-2025,2027-03,software,Platform,12000.00",
+        "R-2027,2027-03,software,Platform,3000.00",
+      ]),
+      stderr: expired_warning("R-2025", "2027-03"),
+    }
+
+    mistyped = schedule_closed("2072-02", contracts)
+    expect mistyped.exit_code == 0
+    expect mistyped.stderr
+      == expired_warning("R-2025", "2072-03") + expired_warning("R-2027", "2072-03")
+  })
+}
