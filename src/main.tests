@@ -1546,3 +1546,50 @@ test "an expired contract is booked with a warning" with scenarios {
       == expired_warning("R-2025", "2072-03") + expired_warning("R-2027", "2072-03")
   })
 }
+
+// These count from 2027-01, so that a drawn line often ends on or just after the closed month.
+type Offset = Int where 0 <= it <= 5
+type Length = Int where 1 <= it <= 3
+
+// A line with no length is training.
+type DrawnLine { start: Offset, length: Length? }
+type Deal = paid | free | below_floors
+type DrawnContract { first: DrawnLine, others: [DrawnLine?; 2], deal: Deal }
+
+fn month_at(offset: Int) -> Text { "2027-{(offset + 1).zero_pad(2)}" }
+
+fn DrawnContract.lines(self) -> List<DrawnLine> { [@first] + @others.filter_map(line => line) }
+
+fn DrawnContract.named(self, id: Str) -> Contract {
+  var lines = @lines().map(line => {
+    product = if line.length is none { "training" } else { "software" }
+    Line { ..quoted(product, 1, 100), months: line.length }.starting(month_at(line.start))
+  })
+
+  if @deal is :below_floors { lines[0].third_party_cost = 101 }
+  dated(id, "2027-01", if @deal is :free { 0 } else { 100 }, lines)
+}
+
+test "each scheduled contract with nothing left to deliver gets one warning, and no other does" (
+  drawn: List<DrawnContract>,
+  closed: Offset,
+  is_json: Bool,
+) with scenarios {
+  var contracts = List<Contract>(), messages = ""
+  for at, each in drawn {
+    id = "R{drawn.size - at}"
+    contracts.push(each.named(id))
+    if each.deal is :below_floors {
+      messages += "renewal: contracts: contract {id} needs review, so it isn't scheduled\n"
+    } else if each.lines().all(line => line.start + (line.length else 1) - 1 <= closed) {
+      messages += expired_warning(id, month_at(closed + 1))
+    }
+  }
+
+  with_estimates(() => {
+    result = schedule_closed(month_at(closed) + if is_json { " --json" } else { "" }, contracts)
+    expect result.stderr == messages
+    expect (result.exit_code == 0) == drawn.all(each => each.deal is not :below_floors)
+    expect not renewal("schedule contracts").stderr.contains("warning")
+  })
+}
