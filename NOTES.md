@@ -101,4 +101,6 @@ None.
   that have it, unless that's zero. A sale is paid if its total is, and counts once however many of
   its rows have the product. Last, in order of name, they give each listed product that has months
   in such a sale but no term. A sales file that's refused gets no warnings.
+- Warnings of expired contracts come after those, in the file's order among the flagged contracts.
+  One whose price is zero gets the warning too, though it has no rows.
 - The command refuses an option that's given twice, so all past sales go in one file.

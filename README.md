@@ -70,7 +70,9 @@ For a renewal that's signed late, `schedule --closed-through 2027-02` puts no ro
 any before it. The month is written as a start is, and applies to every contract in the file.
 
 **Use it only for contracts that have nothing booked yet.** It puts a contract's whole price in open
-months, so anything that's already booked would be counted twice.
+months, so anything that's already booked would be counted twice. `schedule` warns on standard error
+of each contract whose deliveries all fall in closed months, with the month that gets its price. That
+changes neither the rows nor the exit code, and a flagged contract gets no such warning.
 
 Lines keep their starts and lengths, and each product keeps its revenue. Its deliveries in closed
 months count as made in the first open month. So 10 training in 2027-01 and 1 in 2029-06, for 22,000
@@ -127,8 +129,8 @@ lists what it offers, and it reads no files and no clock. Build a `PriceBook` on
 
 ```stet
 import finance/renewal {
-  Contract, PriceBook, Schedule, Start, Statement, ignored_columns, ignored_months, read_contracts,
-  read_policy, read_sales, unlisted_products,
+  Contract, PriceBook, Schedule, Start, Statement, ignored_columns, ignored_months,
+  month_for_expired, read_contracts, read_policy, read_sales, unlisted_products,
 }
 
 pub fn print_revenues(policy_json: Str, sales_csv: Str, contracts_json: Str) {
@@ -155,6 +157,10 @@ pub fn print_revenues(policy_json: Str, sales_csv: Str, contracts_json: Str) {
 }
 
 pub fn print_months(book: PriceBook, renewal: Contract, closed_through: Start? = none) {
+  if month_for_expired(book, renewal, closed_through) is some(month) {
+    Console.print("{renewal.id} has expired, but is booked in {month}")
+  }
+
   match Schedule(book, renewal, closed_through) {
     :scheduled(rows) => for row in rows {
       Console.print("{row.month} {row.product} {row.revenue}")
@@ -246,6 +252,8 @@ value is what it comes to at its standalone price, and its room is how far that 
   a subscription that's still running then.
 - No row falls in a closed month. A contract whose lines all start in open months gets the schedule
   that it would with none closed.
+- `month_for_expired` gives a month for just the contracts that aren't flagged and whose deliveries
+  all fall in closed months. It's the first open month, and all their rows are in it.
 - Whatever is closed, a product has never earned a larger part of its revenue than it has delivered
   of all that was sold.
 - Each row is for more than zero, and names its contract and its product's team. A contract's rows

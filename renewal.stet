@@ -6,6 +6,7 @@ pub module
 
 import csv
 import json
+import time
 import ./src/allocation
 import ./src/bundles
 import ./src/confinement
@@ -122,3 +123,13 @@ pub fn statement_text(answer: Statement) -> Text { report.statement_text(answer)
 pub type Schedule = schedule.Schedule
 pub type MonthRevenue = schedule.MonthRevenue
 pub type MissingStart = schedule.MissingStart
+
+// If all of a contract's deliveries fall in closed months and it isn't flagged, returns the month
+// that gets its whole price. Show these to finance, since they may have been booked already.
+pub fn month_for_expired(
+  book: PriceBook,
+  quoted: Contract,
+  closed_through: Start?,
+) -> time.YearMonth? fails MissingStart {
+  schedule.month_for_expired(book, quoted, closed_through)
+}

@@ -9,7 +9,9 @@ import ./ignored { ignored_columns, ignored_months, unlisted_products }
 import ./policy { Policy, read_policy }
 import ./price_book { PriceBook }
 import ./report
-import ./schedule as scheduling { MissingStart, MonthRevenue, Schedule, check_starts }
+import ./schedule as scheduling {
+  MissingStart, MonthRevenue, Schedule, check_starts, month_for_expired,
+}
 import ./statement { Statement }
 
 // Divides the price of a bundled renewal among its products.
@@ -99,9 +101,18 @@ fn schedule(file: cli.File, options: Options, closed_through: Start?) -> Exit {
   var exit = Exit.done, list = json.Encoder.new()
   if options.json { list.open_list() } else { io.write_stdout(report.schedule_header) }
   for each in contracts {
-    match Schedule(book, each, closed_through) catch MissingStart(_) {
+    (planned, expired) = (
+      Schedule(book, each, closed_through),
+      month_for_expired(book, each, closed_through),
+    ) catch MissingStart(_) {
       panic("the starts were checked")
-    } {
+    }
+
+    if expired is some(month) {
+      log(file, "warning: {report.expired_warning(each.id, month)}")
+    }
+
+    match planned {
       :scheduled(rows) if options.json => {
         for row in rows { list.add_value(row, json.encode_to<MonthRevenue>) }
         io.write_stdout(list.take_written())

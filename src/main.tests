@@ -1214,8 +1214,10 @@ test "the earliest and latest starts can be closed" with scenarios {
   with_subscriptions(() => {
     early = dated("R", "1900-01", 2000, [quoted("training", 1, 2000)])
     for (closed, open) in [("1900-01", "1900-02"), ("2999-12", "3000-01")] {
-      expect schedule_closed(closed, [early])
-        == CommandResult { stdout: csv_of(["R,{open},training,Education,2000.00"]) }
+      expect schedule_closed(closed, [early]) == CommandResult {
+        stdout: csv_of(["R,{open},training,Education,2000.00"]),
+        stderr: expired_warning("R", open),
+      }
     }
   })
 }

@@ -1,6 +1,7 @@
 // Lays out the library's answers as text for people to read, and a schedule as CSV.
 import csv
 import printf
+import time { YearMonth }
 import unicode
 import ./allocation { Review }
 import ./bundles { Bundle }
@@ -181,6 +182,10 @@ fn product_warning(unlisted: UnlistedProduct) -> Text {
 
 fn months_warning(product: Name) -> Text {
   "\"{product}\" has no term in the policy, so its months are ignored"
+}
+
+pub fn expired_warning(contract: Name, month: YearMonth) -> Text {
+  "contract {contract} is delivered wholly in closed months, so its whole price goes in {month}"
 }
 
 // Names come from files, so their control characters mustn't reach a terminal.

@@ -163,6 +163,40 @@ pub fn Schedule.new(book: PriceBook, contract: Contract, closed_through: Start? 
   }
 }
 
+spec fn is_expired(contract: Contract, rules: Policy, last: Start) -> Bool {
+  every line in contract.lines {
+    due = due_from(line, contract, rules.term_of(line.product))
+    due.amount_by(position(last)) == due.quantity * due.months
+  }
+}
+
+// If all of a contract's deliveries fall in closed months, returns the month that gets its whole
+// price. Such a contract may have been booked already. One that's flagged isn't booked, and gets
+// none.
+pub fn month_for_expired(book: PriceBook, contract: Contract, closed_through: Start?) -> YearMonth?
+    fails MissingStart {
+  claim fails == contract.lines.any(line => (line.start else contract.start) is none)
+  claim if succeeds {
+    (result is not none)
+      == (closed_through is some(last)
+        and is_expired(contract, book.policy, last)
+        and allocate(book, contract.deal()) is :allocated(_))
+  }
+
+  claim if succeeds and result is some(month) and closed_through is some(last) {
+    position(month) == position(last) + 1
+  }
+
+  check_starts(contract)
+  first_open = number_of(try closed_through) + 1
+  for line in contract.lines {
+    delivery = delivery_of(line, contract, book.policy.term_of(line.product))
+    if delivery.start + delivery.months > first_open { return none }
+  }
+
+  if allocate(book, contract.deal()) is :allocated(_) { month_numbered(first_open) } else { none }
+}
+
 fn contract_rows(
   shares: [Share],
   contract: Contract,
@@ -384,6 +418,21 @@ pub proof fn finished_work_never_waits(book: PriceBook, contract: Contract, last
       is_caught_up(share, rows, contract, book.policy, last)
     } by {
       booked_is_caught_up(share, rows, contract, book.policy, last)
+    }
+  }
+}
+
+// The month that's given for an expired contract has every one of its rows.
+pub proof fn expired_is_booked_at_once(book: PriceBook, contract: Contract, last: Start) {
+  claim if month_for_expired(book, contract, last) returns some(month)
+      and Schedule(book, contract, last) returns booked {
+    booked is :scheduled(rows) and rows.all(row => row.month == month)
+  }
+
+  if month_for_expired(book, contract, last) returns some(month)
+      and Schedule(book, contract, last) returns :scheduled(rows) {
+    prove every row in rows { row.month == month } by {
+      expired_row_is_caught_up(row, contract, book.policy, last)
     }
   }
 }

@@ -161,7 +161,7 @@ test "a schedule may run from the first start to ten years after the last" {
 
 test "a line needs a start, even in a contract that would be flagged" {
   lines: List<Line> = [Line { product: each("software", "mystery"), quantity: 1, amount: 100 }]
-  expect Schedule(book(), Contract { id: "R1", price: 100, lines }) fails MissingStart {
-    contract: "R1",
-  }
+  contract = Contract { id: "R1", price: 100, lines }
+  expect Schedule(book(), contract) fails MissingStart { contract: "R1" }
+  expect month_for_expired(book(), contract, month_after(0)) fails MissingStart { contract: "R1" }
 }

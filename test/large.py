@@ -149,11 +149,19 @@ check_schedule(rows, flags, contracts, before)
 
 # By then, the products with a term of three months or none are wholly delivered.
 closing = "--closed-through 2028-02"
-late_rows, late_flags = schedule(contracts, closing)
-check_schedule(late_rows, late_flags, contracts, before)
+late_rows, late_messages = schedule(contracts, closing)
+assert [line for line in late_messages if "warning" not in line] == flags
+check_schedule(late_rows, flags, contracts, before)
 assert min(row.split(",")[1] for row in late_rows) == "2028-03"
+
+expired = [
+    contract["id"]
+    for contract, revenues in zip(contracts, before)
+    if revenues is not None and all(terms.get(name, 1) <= 3 for name in revenues)
+]
+assert expired and [line.split()[4] for line in late_messages if "warning" in line] == expired
 
 for contract in contracts:
     split_off_first_months(contract, terms)
 assert schedule(contracts) == (rows, flags)
-assert schedule(contracts, closing) == (late_rows, flags)
+assert schedule(contracts, closing) == (late_rows, late_messages)

@@ -29,6 +29,7 @@ fn main() {
   book = PriceBook(read_policy(subscription_policy), read_sales(sales_file))
   for each in read_contracts(subscriptions) { print_months(book, each) }
   print_months(book, read_contracts(subscriptions)[1], time.YearMonth { year: 2027, month: 11 })
+  print_months(book, read_contracts(subscriptions)[1], time.YearMonth { year: 2028, month: 1 })
 }
 END
 
@@ -44,4 +45,5 @@ R-1002 needs review
 END
 sed 1d src/schedule.csv | cut -d, -f2,3,5 | tr , ' ' >> expected
 printf '%s software 500.00\n' 2027-12 2028-01 >> expected
+printf '%s\n' 'R-1 has expired, but is booked in 2028-02' '2028-02 software 1000.00' >> expected
 diff expected printed

@@ -173,3 +173,19 @@ proof fn booked_is_caught_up(
 
   earning.running_adds_some(position(last), due_for(share.valued.product, contract, rules))
 }
+
+proof fn expired_row_is_caught_up(
+  row: MonthRevenue,
+  contract: Contract,
+  rules: Policy,
+  last: Start,
+) {
+  require is_expired(contract, rules, last),
+    row.is_delivered(contract, rules, last),
+    row.month > last
+  claim position(row.month) == position(last) + 1
+
+  prove every due in due_for(row.product, contract, rules) {
+    due.start + due.months <= position(last) + 1
+  }
+}
