@@ -1595,3 +1595,32 @@ test "each scheduled contract with nothing left to deliver gets one warning, and
     expect not renewal("schedule contracts").stderr.contains("warning")
   })
 }
+
+test "two unused columns with one name are both ignored" with scenarios {
+  with_examples(() => {
+    write_history(`{"training": {"team": "Education"}}`, [])
+    rows = [
+      "note,sale,date,product,quantity,note,amount",
+      "won,S-1,2026-03-01,training,1,7,1900",
+      "won,S-2,2026-03-01,training,2,7,4000",
+      "won,S-3,2026-03-01,training,10,7,21000",
+    ]
+    write_file("sales", rows.join("\n"))
+    expect renewal("prices") == CommandResult {
+      stdout: "product        low    median      high  based on\n"
+        + "training  1,900.00  2,000.00  2,100.00  3 sales\n",
+      stderr: "renewal: sales: warning: column 1, \"note\", is ignored\n"
+        + "renewal: sales: warning: column 6, \"note\", is ignored\n",
+    }
+  })
+}
+
+test "a repeated column that's read is refused, even after one that isn't" with scenarios {
+  with_examples(() => {
+    write_file(
+      "sales",
+      "sale,date,product,quantity,amount,note,note,amount\nS-1,2026-03-01,training,1,1900,a,b,1\n",
+    )
+    expect renewal("prices") == refusal("sales: two columns have the same name, on line 1")
+  })
+}
