@@ -99,3 +99,45 @@ test "a header is read alone, or refused as the whole file would be" {
   expect read_header("\na,\"b") fails csv.ParseError { line: 2, kind: :unclosed_quote }
   expect read_header("a,b\"c") fails csv.ParseError { line: 1, kind: :bare_quote }
 }
+
+// The first six are read.
+table Column | cell: Str {
+  sale       | "S1"
+  date       | "2026-03-01"
+  product    | "a"
+  quantity   | "2"
+  amount     | "10"
+  months     | "3"
+  note       | "won"
+  region     | "7"
+}
+
+type Spelling = plain | spaced | in_quotes
+type Place = Int where 0 <= it <= 6
+
+table heading(name: Str, spelling: Spelling) -> Text {
+  _ | :plain     => name
+  _ | :spaced    => " {name}\t"
+  _ | :in_quotes => "\"{name}\""
+}
+
+test "more columns change no sale, unless they repeat one that's read" (
+  extras: [(Column, Spelling, Place)?; 3],
+  has_row: Bool,
+) {
+  var header = Column.all[..6].map(column => Text(column.name))
+  var cells = Column.all[..6].map(column => Text(column.cell))
+  plain = read_with_months([if has_row { cells.join(",") } else { "" }])
+  added = extras.filter_map(extra => extra)
+  for (column, spelling, place) in added {
+    header.insert(place, heading(column.name, spelling))
+    cells.insert(place, column.cell)
+  }
+
+  file = "\n{header.join(",")}\n" + if has_row { cells.join(",") } else { "" }
+  if added.all(((column, _, _)) => column is :note | :region) {
+    expect read_sales(file) == plain
+  } else {
+    expect read_sales(file) fails csv.ParseError { line: 2, kind: :duplicate_column }
+  }
+}

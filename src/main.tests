@@ -658,9 +658,7 @@ test "all that's ignored in past sales gets one warning, in order, and nothing e
   is_from_excel: Bool,
 ) with scenarios {
   var columns: List<ExtraColumn?> = List.filled(5, none)
-  for (extra, place) in extras {
-    if extra is :unnamed or not columns.has(extra) { columns.insert(place, extra) }
-  }
+  for (extra, place) in extras { columns.insert(place, extra) }
 
   var rows: List<List<Text>> = [["sale", " date", `"product"`, "quantity ", "amount"]]
   for number, sale in sales {
