@@ -84,10 +84,10 @@ so it counts only its deliveries in open months. A year of software for 12,000 t
 
 ## What finance supplies
 **Past sales** are CSV, with the columns `sale`, `date`, `product`, `quantity` and `amount`, and
-perhaps `months`, whose cells may be blank. Rows with the same `sale` were sold together. Any other
-column is ignored. So is a sale that has a product that isn't in the policy, and so are months for a
-product with no term. Each command warns of those on standard error, which changes neither its
-output nor its exit code.
+perhaps `months`, whose cells may be blank. Rows with the same `sale` were sold together. A file that
+repeats one of those six is refused. Any other column is ignored, even if it's repeated. So is a
+sale that has a product that isn't in the policy, and so are months for a product with no term. Each
+command warns of those on standard error, which changes neither its output nor its exit code.
 
 **Contracts** are a JSON list. Each has an `id`, a `price`, `lines`, and perhaps a `discount` off
 its total and a `start`. Each line has a `product`, a `quantity` and an `amount`, and perhaps a

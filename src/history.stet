@@ -62,28 +62,44 @@ BadSale is Shown {
   }
 }
 
+// Names may repeat here, since `read_sales` refuses only the repeats that matter.
 fn options_for(text: Str) -> csv.Options {
-  csv.Options { leniency: csv.Leniency { trim_around_quotes: true }, max_row_bytes: text.size }
+  csv.Options {
+    leniency: csv.Leniency { trim_around_quotes: true },
+    header_rules: csv.HeaderRules { duplicate_names: :first },
+    max_row_bytes: text.size,
+  }
 }
 
+// A column that's read can't be repeated, since there's no telling which one is meant.
 pub fn read_sales(text: Str) -> List<Sale> {
+  header = read_header(text)
+  if csv.column_names<Row>().any(used => header.names.count(name => name == used) > 1) {
+    fail csv.ParseError { line: header.line, kind: :duplicate_column }
+  }
+
   records = csv.RecordOptions { allow_missing: ["months"], trim_cells: true }
   sales_of(csv.decode_with<Row>(text, options_for(text), records: records))
 }
 
+pub data Header { names: List<Text>, line: Int }
+
 // Returns the columns' names as `read_sales` sees them, without reading the rest of the file.
-pub fn read_header(text: Str) -> List<Text> {
+pub fn read_header(text: Str) -> Header {
   var reader = csv.line_reader_with(options_for(text))
   for line in text.split('\n') {
     match reader.add_line(line.trim_suffix("\r")) {
-      :row => return reader.row.map(name => Text(name.trim_chars(blanks)))
+      :row => return Header {
+        names: reader.row.map(name => Text(name.trim_chars(blanks))),
+        line: reader.line,
+      }
       :invalid(kind) => fail csv.ParseError { line: reader.error_line(), kind }
       :need_input => {}
     }
   }
 
   if reader.end() is :invalid(kind) { fail csv.ParseError { line: reader.error_line(), kind } }
-  []
+  Header { names: [], line: 1 }
 }
 
 // These are what `trim_cells` removes.

@@ -93,8 +93,8 @@ test "every row is counted once, under its own sale and product" (drawn: List<Dr
 }
 
 test "a header is read alone, or refused as the whole file would be" {
-  expect read_header("a, b\n\"never closed") == ["a", "b"]
-  expect read_header("").is_empty()
+  expect read_header("a, b\n\"never closed") == Header { names: ["a", "b"], line: 1 }
+  expect read_header("").names.is_empty()
 
   expect read_header("\na,\"b") fails csv.ParseError { line: 2, kind: :unclosed_quote }
   expect read_header("a,b\"c") fails csv.ParseError { line: 1, kind: :bare_quote }

@@ -11,7 +11,7 @@ pub data IgnoredColumn { number: Int, name: Text }
 pub fn ignored_columns(text: Str) -> List<IgnoredColumn> {
   used = csv.column_names<Row>()
   var ignored = List<IgnoredColumn>()
-  for at, name in history.read_header(text) {
+  for at, name in history.read_header(text).names {
     if not used.has(name) { ignored.push(IgnoredColumn { number: at + 1, name }) }
   }
 
