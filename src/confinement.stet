@@ -443,10 +443,9 @@ fn count_by_product(candidates: [Candidate], is_chosen: [Bool], product_count: S
 
   var counts = List.filled(product_count, 0)
   for at, candidate in candidates {
+    // The proof below turns these counts into overlaps.
     invariant counts.size == product_count
-    invariant every product, count in counts {
-      count == holders(product, at, candidates, is_chosen)
-    }
+      and every product, count in counts { count == holders(product, at, candidates, is_chosen) }
 
     if not is_chosen[at] { continue }
     spec before = counts

@@ -119,7 +119,6 @@ fn ranked(rank: Int, prices: [UnitPrice]) -> UnitPrice {
   claim has_rank(result.units, rank, prices.map(price => price.units))
 
   sorted = prices.sorted()
-  proof money.position_is_rank(sorted.map(price => price.units), rank)
   sorted[rank]
 }
 

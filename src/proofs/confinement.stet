@@ -166,15 +166,8 @@ proof fn one_more_is_settled(
 
   claim are_settled([sales] + stronger, candidates, is_usual, is_unbeaten, applies)
 
-  prove every own in candidates {
-    own.sales() < sales or own.is_beaten(candidates, applies) == own.is_beaten(candidates, applied)
-  }
-
-  prove every at, own in candidates {
-    own.sales() <= sales
-      or has_rival(at, candidates, is_unbeaten) == has_rival(at, candidates, were_unbeaten)
-  }
-
+  // All that applied so far is stronger, so to touch one is to be beaten. All that's unbeaten so
+  // far is at least as strong, so to touch one is to have a rival.
   prove every at, own in candidates {
     own.sales() != sales
       or (own.is_beaten(candidates, applied) == is_touched(at, candidates, applied)
@@ -218,10 +211,6 @@ proof fn all_are_settled(
   claim every at, verdict in verdicts {
     verdict == verdict_among(candidates, verdicts, at, tolerance)
   }
-
-  prove applies == verdicts.map(verdict => verdict is :applies)
-  prove is_unbeaten
-    == candidates.map(own => own.is_usual(tolerance) and not own.is_beaten(candidates, applies))
 }
 
 proof fn members_are_distinct(candidates: [Candidate], products: [Valued]) {
@@ -298,8 +287,6 @@ proof fn none_is_borne_twice(rulings: [Ruling], candidates: [Candidate], product
     are_apart(rulings, candidates)
   require rulings.all(ruling => ruling.confined == 0 or ruling.verdict is :applies)
   claim are_borne_once(rulings)
-
-  overlaps_agree(candidates, products)
 }
 
 spec fn total_at(members: [Size], discounts: [Amount]) -> Int {

@@ -21,7 +21,7 @@ pub proof fn deals_are_alike(
   }
 
   prove every name in other_deal.products() { one_deal.products().has(name) } by {
-    sold_means_listed(one, name, rules)
+    sold_means_listed(one, name, rules)  // This is the same step, the other way round.
   }
 
   policy.same_names(one_deal.products(), other_deal.products())

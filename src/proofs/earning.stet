@@ -75,6 +75,4 @@ pub proof fn closing_only_delays(
 pub proof fn running_adds_some(closed: Int, deliveries: [Delivery]) {
   claim is_running(closed + 1, deliveries)
     == (delivered_by(closed + 1, deliveries) > delivered_by(closed, deliveries))
-
-  month_adds_its_own(closed + 1, deliveries)
 }

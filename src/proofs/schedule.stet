@@ -71,6 +71,7 @@ proof fn rows_are_unique(
     row_is_in_both(row, other, one, shares, contract, rules, closed)
   }
 
+  // Two sorted lists with the same rows are equal.
   same_members_sorted(one, other, (a, b) => a.is_before(b))
 }
 
@@ -147,6 +148,8 @@ proof fn booked_is_within_delivery(
 
   product = share.valued.product
   due = due_for(product, contract, rules)
+
+  // The proof is slow without this.
   prove booked_by(month, product, rows)
     == bookable_by(month, share.revenue.units, due, rules.term_of(product), closed)
   prove delivered_in_all(due) >= 0 and delivered_by(month, due) >= 0
@@ -184,8 +187,4 @@ proof fn expired_row_is_caught_up(
     row.is_delivered(contract, rules, last),
     row.month > last
   claim position(row.month) == position(last) + 1
-
-  prove every due in due_for(row.product, contract, rules) {
-    due.start + due.months <= position(last) + 1
-  }
 }
