@@ -1,7 +1,10 @@
 # Notes
 
 ## Open questions
-None.
+- Should a bundle's low ends be added up before they're rounded to the cent? Say A, B and C each
+  sell at 3 for 100. A sale of 2 of each for 200.00 is then a cent under 3 times 66.67, so it counts
+  as discounted, and five of them support a bundle. Rule 14 holds, since one of its rows has to be
+  under 66.666…, and the ticket that gave that rule kept all other rounding. So for now it counts.
 
 ## Rules that must always hold
 1. The products' revenues add up to the contract price, to the cent.
@@ -82,7 +85,8 @@ None.
 - Months for a listed product that has no term flag a deal. In a past sale they're ignored, though
   they still have to be from 1 to 120.
 - A subscription is still running if any of its lines delivers in the first open month, even one
-  that starts then, and however small it is. None of its closed deliveries count, even on other lines.
+  that starts then, and however small it is. None of its closed deliveries count, even on other
+  lines.
 - `schedule` refuses a file in which any line has no start, even if that contract would be flagged.
 - Money is limited to a trillion, so that it's exact in 64 bits. An amount, a past sale or a quote
   above that is refused, and a deal whose range, value or floors exceed it is flagged.

@@ -71,8 +71,8 @@ any before it. The month is written as a start is, and applies to every contract
 
 **Use it only for contracts that have nothing booked yet.** It puts a contract's whole price in open
 months, so anything that's already booked would be counted twice. `schedule` warns on standard error
-of each contract whose deliveries all fall in closed months, with the month that gets its price. That
-changes neither the rows nor the exit code, and a flagged contract gets no such warning.
+of each contract whose deliveries all fall in closed months, with the month that gets its price.
+That changes neither the rows nor the exit code, and a flagged contract gets no such warning.
 
 Lines keep their starts and lengths, and each product keeps its revenue. Its deliveries in closed
 months count as made in the first open month. So 10 training in 2027-01 and 1 in 2029-06, for 22,000
@@ -84,10 +84,10 @@ so it counts only its deliveries in open months. A year of software for 12,000 t
 
 ## What finance supplies
 **Past sales** are CSV, with the columns `sale`, `date`, `product`, `quantity` and `amount`, and
-perhaps `months`, whose cells may be blank. Rows with the same `sale` were sold together. A file that
-repeats one of those six is refused. Any other column is ignored, even if it's repeated. So is a
-sale that has a product that isn't in the policy, and so are months for a product with no term. Each
-command warns of those on standard error, which changes neither its output nor its exit code.
+perhaps `months`, whose cells may be blank. Rows with the same `sale` were sold together. A file
+that repeats one of those six is refused. Any other column is ignored, even if it's repeated. So is
+a sale that has a product that isn't in the policy, and so are months for a product with no term.
+Each command warns of those on standard error, which changes neither its output nor its exit code.
 
 **Contracts** are a JSON list. Each has an `id`, a `price`, `lines`, and perhaps a `discount` off
 its total and a `start`. Each line has a `product`, a `quantity` and an `amount`, and perhaps a
@@ -272,6 +272,6 @@ These are only tested:
 - Reading the files, finding ignored columns, and gathering rows and their months into sales.
 - All of the command: reading its options, passing on `--closed-through`, printing the reports,
   schedules and warnings, and choosing the exit code.
-- That files with no terms, months or starts get the answers that they did before those existed.
+- That subscriptions and schedules change no answer for files with no terms, months or starts.
 - That the library doesn't panic. Overflow is checked at run time, and so is that a contract's lines
   come to its price.
