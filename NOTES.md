@@ -1,11 +1,5 @@
 # Notes
 
-## Open questions
-- Should a bundle's low ends be added up before they're rounded to the cent? Say A, B and C each
-  sell at 3 for 100. A sale of 2 of each for 200.00 is then a cent under 3 times 66.67, so it counts
-  as discounted, and five of them support a bundle. Rule 14 holds, since one of its rows has to be
-  under 66.666…, and the ticket that gave that rule kept all other rounding. So for now it counts.
-
 ## Rules that must always hold
 1. The products' revenues add up to the contract price, to the cent.
 2. No product's revenue is negative, or below its floor, so third-party costs are always covered.

@@ -122,6 +122,16 @@ Whatever `mix_tolerance` is, a mix is unusual if a product has less than half of
 that those sales show. That part isn't trimmed as a range is. So if one agreeing past sale has a
 token unit of a product, a token unit completes the bundle in a deal too.
 
+## Limits
+- A period with no sales gets no warning. If every product has an estimate, deals are then divided
+  with no bundles.
+- A repeated row in past sales is added to its sale.
+- Rounding can tip a mix that's exactly on a limit.
+- Each low end is rounded to the cent before they're added up, so a sale that's a cent under their
+  sum counts as discounted.
+- One small line that delivers in the first open month keeps a subscription running.
+- A third-party cost is covered in total, and not month by month.
+
 ## As a library
 Add it to your project with `stet add THIS_FOLDER finance/renewal`. [renewal.stet](renewal.stet)
 lists what it offers, and it reads no files and no clock. Build a `PriceBook` once, and then a
