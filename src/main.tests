@@ -23,16 +23,118 @@ fn with_examples(scene: fn()) {
   scenarios.run(main, autostart: false, files: files, scene)
 }
 
+// Software and support have terms of 12 months, and training has none.
+fn with_subscriptions(scene: fn()) {
+  with_examples(() => {
+    write_file("policy", subscription_policy)
+    scene()
+  })
+}
+
+// Software is worth 100 a month, and training 2,000.
+fn with_estimates(scene: fn()) {
+  with_examples(() => {
+    write_policy(`
+      {
+        "software": {"team": "Platform", "term_months": 12,
+          "estimate": {"low": 1200, "median": 1200, "high": 1200}},
+        "training": {"team": "Education", "estimate": {"low": 2000, "median": 2000, "high": 2000}}
+      }
+      `)
+    write_sales([])
+    scene()
+  })
+}
+
+// One sale is enough for a range or a bundle, unless other rules are given.
+fn write_policy(
+  products: Str,
+  ranges: Str = `{"min_sales": 1}`,
+  bundles: Str = `{"min_sales": 1}`,
+) {
+  period = `"period": {"from": "2026-01-01", "to": "2026-12-31"}`
+  rules = "\"ranges\": {ranges}, \"bundles\": {bundles}"
+  write_file("policy", "\{{period}, {rules}, \"products\": {products}}")
+}
+
+fn write_sales(rows: [Str]) {
+  write_file("sales", "sale,date,product,quantity,amount\n" + rows.join("\n"))
+}
+
+fn write_sales_with_months(rows: [Str]) {
+  write_file("sales", "sale,date,product,quantity,amount,months\n" + rows.join("\n"))
+}
+
+// Makes sales whose rows each give a product, a quantity, an amount and perhaps months.
+fn repeated_sales(id: Str, count: Size, rows: [Str]) -> Text {
+  List.filled_by(count, n => rows.map(row => "{id}{n},2026-03-01,{row}\n").join("")).join("")
+}
+
+fn quoted(product: Str, quantity: Quantity, amount: Amount, cost: Amount = 0) -> Line {
+  Line { product, quantity, amount, third_party_cost: cost }
+}
+
+fn Line.lasting(self, months: Months) -> Line { Line { ..self, months } }
+
+fn Line.starting(self, start: Str) -> Line { Line { ..self, start: month_named(start) } }
+
+fn month_named(text: Str) -> Start { YearMonth.parse(text) else panic("it's a month") }
+
+// These are worth 150,000, and the first two are the example's bundle.
+fn renewal_lines(support_cost: Amount) -> List<Line> {
+  [
+    quoted("software", 100, 100_000),
+    quoted("support", 100, 20_000, support_cost),
+    quoted("training", 15, 30_000),
+  ]
+}
+
+// Its discount is all at the foot of its quote.
+fn contract_of(id: Str, price: Amount, lines: [Line]) -> Contract {
+  Contract { id, price, discount: lines.sum(line => line.amount) - price, lines }
+}
+
+fn Contract.starting(self, start: Str) -> Contract {
+  Contract { ..self, start: month_named(start) }
+}
+
+fn write_contracts(contracts: [Contract]) { write_file("contracts", json.encode(contracts)) }
+
 fn renewal(arguments: Str) -> CommandResult {
   run_command("{arguments} --policy policy --sales sales")
 }
 
-fn write_contract(price: Int, items: [(Str, Int)]) {
-  lines = items.map(((product, quantity)) => {
-    "\{\"product\": \"{product}\", \"quantity\": {quantity}, \"amount\": {price / items.size}}"
-  })
+fn allocate_quote(id: Str, price: Amount, lines: [Line]) -> CommandResult {
+  write_contracts([contract_of(id, price, lines)])
+  renewal("allocate contracts")
+}
 
-  write_file("contracts", "[\{\"id\": \"R\", \"price\": {price}, \"lines\": [{lines.join(",")}]}]")
+fn schedule_closed(month: Str, contracts: [Contract]) -> CommandResult {
+  write_contracts(contracts)
+  renewal("schedule contracts --closed-through {month}")
+}
+
+fn refusal(message: Str) -> CommandResult {
+  CommandResult { exit_code: 2, stderr: "renewal: {message}\n" }
+}
+
+fn flagged(heading: Str, reason: Str) -> CommandResult {
+  CommandResult { exit_code: 1, stdout: "Contract {heading}: NEEDS REVIEW\n{reason}\n" }
+}
+
+fn csv_of(rows: [Text]) -> Text { "contract,month,product,team,revenue\n{rows.join("\n")}\n" }
+
+fn months_warning(product: Str) -> Text {
+  "renewal: sales: warning: \"{product}\" has no term in the policy, so its months are ignored\n"
+}
+
+fn expired_warning(id: Str, month: Str) -> Text {
+  "renewal: contracts: warning: contract {id} is delivered wholly in closed months, "
+    + "so its whole price goes in {month}\n"
+}
+
+fn review_message(id: Str) -> Text {
+  "renewal: contracts: contract {id} needs review, so it isn't scheduled\n"
 }
 
 test "the example is allocated, and its flagged deal sets the exit code" with scenarios {
@@ -43,34 +145,32 @@ test "the example is allocated, and its flagged deal sets the exit code" with sc
 
 test "the exit code is 0 if nothing is flagged" with scenarios {
   with_examples(() => {
-    write_contract(500, [("software", 1)])
-    expect renewal("allocate contracts").exit_code == 0
+    expect allocate_quote("R", 500, [quoted("software", 1, 500)]).exit_code == 0
 
-    write_file("contracts", "[]")
+    write_contracts([])
     expect renewal("allocate contracts") == CommandResult {}
   })
 }
 
 test "the report says why a bundle was passed over" with scenarios {
   with_examples(() => {
-    write_contract(5000, [("software", 100), ("support", 1)])
-    expect renewal("allocate contracts").stdout.lines()[1]
+    unusual = [quoted("software", 100, 2500), quoted("support", 1, 2500)]
+    expect allocate_quote("R", 5000, unusual).stdout.lines()[1]
       == "software + support usually sells at 20% off, but not in this mix of quantities."
 
     // These tie with the four agreeing sales of software with support.
     rivals =
       List.filled_by(3, n => "T{n},2026-05-26,software,60,60000\nT{n},2026-05-26,training,5,0\n")
     write_file("sales", sales_file + rivals.join(""))
-    write_contract(6000, [("software", 60), ("support", 60), ("training", 5)])
-    expect renewal("allocate contracts").stdout.lines()[1]
+    tied = [quoted("software", 60, 2000), quoted("support", 60, 2000), quoted("training", 5, 2000)]
+    expect allocate_quote("R", 6000, tied).stdout.lines()[1]
       == "software + support usually sells at 20% off, but overlaps a bundle with at least as much evidence."
   })
 }
 
 test "an unknown product is flagged, and its name can't control the terminal" with scenarios {
   with_examples(() => {
-    write_contract(5, [(`\u001b[2J`, 1)])
-    expect renewal("allocate contracts") == CommandResult {
+    expect allocate_quote("R", 5, [quoted("\u{1b}[2J", 1, 5)]) == CommandResult {
       exit_code: 1,
       stdout: "Contract R, price 5.00: NEEDS REVIEW\nThere's no normal price for \u{fffd}[2J.\n",
     }
@@ -84,30 +184,26 @@ test "a product that's worth nothing isn't said to have no price" with scenarios
       policy_file.replace(`"low": 1800, "median": 2000`, `"low": 0.001, "median": 0.001`),
     )
 
-    write_contract(500, [("software", 1), ("training", 4)])
-    expect renewal("allocate contracts") == CommandResult {
+    worthless = [quoted("software", 1, 250), quoted("training", 4, 250)]
+    expect allocate_quote("R", 500, worthless) == CommandResult {
       exit_code: 1,
       stdout: "Contract R, price 500.00: NEEDS REVIEW\n"
         + "The standalone value of training comes to 0.00.\n",
     }
 
-    write_contract(500, [("mystery", 1), ("training", 4)])
-    expect renewal("allocate contracts").stdout.lines()[1] == "There's no normal price for mystery."
+    unknown = [quoted("mystery", 1, 250), quoted("training", 4, 250)]
+    expect allocate_quote("R", 500, unknown).stdout.lines()[1]
+      == "There's no normal price for mystery."
   })
 }
 
 test "a deal that's worth too much is flagged" with scenarios {
   with_examples(() => {
-    write_contract(5, [("software", 2_000_000_000)])
-    expect renewal("allocate contracts").stdout.lines() == [
+    expect allocate_quote("R", 5, [quoted("software", 2_000_000_000, 5)]).stdout.lines() == [
       "Contract R, price 5.00: NEEDS REVIEW",
       "It can't be valued, since a total is too large: amounts may add up to a trillion at most.",
     ]
   })
-}
-
-fn refusal(message: Str) -> CommandResult {
-  CommandResult { exit_code: 2, stderr: "renewal: {message}\n" }
 }
 
 test "bad input is refused, with its file and place" with scenarios {
@@ -147,7 +243,7 @@ test "prices lists the ranges and the bundles" with scenarios {
   with_examples(() => {
     expect renewal("prices") == CommandResult { stdout: prices_output }
 
-    write_file("sales", "sale,date,product,quantity,amount\n")
+    write_sales([])
     expect renewal("prices").stdout.lines() == [
       "product        low    median      high  based on",
       "software         -         -         -  too few sales, and no estimate",
@@ -175,38 +271,19 @@ test "either command can print JSON" with scenarios {
   })
 }
 
-fn quoted(product: Str, quantity: Quantity, amount: Amount, cost: Amount = 0) -> Line {
-  Line { product, quantity, amount, third_party_cost: cost }
-}
-
-// Allocates one contract, whose discount is all at the foot of its quote.
-fn allocate_quote(id: Str, price: Amount, lines: [Line]) -> CommandResult {
-  discount = lines.sum(line => line.amount) - price
-  write_file("contracts", json.encode([Contract { id, price, discount, lines }]))
-  renewal("allocate contracts")
-}
-
-// One sale is enough for a range or a bundle.
-fn write_history(products: Str, rows: [Str]) {
-  period = `"period": {"from": "2026-01-01", "to": "2026-12-31"}`
-  rules = `"ranges": {"min_sales": 1}, "bundles": {"min_sales": 1}`
-  write_file("policy", "\{{period}, {rules}, \"products\": {products}}")
-  write_file("sales", "sale,date,product,quantity,amount\n" + rows.join("\n"))
-}
-
 // Support is 9% of a bundle with software that sells at 40% off, so the default `mix_tolerance`
 // reaches down to nothing.
 fn write_little_support() {
-  write_history(
-    `{"software": {"team": "Platform"}, "support": {"team": "Care"}, "training": {"team": "Education"}}`,
-    [
-      "S1,2026-03-02,software,1,1000",
-      "S2,2026-03-02,support,1,100",
-      "S3,2026-03-02,training,1,2000",
-      "S4,2026-03-02,software,91,54600",
-      "S4,2026-03-02,support,90,5400",
-    ],
+  write_policy(
+    `{"software": {"team": "Platform"}, "support": {"team": "Care"}, "training": {"team": "Education"}}`
   )
+  write_sales([
+    "S1,2026-03-02,software,1,1000",
+    "S2,2026-03-02,support,1,100",
+    "S3,2026-03-02,training,1,2000",
+    "S4,2026-03-02,software,91,54600",
+    "S4,2026-03-02,support,90,5400",
+  ])
 }
 
 test "a token unit doesn't complete a bundle in which its product is usually small" with scenarios {
@@ -310,25 +387,19 @@ test "half of a product's lowest usual part completes a bundle, and less doesn't
 // Calls sold for 0.00000149 each, pings for 0.000099 and events for 0.0001. Tokens have an
 // estimate.
 fn write_cheap_units() {
-  write_history(
-    `
-      {
-        "software": {"team": "Platform"},
-        "calls": {"team": "API"}, "events": {"team": "API"}, "pings": {"team": "API"},
-        "tokens": {"team": "API", "estimate": {"low": 0.000002, "median": 0.000002, "high": 0.000002}}
-      }
-      `,
-    [
-      "S1,2026-03-02,software,1,1000",
-      "S2,2026-03-02,calls,1000000000,1490",
-      "S3,2026-03-02,events,10000000,1000",
-      "S4,2026-03-02,pings,10000000,990",
-    ],
-  )
-}
-
-fn flagged(heading: Str, reason: Str) -> CommandResult {
-  CommandResult { exit_code: 1, stdout: "Contract {heading}: NEEDS REVIEW\n{reason}\n" }
+  write_policy(`
+    {
+      "software": {"team": "Platform"},
+      "calls": {"team": "API"}, "events": {"team": "API"}, "pings": {"team": "API"},
+      "tokens": {"team": "API", "estimate": {"low": 0.000002, "median": 0.000002, "high": 0.000002}}
+    }
+    `)
+  write_sales([
+    "S1,2026-03-02,software,1,1000",
+    "S2,2026-03-02,calls,1000000000,1490",
+    "S3,2026-03-02,events,10000000,1000",
+    "S4,2026-03-02,pings,10000000,990",
+  ])
 }
 
 fn too_small(names: Str) -> Text {
@@ -400,15 +471,6 @@ test "a price of 0.0001 is measured, and a smaller estimate is exact" with scena
       """
     expect allocate_quote("measured", 3600, lines) == CommandResult { stdout: report }
   })
-}
-
-// These are worth 150,000, and the first two are the example's bundle.
-fn renewal_lines(support_cost: Amount) -> List<Line> {
-  [
-    quoted("software", 100, 100_000),
-    quoted("support", 100, 20_000, support_cost),
-    quoted("training", 15, 30_000),
-  ]
 }
 
 test "the report shows what a floor moves inside a bundle, once it's passed" with scenarios {
@@ -699,16 +761,6 @@ test "all that's ignored in past sales gets one warning, in order, and nothing e
   })
 }
 
-// Software and support have terms of 12 months, and training has none.
-fn with_subscriptions(scene: fn()) {
-  with_examples(() => {
-    write_file("policy", subscription_policy)
-    scene()
-  })
-}
-
-fn Line.lasting(self, months: Months) -> Line { Line { ..self, months } }
-
 test "three years of a subscription are worth three terms" with scenarios {
   with_subscriptions(() => {
     lines = [
@@ -852,7 +904,8 @@ test "a subscription's value is rounded once, however many lines it has" with sc
 
 test "only a subscription's JSON has unit-months and a term" with scenarios {
   with_subscriptions(() => {
-    write_contract(5000, [("software", 3), ("training", 1)])
+    lines = [quoted("software", 3, 2500), quoted("training", 1, 2500)]
+    write_contracts([contract_of("R", 5000, lines)])
     statements = renewal("allocate contracts --json").stdout
     expect statements.contains(`"team":"Platform","quantity":3,"unit_months":36,"standalone"`)
     expect statements.contains(`"team":"Education","quantity":1,"standalone"`)
@@ -867,7 +920,7 @@ test "prices gives a subscription's term, even if it has no price" with scenario
   with_subscriptions(() => {
     expect renewal("prices").stdout == prices_output.replace("5 sales", "5 sales, for 12 months")
 
-    write_file("sales", "sale,date,product,quantity,amount\n")
+    write_sales([])
     expect renewal("prices").stdout.lines()[1].ends_with("and no estimate, for 12 months")
   })
 }
@@ -918,31 +971,19 @@ test "each product with months and no term is named once, after every other reas
   })
 }
 
-fn write_sales_with_months(rows: [Str]) {
-  write_file("sales", "sale,date,product,quantity,amount,months\n" + rows.join("\n"))
-}
-
-fn months_warning(product: Str) -> Text {
-  "renewal: sales: warning: \"{product}\" has no term in the policy, so its months are ignored\n"
-}
-
 test "past sales of any length give prices for one term, and bundles' discounts" with scenarios {
   with_examples(() => {
-    write_file(
-      "policy",
+    write_policy(
       `
         {
-          "period": {"from": "2026-01-01", "to": "2026-12-31"},
-          "ranges": {"min_sales": 3, "middle_percent": 100},
-          "bundles": {"min_sales": 2},
-          "products": {
-            "hosting":
-              {"team": "Cloud", "term_months": 1, "estimate": {"low": 9, "median": 10, "high": 11}},
-            "software": {"team": "Platform", "term_months": 12},
-            "training": {"team": "Education"}
-          }
+          "hosting":
+            {"team": "Cloud", "term_months": 1, "estimate": {"low": 9, "median": 10, "high": 11}},
+          "software": {"team": "Platform", "term_months": 12},
+          "training": {"team": "Education"}
         }
         `,
+      ranges: `{"min_sales": 3, "middle_percent": 100}`,
+      bundles: `{"min_sales": 2}`,
     )
     write_sales_with_months([
       "S1,2026-03-02,software,10,27000,36",
@@ -1041,11 +1082,8 @@ test "a flagged contract is named, and the others are still scheduled" with scen
 
       `
     write_file("contracts", contracts)
-    expect renewal("schedule contracts") == CommandResult {
-      exit_code: 1,
-      stdout: rows,
-      stderr: "renewal: contracts: contract too-cheap needs review, so it isn't scheduled\n",
-    }
+    expect renewal("schedule contracts")
+      == CommandResult { exit_code: 1, stdout: rows, stderr: review_message("too-cheap") }
 
     as_json = renewal("schedule contracts --json")
     expect as_json.exit_code == 1
@@ -1078,7 +1116,7 @@ test "a schedule can be one JSON list" with scenarios {
 
 test "a schedule with no rows is just its header, or an empty list" with scenarios {
   with_subscriptions(() => {
-    write_file("contracts", "[]")
+    write_contracts([])
     expect renewal("schedule contracts")
       == CommandResult { stdout: "contract,month,product,team,revenue\n" }
     expect renewal("schedule contracts --json") == CommandResult { stdout: "[]\n" }
@@ -1102,25 +1140,9 @@ test "nothing is scheduled if any line has no start" with scenarios {
   })
 }
 
-fn month_named(text: Str) -> Start { YearMonth.parse(text) else panic("it's a month") }
-
-fn Line.starting(self, start: Str) -> Line { Line { ..self, start: month_named(start) } }
-
-fn dated(id: Str, start: Str, price: Amount, lines: [Line]) -> Contract {
-  discount = lines.sum(line => line.amount) - price
-  Contract { id, price, discount, lines, start: month_named(start) }
-}
-
-fn schedule_closed(month: Str, contracts: [Contract]) -> CommandResult {
-  write_file("contracts", json.encode(contracts))
-  renewal("schedule contracts --closed-through {month}")
-}
-
-fn csv_of(rows: [Text]) -> Text { "contract,month,product,team,revenue\n{rows.join("\n")}\n" }
-
 test "a late renewal is spread over its open months" with scenarios {
   with_subscriptions(() => {
-    late = dated("R-1", "2027-01", 12_000, [quoted("software", 12, 12_000)])
+    late = contract_of("R-1", 12_000, [quoted("software", 12, 12_000)]).starting("2027-01")
     rows = List.filled_by(10, at => "R-1,2027-{(3 + at).zero_pad(2)},software,Platform,1200.00")
     expect schedule_closed("2027-02", [late]) == CommandResult { stdout: csv_of(rows) }
   })
@@ -1142,7 +1164,7 @@ test "closed months move no revenue between products" with scenarios {
       "R-2,2027-03,software,Platform,1111.12",
       "R-2,2027-03,support,Care,222.22",
     ])
-    expect schedule_closed("2026-12", [dated("R-2", "2026-11", 6000, lines)])
+    expect schedule_closed("2026-12", [contract_of("R-2", 6000, lines).starting("2026-11")])
       == CommandResult { stdout: rows }
   })
 }
@@ -1160,7 +1182,7 @@ test "lines keep their starts and lengths when a month is closed" with scenarios
       "R-3,2027-04,software,Platform,2333.33",
       "R-3,2027-07,software,Platform,1166.67",
     ])
-    expect schedule_closed("2027-01", [dated("R-3", "2027-01", 7000, lines)])
+    expect schedule_closed("2027-01", [contract_of("R-3", 7000, lines).starting("2027-01")])
       == CommandResult { stdout: rows }
   })
 }
@@ -1168,14 +1190,17 @@ test "lines keep their starts and lengths when a month is closed" with scenarios
 test "the months are closed for every contract, in JSON too" with scenarios {
   with_subscriptions(() => {
     lines = [quoted("software", 1, 100).lasting(3)]
-    contracts = [dated("R-5", "2027-04", 100, lines), dated("R-4", "2027-02", 100, lines)]
+    contracts = [
+      contract_of("R-5", 100, lines).starting("2027-04"),
+      contract_of("R-4", 100, lines).starting("2027-02"),
+    ]
     rows = [
       `{"contract":"R-5","month":"2027-04","product":"software","team":"Platform","revenue":33.33}`,
       `{"contract":"R-5","month":"2027-05","product":"software","team":"Platform","revenue":33.33}`,
       `{"contract":"R-5","month":"2027-06","product":"software","team":"Platform","revenue":33.34}`,
       `{"contract":"R-4","month":"2027-04","product":"software","team":"Platform","revenue":100.00}`,
     ]
-    write_file("contracts", json.encode(contracts))
+    write_contracts(contracts)
     expect renewal("schedule contracts --closed-through 2027-03 --json")
       == CommandResult { stdout: "[{rows.join(",")}]\n" }
   })
@@ -1184,13 +1209,13 @@ test "the months are closed for every contract, in JSON too" with scenarios {
 test "a contract is flagged as usual when a month is closed" with scenarios {
   with_subscriptions(() => {
     contracts = [
-      dated("R-6", "2027-01", 900, [quoted("support", 10, 900)]),
-      dated("R-7", "2027-01", 500, [quoted("support", 10, 500).lasting(3)]),
+      contract_of("R-6", 900, [quoted("support", 10, 900)]).starting("2027-01"),
+      contract_of("R-7", 500, [quoted("support", 10, 500).lasting(3)]).starting("2027-01"),
     ]
     expect schedule_closed("2027-01", contracts) == CommandResult {
       exit_code: 1,
       stdout: csv_of(["R-7,2027-02,support,Care,250.00", "R-7,2027-03,support,Care,250.00"]),
-      stderr: "renewal: contracts: contract R-6 needs review, so it isn't scheduled\n",
+      stderr: review_message("R-6"),
     }
   })
 }
@@ -1198,7 +1223,7 @@ test "a contract is flagged as usual when a month is closed" with scenarios {
 test "a product with nothing left to deliver is booked in the first open month" with scenarios {
   with_subscriptions(() => {
     lines = [quoted("software", 12, 4000).lasting(4), quoted("training", 1, 2000)]
-    late = dated("R", "2027-01", 6000, lines)
+    late = contract_of("R", 6000, lines).starting("2027-01")
     rows = csv_of([
       "R,2027-03,software,Platform,2000.00",
       "R,2027-03,training,Education,2000.00",
@@ -1210,7 +1235,7 @@ test "a product with nothing left to deliver is booked in the first open month" 
 
 test "the earliest and latest starts can be closed" with scenarios {
   with_subscriptions(() => {
-    early = dated("R", "1900-01", 2000, [quoted("training", 1, 2000)])
+    early = contract_of("R", 2000, [quoted("training", 1, 2000)]).starting("1900-01")
     for (closed, open) in [("1900-01", "1900-02"), ("2999-12", "3000-01")] {
       expect schedule_closed(closed, [early]) == CommandResult {
         stdout: csv_of(["R,{open},training,Education,2000.00"]),
@@ -1222,7 +1247,7 @@ test "the earliest and latest starts can be closed" with scenarios {
 
 test "--closed-through takes one month, written as a start is" with scenarios {
   with_subscriptions(() => {
-    contracts = [dated("R-1", "2027-01", 12_000, [quoted("software", 12, 12_000)])]
+    contracts = [contract_of("R-1", 12_000, [quoted("software", 12, 12_000)]).starting("2027-01")]
     for month in ["1899-12", "3000-01"] {
       expect schedule_closed(month, contracts)
         == refusal("--closed-through: must be from 1900-01 to 2999-12 (see --help)")
@@ -1247,11 +1272,6 @@ test "only schedule takes --closed-through" with scenarios {
   })
 }
 
-// Makes sales whose rows each give a product, a quantity, an amount and perhaps months.
-fn repeated_sales(id: Str, count: Size, rows: [Str]) -> Text {
-  List.filled_by(count, n => rows.map(row => "{id}{n},2026-03-01,{row}\n").join("")).join("")
-}
-
 // Software fetches 66.666… a year, alone or with training.
 fn full_price_sales(count: Size) -> Text {
   (software, training) = ("software,10000,2000000,36", "training,100,200000,")
@@ -1262,14 +1282,16 @@ fn full_price_sales(count: Size) -> Text {
 
 test "sales at full price don't block a real bundle" with scenarios {
   with_examples(() => {
-    write_file(
-      "policy",
+    write_policy(
       `
-        {"period": {"from": "2026-01-01", "to": "2026-12-31"}, "products": {
+        {
           "software": {"team": "Platform", "term_months": 12},
           "support": {"team": "Care", "term_months": 12},
-          "training": {"team": "Education"}}}
+          "training": {"team": "Education"}
+        }
         `,
+      ranges: `{}`,
+      bundles: `{}`,
     )
     write_sales_with_months([
       full_price_sales(5),
@@ -1311,15 +1333,16 @@ test "sales at full price don't block a real bundle" with scenarios {
 
 // Hosting's price is nearer to the millionth below it, and software's to the one above.
 fn write_recurring_decimals() {
-  write_file(
-    "policy",
+  write_policy(
     `
-      {"period": {"from": "2026-01-01", "to": "2026-12-31"},
-        "ranges": {"min_sales": 2}, "bundles": {"min_sales": 2}, "products": {
+      {
         "hosting": {"team": "Cloud"},
         "software": {"team": "Platform", "term_months": 12, "floor_percent": 100},
-        "training": {"team": "Education"}}}
+        "training": {"team": "Education"}
+      }
       `,
+    ranges: `{"min_sales": 2}`,
+    bundles: `{"min_sales": 2}`,
   )
   write_sales_with_months([full_price_sales(2), repeated_sales("B", 2, ["hosting,30000,1000000,"])])
 }
@@ -1378,41 +1401,24 @@ test "an unchanged renewal is within its range, and covers a floor of 100%" with
   })
 }
 
-// Software is worth 100 a month, and training 2,000.
-fn with_estimates(scene: fn()) {
-  with_examples(() => {
-    write_history(
-      `
-        {
-          "software": {"team": "Platform", "term_months": 12,
-            "estimate": {"low": 1200, "median": 1200, "high": 1200}},
-          "training": {"team": "Education", "estimate": {"low": 2000, "median": 2000, "high": 2000}}
-        }
-        `,
-      [],
-    )
-    scene()
-  })
-}
-
 test "finished work is booked in the first open month, unless it's still running" with scenarios {
   with_estimates(() => {
     (class, classes) = (quoted("training", 1, 2000), quoted("training", 2, 4000))
     seats = quoted("software", 10, 2000).lasting(2)
+    later_class = [quoted("training", 10, 20_000), class.starting("2029-06")]
+    three_classes = [
+      class,
+      class.starting("2027-02"),
+      classes.starting("2027-03"),
+      classes.starting("2027-05"),
+    ]
+    class_done = [quoted("software", 10, 4000).lasting(4), class]
     contracts = [
-      dated("later-class", "2027-01", 22_000, [
-        quoted("training", 10, 20_000),
-        class.starting("2029-06"),
-      ]),
-      dated("three-classes", "2026-12", 10_000, [
-        class,
-        class.starting("2027-02"),
-        classes.starting("2027-03"),
-        classes.starting("2027-05"),
-      ]),
-      dated("paused", "2027-01", 4000, [seats, seats.starting("2027-04")]),
-      dated("running", "2027-01", 4000, [seats, seats.starting("2027-03")]),
-      dated("class-done", "2027-01", 6000, [quoted("software", 10, 4000).lasting(4), class]),
+      contract_of("later-class", 22_000, later_class).starting("2027-01"),
+      contract_of("three-classes", 10_000, three_classes).starting("2026-12"),
+      contract_of("paused", 4000, [seats, seats.starting("2027-04")]).starting("2027-01"),
+      contract_of("running", 4000, [seats, seats.starting("2027-03")]).starting("2027-01"),
+      contract_of("class-done", 6000, class_done).starting("2027-01"),
     ]
     rows = csv_of([
       "later-class,2027-03,training,Education,20000.00",
@@ -1441,7 +1447,8 @@ fn write_chain(links: [(Str, Str, Size, Int)]) {
     repeated_sales("{one}{other}", count, ["{one},10,{amount}", "{other},10,{amount}"])
   })
 
-  write_history("\{{products.join(",")}}", [sales.join("")])
+  write_policy("\{{products.join(",")}}")
+  write_sales([sales.join("")])
 }
 
 fn ten_of_each(products: [Str]) -> List<Line> { products.map(name => quoted(name, 10, 10_000)) }
@@ -1521,16 +1528,11 @@ test "unbeaten bundles that tie don't apply, and still block a weaker one" with 
   })
 }
 
-fn expired_warning(id: Str, month: Str) -> Text {
-  "renewal: contracts: warning: contract {id} is delivered wholly in closed months, "
-    + "so its whole price goes in {month}\n"
-}
-
 test "an expired contract is booked with a warning" with scenarios {
   with_estimates(() => {
     contracts = [
-      dated("R-2025", "2025-01", 12_000, [quoted("software", 10, 12_000)]),
-      dated("R-2027", "2027-01", 3000, [quoted("software", 10, 3000).lasting(3)]),
+      contract_of("R-2025", 12_000, [quoted("software", 10, 12_000)]).starting("2025-01"),
+      contract_of("R-2027", 3000, [quoted("software", 10, 3000).lasting(3)]).starting("2027-01"),
     ]
     expect schedule_closed("2027-02", contracts) == CommandResult {
       stdout: csv_of([
@@ -1567,7 +1569,7 @@ fn DrawnContract.named(self, id: Str) -> Contract {
   })
 
   if @deal is :below_floors { lines[0].third_party_cost = 101 }
-  dated(id, "2027-01", if @deal is :free { 0 } else { 100 }, lines)
+  contract_of(id, if @deal is :free { 0 } else { 100 }, lines).starting("2027-01")
 }
 
 test "each scheduled contract with nothing left to deliver gets one warning, and no other does" (
@@ -1580,7 +1582,7 @@ test "each scheduled contract with nothing left to deliver gets one warning, and
     id = "R{drawn.size - at}"
     contracts.push(each.named(id))
     if each.deal is :below_floors {
-      messages += "renewal: contracts: contract {id} needs review, so it isn't scheduled\n"
+      messages += review_message(id)
     } else if each.lines().all(line => line.start + (line.length else 1) - 1 <= closed) {
       messages += expired_warning(id, month_at(closed + 1))
     }
@@ -1596,7 +1598,7 @@ test "each scheduled contract with nothing left to deliver gets one warning, and
 
 test "two unused columns with one name are both ignored" with scenarios {
   with_examples(() => {
-    write_history(`{"training": {"team": "Education"}}`, [])
+    write_policy(`{"training": {"team": "Education"}}`)
     rows = [
       "note,sale,date,product,quantity,note,amount",
       "won,S-1,2026-03-01,training,1,7,1900",
