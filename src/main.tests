@@ -28,6 +28,34 @@ pub fn with_subscriptions(scene: fn()) {
   })
 }
 
+// The products are those of `with_subscriptions`. Software with support always sold one for one, at
+// 20% off.
+pub fn with_short_history(scene: fn()) {
+  with_examples(() => {
+    write_policy(
+      `
+        {
+          "software": {"team": "Platform", "term_months": 12},
+          "support": {"team": "Care", "floor_percent": 50, "term_months": 12},
+          "training": {"team": "Education", "estimate": {"low": 1800, "median": 2000, "high": 2200}}
+        }
+        `,
+      ranges: `{"min_sales": 3}`,
+      bundles: `{"min_sales": 2}`,
+    )
+    write_sales([
+      "S0,2026-03-01,software,1,950",
+      "S1,2026-03-01,software,1,1000",
+      "S2,2026-03-01,software,1,1050",
+      "C0,2026-03-01,support,1,190",
+      "C1,2026-03-01,support,1,200",
+      "C2,2026-03-01,support,1,210",
+      repeated_sales("B", 2, ["software,10,8000", "support,10,1600"]),
+    ])
+    scene()
+  })
+}
+
 // Software is worth 100 a month, and training 2,000.
 pub fn with_estimates(scene: fn()) {
   with_examples(() => {
@@ -97,9 +125,9 @@ pub fn renewal_lines(support_cost: Amount) -> List<Line> {
   ]
 }
 
-// Its discount is all at the foot of its quote.
+// Any discount that its lines don't carry is at the foot of its quote.
 pub fn contract_of(id: Str, price: Amount, lines: [Line], start: Str? = none) -> Contract {
-  discount = lines.sum(line => line.amount) - price
+  discount = lines.sum(line => line.amount - line.discount) - price
   Contract { id, price, discount, lines, start: start.map(month_named) }
 }
 

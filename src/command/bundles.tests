@@ -2,8 +2,9 @@
 import server/scenarios { CommandResult, write_file }
 import ../contract { Line }
 import ../main {
-  allocate_quote, full_price_sales, quoted, repeated_sales, sales_file, with_examples,
-  with_subscriptions, write_policy, write_sales, write_sales_with_months,
+  allocate_quote, contract_of, full_price_sales, quoted, renewal, repeated_sales, sales_file,
+  with_examples, with_subscriptions, write_contracts, write_policy, write_sales,
+  write_sales_with_months,
 }
 
 fn rulings_in(result: CommandResult) -> List<Text> {
@@ -235,7 +236,7 @@ test "sales at full price don't block a real bundle" with scenarios {
 fn write_chain(links: [(Str, Str, Size, Int)]) {
   estimate = `"estimate": {"low": 1000, "median": 1000, "high": 1000}`
   products =
-    ["A", "B", "C", "D"].map(name => "\"{name}\": \{\"team\": \"Team {name}\", {estimate}}")
+    ["A", "B", "C", "D", "E"].map(name => "\"{name}\": \{\"team\": \"Team {name}\", {estimate}}")
   sales = links.map(((one, other, count, amount)) => {
     repeated_sales("{one}{other}", count, ["{one},10,{amount}", "{other},10,{amount}"])
   })
@@ -309,5 +310,104 @@ test "unbeaten bundles that tie don't apply, and still block a weaker one" with 
       "C + D usually sells at 50% off, but overlaps a bundle with at least as much evidence.",
     ]
     expect revenues_in(result) == ["6,500.00", "6,500.00", "6,500.00", "6,500.00"]
+  })
+}
+
+test "two bundles divide a small discount, until one reaches its floors" with scenarios {
+  with_examples(() => {
+    write_chain([("A", "B", 2, 8000), ("C", "D", 2, 6000), ("D", "E", 2, 9000)])
+    costly = ["A", "B"].map(name => quoted(name, 10, 10_000, cost: 9500))
+    write_contracts([
+      contract_of("shared", 34_000, ten_of_each(["A", "B", "C", "D"])),
+      contract_of("capped", 34_000, costly + ten_of_each(["C", "D"])),
+      contract_of("tie", 27_000, ten_of_each(["C", "D", "E"])),
+    ])
+    report = """
+      Contract shared, price 34,000.00 after 6,000.00 off the quote's total
+      A + B usually sells at 20% off, and bears 2,000.00 of the discount.
+      C + D usually sells at 40% off, and bears 4,000.00 of the discount.
+
+      A x 10 (Team A)
+        quoted within its estimated range, 10,000.00 to 10,000.00  10,000.00
+        its part of a bundle's discount                            -1,000.00
+        revenue                                                     9,000.00
+
+      B x 10 (Team B)
+        quoted within its estimated range, 10,000.00 to 10,000.00  10,000.00
+        its part of a bundle's discount                            -1,000.00
+        revenue                                                     9,000.00
+
+      C x 10 (Team C)
+        quoted within its estimated range, 10,000.00 to 10,000.00  10,000.00
+        its part of a bundle's discount                            -2,000.00
+        revenue                                                     8,000.00
+
+      D x 10 (Team D)
+        quoted within its estimated range, 10,000.00 to 10,000.00  10,000.00
+        its part of a bundle's discount                            -2,000.00
+        revenue                                                     8,000.00
+
+      Revenue by team
+        Team A                                                      9,000.00
+        Team B                                                      9,000.00
+        Team C                                                      8,000.00
+        Team D                                                      8,000.00
+
+      Contract capped, price 34,000.00 after 6,000.00 off the quote's total
+      A + B usually sells at 20% off, and bears 1,000.00 of the discount.
+      C + D usually sells at 40% off, and bears 5,000.00 of the discount.
+
+      A x 10 (Team A)
+        quoted within its estimated range, 10,000.00 to 10,000.00  10,000.00
+        its part of a bundle's discount                              -500.00
+        revenue                                                     9,500.00
+
+      B x 10 (Team B)
+        quoted within its estimated range, 10,000.00 to 10,000.00  10,000.00
+        its part of a bundle's discount                              -500.00
+        revenue                                                     9,500.00
+
+      C x 10 (Team C)
+        quoted within its estimated range, 10,000.00 to 10,000.00  10,000.00
+        its part of a bundle's discount                            -2,500.00
+        revenue                                                     7,500.00
+
+      D x 10 (Team D)
+        quoted within its estimated range, 10,000.00 to 10,000.00  10,000.00
+        its part of a bundle's discount                            -2,500.00
+        revenue                                                     7,500.00
+
+      Revenue by team
+        Team A                                                      9,500.00
+        Team B                                                      9,500.00
+        Team C                                                      7,500.00
+        Team D                                                      7,500.00
+
+      Contract tie, price 27,000.00 after 3,000.00 off the quote's total
+      C + D usually sells at 40% off, but overlaps a bundle with at least as much evidence.
+      D + E usually sells at 10% off, but overlaps a bundle with at least as much evidence.
+
+      C x 10 (Team C)
+        quoted within its estimated range, 10,000.00 to 10,000.00  10,000.00
+        its part of the general discount                           -1,000.00
+        revenue                                                     9,000.00
+
+      D x 10 (Team D)
+        quoted within its estimated range, 10,000.00 to 10,000.00  10,000.00
+        its part of the general discount                           -1,000.00
+        revenue                                                     9,000.00
+
+      E x 10 (Team E)
+        quoted within its estimated range, 10,000.00 to 10,000.00  10,000.00
+        its part of the general discount                           -1,000.00
+        revenue                                                     9,000.00
+
+      Revenue by team
+        Team C                                                      9,000.00
+        Team D                                                      9,000.00
+        Team E                                                      9,000.00
+
+      """
+    expect renewal("allocate contracts") == CommandResult { stdout: report }
   })
 }

@@ -1,8 +1,9 @@
 // Runs `schedule --closed-through`.
 import server/scenarios { CommandResult }
+import ../contract { Line }
 import ../main {
   contract_of, csv_of, expired_warning, quoted, renewal, review_message, schedule_closed,
-  with_estimates, with_subscriptions, write_contracts,
+  with_estimates, with_short_history, with_subscriptions, write_contracts,
 }
 
 test "a late renewal is spread over its open months" with scenarios {
@@ -133,6 +134,26 @@ test "finished work is booked in the first open month, unless it's still running
       "class-done,2027-04,software,Platform,2000.00",
     ])
     expect schedule_closed("2027-02", contracts) == CommandResult { stdout: rows }
+  })
+}
+
+test "one seat keeps a subscription running, and a free contract can expire" with scenarios {
+  with_short_history(() => {
+    free = [Line { ..quoted("software", 1, 1000), discount: 1000 }]
+    one_seat = [
+      quoted("software", 12, 2000, months: 2),
+      quoted("software", 1, 250, months: 3, start: "2027-03"),
+    ]
+    contracts = [
+      contract_of("free", 0, free, start: "2026-01"),
+      contract_of("cheap", 100, [quoted("support", 10, 100)], start: "2026-01"),
+      contract_of("one-seat", 2250, one_seat, start: "2027-01"),
+    ]
+    expect schedule_closed("2027-02", contracts) == CommandResult {
+      exit_code: 1,
+      stdout: csv_of([3, 4, 5].map(month => "one-seat,2027-0{month},software,Platform,750.00")),
+      stderr: expired_warning("free", "2027-03") + review_message("cheap"),
+    }
   })
 }
 

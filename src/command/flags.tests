@@ -3,8 +3,8 @@ import json
 import server/scenarios { CommandResult, write_file }
 import ../contract { Line }
 import ../main {
-  allocate_quote, policy_file, quoted, renewal, with_examples, with_subscriptions, write_policy,
-  write_sales,
+  allocate_quote, contract_of, policy_file, quoted, renewal, with_examples, with_subscriptions,
+  write_contracts, write_policy, write_sales,
 }
 
 fn flagged(heading: Str, reason: Str) -> CommandResult {
@@ -172,5 +172,55 @@ test "each product with months and no term is named once, after every other reas
       expect without_months.exit_code == 1
       expect allocate_quote("R", 1000, [software, Line { ..other, months: 6 }]) == without_months
     }
+  })
+}
+
+test "a deal with several faults is given just the first reason" with scenarios {
+  with_examples(() => {
+    write_policy(`
+      {
+        "calls": {"team": "API"}, "pings": {"team": "API"}, "webinar": {"team": "Education"},
+        "training": {"team": "Education", "estimate": {"low": 2000, "median": 2000, "high": 2000}}
+      }
+      `)
+    write_sales(["S1,2026-03-01,calls,1000000000,1490", "S2,2026-03-01,pings,10000000,990"])
+    faults = [
+      quoted("webinar", 1, 0),
+      quoted("calls", 1, 0),
+      quoted("pings", 10_000_000, 0),
+      quoted("training", 1, 1000, cost: 1500, months: 6),
+    ]
+    write_contracts([
+      contract_of("no-price", 1000, faults),
+      contract_of("worthless", 1000, faults[1..]),
+      contract_of("tiny", 1000, faults[2..]),
+      contract_of("no-term", 1000, faults[3..]),
+      contract_of("short", 1000, [quoted("training", 1, 1000, cost: 1500)]),
+      contract_of("huge", 1000, [faults[2], quoted("training", 500_000_001, 1000, months: 6)]),
+    ])
+    report = """
+      Contract no-price, price 1,000.00: NEEDS REVIEW
+      There's no normal price for webinar.
+
+      Contract worthless, price 1,000.00: NEEDS REVIEW
+      The standalone value of calls comes to 0.00.
+
+      Contract tiny, price 1,000.00: NEEDS REVIEW
+      The unit price of pings is too small to measure. Count in thousands or millions.
+
+      Contract no-term, price 1,000.00: NEEDS REVIEW
+      Months are given for training, but the policy has no term.
+
+      Contract short, price 1,000.00: NEEDS REVIEW
+      It's 500.00 short of its floors, which come to 1,500.00.
+
+      product   third-party cost     floor
+      training          1,500.00  1,500.00
+
+      Contract huge, price 1,000.00: NEEDS REVIEW
+      It can't be valued, since a total is too large: amounts may add up to a trillion at most.
+
+      """
+    expect renewal("allocate contracts") == CommandResult { exit_code: 1, stdout: report }
   })
 }

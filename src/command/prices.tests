@@ -2,7 +2,7 @@
 import server/scenarios { CommandResult }
 import ../main {
   allocate_quote, full_price_sales, months_warning, quoted, renewal, repeated_sales, with_examples,
-  with_subscriptions, write_policy, write_sales, write_sales_with_months,
+  with_short_history, with_subscriptions, write_policy, write_sales, write_sales_with_months,
 }
 
 const prices_output: Str = embed "../../examples/prices.txt"
@@ -18,6 +18,22 @@ test "prices lists the ranges and the bundles" with scenarios {
       "support          -         -         -  too few sales, and no estimate",
       "training  1,800.00  2,000.00  2,200.00  the policy's estimate",
     ]
+  })
+}
+
+test "a book's JSON has every field" with scenarios {
+  with_short_history(() => {
+    book = `
+      {"prices":{"software":{"range":{"low":950.000000,"median":1000.000000,
+      "high":1050.000000},"source":"history","sales":3,"term_months":12},
+      "support":{"range":{"low":190.000000,"median":200.000000,"high":210.000000},
+      "source":"history","sales":3,"term_months":12},"training":{"range":{"low":1800.000000,
+      "median":2000.000000,"high":2200.000000},"source":"estimate","sales":0}},
+      "bundles":[{"products":["software","support"],"sales":2,"usual_discount":20.000000,
+      "agreeing_sales":2,"is_supported":true,"mix":[{"low":83.333333,"high":83.333333},
+      {"low":16.666667,"high":16.666667}]}]}
+      `
+    expect renewal("prices --json") == CommandResult { stdout: book.replace("\n", "") + "\n" }
   })
 }
 
@@ -138,5 +154,35 @@ test "an unchanged renewal is within its range, and covers a floor of 100%" with
       """
     expect allocate_quote("same-hosting", 1_000_000, [quoted("hosting", 30_000, 1_000_000)])
       == CommandResult { stdout: hosting }
+  })
+}
+
+test "a sale that's a cent under the sum of its rounded low ends is discounted" with scenarios {
+  with_examples(() => {
+    write_policy(
+      `{"A": {"team": "Team A"}, "B": {"team": "Team B"}, "C": {"team": "Team C"}, "D": {"team": "Team D"}}`,
+      ranges: `{"min_sales": 2}`,
+      bundles: `{"min_sales": 2}`,
+    )
+    write_sales([
+      ["A", "B", "C"].map(name => repeated_sales(name, 2, ["{name},3,100"])).join(""),
+      "D0,2026-03-01,D,1,50",
+      "D1,2025-12-31,D,1,50",
+      repeated_sales("X", 2, ["A,2,66.67", "B,2,66.67", "C,2,66.66"]),
+      repeated_sales("Y", 2, ["A,2,66.67", "B,2,66.67"]),
+    ])
+    report = """
+      product        low     median       high  based on
+      A        33.333333  33.333333  33.333334  2 sales
+      B        33.333333  33.333333  33.333334  2 sales
+      C        33.333333  33.333333  33.333334  2 sales
+      D                -          -          -  too few sales, and no estimate
+
+      bundle     usual discount  agreeing sales  supported
+      A + B + C          0.005%          2 of 2  yes
+      A + B                  0%          0 of 2  no
+
+      """
+    expect renewal("prices") == CommandResult { stdout: report }
   })
 }

@@ -2,7 +2,8 @@
 import json
 import server/scenarios { CommandResult, write_file }
 import ../main {
-  months_warning, refusal, renewal, review_message, sales_file, with_subscriptions, write_contracts,
+  contract_of, months_warning, quoted, refusal, renewal, review_message, sales_file,
+  with_short_history, with_subscriptions, write_contracts,
 }
 import ../report
 import ../schedule { MonthRevenue }
@@ -103,5 +104,13 @@ test "nothing is scheduled if any line has no start" with scenarios {
     write_file("contracts", contracts)
     expect renewal("schedule contracts")
       == refusal("contracts: contract half-dated has a line with no start")
+  })
+}
+
+test "nothing is scheduled if a contract is listed twice" with scenarios {
+  with_short_history(() => {
+    class = contract_of("R-9", 2000, [quoted("training", 1, 2000)], start: "2027-01")
+    write_contracts([class, class])
+    expect renewal("schedule contracts") == refusal("contracts: contract R-9 is listed twice")
   })
 }
