@@ -9,7 +9,6 @@ import json
 import time
 import ./src/allocation
 import ./src/bundles
-import ./src/confinement
 import ./src/contract
 import ./src/history
 import ./src/ignored
@@ -21,6 +20,7 @@ import ./src/report
 import ./src/schedule
 import ./src/statement
 import ./src/valuation
+import ./src/verdict
 
 pub type Money = money.Money
 pub type Amount = money.Amount
@@ -110,8 +110,8 @@ pub type Adjustment = statement.Adjustment
 pub type Reason = statement.Reason
 pub type Valued = valuation.Valued
 pub type ValueRange = ranges.ValueRange
-pub type Ruling = confinement.Ruling
-pub type Verdict = confinement.Verdict
+pub type Ruling = verdict.Ruling
+pub type Verdict = verdict.Verdict
 pub type Review = allocation.Review
 pub type Shortfall = allocation.Shortfall
 pub type Unpriced = allocation.Unpriced

@@ -1,8 +1,7 @@
 // Divides a deal's price among its products, or flags the deal for review.
 import json { Json }
 import ./confinement {
-  Ruling, are_borne, are_borne_once, are_divided_by_value, are_even, are_floors_shown, are_rationed,
-  are_right, confine, has_token, is_bundled,
+  are_borne, are_divided_by_value, are_even, are_floors_shown, are_rationed, confine, is_bundled,
 }
 import ./contract { Deal }
 import ./money { Amount, Money }
@@ -13,6 +12,7 @@ import ./valuation {
   Valued, are_alike, exceeds_limits, floor_of, is_valuation, total_floor, unmeasured_in,
   unpriced_in, value_deal,
 }
+import ./verdict { Ruling, are_borne_once, are_right, has_token }
 
 part proofs/allocation
 

@@ -5,13 +5,13 @@ import time { YearMonth }
 import unicode
 import ./allocation { Review }
 import ./bundles { Bundle }
-import ./confinement { Ruling }
 import ./ignored { IgnoredColumn, UnlistedProduct }
 import ./money { Money, Percent, TooLarge, UnitPrice }
 import ./policy { Name }
 import ./price_book { PriceBook }
 import ./schedule { MonthRevenue }
 import ./statement { ProductRevenue, Revenues, Standing, Statement }
+import ./verdict { Ruling }
 
 pub fn statement_text(statement: Statement) -> Text {
   var heading = "Contract {statement.contract}, price {amount(statement.price)}"

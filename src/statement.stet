@@ -3,13 +3,14 @@
 import format
 import json { Json }
 import ./allocation { Outcome, Review, Share, allocate, like_deals_are_allocated_alike }
-import ./confinement { Ruling, are_floors_shown, borne_by }
+import ./confinement { are_floors_shown, borne_by }
 import ./contract { Contract, Line, deals_are_alike }
 import ./money { Amount, Money }
 import ./policy { Name }
 import ./price_book { PriceBook }
 import ./ranges { ValueRange }
 import ./valuation { Valued }
+import ./verdict { Ruling }
 
 part proofs/statement
 

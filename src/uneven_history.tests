@@ -2,7 +2,6 @@
 // with the deal's mix. Values are round, so that many of them land exactly on a limit.
 import random
 import ./allocation { allocate }
-import ./confinement { Verdict }
 import ./model {
   ModelBundle, ModelHistory, ModelProduct, ModelRules, ModelSale, model_history, model_revenues,
   point,
@@ -11,6 +10,7 @@ import ./money { Money, Points }
 import ./policy { BundleRules }
 import ./price_book { PriceBook }
 import ./samples { deal_of, item, sample_policy, standalone_past }
+import ./verdict { Verdict }
 
 // A lot of any product is worth 100.00, and 95.00 at the low end of its range.
 const names: List<Text> = ["hosting", "software", "support", "training"]
