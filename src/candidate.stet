@@ -44,7 +44,8 @@ fn stake_in_bundle(valued: Valued) -> Stake {
   Stake { weight: valued.standalone.median, floor: min(valued.floor, valued.standalone.median) }
 }
 
-pub fn Candidate.sales(self) -> Size { @bundle.agreeing_sales }
+// Of two bundles that overlap, the stronger is the one with more agreeing sales.
+pub fn Candidate.strength(self) -> Size { @bundle.agreeing_sales }
 
 pub fn Candidate.has_usual_mix(self, tolerance: Percent) -> Bool {
   claim result == @is_usual(tolerance)

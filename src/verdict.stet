@@ -13,10 +13,23 @@ pub type Verdict = applies | unusual_mix | overlaps
 // The verdict on a bundle, and how much of the deal's discount it then bears.
 pub data Ruling is Json { bundle: Bundle, verdict: Verdict, confined: Amount = 0 }
 
+// How a bundle stands while the deal's bundles are being settled.
+type Status =
+  | unusual_mix  // It takes no part.
+  | waiting      // Its turn comes once the stronger ones are settled.
+  | beaten       // It overlaps a stronger one that applies, so it blocks no other.
+  | blocked      // It's unbeaten, but overlaps an unbeaten one that's at least as strong.
+  | applies
+
+fn Status.is_unbeaten(self) -> Bool { self is :blocked | :applies }
+
+table verdict_for(status: Status) -> Verdict {
+  :unusual_mix                    => :unusual_mix
+  :waiting or :beaten or :blocked => :overlaps
+  :applies                        => :applies
+}
+
 // A product bears one bundle's discount at most, so bundles are settled from the strongest down.
-// One that overlaps a stronger one that applies is beaten, and counts for nothing. Any other
-// applies if no unbeaten one so far overlaps it. In a tie the history doesn't choose, and neither
-// applies.
 pub fn verdicts_on(
   candidates: [Candidate],
   product_count: Size,
@@ -29,59 +42,89 @@ pub fn verdicts_on(
     verdict == verdict_among(candidates, result, at, mix_tolerance)
   }
 
-  is_usual = candidates.map(candidate => candidate.has_usual_mix(mix_tolerance))
-  levels = Set.of(candidates.map(candidate => candidate.sales())).keys().sorted()
-  var is_unbeaten = List.filled(candidates.size, false)
-  var applies = List.filled(candidates.size, false)
-  for done, sales in reverse levels {
-    invariant are_settled(levels[done..], candidates, is_usual, is_unbeaten, applies)
-
-    spec were_unbeaten = is_unbeaten
-    spec applied = applies
-    taken = count_by_product(candidates, applies, product_count)
-    is_unbeaten = List.filled_by(candidates.size, at => {
-      if candidates[at].sales() != sales { return is_unbeaten[at] }
-      is_usual[at] and candidates[at].members.all(member => taken[member] == 0)
-    })
-
-    contested = count_by_product(candidates, is_unbeaten, product_count)
-    applies = List.filled_by(candidates.size, at => {
-      if candidates[at].sales() != sales { return applies[at] }
-      is_unbeaten[at] and candidates[at].members.all(member => contested[member] == 1)
-    })
-
-    proof one_more_is_settled(
-      levels[done + 1..],
-      sales,
-      candidates,
-      is_usual,
-      were_unbeaten,
-      applied,
-      is_unbeaten,
-      applies,
-    )
-    prove levels[done..] == [sales] + levels[done + 1..]
-  }
-
-  verdicts = List.filled_by(candidates.size, at => {
-    if not is_usual[at] { return Verdict.unusual_mix }
-    if applies[at] { Verdict.applies } else { Verdict.overlaps }
+  var statuses = candidates.map(candidate => {
+    if candidate.has_usual_mix(mix_tolerance) { Status.waiting } else { Status.unusual_mix }
   })
 
-  proof all_are_settled(levels, candidates, is_usual, is_unbeaten, applies, verdicts, mix_tolerance)
+  strengths = Set.of(candidates.map(candidate => candidate.strength())).keys().sorted()
+  for done, strength in reverse strengths {
+    invariant are_settled(strengths[done..], candidates, statuses, mix_tolerance)
+
+    spec before = statuses
+    statuses = settle(strength, candidates, statuses, product_count)
+    proof one_more_is_settled(
+      strengths[done + 1..],
+      strength,
+      candidates,
+      before,
+      statuses,
+      mix_tolerance,
+    )
+    prove strengths[done..] == [strength] + strengths[done + 1..]
+  }
+
+  verdicts = statuses.map(status => verdict_for(status))
+  proof all_are_settled(strengths, candidates, statuses, verdicts, mix_tolerance)
   verdicts
 }
 
-// For each of the deal's products, how many of the chosen bundles have it.
-fn count_by_product(candidates: [Candidate], is_chosen: [Bool], product_count: Size) -> List<Int> {
-  proved require is_chosen.size == candidates.size and are_in_deal(candidates, product_count)
+// Settles the bundles of one strength together, once all the stronger ones are settled. So in a tie
+// each blocks the other, since the history doesn't choose between them.
+fn settle(
+  strength: Size,
+  candidates: [Candidate],
+  statuses: [Status],
+  product_count: Size,
+) -> List<Status> {
+  proved require statuses.size == candidates.size and are_in_deal(candidates, product_count)
 
-  claim every at, own in candidates {
-    is_chosen[at] or has_counts(own, result, 0) == not is_touched(at, candidates, is_chosen)
-  }
+  claim is_turn_of(strength, candidates, statuses, result)
 
+  // Those that aren't beaten count as blocked until they're found to have no rival.
+  applied = count_by_product(candidates, statuses, product_count, status => status is :applies)
+  so_far = List.filled_by(candidates.size, at => {
+    if statuses[at] is not :waiting or candidates[at].strength() != strength { return statuses[at] }
+    if overlaps_another(candidates[at], applied, is_counted: false) {
+      Status.beaten
+    } else {
+      Status.blocked
+    }
+  })
+
+  unbeaten = count_by_product(candidates, so_far, product_count, status => status.is_unbeaten())
+  List.filled_by(candidates.size, at => {
+    if statuses[at] is not :waiting or so_far[at] is not :blocked { return so_far[at] }
+    if overlaps_another(candidates[at], unbeaten, is_counted: true) {
+      Status.blocked
+    } else {
+      Status.applies
+    }
+  })
+}
+
+// Whether it shares a product with one of the other bundles that were counted. If it was counted
+// too, then it makes up one of the count at each of its own products.
+fn overlaps_another(candidate: Candidate, counts: [Int], is_counted: Bool) -> Bool {
+  own = if is_counted { 1 } else { 0 }
+  candidate.members.any(member => counts[member] > own)
+}
+
+// For each of the deal's products, how many of the bundles with a chosen status have it. A deal may
+// have thousands of bundles, and these counts show their overlaps without comparing every pair.
+fn count_by_product(
+  candidates: [Candidate],
+  statuses: [Status],
+  product_count: Size,
+  chooses: pure fn(Status) -> Bool,
+) -> List<Int> {
+  spec is_chosen = statuses.map(status => chooses(status))
+
+  proved require statuses.size == candidates.size and are_in_deal(candidates, product_count)
+
+  claim result.size == product_count
   claim every at, own in candidates {
-    not is_chosen[at] or has_counts(own, result, 1) == not is_touched(at, candidates, is_chosen)
+    has_count_over(own, result, if is_chosen[at] { 1 } else { 0 })
+      == is_touched(at, candidates, is_chosen)
   }
 
   var counts = List.filled(product_count, 0)
@@ -90,7 +133,7 @@ fn count_by_product(candidates: [Candidate], is_chosen: [Bool], product_count: S
     invariant counts.size == product_count
       and every product, count in counts { count == holders(product, at, candidates, is_chosen) }
 
-    if not is_chosen[at] { continue }
+    if not chooses(statuses[at]) { continue }
     spec before = counts
     for i, member in candidate.members {
       invariant counts.size == product_count and every product, count in counts {

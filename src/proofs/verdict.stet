@@ -1,8 +1,8 @@
 // The code works on positions and stakes, and its claims on names. These steps connect the two.
 part of verdict
 
-spec fn has_counts(own: Candidate, counts: [Int], count: Int) -> Bool {
-  own.members.all(at => counts.get(at) == count)
+spec fn has_count_over(own: Candidate, counts: [Int], most: Int) -> Bool {
+  own.members.any(at => (counts.get(at) else 0) > most)
 }
 
 // Whether it shares a product with a chosen candidate other than itself.
@@ -38,86 +38,98 @@ proof fn counts_show_overlaps(counts: [Int], candidates: [Candidate], is_chosen:
   }
 
   claim every at, own in candidates {
-    is_chosen[at] or has_counts(own, counts, 0) == not is_touched(at, candidates, is_chosen)
-  }
-
-  claim every at, own in candidates {
-    not is_chosen[at] or has_counts(own, counts, 1) == not is_touched(at, candidates, is_chosen)
+    has_count_over(own, counts, if is_chosen[at] { 1 } else { 0 })
+      == is_touched(at, candidates, is_chosen)
   }
 }
 
 spec fn is_beaten_among(own: Candidate, candidates: [Candidate], applies: [Bool]) -> Bool {
   any i, other in candidates {
-    applies.get(i) == true and other.sales() > own.sales() and own.touches(other)
+    applies.get(i) == true and other.strength() > own.strength() and own.touches(other)
   }
 }
 
 spec fn has_rival(at: Int, candidates: [Candidate], is_unbeaten: [Bool]) -> Bool {
   own = candidates.get(at) else return false
   any i, other in candidates {
-    i != at and is_unbeaten.get(i) == true and other.sales() >= own.sales() and own.touches(other)
+    i != at
+      and is_unbeaten.get(i) == true
+      and other.strength() >= own.strength()
+      and own.touches(other)
   }
 }
 
-// Whether the rule has been followed for just the candidates whose agreeing sales are in `levels`.
+spec fn which_apply(statuses: [Status]) -> [Bool] { statuses.map(status => status is :applies) }
+
+spec fn which_are_unbeaten(statuses: [Status]) -> [Bool] {
+  statuses.map(status => status is :blocked | :applies)
+}
+
+// Whether the rule has been followed for just the candidates that have one of these strengths.
 spec fn are_settled(
-  levels: [Size],
+  strengths: [Size],
   candidates: [Candidate],
-  is_usual: [Bool],
-  is_unbeaten: [Bool],
-  applies: [Bool],
+  statuses: [Status],
+  tolerance: Percent,
 ) -> Bool {
-  is_usual.size == candidates.size
-    and is_unbeaten.size == candidates.size
-    and applies.size == candidates.size
-    and every at, own in candidates {
-      is_unbeaten[at]
-          == (levels.has(own.sales())
-            and is_usual[at]
-            and not is_beaten_among(own, candidates, applies))
-        and applies[at] == (is_unbeaten[at] and not has_rival(at, candidates, is_unbeaten))
-    }
+  statuses.size == candidates.size and every at, own in candidates {
+    statuses[at]
+      == if not own.is_usual(tolerance) {
+        Status.unusual_mix
+      } else if not strengths.has(own.strength()) {
+        Status.waiting
+      } else if is_beaten_among(own, candidates, which_apply(statuses)) {
+        Status.beaten
+      } else if has_rival(at, candidates, which_are_unbeaten(statuses)) {
+        Status.blocked
+      } else {
+        Status.applies
+      }
+  }
+}
+
+// Whether the candidates of this strength were settled by what they touch, and no others changed.
+spec fn is_turn_of(
+  strength: Size,
+  candidates: [Candidate],
+  before: [Status],
+  after: [Status],
+) -> Bool {
+  before.size == candidates.size and after.size == candidates.size and every at, own in candidates {
+    after[at]
+      == if before[at] is not :waiting or own.strength() != strength {
+        before[at]
+      } else if is_touched(at, candidates, which_apply(before)) {
+        Status.beaten
+      } else if is_touched(at, candidates, which_are_unbeaten(after)) {
+        Status.blocked
+      } else {
+        Status.applies
+      }
+  }
 }
 
 proof fn one_more_is_settled(
   stronger: [Size],
-  sales: Size,
+  strength: Size,
   candidates: [Candidate],
-  is_usual: [Bool],
-  were_unbeaten: [Bool],
-  applied: [Bool],
-  is_unbeaten: [Bool],
-  applies: [Bool],
+  before: [Status],
+  after: [Status],
+  tolerance: Percent,
 ) {
-  require stronger.all(level => level > sales),
-    are_settled(stronger, candidates, is_usual, were_unbeaten, applied)
-  require is_unbeaten.size == candidates.size, applies.size == candidates.size
-  require every at, own in candidates {
-    is_unbeaten[at]
-      == if own.sales() == sales {
-        is_usual[at] and not is_touched(at, candidates, applied)
-      } else {
-        were_unbeaten[at]
-      }
-  }
-
-  require every at, own in candidates {
-    applies[at]
-      == if own.sales() == sales {
-        is_unbeaten[at] and not is_touched(at, candidates, is_unbeaten)
-      } else {
-        applied[at]
-      }
-  }
-
-  claim are_settled([sales] + stronger, candidates, is_usual, is_unbeaten, applies)
+  require stronger.all(each => each > strength),
+    are_settled(stronger, candidates, before, tolerance)
+  require is_turn_of(strength, candidates, before, after)
+  claim are_settled([strength] + stronger, candidates, after, tolerance)
 
   // All that applied so far is stronger, so to touch one is to be beaten. All that's unbeaten so
   // far is at least as strong, so to touch one is to have a rival.
   prove every at, own in candidates {
-    own.sales() != sales
-      or (is_beaten_among(own, candidates, applied) == is_touched(at, candidates, applied)
-        and has_rival(at, candidates, is_unbeaten) == is_touched(at, candidates, is_unbeaten))
+    own.strength() != strength
+      or (is_beaten_among(own, candidates, which_apply(before))
+          == is_touched(at, candidates, which_apply(before))
+        and has_rival(at, candidates, which_are_unbeaten(after))
+          == is_touched(at, candidates, which_are_unbeaten(after)))
   }
 }
 
@@ -137,23 +149,15 @@ pub spec fn verdict_among(
 }
 
 proof fn all_are_settled(
-  levels: [Size],
+  strengths: [Size],
   candidates: [Candidate],
-  is_usual: [Bool],
-  is_unbeaten: [Bool],
-  applies: [Bool],
+  statuses: [Status],
   verdicts: [Verdict],
   tolerance: Percent,
 ) {
-  require are_settled(levels, candidates, is_usual, is_unbeaten, applies),
-    verdicts.size == candidates.size
-  require every at, own in candidates {
-    levels.has(own.sales())
-      and is_usual[at] == own.is_usual(tolerance)
-      and (verdicts[at] is :unusual_mix) == not is_usual[at]
-      and (verdicts[at] is :applies) == applies[at]
-  }
-
+  require are_settled(strengths, candidates, statuses, tolerance)
+  require candidates.all(own => strengths.has(own.strength()))
+  require verdicts == statuses.map(status => verdict_for(status))
   claim every at, verdict in verdicts {
     verdict == verdict_among(candidates, verdicts, at, tolerance)
   }
