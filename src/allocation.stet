@@ -22,9 +22,9 @@ pub data Allocation { shares: List<Share>, bundles: List<Ruling> }
 
 pub data Share {
   valued: Valued,
-  bundle_discount: Amount,
-  bundle_part: Amount,   // What that would be if floors moved nothing within its bundle.
-  before_floors: Money,  // What its revenue would be if the spread ignored floors.
+  bundle_discount: Amount,  // Its part of its bundle's discount, before floors move any of that.
+  borne: Amount,            // What it bears of that discount once they have.
+  before_floors: Money,     // What its revenue would be if the spread ignored floors.
   revenue: Money,
 }
 
@@ -57,25 +57,25 @@ spec fn is_fairly_confined(
   products: [Valued],
 ) -> Bool {
   deal_discount = max(value_of(products) - price.units, 0)
-  discounts = allocation.shares.map(share => share.bundle_discount)
-  parts = allocation.shares.map(share => share.bundle_part)
-  borne = allocation.shares.sum(share => share.bundle_discount.units)
+  borne = allocation.shares.map(share => share.borne)
+  parts = allocation.shares.map(share => share.bundle_discount)
+  total_borne = allocation.shares.sum(share => share.borne.units)
   are_right(allocation.bundles, book, products)
     and are_borne_once(allocation.bundles)
     and are_rationed(allocation.bundles, products, deal_discount)
     and are_even(allocation.bundles, products)
-    and are_borne(allocation.bundles, products, discounts)
-    and are_divided_by_value(allocation.bundles, products, discounts)
-    and are_floors_shown(allocation.bundles, products, discounts, parts)
-    and borne == allocation.bundles.sum(ruling => ruling.confined.units)
-    and borne <= deal_discount
+    and are_borne(allocation.bundles, products, borne)
+    and are_divided_by_value(allocation.bundles, products, borne)
+    and are_floors_shown(allocation.bundles, products, borne, parts)
+    and total_borne == allocation.bundles.sum(ruling => ruling.confined.units)
+    and total_borne <= deal_discount
     and every share in allocation.shares {
-      share.bundle_discount == 0 or is_bundled(book, products, share.valued.product)
+      share.borne == 0 or is_bundled(book, products, share.valued.product)
     }
 }
 
 // What it's worth after its bundle's discount.
-pub spec fn Share.worth(self) -> Int { @valued.standalone.median.units - @bundle_discount.units }
+pub spec fn Share.worth(self) -> Int { @valued.standalone.median.units - @borne.units }
 
 // Whether only a floor or a cent of rounding gets one product a better rate than another.
 spec fn is_in_proportion(shares: [Share]) -> Bool {
@@ -272,7 +272,7 @@ fn divide(book: PriceBook, price: Amount, products: [Valued]) -> Outcome {
   value = products.sum(valued => valued.standalone.median)
   confined = confine(book, products, max(value - price, 0))
   :allocated(Allocation {
-    shares: spread_rest(price, products, confined.discounts, confined.parts),
+    shares: spread_rest(price, products, confined.borne, confined.parts),
     bundles: confined.rulings,
   })
 }
@@ -288,21 +288,16 @@ spec fn is_division(shares: [Share], price: Amount, products: [Valued]) -> Bool 
 }
 
 // Spreads the price by what each product is worth after its bundle's discount.
-fn spread_rest(
-  price: Amount,
-  products: [Valued],
-  discounts: [Amount],
-  parts: [Amount],
-) -> List<Share> {
-  proved require discounts.size == products.size and parts.size == products.size
+fn spread_rest(price: Amount, products: [Valued], borne: [Amount], parts: [Amount]) -> List<Share> {
+  proved require borne.size == products.size and parts.size == products.size
   proved require floors_of(products) <= price.units
-  proved require price == 0 or discounts.sum(discount => discount.units) < value_of(products)
+  proved require price == 0 or borne.sum(discount => discount.units) < value_of(products)
 
   claim is_division(result, price, products)
-  claim result.map(share => share.bundle_discount) == discounts
-  claim result.map(share => share.bundle_part) == parts
+  claim result.map(share => share.borne) == borne
+  claim result.map(share => share.bundle_discount) == parts
 
-  stakes = stakes_after(discounts, products)
+  stakes = stakes_after(borne, products)
   revenues = spread.spread(price, stakes)
   before_floors = spread.spread(price, stakes.map(stake => Stake { ..stake, floor: 0 }))
   prove weights(stakes.map(stake => Stake { ..stake, floor: 0 })) == weights(stakes)
@@ -312,16 +307,16 @@ fn spread_rest(
 
   List.filled_by(products.size, i => Share {
     valued: products[i],
-    bundle_discount: discounts[i],
-    bundle_part: parts[i],
+    bundle_discount: parts[i],
+    borne: borne[i],
     before_floors: before_floors[i],
     revenue: revenues[i],
   })
 }
 
-fn stakes_after(discounts: [Amount], products: [Valued]) -> List<Stake> {
+fn stakes_after(borne: [Amount], products: [Valued]) -> List<Stake> {
   List.filled_by(products.size, i => Stake {
-    weight: products[i].standalone.median - discounts[i],
+    weight: products[i].standalone.median - borne[i],
     floor: products[i].floor,
   })
 }

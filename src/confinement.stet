@@ -16,17 +16,17 @@ import ./verdict {
 part specs/confinement, proofs/confinement
 
 pub data Confinement {
-  discounts: List<Amount>,  // What each of the deal's products bears.
-  parts: List<Amount>,      // What each would bear if floors moved nothing within its bundle.
-  rulings: List<Ruling>,    // There's one for each supported bundle that's wholly in the deal.
+  borne: List<Amount>,    // What each of the deal's products bears.
+  parts: List<Amount>,    // What each would bear if floors moved nothing within its bundle.
+  rulings: List<Ruling>,  // There's one for each supported bundle that's wholly in the deal.
 }
 
 // Each bundle that applies takes its usual discount. If the deal's is less than that, the bundles
 // divide the deal's in proportion to their usual ones. Either way, each stops at its floors.
 pub fn confine(book: PriceBook, products: [Valued], deal_discount: Amount) -> Confinement {
-  claim result.discounts.size == products.size and result.parts.size == products.size
-  claim result.discounts.sum(discount => discount.units) <= deal_discount.units
-  claim every i, discount in result.discounts {
+  claim result.borne.size == products.size and result.parts.size == products.size
+  claim result.borne.sum(discount => discount.units) <= deal_discount.units
+  claim every i, discount in result.borne {
     discount == 0 or is_bundled(book, products, products[i].product)
   }
 
@@ -34,10 +34,10 @@ pub fn confine(book: PriceBook, products: [Valued], deal_discount: Amount) -> Co
   claim are_borne_once(result.rulings)
   claim are_rationed(result.rulings, products, deal_discount.units)
   claim are_even(result.rulings, products)
-  claim are_borne(result.rulings, products, result.discounts)
-  claim are_divided_by_value(result.rulings, products, result.discounts)
-  claim are_floors_shown(result.rulings, products, result.discounts, result.parts)
-  claim total(result.discounts) == result.rulings.sum(ruling => ruling.confined.units)
+  claim are_borne(result.rulings, products, result.borne)
+  claim are_divided_by_value(result.rulings, products, result.borne)
+  claim are_floors_shown(result.rulings, products, result.borne, result.parts)
+  claim total(result.borne) == result.rulings.sum(ruling => ruling.confined.units)
 
   candidates = candidates_in(products, book.supported)
   proof members_are_distinct(candidates, products)
@@ -48,12 +48,12 @@ pub fn confine(book: PriceBook, products: [Valued], deal_discount: Amount) -> Co
   prove rulings.map(ruling => limit_in_deal(ruling, products)) == limits_of(candidates, verdicts)
   proof applied_are_apart(rulings, verdicts, candidates, book.policy.bundles.mix_tolerance)
   proof none_is_borne_twice(rulings, candidates, products)
-  discounts = charge_all(candidates, rulings, products.size)
-  proof charges_agree(rulings, candidates, products, discounts)
-  proof divisions_agree(rulings, candidates, products, discounts)
-  parts = parts_before_floors(candidates, rulings, discounts)
-  proof parts_agree(rulings, candidates, products, discounts, parts)
-  Confinement { discounts, parts, rulings }
+  borne = charge_all(candidates, rulings, products.size)
+  proof charges_agree(rulings, candidates, products, borne)
+  proof divisions_agree(rulings, candidates, products, borne)
+  parts = parts_before_floors(candidates, rulings, borne)
+  proof parts_agree(rulings, candidates, products, borne, parts)
+  Confinement { borne, parts, rulings }
 }
 
 fn rule_on(candidates: [Candidate], verdicts: [Verdict], deal_discount: Amount) -> List<Ruling> {
@@ -99,25 +99,25 @@ fn charge_all(candidates: [Candidate], rulings: [Ruling], product_count: Size) -
   claim are_charged(result, rulings, candidates, rulings.size)
   claim are_divided(result, rulings, candidates, rulings.size)
 
-  var discounts: List<Amount> = List.filled(product_count, 0)
+  var borne: List<Amount> = List.filled(product_count, 0)
   for at, ruling in rulings {
     // The bundles that apply share no product, so a charge never disturbs an earlier one.
-    invariant are_charged(discounts, rulings, candidates, at)
-    invariant are_divided(discounts, rulings, candidates, at)  // Nor how that one was divided.
+    invariant are_charged(borne, rulings, candidates, at)
+    invariant are_divided(borne, rulings, candidates, at)  // Nor how that one was divided.
 
-    spec before = discounts
-    if ruling.confined > 0 { charge(edit discounts, candidates[at], ruling.confined) }
-    proof one_more_is_charged(before, discounts, rulings, candidates, at)
-    proof one_more_is_divided(before, discounts, rulings, candidates, at)
+    spec before = borne
+    if ruling.confined > 0 { charge(edit borne, candidates[at], ruling.confined) }
+    proof one_more_is_charged(before, borne, rulings, candidates, at)
+    proof one_more_is_divided(before, borne, rulings, candidates, at)
   }
 
-  discounts
+  borne
 }
 
 fn parts_before_floors(
   candidates: [Candidate],
   rulings: [Ruling],
-  discounts: [Amount],
+  borne: [Amount],
 ) -> List<Amount> {
   proved require rulings.size == candidates.size
   proved require every at, ruling in rulings {
@@ -126,22 +126,22 @@ fn parts_before_floors(
 
   proved require are_apart(rulings, candidates)
   proved require candidates.all(candidate => candidate.members.all_distinct(at => at))
-  proved require are_charged(discounts, rulings, candidates, rulings.size)
-  proved require are_divided(discounts, rulings, candidates, rulings.size)
+  proved require are_charged(borne, rulings, candidates, rulings.size)
+  proved require are_divided(borne, rulings, candidates, rulings.size)
 
-  claim are_shown(result, discounts, rulings, candidates, rulings.size)
+  claim are_shown(result, borne, rulings, candidates, rulings.size)
 
-  var parts = copy discounts
+  var parts = copy borne
   for at, ruling in rulings {
-    invariant are_shown(parts, discounts, rulings, candidates, at)
+    invariant are_shown(parts, borne, rulings, candidates, at)
 
     spec before = parts
     prove if ruling.verdict is :applies {
-      amounts_of(candidates[at], parts) == amounts_of(candidates[at], discounts)
+      amounts_of(candidates[at], parts) == amounts_of(candidates[at], borne)
     }
 
     if ruling.verdict is :applies { undo_floors(edit parts, candidates[at], ruling.confined) }
-    proof one_more_is_shown(before, parts, discounts, rulings, candidates, at)
+    proof one_more_is_shown(before, parts, borne, rulings, candidates, at)
   }
 
   parts
@@ -161,27 +161,25 @@ fn stake_in_discount(candidate: Candidate, verdict: Verdict) -> Stake {
 }
 
 // Divides a bundle's discount among its products.
-fn charge(edit discounts: [Amount], candidate: Candidate, discount: Amount) {
+fn charge(edit borne: [Amount], candidate: Candidate, discount: Amount) {
   proved require discount.units <= weights(candidate.stakes) - floors(candidate.stakes)
   proved require candidate.members.all_distinct(at => at)
 
-  claim total(discounts) == total(old discounts) + discount.units
-  claim every i in 0..discounts.size {
-    discounts[i] == (old discounts)[i] or candidate.members.has(i)
-  }
+  claim total(borne) == total(old borne) + discount.units
+  claim every i in 0..borne.size { borne[i] == (old borne)[i] or candidate.members.has(i) }
 
-  claim if bears_nothing(candidate, old discounts) { is_divided(candidate, discounts) }
+  claim if bears_nothing(candidate, old borne) { is_divided(candidate, borne) }
 
-  borne = spread.deduct(discount, candidate.stakes)
+  charges = spread.deduct(discount, candidate.stakes)
   for i, at in candidate.members {
     invariant every j, member in candidate.members {
-      borne_at(member, discounts)
-        == borne_at(member, old discounts) + if j < i { borne[j].units } else { 0 }
+      borne_at(member, borne)
+        == borne_at(member, old borne) + if j < i { charges[j].units } else { 0 }
     }
 
-    invariant total(discounts) == total(old discounts) + borne[..i].sum(share => share.units)
+    invariant total(borne) == total(old borne) + charges[..i].sum(each => each.units)
 
-    discounts[at] += borne[i]
+    borne[at] += charges[i]
   }
 }
 

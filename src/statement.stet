@@ -166,8 +166,8 @@ spec fn due_for(
   match reason {
     :quoted_discount => discount
     :standalone_value => share.valued.standalone.median.units - amount
-    :bundle_discount => -share.bundle_part.units
-    :bundle_floors => share.bundle_part.units - share.bundle_discount.units
+    :bundle_discount => -share.bundle_discount.units
+    :bundle_floors => share.bundle_discount.units - share.borne.units
     :general_discount => min(general, 0)
     :general_premium => max(general, 0)
     :own_floor => if is_raised { for_floors } else { 0 }
@@ -256,12 +256,12 @@ fn steps_to(share: Share, amount: Money, discount: Money, is_any_raised: Bool) -
   }
 
   value = share.valued.standalone.median
-  general = share.before_floors - (value - share.bundle_discount)
+  general = share.before_floors - (value - share.borne)
   [
     Adjustment { reason: :quoted_discount, amount: discount },
     Adjustment { reason: :standalone_value, amount: value - amount },
-    Adjustment { reason: :bundle_discount, amount: -share.bundle_part },
-    Adjustment { reason: :bundle_floors, amount: share.bundle_part - share.bundle_discount },
+    Adjustment { reason: :bundle_discount, amount: -share.bundle_discount },
+    Adjustment { reason: :bundle_floors, amount: share.bundle_discount - share.borne },
     Adjustment {
       reason: if general > 0 { :general_premium } else { :general_discount },
       amount: general,

@@ -32,7 +32,7 @@ proof fn divided_alike(book: PriceBook, price: Amount, one: [Valued], other: [Va
     discount = Money.units(max(value_of(one) - price.units, 0))
     confinement.like_products_are_confined_alike(book, one, other, discount)
     confined = confine(book, one, discount)
-    spread_alike(price, one, other, confined.discounts, confined.parts)
+    spread_alike(price, one, other, confined.borne, confined.parts)
   }
 }
 
@@ -45,20 +45,20 @@ proof fn spread_alike(
   price: Amount,
   one: [Valued],
   other: [Valued],
-  discounts: [Amount],
+  borne: [Amount],
   parts: [Amount],
 ) {
-  require are_alike(one, other), discounts.size == one.size, parts.size == one.size
+  require are_alike(one, other), borne.size == one.size, parts.size == one.size
   require floors_of(other) == floors_of(one),
     value_of(other) == value_of(one),
     floors_of(one) <= price.units
-  require price == 0 or discounts.sum(discount => discount.units) < value_of(one)
-  require spread_rest(price, one, discounts, parts) returns _
-  require spread_rest(price, other, discounts, parts) returns _
+  require price == 0 or borne.sum(discount => discount.units) < value_of(one)
+  require spread_rest(price, one, borne, parts) returns _
+  require spread_rest(price, other, borne, parts) returns _
   claim are_shared_alike(
-    spread_rest(price, one, discounts, parts),
-    spread_rest(price, other, discounts, parts),
+    spread_rest(price, one, borne, parts),
+    spread_rest(price, other, borne, parts),
   )
 
-  prove stakes_after(discounts, one) == stakes_after(discounts, other)
+  prove stakes_after(borne, one) == stakes_after(borne, other)
 }

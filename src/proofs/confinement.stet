@@ -39,13 +39,13 @@ proof fn limits_agree(rulings: [Ruling], candidates: [Candidate], products: [Val
   }
 }
 
-spec fn total_at(members: [Size], discounts: [Amount]) -> Int {
-  members.sum(at => discounts.get(at)?.units else 0)
+spec fn total_at(members: [Size], borne: [Amount]) -> Int {
+  members.sum(at => borne.get(at)?.units else 0)
 }
 
 // Whether the discounts are those of just the first `count` rulings.
 spec fn are_charged(
-  discounts: [Amount],
+  borne: [Amount],
   rulings: [Ruling],
   candidates: [Candidate],
   count: Int,
@@ -54,9 +54,9 @@ spec fn are_charged(
     and rulings.size == candidates.size
     and (every i in 0..count {
       rulings[i].verdict is not :applies
-        or total_at(candidates[i].members, discounts) == rulings[i].confined.units
+        or total_at(candidates[i].members, borne) == rulings[i].confined.units
     })
-    and every at, discount in discounts {
+    and every at, discount in borne {
       discount == 0 or any i in 0..count {
         rulings[i].verdict is :applies and candidates[i].members.any(member => member == at)
       }
@@ -100,37 +100,37 @@ proof fn charges_agree(
   rulings: [Ruling],
   candidates: [Candidate],
   products: [Valued],
-  discounts: [Amount],
+  borne: [Amount],
 ) {
   require rulings.map(ruling => ruling.bundle) == candidates.map(candidate => candidate.bundle)
   require candidates.all(candidate => candidate.is_placed_in(products))
-  require discounts.size == products.size, are_charged(discounts, rulings, candidates, rulings.size)
-  claim are_borne(rulings, products, discounts)
+  require borne.size == products.size, are_charged(borne, rulings, candidates, rulings.size)
+  claim are_borne(rulings, products, borne)
 
   prove every candidate in candidates {
-    candidate.bundle.products.sum(name => borne_by(name, products, discounts))
-      == total_at(candidate.members, discounts)
+    candidate.bundle.products.sum(name => borne_by(name, products, borne))
+      == total_at(candidate.members, borne)
   }
 }
 
-spec fn borne_at(at: Size, discounts: [Amount]) -> Int { discounts.get(at)?.units else 0 }
+spec fn borne_at(at: Size, amounts: [Amount]) -> Int { amounts.get(at)?.units else 0 }
 
-spec fn bears_nothing(candidate: Candidate, discounts: [Amount]) -> Bool {
-  candidate.members.all(at => borne_at(at, discounts) == 0)
+spec fn bears_nothing(candidate: Candidate, borne: [Amount]) -> Bool {
+  candidate.members.all(at => borne_at(at, borne) == 0)
 }
 
-spec fn is_divided(candidate: Candidate, discounts: [Amount]) -> Bool {
-  are_borne_evenly(candidate.members.map(at => borne_at(at, discounts)), candidate.stakes)
+spec fn is_divided(candidate: Candidate, borne: [Amount]) -> Bool {
+  are_borne_evenly(candidate.members.map(at => borne_at(at, borne)), candidate.stakes)
 }
 
 spec fn are_divided(
-  discounts: [Amount],
+  borne: [Amount],
   rulings: [Ruling],
   candidates: [Candidate],
   count: Int,
 ) -> Bool {
   count <= rulings.size and rulings.size == candidates.size and every i in 0..count {
-    rulings[i].verdict is not :applies or is_divided(candidates[i], discounts)
+    rulings[i].verdict is not :applies or is_divided(candidates[i], borne)
   }
 }
 
@@ -161,16 +161,16 @@ proof fn divisions_agree(
   rulings: [Ruling],
   candidates: [Candidate],
   products: [Valued],
-  discounts: [Amount],
+  borne: [Amount],
 ) {
   require rulings.map(ruling => ruling.bundle) == candidates.map(candidate => candidate.bundle)
   require candidates.all(candidate => candidate.is_placed_in(products))
-  require are_divided(discounts, rulings, candidates, rulings.size)
-  claim are_divided_by_value(rulings, products, discounts)
+  require are_divided(borne, rulings, candidates, rulings.size)
+  claim are_divided_by_value(rulings, products, borne)
 
   prove every candidate in candidates {
-    not is_divided(candidate, discounts)
-      or is_divided_by_value(candidate.bundle.products, products, discounts)
+    not is_divided(candidate, borne)
+      or is_divided_by_value(candidate.bundle.products, products, borne)
   }
 }
 
@@ -190,24 +190,24 @@ spec fn has_parts(candidate: Candidate, parts: [Int], borne: [Int]) -> Bool {
 // Whether the parts show the floors of just the first `count` rulings.
 spec fn are_shown(
   parts: [Amount],
-  discounts: [Amount],
+  borne: [Amount],
   rulings: [Ruling],
   candidates: [Candidate],
   count: Int,
 ) -> Bool {
   count <= rulings.size
     and rulings.size == candidates.size
-    and parts.size == discounts.size
+    and parts.size == borne.size
     and (every i in 0..count {
       rulings[i].verdict is not :applies
         or has_parts(
           candidates[i],
           amounts_of(candidates[i], parts),
-          amounts_of(candidates[i], discounts),
+          amounts_of(candidates[i], borne),
         )
     })
     and every at, part in parts {
-      part == discounts[at] or any i in 0..count {
+      part == borne[at] or any i in 0..count {
         rulings[i].verdict is :applies and candidates[i].members.any(member => member == at)
       }
     }
@@ -216,13 +216,13 @@ spec fn are_shown(
 proof fn one_more_is_shown(
   before: [Amount],
   after: [Amount],
-  discounts: [Amount],
+  borne: [Amount],
   rulings: [Ruling],
   candidates: [Candidate],
   next: Int,
 ) {
   require 0 <= next < rulings.size, are_apart(rulings, candidates), before.size == after.size
-  require are_shown(before, discounts, rulings, candidates, next)
+  require are_shown(before, borne, rulings, candidates, next)
   require every i in 0..before.size {
     before[i] == after[i]
       or (rulings[next].verdict is :applies and candidates[next].members.any(at => at == i))
@@ -232,9 +232,9 @@ proof fn one_more_is_shown(
     or has_parts(
       candidates[next],
       amounts_of(candidates[next], after),
-      amounts_of(candidates[next], discounts),
+      amounts_of(candidates[next], borne),
     )
-  claim are_shown(after, discounts, rulings, candidates, next + 1)
+  claim are_shown(after, borne, rulings, candidates, next + 1)
 
   prove every i in 0..next {
     rulings[i].verdict is not :applies
@@ -246,19 +246,19 @@ proof fn parts_agree(
   rulings: [Ruling],
   candidates: [Candidate],
   products: [Valued],
-  discounts: [Amount],
+  borne: [Amount],
   parts: [Amount],
 ) {
   require rulings.map(ruling => ruling.bundle) == candidates.map(candidate => candidate.bundle)
   require candidates.all(candidate => candidate.is_placed_in(products))
-  require discounts.size == products.size, are_charged(discounts, rulings, candidates, rulings.size)
-  require are_shown(parts, discounts, rulings, candidates, rulings.size)
-  claim are_floors_shown(rulings, products, discounts, parts)
+  require borne.size == products.size, are_charged(borne, rulings, candidates, rulings.size)
+  require are_shown(parts, borne, rulings, candidates, rulings.size)
+  claim are_floors_shown(rulings, products, borne, parts)
 
   prove every candidate in candidates {
     names = candidate.bundle.products
     names.map(name => borne_by(name, products, parts)) == amounts_of(candidate, parts)
-      and names.map(name => borne_by(name, products, discounts)) == amounts_of(candidate, discounts)
+      and names.map(name => borne_by(name, products, borne)) == amounts_of(candidate, borne)
       and names.map(name => value_in(products, name))
         == candidate.stakes.map(stake => stake.weight.units)
       and names.map(name => room_in(products, name))

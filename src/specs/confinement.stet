@@ -41,46 +41,41 @@ pub spec fn are_rationed(rulings: [Ruling], products: [Valued], deal_discount: I
       == min(deal_discount, rulings.sum(ruling => limit_in_deal(ruling, products)))
 }
 
-pub spec fn borne_by(name: Name, products: [Valued], discounts: [Amount]) -> Int {
+pub spec fn borne_by(name: Name, products: [Valued], amounts: [Amount]) -> Int {
   at = products.find_where(valued => valued.product == name) else return 0
-  discounts.get(at)?.units else 0
+  amounts.get(at)?.units else 0
 }
 
 // Whether the products of each bundle that applies bear just what was confined to it, and the
 // other products bear nothing.
-pub spec fn are_borne(rulings: [Ruling], products: [Valued], discounts: [Amount]) -> Bool {
+pub spec fn are_borne(rulings: [Ruling], products: [Valued], borne: [Amount]) -> Bool {
   applied = rulings.filter(ruling => ruling.verdict is :applies)
-  discounts.size == products.size
+  borne.size == products.size
     and applied.all(
-      ruling => ruling.bundle.products.sum(name => borne_by(name, products, discounts))
+      ruling => ruling.bundle.products.sum(name => borne_by(name, products, borne))
         == ruling.confined.units
     )
-    and every at, discount in discounts {
+    and every at, discount in borne {
       discount == 0 or applied.any(ruling => ruling.bundle.products.has(products[at].product))
     }
 }
 
 // Whether only a floor or a cent of rounding lets one of these products bear a lower rate than
 // another.
-spec fn is_divided_by_value(names: [Name], products: [Valued], discounts: [Amount]) -> Bool {
+spec fn is_divided_by_value(names: [Name], products: [Valued], borne: [Amount]) -> Bool {
   every one in names {
-    borne = borne_by(one, products, discounts)
-    borne <= room_in(products, one) and every other in names {
-      borne == room_in(products, one)
-        or (borne_by(other, products, discounts) - 1) * value_in(products, one)
-          <= (borne + 1) * value_in(products, other)
+    own = borne_by(one, products, borne)
+    own <= room_in(products, one) and every other in names {
+      own == room_in(products, one)
+        or (borne_by(other, products, borne) - 1) * value_in(products, one)
+          <= (own + 1) * value_in(products, other)
     }
   }
 }
 
-pub spec fn are_divided_by_value(
-  rulings: [Ruling],
-  products: [Valued],
-  discounts: [Amount],
-) -> Bool {
+pub spec fn are_divided_by_value(rulings: [Ruling], products: [Valued], borne: [Amount]) -> Bool {
   every ruling in rulings {
-    ruling.verdict is not :applies
-      or is_divided_by_value(ruling.bundle.products, products, discounts)
+    ruling.verdict is not :applies or is_divided_by_value(ruling.bundle.products, products, borne)
   }
 }
 
@@ -101,7 +96,7 @@ spec fn are_parts_of(parts: [Int], borne: [Int], values: [Int], rooms: [Int]) ->
 pub spec fn are_floors_shown(
   rulings: [Ruling],
   products: [Valued],
-  discounts: [Amount],
+  borne: [Amount],
   parts: [Amount],
 ) -> Bool {
   applied = rulings.filter(ruling => ruling.verdict is :applies)
@@ -109,7 +104,7 @@ pub spec fn are_floors_shown(
     and applied.all(
       ruling => are_parts_of(
         ruling.bundle.products.map(name => borne_by(name, products, parts)),
-        ruling.bundle.products.map(name => borne_by(name, products, discounts)),
+        ruling.bundle.products.map(name => borne_by(name, products, borne)),
         ruling.bundle.products.map(name => value_in(products, name)),
         ruling.bundle.products.map(name => room_in(products, name)),
       )
@@ -119,4 +114,4 @@ pub spec fn are_floors_shown(
     }
 }
 
-spec fn total(discounts: [Amount]) -> Int { discounts.sum(discount => discount.units) }
+spec fn total(amounts: [Amount]) -> Int { amounts.sum(amount => amount.units) }
