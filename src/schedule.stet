@@ -12,7 +12,7 @@ import ./policy { Name, Policy }
 import ./price_book { PriceBook }
 import ./statement
 
-part proofs/schedule
+part specs/schedule, theorems/schedule, proofs/schedule
 
 // The rows are in order of month, and then of product. None is for zero.
 pub type Schedule = scheduled(List<MonthRevenue>) | needs_review(Review)
@@ -34,99 +34,6 @@ MissingStart is Shown {
 pub fn check_starts(contract: Contract) fails MissingStart {
   if contract.start is none and contract.lines.any(line => line.start is none) {
     fail MissingStart { contract: contract.id }
-  }
-}
-
-// These define the right answer for the claims, which count months from the start of year 0.
-spec fn position(month: YearMonth) -> Int { 12 * month.year + (month.month - 1) }
-
-spec fn due_from(line: Line, contract: Contract, term: Months?) -> Delivery {
-  Delivery {
-    start: if (line.start else contract.start) is some(start) { position(start) } else { 0 },
-    months: months_counted(line.months, term),
-    quantity: line.quantity,
-  }
-}
-
-spec fn due_for(product: Name, contract: Contract, rules: Policy) -> [Delivery] {
-  contract.lines_of(product).map(line => due_from(line, contract, rules.term_of(product)))
-}
-
-spec fn booked_by(month: Int, product: Name, rows: [MonthRevenue]) -> Int {
-  rows.sum(row => if row.product == product and position(row.month) <= month {
-    row.revenue.units
-  } else {
-    0
-  })
-}
-
-spec fn booked_in_all(product: Name, rows: [MonthRevenue]) -> Int {
-  rows.sum(row => if row.product == product { row.revenue.units } else { 0 })
-}
-
-spec fn bookable_by(month: Int, cents: Int, due: [Delivery], term: Months?, closed: Start?) -> Int {
-  match closed {
-    some(last) => earned_since(position(last), month, cents, due, term is not none)
-    none => earned_for(cents, delivered_by(month, due), delivered_in_all(due))
-  }
-}
-
-// Whether its rows add up to its revenue, and by each month's end to the part that's delivered.
-spec fn is_booked(
-  share: Share,
-  rows: [MonthRevenue],
-  contract: Contract,
-  rules: Policy,
-  closed: Start?,
-) -> Bool {
-  product = share.valued.product
-  due = due_for(product, contract, rules)
-  booked_in_all(product, rows) == share.revenue.units and every month: Int {
-    booked_by(month, product, rows)
-      == bookable_by(month, share.revenue.units, due, rules.term_of(product), closed)
-  }
-}
-
-spec fn MonthRevenue.is_part_of(self, share: Share, contract: Contract) -> Bool {
-  @contract == contract.id
-    and @product == share.valued.product
-    and @team == share.valued.team
-    and @revenue > 0
-}
-
-spec fn MonthRevenue.is_delivered(self, contract: Contract, rules: Policy, closed: Start?) -> Bool {
-  due = due_for(@product, contract, rules)
-  is_running(position(@month), due)
-    or (closed is some(last) and is_catch_up(position(last), position(@month), due))
-}
-
-spec fn MonthRevenue.is_before(self, other: MonthRevenue) -> Bool {
-  position(@month) < position(other.month) or (@month == other.month and @product < other.product)
-}
-
-spec fn are_rows_for(
-  rows: [MonthRevenue],
-  shares: [Share],
-  contract: Contract,
-  rules: Policy,
-  closed: Start?,
-) -> Bool {
-  shares.all(share => is_booked(share, rows, contract, rules, closed))
-    and rows.all(row => shares.any(share => row.is_part_of(share, contract)))
-    and rows.strictly_sorted((a, b) => a.is_before(b))
-}
-
-spec fn Schedule.follows(
-  self,
-  outcome: Outcome,
-  contract: Contract,
-  rules: Policy,
-  closed: Start?,
-) -> Bool {
-  match outcome {
-    :needs_review(review) => self is :needs_review(shown) and shown == review
-    :allocated(allocation) =>
-      self is :scheduled(rows) and are_rows_for(rows, allocation.shares, contract, rules, closed)
   }
 }
 
@@ -160,13 +67,6 @@ pub fn Schedule.new(book: PriceBook, contract: Contract, closed_through: Start? 
     :needs_review(review) => :needs_review(review)
     :allocated(allocation) =>
       :scheduled(contract_rows(allocation.shares, contract, book.policy, closed_through))
-  }
-}
-
-spec fn is_expired(contract: Contract, rules: Policy, last: Start) -> Bool {
-  every line in contract.lines {
-    due = due_from(line, contract, rules.term_of(line.product))
-    due.amount_by(position(last)) == due.quantity * due.months
   }
 }
 
@@ -291,148 +191,4 @@ fn month_numbered(number: Int) -> YearMonth {
   claim position(result) == number
 
   YearMonth { year: number / 12, month: number % 12 + 1 }
-}
-
-// Whether both have delivered as much of each product by the end of each month.
-spec fn deliver_alike(one: Contract, other: Contract, rules: Policy) -> Bool {
-  every name: Name {
-    every month: Int {
-      delivered_by(month, due_for(name, one, rules))
-        == delivered_by(month, due_for(name, other, rules))
-    }
-  }
-}
-
-// Two versions of a contract that deliver the same things in the same months for the same price get
-// the same rows, or the same flag, however their lines are split, ordered or discounted.
-pub proof fn splitting_changes_nothing(
-  book: PriceBook,
-  original: Contract,
-  split: Contract,
-  closed: Start?,
-) {
-  require split.id == original.id and split.price == original.price
-  require original.sells_the_same_as(split, book.policy),
-    deliver_alike(original, split, book.policy)
-
-  claim if Schedule(book, original, closed) returns one
-      and Schedule(book, split, closed) returns other {
-    match one {
-      :scheduled(_) => one == other
-      :needs_review(review) => other is :needs_review(like) and review.is_like(like)
-    }
-  }
-
-  statement.relabeling_changes_nothing(book, original, split)
-  if Schedule(book, original, closed) returns :scheduled(rows)
-      and Schedule(book, split, closed) returns :scheduled(others)
-      and allocate(book, original.deal()) returns :allocated(first)
-      and allocate(book, split.deal()) returns :allocated(second) {
-    rows_fit_both(others, first.shares, second.shares, original, split, book.policy, closed)
-    rows_are_unique(rows, others, first.shares, original, book.policy, closed)
-  }
-}
-
-// A contract whose lines all start in open months is scheduled as if none were closed.
-pub proof fn closing_earlier_changes_nothing(book: PriceBook, contract: Contract, last: Start) {
-  require contract.lines.all(
-    line => (line.start else contract.start) is some(start) and start > last
-  )
-
-  claim if Schedule(book, contract) returns usual
-      and Schedule(book, contract, last) returns closed {
-    closed == usual
-  }
-
-  if Schedule(book, contract) returns :scheduled(usual)
-      and Schedule(book, contract, last) returns :scheduled(rows)
-      and allocate(book, contract.deal()) returns :allocated(divided) {
-    rows_fit_with_none_closed(rows, divided.shares, contract, book.policy, last)
-    rows_are_unique(rows, usual, divided.shares, contract, book.policy, none)
-  }
-}
-
-spec fn is_within_delivery(
-  month: Int,
-  share: Share,
-  rows: [MonthRevenue],
-  contract: Contract,
-  rules: Policy,
-) -> Bool {
-  due = due_for(share.valued.product, contract, rules)
-  booked_by(month, share.valued.product, rows) * delivered_in_all(due)
-    <= share.revenue.units * delivered_by(month, due)
-}
-
-// Whatever is closed, a product has never booked a larger part of its revenue than it has delivered
-// of all that was sold.
-pub proof fn nothing_is_booked_early(
-  book: PriceBook,
-  contract: Contract,
-  closed: Start?,
-  month: Int,
-) {
-  claim if Schedule(book, contract, closed) returns :scheduled(rows)
-      and allocate(book, contract.deal()) returns :allocated(divided) {
-    every share in divided.shares {
-      is_within_delivery(month, share, rows, contract, book.policy)
-    }
-  }
-
-  if Schedule(book, contract, closed) returns :scheduled(rows)
-      and allocate(book, contract.deal()) returns :allocated(divided) {
-    prove every share in divided.shares {
-      is_within_delivery(month, share, rows, contract, book.policy)
-    } by {
-      booked_is_within_delivery(month, share, rows, contract, book.policy, closed)
-    }
-  }
-}
-
-// Whether all that was delivered by the first open month's end is booked by then. Only a
-// subscription that's still running in that month is excused.
-spec fn is_caught_up(
-  share: Share,
-  rows: [MonthRevenue],
-  contract: Contract,
-  rules: Policy,
-  last: Start,
-) -> Bool {
-  (product, first_open) = (share.valued.product, position(last) + 1)
-  due = due_for(product, contract, rules)
-  (rules.term_of(product) is not none and is_running(first_open, due))
-    or booked_by(first_open, product, rows)
-      >= earned_for(share.revenue.units, delivered_by(first_open, due), delivered_in_all(due))
-}
-
-// Work that's finished in closed months never waits for its revenue beyond the first open one.
-pub proof fn finished_work_never_waits(book: PriceBook, contract: Contract, last: Start) {
-  claim if Schedule(book, contract, last) returns :scheduled(rows)
-      and allocate(book, contract.deal()) returns :allocated(divided) {
-    every share in divided.shares { is_caught_up(share, rows, contract, book.policy, last) }
-  }
-
-  if Schedule(book, contract, last) returns :scheduled(rows)
-      and allocate(book, contract.deal()) returns :allocated(divided) {
-    prove every share in divided.shares {
-      is_caught_up(share, rows, contract, book.policy, last)
-    } by {
-      booked_is_caught_up(share, rows, contract, book.policy, last)
-    }
-  }
-}
-
-// The month that's given for an expired contract has every one of its rows.
-pub proof fn expired_is_booked_at_once(book: PriceBook, contract: Contract, last: Start) {
-  claim if month_for_expired(book, contract, last) returns some(month)
-      and Schedule(book, contract, last) returns booked {
-    booked is :scheduled(rows) and rows.all(row => row.month == month)
-  }
-
-  if month_for_expired(book, contract, last) returns some(month)
-      and Schedule(book, contract, last) returns :scheduled(rows) {
-    prove every row in rows { row.month == month } by {
-      expired_row_is_caught_up(row, contract, book.policy, last)
-    }
-  }
 }
