@@ -30,18 +30,18 @@ pub spec fn earned_for(cents: Int, delivered: Int, whole: Int) -> Int {
   if whole > 0 { cents * delivered / whole } else { 0 }
 }
 
-// What's earned by a month's end, if `closed` and the months before it can take nothing. Their
-// deliveries count in the next month, or not at all for a subscription that delivers in that one.
+// What's earned by a month's end, if `closed_through` and the months before it can take nothing.
+// Their deliveries count in the next month, or not at all for a subscription that delivers in it.
 pub spec fn earned_since(
-  closed: Int,
+  closed_through: Int,
   month: Int,
   cents: Int,
   deliveries: [Delivery],
   is_subscription: Bool,
 ) -> Int {
-  if month <= closed { return 0 }
-  missed = delivered_by(closed, deliveries)
-  left_out = if is_subscription and delivered_by(closed + 1, deliveries) > missed {
+  if month <= closed_through { return 0 }
+  missed = delivered_by(closed_through, deliveries)
+  left_out = if is_subscription and delivered_by(closed_through + 1, deliveries) > missed {
     missed
   } else {
     0
@@ -55,8 +55,8 @@ pub spec fn earned_since(
 }
 
 // Whether `month` is the first open one, and something was delivered before it.
-pub spec fn is_catch_up(closed: Int, month: Int, deliveries: [Delivery]) -> Bool {
-  month == closed + 1 and delivered_by(closed, deliveries) > 0
+pub spec fn is_catch_up(closed_through: Int, month: Int, deliveries: [Delivery]) -> Bool {
+  month == closed_through + 1 and delivered_by(closed_through, deliveries) > 0
 }
 
 pub spec fn earned_by(month: Int, earnings: [Earning]) -> Int {
@@ -126,10 +126,10 @@ pub fn earn(revenue: Money, deliveries: [Delivery]) -> List<Earning> {
   earnings
 }
 
-// Like `earn`, but what's delivered by the end of the month `closed` counts as delivered in the
-// next. A subscription that's still running then counts only what it delivers from there on.
+// Like `earn`, but what's delivered by the end of `closed_through` counts as delivered in the next
+// month. A subscription that's still running then counts only what it delivers from there on.
 pub fn earn_after(
-  closed: Int,
+  closed_through: Int,
   revenue: Money,
   deliveries: [Delivery],
   is_subscription: Bool,
@@ -138,31 +138,33 @@ pub fn earn_after(
 
   claim every month: Int {
     earned_by(month, result)
-      == earned_since(closed, month, revenue.units, deliveries, is_subscription)
+      == earned_since(closed_through, month, revenue.units, deliveries, is_subscription)
   }
 
   claim result.sum(earning => earning.revenue.units) == revenue.units
-  claim result.all(earning => earning.revenue > 0 and earning.month > closed)
+  claim result.all(earning => earning.revenue > 0 and earning.month > closed_through)
   claim result.all_distinct(earning => earning.month)
   claim every earning in result {
-    is_running(earning.month, deliveries) or is_catch_up(closed, earning.month, deliveries)
+    is_running(earning.month, deliveries) or is_catch_up(closed_through, earning.month, deliveries)
   }
 
-  var counted = parts_after(closed, deliveries)
+  var counted = parts_after(closed_through, deliveries)
   missed = total_of(deliveries) - total_of(counted)
-  is_still_running = is_subscription and counted.any(delivery => delivery.start == closed + 1)
-  proof running_adds_some(closed, deliveries)
-  proof running_adds_some(closed, counted)
-  prove is_still_running == (is_subscription and delivered_by(closed + 1, deliveries) > missed)
+  is_still_running =
+    is_subscription and counted.any(delivery => delivery.start == closed_through + 1)
+  proof running_adds_some(closed_through, deliveries)
+  proof running_adds_some(closed_through, counted)
+  prove is_still_running
+    == (is_subscription and delivered_by(closed_through + 1, deliveries) > missed)
   if missed > 0 and not is_still_running {
-    counted.push(Delivery { start: closed + 1, months: 1, quantity: missed })
+    counted.push(Delivery { start: closed_through + 1, months: 1, quantity: missed })
   }
 
   spec left_out = if is_still_running { missed } else { 0 }
   prove delivered_in_all(counted) == delivered_in_all(deliveries) - left_out
   prove every month: Int {
     delivered_by(month, counted)
-      == if month <= closed { 0 } else { delivered_by(month, deliveries) - left_out }
+      == if month <= closed_through { 0 } else { delivered_by(month, deliveries) - left_out }
   }
 
   earn(revenue, counted)
@@ -174,27 +176,28 @@ fn total_of(deliveries: [Delivery]) -> Int {
   deliveries.sum(delivery => delivery.quantity * delivery.months)
 }
 
-fn parts_after(closed: Int, deliveries: [Delivery]) -> List<Delivery> {
-  spec missed = delivered_by(closed, deliveries)
+fn parts_after(closed_through: Int, deliveries: [Delivery]) -> List<Delivery> {
+  spec missed = delivered_by(closed_through, deliveries)
 
   claim delivered_in_all(result) == delivered_in_all(deliveries) - missed
   claim every month: Int {
-    delivered_by(month, result) == delivered_by(max(month, closed), deliveries) - missed
+    delivered_by(month, result) == delivered_by(max(month, closed_through), deliveries) - missed
   }
 
   claim every month: Int {
-    if is_running(month, result) { month > closed and is_running(month, deliveries) }
+    if is_running(month, result) { month > closed_through and is_running(month, deliveries) }
   }
 
-  deliveries.filter_map(delivery => delivery.part_after(closed))
+  deliveries.filter_map(delivery => delivery.part_after(closed_through))
 }
 
-fn Delivery.part_after(self, closed: Int) -> Delivery? {
+fn Delivery.part_after(self, closed_through: Int) -> Delivery? {
   claim every month: Int {
-    (result?.amount_by(month) else 0) == @amount_by(max(month, closed)) - @amount_by(closed)
+    (result?.amount_by(month) else 0)
+      == @amount_by(max(month, closed_through)) - @amount_by(closed_through)
   }
 
-  start = max(@start, closed + 1)
+  start = max(@start, closed_through + 1)
   end = @start + @months
   if start < end { Delivery { ..self, start, months: end - start } } else { none }
 }

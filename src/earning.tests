@@ -27,12 +27,12 @@ test "the largest revenue and volume are divided exactly" {
 }
 
 fn months_after(
-  closed: Int,
+  closed_through: Int,
   revenue: Money,
   deliveries: [Delivery],
   is_subscription: Bool = true,
 ) -> List<(Int, Money)> {
-  earn_after(closed, revenue, deliveries, is_subscription)
+  earn_after(closed_through, revenue, deliveries, is_subscription)
     .map(earning => (earning.month, earning.revenue))
 }
 
@@ -42,8 +42,9 @@ test "a subscription's closed months are left out while it runs, and caught up i
     Delivery { start: 1, months: 3, quantity: 8 },
   ]
   expect months_after(2, 100, deliveries) == [(3, 80), (9, 10), (10, 10)]
-  closed = each(3, 7)
-  expect months_after(closed, 100, deliveries) == [(closed + 1, 92.30), (9, 3.85), (10, 3.85)]
+  closed_through = each(3, 7)
+  expect months_after(closed_through, 100, deliveries)
+    == [(closed_through + 1, 92.30), (9, 3.85), (10, 3.85)]
   expect months_after(8, 100, deliveries) == [(9, 50), (10, 50)]
   expect months_after(9, 100, deliveries) == [(10, 100)]
 }
@@ -56,9 +57,10 @@ test "only a subscription is still running when it delivers in the first open mo
 
 test "what's wholly delivered in closed months is earned in the first open one" {
   three_months = Delivery { start: 1, months: 3, quantity: 8 }
-  (closed, is_subscription) = (each(3, 4, 500), each(true, false))
-  expect months_after(closed, 100, [three_months], is_subscription) == [(closed + 1, 100)]
-  expect months_after(closed, 0, [three_months], is_subscription) == []
+  (closed_through, is_subscription) = (each(3, 4, 500), each(true, false))
+  expect months_after(closed_through, 100, [three_months], is_subscription)
+    == [(closed_through + 1, 100)]
+  expect months_after(closed_through, 0, [three_months], is_subscription) == []
 }
 
 test "the largest volume can be caught up" {

@@ -142,9 +142,9 @@ pub fn allocate_quote(id: Str, price: Amount, lines: [Line]) -> CommandResult {
   renewal("allocate contracts")
 }
 
-pub fn schedule_closed(month: Str, contracts: [Contract]) -> CommandResult {
+pub fn schedule_closed(closed_through: Str, contracts: [Contract]) -> CommandResult {
   write_contracts(contracts)
-  renewal("schedule contracts --closed-through {month}")
+  renewal("schedule contracts --closed-through {closed_through}")
 }
 
 pub fn refusal(message: Str) -> CommandResult {

@@ -58,8 +58,8 @@ pub fn Schedule.new(book: PriceBook, contract: Contract, closed_through: Start? 
   }
 
   // Finance can post every row.
-  claim if succeeds and result is :scheduled(rows) and closed_through is some(last) {
-    rows.all(row => row.month > last)
+  claim if succeeds and result is :scheduled(rows) and closed_through is some(last_closed) {
+    rows.all(row => row.month > last_closed)
   }
 
   check_starts(contract)
@@ -78,13 +78,13 @@ pub fn month_for_expired(book: PriceBook, contract: Contract, closed_through: St
   claim fails == contract.lines.any(line => (line.start else contract.start) is none)
   claim if succeeds {
     (result is not none)
-      == (closed_through is some(last)
-        and is_expired(contract, book.policy, last)
+      == (closed_through is some(last_closed)
+        and is_expired(contract, book.policy, last_closed)
         and allocate(book, contract.deal()) is :allocated(_))
   }
 
-  claim if succeeds and result is some(month) and closed_through is some(last) {
-    position(month) == position(last) + 1
+  claim if succeeds and result is some(month) and closed_through is some(last_closed) {
+    position(month) == position(last_closed) + 1
   }
 
   check_starts(contract)
@@ -101,27 +101,29 @@ fn contract_rows(
   shares: [Share],
   contract: Contract,
   rules: Policy,
-  closed: Start?,
+  closed_through: Start?,
 ) -> List<MonthRevenue> {
   proved require shares.all_distinct(share => share.valued.product)
 
-  claim are_rows_for(result, shares, contract, rules, closed)
-  claim result.all(row => row.is_delivered(contract, rules, closed))
-  claim if closed is some(last) { result.all(row => row.month > last) }
+  claim are_rows_for(result, shares, contract, rules, closed_through)
+  claim result.all(row => row.is_delivered(contract, rules, closed_through))
+  claim if closed_through is some(last_closed) { result.all(row => row.month > last_closed) }
   claim result.sum(row => row.revenue.units) == shares.sum(share => share.revenue.units)
 
   lines = contract.lines.group_by(line => line.product)
   var rows = List<MonthRevenue>()
   for at, share in shares {
-    invariant shares[..at].all(done => is_booked(done, rows, contract, rules, closed))
+    invariant shares[..at].all(done => is_booked(done, rows, contract, rules, closed_through))
     invariant rows.all(row => shares[..at].any(done => row.is_part_of(done, contract)))
     invariant rows.all_distinct(row => (row.month, row.product))
 
     own = lines.get(share.valued.product) else panic("each share comes from a line")
-    added = product_rows(share, own, contract, rules, closed)
-    proof others_change_nothing(share, added, rows, contract, rules, closed)
-    prove every done in shares[..at] { is_booked(done, rows + added, contract, rules, closed) } by {
-      others_change_nothing(done, rows, added, contract, rules, closed)
+    added = product_rows(share, own, contract, rules, closed_through)
+    proof others_change_nothing(share, added, rows, contract, rules, closed_through)
+    prove every done in shares[..at] {
+      is_booked(done, rows + added, contract, rules, closed_through)
+    } by {
+      others_change_nothing(done, rows, added, contract, rules, closed_through)
     }
 
     rows.append(added)
@@ -129,8 +131,8 @@ fn contract_rows(
 
   spec unsorted = rows
   rows.sort_by(row => (number_of(row.month), row.product[..]))
-  prove every share in shares { is_booked(share, rows, contract, rules, closed) } by {
-    order_changes_nothing(share, unsorted, rows, contract, rules, closed)
+  prove every share in shares { is_booked(share, rows, contract, rules, closed_through) } by {
+    order_changes_nothing(share, unsorted, rows, contract, rules, closed_through)
   }
 
   rows
@@ -141,13 +143,13 @@ fn product_rows(
   lines: [Line],
   contract: Contract,
   rules: Policy,
-  closed: Start?,
+  closed_through: Start?,
 ) -> List<MonthRevenue> {
   proved require lines == contract.lines_of(share.valued.product)
 
-  claim is_booked(share, result, contract, rules, closed)
-  claim result.all(row => row.is_delivered(contract, rules, closed))
-  claim if closed is some(last) { result.all(row => row.month > last) }
+  claim is_booked(share, result, contract, rules, closed_through)
+  claim result.all(row => row.is_delivered(contract, rules, closed_through))
+  claim if closed_through is some(last_closed) { result.all(row => row.month > last_closed) }
   claim result.sum(row => row.revenue.units) == share.revenue.units
   claim result.all(row => row.is_part_of(share, contract))
   claim result.all_distinct(row => row.month)
@@ -155,14 +157,19 @@ fn product_rows(
   term = rules.term_of(share.valued.product)
   deliveries = lines.map(line => delivery_of(line, contract, term))
   prove deliveries == due_for(share.valued.product, contract, rules)
-  earnings = match closed {
-    some(last) =>
-      earn_after(number_of(last), share.revenue, deliveries, is_subscription: term is not none)
+  earnings = match closed_through {
+    some(last_closed) => earn_after(
+      number_of(last_closed),
+      share.revenue,
+      deliveries,
+      is_subscription: term is not none,
+    )
     none => earn(share.revenue, deliveries)
   }
 
   prove every month: Int {
-    earned_by(month, earnings) == bookable_by(month, share.revenue.units, deliveries, term, closed)
+    earned_by(month, earnings)
+      == bookable_by(month, share.revenue.units, deliveries, term, closed_through)
   }
 
   earnings.map(earned => MonthRevenue {

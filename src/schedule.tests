@@ -47,7 +47,11 @@ fn draw_contract(edit rng: random.Rng) -> Contract {
 }
 
 // A slow, plain version, which lists every unit that's delivered and walks through the calendar.
-fn model_rows(contract: Contract, shares: [Share], closed: Start? = none) -> List<MonthRevenue> {
+fn model_rows(
+  contract: Contract,
+  shares: [Share],
+  closed_through: Start? = none,
+) -> List<MonthRevenue> {
   var units = List<(Text, YearMonth)>()
   for line in contract.lines {
     for later in 0..months_of(line) {
@@ -55,7 +59,12 @@ fn model_rows(contract: Contract, shares: [Share], closed: Start? = none) -> Lis
     }
   }
 
-  first_open = if closed is some(last) { month_after(1, last) } else { month_after(-21) }
+  first_open = if closed_through is some(last_closed) {
+    month_after(1, last_closed)
+  } else {
+    month_after(-21)
+  }
+
   running = names[..terms.size].filter(name => units.has((name, first_open)))
   units.retain(((name, when)) => when >= first_open or not running.has(name))
 
@@ -93,13 +102,13 @@ fn draw_closed(edit rng: random.Rng) -> Start { month_after(rng.below(1 + rng.be
 test "a schedule with closed months matches the model" (seed: u64) {
   var rng = random.new(seed)
   contract = draw_contract(edit rng)
-  closed = draw_closed(edit rng)
+  closed_through = draw_closed(edit rng)
   expected: Schedule = match allocate(book(), contract.deal()) {
-    :allocated(allocation) => :scheduled(model_rows(contract, allocation.shares, closed))
+    :allocated(allocation) => :scheduled(model_rows(contract, allocation.shares, closed_through))
     :needs_review(review) => :needs_review(review)
   }
 
-  expect Schedule(book(), contract, closed_through: closed) == expected
+  expect Schedule(book(), contract, closed_through) == expected
 }
 
 // Splits it by quantity or into two periods, if it can be. The first part keeps the money.
@@ -140,9 +149,9 @@ test "splitting lines and moving the discount changes no schedule or flag" {
     expect after.without_quantities() == before.without_quantities()
     if before is :scheduled(_) { scheduled += 1 }
 
-    closed = draw_closed(edit closings)
-    expect Schedule(prices, split, closed).without_quantities()
-      == Schedule(prices, contract, closed).without_quantities()
+    closed_through = draw_closed(edit closings)
+    expect Schedule(prices, split, closed_through).without_quantities()
+      == Schedule(prices, contract, closed_through).without_quantities()
   }
 
   expect 250 < scheduled < 450

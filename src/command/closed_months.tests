@@ -160,10 +160,10 @@ test "one seat keeps a subscription running, and a free contract can expire" wit
 test "the earliest and latest starts can be closed" with scenarios {
   with_subscriptions(() => {
     early = contract_of("R", 2000, [quoted("training", 1, 2000)], start: "1900-01")
-    for (closed, open) in [("1900-01", "1900-02"), ("2999-12", "3000-01")] {
-      expect schedule_closed(closed, [early]) == CommandResult {
-        stdout: csv_of(["R,{open},training,Education,2000.00"]),
-        stderr: expired_warning("R", open),
+    for (closed_through, first_open) in [("1900-01", "1900-02"), ("2999-12", "3000-01")] {
+      expect schedule_closed(closed_through, [early]) == CommandResult {
+        stdout: csv_of(["R,{first_open},training,Education,2000.00"]),
+        stderr: expired_warning("R", first_open),
       }
     }
   })

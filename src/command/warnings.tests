@@ -241,7 +241,7 @@ fn DrawnContract.named(self, id: Str) -> Contract {
 
 test "each scheduled contract with nothing left to deliver gets one warning, and no other does" (
   drawn: List<DrawnContract>,
-  closed: Offset,
+  closed_through: Offset,
   is_json: Bool,
 ) with scenarios {
   var contracts = List<Contract>(), messages = ""
@@ -250,13 +250,14 @@ test "each scheduled contract with nothing left to deliver gets one warning, and
     contracts.push(each.named(id))
     if each.deal is :below_floors {
       messages += review_message(id)
-    } else if each.lines().all(line => line.start + (line.length else 1) - 1 <= closed) {
-      messages += expired_warning(id, month_at(closed + 1))
+    } else if each.lines().all(line => line.start + (line.length else 1) - 1 <= closed_through) {
+      messages += expired_warning(id, month_at(closed_through + 1))
     }
   }
 
   with_estimates(() => {
-    result = schedule_closed(month_at(closed) + if is_json { " --json" } else { "" }, contracts)
+    result =
+      schedule_closed(month_at(closed_through) + if is_json { " --json" } else { "" }, contracts)
     expect result.stderr == messages
     expect (result.exit_code == 0) == drawn.all(each => each.deal is not :below_floors)
     expect not renewal("schedule contracts").stderr.contains("warning")

@@ -39,40 +39,40 @@ proof fn more_earns_no_less(cents: Int, delivered: Int, more: Int, whole: Int) {
 }
 
 pub proof fn none_is_missed(
-  closed: Int,
+  closed_through: Int,
   cents: Int,
   deliveries: [Delivery],
   is_subscription: Bool,
 ) {
-  require not deliveries.is_empty(), deliveries.all(delivery => delivery.start > closed)
+  require not deliveries.is_empty(), deliveries.all(delivery => delivery.start > closed_through)
   claim every month: Int {
-    earned_since(closed, month, cents, deliveries, is_subscription)
+    earned_since(closed_through, month, cents, deliveries, is_subscription)
       == earned_for(cents, delivered_by(month, deliveries), delivered_in_all(deliveries))
   } by {
-    none_is_early(closed, deliveries)
+    none_is_early(closed_through, deliveries)
   }
 }
 
 pub proof fn closing_only_delays(
-  closed: Int,
+  closed_through: Int,
   month: Int,
   cents: Int,
   deliveries: [Delivery],
   is_subscription: Bool,
 ) {
   require cents >= 0
-  claim earned_since(closed, month, cents, deliveries, is_subscription)
+  claim earned_since(closed_through, month, cents, deliveries, is_subscription)
       * delivered_in_all(deliveries)
     <= cents * delivered_by(month, deliveries)
 
   // Taking the same amount from both parts of a fraction that's at most 1 can't raise it.
-  missed = delivered_by(closed, deliveries)
+  missed = delivered_by(closed_through, deliveries)
   delivered = delivered_by(month, deliveries)
   whole = delivered_in_all(deliveries)
   prove 0 <= missed and 0 <= delivered and delivered <= whole
 }
 
-pub proof fn running_adds_some(closed: Int, deliveries: [Delivery]) {
-  claim is_running(closed + 1, deliveries)
-    == (delivered_by(closed + 1, deliveries) > delivered_by(closed, deliveries))
+pub proof fn running_adds_some(closed_through: Int, deliveries: [Delivery]) {
+  claim is_running(closed_through + 1, deliveries)
+    == (delivered_by(closed_through + 1, deliveries) > delivered_by(closed_through, deliveries))
 }

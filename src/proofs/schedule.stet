@@ -7,12 +7,12 @@ proof fn others_change_nothing(
   others: [MonthRevenue],
   contract: Contract,
   rules: Policy,
-  closed: Start?,
+  closed_through: Start?,
 ) {
-  require is_booked(share, own, contract, rules, closed),
+  require is_booked(share, own, contract, rules, closed_through),
     others.all(row => row.product != share.valued.product)
-  claim is_booked(share, own + others, contract, rules, closed)
-    and is_booked(share, others + own, contract, rules, closed)
+  claim is_booked(share, own + others, contract, rules, closed_through)
+    and is_booked(share, others + own, contract, rules, closed_through)
 }
 
 proof fn order_changes_nothing(
@@ -21,10 +21,10 @@ proof fn order_changes_nothing(
   sorted: [MonthRevenue],
   contract: Contract,
   rules: Policy,
-  closed: Start?,
+  closed_through: Start?,
 ) {
-  require is_booked(share, rows, contract, rules, closed), is_permutation(rows, sorted)
-  claim is_booked(share, sorted, contract, rules, closed)
+  require is_booked(share, rows, contract, rules, closed_through), is_permutation(rows, sorted)
+  claim is_booked(share, sorted, contract, rules, closed_through)
 }
 
 proof fn rows_fit_both(
@@ -34,15 +34,16 @@ proof fn rows_fit_both(
   one: Contract,
   other: Contract,
   rules: Policy,
-  closed: Start?,
+  closed_through: Start?,
 ) {
   require one.id == other.id, one.sells_the_same_as(other, rules), deliver_alike(one, other, rules)
-  require allocation.are_shared_alike(shares, like), are_rows_for(rows, like, other, rules, closed)
-  claim are_rows_for(rows, shares, one, rules, closed)
+  require allocation.are_shared_alike(shares, like),
+    are_rows_for(rows, like, other, rules, closed_through)
+  claim are_rows_for(rows, shares, one, rules, closed_through)
 
-  prove every i, share in shares { is_booked(share, rows, one, rules, closed) } by {
+  prove every i, share in shares { is_booked(share, rows, one, rules, closed_through) } by {
     all_that_is_sold_is_due(share.valued.product, one, rules)
-    prove is_booked(like[i], rows, other, rules, closed)
+    prove is_booked(like[i], rows, other, rules, closed_through)
   }
 }
 
@@ -56,19 +57,19 @@ proof fn rows_are_unique(
   shares: [Share],
   contract: Contract,
   rules: Policy,
-  closed: Start?,
+  closed_through: Start?,
 ) {
-  require are_rows_for(one, shares, contract, rules, closed),
-    are_rows_for(other, shares, contract, rules, closed)
+  require are_rows_for(one, shares, contract, rules, closed_through),
+    are_rows_for(other, shares, contract, rules, closed_through)
   require shares.all_distinct(share => share.valued.product)
   claim one == other
 
   prove every row in one { other.has(row) } by {
-    row_is_in_both(row, one, other, shares, contract, rules, closed)
+    row_is_in_both(row, one, other, shares, contract, rules, closed_through)
   }
 
   prove every row in other { one.has(row) } by {
-    row_is_in_both(row, other, one, shares, contract, rules, closed)
+    row_is_in_both(row, other, one, shares, contract, rules, closed_through)
   }
 
   // Two sorted lists with the same rows are equal.
@@ -82,10 +83,10 @@ proof fn row_is_in_both(
   shares: [Share],
   contract: Contract,
   rules: Policy,
-  closed: Start?,
+  closed_through: Start?,
 ) {
-  require are_rows_for(one, shares, contract, rules, closed),
-    are_rows_for(other, shares, contract, rules, closed)
+  require are_rows_for(one, shares, contract, rules, closed_through),
+    are_rows_for(other, shares, contract, rules, closed_through)
   require shares.all_distinct(share => share.valued.product), one.has(row)
   claim other.has(row)
 
@@ -116,18 +117,18 @@ proof fn rows_fit_with_none_closed(
   shares: [Share],
   contract: Contract,
   rules: Policy,
-  last: Start,
+  closed_through: Start,
 ) {
   require contract.lines.all(
-    line => (line.start else contract.start) is some(start) and start > last
+    line => (line.start else contract.start) is some(start) and start > closed_through
   )
   require shares.all(share => contract.lines.any(line => line.product == share.valued.product))
-  require are_rows_for(rows, shares, contract, rules, last)
+  require are_rows_for(rows, shares, contract, rules, closed_through)
   claim are_rows_for(rows, shares, contract, rules, none)
 
   prove every share in shares { is_booked(share, rows, contract, rules, none) } by {
     earning.none_is_missed(
-      position(last),
+      position(closed_through),
       share.revenue.units,
       due_for(share.valued.product, contract, rules),
       rules.term_of(share.valued.product) is not none,
@@ -141,9 +142,9 @@ proof fn booked_is_within_delivery(
   rows: [MonthRevenue],
   contract: Contract,
   rules: Policy,
-  closed: Start?,
+  closed_through: Start?,
 ) {
-  require share.revenue >= 0, is_booked(share, rows, contract, rules, closed)
+  require share.revenue >= 0, is_booked(share, rows, contract, rules, closed_through)
   claim is_within_delivery(month, share, rows, contract, rules)
 
   product = share.valued.product
@@ -151,11 +152,11 @@ proof fn booked_is_within_delivery(
 
   // The proof is slow without this.
   prove booked_by(month, product, rows)
-    == bookable_by(month, share.revenue.units, due, rules.term_of(product), closed)
+    == bookable_by(month, share.revenue.units, due, rules.term_of(product), closed_through)
   prove delivered_in_all(due) >= 0 and delivered_by(month, due) >= 0
-  if closed is some(last) {
+  if closed_through is some(last_closed) {
     earning.closing_only_delays(
-      position(last),
+      position(last_closed),
       month,
       share.revenue.units,
       due_for(share.valued.product, contract, rules),
@@ -169,22 +170,25 @@ proof fn booked_is_caught_up(
   rows: [MonthRevenue],
   contract: Contract,
   rules: Policy,
-  last: Start,
+  closed_through: Start,
 ) {
-  require is_booked(share, rows, contract, rules, last)
-  claim is_caught_up(share, rows, contract, rules, last)
+  require is_booked(share, rows, contract, rules, closed_through)
+  claim is_caught_up(share, rows, contract, rules, closed_through)
 
-  earning.running_adds_some(position(last), due_for(share.valued.product, contract, rules))
+  earning.running_adds_some(
+    position(closed_through),
+    due_for(share.valued.product, contract, rules),
+  )
 }
 
 proof fn expired_row_is_caught_up(
   row: MonthRevenue,
   contract: Contract,
   rules: Policy,
-  last: Start,
+  closed_through: Start,
 ) {
-  require is_expired(contract, rules, last),
-    row.is_delivered(contract, rules, last),
-    row.month > last
-  claim position(row.month) == position(last) + 1
+  require is_expired(contract, rules, closed_through),
+    row.is_delivered(contract, rules, closed_through),
+    row.month > closed_through
+  claim position(row.month) == position(closed_through) + 1
 }

@@ -28,9 +28,15 @@ spec fn booked_in_all(product: Name, rows: [MonthRevenue]) -> Int {
   rows.sum(row => if row.product == product { row.revenue.units } else { 0 })
 }
 
-spec fn bookable_by(month: Int, cents: Int, due: [Delivery], term: Months?, closed: Start?) -> Int {
-  match closed {
-    some(last) => earned_since(position(last), month, cents, due, term is not none)
+spec fn bookable_by(
+  month: Int,
+  cents: Int,
+  due: [Delivery],
+  term: Months?,
+  closed_through: Start?,
+) -> Int {
+  match closed_through {
+    some(last_closed) => earned_since(position(last_closed), month, cents, due, term is not none)
     none => earned_for(cents, delivered_by(month, due), delivered_in_all(due))
   }
 }
@@ -41,13 +47,13 @@ spec fn is_booked(
   rows: [MonthRevenue],
   contract: Contract,
   rules: Policy,
-  closed: Start?,
+  closed_through: Start?,
 ) -> Bool {
   product = share.valued.product
   due = due_for(product, contract, rules)
   booked_in_all(product, rows) == share.revenue.units and every month: Int {
     booked_by(month, product, rows)
-      == bookable_by(month, share.revenue.units, due, rules.term_of(product), closed)
+      == bookable_by(month, share.revenue.units, due, rules.term_of(product), closed_through)
   }
 }
 
@@ -58,10 +64,16 @@ spec fn MonthRevenue.is_part_of(self, share: Share, contract: Contract) -> Bool 
     and @revenue > 0
 }
 
-spec fn MonthRevenue.is_delivered(self, contract: Contract, rules: Policy, closed: Start?) -> Bool {
+spec fn MonthRevenue.is_delivered(
+  self,
+  contract: Contract,
+  rules: Policy,
+  closed_through: Start?,
+) -> Bool {
   due = due_for(@product, contract, rules)
   is_running(position(@month), due)
-    or (closed is some(last) and is_catch_up(position(last), position(@month), due))
+    or (closed_through is some(last_closed)
+      and is_catch_up(position(last_closed), position(@month), due))
 }
 
 spec fn MonthRevenue.is_before(self, other: MonthRevenue) -> Bool {
@@ -73,9 +85,9 @@ spec fn are_rows_for(
   shares: [Share],
   contract: Contract,
   rules: Policy,
-  closed: Start?,
+  closed_through: Start?,
 ) -> Bool {
-  shares.all(share => is_booked(share, rows, contract, rules, closed))
+  shares.all(share => is_booked(share, rows, contract, rules, closed_through))
     and rows.all(row => shares.any(share => row.is_part_of(share, contract)))
     and rows.strictly_sorted((a, b) => a.is_before(b))
 }
@@ -85,19 +97,19 @@ spec fn Schedule.follows(
   outcome: Outcome,
   contract: Contract,
   rules: Policy,
-  closed: Start?,
+  closed_through: Start?,
 ) -> Bool {
   match outcome {
     :needs_review(review) => self is :needs_review(shown) and shown == review
-    :allocated(allocation) =>
-      self is :scheduled(rows) and are_rows_for(rows, allocation.shares, contract, rules, closed)
+    :allocated(allocation) => self is :scheduled(rows)
+      and are_rows_for(rows, allocation.shares, contract, rules, closed_through)
   }
 }
 
-spec fn is_expired(contract: Contract, rules: Policy, last: Start) -> Bool {
+spec fn is_expired(contract: Contract, rules: Policy, closed_through: Start) -> Bool {
   every line in contract.lines {
     due = due_from(line, contract, rules.term_of(line.product))
-    due.amount_by(position(last)) == due.quantity * due.months
+    due.amount_by(position(closed_through)) == due.quantity * due.months
   }
 }
 
@@ -130,9 +142,9 @@ spec fn is_caught_up(
   rows: [MonthRevenue],
   contract: Contract,
   rules: Policy,
-  last: Start,
+  closed_through: Start,
 ) -> Bool {
-  (product, first_open) = (share.valued.product, position(last) + 1)
+  (product, first_open) = (share.valued.product, position(closed_through) + 1)
   due = due_for(product, contract, rules)
   (rules.term_of(product) is not none and is_running(first_open, due))
     or booked_by(first_open, product, rows)
