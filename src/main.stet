@@ -3,14 +3,14 @@ import cli
 import io
 import json
 import system
-import ./contract { Start, read_contracts }
+import ./contract { Contract, Start, read_contracts }
 import ./history { read_sales }
 import ./ignored { ignored_columns, ignored_months, unlisted_products }
 import ./policy { Policy, read_policy }
 import ./price_book { PriceBook }
 import ./report
 import ./schedule as scheduling {
-  MissingStart, MonthRevenue, Schedule, check_starts, month_for_expired,
+  MonthRevenue, check_starts, is_dated, month_if_expired, schedule_dated,
 }
 import ./statement { Statement }
 
@@ -53,7 +53,7 @@ fn read_text(file: cli.File) -> Text {
   io.read_text(file.path()) catch e { fail BadInput { message: "{e.unquoted()}" } }
 }
 
-fn read_book(options: Options) -> PriceBook {
+fn load_book(options: Options) -> PriceBook {
   (policy_text, sales_text) = (read_text(options.policy), read_text(options.sales))
   rules = read_policy(policy_text) catch e { fail bad_input(options.policy, "{e}") }
   learn_from(options.sales, sales_text, rules) catch e { fail bad_input(options.sales, "{e}") }
@@ -72,10 +72,26 @@ fn learn_from(file: cli.File, text: Str, take rules: Policy) -> PriceBook {
   book
 }
 
-fn allocate(file: cli.File, options: Options) -> Exit {
-  book = read_book(options)
+fn load_contracts(file: cli.File) -> List<Contract> {
   text = read_text(file)
-  contracts = read_contracts(text) catch e { fail bad_input(file, "{e}") }
+  read_contracts(text) catch e { fail bad_input(file, "{e}") }
+}
+
+// One line with no start refuses the whole file, so they're all checked before any row is printed.
+fn load_dated_contracts(file: cli.File) -> List<Contract> {
+  claim if succeeds { result.all(contract => is_dated(contract)) }
+
+  contracts = load_contracts(file)
+  for contract in contracts {
+    check_starts(contract) catch e { fail bad_input(file, "{e}") }
+  }
+
+  contracts
+}
+
+fn allocate(file: cli.File, options: Options) -> Exit {
+  book = load_book(options)
+  contracts = load_contracts(file)
   statements = contracts.map(each => Statement(book, each))
 
   io.write_stdout(
@@ -90,38 +106,23 @@ fn allocate(file: cli.File, options: Options) -> Exit {
 }
 
 fn schedule(file: cli.File, options: Options, closed_through: Start?) -> Exit {
-  book = read_book(options)
-  text = read_text(file)
-  contracts = read_contracts(text) catch e { fail bad_input(file, "{e}") }
-  for each in contracts {
-    check_starts(each) catch e { fail bad_input(file, "{e}") }
-  }
+  book = load_book(options)
+  contracts = load_dated_contracts(file)
 
   // A line can have 120 rows, so they're printed a contract at a time and not all kept.
   var exit = Exit.done, list = json.Encoder.new()
   if options.json { list.open_list() } else { io.write_stdout(report.schedule_header) }
-  for each in contracts {
-    (planned, expired) = (
-      Schedule(book, each, closed_through),
-      month_for_expired(book, each, closed_through),
-    ) catch MissingStart(_) {
-      panic("the starts were checked")
+  for contract in contracts {
+    rows = rows_to_book(file, book, contract, closed_through) else {
+      exit = :needs_review
+      continue
     }
 
-    if expired is some(month) {
-      log(file, "warning: {report.expired_warning(each.id, month)}")
-    }
-
-    match planned {
-      :scheduled(rows) if options.json => {
-        for row in rows { list.add_value(row, json.encode_to<MonthRevenue>) }
-        io.write_stdout(list.take_written())
-      }
-      :scheduled(rows) => io.write_stdout(report.schedule_csv(rows))
-      :needs_review(_) => {
-        log(file, "contract {each.id} needs review, so it isn't scheduled")
-        exit = :needs_review
-      }
+    if options.json {
+      for row in rows { list.add_value(row, json.encode_to<MonthRevenue>) }
+      io.write_stdout(list.take_written())
+    } else {
+      io.write_stdout(report.schedule_csv(rows))
     }
   }
 
@@ -133,8 +134,30 @@ fn schedule(file: cli.File, options: Options, closed_through: Start?) -> Exit {
   exit
 }
 
+// Returns none for a contract that's flagged. Such a contract is named on standard error, and so is
+// one that has expired.
+fn rows_to_book(
+  file: cli.File,
+  book: PriceBook,
+  contract: Contract,
+  closed_through: Start?,
+) -> List<MonthRevenue>? {
+  proved require is_dated(contract)
+
+  :scheduled(rows) = schedule_dated(book, contract, closed_through) else {
+    log(file, "contract {contract.id} needs review, so it isn't scheduled")
+    return none
+  }
+
+  if month_if_expired(contract, book.policy, closed_through) is some(month) {
+    log(file, "warning: {report.expired_warning(contract.id, month)}")
+  }
+
+  rows
+}
+
 fn prices(options: Options) -> Exit {
-  book = read_book(options)
+  book = load_book(options)
   io.write_stdout(if options.json { "{book.to_json()}\n" } else { report.price_book_text(book) })
   :done
 }

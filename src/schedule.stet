@@ -63,6 +63,20 @@ pub fn Schedule.new(book: PriceBook, contract: Contract, closed_through: Start? 
   }
 
   check_starts(contract)
+  schedule_dated(book, contract, closed_through)
+}
+
+// This is `Schedule.new` for a caller that has checked the starts itself.
+pub fn schedule_dated(book: PriceBook, contract: Contract, closed_through: Start?) -> Schedule {
+  proved require is_dated(contract)
+
+  claim result.follows(allocate(book, contract.deal()), contract, book.policy, closed_through)
+  claim if result is :scheduled(rows) {
+    rows.sum(row => row.revenue.units) == contract.price.units
+      and rows.all(row => row.is_delivered(contract, book.policy, closed_through))
+      and if closed_through is some(last_closed) { rows.all(row => row.month > last_closed) }
+  }
+
   match allocate(book, contract.deal()) {
     :needs_review(review) => :needs_review(review)
     :allocated(allocation) =>
@@ -88,13 +102,22 @@ pub fn month_for_expired(book: PriceBook, contract: Contract, closed_through: St
   }
 
   check_starts(contract)
+  month = try month_if_expired(contract, book.policy, closed_through)
+  if allocate(book, contract.deal()) is :allocated(_) { month } else { none }
+}
+
+// Returns the first open month if all of the contract's deliveries come before it. It doesn't ask
+// whether the contract is flagged, which a caller that has its schedule already knows.
+pub fn month_if_expired(contract: Contract, rules: Policy, closed_through: Start?) -> YearMonth? {
+  proved require is_dated(contract)
+
   first_open = number_of(try closed_through) + 1
   for line in contract.lines {
-    delivery = delivery_of(line, contract, book.policy.term_of(line.product))
+    delivery = delivery_of(line, contract, rules.term_of(line.product))
     if delivery.start + delivery.months > first_open { return none }
   }
 
-  if allocate(book, contract.deal()) is :allocated(_) { month_numbered(first_open) } else { none }
+  month_numbered(first_open)
 }
 
 fn contract_rows(

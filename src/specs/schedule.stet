@@ -4,6 +4,10 @@ part of schedule
 // The claims count months from the start of year 0.
 spec fn position(month: YearMonth) -> Int { 12 * month.year + (month.month - 1) }
 
+pub spec fn is_dated(contract: Contract) -> Bool {
+  contract.lines.all(line => (line.start else contract.start) is not none)
+}
+
 spec fn due_from(line: Line, contract: Contract, term: Months?) -> Delivery {
   Delivery {
     start: if (line.start else contract.start) is some(start) { position(start) } else { 0 },
