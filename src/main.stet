@@ -8,7 +8,7 @@ import ./history { read_sales }
 import ./ignored { ignored_columns, ignored_months, unlisted_products }
 import ./policy { Policy, read_policy }
 import ./price_book { PriceBook }
-import ./report
+import ./report { ScheduleWriter }
 import ./schedule as scheduling {
   MonthRevenue, check_starts, is_dated, month_if_expired, schedule_dated,
 }
@@ -109,28 +109,16 @@ fn schedule(file: cli.File, options: Options, closed_through: Start?) -> Exit {
   book = load_book(options)
   contracts = load_dated_contracts(file)
 
-  // A line can have 120 rows, so they're printed a contract at a time and not all kept.
-  var exit = Exit.done, list = json.Encoder.new()
-  if options.json { list.open_list() } else { io.write_stdout(report.schedule_header) }
+  var exit = Exit.done, writer = ScheduleWriter(is_json: options.json)
+  io.write_stdout(writer.begin())
   for contract in contracts {
-    rows = rows_to_book(file, book, contract, closed_through) else {
-      exit = :needs_review
-      continue
-    }
-
-    if options.json {
-      for row in rows { list.add_value(row, json.encode_to<MonthRevenue>) }
-      io.write_stdout(list.take_written())
-    } else {
-      io.write_stdout(report.schedule_csv(rows))
+    match rows_to_book(file, book, contract, closed_through) {
+      some(rows) => io.write_stdout(writer.add(rows))
+      none => exit = :needs_review
     }
   }
 
-  if options.json {
-    list.close_list()
-    io.write_stdout("{list.finish()}\n")
-  }
-
+  io.write_stdout(writer.finish())
   exit
 }
 

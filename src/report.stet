@@ -1,5 +1,6 @@
-// Lays out the library's answers as text for people to read, and a schedule as CSV.
+// Lays out the library's answers as text for people to read, and a schedule as CSV or JSON.
 import csv
+import json
 import printf
 import time { YearMonth }
 import unicode
@@ -148,10 +149,46 @@ fn bundles_text(sold_together: [Bundle]) -> Text {
   unicode.format_table(rows, [:left, :right, :right])
 }
 
-pub const schedule_header = "contract,month,product,team,revenue\n"
+// Lays out a schedule a contract at a time, since a line can have 120 rows and they needn't all be
+// kept. Print what `begin` returns, then what each `add` does, and last what `finish` does.
+pub type ScheduleWriter = as_csv | as_json(json.Encoder)
+
+pub fn ScheduleWriter.new(is_json: Bool) -> ScheduleWriter {
+  if is_json { :as_json(json.Encoder.new()) } else { :as_csv }
+}
+
+pub fn ScheduleWriter.begin(edit self) -> Text {
+  match edit self {
+    :as_csv => "contract,month,product,team,revenue\n"
+    :as_json(list) => {
+      list.open_list()
+      ""
+    }
+  }
+}
+
+pub fn ScheduleWriter.add(edit self, rows: [MonthRevenue]) -> Text {
+  match edit self {
+    :as_csv => csv_rows(rows)
+    :as_json(list) => {
+      for row in rows { list.add_value(row, json.encode_to<MonthRevenue>) }
+      list.take_written()
+    }
+  }
+}
+
+pub fn ScheduleWriter.finish(edit self) -> Text {
+  match edit self {
+    :as_csv => ""
+    :as_json(list) => {
+      list.close_list()
+      "{list.take_written()}\n"
+    }
+  }
+}
 
 // Another program reads this, so names are written exactly as they were given.
-pub fn schedule_csv(rows: [MonthRevenue]) -> Text {
+fn csv_rows(rows: [MonthRevenue]) -> Text {
   var out = csv.Writer.for_programs(',', line_ending: :lf)
   for row in rows {
     out.write_row([row.contract, "{row.month}", row.product, row.team, "{row.revenue}"])

@@ -5,7 +5,7 @@ import ../main {
   contract_of, months_warning, quoted, refusal, renewal, review_message, sales_file,
   with_short_history, with_subscriptions, write_contracts,
 }
-import ../report
+import ../report { ScheduleWriter }
 import ../schedule { MonthRevenue }
 
 const subscriptions_file: Str = embed "../../examples/subscriptions.json"
@@ -54,9 +54,8 @@ test "a flagged contract is named, and the others are still scheduled" with scen
 
     as_json = renewal("schedule contracts --json")
     expect as_json.exit_code == 1
-    expect report.schedule_header
-        + report.schedule_csv(json.decode<List<MonthRevenue>>(as_json.stdout))
-      == rows
+    var csv = ScheduleWriter(is_json: false)
+    expect csv.begin() + csv.add(json.decode<List<MonthRevenue>>(as_json.stdout)) == rows
   })
 }
 
