@@ -7,7 +7,6 @@ pub module
 import csv
 import json
 import time
-import ./src/allocation
 import ./src/bundles
 import ./src/contract
 import ./src/history
@@ -17,6 +16,7 @@ import ./src/policy
 import ./src/price_book
 import ./src/ranges
 import ./src/report
+import ./src/review
 import ./src/schedule
 import ./src/statement
 import ./src/valuation
@@ -112,9 +112,9 @@ pub type Valued = valuation.Valued
 pub type ValueRange = ranges.ValueRange
 pub type Ruling = verdict.Ruling
 pub type Verdict = verdict.Verdict
-pub type Review = allocation.Review
-pub type Shortfall = allocation.Shortfall
-pub type Unpriced = allocation.Unpriced
+pub type Review = review.Review
+pub type Shortfall = review.Shortfall
+pub type Unpriced = review.Unpriced
 
 // Lays out a statement for people to read.
 pub fn statement_text(answer: Statement) -> Text { report.statement_text(answer) }

@@ -1,17 +1,13 @@
 // Divides a deal's price among its products, or flags the deal for review.
-import json { Json }
 import ./confinement {
   are_borne, are_divided_by_value, are_even, are_floors_shown, are_rationed, confine, is_bundled,
 }
 import ./contract { Deal }
 import ./money { Amount, Money }
-import ./policy { Name, same_names }
 import ./price_book { PriceBook }
+import ./review { Review, can_be_allocated, like_deals_are_flagged_alike, screen }
 import ./spread { Stake, weights }
-import ./valuation {
-  Valued, are_alike, exceeds_limits, floor_of, is_valuation, total_floor, unmeasured_in,
-  unpriced_in, value_deal,
-}
+import ./valuation { Valued, are_alike, floor_of, is_valuation }
 import ./verdict { Ruling, are_borne_once, are_right, has_token }
 
 part proofs/allocation
@@ -29,20 +25,6 @@ pub data Share {
 }
 
 pub fn Share.is_raised(self) -> Bool { @before_floors < @valued.floor }
-
-// A deal that's flagged has no allocation, so none can be booked by mistake.
-pub type Review =
-  | below_floors(Shortfall)
-  | no_normal_price(Unpriced)
-  | worth_nothing(Unpriced)
-  | price_too_small(Unpriced)
-  | not_a_subscription(Unpriced)
-  | too_large
-
-pub Review is Json { tag = :member("reason") }
-
-pub data Shortfall { floors: Amount, short_by: Amount, products: List<Valued> }
-pub data Unpriced { products: List<Name> }
 
 spec fn floors_of(products: [Valued]) -> Int { products.sum(valued => valued.floor.units) }
 
@@ -94,48 +76,6 @@ pub spec fn Share.gains_only_its_floor(self) -> Bool {
   @revenue.units <= @before_floors.units + 1
 }
 
-spec fn can_be_valued(book: PriceBook, deal: Deal) -> Bool {
-  not exceeds_limits(book, deal) and unpriced_in(book, deal).is_empty()
-}
-
-spec fn can_be_measured(book: PriceBook, deal: Deal) -> Bool {
-  can_be_valued(book, deal) and unmeasured_in(book, deal).is_empty()
-}
-
-// The products that are given months, but have no term.
-spec fn termless_in(book: PriceBook, deal: Deal) -> [Name] {
-  deal.products().filter(name => deal.gives_months_for(name) and book.policy.term_of(name) is none)
-}
-
-spec fn can_be_divided(book: PriceBook, deal: Deal) -> Bool {
-  can_be_measured(book, deal) and termless_in(book, deal).is_empty()
-}
-
-spec fn Review.is_true_of(self, book: PriceBook, deal: Deal) -> Bool {
-  match self {
-    :too_large => exceeds_limits(book, deal)
-    :no_normal_price(unpriced) => unpriced.products
-        == unpriced_in(book, deal).filter(name => not book.prices.has(name))
-      and not unpriced.products.is_empty()
-    :worth_nothing(unpriced) => unpriced.products == unpriced_in(book, deal)
-      and not unpriced.products.is_empty()
-      and unpriced.products.all(
-        name => book.prices.has(name) and valuation.value_of(book, deal, name) == 0
-      )
-    :price_too_small(unpriced) => can_be_valued(book, deal)
-      and unpriced.products == unmeasured_in(book, deal)
-      and not unpriced.products.is_empty()
-    :not_a_subscription(unpriced) => can_be_measured(book, deal)
-      and unpriced.products == termless_in(book, deal)
-      and not unpriced.products.is_empty()
-    :below_floors(shortfall) => can_be_divided(book, deal)
-      and is_valuation(shortfall.products, book, deal)
-      and shortfall.floors.units == total_floor(book, deal)
-      and shortfall.short_by.units == total_floor(book, deal) - deal.price.units
-      and shortfall.short_by > 0
-  }
-}
-
 // Whether they're the same, apart from subscriptions' quantities.
 pub spec fn Outcome.is_like(self, other: Outcome) -> Bool {
   match self {
@@ -150,14 +90,6 @@ pub spec fn are_shared_alike(one: [Share], other: [Share]) -> Bool {
   one.size == other.size and every i, share in one {
     share.valued.is_like(other[i].valued) and share == Share { ..other[i], valued: share.valued }
   }
-}
-
-pub spec fn Review.is_like(self, other: Review) -> Bool {
-  :below_floors(shortfall) = self else return self == other
-  other is :below_floors(like)
-    and shortfall.floors == like.floors
-    and shortfall.short_by == like.short_by
-    and are_alike(shortfall.products, like.products)
 }
 
 pub fn allocate(book: PriceBook, deal: Deal) -> Outcome {
@@ -187,14 +119,8 @@ pub fn allocate(book: PriceBook, deal: Deal) -> Outcome {
 
   // A deal is allocated exactly when it can be valued, has no tiny price, gives months only for
   // subscriptions, and covers its floors.
-  claim (result is :allocated(_))
-    == (can_be_divided(book, deal) and deal.price.units >= total_floor(book, deal))
+  claim (result is :allocated(_)) == can_be_allocated(book, deal)
   claim if result is :needs_review(review) { review.is_true_of(book, deal) }
-
-  // Nobody is sent to look for a price that the book already has.
-  claim if result is :needs_review(:no_normal_price(unpriced)) {
-    unpriced.products.all(name => not book.prices.has(name))
-  }
 
   // Only a product in a supported bundle bears a bundle's discount. No bundle bears more than its
   // usual one, and together they bear no more than the deal's.
@@ -218,63 +144,23 @@ pub fn allocate(book: PriceBook, deal: Deal) -> Outcome {
     allocation.shares.all(share => share.gains_only_its_floor())
   }
 
-  match value_deal(book, deal) {
-    :valued(products) => {
-      proof valuation.totals_are_right(products, book, deal)
-      too_small = priced_too_small(book, products)
-      if not too_small.is_empty() {
-        return :needs_review(:price_too_small(Unpriced { products: too_small }))
-      }
-
-      termless = months_without_term(book, deal)
-      if termless.is_empty() { return divide(book, deal.price, products) }
-      :needs_review(:not_a_subscription(Unpriced { products: termless }))
-    }
-    :unpriced(products) => :needs_review(why_unpriced(book, products))
-    :too_large => :needs_review(:too_large)
-  }
+  products = screen(book, deal) catch review { return :needs_review(review) }
+  proof valuation.totals_are_right(products, book, deal)
+  :allocated(divide(book, deal.price, products))
 }
 
-// A missing price is reported first, since that's the one that finance can supply.
-fn why_unpriced(book: PriceBook, products: [Name]) -> Review {
-  missing = products.filter(name => not book.prices.has(name))
-  if missing.is_empty() { return :worth_nothing(Unpriced { products }) }
-  :no_normal_price(Unpriced { products: missing })
-}
+fn divide(book: PriceBook, price: Amount, products: [Valued]) -> Allocation {
+  proved require not products.is_empty() and floors_of(products) <= price.units
 
-fn priced_too_small(book: PriceBook, products: [Valued]) -> List<Name> {
-  products
-    .map(valued => valued.product)
-    .filter(name => book.prices.get(name) is some(price) and price.is_too_small())
-}
-
-fn months_without_term(book: PriceBook, deal: Deal) -> List<Name> {
-  claim result == termless_in(book, deal) by { same_names(result, termless_in(book, deal)) }
-
-  termless =
-    deal.items.filter(item => item.months is not none and book.policy.term_of(item.product) is none)
-  Set.of(termless.map(item => item.product)).keys().sorted()
-}
-
-fn divide(book: PriceBook, price: Amount, products: [Valued]) -> Outcome {
-  proved require not products.is_empty()
-
-  claim if result is :allocated(allocation) {
-    is_division(allocation.shares, price, products)
-      and is_fairly_confined(allocation, book, price, products)
-  }
-
-  floors = products.sum(valued => valued.floor)
-  if price < floors {
-    return :needs_review(:below_floors(Shortfall { floors, short_by: floors - price, products }))
-  }
+  claim is_division(result.shares, price, products)
+  claim is_fairly_confined(result, book, price, products)
 
   value = products.sum(valued => valued.standalone.median)
   confined = confine(book, products, max(value - price, 0))
-  :allocated(Allocation {
+  Allocation {
     shares: spread_rest(price, products, confined.borne, confined.parts),
     bundles: confined.rulings,
-  })
+  }
 }
 
 spec fn is_division(shares: [Share], price: Amount, products: [Valued]) -> Bool {

@@ -3,6 +3,7 @@ import ./contract { Line }
 import ./model { ModelBundle, ModelProduct, model_revenues }
 import ./money { Months, Points, Quantity }
 import ./policy { Product }
+import ./review { Unpriced }
 import ./samples { Past, deal_of, item, sample_policy, standalone_past }
 
 fn plain_book() -> PriceBook { PriceBook(sample_policy(), standalone_past().sales()) }

@@ -19,11 +19,11 @@ pub data NormalPrice is Json {
 }
 
 // Below this, rounding a sale's unit price to six places could change it by over 0.5%.
-const min_measured_price: UnitPrice = 0.0001
+const min_price_from_sales: UnitPrice = 0.0001
 
 // An estimate was never rounded, so it's exact however small it is.
 internal fn NormalPrice.is_too_small(self) -> Bool {
-  @source is :history and @range.median < min_measured_price
+  @source is :history and @range.median < min_price_from_sales
 }
 
 // Has no entry for a product with too few sales and no estimate.

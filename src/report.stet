@@ -4,12 +4,12 @@ import json
 import printf
 import time { YearMonth }
 import unicode
-import ./allocation { Review }
 import ./bundles { Bundle }
 import ./ignored { IgnoredColumn, UnlistedProduct }
 import ./money { Money, Percent, TooLarge, UnitPrice }
 import ./policy { Name }
 import ./price_book { PriceBook }
+import ./review { Review }
 import ./schedule { MonthRevenue }
 import ./statement { ProductRevenue, Revenues, Standing, Statement }
 import ./verdict { Ruling }

@@ -1,7 +1,7 @@
 // Says in which months a contract's products earn the revenue that they're allocated.
 import json { Json }
 import time { YearMonth }
-import ./allocation { Outcome, Review, Share, allocate }
+import ./allocation { Outcome, Share, allocate }
 import ./contract { Contract, Line, Start, length_of, months_counted }
 import ./earning {
   Delivery, delivered_by, delivered_in_all, earn, earn_after, earned_by, earned_for, earned_since,
@@ -10,6 +10,7 @@ import ./earning {
 import ./money { Money, Months }
 import ./policy { Name, Policy }
 import ./price_book { PriceBook }
+import ./review { Review, can_be_allocated, screen }
 import ./statement
 
 part specs/schedule, theorems/schedule, proofs/schedule
@@ -94,7 +95,7 @@ pub fn month_for_expired(book: PriceBook, contract: Contract, closed_through: St
     (result is not none)
       == (closed_through is some(last_closed)
         and is_expired(contract, book.policy, last_closed)
-        and allocate(book, contract.deal()) is :allocated(_))
+        and can_be_allocated(book, contract.deal()))
   }
 
   claim if succeeds and result is some(month) and closed_through is some(last_closed) {
@@ -103,7 +104,8 @@ pub fn month_for_expired(book: PriceBook, contract: Contract, closed_through: St
 
   check_starts(contract)
   month = try month_if_expired(contract, book.policy, closed_through)
-  if allocate(book, contract.deal()) is :allocated(_) { month } else { none }
+  _ = screen(book, contract.deal()) catch Review(_) { return none }
+  month
 }
 
 // Returns the first open month if all of the contract's deliveries come before it. It doesn't ask

@@ -2,13 +2,14 @@
 // The quote comes back only here, after the allocation has been made without it.
 import format
 import json { Json }
-import ./allocation { Outcome, Review, Share, allocate, like_deals_are_allocated_alike }
+import ./allocation { Outcome, Share, allocate, like_deals_are_allocated_alike }
 import ./confinement { are_floors_shown, borne_by }
 import ./contract { Contract, Line, deals_are_alike }
 import ./money { Amount, Money }
 import ./policy { Name }
 import ./price_book { PriceBook }
 import ./ranges { ValueRange }
+import ./review { Review }
 import ./valuation { Valued }
 import ./verdict { Ruling }
 

@@ -20,10 +20,13 @@ pub data Valued is Json {
   floor: Amount,
 } where standalone.median > 0
 
-pub type Valuation =
-  | valued(List<Valued>)  // These are in order of name, so the order of the lines has no effect.
-  | unpriced(List<Name>)
-  | too_large
+// Each of a deal's products is in one of these. They're in order of name, so the order of the lines
+// has no effect.
+pub data Valuation {
+  products: List<Valued>,
+  no_normal_price: List<Name>,
+  worth_nothing: List<Name>,  // These have a price, but it comes to 0.00 in this volume.
+}
 
 // These define the right answer for the claims, from just the deal, the prices and the policy.
 pub spec fn value_of(book: PriceBook, deal: Deal, product: Name) -> Int {
@@ -50,38 +53,24 @@ pub spec fn total_floor(book: PriceBook, deal: Deal) -> Int {
   deal.products().sum(name => floor_of(book, deal, name))
 }
 
-spec fn is_unpriced(book: PriceBook, product: Name, volume: Int) -> Bool {
-  price = book.prices.get(product) else return true
-  not book.policy.products.has(product)
-    or cents_for(price.range.median, volume, price.term_months) == 0
+pub spec fn no_normal_price_in(book: PriceBook, deal: Deal) -> [Name] {
+  deal.products().filter(name => not book.prices.has(name))
 }
 
-pub spec fn unpriced_in(book: PriceBook, deal: Deal) -> [Name] {
-  deal.products().filter(name => is_unpriced(book, name, deal.volume_of(name, book.policy)))
-}
-
-// The products whose standalone price is from past sales, and under 0.0001.
-pub spec fn unmeasured_in(book: PriceBook, deal: Deal) -> [Name] {
-  deal.products().filter(
-    name => book.prices.get(name) is some(price)
-      and price.source is :history
-      and price.range.median.units < 100
-  )
+pub spec fn worth_nothing_in(book: PriceBook, deal: Deal) -> [Name] {
+  deal.products().filter(name => book.prices.has(name) and value_of(book, deal, name) == 0)
 }
 
 spec fn is_oversized(book: PriceBook, product: Name, volume: Int, cost: Int) -> Bool {
   price = book.prices.get(product) else return false
-  book.policy.products.has(product)
-    and (volume > Int.max_value()
-      or cents_for(price.range.high, volume, price.term_months) > max_amount.units
-      or (not is_unpriced(book, product, volume) and cost > max_amount.units))
+  volume > Int.max_value()
+    or cents_for(price.range.high, volume, price.term_months) > max_amount.units
+    or (cents_for(price.range.median, volume, price.term_months) > 0 and cost > max_amount.units)
 }
 
-pub spec fn exceeds_limits(book: PriceBook, deal: Deal) -> Bool {
+pub spec fn has_oversized(book: PriceBook, deal: Deal) -> Bool {
   deal.products()
-      .any(name => is_oversized(book, name, deal.volume_of(name, book.policy), deal.cost_of(name)))
-    or (unpriced_in(book, deal).is_empty()
-      and max(total_value(book, deal), total_floor(book, deal)) > max_amount.units)
+    .any(name => is_oversized(book, name, deal.volume_of(name, book.policy), deal.cost_of(name)))
 }
 
 // Whether the rest of it is what the book gives for its volume and cost.
@@ -118,18 +107,26 @@ pub spec fn are_alike(one: [Valued], other: [Valued]) -> Bool {
   one.size == other.size and every i, valued in one { valued.is_like(other[i]) }
 }
 
-pub fn value_deal(book: PriceBook, deal: Deal) -> Valuation {
-  claim (result is :too_large) == exceeds_limits(book, deal)
-  claim if result is :unpriced(names) { names == unpriced_in(book, deal) and not names.is_empty() }
-  claim if result is :valued(products) {
-    is_valuation(products, book, deal) and unpriced_in(book, deal).is_empty()
+// Fails if any one product's volume, range or cost is too large.
+pub fn value_deal(book: PriceBook, deal: Deal) -> Valuation fails TooLarge {
+  claim fails == has_oversized(book, deal)
+  claim if succeeds {
+    result.no_normal_price == no_normal_price_in(book, deal)
+      and result.worth_nothing == worth_nothing_in(book, deal)
+  }
+
+  claim if succeeds and result.no_normal_price.is_empty() and result.worth_nothing.is_empty() {
+    is_valuation(result.products, book, deal)
   }
 
   by_product = deal.items.group_by(item => item.product)
-  var products = List<Valued>(), unpriced = List<Name>()
+  var products = List<Valued>(), no_normal_price = List<Name>(), worth_nothing = List<Name>()
   for name, items in by_product {
     invariant every done in deal.products() {
-      _rest.has(done) or unpriced.has(done) or any valued in products { valued.product == done }
+      _rest.has(done)
+        or no_normal_price.has(done)
+        or worth_nothing.has(done)
+        or any valued in products { valued.product == done }
     }
 
     invariant every done in deal.products() {
@@ -143,40 +140,38 @@ pub fn value_deal(book: PriceBook, deal: Deal) -> Valuation {
         and deal.products().has(valued.product)
     }
 
-    invariant every done in unpriced { unpriced_in(book, deal).has(done) and not _rest.has(done) }
+    invariant every done: Name {
+      no_normal_price.has(done)
+          == (no_normal_price_in(book, deal).has(done) and not _rest.has(done))
+        and worth_nothing.has(done)
+          == (worth_nothing_in(book, deal).has(done) and not _rest.has(done))
+    }
+
     invariant products.all_distinct(valued => valued.product)
-    invariant unpriced.all_distinct(done => done)
+    invariant no_normal_price.all_distinct(done => done)
+      and worth_nothing.all_distinct(done => done)
 
     prove deal.products().has(name)
-    match value_product(book, name, items) catch TooLarge(_) { return :too_large } {
-      some(valued) => products.push(valued)
-      none => unpriced.push(name)
+    match value_product(book, name, items) {
+      :valued(valued) => products.push(valued)
+      :no_normal_price => no_normal_price.push(name)
+      :worth_nothing => worth_nothing.push(name)
     }
   }
 
-  unpriced.sort()
-  proof same_names(unpriced, unpriced_in(book, deal))
-  if not unpriced.is_empty() { return :unpriced(unpriced) }
-
+  no_normal_price.sort()
+  proof same_names(no_normal_price, no_normal_price_in(book, deal))
+  worth_nothing.sort()
+  proof same_names(worth_nothing, worth_nothing_in(book, deal))
+  spec unsorted = products
   products.sort_by(valued => valued.product[..])
-  proof same_names(products.map(valued => valued.product), deal.products())
-  proof totals_are_right(products, book, deal)
-  if is_too_large(products) { :too_large } else { :valued(products) }
-}
-
-// Whether the products' values, or their floors, add up to more than an Amount can hold.
-fn is_too_large(products: [Valued]) -> Bool {
-  claim result
-    == (products.sum(valued => valued.standalone.median.units) > max_amount.units
-      or products.sum(valued => valued.floor.units) > max_amount.units)
-
-  {
-    _ = money.add_amounts(products.map(valued => valued.standalone.median))
-    _ = money.add_amounts(products.map(valued => valued.floor))
-    false
-  } catch TooLarge(_) {
-    true
+  prove if no_normal_price.is_empty() and worth_nothing.is_empty() {
+    is_valuation(products, book, deal)
+  } by {
+    sorted_is_valuation(unsorted, products, book, deal)
   }
+
+  Valuation { products, no_normal_price, worth_nothing }
 }
 
 // Unit-months have to fit where a quantity does. They're never fewer than the quantity, so adding
@@ -189,14 +184,19 @@ fn add_volumes(items: [Item], term: Months?) -> Quantity {
     else fail TooLarge {}
 }
 
-// Returns none if the product has no normal price, or one that comes to nothing in this volume.
-fn value_product(book: PriceBook, name: Name, items: [Item]) -> Valued? {
+type Appraisal = valued(Valued) | no_normal_price | worth_nothing
+
+fn value_product(book: PriceBook, name: Name, items: [Item]) -> Appraisal {
   spec units = volume_in(items, book.policy.term_of(name))
   spec cost = items.sum(item => item.third_party_cost.units)
 
   claim fails == is_oversized(book, name, units, cost)
-  claim if succeeds { (result is none) == is_unpriced(book, name, units) }
-  claim if succeeds and result is some(valued) {
+  claim if succeeds { (result is :no_normal_price) == not book.prices.has(name) }
+  claim if succeeds and book.prices.get(name) is some(price) {
+    (result is :worth_nothing) == (cents_for(price.range.median, units, price.term_months) == 0)
+  }
+
+  claim if succeeds and result is :valued(valued) {
     valued.product == name
       and valued.quantity == items.sum(item => item.quantity)
       and (valued.unit_months else valued.quantity) == units
@@ -204,15 +204,15 @@ fn value_product(book: PriceBook, name: Name, items: [Item]) -> Valued? {
       and valued.follows(book)
   }
 
-  listed = try book.policy.products.get(name)
-  price = try book.prices.get(name)
+  listed = book.policy.products.get(name) else return :no_normal_price
+  price = book.prices.get(name) else return :no_normal_price
   volume = add_volumes(items, listed.term_months)
   standalone = price.times(volume)
-  if standalone.median == 0 { return none }
+  if standalone.median == 0 { return :worth_nothing }
 
   third_party_cost = money.add_amounts(items.map(item => item.third_party_cost))
   policy_floor = money.percent_of(standalone.low, listed.floor_percent, :ceiling)
-  Valued {
+  :valued(Valued {
     product: name,
     team: listed.team,
     quantity: items.sum(item => item.quantity),
@@ -221,5 +221,5 @@ fn value_product(book: PriceBook, name: Name, items: [Item]) -> Valued? {
     source: price.source,
     third_party_cost,
     floor: max(third_party_cost, policy_floor),
-  }
+  })
 }

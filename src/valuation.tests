@@ -1,5 +1,6 @@
 import ./contract { Line }
 import ./policy { PriceRange, Product }
+import ./review { screen }
 import ./samples { deal_of, item, sample_policy, standalone_past }
 
 fn book() -> PriceBook {
@@ -16,7 +17,7 @@ fn book() -> PriceBook {
 test "a product's lines are valued together, and products are in order of name" {
   deal =
     deal_of(1, [item("training", 1, cost: 30), item("hosting", 1), item("training", 3, cost: 5)])
-  :valued([hosting, training]) = value_deal(book(), deal) else panic("there are two products")
+  [hosting, training] = value_deal(book(), deal).products else panic("there are two products")
   expect hosting.product == "hosting" and hosting.floor == 0
   expect training == Valued {
     product: "training",
@@ -30,7 +31,7 @@ test "a product's lines are valued together, and products are in order of name" 
 }
 
 fn floor_of_support(cost: Amount) -> Amount? {
-  :valued([support]) = value_deal(book(), deal_of(1, [item("support", 1, cost)])) else return none
+  [support] = value_deal(book(), deal_of(1, [item("support", 1, cost)])).products else return none
   support.floor
 }
 
@@ -39,22 +40,30 @@ test "a floor is the third-party cost or the policy's, rounded up, whichever is 
   expect floor_of_support(cost: 7) == 7
 }
 
-test "every product that has no price is named" {
-  expect value_deal(book(), deal_of(1, [item("Support", 1), item("hosting", 1), item("calls", 4)]))
-    == :unpriced(["Support", "calls"])
-  expect value_deal(book(), deal_of(1, [item("calls", 6)])) is :valued(_)
+test "every product that has no price, or is worth nothing, is named" {
+  found = value_deal(book(), deal_of(1, [item("Support", 1), item("hosting", 1), item("calls", 4)]))
+  expect found.no_normal_price == ["Support"] and found.worth_nothing == ["calls"]
+  expect screen(book(), deal_of(1, [item("calls", 6)])) succeeds
 }
 
 test "a value that's too large isn't cut short" {
-  expect value_deal(book(), deal_of(1, [item("hosting", Int.max_value())])) == :too_large
+  expect screen(book(), deal_of(1, [item("hosting", Int.max_value())])) fails :too_large
 
   // Each product's whole range fits, and together they're worth exactly a trillion.
   hosting = item("hosting", 95_000_000_000)
-  expect value_deal(book(), deal_of(1, [hosting, item("software", 500_000_000)])) is :valued(_)
-  expect value_deal(book(), deal_of(1, [hosting, item("software", 500_000_001)])) == :too_large
+  expect screen(book(), deal_of(1, [hosting, item("software", 500_000_000)])) succeeds
+  expect screen(book(), deal_of(1, [hosting, item("software", 500_000_001)])) fails :too_large
 
   costly = item("hosting", 1, cost: 1_000_000_000_000)
-  expect value_deal(book(), deal_of(1, [costly, item("support", 1)])) == :too_large
+  expect screen(book(), deal_of(1, [costly, item("support", 1)])) fails :too_large
+}
+
+test "a product that's too large comes ahead of a missing price, and a total comes behind" {
+  mystery = item("mystery", 1)
+  expect screen(book(), deal_of(1, [mystery, item("hosting", Int.max_value())])) fails :too_large
+
+  together = [item("hosting", 95_000_000_000), item("software", 500_000_001), mystery]
+  expect screen(book(), deal_of(1, together)) fails :no_normal_price(_)
 }
 
 test "unit-months may reach the largest quantity, and aren't cut short beyond it" {
@@ -64,8 +73,8 @@ test "unit-months may reach the largest quantity, and aren't cut short beyond it
   cheap = PriceBook(policy, [])
 
   most = Line { ..item("bytes", Int.max_value()), months: 1 }
-  expect value_deal(cheap, deal_of(1, [most])) is :valued([bytes])
+  expect screen(cheap, deal_of(1, [most])) is [bytes]
     and bytes.standalone.median == 76_861_433_640.46
-  expect value_deal(cheap, deal_of(1, [Line { ..most, months: 2 }])) == :too_large
-  expect value_deal(cheap, deal_of(1, [most, most])) == :too_large
+  expect screen(cheap, deal_of(1, [Line { ..most, months: 2 }])) fails :too_large
+  expect screen(cheap, deal_of(1, [most, most])) fails :too_large
 }

@@ -7,33 +7,26 @@ pub proof fn like_deals_are_allocated_alike(book: PriceBook, one: Deal, other: D
   claim allocate(book, one).is_like(allocate(book, other))
 
   valuation.like_deals_are_valued_alike(book, one, other)
-  filter_same(
-    one.products(),
-    name => one.gives_months_for(name) and book.policy.term_of(name) is none,
-    name => other.gives_months_for(name) and book.policy.term_of(name) is none,
-  )
-
-  if value_deal(book, one) is :valued(products) and value_deal(book, other) is :valued(others) {
+  like_deals_are_flagged_alike(book, one, other)
+  if screen(book, one) returns products and screen(book, other) returns others {
     valuation.totals_are_right(products, book, one)
-    prove products.map(valued => valued.product) == others.map(valued => valued.product)
-    if priced_too_small(book, products).is_empty() and termless_in(book, one).is_empty() {
-      divided_alike(book, one.price, products, others)
-    }
+    valuation.totals_are_right(others, book, other)
+    divided_alike(book, one.price, products, others)
   }
 }
 
 proof fn divided_alike(book: PriceBook, price: Amount, one: [Valued], other: [Valued]) {
   require are_alike(one, other), not one.is_empty(), value_of(one) <= money.max_amount.units
+  require floors_of(one) <= price.units, floors_of(other) <= price.units
   require divide(book, price, one) returns _, divide(book, price, other) returns _
-  claim divide(book, price, one).is_like(divide(book, price, other))
+  claim divide(book, price, one).bundles == divide(book, price, other).bundles
+  claim are_shared_alike(divide(book, price, one).shares, divide(book, price, other).shares)
 
   totals_are_alike(one, other)
-  if floors_of(one) <= price.units {
-    discount = Money.units(max(value_of(one) - price.units, 0))
-    confinement.like_products_are_confined_alike(book, one, other, discount)
-    confined = confine(book, one, discount)
-    spread_alike(price, one, other, confined.borne, confined.parts)
-  }
+  discount = Money.units(max(value_of(one) - price.units, 0))
+  confinement.like_products_are_confined_alike(book, one, other, discount)
+  confined = confine(book, one, discount)
+  spread_alike(price, one, other, confined.borne, confined.parts)
 }
 
 proof fn totals_are_alike(one: [Valued], other: [Valued]) {
