@@ -1,12 +1,13 @@
 import random
 import ./contract { Line }
-import ./model { ModelBundle, ModelProduct, model_revenues }
+import ./model { ModelBundle, ModelProduct }
 import ./money { Months, Points, Quantity }
 import ./policy { Product }
 import ./review { Unpriced }
-import ./samples { Past, deal_of, item, sample_policy, standalone_past }
-
-fn plain_book() -> PriceBook { PriceBook(sample_policy(), standalone_past().sales()) }
+import ./samples {
+  Past, Sample, book_of, bundle_past, deal_of, expect_model_revenues, line_of, sample_policy,
+  standalone_past,
+}
 
 // Returns them in order of the products' names, or none if the deal is flagged.
 fn revenues(book: PriceBook, price: Amount, lines: [Line]) -> List<Money>? {
@@ -16,49 +17,44 @@ fn revenues(book: PriceBook, price: Amount, lines: [Line]) -> List<Money>? {
 
 // These are worth 1,000, 200 and 300.
 fn renewal(training_cost: Amount = 0) -> List<Line> {
-  [item("software", 10), item("support", 10), item("training", 6, training_cost)]
+  [line_of("software", 10), line_of("support", 10), line_of("training", 6, training_cost)]
 }
 
 test "a general discount or premium is spread by standalone value" {
-  expect revenues(plain_book(), 1200, renewal()) == [800, 160, 240]
-  expect revenues(plain_book(), 1650, renewal()) == [1100, 220, 330]
-  expect revenues(plain_book(), 0, renewal()) == [0, 0, 0]
+  book = book_of(standalone_past())
+  expect revenues(book, 1200, renewal()) == [800, 160, 240]
+  expect revenues(book, 1650, renewal()) == [1100, 220, 330]
+  expect revenues(book, 0, renewal()) == [0, 0, 0]
 }
 
 test "a third-party cost is protected" {
-  expect revenues(plain_book(), 1200, renewal(training_cost: 240)) == [800, 160, 240]
-  expect revenues(plain_book(), 1200, renewal(training_cost: 270)) == [775, 155, 270]
-  expect revenues(plain_book(), 1200, renewal(training_cost: 1200)) == [0, 0, 1200]
+  book = book_of(standalone_past())
+  expect revenues(book, 1200, renewal(training_cost: 240)) == [800, 160, 240]
+  expect revenues(book, 1200, renewal(training_cost: 270)) == [775, 155, 270]
+  expect revenues(book, 1200, renewal(training_cost: 1200)) == [0, 0, 1200]
 }
 
 test "a deal that's a cent short of its floors is flagged" {
-  outcome = allocate(plain_book(), deal_of(269.99, renewal(training_cost: 270)))
+  outcome = allocate(book_of(standalone_past()), deal_of(269.99, renewal(training_cost: 270)))
   expect outcome is :needs_review(:below_floors(short))
     and short.floors == 270
     and short.short_by == 0.01
 }
 
 test "a deal that can't be valued is flagged" {
-  expect allocate(plain_book(), deal_of(5, [item("software", 1), item("mystery", 1)]))
+  book = book_of(standalone_past())
+  expect allocate(book, deal_of(5, [line_of("software", 1), line_of("mystery", 1)]))
     == :needs_review(:no_normal_price(Unpriced { products: ["mystery"] }))
-  expect allocate(plain_book(), deal_of(5, [item("software", Int.max_value())]))
+  expect allocate(book, deal_of(5, [line_of("software", Int.max_value())]))
     == :needs_review(:too_large)
 }
 
 test "the order of the lines doesn't decide who gets an odd cent" {
-  lines = [item("software", 1), item("support", 5), item("training", 2)]
-  expect revenues(plain_book(), 100, lines) == [33.34, 33.33, 33.33]
-  expect revenues(plain_book(), 100, lines.reversed()) == [33.34, 33.33, 33.33]
+  book = book_of(standalone_past())
+  lines = [line_of("software", 1), line_of("support", 5), line_of("training", 2)]
+  expect revenues(book, 100, lines) == [33.34, 33.33, 33.33]
+  expect revenues(book, 100, lines.reversed()) == [33.34, 33.33, 33.33]
 }
-
-// Software with support usually sells at 20% off.
-fn bundle_past() -> Past {
-  var past = standalone_past()
-  past.sell([("software", 1), ("support", 1)], [96, 96, 96])
-  past
-}
-
-fn book_of(past: Past) -> PriceBook { PriceBook(sample_policy(), past.sales()) }
 
 // This is Example 34, Case A, in ASC 606-10-55, where A, B and C get 40, 33 and 27.
 test "the accounting standard's example" {
@@ -67,8 +63,11 @@ test "the accounting standard's example" {
   past.sell([("software", 1)], [55, 55, 55])
   past.sell([("support", 1)], [45, 45, 45])
   past.sell([("software", 1), ("support", 1)], [60, 60, 60])
-  expect revenues(book_of(past), 100, [item("hosting", 1), item("software", 1), item("support", 1)])
-    == [40, 33, 27]
+  expect revenues(book_of(past), 100, [
+    line_of("hosting", 1),
+    line_of("software", 1),
+    line_of("support", 1),
+  ]) == [40, 33, 27]
 }
 
 test "a bundle takes up to its usual discount, and the rest is spread" {
@@ -81,12 +80,12 @@ test "a bundle takes up to its usual discount, and the rest is spread" {
 }
 
 test "part of a bundle takes no discount of its own" {
-  expect revenues(book_of(bundle_past()), 1040, [item("software", 10), item("training", 6)])
+  expect revenues(book_of(bundle_past()), 1040, [line_of("software", 10), line_of("training", 6)])
     == [800, 240]
 }
 
 fn with_costs(software: Amount, support: Amount) -> List<Line> {
-  [item("software", 10, software), item("support", 10, support), item("training", 6)]
+  [line_of("software", 10, software), line_of("support", 10, support), line_of("training", 6)]
 }
 
 test "a bundle's discount stays in it for as long as its floors leave room" {
@@ -103,7 +102,7 @@ test "the whole deal pays for a floor that's above a bundled product's value" {
 test "two bundles divide a small discount in proportion to their usual ones" {
   var past = bundle_past()
   past.sell([("hosting", 10), ("training", 6)], [280, 280, 280])
-  lines = renewal() + [item("hosting", 10)]
+  lines = renewal() + [line_of("hosting", 10)]
   expect revenues(book_of(past), 1240, lines) == [70, 800, 160, 210]
   expect revenues(book_of(past), 1420, lines) == [85, 900, 180, 255]
 }
@@ -111,7 +110,7 @@ test "two bundles divide a small discount in proportion to their usual ones" {
 test "a floor moves one bundle's discount to another only once it's reached" {
   var past = bundle_past()
   past.sell([("hosting", 10), ("training", 6)], [280, 280, 280])
-  (book, hosting) = (book_of(past), item("hosting", 10))
+  (book, hosting) = (book_of(past), line_of("hosting", 10))
   expect revenues(book, 1420, with_costs(software: 890, support: 170) + [hosting])
     == [85, 900, 180, 255]
   expect revenues(book, 1420, with_costs(software: 920, support: 180) + [hosting])
@@ -136,11 +135,11 @@ test "a bundle of everything in the deal can outweigh a smaller one" {
 test "a free deal can be all one bundle that's usually as good as free" {
   var past = standalone_past()
   past.sell([("software", 1_000_000), ("support", 1_000_000)], [0.01, 0.01, 0.01])
-  expect revenues(book_of(past), 0, [item("software", 1), item("support", 1)]) == [0, 0]
+  expect revenues(book_of(past), 0, [line_of("software", 1), line_of("support", 1)]) == [0, 0]
 }
 
 test "a token unit of support doesn't pull the discount onto software" {
-  lines = [item("software", 10), item("support", 1), item("training", 6)]
+  lines = [line_of("software", 10), line_of("support", 1), line_of("training", 6)]
   expect revenues(book_of(bundle_past()), 1188, lines) == [900, 18, 270]
 }
 
@@ -163,7 +162,7 @@ test "a renewal is valued within about 0.5% of what the same units sold for, or 
   var past = Past()
   past.sell([("hosting", quantity)], [paid, paid, paid])
 
-  match allocate(book_of(past), deal_of(paid, [item("hosting", quantity)])) {
+  match allocate(book_of(past), deal_of(paid, [line_of("hosting", quantity)])) {
     :allocated(allocation) =>
       expect (allocation.shares[0].valued.standalone.median.units - cents).abs() <= cents / 199 + 1
     :needs_review(_) => expect quantity > 100 * cents  // Each sold for under 0.0001.
@@ -184,15 +183,20 @@ test "what was always paid is within its range, covers any floor, and is no bund
   var lines = List<Line>(), paid = List<Amount>()
   for at, term in terms {
     (units, amount) = draw_odd_sale(edit rng)
-    policy.products[names[at]] = Product { team: "Any", floor_percent: 100, term_months: term }
-    past.sell([(names[at], units)], [amount, amount, amount])
-    lines.push(item(names[at], units))
+    policy.products[Sample.all[at].name] = Product {
+      team: "Any",
+      floor_percent: 100,
+      term_months: term,
+    }
+
+    past.sell([(Sample.all[at].name, units)], [amount, amount, amount])
+    lines.push(line_of(Sample.all[at].name, units))
     paid.push(amount)
   }
 
   price = paid.sum()
   past.sell(lines.map(line => (line.product[..], line.quantity)), [price, price, price])
-  book = PriceBook(policy, past.sales())
+  book = book_of(past, policy)
   expect book.unsupported.map(bundle => bundle.agreeing_sales) == [0]
 
   :allocated(allocation) = allocate(book, deal_of(price, lines)) else panic("it was flagged")
@@ -200,9 +204,6 @@ test "what was always paid is within its range, covers any floor, and is no bund
     expect share.valued.standalone.low <= paid[at] <= share.valued.standalone.high
   }
 }
-
-const names: List<Text> = ["hosting", "software", "support", "training"]
-const unit_dollars = [10, 100, 20, 50]
 
 type Units = Int where 1 <= it <= 9
 type WholePercent = Int where 0 <= it <= 100
@@ -230,15 +231,15 @@ test "allocations match a plain model" (
   var policy = sample_policy(), lines = List<Line>(), products = List<ModelProduct>()
   var value_cents = List<Int>(), floor_cents = 0
   for at, product in drawn {
-    value = unit_dollars[at] * product.units * 100
+    value = Sample.all[at].cents * product.units
     cost = value * (product.cost else 0) / 1000
     floor = max(cost, (value * 95 * product.floor_percent).ceil_div(10_000))
-    policy.products[names[at]] = Product {
+    policy.products[Sample.all[at].name] = Product {
       team: "Any",
       floor_percent: Points(product.floor_percent),
     }
 
-    lines.push(item(names[at], product.units, Money.units(cost)))
+    lines.push(line_of(Sample.all[at].name, product.units, Money.units(cost)))
     products.push(ModelProduct { value: F64(value) / 100.0, floor: F64(floor) / 100.0 })
     value_cents.push(value)
     floor_cents += floor
@@ -250,7 +251,9 @@ test "allocations match a plain model" (
     sales = 2 + bundle.more_sales
     total = members.positions.sum(at => value_cents[at]) * (100 - bundle.percent_off) / 100
     for _ in 0..sales {
-      past.sell(members.positions.map(at => (names[at][..], drawn[at].units)), [Money.units(total)])
+      past.sell(members.positions.map(at => (Sample.all[at].name, drawn[at].units)), [
+        Money.units(total),
+      ])
     }
 
     if sales >= 3 {
@@ -263,12 +266,7 @@ test "allocations match a plain model" (
   }
 
   price = Money.units(value_cents.sum() * price_per_mille / 1000)
-  found = revenues(PriceBook(policy, past.sales()), price, lines.reversed())
+  found = revenues(book_of(past, policy), price, lines.reversed())
   expect (found is none) == (price.units < floor_cents)
-  if found is some(amounts) {
-    // The library rounds to the cent in up to four steps, and the model never does.
-    for at, exact in model_revenues(F64(price), products, supported) {
-      expect (F64(amounts[at]) - exact).abs() < 0.04
-    }
-  }
+  if found is some(amounts) { expect_model_revenues(amounts, price, products, supported) }
 }

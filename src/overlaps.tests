@@ -4,8 +4,7 @@ import ./allocation { Allocation, allocate }
 import ./model { ModelBundle }
 import ./money { Money }
 import ./policy { PriceRange, Product }
-import ./price_book { PriceBook }
-import ./samples { Past, deal_of, item, sample_policy }
+import ./samples { Past, book_of, deal_of, line_of, sample_policy }
 
 // Each is worth 100.00.
 const names: List<Text> = ["a", "b", "c", "d", "e", "f", "g", "h"]
@@ -42,8 +41,8 @@ fn World.allocation(self) -> Allocation {
     }
   }
 
-  lines = List.filled_by(names.size, at => item(names[at], 1, Money.units(@costs[at])))
-  :allocated(found) = allocate(PriceBook(policy, past.sales()), deal_of(Money.units(@price), lines))
+  lines = List.filled_by(names.size, at => line_of(names[at], 1, Money.units(@costs[at])))
+  :allocated(found) = allocate(book_of(past, policy), deal_of(Money.units(@price), lines))
     else panic("the price covers the costs")
   found
 }

@@ -1,8 +1,18 @@
-// Builds the policies and sales that the other tests share.
+// The products, histories and deals that the library's tests share.
 import ./contract { Contract, Deal, Line }
 import ./history { Sale }
-import ./money { Amount, Quantity }
+import ./model { ModelBundle, ModelProduct, model_revenues }
+import ./money { Amount, Money, Quantity }
 import ./policy { Policy, read_policy }
+import ./price_book { PriceBook }
+
+// The products in order of name, each with its median unit price.
+pub table Sample | cents: Int {
+  hosting        | 1000
+  software       | 10_000
+  support        | 2000
+  training       | 5000
+}
 
 pub fn sample_policy() -> Policy {
   read_policy(`
@@ -37,23 +47,49 @@ pub fn Past.sell(edit self, items: [(Str, Quantity)], totals: [Amount], on: Str 
 
 pub fn Past.sales(self) -> List<Sale> { history.read_sales(@rows) }
 
-// The median unit prices are 10 for hosting, 100 for software, 20 for support and 50 for training.
-// Each range reaches 5% to either side.
+// Each product's range reaches 5% to either side of its median.
 pub fn standalone_past() -> Past {
   var past = Past()
-  past.sell([("hosting", 1)], [9.50, 10, 10.50])
-  past.sell([("software", 1)], [95, 100, 105])
-  past.sell([("support", 1)], [19, 20, 21])
-  past.sell([("training", 1)], [47.50, 50, 52.50])
+  for product in Sample.all {
+    totals = [95, 100, 105].map(percent => Money.units(product.cents * percent / 100))
+    for total in totals { past.sell([(product.name, 1)], [total]) }
+  }
+
   past
 }
 
-pub fn item(product: Str, quantity: Quantity, cost: Amount = 0) -> Line {
+// Software with support usually sells at 20% off.
+pub fn bundle_past() -> Past {
+  var past = standalone_past()
+  past.sell([("software", 1), ("support", 1)], [96, 96, 96])
+  past
+}
+
+pub fn book_of(past: Past, take policy: Policy = sample_policy()) -> PriceBook {
+  PriceBook(policy, past.sales())
+}
+
+// It's quoted at nothing.
+pub fn line_of(product: Str, quantity: Quantity, cost: Amount = 0) -> Line {
   Line { product, quantity, amount: 0, third_party_cost: cost }
 }
 
-// The deal of a contract that quotes its whole price on its first line.
-pub fn deal_of(price: Amount, take lines: List<Line>) -> Deal {
+// It quotes its whole price on its first line.
+pub fn contract_at(price: Amount, take lines: List<Line>) -> Contract {
   lines[0].amount = price
-  Contract { id: "R1", price, lines }.deal()
+  Contract { id: "R1", price, lines }
+}
+
+pub fn deal_of(price: Amount, take lines: List<Line>) -> Deal { contract_at(price, lines).deal() }
+
+// The library rounds to the cent in up to four steps, and the model never does.
+pub fn expect_model_revenues(
+  found: [Money],
+  price: Money,
+  products: [ModelProduct],
+  bundles: [ModelBundle],
+) {
+  for at, exact in model_revenues(F64(price), products, bundles) {
+    expect (F64(found[at]) - exact).abs() < 0.04
+  }
 }

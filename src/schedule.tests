@@ -1,21 +1,21 @@
 import random
 import ./policy { Product }
-import ./samples { sample_policy, standalone_past }
+import ./samples { Sample, book_of, bundle_past, sample_policy }
 
-// These are in order of name. Training has no term.
-const names: List<Text> = ["hosting", "software", "support", "training"]
-const unit_cents = [1000, 10_000, 2000, 5000]
+// These are the first three samples' terms. Training has none.
 const terms = [1, 12, 7]
 
-// Software with support usually sells at 20% off.
 fn book() -> PriceBook {
-  var rules = sample_policy(), past = standalone_past()
+  var rules = sample_policy()
   for at, term in terms {
-    rules.products[names[at]] = Product { team: "Team {at}", floor_percent: 60, term_months: term }
+    rules.products[Sample.all[at].name] = Product {
+      team: "Team {at}",
+      floor_percent: 60,
+      term_months: term,
+    }
   }
 
-  past.sell([("software", 1), ("support", 1)], [96, 96, 96])
-  PriceBook(rules, past.sales())
+  book_of(bundle_past(), rules)
 }
 
 fn month_after(months: Int, from: YearMonth = YearMonth { year: 2027, month: 11 }) -> YearMonth {
@@ -23,18 +23,19 @@ fn month_after(months: Int, from: YearMonth = YearMonth { year: 2027, month: 11 
 }
 
 fn months_of(line: Line) -> Int {
-  line.months else terms.get(names.find(line.product) else panic("it's listed")) else 1
+  product = Sample.from_name(line.product) else panic("it's listed")
+  line.months else terms.get(Int(product)) else 1
 }
 
 fn start_of(line: Line) -> YearMonth { line.start else month_after(0) }
 
 // It's quoted at about its standalone value.
 fn draw_line(edit rng: random.Rng) -> Line {
-  at = rng.below(names.size)
-  var line = Line { product: names[at], quantity: 1 + rng.below(5), amount: 0 }
+  at = rng.below(Sample.all.size)
+  var line = Line { product: Sample.all[at].name, quantity: 1 + rng.below(5), amount: 0 }
   if at < terms.size and rng.below(3) > 0 { line.months = 1 + rng.below(1 + rng.below(120)) }
   if rng.below(2) == 0 { line.start = month_after(rng.below(60) - 20) }
-  cents = unit_cents[at] * line.quantity * months_of(line) / (terms.get(at) else 1)
+  cents = Sample.all[at].cents * line.quantity * months_of(line) / (terms.get(at) else 1)
   Line { ..line, amount: Money.units(cents), third_party_cost: Money.units(rng.below(cents)) }
 }
 
@@ -65,7 +66,8 @@ fn model_rows(
     month_after(-21)
   }
 
-  running = names[..terms.size].filter(name => units.has((name, first_open)))
+  subscriptions = Sample.all[..terms.size].map(product => Text(product.name))
+  running = subscriptions.filter(name => units.has((name, first_open)))
   units.retain(((name, when)) => when >= first_open or not running.has(name))
 
   var rows = List<MonthRevenue>()

@@ -3,12 +3,12 @@ import ./history { BadSale }
 import ./model { model_parts }
 import ./money { Quantity }
 import ./policy { BundleRules, Product }
-import ./samples { Past, item, sample_policy, standalone_past }
+import ./samples {
+  Past, Sample, book_of, bundle_past, contract_at, line_of, sample_policy, standalone_past,
+}
 
 fn revenues_of(contract: Contract) -> Revenues {
-  var past = standalone_past()
-  past.sell([("software", 1), ("support", 1)], [96, 96, 96])
-  statement = Statement(PriceBook(sample_policy(), past.sales()), contract)
+  statement = Statement(book_of(bundle_past()), contract)
   :allocated(revenues) = statement.finding else panic("the contract shouldn't be flagged")
   revenues
 }
@@ -75,24 +75,23 @@ test "splitting a product's line, to put the discount on one part, changes no re
 }
 
 // What each product is told that it paid for the others' floors.
-fn paid_for_floors(price: Amount, take lines: List<Line>) -> List<Money> {
-  lines[0].amount = price
-  revenues_of(Contract { id: "R1", price, lines }).products.map(product => {
+fn paid_for_floors(price: Amount, lines: [Line]) -> List<Money> {
+  revenues_of(contract_at(price, lines)).products.map(product => {
     product.adjustments.filter(step => step.reason is :other_floors).sum(step => step.amount)
   })
 }
 
 test "floors aren't blamed for an odd cent if nothing was raised" {
-  lines = [item("hosting", 10), item("software", 3, cost: 252.86), item("training", 6)]
+  lines = [line_of("hosting", 10), line_of("software", 3, cost: 252.86), line_of("training", 6)]
   expect paid_for_floors(590, lines) == [0, 0, 0]
 }
 
 test "no product is said to gain by paying for another's floor" {
   lines = [
-    item("hosting", 1),
-    item("software", 2),
-    item("support", 50),
-    item("training", 6, cost: 251),
+    line_of("hosting", 1),
+    line_of("software", 2),
+    line_of("support", 50),
+    line_of("training", 6, cost: 251),
   ]
   expect paid_for_floors(1263, lines) == [0, -0.02, -0.06, 0]
 }
@@ -127,15 +126,10 @@ fn expect_parts(bundled: [ProductRevenue], discount: Int) -> Division {
 // Draws a deal with two bundles, in which many floors are within a cent of a product's part.
 fn expect_bundles_explained(book: PriceBook, seed: u64) -> List<Division> {
   var rng = random.new(seed)
-  var lines = [
-    ("backup", 30),
-    ("hosting", 10),
-    ("software", 100),
-    ("support", 20),
-    ("training", 50),
-  ].map(((name, dollars)) => {
+  unit_cents = [("backup", 3000)] + Sample.all.map(product => (product.name, product.cents))
+  var lines = unit_cents.map(((name, cents)) => {
     quantity = 2 + rng.below(3)
-    Line { product: name, quantity, amount: Money(dollars * quantity) }
+    Line { product: name, quantity, amount: Money.units(cents * quantity) }
   })
 
   value = lines.sum(line => line.amount)
@@ -165,7 +159,7 @@ test "a product's part of a bundle's discount never hides a floor" {
   past.sell([("backup", 1)], [30, 30, 30])
   past.sell([("backup", 1), ("software", 1), ("support", 1)], [120, 120, 120])
   past.sell([("hosting", 1), ("training", 1)], [42, 42, 42])
-  book = PriceBook(policy, past.sales())
+  book = book_of(past, policy)
 
   var seen = List<Division>()
   for seed in 0..3000 { seen.append(expect_bundles_explained(book, u64(seed))) }
@@ -192,10 +186,10 @@ test "whatever the history, neither the discount's line nor the lines' order mat
     past.sell(sale.goods.map(((good, count)) => (good.name, count)), [sale.total])
   }
 
-  book = PriceBook(policy, past.sales()) catch BadSale.too_large(_) { return }
+  book = book_of(past, policy) catch BadSale.too_large(_) { return }
 
   (price, discount) = (min(one, other), (one - other).abs())
-  var lines = drawn.map(line => item(line.good.name, line.quantity, line.cost else 0))
+  var lines = drawn.map(line => line_of(line.good.name, line.quantity, line.cost else 0))
   lines[0].amount = price + discount
   at_foot = Statement(book, Contract { id: "R1", price, discount, lines })
 

@@ -3,18 +3,17 @@
 import random
 import ./allocation { allocate }
 import ./model {
-  ModelBundle, ModelHistory, ModelProduct, ModelRules, ModelSale, model_history, model_revenues,
-  point,
+  ModelBundle, ModelHistory, ModelProduct, ModelRules, ModelSale, model_history, point,
 }
 import ./money { Money, Points }
 import ./policy { BundleRules }
 import ./price_book { PriceBook }
-import ./samples { deal_of, item, sample_policy, standalone_past }
+import ./samples {
+  Sample, book_of, deal_of, expect_model_revenues, line_of, sample_policy, standalone_past,
+}
 import ./verdict { Verdict }
 
 // A lot of any product is worth 100.00, and 95.00 at the low end of its range.
-const names: List<Text> = ["hosting", "software", "support", "training"]
-const lot_units = [10, 1, 5, 2]
 const lot_cents = 10_000
 
 // These are in order of their products' names, as a book's bundles are.
@@ -81,8 +80,8 @@ fn draw_world(seed: u64) -> World {
   World { rules, sets, values, costs, price: rng.below(values.sum() * 11 / 10) }
 }
 
-fn units_of(product: Int, cents: Int) -> Int { lot_units[product] * cents / lot_cents }
-fn SoldSet.name(self) -> Text { @members.map(at => names[at]).join("+") }
+fn units_of(product: Int, cents: Int) -> Int { cents / Sample.all[product].cents }
+fn SoldSet.name(self) -> Text { @members.map(at => Sample.all[at].name).join("+") }
 
 fn World.book(self) -> PriceBook {
   var policy = sample_policy(), past = standalone_past()
@@ -98,7 +97,7 @@ fn World.book(self) -> PriceBook {
       past.sell(
         List.filled_by(
           set.members.size,
-          i => (names[set.members[i]][..], units_of(set.members[i], sale.values[i])),
+          i => (Sample.all[set.members[i]].name, units_of(set.members[i], sale.values[i])),
         ),
         [Money.units(sale.total)],
         on: if sale.is_in_period { "2026-12-31" } else { "2027-01-01" },
@@ -106,7 +105,7 @@ fn World.book(self) -> PriceBook {
     }
   }
 
-  PriceBook(policy, past.sales())
+  book_of(past, policy)
 }
 
 // A supported bundle that's wholly in the deal.
@@ -160,7 +159,7 @@ fn expect_same_bundles(world: World, book: PriceBook) {
 
 fn expect_same_allocation(world: World, book: PriceBook) {
   lines = List.filled_by(world.values.size, at => {
-    item(names[at], units_of(at, world.values[at]), Money.units(world.costs[at]))
+    line_of(Sample.all[at].name, units_of(at, world.values[at]), Money.units(world.costs[at]))
   })
 
   outcome = allocate(book, deal_of(Money.units(world.price), lines))
@@ -176,10 +175,8 @@ fn expect_same_allocation(world: World, book: PriceBook) {
     floor: F64(world.costs[at]) / 100.0,
   })
 
-  // The library rounds to the cent in up to four steps, and the model never does.
-  for at, exact in model_revenues(F64(world.price) / 100.0, products, in_usual_mix(contenders)) {
-    expect (F64(found.shares[at].revenue) - exact).abs() < 0.04
-  }
+  revenues = found.shares.map(share => share.revenue)
+  expect_model_revenues(revenues, Money.units(world.price), products, in_usual_mix(contenders))
 }
 
 fn expect_same(world: World) {

@@ -1,7 +1,7 @@
 import ./contract { Line }
 import ./policy { PriceRange, Product }
 import ./review { screen }
-import ./samples { deal_of, item, sample_policy, standalone_past }
+import ./samples { book_of, deal_of, line_of, sample_policy, standalone_past }
 
 fn book() -> PriceBook {
   var policy = sample_policy()
@@ -11,12 +11,15 @@ fn book() -> PriceBook {
     estimate: PriceRange { low: 0.001, median: 0.001, high: 0.001 },
   }
 
-  PriceBook(policy, standalone_past().sales())
+  book_of(standalone_past(), policy)
 }
 
 test "a product's lines are valued together, and products are in order of name" {
-  deal =
-    deal_of(1, [item("training", 1, cost: 30), item("hosting", 1), item("training", 3, cost: 5)])
+  deal = deal_of(1, [
+    line_of("training", 1, cost: 30),
+    line_of("hosting", 1),
+    line_of("training", 3, cost: 5),
+  ])
   [hosting, training] = value_deal(book(), deal).products else panic("there are two products")
   expect hosting.product == "hosting" and hosting.floor == 0
   expect training == Valued {
@@ -31,7 +34,8 @@ test "a product's lines are valued together, and products are in order of name" 
 }
 
 fn floor_of_support(cost: Amount) -> Amount? {
-  [support] = value_deal(book(), deal_of(1, [item("support", 1, cost)])).products else return none
+  [support] =
+    value_deal(book(), deal_of(1, [line_of("support", 1, cost)])).products else return none
   support.floor
 }
 
@@ -41,28 +45,31 @@ test "a floor is the third-party cost or the policy's, rounded up, whichever is 
 }
 
 test "every product that has no price, or is worth nothing, is named" {
-  found = value_deal(book(), deal_of(1, [item("Support", 1), item("hosting", 1), item("calls", 4)]))
+  found = value_deal(
+    book(),
+    deal_of(1, [line_of("Support", 1), line_of("hosting", 1), line_of("calls", 4)]),
+  )
   expect found.no_normal_price == ["Support"] and found.worth_nothing == ["calls"]
-  expect screen(book(), deal_of(1, [item("calls", 6)])) succeeds
+  expect screen(book(), deal_of(1, [line_of("calls", 6)])) succeeds
 }
 
 test "a value that's too large isn't cut short" {
-  expect screen(book(), deal_of(1, [item("hosting", Int.max_value())])) fails :too_large
+  expect screen(book(), deal_of(1, [line_of("hosting", Int.max_value())])) fails :too_large
 
   // Each product's whole range fits, and together they're worth exactly a trillion.
-  hosting = item("hosting", 95_000_000_000)
-  expect screen(book(), deal_of(1, [hosting, item("software", 500_000_000)])) succeeds
-  expect screen(book(), deal_of(1, [hosting, item("software", 500_000_001)])) fails :too_large
+  hosting = line_of("hosting", 95_000_000_000)
+  expect screen(book(), deal_of(1, [hosting, line_of("software", 500_000_000)])) succeeds
+  expect screen(book(), deal_of(1, [hosting, line_of("software", 500_000_001)])) fails :too_large
 
-  costly = item("hosting", 1, cost: 1_000_000_000_000)
-  expect screen(book(), deal_of(1, [costly, item("support", 1)])) fails :too_large
+  costly = line_of("hosting", 1, cost: 1_000_000_000_000)
+  expect screen(book(), deal_of(1, [costly, line_of("support", 1)])) fails :too_large
 }
 
 test "a product that's too large comes ahead of a missing price, and a total comes behind" {
-  mystery = item("mystery", 1)
-  expect screen(book(), deal_of(1, [mystery, item("hosting", Int.max_value())])) fails :too_large
+  mystery = line_of("mystery", 1)
+  expect screen(book(), deal_of(1, [mystery, line_of("hosting", Int.max_value())])) fails :too_large
 
-  together = [item("hosting", 95_000_000_000), item("software", 500_000_001), mystery]
+  together = [line_of("hosting", 95_000_000_000), line_of("software", 500_000_001), mystery]
   expect screen(book(), deal_of(1, together)) fails :no_normal_price(_)
 }
 
@@ -72,7 +79,7 @@ test "unit-months may reach the largest quantity, and aren't cut short beyond it
   policy.products["bytes"] = Product { team: "Platform", estimate, term_months: 120 }
   cheap = PriceBook(policy, [])
 
-  most = Line { ..item("bytes", Int.max_value()), months: 1 }
+  most = Line { ..line_of("bytes", Int.max_value()), months: 1 }
   expect screen(cheap, deal_of(1, [most])) is [bytes]
     and bytes.standalone.median == 76_861_433_640.46
   expect screen(cheap, deal_of(1, [Line { ..most, months: 2 }])) fails :too_large
