@@ -1,6 +1,6 @@
 import random
+import ./exact_model { model_parts }
 import ./history { BadSale }
-import ./model { model_parts }
 import ./money { Quantity }
 import ./policy { BundleRules, Product }
 import ./samples {

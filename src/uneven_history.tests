@@ -2,9 +2,8 @@
 // with the deal's mix. Values are round, so that many of them land exactly on a limit.
 import random
 import ./allocation { allocate }
-import ./model {
-  ModelBundle, ModelHistory, ModelProduct, ModelRules, ModelSale, model_history, point,
-}
+import ./exact_model { ModelHistory, ModelRules, ModelSale, model_history, point }
+import ./model { ModelBundle, ModelProduct }
 import ./money { Money, Points }
 import ./policy { BundleRules }
 import ./price_book { PriceBook }
