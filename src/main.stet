@@ -13,6 +13,7 @@ import ./schedule as scheduling {
   MonthRevenue, check_starts, is_dated, month_if_expired, schedule_dated,
 }
 import ./statement { Statement }
+import ./warnings
 
 // Divides the price of a bundled renewal among its products.
 type Command =
@@ -63,12 +64,12 @@ fn load_book(options: Options) -> PriceBook {
 fn learn_from(file: cli.File, text: Str, take rules: Policy) -> PriceBook {
   sales = read_sales(text)
   book = PriceBook(rules, sales)
-  warnings = report.warnings(
+  messages = warnings.on_sales(
     ignored_columns(text),
     unlisted_products(book.policy, sales),
     ignored_months(book.policy, sales),
   )
-  for warning in warnings { log(file, "warning: {warning}") }
+  for message in messages { log(file, message) }
   book
 }
 
@@ -133,12 +134,12 @@ fn rows_to_book(
   proved require is_dated(contract)
 
   :scheduled(rows) = schedule_dated(book, contract, closed_through) else {
-    log(file, "contract {contract.id} needs review, so it isn't scheduled")
+    log(file, warnings.on_flagged(contract.id))
     return none
   }
 
   if month_if_expired(contract, book.policy, closed_through) is some(month) {
-    log(file, "warning: {report.expired_warning(contract.id, month)}")
+    log(file, warnings.on_expired(contract.id, month))
   }
 
   rows

@@ -2,12 +2,9 @@
 import csv
 import json
 import printf
-import time { YearMonth }
 import unicode
 import ./bundles { Bundle }
-import ./ignored { IgnoredColumn, UnlistedProduct }
 import ./money { Money, Percent, TooLarge, UnitPrice }
-import ./policy { Name }
 import ./price_book { PriceBook }
 import ./review { Review }
 import ./schedule { MonthRevenue }
@@ -195,34 +192,6 @@ fn csv_rows(rows: [MonthRevenue]) -> Text {
   }
 
   out.take_text()
-}
-
-// Returns a warning for each, which is one line with no ending.
-pub fn warnings(
-  columns: [IgnoredColumn],
-  products: [UnlistedProduct],
-  termless: [Name],
-) -> List<Text> {
-  (columns.map(column_warning) + products.map(product_warning) + termless.map(months_warning)).map(
-    warning => printf.replace_control_chars(warning)
-  )
-}
-
-fn column_warning(column: IgnoredColumn) -> Text {
-  "column {column.number}, \"{column.name}\", is ignored"
-}
-
-fn product_warning(unlisted: UnlistedProduct) -> Text {
-  sales = unlisted.sales.with_noun("paid sale", "paid sales")
-  "\"{unlisted.product}\" isn't in the policy, which leaves out {sales} in the period"
-}
-
-fn months_warning(product: Name) -> Text {
-  "\"{product}\" has no term in the policy, so its months are ignored"
-}
-
-pub fn expired_warning(contract: Name, month: YearMonth) -> Text {
-  "contract {contract} is delivered wholly in closed months, so its whole price goes in {month}"
 }
 
 // Names come from files, so their control characters mustn't reach a terminal.

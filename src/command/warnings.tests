@@ -4,7 +4,7 @@ import ../contract { Contract }
 import ../main {
   allocate_quote, contract_of, csv_of, expired_warning, months_warning, quoted, renewal,
   renewal_lines, review_message, sales_file, schedule_closed, with_estimates, with_examples,
-  write_policy, write_sales_with_months,
+  write_policy, write_sales, write_sales_with_months,
 }
 
 test "a misspelled product in past sales is ignored, with a warning" with scenarios {
@@ -213,6 +213,20 @@ test "an expired contract is booked with a warning" with scenarios {
     expect mistyped.exit_code == 0
     expect mistyped.stderr
       == expired_warning("R-2025", "2072-03") + expired_warning("R-2027", "2072-03")
+  })
+}
+
+test "control characters are escaped in a contract's id, and replaced in a past sale"
+    with scenarios {
+  with_estimates(() => {
+    write_sales(["S1,2026-03-02,a\u{1b}b,1,5"])
+    contracts = [
+      contract_of("c\u{1b}d", 100, [quoted("training", 1, 100)], start: "2027-01"),
+      contract_of("e\nf", 100, [quoted("mystery", 1, 100)], start: "2027-01"),
+    ]
+    unlisted = "renewal: sales: warning: \"a\u{fffd}b\" isn't in the policy, which leaves out 1 paid sale in the period\n"
+    expect schedule_closed("2027-02", contracts).stderr
+      == unlisted + expired_warning(`c\x1bd`, "2027-03") + review_message(`e\x0af`)
   })
 }
 
