@@ -1,8 +1,8 @@
 // Finds what's in finance's past sales but is never used. That's allowed, so that a whole export
 // can be given, but it may be a mistake that moves revenue.
 import csv
-import ./history { Row, Sale }
-import ./policy { Name, Policy, is_ascending }
+import ./history { Row, Sale, Sold }
+import ./policy { Name, Period, Policy, is_ascending }
 
 // Columns are numbered from 1, and a name may be empty.
 pub data IgnoredColumn { number: Int, name: Text }
@@ -40,30 +40,7 @@ pub fn unlisted_products(policy: Policy, sales: [Sale]) -> List<UnlistedProduct>
 
   claim is_ascending(result.map(unlisted => unlisted.product))
 
-  var counts = Map<Name, Int>()
-  for at, sale in sales {
-    invariant every name: Name {
-      (counts.get(name) else 0) == left_out_for(name, policy, sales[..at])
-    }
-
-    invariant every _, count in counts { count > 0 }
-
-    if not sale.is_evidence(policy.period) { continue }
-    for i, item in sale.items {
-      invariant every name: Name {
-        is_counted =
-          not policy.products.has(name) and sale.items[..i].any(done => done.product == name)
-        (counts.get(name) else 0)
-          == left_out_for(name, policy, sales[..at]) + if is_counted { 1 } else { 0 }
-      }
-
-      invariant every _, count in counts { count > 0 }
-
-      if not policy.products.has(item.product) { counts.increment(item.product) }
-    }
-  }
-
-  counts
+  count_sales(policy.period, sales, item => not policy.products.has(item.product))
     .map((product, count) => UnlistedProduct { product, sales: count })
     .sorted_by(unlisted => unlisted.product[..])
 }
@@ -87,21 +64,54 @@ pub fn ignored_months(policy: Policy, sales: [Sale]) -> List<Name> {
 
   claim is_ascending(result)
 
-  var names = Set<Name>()
-  for at, sale in sales {
-    invariant every name: Name { names.has(name) == has_months(name, policy, sales[..at]) }
+  count_sales(policy.period, sales, item => item.with_months > 0)
+    .keys()
+    .filter(name => policy.products.has(name) and policy.term_of(name) is none)
+    .sorted()
+}
 
-    if not sale.is_evidence(policy.period) { continue }
+// For each product, counts the paid sales in the period in which it matches. A product that never
+// does has no entry.
+fn count_sales(period: Period, sales: [Sale], matches: pure fn(Sold) -> Bool) -> Map<Name, Int> {
+  claim every name: Name {
+    (result.get(name) else 0) == sales_with(name, period, sales, matches)
+  }
+
+  claim every _, count in result { count > 0 }
+
+  var counts = Map<Name, Int>()
+  for at, sale in sales {
+    invariant every name: Name {
+      (counts.get(name) else 0) == sales_with(name, period, sales[..at], matches)
+    }
+
+    invariant every _, count in counts { count > 0 }
+
+    if not sale.is_evidence(period) { continue }
     for i, item in sale.items {
       invariant every name: Name {
-        names.has(name)
-          == (has_months(name, policy, sales[..at])
-            or sale.items[..i].any(done => done.product == name and done.with_months > 0))
+        is_counted = sale.items[..i].any(done => done.product == name and matches(done))
+        (counts.get(name) else 0)
+          == sales_with(name, period, sales[..at], matches) + if is_counted { 1 } else { 0 }
       }
 
-      if item.with_months > 0 { names.add(item.product) }
+      invariant every _, count in counts { count > 0 }
+
+      if matches(item) { counts.increment(item.product) }
     }
   }
 
-  names.keys().filter(name => policy.products.has(name) and policy.term_of(name) is none).sorted()
+  counts
+}
+
+spec fn sales_with(
+  name: Name,
+  period: Period,
+  sales: [Sale],
+  matches: pure fn(Sold) -> Bool,
+) -> Int {
+  sales.count(
+    sale => sale.counts_in(period)
+      and sale.items.any(item => item.product == name and matches(item))
+  )
 }
